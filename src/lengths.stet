@@ -2,7 +2,7 @@
 // was rounded. Their limits are far beyond anything on Earth, and keep every product in 64 bits.
 
 pub const microns_per_metre = 1_000_000
-const max_height = 20_000 * 100
+pub const max_height = 20_000 * 100
 const max_coordinate = 1_000_000_000 * microns_per_metre
 
 // These two are in centimetres. An Elevation is above sea level, and a Height is above whatever

@@ -1,0 +1,68 @@
+import system { FakeDisk, FakeStdin }
+
+with Fs, Disk, FileInfo, FileControl = FakeDisk.new()
+
+fn read_text(text: [u8], fill: Elevation? = none, piece_bytes: Size = 4) -> Grid {
+  with Stdin = FakeStdin.new(text) { read(io.stdin(), fill, piece_bytes) }
+}
+
+const header = "ncols 3\nnrows 2\nxllcorner 100\nyllcorner -200\ncellsize 2.5\n"
+
+test "it reads a header and heights, however the lines are broken" {
+  map = read_text(header + each("1 2 3\n4 5 -6.5\n", " 1\t2\r\n3 4  5 -6.5"))
+  expect (map.columns, map.rows, map.cell_size) == (3, 2, 2_500_000)
+  expect (map.west, map.south) == (100_000_000, -200_000_000)
+  expect map.ground == [100, 200, 300, 400, 500, -650]
+}
+
+test "a header may be in capitals, and may give the center of a cell" {
+  map = read_text("NROWS 1\nNCOLS 1\nCELLSIZE 10\nXLLCENTER 5\nYLLCENTER 0\n7")
+  expect (map.west, map.south) == (0, -5_000_000)
+}
+
+test "a cell with no data is refused, unless there's a height to fill it with" {
+  (mark, word) = each(
+    ("-9999", "-9999"),
+    ("-9999", "-9999.00"),
+    ("0", "0.0"),
+    ("nan", "nan"),
+    ("-3.4028234663852885981e+38", "-3.4028235e+38"),
+  )
+
+  text = "{header}NODATA_value {mark}\n1 2 3\n0.001 {word} 6\n"
+  expect read_text(text) fails Problem.no_data(2, 2)
+  expect read_text(text, fill: 77).ground == [100, 200, 300, 0, 77, 600]
+}
+
+test "a bad header is refused" {
+  expect read_text("") fails Problem.missing("ncols")
+  expect read_text(header.replace("yllcorner -200", "")) fails Problem.missing("yllcorner")
+  expect read_text("{header}ncols 3") fails Problem.repeated("ncols")
+  expect read_text("{header}xllcenter 3") fails Problem.bad_value("xllcenter", _)
+  expect read_text(header.replace("3", each("0", "262145", "x"))) fails Problem.bad_value(
+    "ncols",
+    _,
+  )
+  expect read_text(header.replace("2.5", "0.00027")) fails Problem.bad_value("cellsize", _)
+}
+
+test "bad heights, or the wrong number of them, are refused" {
+  expect read_text("{header}1 2 3 {each("x", "4,5", "-32768")} 5 6") fails Problem.bad_height(2, 1)
+  expect read_text("{header}1 2 3 4 5") fails Problem.too_few(5, 6)
+  expect read_text("{header}1 2 3 4 5 6 {each("7", "x")}") fails Problem.too_many(6)
+}
+
+test "heights read back wherever the pieces end" (first: Ground, rest: List<Ground>, size: u8) {
+  ground = [first] + rest
+  words = ground.map(cell => "{if cell < 0 { "-" } else { "" }}{lengths.metres(Int(cell).abs())}")
+  text = "ncols {ground.size} nrows 1 xllcorner 0 yllcorner 0 cellsize 1 {words.join(" ")}"
+  expect read_text(text, piece_bytes: size).ground == ground
+}
+
+// Changes one byte of a valid map, or cuts it short there.
+test "a damaged map is read or refused, and never causes a panic" (position: u16, new_byte: u8?) {
+  var text = copy "{header}nodata_value -9\n1 2.5 -9\n4e1 5 -6\n".bytes
+  index = Int(position) % text.size
+  if new_byte is some(byte) { text[index] = byte } else { text.truncate(index) }
+  _ = read_text(text, fill: 0) catch Problem(_) { return }
+}

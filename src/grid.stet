@@ -1,0 +1,57 @@
+// The height map.
+import ./lengths { CellSize, Point }
+
+// The limit keeps the products that compare two slopes within 64 bits.
+pub const max_side = 1 << 18
+
+pub type Side = Int where 1 <= it <= max_side
+
+// An Elevation, in half the space.
+pub type Ground = i32 where -lengths.max_height <= it <= lengths.max_height
+
+// Row 0 is the northernmost, and column 0 the westernmost.
+pub data Cell { column: Size, row: Size }
+
+// `west` and `south` are the map's outer edges, in microns.
+pub data Grid {
+  columns: Side,
+  rows: Side,
+  west: Int,
+  south: Int,
+  cell_size: CellSize,
+  ground: List<Ground>,
+} where ground.size == columns * rows
+
+pub fn Grid.elevation(self, cell: Cell) -> lengths.Elevation {
+  require cell.column < @columns, cell.row < @rows
+
+  @ground[cell.row * @columns + cell.column]
+}
+
+// Returns none for a point that's off the map. A cell includes its west and south edges.
+pub fn Grid.cell_at(self, point: Point) -> Cell? {
+  column = (point.x - @west).floor_div(@cell_size)
+  rows_below = (point.y - @south).floor_div(@cell_size)
+  if not (0 <= column < @columns and 0 <= rows_below < @rows) { return none }
+  Cell { column, row: @rows - 1 - rows_below }
+}
+
+test "a point is in the cell that has its west and south edges" {
+  metre = lengths.microns_per_metre
+  grid = Grid {
+    columns: 2,
+    rows: 2,
+    west: -metre,
+    south: 0,
+    cell_size: metre,
+    ground: [1, 2, 3, 4],
+  }
+
+  expect grid.cell_at(Point { x: -metre, y: 0 }) == Cell { column: 0, row: 1 }
+  expect grid.cell_at(Point { x: 0, y: metre }) == Cell { column: 1, row: 0 }
+  expect grid.cell_at(Point { x: -metre - 1, y: 0 }) is none
+  expect grid.cell_at(Point { x: 0, y: -1 }) is none
+  expect grid.cell_at(Point { x: metre, y: 0 }) is none
+  expect grid.cell_at(Point { x: 0, y: 2 * metre }) is none
+  expect grid.elevation(Cell { column: 0, row: 1 }) == 3
+}
