@@ -1,0 +1,88 @@
+// Lines of sight along one ray, in whole numbers. Heights here are measured up from the mast's
+// antenna, and distances in rings, each of which is one cell further out than the last.
+import ./grid
+
+// A ray passes between two cells, so the ground under it is kept in parts of a centimetre.
+pub const part_bits = 18
+pub const parts = 1 << part_bits
+
+const max_offset = 1 << 25
+
+pub type Ring = Int where 1 <= it <= grid.max_side
+pub type Offset = Int where -max_offset <= it <= max_offset                // In centimetres.
+pub type Rise = Int where -max_offset * parts <= it <= max_offset * parts  // In parts.
+
+// The line from the antenna to a point. It's a fraction that's never divided, so it's never
+// rounded.
+pub data Slope { rise: Rise, run: Ring }
+
+// The horizon of a ray that has crossed no ground yet. It hides nothing.
+pub const open_sky = Slope { rise: -max_offset * parts, run: 1 }
+
+// The rule: a point is in sight past some nearer ground if the line to it is at least as steep.
+pub spec fn clears(rise: Int, run: Int, ground: Slope) -> Bool {
+  rise * ground.run >= ground.rise * run
+}
+
+// Returns a ray's horizon once it has crossed `ground` too.
+pub inline fn Slope.past(self, ground: Slope) -> Slope {
+  claim result == self or result == ground
+  claim clears(result.rise, result.run, self) and clears(result.rise, result.run, ground)
+
+  if ground.rise * @run > @rise * ground.run { ground } else { self }
+}
+
+// Whether a point in a later ring can see the antenna over this horizon.
+pub inline fn Slope.shows(self, top: Offset, ring: Ring) -> Bool {
+  claim result == clears(top * parts, ring, self)
+
+  top * parts * @run >= @rise * ring
+}
+
+// Returns how many centimetres must be added to `top` for it to see the antenna.
+pub fn Slope.pole_for(self, top: Offset, ring: Ring) -> Size {
+  claim clears((top + result) * parts, ring, self)
+  claim result == 0 or not clears((top + result - 1) * parts, ring, self)
+
+  max((@rise * ring).ceil_div(@run * parts) - top, 0)
+}
+
+// A ray only has to carry its steepest ground: a point clears that if and only if it clears all.
+pub proof fn the_steepest_is_enough(horizon: Slope, ground: Slope, rise: Int, run: Ring) {
+  claim clears(rise, run, horizon.past(ground))
+    == (clears(rise, run, horizon) and clears(rise, run, ground))
+}
+
+pub proof fn open_sky_hides_nothing(top: Offset, ring: Ring) {
+  claim open_sky.pole_for(top, ring) == 0
+}
+
+// Raising the antenna by `lift` lowers everything else by as much. No nearer ground then calls for
+// a taller pole than it did.
+pub proof fn raising_never_lengthens_a_pole(ground: Slope, top: Offset, ring: Ring, lift: Size) {
+  require ground.run < ring
+  require top - lift >= -max_offset, ground.rise - lift * parts >= -max_offset * parts
+
+  claim Slope { ..ground, rise: ground.rise - lift * parts }.pole_for(top - lift, ring)
+    <= ground.pole_for(top, ring)
+}
+
+test "a pole reaches the line over the steepest ground, and not the highest" {
+  horizon =
+    open_sky.past(Slope { rise: 100 * parts, run: 2 }).past(Slope { rise: 140 * parts, run: 3 })
+  expect horizon.pole_for(30, 10) == 470
+  expect horizon.shows(500, 10) and not horizon.shows(499, 10)
+}
+
+test "a pole is rounded up, and is never negative" {
+  expect Slope { rise: 100 * parts, run: 3 }.pole_for(0, 4) == 134
+  expect Slope { rise: -100 * parts, run: 3 }.pole_for(-200, 4) == 67
+  expect Slope { rise: -100 * parts, run: 3 }.pole_for(0, 4) == 0
+}
+
+test "slopes that a float would take for equal are told apart" {
+  lower = Slope { rise: (1 << 42) + 1, run: 1 << 18 }
+  higher = Slope { rise: (1 << 42) - (1 << 24) + 1, run: (1 << 18) - 1 }
+  expect F64(lower.rise) / F64(lower.run) == F64(higher.rise) / F64(higher.run)
+  expect lower.past(higher) == higher and higher.past(lower) == higher
+}
