@@ -1,0 +1,116 @@
+// Which ray a cell belongs to. That depends only on where the cell is from the mast.
+//
+// The cells around a mast form square rings, which are cut into eight octants. In an octant, cell
+// `across` of a ring is that many cells from the axis, so the one on the diagonal is cell `ring`.
+// The ray with direction d crosses a ring at d * ring / parts cells from the axis.
+//
+// A ring uses evenly spaced rays, and their number doubles whenever the ring would otherwise have
+// more cells than rays. Each cell belongs to the nearest of them.
+import ./grid
+import ./sight { Ring, part_bits, parts }
+
+pub type Direction = Int where 0 <= it <= parts
+pub type Across = Int where 0 <= it <= grid.max_side
+
+// A boundary between wedges, which is just before the direction with that number.
+pub type Boundary = Int where 0 <= it <= parts + 1
+
+type Step = Int where -1 <= it <= 1
+
+// The steps lead to the next ring and to the next cell of a ring. Of the two octants that meet at
+// an axis or a diagonal, the clockwise one has the cells on it.
+pub table Octant | out_east: Step | out_south: Step | across_east: Step | across_south: Step
+    | has_axis: Bool {
+  north_northeast | 0  | -1 | 1  | 0  | true
+  east_northeast  | 1  | 0  | 0  | -1 | false
+  east_southeast  | 1  | 0  | 0  | 1  | true
+  south_southeast | 0  | 1  | 1  | 0  | false
+  south_southwest | 0  | 1  | -1 | 0  | true
+  west_southwest  | -1 | 0  | 0  | 1  | false
+  west_northwest  | -1 | 0  | 0  | -1 | true
+  north_northwest | 0  | -1 | -1 | 0  | false
+}
+
+// The boundaries of all the directions that an octant has.
+pub fn Octant.boundaries(self) -> (Boundary, Boundary) {
+  if @has_axis { (0, parts) } else { (1, parts + 1) }
+}
+
+pub data Place { octant: Octant, ring: Ring, across: Across } where across <= ring
+
+// Whether an octant has the cell that's this many cells east and south of the mast.
+spec fn has_cell(octant: Octant, east: Int, south: Int) -> Bool {
+  ring = east * octant.out_east + south * octant.out_south
+  across = east * octant.across_east + south * octant.across_south
+  if octant.has_axis { 0 <= across < ring } else { 0 < across <= ring }
+}
+
+// Finds the cell that's this many cells east and south of the mast. Returns none for the mast's
+// own.
+pub fn place_of(east: Int, south: Int) -> Place? {
+  require -grid.max_side <= east <= grid.max_side, -grid.max_side <= south <= grid.max_side
+
+  // Every other cell is in exactly one octant.
+  claim (result is none) == (east == 0 and south == 0)
+  claim if result is some(place) {
+    every octant: Octant { has_cell(octant, east, south) == (octant == place.octant) }
+  }
+
+  claim if result is some(place) {
+    east == place.ring * place.octant.out_east + place.across * place.octant.across_east
+      and south == place.ring * place.octant.out_south + place.across * place.octant.across_south
+  }
+
+  if east == 0 and south == 0 { return none }
+  octant: Octant = if east >= 0 and south < 0 {
+    if east < -south { :north_northeast } else { :east_northeast }
+  } else if east > 0 {
+    if south < east { :east_southeast } else { :south_southeast }
+  } else if south > 0 {
+    if -east < south { :south_southwest } else { :west_southwest }
+  } else {
+    if south > east { :west_northwest } else { :north_northwest }
+  }
+
+  Place { octant, ring: max(east.abs(), south.abs()), across: min(east.abs(), south.abs()) }
+}
+
+// A ring's rays are the directions that are multiples of two to this power.
+pub inline fn spacing_bits(ring: Ring) -> Int {
+  claim 0 <= result <= part_bits
+  claim ring << result <= parts
+
+  part_bits - (ring - 1).bit_width()
+}
+
+// Returns the ray that a cell belongs to.
+pub fn owner(ring: Ring, across: Across) -> Direction {
+  require across <= ring
+
+  // The ray passes through the cell, at most half a cell from its center.
+  claim -parts <= 2 * (result * ring - across * parts) <= parts
+
+  spacing = 1 << spacing_bits(ring)
+  (2 * across * parts + ring * spacing) / (2 * ring * spacing) * spacing
+}
+
+// Returns the first cell of a ring whose ray is past a boundary.
+pub inline fn first_cell(ring: Ring, boundary: Boundary) -> Int {
+  // So wherever a boundary is, each cell is on the same side of it as its ray.
+  claim every across in 0..=ring { (across >= result) == (owner(ring, across) >= boundary) }
+
+  spacing = 1 << spacing_bits(ring)
+  ray = boundary.round_up(spacing)
+  (ring * (2 * ray - spacing)).ceil_div(2 * parts)
+}
+
+test "the number of rays doubles as the rings grow" {
+  eighths = [1, 2, 3, 4, 5].map(ring => List.filled_by(ring + 1, i => owner(ring, i) * 8 / parts))
+  expect eighths == [[0, 8], [0, 4, 8], [0, 2, 6, 8], [0, 2, 4, 6, 8], [0, 2, 3, 5, 6, 8]]
+}
+
+test "an octant's boundaries take in just its own cells" (octant: Octant, ring: Ring) {
+  (from, to) = octant.boundaries()
+  expected = if octant.has_axis { (0, ring) } else { (1, ring + 1) }
+  expect (first_cell(ring, from), first_cell(ring, to)) == expected
+}
