@@ -1,0 +1,89 @@
+// The masts and the roofs, and the CSV files that list them.
+import csv
+import ./grid { Cell, Grid }
+import ./lengths { Height, Point, Range }
+
+// `height` is the antenna's, above the map.
+pub data Mast { name: Text, at: Point, cell: Cell, height: Height, range: Range }
+
+// `height` is above the map too. A roof that's off the map has no cell.
+pub data Roof { name: Text, at: Point, cell: Cell?, height: Height }
+
+// Range is measured on the level between the two positions as given, and not between their cells.
+pub fn Mast.reaches(self, point: Point) -> Bool {
+  claim result == ((point.x - @at.x).power(2) + (point.y - @at.y).power(2) <= @range.power(2))
+
+  east = i128(point.x - @at.x)
+  north = i128(point.y - @at.y)
+  east * east + north * north <= i128(@range) * @range
+}
+
+pub data Problem { line: Size, message: Text }
+
+pub fn read_masts(text: Str, map: Grid) -> List<Mast> {
+  read_rows(text, ["name", "x", "y", "height", "range"], (take name, row) => {
+    at = position(row)
+    Mast {
+      name,
+      at,
+      cell: map.cell_at(at)
+        else fail Problem { line: row.line, message: "the mast is off the map" },
+      height: height(row),
+      range: lengths.read_range(field(row, "range"))
+        else fail bad_field(row, "range", lengths.range_rule),
+    }
+  })
+}
+
+pub fn read_roofs(text: Str, map: Grid) -> List<Roof> {
+  read_rows(text, ["name", "x", "y", "height"], (take name, row) => {
+    at = position(row)
+    Roof { name, at, cell: map.cell_at(at), height: height(row) }
+  })
+}
+
+// Names have to differ, or a customer who was listed twice would be counted twice.
+fn read_rows<T: Owned>(
+  text: Str,
+  columns: [Str],
+  read_row: fn(take Text, csv.Reader) -> T fails Problem,
+) -> List<T> {
+  var sites = List<T>(), names = Set<Text>()
+  {
+    var row = csv.named_reader(text, ',')
+    row.rename_columns(name => name.trim().lower_ascii())
+    if columns.first_where(column => not row.names.any(name => name == column)) is some(column) {
+      fail Problem { line: 1, message: "there's no column called {column}" }
+    }
+
+    while row.next() {
+      name = field(row, "name")
+      if name.is_empty() or names.has(name) { fail bad_field(row, "name", "unique, and not blank") }
+      names.add(name)
+      sites.push(read_row(name, row))
+    }
+  } catch csv.ParseError(e) {
+    fail Problem { line: e.line, message: "{e.kind.message()}" }
+  }
+
+  sites
+}
+
+fn field(row: csv.Reader, column: Str) -> Str {
+  (row.get(column) else panic("the header was checked for every column")).trim()
+}
+
+fn bad_field(row: csv.Reader, column: Str, rule: Str) -> Problem {
+  Problem { line: row.line, message: "{column} must be {rule}" }
+}
+
+fn position(row: csv.Reader) -> Point { Point { x: coordinate(row, "x"), y: coordinate(row, "y") } }
+
+fn coordinate(row: csv.Reader, column: Str) -> lengths.Coordinate {
+  lengths.read_coordinate(field(row, column))
+    else fail bad_field(row, column, lengths.coordinate_rule)
+}
+
+fn height(row: csv.Reader) -> Height {
+  lengths.read_height(field(row, "height")) else fail bad_field(row, "height", lengths.height_rule)
+}

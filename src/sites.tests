@@ -1,0 +1,39 @@
+const metre = lengths.microns_per_metre
+
+// Two cells of 10 m, side by side.
+const map = Grid { columns: 2, rows: 1, west: 0, south: 0, cell_size: 10 * metre, ground: [0, 0] }
+
+test "columns are found by name, and others are ignored" {
+  text = "\u{feff}Range, Y ,X,owner,Height,Name\r\n500, 2 ,12.5,Ann,30,\"Mill, east\"\r\n"
+  expect read_masts(text, map) == [
+    Mast {
+      name: "Mill, east",
+      at: Point { x: 12_500_000, y: 2 * metre },
+      cell: Cell { column: 1, row: 0 },
+      height: 3000,
+      range: 500 * metre,
+    },
+  ]
+}
+
+test "a roof may be off the map, but a mast may not" {
+  text = "name,x,y,height,range\na,1,1,5,9\nb,20,1,5,9\n"
+  expect read_roofs(text, map).map(roof => roof.cell) == [Cell { column: 0, row: 0 }, none]
+  expect read_masts(text, map) fails Problem { line: 3, message: "the mast is off the map" }
+}
+
+test "a bad row is refused, with its line" {
+  row = each("a,2,2,5,9", " ,1,1,5,9", "b,x,1,5,9", "b,1,,5,9", "b,1,1,-5,9", "b,1,1,5,-9", "b,1")
+  expect read_masts("name,x,y,height,range\na,1,1,5,9\n{row}\n", map) fails Problem { line: 3, .. }
+}
+
+test "a header must have each column once" {
+  text = each("", "name,x,y\n", "name,x,y,height,X\n")
+  expect read_roofs(text, map) fails Problem { line: 1, .. }
+}
+
+test "a roof at exactly the range is reached, and one a micron further isn't" {
+  mast = read_masts("name,x,y,height,range\na,1,1,5,5\n", map)[0]
+  expect mast.reaches(Point { x: 4 * metre, y: -3 * metre })
+  expect not mast.reaches(Point { x: 4 * metre + 1, y: -3 * metre })
+}
