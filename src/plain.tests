@@ -1,0 +1,53 @@
+// The plain version, which follows README.md's rules for one cell at a time. It has no octants,
+// wedges or horizons, and calls none of the program's code.
+import ./grid { Cell, Grid }
+import ./sites { Mast, Roof }
+
+// Returns none if the roof doesn't count for this mast.
+pub fn pole_for_roof(map: Grid, mast: Mast, roof: Roof, is_round: Bool) -> Int? {
+  (east, north) = (i128(roof.at.x - mast.at.x), i128(roof.at.y - mast.at.y))
+  if east * east + north * north > i128(mast.range) * mast.range { return none }
+  pole(map, mast, try roof.cell, roof.height, is_round)
+}
+
+pub fn pole(map: Grid, mast: Mast, cell: Cell, height: Int, is_round: Bool) -> Int {
+  (east, south) = (cell.column - mast.cell.column, cell.row - mast.cell.row)
+  (far, aside) = (max(east.abs(), south.abs()), min(east.abs(), south.abs()))
+  if far == 0 { return 0 }
+
+  // The cell's ray goes `slant` cells aside for every `count` that it goes out.
+  var count = 1
+  while count < far { count *= 2 }
+  slant = (2 * aside * count + far) / (2 * far)
+
+  top = ground(map, mast, east, south, is_round) + height
+  var needed = 0
+  for step in 1..far {
+    var rise = 0
+    for (beside, weight) in [
+      (slant * step / count, count - slant * step % count),
+      (slant * step / count + 1, slant * step % count),
+    ] {
+      (x, y) = if east.abs() >= south.abs() { (step, beside) } else { (beside, step) }
+      if weight > 0 {
+        rise += weight * ground(map, mast, x * east.sign(), y * south.sign(), is_round)
+      }
+    }
+
+    needed = max(needed, (rise * far).ceil_div(count * step) - top)
+  }
+
+  needed
+}
+
+// The ground's height above the antenna.
+fn ground(map: Grid, mast: Mast, east: Int, south: Int, is_round: Bool) -> Int {
+  column = (mast.cell.column + east).clamp(0, map.columns - 1)
+  row = (mast.cell.row + south).clamp(0, map.rows - 1)
+  antenna = Int(map.ground[mast.cell.row * map.columns + mast.cell.column]) + mast.height
+  curve = if is_round { drop(east * map.cell_size) + drop(south * map.cell_size) } else { 0 }
+  Int(map.ground[row * map.columns + column]) - antenna - curve
+}
+
+// The distance squared over the earth's diameter, from microns to centimetres.
+fn drop(microns: Int) -> Int { Int(i128(microns) * microns / 16_989_334_000_000 / 10_000) }

@@ -1,0 +1,40 @@
+// Works out what one mast can see, by sweeping its wedges on all cores.
+import parallel
+import ./grid { Grid }
+import ./rays { Octant }
+import ./sites { Mast, Roof }
+import ./sweep { Link }
+import ./view { Earth, View }
+import ./wedge { Target, Wedge }
+
+pub data Rules { earth: Earth }
+
+// There's a link for each roof that's on the map and in range, in the order of the roofs.
+pub data Survey { links: List<Link> }
+
+pub fn survey(map: Grid, mast: Mast, roofs: [Roof], rules: Rules) -> Survey {
+  view = View.new(map, mast, rules.earth)
+  var links = List<Link>(), targets = Octant.all.map(_ => List<Target>())
+  for index, roof in roofs {
+    cell = roof.cell else continue
+    if not mast.reaches(roof.at) { continue }
+    if rays.place_of(cell.column - mast.cell.column, cell.row - mast.cell.row) is some(place) {
+      (ring, across) = (place.ring, place.across)
+      ray = rays.owner(ring, across)
+      targets[Int(place.octant)].push(Target {
+        roof: index,
+        ring,
+        across,
+        ray,
+        height: roof.height,
+      })
+    } else {
+      links.push(Link { roof: index, pole: 0 })  // Nothing stands between a mast and its own cell.
+    }
+  }
+
+  wedges = Octant.all.map(octant => Wedge.whole_octant(octant, targets[Int(octant)]))
+  for found in parallel.map(wedges, wedge => sweep.sweep(view, wedge)) { links.extend(found) }
+  links.sort_by_int(link => link.roof)
+  Survey { links }
+}

@@ -1,0 +1,74 @@
+import ./lengths
+import ./plain
+import ./worlds { SmallSide, Terrain, map_of, mast_at, metre, random_world, roof_at }
+
+const flat = Rules { earth: :flat }
+
+fn poles(map: Grid, mast: Mast, roofs: [Roof], rules: Rules) -> List<Int> {
+  survey(map, mast, roofs, rules).links.map(link => link.pole)
+}
+
+test "a hill hides what's behind it" {
+  map = map_of(5, 10, [0, 0, 1500, 0, 0])
+  roofs = List.filled_by(5, column => roof_at(map, column, 0, 500))
+  expect poles(map, mast_at(map, 0, 0, 1000), roofs, flat) == [0, 0, 0, 1250, 1500]
+  expect poles(map, mast_at(map, 0, 0, 2500), roofs, flat) == [0, 0, 0, 500, 0]
+}
+
+// By the textbook, a 10 m mast's radio horizon is 13 km away. A roof 17 km beyond that needs 17 m.
+test "the sea hides a distant roof, unless the earth is flat" {
+  map = map_of(301, 100, List.filled(301, 0))
+  (mast, roofs) = (mast_at(map, 0, 0, 1000), [roof_at(map, 300, 0, 0)])
+  expect poles(map, mast, roofs, Rules { ..flat, earth: :round })[0] / 10 == 169
+  expect poles(map, mast, roofs, flat) == [0]
+}
+
+test "a ring of wall has no gaps" {
+  map = map_of(21, 1, List.filled_by(21 * 21, i => {
+    if max((i % 21 - 10).abs(), (i / 21 - 10).abs()) == 3 { 1000 } else { 0 }
+  }))
+
+  roofs = List.filled_by(21 * 21, i => roof_at(map, i % 21, i / 21, 0))
+  expect poles(map, mast_at(map, 10, 10, 100), roofs, flat).count(pole => pole == 0) == 7 * 7
+}
+
+test "every pole is the plain version's" (
+  seed: u64,
+  columns: SmallSide,
+  rows: SmallSide,
+  terrain: Terrain,
+  earth: Earth,
+) {
+  world = random_world(seed, columns, rows, terrain)
+  var expected = List<Link>()
+  for index, roof in world.roofs {
+    pole = plain.pole_for_roof(world.map, world.mast, roof, earth is :round) else continue
+    expected.push(Link { roof: index, pole })
+  }
+
+  expect survey(world.map, world.mast, world.roofs, Rules { ..flat, earth }).links == expected
+}
+
+test "raising a mast never loses a roof or lengthens a pole" (
+  seed: u64,
+  side: SmallSide,
+  terrain: Terrain,
+  earth: Earth,
+  lift: lengths.Height,
+) {
+  world = random_world(seed, side, side, terrain)
+  rules = Rules { ..flat, earth }
+  raised = Mast { ..world.mast, height: min(world.mast.height + lift, lengths.max_height) }
+  before = survey(world.map, world.mast, world.roofs, rules).links
+  after = survey(world.map, raised, world.roofs, rules).links
+  expect after.map(link => link.roof) == before.map(link => link.roof)
+  for i, link in after { expect link.pole <= before[i].pole }
+}
+
+test "a longer range changes no pole" (seed: u64, side: SmallSide, terrain: Terrain) {
+  world = random_world(seed, side, side, terrain)
+  all = poles(world.map, Mast { ..world.mast, range: 1_000_000 * metre }, world.roofs, flat)
+  for link in survey(world.map, world.mast, world.roofs, flat).links {
+    expect link.pole == all[link.roof]
+  }
+}

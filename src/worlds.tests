@@ -1,0 +1,68 @@
+// Maps, masts and roofs for tests.
+import random
+import ./grid { Cell, Grid, Ground }
+import ./lengths { Point }
+import ./sites { Mast, Roof }
+
+pub const metre = 1_000_000
+
+pub fn map_of(columns: Int, cell_metres: Int, take ground: List<Ground>) -> Grid {
+  Grid {
+    columns,
+    rows: ground.size / columns,
+    west: 0,
+    south: 0,
+    cell_size: cell_metres * metre,
+    ground,
+  }
+}
+
+pub fn center(map: Grid, column: Int, row: Int) -> Point {
+  size = map.cell_size
+  Point { x: column * size + size / 2, y: (map.rows - 1 - row) * size + size / 2 }
+}
+
+pub fn mast_at(map: Grid, column: Int, row: Int, height: Int) -> Mast {
+  at = center(map, column, row)
+  Mast { name: "mast", at, cell: Cell { column, row }, height, range: 1_000_000 * metre }
+}
+
+pub fn roof_at(map: Grid, column: Int, row: Int, height: Int) -> Roof {
+  Roof { name: "roof", at: center(map, column, row), cell: Cell { column, row }, height }
+}
+
+pub data World { map: Grid, mast: Mast, roofs: List<Roof> }
+
+pub type SmallSide = Int where 1 <= it <= 20
+
+// How far heights vary, in centimetres. Level ground gives ties, and cliffs give large products.
+pub table Terrain | spread: Int {
+  level           | 1
+  rolling         | 1500
+  cliffs          | 2_000_000
+}
+
+// Every cell has a roof somewhere in it, and the mast's range often ends within the map.
+pub fn random_world(seed: u64, columns: SmallSide, rows: SmallSide, terrain: Terrain) -> World {
+  var rng = random.new(seed)
+  spread = terrain.spread
+  ground: List<Ground> =
+    List.filled_by(columns * rows, _ => i32(rng.below(2 * spread + 1) - spread))
+  map = map_of(columns, [1, 300, 10_000][rng.below(3)], ground)
+
+  var roofs = List<Roof>()
+  for i in 0..columns * rows {
+    roof = roof_at(map, i % columns, i / columns, rng.below(spread))
+    roofs.push(Roof { ..roof, at: nearby(roof.at, map, edit rng) })
+  }
+
+  mast = mast_at(map, rng.below(columns), rng.below(rows), rng.below(spread))
+  range = rng.below((columns + rows) * map.cell_size)
+  World { map, mast: Mast { ..mast, at: nearby(mast.at, map, edit rng), range }, roofs }
+}
+
+// Any point in the cell that has this center.
+fn nearby(point: Point, map: Grid, edit rng: random.Rng) -> Point {
+  size = map.cell_size
+  Point { x: point.x - size / 2 + rng.below(size), y: point.y - size / 2 + rng.below(size) }
+}
