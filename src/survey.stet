@@ -5,14 +5,21 @@ import ./rays { Octant }
 import ./sites { Mast, Roof }
 import ./sweep { Link }
 import ./view { Earth, View }
-import ./wedge { Target, Wedge }
+import ./wedge { Target }
 
 pub data Rules { earth: Earth }
 
 // There's a link for each roof that's on the map and in range, in the order of the roofs.
 pub data Survey { links: List<Link> }
 
-pub fn survey(map: Grid, mast: Mast, roofs: [Roof], rules: Rules) -> Survey {
+// `max_work` sets the size of the wedges, which changes nothing but the speed.
+pub fn survey(
+  map: Grid,
+  mast: Mast,
+  roofs: [Roof],
+  rules: Rules,
+  max_work: Size = wedge.usual_work,
+) -> Survey {
   view = View.new(map, mast, rules.earth)
   var links = List<Link>(), targets = Octant.all.map(_ => List<Target>())
   for index, roof in roofs {
@@ -33,8 +40,8 @@ pub fn survey(map: Grid, mast: Mast, roofs: [Roof], rules: Rules) -> Survey {
     }
   }
 
-  wedges = Octant.all.map(octant => Wedge.whole_octant(octant, targets[Int(octant)]))
-  for found in parallel.map(wedges, wedge => sweep.sweep(view, wedge)) { links.extend(found) }
+  wedges = Octant.all.flat_map(octant => wedge.divide(octant, targets[Int(octant)], max_work))
+  for found in parallel.map(wedges, piece => sweep.sweep(view, piece)) { links.extend(found) }
   links.sort_by_int(link => link.roof)
   Survey { links }
 }

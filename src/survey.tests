@@ -49,6 +49,18 @@ test "every pole is the plain version's" (
   expect survey(world.map, world.mast, world.roofs, Rules { ..flat, earth }).links == expected
 }
 
+test "the size of the wedges changes nothing" (
+  seed: u64,
+  columns: SmallSide,
+  rows: SmallSide,
+  terrain: Terrain,
+  max_work: u8,
+) {
+  world = random_world(seed, columns, rows, terrain)
+  expect survey(world.map, world.mast, world.roofs, flat, max_work)
+    == survey(world.map, world.mast, world.roofs, flat)
+}
+
 test "raising a mast never loses a roof or lengthens a pole" (
   seed: u64,
   side: SmallSide,

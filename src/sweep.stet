@@ -13,7 +13,7 @@ pub fn sweep(view: View, wedge: Wedge) -> List<Link> {
   for ring in 1..=wedge.depth {
     // The strip has the cells on both sides of every ray.
     first = (fan.first * ring) >> part_bits
-    edit strip = buffer[..((fan.last() * ring) >> part_bits) + 2 - first]
+    edit strip = buffer[..((fan.ray(fan.count - 1) * ring) >> part_bits) + 2 - first]
     view.read_ring(wedge.octant, ring, first, edit strip)
 
     // A ring is judged before it's crossed, since only nearer ground can hide it.

@@ -10,10 +10,39 @@ pub data Target { roof: Size, ring: Ring, across: Across, ray: Direction, height
 // The targets are in order of their rings, and the sweep ends with ring `depth`.
 pub data Wedge { octant: Octant, from: Boundary, to: Boundary, depth: Size, targets: List<Target> }
 
-pub fn Wedge.whole_octant(octant: Octant, take targets: List<Target>) -> Wedge {
+fn Wedge.new(octant: Octant, from: Boundary, to: Boundary, take targets: List<Target>) -> Wedge {
+  Wedge { octant, from, to, depth: targets.last()?.ring else 0, targets }
+}
+
+// Work is counted in steps, each of which takes one ray across one ring. This many take about a
+// millisecond, and leave a long wedge enough rays to make each ring worth its overhead.
+pub const usual_work = 1 << 19
+const steps_per_roof = 8
+
+// Covers an octant with wedges, and halves any that has more than `max_work`, down to a single ray.
+// So they're narrow where roofs are crowded or the view is long, and wide elsewhere.
+pub fn divide(octant: Octant, take targets: List<Target>, max_work: Size) -> List<Wedge> {
   targets.sort_by_int(target => target.ring)
   (from, to) = octant.boundaries()
-  Wedge { octant, from, to, depth: targets.last()?.ring else 0, targets }
+  var wedges = List<Wedge>(), waiting: List<Wedge> = [Wedge.new(octant, from, to, targets)]
+  while waiting.pop() is some(wedge) {
+    fan = wedge.fan()
+    if fan.count < 2 or wedge.work() <= max_work {
+      wedges.push(wedge)
+    } else {
+      middle = fan.ray(fan.count / 2)
+      waiting.push(wedge.narrowed(middle, wedge.to))
+      waiting.push(wedge.narrowed(wedge.from, middle))
+    }
+  }
+
+  wedges
+}
+
+fn Wedge.work(self) -> Int { @fan().count * @depth + @targets.size * steps_per_roof }
+
+fn Wedge.narrowed(self, from: Boundary, to: Boundary) -> Wedge {
+  Wedge.new(@octant, from, to, @targets.filter(target => from <= target.ray < to))
 }
 
 // Evenly spaced rays.
@@ -28,4 +57,4 @@ pub fn Wedge.fan(self) -> Fan {
 }
 
 pub inline fn Fan.position_of(self, ray: Direction) -> Int { (ray - @first) >> @spacing_bits }
-pub fn Fan.last(self) -> Int { @first + ((@count - 1) << @spacing_bits) }
+pub fn Fan.ray(self, position: Int) -> Int { @first + (position << @spacing_bits) }

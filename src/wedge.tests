@@ -1,0 +1,23 @@
+fn target_at(ring: Ring, across: Across) -> Target {
+  Target { roof: 0, ring, across, ray: rays.owner(ring, across), height: 0 }
+}
+
+test "only the crowded part of an octant is divided finely" {
+  village = List.filled_by(400, i => target_at(60 + i % 4, i / 100))
+  wedges = divide(:north_northeast, village + [target_at(60, 50)], 2500)
+  expect wedges.map(wedge => wedge.targets.size) == [200, 200, 0, 0, 0, 1]
+  expect wedges.map(wedge => (wedge.to - wedge.from) * 64 / sight.parts) == [2, 2, 4, 8, 16, 32]
+}
+
+test "wedges cover their octant, and each is small enough or one ray" (
+  octant: Octant,
+  cells: List<(u8, u8)>,
+  max_work: u16,
+) {
+  targets = cells.map(((a, b)) => target_at(Int(max(a, b)) + 2, Int(min(a, b)) + 1))
+  wedges = divide(octant, targets, max_work)
+  expect (wedges[0].from, wedges[wedges.size - 1].to) == octant.boundaries()
+  for i in 1..wedges.size { expect wedges[i].from == wedges[i - 1].to }
+  expect wedges.sum(wedge => wedge.targets.size) == targets.size
+  expect wedges.all(wedge => wedge.work() <= max_work or wedge.fan().count == 1)
+}
