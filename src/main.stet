@@ -9,6 +9,7 @@ import ./grid { Grid }
 import ./plan { Plan }
 import ./sites { Mast, Roof }
 import ./survey { Rules }
+import ./sweep { House }
 
 type ElevationMetres = Decimal(2) where -20_000 <= it <= 20_000
 type HeightMetres = Decimal(2) where 0 <= it <= 20_000
@@ -20,6 +21,7 @@ data Options {
   roofs: cli.File,             // CSV with the columns name, x, y and height
   out: cli.File,               // the folder to write in
   max_pole: HeightMetres = 3,  // the tallest pole that an installer will put up
+  house: HeightMetres = 5,     // the height of the typical roof that the pictures are drawn for
   fill: ElevationMetres?,      // the height of cells with no data, which are otherwise refused
   flat: Bool,                  // leave out the curve of the earth
 }
@@ -30,6 +32,7 @@ Options is cli.Cli {
   roofs as "ROOFS",
   out as "-o --out FOLDER",
   max_pole as "--max-pole METRES",
+  house as "--house METRES",
   fill as "--fill METRES"
 }
 
@@ -73,8 +76,9 @@ fn write_outputs(inputs: Inputs, options: Options) {
   poles_path = output_path(options, "poles.csv")
   ranking_path = output_path(options, "ranking.csv")
 
-  rules = Rules { earth: if options.flat { :flat } else { :round } }
-  var gathered = Plan.new(roofs.size, options.max_pole.units)
+  house = House { height: options.house.units, max_pole: options.max_pole.units }
+  rules = Rules { earth: if options.flat { :flat } else { :round }, house }
+  var gathered = Plan.new(roofs.size, house.max_pole)
   for mast in masts { gathered.add(survey.survey(map, mast, roofs, rules).links) }
 
   ranked = gathered.ranking()

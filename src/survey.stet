@@ -1,16 +1,17 @@
 // Works out what one mast can see, by sweeping its wedges on all cores.
 import parallel
+import ./coverage { Coverage }
 import ./grid { Grid }
 import ./rays { Octant }
 import ./sites { Mast, Roof }
-import ./sweep { Link }
+import ./sweep { House, Link }
 import ./view { Earth, View }
 import ./wedge { Target }
 
-pub data Rules { earth: Earth }
+pub data Rules { earth: Earth, house: House }
 
 // There's a link for each roof that's on the map and in range, in the order of the roofs.
-pub data Survey { links: List<Link> }
+pub data Survey { links: List<Link>, coverage: Coverage }
 
 // `max_work` sets the size of the wedges, which changes nothing but the speed.
 pub fn survey(
@@ -40,8 +41,13 @@ pub fn survey(
     }
   }
 
-  wedges = Octant.all.flat_map(octant => wedge.divide(octant, targets[Int(octant)], max_work))
-  for found in parallel.map(wedges, piece => sweep.sweep(view, piece)) { links.extend(found) }
+  wedges = Octant.all.flat_map(octant => wedge.divide(view, octant, targets[Int(octant)], max_work))
+  findings = parallel.map(wedges, piece => sweep.sweep(view, piece, rules.house))
+  for found in findings { links.extend(found.links) }
   links.sort_by_int(link => link.roof)
-  Survey { links }
+
+  var covered = Coverage.empty(view.window())
+  covered.shades[covered.window.index_of(mast.cell)] = :in_sight
+  covered.paint(findings.map(found => found.patch))
+  Survey { links, coverage: covered }
 }

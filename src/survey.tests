@@ -1,8 +1,10 @@
+import ./coverage { Shade }
+import ./grid { Cell }
 import ./lengths
 import ./plain
 import ./worlds { SmallSide, Terrain, map_of, mast_at, metre, random_world, roof_at }
 
-const flat = Rules { earth: :flat }
+const flat = Rules { earth: :flat, house: House { height: 500, max_pole: 300 } }
 
 fn poles(map: Grid, mast: Mast, roofs: [Roof], rules: Rules) -> List<Int> {
   survey(map, mast, roofs, rules).links.map(link => link.pole)
@@ -47,6 +49,42 @@ test "every pole is the plain version's" (
   }
 
   expect survey(world.map, world.mast, world.roofs, Rules { ..flat, earth }).links == expected
+}
+
+test "every cell's shade is the plain version's" (
+  seed: u64,
+  columns: SmallSide,
+  rows: SmallSide,
+  terrain: Terrain,
+  earth: Earth,
+) {
+  world = random_world(seed, columns, rows, terrain)
+  (map, mast) = (world.map, world.mast)
+  house = House { height: terrain.spread / 3, max_pole: terrain.spread / 2 }
+  covered = survey(map, mast, [], Rules { earth, house }).coverage
+  var in_range = 0
+  for i in 0..columns * rows {
+    cell = Cell { column: i % columns, row: i / columns }
+    (east, south) = (cell.column - mast.cell.column, cell.row - mast.cell.row)
+    if i128(east * east + south * south) * map.cell_size * map.cell_size
+        > i128(mast.range) * mast.range {
+      continue
+    }
+
+    in_range += 1
+    pole = plain.pole(map, mast, cell, house.height, earth is :round)
+    expected: Shade = if pole == 0 {
+      :in_sight
+    } else if pole <= house.max_pole {
+      :needs_pole
+    } else {
+      :blocked
+    }
+
+    expect covered.shade_at(cell) == expected
+  }
+
+  expect covered.shades.count(shade => shade != :out_of_range) == in_range
 }
 
 test "the size of the wedges changes nothing" (

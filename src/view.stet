@@ -1,8 +1,9 @@
 // The map as it lies around one mast: in octants and rings, and measured up from the antenna.
+import ./coverage { Window }
 import ./grid { Cell, Grid }
 import ./lengths
-import ./rays { Octant }
-import ./sight { Offset, Ring }
+import ./rays { Boundary, Octant }
+import ./sight { Offset, Ring, parts }
 import ./sites { Mast }
 
 // Air bends radio waves toward the ground, which is usually allowed for by taking 4/3 of the
@@ -23,17 +24,34 @@ pub type View {
   // How far the earth has fallen away after each number of cells in a straight line. It grows with
   // the distance squared, so a cell's is the sum of two: for its ring, and for how far it's across.
   drops: List<Drop>,
+
+  // For each ring in range, the last cell whose center is in range of the center of the mast's.
+  last_in_range: List<Size>,
 }
 
 pub fn View.new(map: Grid, mast: Mast, earth: Earth) -> View {
+  from map
+
   // A roof in range may be a ring further out than any cell's center is, and a ray in that ring
   // reads the cell beyond it.
   last_ring = min(mast.range / map.cell_size + 1, max(map.columns, map.rows))
+  radius_squared = Int(i128(mast.range) * mast.range / map.cell_size / map.cell_size)
   View {
     map,
     origin: mast.cell,
     antenna: map.elevation(mast.cell) + mast.height,
     drops: List.filled_by(last_ring + 2, cells => drop_after(cells * map.cell_size, earth)),
+    last_in_range: List.filled_by(last_ring, ring => (radius_squared - ring * ring).isqrt()),
+  }
+}
+
+// The part of the map that has every cell in range.
+pub fn View.window(self) -> Window { Window.around(@origin, @last_in_range.size - 1, @map) }
+
+pub fn View.cell(self, octant: Octant, ring: Ring, across: Size) -> Cell {
+  Cell {
+    column: @origin.column + ring * octant.out_east + across * octant.across_east,
+    row: @origin.row + ring * octant.out_south + across * octant.across_south,
   }
 }
 
@@ -51,21 +69,39 @@ fn View.room(self, east: Int, south: Int) -> Size {
   if south > 0 { @map.rows - 1 - @origin.row } else { @origin.row }
 }
 
-pub fn View.room_across(self, octant: Octant) -> Size {
-  @room(octant.across_east, octant.across_south)
+// How many of a ring's cells, counting from the axis, are both on the map and in range.
+pub fn View.cells_in_view(self, octant: Octant, ring: Ring) -> Size {
+  if ring >= @last_in_range.size or ring > @room(octant.out_east, octant.out_south) { return 0 }
+  min(@last_in_range[ring], @room(octant.across_east, octant.across_south)) + 1
+}
+
+// Returns a ring past which no ray from `boundary` on has a cell in view.
+pub fn View.depth(self, octant: Octant, boundary: Boundary) -> Size {
+  // Those rays' cells only move away from the axis as the view narrows, so this can be a search.
+  var inside: Size = 0, outside: Size = @last_in_range.size
+  while outside - inside > 1 {
+    ring = (inside + outside) / 2
+    if boundary * ring / parts < @cells_in_view(octant, ring) {
+      inside = ring
+    } else {
+      outside = ring
+    }
+  }
+
+  inside
 }
 
 // Fills `strip` with the ground along a ring, from cell `first` on. A ray can pass just outside the
 // center of the map's last cell, so that cell's height carries on past the edge.
 pub fn View.read_ring(self, octant: Octant, ring: Ring, first: Size, edit strip: [Offset]) {
   columns = @map.columns
-  on_axis =
-    (@origin.row + ring * octant.out_south) * columns + @origin.column + ring * octant.out_east
+  on_axis = @cell(octant, ring, 0)
+  start = on_axis.row * columns + on_axis.column
   stride = octant.across_south * columns + octant.across_east
-  room = @room_across(octant)
+  room = @room(octant.across_east, octant.across_south)
   level = @antenna + @drops[ring]
   for i in 0..strip.size {
     across = first + i
-    strip[i] = Int(@map.ground[on_axis + min(across, room) * stride]) - level - @drops[across]
+    strip[i] = Int(@map.ground[start + min(across, room) * stride]) - level - @drops[across]
   }
 }

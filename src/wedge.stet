@@ -3,6 +3,7 @@
 import ./lengths { Height }
 import ./rays { Across, Boundary, Direction, Octant }
 import ./sight { Ring }
+import ./view { View }
 
 // `roof` is a position in the list of roofs.
 pub data Target { roof: Size, ring: Ring, across: Across, ray: Direction, height: Height }
@@ -10,8 +11,16 @@ pub data Target { roof: Size, ring: Ring, across: Across, ray: Direction, height
 // The targets are in order of their rings, and the sweep ends with ring `depth`.
 pub data Wedge { octant: Octant, from: Boundary, to: Boundary, depth: Size, targets: List<Target> }
 
-fn Wedge.new(octant: Octant, from: Boundary, to: Boundary, take targets: List<Target>) -> Wedge {
-  Wedge { octant, from, to, depth: targets.last()?.ring else 0, targets }
+fn Wedge.new(
+  view: View,
+  octant: Octant,
+  from: Boundary,
+  to: Boundary,
+  take targets: List<Target>,
+) -> Wedge {
+  // A roof can be in range though the center of its cell isn't.
+  depth = max(view.depth(octant, from), targets.last()?.ring else 0)
+  Wedge { octant, from, to, depth, targets }
 }
 
 // Work is counted in steps, each of which takes one ray across one ring. This many take about a
@@ -21,18 +30,23 @@ const steps_per_roof = 8
 
 // Covers an octant with wedges, and halves any that has more than `max_work`, down to a single ray.
 // So they're narrow where roofs are crowded or the view is long, and wide elsewhere.
-pub fn divide(octant: Octant, take targets: List<Target>, max_work: Size) -> List<Wedge> {
+pub fn divide(
+  view: View,
+  octant: Octant,
+  take targets: List<Target>,
+  max_work: Size,
+) -> List<Wedge> {
   targets.sort_by_int(target => target.ring)
   (from, to) = octant.boundaries()
-  var wedges = List<Wedge>(), waiting: List<Wedge> = [Wedge.new(octant, from, to, targets)]
+  var wedges = List<Wedge>(), waiting: List<Wedge> = [Wedge.new(view, octant, from, to, targets)]
   while waiting.pop() is some(wedge) {
     fan = wedge.fan()
     if fan.count < 2 or wedge.work() <= max_work {
       wedges.push(wedge)
     } else {
       middle = fan.ray(fan.count / 2)
-      waiting.push(wedge.narrowed(middle, wedge.to))
-      waiting.push(wedge.narrowed(wedge.from, middle))
+      waiting.push(wedge.narrowed(view, middle, wedge.to))
+      waiting.push(wedge.narrowed(view, wedge.from, middle))
     }
   }
 
@@ -41,8 +55,8 @@ pub fn divide(octant: Octant, take targets: List<Target>, max_work: Size) -> Lis
 
 fn Wedge.work(self) -> Int { @fan().count * @depth + @targets.size * steps_per_roof }
 
-fn Wedge.narrowed(self, from: Boundary, to: Boundary) -> Wedge {
-  Wedge.new(@octant, from, to, @targets.filter(target => from <= target.ray < to))
+fn Wedge.narrowed(self, view: View, from: Boundary, to: Boundary) -> Wedge {
+  Wedge.new(view, @octant, from, to, @targets.filter(target => from <= target.ray < to))
 }
 
 // Evenly spaced rays.
