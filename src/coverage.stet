@@ -31,6 +31,27 @@ pub fn Coverage.empty(window: Window) -> Coverage {
 
 pub inline fn Coverage.shade_at(self, cell: Cell) -> Shade { @shades[@window.index_of(cell)] }
 
+// Gives each cell the better of its own shade and the one that it has in a part of this window.
+pub fn Coverage.improve(edit self, part: Coverage) {
+  (columns, inner) = (@window.columns, part.window)
+  (left, top) = (inner.left - @window.left, inner.top - @window.top)
+  edit rows = @shades[top * columns..(top + inner.rows) * columns]
+  rows.parallel_chunks(columns, (start, edit row) => {
+    keep_better(
+      edit row[left..left + inner.columns],
+      part.shades.chunk(start / columns, inner.columns),
+    )
+  })
+}
+
+simd fn keep_better(edit shades: [Shade], others: [Shade]) {
+  require shades.size == others.size
+
+  for i, other in others {
+    shades[i] = if Int(other) > Int(shades[i]) { other } else { shades[i] }
+  }
+}
+
 // Neighboring cells of one ring, whose shades start at `offset` in their Patch.
 pub data Run { start: Cell, count: Size, offset: Size }
 
@@ -68,4 +89,19 @@ inline fn rows_within(band: Window, run: Run, south: Int) -> (Int, Int) {
   }
 
   (0, if 0 <= row < band.rows { run.count } else { 0 })
+}
+
+test "each cell keeps its best shade" {
+  var whole = Coverage.empty(Window { left: 0, top: 0, columns: 3, rows: 2 })
+  whole.improve(Coverage {
+    window: Window { left: 1, top: 0, columns: 2, rows: 2 },
+    shades: [:blocked, :out_of_range, :in_sight, :blocked],
+  })
+
+  whole.improve(Coverage {
+    window: Window { left: 1, top: 1, columns: 2, rows: 1 },
+    shades: [:needs_pole, :needs_pole],
+  })
+
+  expect whole.shades.map(shade => Int(shade)) == [0, 1, 0, 0, 3, 2]
 }

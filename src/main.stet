@@ -1,11 +1,14 @@
 // rooftops MAP MASTS ROOFS --out FOLDER
 //
-// Reads and checks all of the input, surveys each mast in turn, and then writes the tables.
+// Reads and checks all of the input, surveys and draws each mast in turn, and then writes the
+// tables.
 import cli
 import io
 import system
 import ./ascii_grid
+import ./coverage { Coverage, Window }
 import ./grid { Grid }
+import ./picture { Pixels }
 import ./plan { Plan }
 import ./sites { Mast, Roof }
 import ./survey { Rules }
@@ -22,6 +25,7 @@ data Options {
   out: cli.File,               // the folder to write in
   max_pole: HeightMetres = 3,  // the tallest pole that an installer will put up
   house: HeightMetres = 5,     // the height of the typical roof that the pictures are drawn for
+  pixels: Pixels = 1600,       // the most that a picture measures on a side
   fill: ElevationMetres?,      // the height of cells with no data, which are otherwise refused
   flat: Bool,                  // leave out the curve of the earth
 }
@@ -58,8 +62,8 @@ fn read_sites<T: Owned>(file: cli.File, parse: fn(Str) -> T fails sites.Problem)
   }
 }
 
-// Returns the path of an output, unless writing there would destroy an input.
-fn output_path(options: Options, name: Str) -> Path {
+// Outputs aren't synced, since another run can make them again. An input can't be made again.
+fn save(options: Options, name: Str, contents: [u8]) {
   path: Path = "{options.out.path()}/{name}"
   for input in [options.map, options.masts, options.roofs] {
     if io.is_same_file(input.path(), path) {
@@ -67,23 +71,38 @@ fn output_path(options: Options, name: Str) -> Path {
     }
   }
 
-  path
+  io.save(path, contents, durable: false)
+}
+
+// Surveys the masts one at a time, so that only one's cells are in memory, and saves their
+// pictures.
+fn survey_masts(inputs: Inputs, options: Options) -> Plan {
+  (map, roofs) = (inputs.map, inputs.roofs)
+  house = House { height: options.house.units, max_pole: options.max_pole.units }
+  rules = Rules { earth: if options.flat { :flat } else { :round }, house }
+  var gathered = Plan.new(roofs.size, house.max_pole), overall = Coverage.empty(Window.whole(map))
+  for index, mast in inputs.masts {
+    found = survey.survey(map, mast, roofs, rules)
+    gathered.add(found.links)
+    overall.improve(found.coverage)
+    dots = gathered.dots_for(found.links, roofs)
+    file = picture.draw(map, found.coverage, dots, [mast.cell], options.pixels)
+    save(options, plan.picture_name(index), file)
+  }
+
+  mast_cells = inputs.masts.map(mast => mast.cell)
+  file = picture.draw(map, overall, gathered.all_dots(roofs), mast_cells, options.pixels)
+  save(options, "coverage.png", file)
+  gathered
 }
 
 fn write_outputs(inputs: Inputs, options: Options) {
-  (map, masts, roofs) = (inputs.map, inputs.masts, inputs.roofs)
+  (masts, roofs) = (inputs.masts, inputs.roofs)
   io.make_folders(options.out.path())
-  poles_path = output_path(options, "poles.csv")
-  ranking_path = output_path(options, "ranking.csv")
-
-  house = House { height: options.house.units, max_pole: options.max_pole.units }
-  rules = Rules { earth: if options.flat { :flat } else { :round }, house }
-  var gathered = Plan.new(roofs.size, house.max_pole)
-  for mast in masts { gathered.add(survey.survey(map, mast, roofs, rules).links) }
-
+  gathered = survey_masts(inputs, options)
   ranked = gathered.ranking()
-  io.save(poles_path, gathered.poles_csv(ranked, masts, roofs))
-  io.save(ranking_path, gathered.ranking_csv(ranked, masts))
+  save(options, "poles.csv", gathered.poles_csv(ranked, masts, roofs))
+  save(options, "ranking.csv", gathered.ranking_csv(ranked, masts))
   io.with_stdout(add => add(gathered.summary(ranked, masts, roofs)))
 }
 

@@ -1,5 +1,5 @@
 // These tests run the real main on a simulated machine.
-import server/scenarios { CommandResult, read_file, run_command, write_file }
+import server/scenarios { CommandResult, read_file, read_file_bytes, run_command, write_file }
 
 // A strip of land from west to east, with a hill between x = 20 and x = 30.
 const map = "ncols 8\nnrows 1\nxllcorner 0\nyllcorner 0\ncellsize 10\n0 0 15 0 0 0 0 0\n"
@@ -22,10 +22,10 @@ test "it writes each roof's pole and the ranking" with scenarios {
   with_tool(() => {
     expect run_command("map masts roofs -o out") == CommandResult {
       stdout: """
-        rank  mast   new  total  alone
-           1  East     2      2      2
-           2  West     1      3      1
-           3  Spare    0      3      1
+        rank  mast   new  total  alone  picture
+           1  East     2      2      2  mast-3.png
+           2  West     1      3      1  mast-1.png
+           3  Spare    0      3      1  mast-2.png
 
         roofs: 3 in_sight, 0 needs_pole, 0 blocked, 1 out_of_range, 1 off_map
 
@@ -41,8 +41,25 @@ test "it writes each roof's pole and the ranking" with scenarios {
       Ed,off_map,,,,
 
       """
-    expect read_file("out/ranking.csv")
-      == "rank,mast,new,total,alone\n1,East,2,2,2\n2,West,1,3,1\n3,Spare,0,3,1\n"
+    expect read_file("out/ranking.csv") == """
+      rank,mast,new,total,alone,picture
+      1,East,2,2,2,mast-3.png
+      2,West,1,3,1,mast-1.png
+      3,Spare,0,3,1,mast-2.png
+
+      """
+  })
+}
+
+test "it draws the whole map, and each mast's surroundings" with scenarios {
+  with_tool(() => {
+    expect run_command("map masts roofs -o out --pixels 40").exit_code == 0
+    sizes = ["coverage", "mast-1", "mast-2", "mast-3"].map(name => {
+      file = read_file_bytes("out/{name}.png") else []
+      "{file.be32(16) else 0} by {file.be32(20) else 0}"
+    })
+
+    expect sizes == ["40 by 5", "40 by 8", "39 by 13", "40 by 8"]
   })
 }
 

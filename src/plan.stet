@@ -1,7 +1,8 @@
-// Gathers the masts' surveys into the tables that the command writes.
+// Gathers the masts' surveys into the tables that the command writes, and the dots in its pictures.
 import csv
 import unicode
 import ./lengths { Height, metres }
+import ./picture { Dot }
 import ./ranking { Offer, Ranking }
 import ./sites { Mast, Roof }
 import ./sweep { Link }
@@ -25,15 +26,39 @@ pub fn Plan.add(edit self, links: [Link]) {
     @shortest[link.roof] = Offer { mast: @served.size, pole: link.pole }
   }
 
-  @served.push(links.filter(link => link.pole <= @max_pole))
+  @served.push(links.filter(link => @allows(link.pole)))
 }
+
+fn Plan.allows(self, pole: Size) -> Bool { pole <= @max_pole }
+
+// The roofs in one mast's range, for its picture.
+pub fn Plan.dots_for(self, links: [Link], roofs: [Roof]) -> List<Dot> {
+  links.map(link => Dot {
+    cell: roofs[link.roof].cell else panic("only a roof on the map has a link"),
+    is_served: @allows(link.pole),
+  })
+}
+
+// Every roof on the map, for the picture of all the masts.
+pub fn Plan.all_dots(self, roofs: [Roof]) -> List<Dot> {
+  var dots = List<Dot>()
+  for index, roof in roofs {
+    cell = roof.cell else continue
+    dots.push(Dot { cell, is_served: @shortest[index] is some(offer) and @allows(offer.pole) })
+  }
+
+  dots
+}
+
+// Pictures go by number, since a mast's name needn't be a valid name for a file.
+pub fn picture_name(mast: Size) -> Text { "mast-{mast + 1}.png" }
 
 pub fn Plan.ranking(self) -> Ranking { ranking.rank(@served, @shortest.size) }
 
 fn Plan.status(self, roof: Roof, shortest: Offer?) -> Status {
   if roof.cell is none { return :off_map }
   offer = shortest else return :out_of_range
-  if offer.pole == 0 { :in_sight } else if offer.pole <= @max_pole { :needs_pole } else { :blocked }
+  if offer.pole == 0 { :in_sight } else if @allows(offer.pole) { :needs_pole } else { :blocked }
 }
 
 pub fn Plan.poles_csv(self, ranked: Ranking, masts: [Mast], roofs: [Roof]) -> Text {
@@ -61,11 +86,18 @@ fn write_offer(edit out: csv.Writer, offer: Offer?, masts: [Mast]) {
 }
 
 fn Plan.ranking_rows(self, ranked: Ranking, masts: [Mast]) -> List<List<Text>> {
-  var rows: List<List<Text>> = [["rank", "mast", "new", "total", "alone"]], total = 0
+  var rows: List<List<Text>> = [["rank", "mast", "new", "total", "alone", "picture"]], total = 0
   for pick in ranked.picks {
     total += pick.new_customers
     alone = @served[pick.mast].size
-    rows.push(["{rows.size}", masts[pick.mast].name, "{pick.new_customers}", "{total}", "{alone}"])
+    rows.push([
+      "{rows.size}",
+      masts[pick.mast].name,
+      "{pick.new_customers}",
+      "{total}",
+      "{alone}",
+      picture_name(pick.mast),
+    ])
   }
 
   rows
