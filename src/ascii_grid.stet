@@ -152,7 +152,23 @@ type BadWord = bad_height | no_data
 
 fn parse_piece(text: [u8], no_data: [u8]?, fill: Elevation?) -> Piece {
   var ground = List<Ground>(), at: Size = 0
+  ground.reserve(text.size / 2 + 1)
+  mark_elevation = if no_data is some(mark) { lengths.read_elevation(mark) } else { none }
   loop {
+    // Nearly every word is a plain number that's nothing like the mark, and then one blank.
+    while lengths.scan_elevation(text, at) is some((elevation, end)) {
+      if not (end < text.size and blank.has(text[end])) { break }
+      if mark_elevation is some(mark) and (elevation - mark).abs() <= 1 { break }
+      ground.push(i32(elevation))
+      at = end + 1
+    }
+
+    // The rest are extra blanks, and words that need the full reader.
+    if at < text.size and blank.has(text[at]) {
+      at = text.skip(at, blank)
+      continue
+    }
+
     word = next_word(text, edit at)
     if word.is_empty() { return Piece { ground, stopped_at: none } }
     if no_data is some(mark) and is_same_number(word, mark) {

@@ -31,6 +31,34 @@ pub fn read_coordinate(text: [u8]) -> Coordinate? { Coordinate.of(try read_scale
 pub fn read_range(text: [u8]) -> Range? { Range.of(try read_scaled(text, 6)) }
 pub fn read_cell_size(text: [u8]) -> CellSize? { CellSize.of(try read_scaled(text, 6)) }
 
+// A quick `read_elevation` for the way that maps usually write one, as in -123.456. It reads from
+// `start`, and also returns where the number ends. Returns none for what it can't read.
+pub inline fn scan_elevation(text: [u8], start: Size) -> (Elevation, Size)? {
+  is_negative = text.get(start) == '-'
+  first_digit = start + Int(is_negative)
+  var at = first_digit, value = 0
+  while at < text.size and text[at].is_digit() and value <= max_height {
+    value = 10 * value + Int(text[at] - '0')
+    at += 1
+  }
+
+  if at == first_digit { return none }
+  var thousandths = 1000 * value
+  if text.get(at) == '.' {
+    at += 1
+    for weight in [100, 10, 1] {
+      if not (at < text.size and text[at].is_digit()) { break }
+      thousandths += weight * Int(text[at] - '0')
+      at += 1
+    }
+
+    while at < text.size and text[at].is_digit() { at += 1 }
+  }
+
+  centimetres = (thousandths + 5) / 10
+  (try Elevation.of(if is_negative { -centimetres } else { centimetres }), at)
+}
+
 // Writes centimetres as metres, as in 12.05.
 pub fn metres(centimetres: Size) -> Text { "{centimetres / 100}.{(centimetres % 100).zero_pad(2)}" }
 

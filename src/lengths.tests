@@ -29,3 +29,19 @@ test "each kind of length has its limits" {
 }
 
 test "what's written reads back" (height: Height) { expect read_height(metres(height)) == height }
+
+test "the quick reader agrees with the full one" (
+  whole: u16,
+  fraction: List<u8>,
+  is_negative: Bool,
+) {
+  digits = fraction.map(byte => "{byte % 10}").join("")
+  text = "{if is_negative { "-" } else { "" }}{whole}{each("", ".{digits}")}"
+  expect scan_elevation("1 {text}{each("", " 2")}", 2)
+    == read_elevation(text).map(elevation => (elevation, 2 + text.size))
+}
+
+test "the quick reader leaves unusual numbers alone" {
+  expect scan_elevation(each("", "-", "+1", ".5", "nan", "99999999999999999999999"), 0) is none
+  expect scan_elevation("1e3", 0) == (100, 1)
+}
