@@ -55,7 +55,8 @@ simd fn keep_better(edit shades: [Shade], others: [Shade]) {
 // Neighboring cells of one ring, whose shades start at `offset` in their Patch.
 pub data Run { start: Cell, count: Size, offset: Size }
 
-// The shades that one wedge found. Each run steps this far east and south from cell to cell.
+// The shades that one wedge found, apart from rings that it found wholly blocked. Each run steps
+// this far east and south from cell to cell.
 pub data Patch { east: Int, south: Int, runs: List<Run>, shades: List<Shade> }
 
 const band_count = 16

@@ -46,7 +46,7 @@ pub fn survey(
   for found in findings { links.extend(found.links) }
   links.sort_by_int(link => link.roof)
 
-  var covered = Coverage.empty(view.window())
+  var covered = view.blocked_coverage()
   covered.shades[covered.window.index_of(mast.cell)] = :in_sight
   covered.paint(findings.map(found => found.patch))
   Survey { links, coverage: covered }

@@ -10,6 +10,10 @@ fn poles(map: Grid, mast: Mast, roofs: [Roof], rules: Rules) -> List<Int> {
   survey(map, mast, roofs, rules).links.map(link => link.pole)
 }
 
+fn shade_for(pole: Int, house: House) -> Shade {
+  if pole == 0 { :in_sight } else if pole <= house.max_pole { :needs_pole } else { :blocked }
+}
+
 test "a hill hides what's behind it" {
   map = map_of(5, 10, [0, 0, 1500, 0, 0])
   roofs = List.filled_by(5, column => roof_at(map, column, 0, 500))
@@ -73,18 +77,29 @@ test "every cell's shade is the plain version's" (
 
     in_range += 1
     pole = plain.pole(map, mast, cell, house.height, earth is :round)
-    expected: Shade = if pole == 0 {
-      :in_sight
-    } else if pole <= house.max_pole {
-      :needs_pole
-    } else {
-      :blocked
-    }
-
-    expect covered.shade_at(cell) == expected
+    expect covered.shade_at(cell) == shade_for(pole, house)
   }
 
   expect covered.shades.count(shade => shade != :out_of_range) == in_range
+}
+
+// The sweep passes over rings in shadow, so these ridges each rise out of the last one's.
+test "ground that rises out of a long shadow is found" {
+  map = map_of(64, 10, List.filled_by(64 * 24, i => {
+    (column, row) = (i % 64, i / 64)
+    i32(if (column + row / 3) % 15 == 14 { column * column * 3 + row * 40 } else { row * 7 % 50 })
+  }))
+
+  mast = mast_at(map, 1, 9, 400)
+  roofs = List.filled_by(64 * 24, i => roof_at(map, i % 64, i / 64, flat.house.height))
+  found = survey(map, mast, roofs, flat, each(0, 900, 1 << 19))
+  for i, link in found.links {
+    pole = plain.pole(map, mast, Cell { column: i % 64, row: i / 64 }, flat.house.height, false)
+    expect link.pole == pole
+    expect found.coverage.shades[i] == shade_for(pole, flat.house)
+  }
+
+  expect found.links.size == roofs.size
 }
 
 test "the size of the wedges changes nothing" (

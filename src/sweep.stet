@@ -14,6 +14,9 @@ pub data House { height: Height, max_pole: Height }
 
 pub data Findings { links: List<Link>, patch: Patch }
 
+// How many rings a sweep crosses before it looks for its lowest horizon again.
+const rings_per_refresh = 8
+
 pub fn sweep(view: View, wedge: Wedge, house: House) -> Findings {
   (octant, fan) = (wedge.octant, wedge.fan())
   var patch = Patch { east: octant.across_east, south: octant.across_south, runs: [], shades: [] }
@@ -21,11 +24,14 @@ pub fn sweep(view: View, wedge: Wedge, house: House) -> Findings {
 
   var links = List<Link>(), horizons = List.filled(fan.count, sight.open_sky)
   var buffer = List<Offset>.filled(fan.count + 2, 0)
+
+  // No ray's horizon is below this. Horizons only rise, so that stays true as it gets out of date.
+  var lowest = sight.open_sky, rings_crossed = 0
   for ring in 1..=wedge.depth {
     // The strip has the cells on both sides of every ray.
     first = (fan.first * ring) >> part_bits
     edit strip = buffer[..((fan.ray(fan.count - 1) * ring) >> part_bits) + 2 - first]
-    view.read_ring(octant, ring, first, edit strip)
+    highest = view.read_ring(octant, ring, first, edit strip)
 
     // A ring is judged before it's crossed, since only nearer ground can hide it.
     while wedge.targets.get(links.size) is some(target) and target.ring == ring {
@@ -33,6 +39,9 @@ pub fn sweep(view: View, wedge: Wedge, house: House) -> Findings {
       pole = horizons[fan.position_of(target.ray)].pole_for(top, ring)
       links.push(Link { roof: target.roof, pole })
     }
+
+    // Much of a hilly map is in shadow, where every cell is blocked and no horizon changes.
+    if shade(lowest, highest, ring, house) is :blocked { continue }
 
     from = rays.first_cell(ring, wedge.from)
     to = min(rays.first_cell(ring, wedge.to), view.cells_in_view(octant, ring))
@@ -46,9 +55,17 @@ pub fn sweep(view: View, wedge: Wedge, house: House) -> Findings {
     }
 
     cross_ring(edit horizons, fan, ring, strip)
+    rings_crossed += 1
+    if rings_crossed % rings_per_refresh == 0 { lowest = lowest_of(horizons) }
   }
 
   Findings { links, patch }
+}
+
+fn lowest_of(horizons: [Slope]) -> Slope {
+  var lowest = horizons[0]
+  for horizon in horizons { lowest = lowest.lower(horizon) }
+  lowest
 }
 
 inline fn shade(horizon: Slope, ground: Offset, ring: Ring, house: House) -> Shade {

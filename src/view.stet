@@ -1,5 +1,5 @@
 // The map as it lies around one mast: in octants and rings, and measured up from the antenna.
-import ./coverage { Window }
+import ./coverage { Coverage, Window }
 import ./grid { Cell, Grid }
 import ./lengths
 import ./rays { Boundary, Octant }
@@ -45,8 +45,18 @@ pub fn View.new(map: Grid, mast: Mast, earth: Earth) -> View {
   }
 }
 
-// The part of the map that has every cell in range.
-pub fn View.window(self) -> Window { Window.around(@origin, @last_in_range.size - 1, @map) }
+// Returns the part of the map that has every cell in range, with all of those cells blocked.
+pub fn View.blocked_coverage(self) -> Coverage {
+  window = Window.around(@origin, @last_in_range.size - 1, @map)
+  middle = @origin.column - window.left
+  var covered = Coverage.empty(window)
+  covered.shades.parallel_chunks(window.columns, (start, edit row) => {
+    half = @last_in_range[(window.top + start / window.columns - @origin.row).abs()]
+    row[max(middle - half, 0)..min(middle + half + 1, row.size)].fill(:blocked)
+  })
+
+  covered
+}
 
 pub fn View.cell(self, octant: Octant, ring: Ring, across: Size) -> Cell {
   Cell {
@@ -91,9 +101,16 @@ pub fn View.depth(self, octant: Octant, boundary: Boundary) -> Size {
   inside
 }
 
-// Fills `strip` with the ground along a ring, from cell `first` on. A ray can pass just outside the
-// center of the map's last cell, so that cell's height carries on past the edge.
-pub fn View.read_ring(self, octant: Octant, ring: Ring, first: Size, edit strip: [Offset]) {
+// Fills `strip` with the ground along a ring, from cell `first` on, and returns the highest. A ray
+// can pass just outside the center of the map's last cell, so that cell's height carries on past
+// the edge.
+pub fn View.read_ring(
+  self,
+  octant: Octant,
+  ring: Ring,
+  first: Size,
+  edit strip: [Offset],
+) -> Offset {
   columns = @map.columns
   on_axis = @cell(octant, ring, 0)
   start = on_axis.row * columns + on_axis.column
@@ -104,4 +121,6 @@ pub fn View.read_ring(self, octant: Octant, ring: Ring, first: Size, edit strip:
     across = first + i
     strip[i] = Int(@map.ground[start + min(across, room) * stride]) - level - @drops[across]
   }
+
+  strip.max() else panic("a strip has cells")
 }
