@@ -10,6 +10,7 @@ import ./coverage { Coverage, Window }
 import ./grid { Grid }
 import ./picture { Pixels }
 import ./plan { Plan }
+import ./roof_index { RoofIndex }
 import ./sites { Mast, Roof }
 import ./survey { Rules }
 import ./sweep { House }
@@ -81,13 +82,14 @@ fn survey_masts(inputs: Inputs, options: Options) -> Plan {
   house = House { height: options.house.units, max_pole: options.max_pole.units }
   rules = Rules { earth: if options.flat { :flat } else { :round }, house }
   var gathered = Plan.new(roofs.size, house.max_pole), overall = Coverage.empty(Window.whole(map))
-  for index, mast in inputs.masts {
-    found = survey.survey(map, mast, roofs, rules)
+  index = RoofIndex.new(roofs)
+  for number, mast in inputs.masts {
+    found = survey.survey(map, mast, index, rules)
     gathered.add(found.links)
     overall.improve(found.coverage)
     dots = gathered.dots_for(found.links, roofs)
     file = picture.draw(map, found.coverage, dots, [mast.cell], options.pixels)
-    save(options, plan.picture_name(index), file)
+    save(options, plan.picture_name(number), file)
   }
 
   mast_cells = inputs.masts.map(mast => mast.cell)

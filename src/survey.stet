@@ -3,7 +3,8 @@ import parallel
 import ./coverage { Coverage }
 import ./grid { Grid }
 import ./rays { Octant }
-import ./sites { Mast, Roof }
+import ./roof_index { RoofIndex }
+import ./sites { Mast }
 import ./sweep { House, Link }
 import ./view { Earth, View }
 import ./wedge { Target }
@@ -17,27 +18,21 @@ pub data Survey { links: List<Link>, coverage: Coverage }
 pub fn survey(
   map: Grid,
   mast: Mast,
-  roofs: [Roof],
+  index: RoofIndex,
   rules: Rules,
   max_work: Size = wedge.usual_work,
 ) -> Survey {
   view = View.new(map, mast, rules.earth)
   var links = List<Link>(), targets = Octant.all.map(_ => List<Target>())
-  for index, roof in roofs {
-    cell = roof.cell else continue
-    if not mast.reaches(roof.at) { continue }
+  for roof in index.in_range_of(mast) {
+    cell = index.roofs[roof].cell else continue
+    height = index.roofs[roof].height
     if rays.place_of(cell.column - mast.cell.column, cell.row - mast.cell.row) is some(place) {
       (ring, across) = (place.ring, place.across)
       ray = rays.owner(ring, across)
-      targets[Int(place.octant)].push(Target {
-        roof: index,
-        ring,
-        across,
-        ray,
-        height: roof.height,
-      })
+      targets[Int(place.octant)].push(Target { roof, ring, across, ray, height })
     } else {
-      links.push(Link { roof: index, pole: 0 })  // Nothing stands between a mast and its own cell.
+      links.push(Link { roof, pole: 0 })  // Nothing stands between a mast and its own cell.
     }
   }
 

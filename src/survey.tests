@@ -2,12 +2,23 @@ import ./coverage { Shade }
 import ./grid { Cell }
 import ./lengths
 import ./plain
+import ./sites { Roof }
 import ./worlds { SmallSide, Terrain, map_of, mast_at, metre, random_world, roof_at }
 
 const flat = Rules { earth: :flat, house: House { height: 500, max_pole: 300 } }
 
+fn survey_of(
+  map: Grid,
+  mast: Mast,
+  roofs: [Roof],
+  rules: Rules,
+  max_work: Size = wedge.usual_work,
+) -> Survey {
+  survey(map, mast, RoofIndex.new(roofs), rules, max_work)
+}
+
 fn poles(map: Grid, mast: Mast, roofs: [Roof], rules: Rules) -> List<Int> {
-  survey(map, mast, roofs, rules).links.map(link => link.pole)
+  survey_of(map, mast, roofs, rules).links.map(link => link.pole)
 }
 
 fn shade_for(pole: Int, house: House) -> Shade {
@@ -52,7 +63,7 @@ test "every pole is the plain version's" (
     expected.push(Link { roof: index, pole })
   }
 
-  expect survey(world.map, world.mast, world.roofs, Rules { ..flat, earth }).links == expected
+  expect survey_of(world.map, world.mast, world.roofs, Rules { ..flat, earth }).links == expected
 }
 
 test "every cell's shade is the plain version's" (
@@ -65,7 +76,7 @@ test "every cell's shade is the plain version's" (
   world = random_world(seed, columns, rows, terrain)
   (map, mast) = (world.map, world.mast)
   house = House { height: terrain.spread / 3, max_pole: terrain.spread / 2 }
-  covered = survey(map, mast, [], Rules { earth, house }).coverage
+  covered = survey_of(map, mast, [], Rules { earth, house }).coverage
   var in_range = 0
   for i in 0..columns * rows {
     cell = Cell { column: i % columns, row: i / columns }
@@ -92,7 +103,7 @@ test "ground that rises out of a long shadow is found" {
 
   mast = mast_at(map, 1, 9, 400)
   roofs = List.filled_by(64 * 24, i => roof_at(map, i % 64, i / 64, flat.house.height))
-  found = survey(map, mast, roofs, flat, each(0, 900, 1 << 19))
+  found = survey_of(map, mast, roofs, flat, each(0, 900, 1 << 19))
   for i, link in found.links {
     pole = plain.pole(map, mast, Cell { column: i % 64, row: i / 64 }, flat.house.height, false)
     expect link.pole == pole
@@ -110,8 +121,8 @@ test "the size of the wedges changes nothing" (
   max_work: u8,
 ) {
   world = random_world(seed, columns, rows, terrain)
-  expect survey(world.map, world.mast, world.roofs, flat, max_work)
-    == survey(world.map, world.mast, world.roofs, flat)
+  expect survey_of(world.map, world.mast, world.roofs, flat, max_work)
+    == survey_of(world.map, world.mast, world.roofs, flat)
 }
 
 test "raising a mast never loses a roof or lengthens a pole" (
@@ -124,8 +135,8 @@ test "raising a mast never loses a roof or lengthens a pole" (
   world = random_world(seed, side, side, terrain)
   rules = Rules { ..flat, earth }
   raised = Mast { ..world.mast, height: min(world.mast.height + lift, lengths.max_height) }
-  before = survey(world.map, world.mast, world.roofs, rules).links
-  after = survey(world.map, raised, world.roofs, rules).links
+  before = survey_of(world.map, world.mast, world.roofs, rules).links
+  after = survey_of(world.map, raised, world.roofs, rules).links
   expect after.map(link => link.roof) == before.map(link => link.roof)
   for i, link in after { expect link.pole <= before[i].pole }
 }
@@ -133,7 +144,7 @@ test "raising a mast never loses a roof or lengthens a pole" (
 test "a longer range changes no pole" (seed: u64, side: SmallSide, terrain: Terrain) {
   world = random_world(seed, side, side, terrain)
   all = poles(world.map, Mast { ..world.mast, range: 1_000_000 * metre }, world.roofs, flat)
-  for link in survey(world.map, world.mast, world.roofs, flat).links {
+  for link in survey_of(world.map, world.mast, world.roofs, flat).links {
     expect link.pole == all[link.roof]
   }
 }
