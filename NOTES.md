@@ -19,4 +19,26 @@
 4. A roof beyond a mast's range never counts for it.
 5. No customer is counted as new twice, and each mast in the ranking adds at least as many as any
    below it would have.
-6. A damaged or incomplete input is refused, and never guessed at.
+6. A height that's missing or can't be read is refused, and never guessed at.
+
+## Other rules
+- Heights are rounded to the nearest centimetre, and positions to the nearest micron. A pole is
+  rounded up.
+- So that slopes compare exactly in 64 bits, a map has at most 262,144 cells on a side, heights are
+  within 20 km, and a range is at most 1,000 km. Positions are within a million km, and a cell is
+  from 1 cm to 10 km wide, which refuses most maps that are in degrees.
+- Range is measured on the level, between the positions as given. A roof at exactly the range counts.
+  The pictures measure it between the centers of cells.
+- A cell includes its west and south edges. A mast that's off the map is refused, but a roof that's
+  off it is only listed as `off_map`.
+- A roof in the mast's own cell, or in one next to it, is always in sight if it's in range.
+- Only the map can block a line. Other customers' roofs don't.
+- A ray that passes outside the center of the map's last cell finds that cell's height there.
+- Names can't be blank, and can't be repeated within a file. Columns may be in any order and either
+  case, and extra ones are ignored.
+- A tie, for the shortest pole or in the ranking, goes to the mast that's listed first.
+- In the CSV files, a name that a spreadsheet would run as a formula gets a ' in front.
+- A small picture is enlarged by up to 16 times. In one that's reduced, each pixel shows the cell in
+  its middle.
+- Each output file is replaced whole, and never if it's one of the inputs. Other files in the folder
+  stay, including the pictures from an earlier run that had more masts.
