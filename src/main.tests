@@ -1,5 +1,6 @@
 // These tests run the real main on a simulated machine.
 import server/scenarios { CommandResult, read_file, read_file_bytes, run_command, write_file }
+import ./seen { SeenDot }
 
 // A strip of land from west to east, with a hill between x = 20 and x = 30.
 const map = "ncols 8\nnrows 1\nxllcorner 0\nyllcorner 0\ncellsize 10\n0 0 15 0 0 0 0 0\n"
@@ -60,6 +61,18 @@ test "it draws the whole map, and each mast's surroundings" with scenarios {
     })
 
     expect sizes == ["40 by 5", "40 by 8", "39 by 13", "40 by 8"]
+  })
+}
+
+fn dots_in(name: Str) -> List<SeenDot> {
+  seen.dots(read_file_bytes("out/{name}") else panic("{name} wasn't written"))
+}
+
+test "a roof's dot is blue if the picture's own mast serves it, and red if not" with scenarios {
+  with_tool(() => {
+    expect run_command("map masts roofs -o out").exit_code == 0
+    expect dots_in("mast-1.png") == [(1, 0, :blue), (3, 0, :red), (4, 0, :red)]
+    expect dots_in("mast-3.png") == [(-2, 0, :blue), (-1, 0, :blue)]
   })
 }
 
