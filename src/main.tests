@@ -76,6 +76,103 @@ test "a roof's dot is blue if the picture's own mast serves it, and red if not" 
   })
 }
 
+// Returns a map of level ground, with its corner at 0,0.
+fn level_map(columns: Int, rows: Int, cell_metres: Int) -> Text {
+  header = "ncols {columns}\nnrows {rows}\nxllcorner 0\nyllcorner 0\ncellsize {cell_metres}\n"
+  header + "0 ".repeat(columns * rows)
+}
+
+// Runs the command on these files, which it has to accept, and returns what it prints.
+fn run_on(map_text: Str, mast_rows: [Str], roof_rows: [Str], options: Str = "") -> Text {
+  write_file("map", map_text)
+  write_file("masts", "name,x,y,height,range\n" + mast_rows.join("\n"))
+  write_file("roofs", "name,x,y,height\n" + roof_rows.join("\n"))
+  result = run_command("map masts roofs --out out {options}")
+  expect (result.exit_code, result.stderr) == (0, "")
+  result.stdout
+}
+
+fn pole_rows() -> List<Text> {
+  (read_file("out/poles.csv") else panic("poles.csv wasn't written")).lines()[1..]
+    .map(row => "{row}")
+}
+
+// What's printed when Hill is the only mast.
+fn hill_summary(in_sight: Int, blocked: Int = 0, out_of_range: Int = 0) -> Text {
+  """
+    rank  mast  new  total  alone  picture
+       1  Hill    {in_sight}      {in_sight}      {in_sight}  mast-1.png
+
+    roofs: {in_sight} in_sight, 0 needs_pole, {blocked} blocked, {out_of_range} out_of_range, 0 off_map
+
+    """
+}
+
+test "a roof in range has a row and a dot, though its cell's center is out of range"
+    with scenarios {
+  with_tool(() => {
+    expect run_on(level_map(7, 3, 10), ["Hill,32,15,10,25"], ["Farm,8,15,5"]) == hill_summary(1)
+    expect pole_rows() == ["Farm,in_sight,Hill,0.00,Hill,0.00"]
+    expect dots_in("mast-1.png") == [(-3, 0, :blue)]
+  })
+}
+
+test "a roof at the north end of the range has a dot" with scenarios {
+  with_tool(() => {
+    expect run_on(level_map(3, 7, 10), ["Hill,15,38,10,25"], ["Farm,15,62,5"]) == hill_summary(1)
+    expect dots_in("mast-1.png") == [(0, -3, :blue)]
+  })
+}
+
+test "a roof at exactly the range has a dot, and one just beyond it has none" with scenarios {
+  with_tool(() => {
+    expect run_on(level_map(7, 3, 10), ["Hill,38,15,10,25"], ["Farm,63,15,5", "Barn,63.01,15,5"])
+      == hill_summary(1, out_of_range: 1)
+    expect dots_in("mast-1.png") == [(3, 0, :blue)]
+
+    expect run_on(level_map(7, 3, 10), ["Hill,38,15,10,25"], ["Barn,63.01,15,5"])
+      == hill_summary(0, out_of_range: 1)
+    expect dots_in("mast-1.png") == []
+  })
+}
+
+test "a blocked roof at the end of the range has a red dot" with scenarios {
+  strip = "ncols 9\nnrows 1\nxllcorner 0\nyllcorner 0\ncellsize 30\n0 0 12 0 0 0 0 0 0\n"
+  with_tool(() => {
+    expect run_on(strip, ["Hill,135,15,10,110"], ["West,26,15,5", "East,244,15,5"])
+      == hill_summary(1, blocked: 1)
+    expect pole_rows() == ["West,blocked,Hill,9.00,,", "East,in_sight,Hill,0.00,Hill,0.00"]
+    expect dots_in("mast-1.png") == [(-4, 0, :red), (4, 0, :blue)]
+  })
+}
+
+test "roofs at the end of the range have dots on all four sides" with scenarios {
+  around = ["West,26,135,5", "East,244,135,5", "North,135,244,5", "South,135,26,5"]
+  with_tool(() => {
+    expect run_on(level_map(9, 9, 30), ["Hill,135,135,10,110"], around) == hill_summary(4)
+    expect dots_in("mast-1.png") == [(0, -4, :blue), (-4, 0, :blue), (4, 0, :blue), (0, 4, :blue)]
+  })
+}
+
+test "a range that's shorter than a cell reaches roofs in the next cells" with scenarios {
+  with_tool(() => {
+    expect run_on(
+      level_map(5, 5, 30),
+      ["Hill,61,61,10,20", "Mill,89,89,10,20"],
+      ["Farm,55,55,5", "Barn,95,95,5", "Inn,95,80,5"],
+    ) == """
+      rank  mast  new  total  alone  picture
+         1  Mill    2      2      2  mast-2.png
+         2  Hill    1      3      1  mast-1.png
+
+      roofs: 3 in_sight, 0 needs_pole, 0 blocked, 0 out_of_range, 0 off_map
+
+      """
+    expect dots_in("mast-1.png") == [(-1, 1, :blue)]
+    expect dots_in("mast-2.png") == [(1, -1, :blue), (1, 0, :blue)]
+  })
+}
+
 fn poles_line(arguments: Str, line: Int) -> Text {
   expect run_command("map masts roofs -o out {arguments}").exit_code == 0
   (read_file("out/poles.csv") else "").lines()[line]
