@@ -18,6 +18,10 @@ pub fn Window.around(center: Cell, radius: Size, map: Grid) -> Window {
   Window { left, top, columns, rows: min(center.row + radius + 1, map.rows) - top }
 }
 
+pub fn Window.has(self, cell: Cell) -> Bool {
+  @left <= cell.column < @left + @columns and @top <= cell.row < @top + @rows
+}
+
 pub inline fn Window.index_of(self, cell: Cell) -> Int {
   (cell.row - @top) * @columns + cell.column - @left
 }

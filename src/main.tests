@@ -1,6 +1,8 @@
 // These tests run the real main on a simulated machine.
 import server/scenarios { CommandResult, read_file, read_file_bytes, run_command, write_file }
+import ./plain
 import ./seen { SeenDot }
+import ./worlds { SmallSide, Terrain, World, random_world }
 
 // A strip of land from west to east, with a hill between x = 20 and x = 30.
 const map = "ncols 8\nnrows 1\nxllcorner 0\nyllcorner 0\ncellsize 10\n0 0 15 0 0 0 0 0\n"
@@ -83,7 +85,7 @@ fn level_map(columns: Int, rows: Int, cell_metres: Int) -> Text {
 }
 
 // Runs the command on these files, which it has to accept, and returns what it prints.
-fn run_on(map_text: Str, mast_rows: [Str], roof_rows: [Str], options: Str = "") -> Text {
+fn run_on(map_text: Str, mast_rows: [Text], roof_rows: [Text], options: Str = "") -> Text {
   write_file("map", map_text)
   write_file("masts", "name,x,y,height,range\n" + mast_rows.join("\n"))
   write_file("roofs", "name,x,y,height\n" + roof_rows.join("\n"))
@@ -147,7 +149,7 @@ test "a blocked roof at the end of the range has a red dot" with scenarios {
 }
 
 test "roofs at the end of the range have dots on all four sides" with scenarios {
-  around = ["West,26,135,5", "East,244,135,5", "North,135,244,5", "South,135,26,5"]
+  around: List<Text> = ["West,26,135,5", "East,244,135,5", "North,135,244,5", "South,135,26,5"]
   with_tool(() => {
     expect run_on(level_map(9, 9, 30), ["Hill,135,135,10,110"], around) == hill_summary(4)
     expect dots_in("mast-1.png") == [(0, -4, :blue), (-4, 0, :blue), (4, 0, :blue), (0, 4, :blue)]
@@ -170,6 +172,70 @@ test "a range that's shorter than a cell reaches roofs in the next cells" with s
       """
     expect dots_in("mast-1.png") == [(-1, 1, :blue)]
     expect dots_in("mast-2.png") == [(1, -1, :blue), (1, 0, :blue)]
+  })
+}
+
+// Writes out a world's microns and centimetres, and runs the command on it.
+fn run_on_world(world: World, options: Str = "") {
+  (land, mast) = (world.map, world.mast)
+  header = "ncols {land.columns} nrows {land.rows} xllcorner 0 yllcorner 0"
+  heights = land.ground.map(height => "{height}e-2").join(" ")
+  var roof_rows = List<Text>()
+  for i, roof in world.roofs {
+    roof_rows.push("{i},{roof.at.x}e-6,{roof.at.y}e-6,{roof.height}e-2")
+  }
+
+  _ = run_on(
+    "{header} cellsize {land.cell_size}e-6 {heights}",
+    ["Hill,{mast.at.x}e-6,{mast.at.y}e-6,{mast.height}e-2,{mast.range}e-6"],
+    roof_rows,
+    options,
+  )
+}
+
+// These pictures are read back, so they're kept small.
+type TinySide = Int where 1 <= it <= 9
+
+test "a mast's picture shows just the roofs in its range, each in its own cell" (
+  seed: u64,
+  columns: TinySide,
+  rows: TinySide,
+  terrain: Terrain,
+) with scenarios {
+  world = random_world(seed, columns, rows, terrain)
+  var expected = List<SeenDot>()
+  for roof in world.roofs {
+    pole = plain.pole_for_roof(world.map, world.mast, roof, true) else continue
+    cell = roof.cell else continue
+    (east, south) = (cell.column - world.mast.cell.column, cell.row - world.mast.cell.row)
+    if (east, south) != (0, 0) {
+      expected.push((east, south, if pole <= 300 { :blue } else { :red }))
+    }
+  }
+
+  with_tool(() => {
+    run_on_world(world)
+    expect dots_in("mast-1.png") == expected
+  })
+}
+
+test "accepted input gives every table and picture, at any size" (
+  seed: u64,
+  columns: SmallSide,
+  rows: SmallSide,
+  terrain: Terrain,
+  size: u8,
+) with scenarios {
+  world = random_world(seed, columns, rows, terrain)
+  longest = Int(size) / 4 + 1
+  with_tool(() => {
+    run_on_world(world, "--pixels {longest}")
+    expect pole_rows().size == world.roofs.size and read_file("out/ranking.csv") is not none
+    for name in ["mast-1.png", "coverage.png"] {
+      file = read_file_bytes("out/{name}") else []
+      expect file.be32(16) is some(width) and 1 <= width <= longest
+      expect file.be32(20) is some(height) and 1 <= height <= longest
+    }
   })
 }
 

@@ -52,7 +52,7 @@ type Picture {
   pixels: List<u8>,
 }
 
-// Returns a PNG file. The dots and the masts have to be in the coverage's window.
+// Returns a PNG file.
 pub fn draw(map: Grid, covered: Coverage, dots: [Dot], masts: [Cell], longest: Pixels) -> List<u8> {
   picture = Picture.of(map, covered, dots, masts, longest)
   png.encode(picture.pixels, picture.width, palette)
@@ -65,6 +65,8 @@ fn Picture.of(
   masts: [Cell],
   longest: Pixels,
 ) -> Picture {
+  require dots.all(dot => covered.window.has(dot.cell)), masts.all(cell => covered.window.has(cell))
+
   var picture = Picture.blank(covered.window, longest)
   picture.draw_ground(map, covered)
 

@@ -58,3 +58,31 @@ test "a picture fits its limit, wherever the marks are" (
   expect 1 <= picture.width <= longest and 1 <= picture.height <= longest
   expect picture.pixels.has(Ink.mast.pixel())
 }
+
+test "a dot is on its own cell, however the window is enlarged or reduced" (
+  columns: SmallSide,
+  rows: SmallSide,
+  size: u8,
+  at: u16,
+) {
+  window = Window { left: 3, top: 5, columns, rows }
+  (east, south) = (Int(at) % columns, Int(at) / columns % rows)
+  dot = Dot { cell: Cell { column: 3 + east, row: 5 + south }, is_served: true }
+  picture = Picture.of(level_map(25, 25), Coverage.empty(window), [dot], [], Int(size) / 4 + 1)
+
+  var nearest = Int.max_value()
+  for i, pixel in picture.pixels {
+    if pixel != Ink.served.pixel() { continue }
+    gap = max(picture.gap(i % picture.width, east), picture.gap(i / picture.width, south))
+    expect gap <= 3
+    nearest = min(nearest, gap)
+  }
+
+  expect nearest == 0
+}
+
+// How far a pixel is from those that cover a cell, along either axis of the window.
+fn Picture.gap(self, pixel: Int, cell: Int) -> Int {
+  first = cell / @shrink * @zoom
+  max(max(first - pixel, pixel - (first + @zoom - 1)), 0)
+}

@@ -2,6 +2,7 @@
 import parallel
 import ./coverage { Coverage }
 import ./grid { Grid }
+import ./lengths { Point }
 import ./rays { Octant }
 import ./roof_index { RoofIndex }
 import ./sites { Mast }
@@ -22,6 +23,15 @@ pub fn survey(
   rules: Rules,
   max_work: Size = wedge.usual_work,
 ) -> Survey {
+  // The mast's picture has a place for any roof in range, wherever the two stand in their cells.
+  claim every point: Point {
+    if map.cell_at(mast.at) == mast.cell
+        and mast.reaches(point)
+        and map.cell_at(point) is some(cell) {
+      result.coverage.window.has(cell)
+    }
+  }
+
   view = View.new(map, mast, rules.earth)
   var links = List<Link>(), targets = Octant.all.map(_ => List<Target>())
   for roof in index.in_range_of(mast) {
