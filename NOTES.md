@@ -20,6 +20,10 @@
 5. No customer is counted as new twice, and each mast in the ranking adds at least as many as any
    below it would have.
 6. A height that's missing or can't be read is refused, and never guessed at.
+7. Input that's accepted gives all of its tables and pictures, wherever masts and roofs stand in
+   their cells.
+8. A mast's picture shows just the roofs on the map that are in its range, each as a dot in its own
+   cell. Dots may cover each other, or lie under a triangle.
 
 ## Other rules
 - Heights are rounded to the nearest centimetre, and positions to the nearest micron. A pole is
@@ -28,7 +32,8 @@
   within 20 km, and a range is at most 1,000 km. Positions are within a million km, and a cell is
   from 1 cm to 10 km wide, which refuses most maps that are in degrees.
 - Range is measured on the level, between the positions as given. A roof at exactly the range counts.
-  The pictures measure it between the centers of cells.
+  Only the ground's colors measure it between the centers of cells, so a dot may be on pale ground.
+- A mast's picture reaches as far as its range, rounded up to whole cells, or to the map's edge.
 - A cell includes its west and south edges. A mast that's off the map is refused, but a roof that's
   off it is only listed as `off_map`.
 - A roof in the mast's own cell, or in one next to it, is always in sight if it's in range.

@@ -49,7 +49,8 @@ It exits with 2 for bad input, and with 3 if it can't write its output.
   above it. `alone` is how many it would serve by itself.
 - **mast-N.png** is for the Nth mast in its file, and **coverage.png** for all of them. Ground is
   green where a typical roof is in sight, yellow where it needs a pole, slate where it's blocked and
-  pale out of range. Roofs are blue if they're served and red if not, and masts are triangles.
+  pale out of range. Roofs are blue if they're served and red if not, and masts are triangles. A
+  mast's own picture has just the roofs in its range.
 
 ## How sight is worked out
 Masts and roofs stand at the centers of their cells. For a cell that's n columns or rows from a mast,
@@ -70,6 +71,8 @@ These are proved for every input:
 - Every cell but the mast's own is in exactly one octant, and its ray passes through it. Wherever a
   wedge's boundary is, the cell is on the same side of it as its ray.
 - The roofs that are picked for a mast's sweep are all within its range.
+- The ground that's surveyed for a mast's picture includes the cell of every point on the map that's
+  in its range, wherever the mast stands in its own cell.
 - The ranking's new customers add up to the number of roofs that it gives a mast, so none is counted
   twice.
 
@@ -77,4 +80,6 @@ The sweep that puts those together is only tested. On generated maps, every pole
 shade is compared with a plain version that follows one ray at a time. Tests also raise masts, vary
 the wedges down to single rays, and compare the files that one, three and four threads write.
 Finding every roof in range, the order of the ranking, reading the input and writing the tables and
-pictures are only tested too. Indexes and overflow are checked at run time where they aren't proved.
+pictures are only tested too. For the dots, tests run the command on generated maps, and read each
+one back from the mast's picture. That a dot is inside its picture is checked on every run, as are
+indexes and overflow where they aren't proved.

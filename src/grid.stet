@@ -36,6 +36,17 @@ pub fn Grid.cell_at(self, point: Point) -> Cell? {
   Cell { column, row: @rows - 1 - rows_below }
 }
 
+// Along either axis, two points' cells are no further apart than their distance, rounded up.
+pub proof fn cells_apart(a: Int, b: Int, distance: Size, size: CellSize) {
+  claim if a - b <= distance {
+    a.floor_div(size) - b.floor_div(size) <= distance.ceil_div(size)
+  }
+
+  claim if b - a <= distance {
+    b.floor_div(size) - a.floor_div(size) <= distance.ceil_div(size)
+  }
+}
+
 test "a point is in the cell that has its west and south edges" {
   metre = lengths.microns_per_metre
   grid = Grid {

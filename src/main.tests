@@ -62,7 +62,7 @@ test "it draws the whole map, and each mast's surroundings" with scenarios {
       "{file.be32(16) else 0} by {file.be32(20) else 0}"
     })
 
-    expect sizes == ["40 by 5", "40 by 8", "39 by 13", "40 by 8"]
+    expect sizes == ["40 by 5", "36 by 6", "39 by 13", "36 by 6"]
   })
 }
 

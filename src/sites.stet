@@ -12,6 +12,9 @@ pub data Roof { name: Text, at: Point, cell: Cell?, height: Height }
 // Range is measured on the level between the two positions as given, and not between their cells.
 pub fn Mast.reaches(self, point: Point) -> Bool {
   claim result == ((point.x - @at.x).power(2) + (point.y - @at.y).power(2) <= @range.power(2))
+  claim if result {
+    (point.x - @at.x).abs() <= @range and (point.y - @at.y).abs() <= @range
+  }
 
   east = i128(point.x - @at.x)
   north = i128(point.y - @at.y)

@@ -30,6 +30,9 @@ pub fn survey(
         and map.cell_at(point) is some(cell) {
       result.coverage.window.has(cell)
     }
+  } by {
+    grid.cells_apart(point.x - map.west, mast.at.x - map.west, mast.range, map.cell_size)
+    grid.cells_apart(point.y - map.south, mast.at.y - map.south, mast.range, map.cell_size)
   }
 
   view = View.new(map, mast, rules.earth)

@@ -27,6 +27,10 @@ pub type View {
 
   // For each ring in range, the last cell whose center is in range of the center of the mast's.
   last_in_range: List<Size>,
+
+  // The part of the map that has every point in range. Masts and roofs may be anywhere in their
+  // cells, so this can reach a ring further than `last_in_range` does.
+  window: Window,
 }
 
 pub fn View.new(map: Grid, mast: Mast, earth: Earth) -> View {
@@ -42,16 +46,21 @@ pub fn View.new(map: Grid, mast: Mast, earth: Earth) -> View {
     antenna: map.elevation(mast.cell) + mast.height,
     drops: List.filled_by(last_ring + 2, cells => drop_after(cells * map.cell_size, earth)),
     last_in_range: List.filled_by(last_ring, ring => (radius_squared - ring * ring).isqrt()),
+    window: Window.around(mast.cell, mast.range.ceil_div(map.cell_size), map),
   }
 }
 
-// Returns the part of the map that has every cell in range, with all of those cells blocked.
+// Returns the window's cells, with all those blocked whose centers are in range.
 pub fn View.blocked_coverage(self) -> Coverage {
-  window = Window.around(@origin, @last_in_range.size - 1, @map)
+  window = @window
   middle = @origin.column - window.left
   var covered = Coverage.empty(window)
   covered.shades.parallel_chunks(window.columns, (start, edit row) => {
-    half = @last_in_range[(window.top + start / window.columns - @origin.row).abs()]
+    ring = (window.top + start / window.columns - @origin.row).abs()
+
+    // Roofs in this row may be in range, but no center is.
+    if ring >= @last_in_range.size { return }
+    half = @last_in_range[ring]
     row[max(middle - half, 0)..min(middle + half + 1, row.size)].fill(:blocked)
   })
 
