@@ -1,14 +1,7 @@
 # Notes
 
 ## Open questions
-- **What is a "new" customer?** SPEC.md doesn't say. Here it's a roof that no mast higher in the
-  ranking serves. No mast is taken to be built already.
-- **How tall a pole will an installer put up?** A roof counts as served if 3 m is enough, and
-  `--max-pole` changes that.
-- **Is a bare line of sight enough?** SPEC.md speaks only of sight, so no room is kept for a radio
-  link's Fresnel zone, and a line that just touches the ground is clear.
-- **Is the earth round?** SPEC.md doesn't say, but its bulge is a 6 m hill in the middle of a 20 km
-  link. So it counts, unless `--flat` is given.
+None.
 
 ## Rules that must always hold
 1. A roof's pole clears all the ground on its ray, and one a centimetre shorter wouldn't. Slopes are
@@ -26,6 +19,12 @@
    cell. Dots may cover each other, or lie under a triangle.
 
 ## Other rules
+- A new customer is a roof that no mast higher in the ranking serves. No mast is taken to be built
+  already.
+- The tallest pole is 3 m, unless `--max-pole` is given.
+- A bare line of sight is enough. No room is kept for a radio link's Fresnel zone, and a line that
+  just touches the ground is clear.
+- The earth curves, unless `--flat` is given.
 - Heights are rounded to the nearest centimetre, and positions to the nearest micron. A pole is
   rounded up.
 - So that slopes compare exactly in 64 bits, a map has at most 262,144 cells on a side, heights are

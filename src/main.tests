@@ -252,6 +252,13 @@ test "a roof is served if its pole is no taller than the limit" with scenarios {
   })
 }
 
+test "the tallest pole is 3 m by default" with scenarios {
+  with_tool(() => {
+    _ = run_on(map, ["West,5,5,10,45"], ["Ann,35,5,14.5", "Bo,35,5,14.49"])
+    expect pole_rows() == ["Ann,needs_pole,West,3.00,West,3.00", "Bo,blocked,West,3.01,,"]
+  })
+}
+
 test "--fill gives a height to missing cells, and --flat leaves out the curve" with scenarios {
   with_tool(() => {
     write_file("map", "ncols 3 nrows 1 xllcorner 0 yllcorner 0 cellsize 1e4 nodata_value -1 0 -1 0")
