@@ -79,7 +79,7 @@ These are proved for every input:
 The sweep that puts those together is only tested. On generated maps, every pole and every cell's
 shade is compared with a plain version that follows one ray at a time. Tests also raise masts, vary
 the wedges down to single rays, and compare the files that one, three and four threads write.
-Finding every roof in range, the order of the ranking, reading the input and writing the tables and
-pictures are only tested too. For the dots, tests run the command on generated maps, and read each
-one back from the mast's picture. That a dot is inside its picture is checked on every run, as are
-indexes and overflow where they aren't proved.
+Finding every roof in range, finding a position's cell, the order of the ranking, reading the input
+and writing the tables and pictures are only tested too. Tests run the command on generated maps,
+and read the dots back from the mast's picture. That a dot is inside its picture is checked on every
+run, as are indexes and overflow where they aren't proved.
