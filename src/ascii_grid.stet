@@ -2,10 +2,15 @@
 // for each cell, row by row from the north. The heights are parsed on all cores as they arrive.
 import cores
 import io
-import ./grid { Grid, Ground, Side }
+import ./grid { Grid, Side }
+import ./heights { Ground, Heights }
 import ./lengths { CellSize, Coordinate, Elevation }
 
 const header_bytes = 1 << 16
+
+// A piece is read this much at a time, so that it's still in the cache when it's parsed.
+const read_bytes = 1 << 16
+
 const blank = ascii_set(" \t\r\n")
 
 pub type Problem =
@@ -31,33 +36,32 @@ pub fn Problem.message(self) -> Text {
 }
 
 // A cell with no data gets the height `fill`. With none it's refused, since it could hide a hill.
-pub fn read(take reader: io.Reader, fill: Elevation?, piece_bytes: Size = 1 << 18) -> Grid {
+pub fn read(file: io.File, fill: Elevation?, piece_bytes: Size = 1 << 20) -> Grid {
+  var reader = file.reader()
   size = buffer_words(edit reader, header_bytes)
   (header, header_size) = Header.parse(reader.buffered()[..size])
   reader.skip(header_size)
 
-  // A header can't claim more memory than the file could fill.
-  cell_count = header.columns * header.rows
-  var empty = List<Ground>()
-  empty.reserve(min(cell_count, (reader.size() else 0) / 2))
-
-  (ground, _) = cores.fold_stream(
+  (found, _) = cores.fold_stream(
     reader,
     (edit source) => next_piece(edit source, piece_bytes),
     :in_order,
-    empty,
-    (take text) => parse_piece(text, header.no_data, fill),
-    (edit so_far, take piece) => append_piece(edit so_far, piece, header),
+    Rows { columns: header.columns },
+    (take piece) => read_piece(file, piece, header, fill),
+    (edit so_far, take rows) => append_piece(edit so_far, rows, header),
   )
 
-  if ground.size < cell_count { fail Problem.too_few(ground.size, cell_count) }
+  if found.done.size < header.rows {
+    fail Problem.too_few(found.cell_count(), header.columns * header.rows)
+  }
+
   Grid {
     columns: header.columns,
     rows: header.rows,
     west: header.west,
     south: header.south,
     cell_size: header.cell_size,
-    ground,
+    ground: found.done,
   }
 }
 
@@ -72,13 +76,63 @@ fn buffer_words(edit reader: io.Reader, wanted: Size) -> Size {
   }
 }
 
-fn next_piece(edit reader: io.Reader, wanted: Size) -> List<u8>? {
-  size = buffer_words(edit reader, wanted)
-  if size == 0 { return none }
-  piece = copy reader.buffered()[..size]
-  reader.skip(size)
-  piece
+// Returns how many bytes are left of the line that `from` is in, counting from the reader's
+// position. If there's no line break within `limit` more bytes, it settles for the end of a word.
+fn buffer_line(edit reader: io.Reader, from: Size, limit: Size) -> Size {
+  var size = from
+  while size <= from + limit {
+    available = reader.fill(size + 1)
+    if available <= size { return available }
+    if reader.buffered()[size..].find('\n') is some(offset) { return size + offset + 1 }
+    size = available
+  }
+
+  buffer_words(edit reader, size)
 }
+
+// Whole words of the file. The core that parses them also reads them, unless they come from a pipe.
+type Piece = between(from: Size, to: Size) | text(List<u8>)
+
+// Pieces end at line breaks where they can, since a line is usually a row.
+fn next_piece(edit reader: io.Reader, wanted: Size) -> Piece? {
+  if reader.fill(1) == 0 { return none }
+  if reader.size() is none {
+    size = buffer_line(edit reader, wanted / 4, wanted / 4)
+    text = copy reader.buffered()[..size]
+    reader.skip(size)
+    return :text(text)
+  }
+
+  from = reader.position()
+  _ = reader.seek(from + wanted)
+  reader.skip(buffer_line(edit reader, 0, wanted / 4))
+  :between(from, reader.position())
+}
+
+// A piece doesn't know where it is in the map. So it guesses that it starts a row, ends at a bad
+// word, and leaves the rest to `append_piece`.
+fn read_piece(file: io.File, piece: Piece, header: Header, fill: Elevation?) -> Rows {
+  var rows = Rows { columns: header.columns }
+  match piece {
+    :text(text) => rows.parse(text, header.no_data, fill)
+    :between(from, to) => {
+      var buffer = List<u8>.filled(min(read_bytes, to - from), 0), at = from
+      while at < to and rows.stopped_at is none {
+        size = min(buffer.size, to - at)
+        if file.read_at(at, edit buffer[..size]) < size { fail file.error(:busy) }
+        used = if at + size == to { size } else { whole_words(buffer[..size]) }
+        rows.parse(buffer[..used], header.no_data, fill)
+        at += used
+        if used == 0 { buffer.grow_by(buffer.size, 0) }
+      }
+    }
+  }
+
+  rows
+}
+
+// Returns how much of the text comes before a word that may have been cut short.
+fn whole_words(text: [u8]) -> Size { (text.find_last_where(byte => blank.has(byte)) else -1) + 1 }
 
 // Returns the next word and moves past it. At the end of the text, the word is empty.
 fn next_word(text: [u8], edit at: Size) -> [u8] {
@@ -145,14 +199,37 @@ fn edge(values: Map<Key, List<u8>>, corner: Key, center: Key, cell_size: CellSiz
   coordinate(values, center) - cell_size / 2
 }
 
-// A piece doesn't know where it is in the map, so it ends at a bad word and leaves the report to
-// `append_piece`.
-type Piece { ground: List<Ground>, stopped_at: BadWord? }
 type BadWord = bad_height | no_data
 
-fn parse_piece(text: [u8], no_data: [u8]?, fill: Elevation?) -> Piece {
-  var ground = List<Ground>(), at: Size = 0
-  ground.reserve(text.size / 2 + 1)
+// Heights in the order that they were read, with those that don't fill a row yet in `rest`.
+type Rows {
+  columns: Side,
+  done: List<Heights> = [],
+  rest: List<Ground> = [],
+  stopped_at: BadWord? = none,
+}
+
+fn Rows.cell_count(self) -> Size { @done.size * @columns + @rest.size }
+
+fn Rows.parse(edit self, text: [u8], no_data: [u8]?, fill: Elevation?) {
+  @stopped_at = parse_words(text, no_data, fill, edit @rest)
+  @pack_rows()
+}
+
+fn Rows.pack_rows(edit self) {
+  full = @rest.size - @rest.size % @columns
+  for row in @rest[..full].chunks(@columns) { @done.push(Heights.of(row)) }
+  @rest.remove_range(0, full)
+}
+
+// Adds heights to `ground` until the text ends, or until a word isn't one.
+fn parse_words(
+  text: [u8],
+  no_data: [u8]?,
+  fill: Elevation?,
+  edit ground: List<Ground>,
+) -> BadWord? {
+  var at: Size = 0
   mark_elevation = if no_data is some(mark) { lengths.read_elevation(mark) } else { none }
   loop {
     // Nearly every word is a plain number that's nothing like the mark, and then one blank.
@@ -170,11 +247,11 @@ fn parse_piece(text: [u8], no_data: [u8]?, fill: Elevation?) -> Piece {
     }
 
     word = next_word(text, edit at)
-    if word.is_empty() { return Piece { ground, stopped_at: none } }
+    if word.is_empty() { return none }
     if no_data is some(mark) and is_same_number(word, mark) {
-      ground.push(i32(fill else return Piece { ground, stopped_at: :no_data }))
+      ground.push(i32(fill else return :no_data))
     } else {
-      elevation = lengths.read_elevation(word) else return Piece { ground, stopped_at: :bad_height }
+      elevation = lengths.read_elevation(word) else return :bad_height
       ground.push(i32(elevation))
     }
   }
@@ -186,9 +263,9 @@ fn is_same_number(word: [u8], mark: [u8]) -> Bool {
   word == mark or (word.to_f32() is some(value) and mark.to_f32() == value)
 }
 
-fn append_piece(edit ground: List<Ground>, piece: Piece, header: Header) {
+fn append_piece(edit so_far: Rows, take piece: Rows, header: Header) {
   cell_count = header.columns * header.rows
-  found = ground.size + piece.ground.size
+  found = so_far.cell_count() + piece.cell_count()
   if found + Int(piece.stopped_at is not none) > cell_count { fail Problem.too_many(cell_count) }
   if piece.stopped_at is some(word) {
     (row, column) = (found / header.columns + 1, found % header.columns + 1)
@@ -198,5 +275,13 @@ fn append_piece(edit ground: List<Ground>, piece: Piece, header: Header) {
     }
   }
 
-  ground.extend(piece.ground)
+  // If the piece didn't start a row after all, its rows are cut again.
+  if so_far.rest.is_empty() {
+    so_far.done.append(take piece.done)
+  } else {
+    for row in piece.done { so_far.rest.append(row.list()) }
+  }
+
+  so_far.rest.extend(piece.rest)
+  so_far.pack_rows()
 }

@@ -1,9 +1,11 @@
-import system { FakeDisk, FakeStdin }
+import system { FakeDisk }
+import ./worlds { heights_of }
 
 with Fs, Disk, FileInfo, FileControl = FakeDisk.new()
 
 fn read_text(text: [u8], fill: Elevation? = none, piece_bytes: Size = 4) -> Grid {
-  with Stdin = FakeStdin.new(text) { read(io.stdin(), fill, piece_bytes) }
+  io.save("map", text)
+  read(io.open("map"), fill, piece_bytes)
 }
 
 const header = "ncols 3\nnrows 2\nxllcorner 100\nyllcorner -200\ncellsize 2.5\n"
@@ -12,7 +14,7 @@ test "it reads a header and heights, however the lines are broken" {
   map = read_text(header + each("1 2 3\n4 5 -6.5\n", " 1\t2\r\n3 4  5 -6.5"))
   expect (map.columns, map.rows, map.cell_size) == (3, 2, 2_500_000)
   expect (map.west, map.south) == (100_000_000, -200_000_000)
-  expect map.ground == [100, 200, 300, 400, 500, -650]
+  expect heights_of(map) == [100, 200, 300, 400, 500, -650]
 }
 
 test "a header may be in capitals, and may give the center of a cell" {
@@ -31,7 +33,7 @@ test "a cell with no data is refused, unless there's a height to fill it with" {
 
   text = "{header}NODATA_value {mark}\n1 2 3\n0.001 {word} 6\n"
   expect read_text(text) fails Problem.no_data(2, 2)
-  expect read_text(text, fill: 77).ground == [100, 200, 300, 0, 77, 600]
+  expect heights_of(read_text(text, fill: 77)) == [100, 200, 300, 0, 77, 600]
 }
 
 test "a bad header is refused" {
@@ -56,7 +58,21 @@ test "heights read back wherever the pieces end" (first: Ground, rest: List<Grou
   ground = [first] + rest
   words = ground.map(cell => "{if cell < 0 { "-" } else { "" }}{lengths.metres(Int(cell).abs())}")
   text = "ncols {ground.size} nrows 1 xllcorner 0 yllcorner 0 cellsize 1 {words.join(" ")}"
-  expect read_text(text, piece_bytes: size).ground == ground
+  expect heights_of(read_text(text, piece_bytes: size)) == ground
+}
+
+test "a long map reads back, whether or not its lines are its rows" {
+  ground: List<Ground> = List.filled_by(300 * 120, i => i32(i * 7919 % 90_000))
+  lines = ground.chunks(each(300, 7, 1000, ground.size))
+    .map(line => { line.map(cell => lengths.metres(cell)).join(" ") })
+
+  text = "ncols 300 nrows 120 xllcorner 0 yllcorner 0 cellsize 1\n{lines.join("\n")}"
+  expect heights_of(read_text(text, piece_bytes: each(20_000, 1 << 20))) == ground
+}
+
+test "a word may be longer than the buffer" {
+  text = "{header}1 2 3.{"0".repeat(3 * read_bytes)} 4 5 6"
+  expect heights_of(read_text(text, piece_bytes: 1 << 20)) == [100, 200, 300, 400, 500, 600]
 }
 
 // Changes one byte of a valid map, or cuts it short there.

@@ -1,13 +1,11 @@
 // The height map.
+import ./heights { Ground, Heights }
 import ./lengths { CellSize, Point }
 
 // The limit keeps the products that compare two slopes within 64 bits.
 pub const max_side = 1 << 18
 
 pub type Side = Int where 1 <= it <= max_side
-
-// An Elevation, in half the space.
-pub type Ground = i32 where -lengths.max_height <= it <= lengths.max_height
 
 // Row 0 is the northernmost, and column 0 the westernmost.
 pub data Cell { column: Size, row: Size }
@@ -19,13 +17,21 @@ pub data Grid {
   west: Int,
   south: Int,
   cell_size: CellSize,
-  ground: List<Ground>,
-} where ground.size == columns * rows
+  ground: List<Heights>,
+} where ground.size == rows
+
+// Cuts heights into rows. The map's southwest corner is at 0,0.
+pub fn Grid.of(columns: Side, cell_size: CellSize, heights: [Ground]) -> Grid {
+  require heights.size % columns == 0
+
+  ground = heights.chunks(columns).map(row => Heights.of(row))
+  Grid { columns, rows: ground.size, west: 0, south: 0, cell_size, ground }
+}
 
 pub fn Grid.elevation(self, cell: Cell) -> lengths.Elevation {
   require cell.column < @columns, cell.row < @rows
 
-  @ground[cell.row * @columns + cell.column]
+  @ground[cell.row].at(cell.column)
 }
 
 // Returns none for a point that's off the map. A cell includes its west and south edges.
@@ -49,15 +55,7 @@ pub proof fn cells_apart(a: Int, b: Int, distance: Size, size: CellSize) {
 
 test "a point is in the cell that has its west and south edges" {
   metre = lengths.microns_per_metre
-  grid = Grid {
-    columns: 2,
-    rows: 2,
-    west: -metre,
-    south: 0,
-    cell_size: metre,
-    ground: [1, 2, 3, 4],
-  }
-
+  grid = Grid { ..Grid.of(2, metre, [1, 2, 3, 4]), west: -metre }
   expect grid.cell_at(Point { x: -metre, y: 0 }) == Cell { column: 0, row: 1 }
   expect grid.cell_at(Point { x: 0, y: metre }) == Cell { column: 1, row: 0 }
   expect grid.cell_at(Point { x: -metre - 1, y: 0 }) is none

@@ -46,7 +46,7 @@ type Inputs { map: Grid, masts: List<Mast>, roofs: List<Roof> }
 
 fn read_inputs(options: Options) -> Inputs {
   fill = options.fill.map(metres => metres.units)
-  map = ascii_grid.read(io.reader(options.map.path()), fill) catch ascii_grid.Problem(problem) {
+  map = ascii_grid.read(io.open(options.map.path()), fill) catch ascii_grid.Problem(problem) {
     fail BadInput { message: "{options.map.text()}: {problem.message()}" }
   }
 

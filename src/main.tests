@@ -179,7 +179,7 @@ test "a range that's shorter than a cell reaches roofs in the next cells" with s
 fn run_on_world(world: World, options: Str = "") {
   (land, mast) = (world.map, world.mast)
   header = "ncols {land.columns} nrows {land.rows} xllcorner 0 yllcorner 0"
-  heights = land.ground.map(height => "{height}e-2").join(" ")
+  heights = worlds.heights_of(land).map(height => "{height}e-2").join(" ")
   var roof_rows = List<Text>()
   for i, roof in world.roofs {
     roof_rows.push("{i},{roof.at.x}e-6,{roof.at.y}e-6,{roof.height}e-2")

@@ -1,5 +1,5 @@
 // The plain version, which follows README.md's rules for one cell at a time. It has no octants,
-// wedges or horizons, and calls none of the program's code.
+// wedges or horizons, and calls none of the program's code but to look up a height.
 import ./grid { Cell, Grid }
 import ./sites { Mast, Roof }
 
@@ -44,9 +44,9 @@ pub fn pole(map: Grid, mast: Mast, cell: Cell, height: Int, is_round: Bool) -> I
 fn ground(map: Grid, mast: Mast, east: Int, south: Int, is_round: Bool) -> Int {
   column = (mast.cell.column + east).clamp(0, map.columns - 1)
   row = (mast.cell.row + south).clamp(0, map.rows - 1)
-  antenna = Int(map.ground[mast.cell.row * map.columns + mast.cell.column]) + mast.height
+  antenna = map.elevation(mast.cell) + mast.height
   curve = if is_round { drop(east * map.cell_size) + drop(south * map.cell_size) } else { 0 }
-  Int(map.ground[row * map.columns + column]) - antenna - curve
+  map.elevation(Cell { column, row }) - antenna - curve
 }
 
 // The distance squared over the earth's diameter, from microns to centimetres.

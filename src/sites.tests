@@ -1,7 +1,7 @@
 const metre = lengths.microns_per_metre
 
 // Two cells of 10 m, side by side.
-const map = Grid { columns: 2, rows: 1, west: 0, south: 0, cell_size: 10 * metre, ground: [0, 0] }
+const map = Grid.of(2, 10 * metre, [0, 0])
 
 test "columns are found by name, and others are ignored" {
   text = "\u{feff}Range, Y ,X,owner,Height,Name\r\n500, 2 ,12.5,Ann,30,\"Mill, east\"\r\n"

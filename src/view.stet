@@ -120,15 +120,11 @@ pub fn View.read_ring(
   first: Size,
   edit strip: [Offset],
 ) -> Offset {
-  columns = @map.columns
-  on_axis = @cell(octant, ring, 0)
-  start = on_axis.row * columns + on_axis.column
-  stride = octant.across_south * columns + octant.across_east
   room = @room(octant.across_east, octant.across_south)
   level = @antenna + @drops[ring]
   for i in 0..strip.size {
     across = first + i
-    strip[i] = Int(@map.ground[start + min(across, room) * stride]) - level - @drops[across]
+    strip[i] = @map.elevation(@cell(octant, ring, min(across, room))) - level - @drops[across]
   }
 
   strip.max() else panic("a strip has cells")

@@ -20,7 +20,7 @@ test "rays that soon leave the map aren't carried further" {
   map = map_of(1024, 10, List.filled(2 * 1024, 0))
   wedges = divide(View.new(map, mast_at(map, 0, 0, 0), :flat), :east_southeast, [], 2048)
   expect wedges[0].depth == 1023
-  expect wedges.sum(wedge => wedge.work()) < 4 * map.ground.size
+  expect wedges.sum(wedge => wedge.work()) < 4 * map.columns * map.rows
 }
 
 test "wedges cover their octant, and each is small enough or one ray" (

@@ -1,21 +1,18 @@
 // Maps, masts and roofs for tests.
 import random
-import ./grid { Cell, Grid, Ground }
+import ./grid { Cell, Grid }
+import ./heights { Ground }
 import ./lengths { Point }
 import ./sites { Mast, Roof }
 
 pub const metre = 1_000_000
 
-pub fn map_of(columns: Int, cell_metres: Int, take ground: List<Ground>) -> Grid {
-  Grid {
-    columns,
-    rows: ground.size / columns,
-    west: 0,
-    south: 0,
-    cell_size: cell_metres * metre,
-    ground,
-  }
+pub fn map_of(columns: Int, cell_metres: Int, ground: [Ground]) -> Grid {
+  Grid.of(columns, cell_metres * metre, ground)
 }
+
+// Row by row from the north.
+pub fn heights_of(map: Grid) -> List<Ground> { map.ground.flat_map(row => row.list()) }
 
 pub fn center(map: Grid, column: Int, row: Int) -> Point {
   size = map.cell_size

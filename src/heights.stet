@@ -1,0 +1,46 @@
+// One row of the map's heights. Unless they differ by 655 m or more, they take two bytes each.
+import ./lengths
+
+// An Elevation, in half the space.
+pub type Ground = i32 where -lengths.max_height <= it <= lengths.max_height
+
+// Each height is kept as how far it's above the lowest. `low` has the low 16 bits of that, and
+// `high` has the rest, or is empty if they'd all be 0.
+pub type Heights {
+  pub readonly lowest: Ground,
+  pub readonly highest: Ground,
+  pub readonly low: List<u16>,
+  pub readonly high: List<u8>,
+}
+
+pub simd fn Heights.of(ground: [Ground]) -> Heights {
+  require ground.size > 0
+
+  var lowest = ground[0], highest = ground[0]
+  for height in ground {
+    (lowest, highest) = (min(lowest, height), max(highest, height))
+  }
+
+  var low = List<u16>(), high = List<u8>()
+  low.reserve_exact(ground.size)
+  for height in ground { low.push(u16.wrap(height - lowest)) }
+  if highest - lowest > u16.max_value() { high = ground.map(height => u8((height - lowest) >> 16)) }
+  Heights { lowest, highest, low, high }
+}
+
+pub inline fn Heights.at(self, column: Size) -> Ground {
+  high: i32 = if @high.is_empty() { 0 } else { @high[column] }
+  @lowest + (high << 16) + i32(@low[column])
+}
+
+pub fn Heights.list(self) -> List<Ground> { List.filled_by(@low.size, column => @at(column)) }
+
+test "heights read back" (first: Ground, rest: List<Ground>) {
+  expect Heights.of([first] + rest).list() == [first] + rest
+}
+
+test "a third byte is only kept where it's needed" {
+  ground: List<Ground> = [-500, each(65_035, 65_036)]
+  heights = Heights.of(ground)
+  expect heights.list() == ground and heights.high.is_empty() == (ground[1] == 65_035)
+}
