@@ -5,6 +5,7 @@ import io
 import ./grid { Grid, Side }
 import ./heights { Ground, Heights }
 import ./lengths { CellSize, Coordinate, Elevation }
+import ./quick_heights { Scratch }
 
 const header_bytes = 1 << 16
 
@@ -42,12 +43,14 @@ pub fn read(file: io.File, fill: Elevation?, piece_bytes: Size = 1 << 20) -> Gri
   (header, header_size) = Header.parse(reader.buffered()[..size])
   reader.skip(header_size)
 
+  elevation = if header.no_data is some(word) { lengths.read_elevation(word) } else { none }
+  no_data = NoData { word: header.no_data, elevation, fill }
   (found, _) = cores.fold_stream(
     reader,
     (edit source) => next_piece(edit source, piece_bytes),
     :in_order,
     Rows { columns: header.columns },
-    (take piece) => read_piece(file, piece, header, fill),
+    (take piece) => read_piece(file, piece, header.columns, no_data),
     (edit so_far, take rows) => append_piece(edit so_far, rows, header),
   )
 
@@ -111,17 +114,17 @@ fn next_piece(edit reader: io.Reader, wanted: Size) -> Piece? {
 
 // A piece doesn't know where it is in the map. So it guesses that it starts a row, ends at a bad
 // word, and leaves the rest to `append_piece`.
-fn read_piece(file: io.File, piece: Piece, header: Header, fill: Elevation?) -> Rows {
-  var rows = Rows { columns: header.columns }
+fn read_piece(file: io.File, piece: Piece, columns: Side, no_data: NoData) -> Rows {
+  var rows = Rows { columns }, scratch = Scratch.new()
   match piece {
-    :text(text) => rows.parse(text, header.no_data, fill)
+    :text(text) => rows.parse(text, no_data, edit scratch)
     :between(from, to) => {
       var buffer = List<u8>.filled(min(read_bytes, to - from), 0), at = from
       while at < to and rows.stopped_at is none {
         size = min(buffer.size, to - at)
         if file.read_at(at, edit buffer[..size]) < size { fail file.error(:busy) }
         used = if at + size == to { size } else { whole_words(buffer[..size]) }
-        rows.parse(buffer[..used], header.no_data, fill)
+        rows.parse(buffer[..used], no_data, edit scratch)
         at += used
         if used == 0 { buffer.grow_by(buffer.size, 0) }
       }
@@ -199,6 +202,9 @@ fn edge(values: Map<Key, List<u8>>, corner: Key, center: Key, cell_size: CellSiz
   coordinate(values, center) - cell_size / 2
 }
 
+// How a cell with no data is written, that word as a height if it's one, and the height to give it.
+type NoData { word: List<u8>?, elevation: Elevation?, fill: Elevation? }
+
 type BadWord = bad_height | no_data
 
 // Heights in the order that they were read, with those that don't fill a row yet in `rest`.
@@ -211,9 +217,21 @@ type Rows {
 
 fn Rows.cell_count(self) -> Size { @done.size * @columns + @rest.size }
 
-fn Rows.parse(edit self, text: [u8], no_data: [u8]?, fill: Elevation?) {
-  @stopped_at = parse_words(text, no_data, fill, edit @rest)
-  @pack_rows()
+fn Rows.parse(edit self, text: [u8], no_data: NoData, edit scratch: Scratch) {
+  var rest = text
+  while not rest.is_empty() and @stopped_at is none {
+    part = rest.first_items(quick_heights.max_bytes)
+    size = if part.size == rest.size { rest.size } else { whole_words(part) }
+    if size > 0 and quick_heights.read(rest[..size], no_data.elevation, edit scratch, edit @rest) {
+      rest = rest[size..]
+    } else {
+      end = part.size + rest[part.size..].find_in_or_end(blank)
+      @stopped_at = parse_words(rest[..end], no_data, edit @rest)
+      rest = rest[end..]
+    }
+
+    if @rest.size >= @columns { @pack_rows() }
+  }
 }
 
 fn Rows.pack_rows(edit self) {
@@ -223,19 +241,13 @@ fn Rows.pack_rows(edit self) {
 }
 
 // Adds heights to `ground` until the text ends, or until a word isn't one.
-fn parse_words(
-  text: [u8],
-  no_data: [u8]?,
-  fill: Elevation?,
-  edit ground: List<Ground>,
-) -> BadWord? {
+fn parse_words(text: [u8], no_data: NoData, edit ground: List<Ground>) -> BadWord? {
   var at: Size = 0
-  mark_elevation = if no_data is some(mark) { lengths.read_elevation(mark) } else { none }
   loop {
     // Nearly every word is a plain number that's nothing like the mark, and then one blank.
     while lengths.scan_elevation(text, at) is some((elevation, end)) {
       if not (end < text.size and blank.has(text[end])) { break }
-      if mark_elevation is some(mark) and (elevation - mark).abs() <= 1 { break }
+      if no_data.elevation is some(mark) and (elevation - mark).abs() <= 1 { break }
       ground.push(i32(elevation))
       at = end + 1
     }
@@ -248,8 +260,8 @@ fn parse_words(
 
     word = next_word(text, edit at)
     if word.is_empty() { return none }
-    if no_data is some(mark) and is_same_number(word, mark) {
-      ground.push(i32(fill else return :no_data))
+    if no_data.word is some(mark) and is_same_number(word, mark) {
+      ground.push(i32(no_data.fill else return :no_data))
     } else {
       elevation = lengths.read_elevation(word) else return :bad_height
       ground.push(i32(elevation))
