@@ -1,4 +1,4 @@
-// What a typical house would see from each cell in part of the map.
+// What a typical house would see from the cells that a picture shows.
 import ./grid { Cell, Grid }
 
 // From worst to best.
@@ -22,30 +22,63 @@ pub fn Window.has(self, cell: Cell) -> Bool {
   @left <= cell.column < @left + @columns and @top <= cell.row < @top + @rows
 }
 
-pub inline fn Window.index_of(self, cell: Cell) -> Int {
-  (cell.row - @top) * @columns + cell.column - @left
+// The most that a picture may measure on its longer side.
+pub type Pixels = Int where 1 <= it <= 32_768
+
+// How many cells wide a pixel has to be, for the window to fit in a picture.
+pub fn Window.shrink(self, longest: Pixels) -> Size { max(@columns, @rows).ceil_div(longest) }
+
+// The cells where some of the map's columns and rows cross. Both lists are in rising order.
+pub data Lattice { columns: List<Size>, rows: List<Size> }
+
+// The cells that a picture shows. A pixel that covers several shows the one in its middle.
+pub fn Lattice.of(window: Window, longest: Pixels) -> Lattice {
+  shrink = window.shrink(longest)
+  Lattice {
+    columns: middles(window.left, window.columns, shrink),
+    rows: middles(window.top, window.rows, shrink),
+  }
 }
 
-pub data Coverage { window: Window, shades: List<Shade> }
-  where shades.size == window.columns * window.rows
-
-pub fn Coverage.empty(window: Window) -> Coverage {
-  Coverage { window, shades: List.filled(window.columns * window.rows, Shade.out_of_range) }
+fn middles(first: Size, count: Size, shrink: Size) -> List<Size> {
+  List.filled_by(count.ceil_div(shrink), i => first + min(i * shrink + shrink / 2, count - 1))
 }
 
-pub inline fn Coverage.shade_at(self, cell: Cell) -> Shade { @shades[@window.index_of(cell)] }
+pub fn Lattice.within(self, window: Window) -> Lattice {
+  Lattice {
+    columns: @columns[
+      count_below(@columns, window.left)..count_below(@columns, window.left + window.columns)
+    ],
+    rows: @rows[count_below(@rows, window.top)..count_below(@rows, window.top + window.rows)],
+  }
+}
 
-// Gives each cell the better of its own shade and the one that it has in a part of this window.
+pub fn count_below(lines: [Size], limit: Int) -> Size {
+  lines.partition_point(line => line < limit)
+}
+
+// A shade for each cell of a lattice, row by row.
+pub data Coverage { lattice: Lattice, shades: List<Shade> }
+  where shades.size == lattice.columns.size * lattice.rows.size
+
+pub fn Coverage.empty(take lattice: Lattice) -> Coverage {
+  shades = List.filled(lattice.columns.size * lattice.rows.size, Shade.out_of_range)
+  Coverage { lattice, shades }
+}
+
+// Gives each cell the better of its own shade and the one that it has in a part of this lattice.
 pub fn Coverage.improve(edit self, part: Coverage) {
-  (columns, inner) = (@window.columns, part.window)
-  (left, top) = (inner.left - @window.left, inner.top - @window.top)
-  edit rows = @shades[top * columns..(top + inner.rows) * columns]
-  rows.parallel_chunks(columns, (start, edit row) => {
+  if part.shades.is_empty() { return }
+  (columns, inner) = (@lattice.columns.size, part.lattice)
+  left = count_below(@lattice.columns, inner.columns[0])
+  top = count_below(@lattice.rows, inner.rows[0])
+  for row in 0..inner.rows.size {
+    start = (top + row) * columns + left
     keep_better(
-      edit row[left..left + inner.columns],
-      part.shades.chunk(start / columns, inner.columns),
+      edit @shades[start..start + inner.columns.size],
+      part.shades.chunk(row, inner.columns.size),
     )
-  })
+  }
 }
 
 simd fn keep_better(edit shades: [Shade], others: [Shade]) {
@@ -56,57 +89,44 @@ simd fn keep_better(edit shades: [Shade], others: [Shade]) {
   }
 }
 
-// Neighboring cells of one ring, whose shades start at `offset` in their Patch.
-pub data Run { start: Cell, count: Size, offset: Size }
+// Neighboring samples of one ring. `start` is the first one's position in a Coverage's shades.
+pub data Run { start: Size, count: Size }
 
-// The shades that one wedge found, apart from rings that it found wholly blocked. Each run steps
-// this far east and south from cell to cell.
-pub data Patch { east: Int, south: Int, runs: List<Run>, shades: List<Shade> }
+// The shades that one wedge found, apart from those that it knew were blocked. They're in the order
+// of the runs, each of which moves by `stride` from one to the next.
+pub data Patch { stride: Int, runs: List<Run> = [], shades: List<Shade> = [] }
 
-const band_count = 16
-
-// A thread may only write its own rows, so each takes a band and picks its part out of every patch.
-pub fn Coverage.paint(edit self, patches: [read Patch]) {
-  window = @window
-  band_rows = window.rows.ceil_div(band_count)
-  @shades.parallel_chunks(band_rows * window.columns, (start, edit shades) => {
-    top = window.top + start / window.columns
-    band = Window { ..window, top, rows: shades.size / window.columns }
-    for patch in patches { paint_band(edit shades, band, patch) }
-  })
-}
-
-fn paint_band(edit shades: [Shade], band: Window, patch: Patch) {
-  stride = patch.south * band.columns + patch.east
+pub fn Coverage.paint(edit self, patch: Patch) {
+  var offset: Size = 0
   for run in patch.runs {
-    (from, to) = rows_within(band, run, patch.south)
-    start = band.index_of(run.start)
-    for i in from..to { shades[start + i * stride] = patch.shades[run.offset + i] }
-  }
-}
+    shades = patch.shades[offset..offset + run.count]
+    if patch.stride == 1 {
+      @shades[run.start..run.start + run.count].copy_from(shades)
+    } else {
+      for i, shade in shades { @shades[run.start + i * patch.stride] = shade }
+    }
 
-// Returns the range of a run's cells that's in a band's rows.
-inline fn rows_within(band: Window, run: Run, south: Int) -> (Int, Int) {
-  row = run.start.row - band.top
-  if south > 0 { return (max(-row, 0), min(band.rows - row, run.count)) }
-  if south < 0 {
-    return (max(row - band.rows + 1, 0), min(row + 1, run.count))
+    offset += run.count
   }
-
-  (0, if 0 <= row < band.rows { run.count } else { 0 })
 }
 
 test "each cell keeps its best shade" {
-  var whole = Coverage.empty(Window { left: 0, top: 0, columns: 3, rows: 2 })
+  var whole = Coverage.empty(Lattice { columns: [0, 2, 4], rows: [1, 3] })
   whole.improve(Coverage {
-    window: Window { left: 1, top: 0, columns: 2, rows: 2 },
+    lattice: Lattice { columns: [2, 4], rows: [1, 3] },
     shades: [:blocked, :out_of_range, :in_sight, :blocked],
   })
 
   whole.improve(Coverage {
-    window: Window { left: 1, top: 1, columns: 2, rows: 1 },
+    lattice: Lattice { columns: [2, 4], rows: [3] },
     shades: [:needs_pole, :needs_pole],
   })
 
   expect whole.shades.map(shade => Int(shade)) == [0, 1, 0, 0, 3, 2]
+}
+
+test "a large window shows the middle cell of each pixel" {
+  lattice = Lattice.of(Window { left: 10, top: 20, columns: 7, rows: 1 }, 3)
+  expect lattice == Lattice { columns: [11, 14, 16], rows: [20] }
+  expect lattice.within(Window { left: 12, top: 20, columns: 4, rows: 1 }).columns == [14]
 }

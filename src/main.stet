@@ -1,14 +1,15 @@
 // rooftops MAP MASTS ROOFS --out FOLDER
 //
-// Reads and checks all of the input, surveys and draws each mast in turn, and then writes the
+// Reads and checks all of the input, surveys and draws the masts on all cores, and then writes the
 // tables.
 import cli
+import cores
 import io
 import system
 import ./ascii_grid
-import ./coverage { Coverage, Window }
+import ./coverage { Coverage, Lattice, Pixels, Window }
 import ./grid { Grid }
-import ./picture { Pixels }
+import ./picture
 import ./plan { Plan }
 import ./roof_index { RoofIndex }
 import ./sites { Mast, Roof }
@@ -75,25 +76,34 @@ fn save(options: Options, name: Str, contents: [u8]) {
   io.save(path, contents, durable: false)
 }
 
-// Surveys the masts one at a time, so that only one's cells are in memory, and saves their
-// pictures.
+// Each core takes a mast at a time, and saves its picture. One that has no mast left joins the
+// others in sweeping their wedges.
 fn survey_masts(inputs: Inputs, options: Options) -> Plan {
-  (map, roofs) = (inputs.map, inputs.roofs)
+  (map, roofs, pixels) = (inputs.map, inputs.roofs, options.pixels)
   house = House { height: options.house.units, max_pole: options.max_pole.units }
-  rules = Rules { earth: if options.flat { :flat } else { :round }, house }
-  var gathered = Plan.new(roofs.size, house.max_pole), overall = Coverage.empty(Window.whole(map))
+  rules = Rules { earth: if options.flat { :flat } else { :round }, house, pixels }
   index = RoofIndex.new(roofs)
-  for number, mast in inputs.masts {
-    found = survey.survey(map, mast, index, rules)
-    gathered.add(found.links)
-    overall.improve(found.coverage)
-    dots = gathered.dots_for(found.links, roofs)
-    file = picture.draw(map, found.coverage, dots, [mast.cell], options.pixels)
-    save(options, plan.picture_name(number), file)
-  }
+  whole = Window.whole(map)
+  (gathered, overall) = cores.fold(
+    List.filled_by(inputs.masts.size, number => number),
+    :in_order,
+    (Plan.new(roofs.size, house.max_pole), Coverage.empty(Lattice.of(whole, pixels))),
+    number => {
+      mast = inputs.masts[number]
+      found = survey.survey(map, mast, index, rules)
+      dots = plan.dots_for(found.links, roofs, house.max_pole)
+      file = picture.draw(map, found.window, found.own, dots, [mast.cell], pixels)
+      save(options, plan.picture_name(number), file)
+      (take found.links, take found.share)
+    },
+    (edit so_far, take found) => {
+      so_far.0.add(found.0)
+      so_far.1.improve(found.1)
+    },
+  )
 
   mast_cells = inputs.masts.map(mast => mast.cell)
-  file = picture.draw(map, overall, gathered.all_dots(roofs), mast_cells, options.pixels)
+  file = picture.draw(map, whole, overall, gathered.all_dots(roofs), mast_cells, pixels)
   save(options, "coverage.png", file)
   gathered
 }

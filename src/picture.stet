@@ -1,10 +1,7 @@
 // Draws coverage as colors over a shaded relief, with north at the top.
-import ./coverage { Coverage, Shade, Window }
+import ./coverage { Coverage, Pixels, Shade, Window }
 import ./grid { Cell, Grid }
 import ./png { Color }
-
-// The most that a picture may measure on its longer side.
-pub type Pixels = Int where 1 <= it <= 32_768
 
 pub data Dot { cell: Cell, is_served: Bool }
 
@@ -52,22 +49,30 @@ type Picture {
   pixels: List<u8>,
 }
 
-// Returns a PNG file.
-pub fn draw(map: Grid, covered: Coverage, dots: [Dot], masts: [Cell], longest: Pixels) -> List<u8> {
-  picture = Picture.of(map, covered, dots, masts, longest)
+// Returns a PNG file. `covered` has the cells that the picture shows of the window.
+pub fn draw(
+  map: Grid,
+  window: Window,
+  covered: Coverage,
+  dots: [Dot],
+  masts: [Cell],
+  longest: Pixels,
+) -> List<u8> {
+  picture = Picture.of(map, window, covered, dots, masts, longest)
   png.encode(picture.pixels, picture.width, palette)
 }
 
 fn Picture.of(
   map: Grid,
+  window: Window,
   covered: Coverage,
   dots: [Dot],
   masts: [Cell],
   longest: Pixels,
 ) -> Picture {
-  require dots.all(dot => covered.window.has(dot.cell)), masts.all(cell => covered.window.has(cell))
+  require dots.all(dot => window.has(dot.cell)), masts.all(cell => window.has(cell))
 
-  var picture = Picture.blank(covered.window, longest)
+  var picture = Picture.blank(window, longest)
   picture.draw_ground(map, covered)
 
   // Dots get smaller as they get more numerous, so that they don't hide the map.
@@ -86,26 +91,22 @@ fn Picture.of(
 
 fn Picture.blank(window: Window, longest: Pixels) -> Picture {
   cells = max(window.columns, window.rows)
-  (zoom, shrink) = ((longest / cells).clamp(1, max_zoom), cells.ceil_div(longest))
+  (zoom, shrink) = ((longest / cells).clamp(1, max_zoom), window.shrink(longest))
   (width, height) = (window.columns.ceil_div(shrink) * zoom, window.rows.ceil_div(shrink) * zoom)
   Picture { window, zoom, shrink, width, height, pixels: List.filled(width * height, 0) }
 }
 
-// A pixel that covers several cells shows the one in its middle.
-fn Picture.cells_shown(self, pixel_count: Size, first: Size, cell_count: Size) -> List<Size> {
-  List.filled_by(pixel_count, i => first + min(i / @zoom * @shrink + @shrink / 2, cell_count - 1))
-}
-
 fn Picture.draw_ground(edit self, map: Grid, covered: Coverage) {
-  columns = @cells_shown(@width, @window.left, @window.columns)
-  rows = @cells_shown(@height, @window.top, @window.rows)
-  (width, reach) = (@width, @shrink)
-  @pixels.parallel_chunks(width, (start, edit line) => {
-    row = rows[start / width]
-    for x, column in columns {
-      cell = Cell { column, row }
-      line[x] = ground_pixel(covered.shade_at(cell), light_level(map, cell, reach))
+  (columns, rows) = (covered.lattice.columns[..], covered.lattice.rows[..])
+  (width, zoom, reach) = (@width, @zoom, @shrink)
+  @pixels.parallel_chunks(width * zoom, (start, edit lines) => {
+    y = start / lines.size
+    for x, shade in covered.shades.chunk(y, columns.size) {
+      level = light_level(map, Cell { column: columns[x], row: rows[y] }, reach)
+      lines.chunk(x, zoom).fill(ground_pixel(shade, level))
     }
+
+    for line in 1..zoom { lines.copy_items(0, line * width, width) }
   })
 }
 

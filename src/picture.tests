@@ -1,7 +1,13 @@
+import ./coverage { Lattice }
 import ./worlds { SmallSide, map_of }
 
 fn level_map(columns: Int, rows: Int) -> Grid {
   map_of(columns, 10, List.filled(columns * rows, 0))
+}
+
+// Draws a window that's all out of range.
+fn bare(map: Grid, window: Window, dots: [Dot], masts: [Cell], longest: Pixels) -> Picture {
+  Picture.of(map, window, Coverage.empty(Lattice.of(window, longest)), dots, masts, longest)
 }
 
 fn shades_of(picture: Picture) -> List<Int> {
@@ -10,20 +16,18 @@ fn shades_of(picture: Picture) -> List<Int> {
 
 test "a small window is enlarged, with north at the top" {
   window = Window { left: 1, top: 1, columns: 2, rows: 2 }
-  covered = Coverage { window, shades: [:out_of_range, :blocked, :needs_pole, :in_sight] }
-  picture = Picture.of(level_map(4, 4), covered, [], [], 5)
-  expect shades_of(picture) == [0, 0, 1, 1, 0, 0, 1, 1, 2, 2, 3, 3, 2, 2, 3, 3]
-}
+  covered = Coverage {
+    lattice: Lattice.of(window, 5),
+    shades: [:out_of_range, :blocked, :needs_pole, :in_sight],
+  }
 
-test "a large window shows the middle cell of each pixel" {
-  map = level_map(7, 1)
-  covered = Coverage { window: Window.whole(map), shades: List.filled_by(7, i => Shade.all[i % 4]) }
-  expect shades_of(Picture.of(map, covered, [], [], 3)) == [1, 0, 2]
+  picture = Picture.of(level_map(4, 4), window, covered, [], [], 5)
+  expect shades_of(picture) == [0, 0, 1, 1, 0, 0, 1, 1, 2, 2, 3, 3, 2, 2, 3, 3]
 }
 
 test "a slope that faces the light is brighter than one that faces away" {
   map = map_of(5, 10, [0, 100, 200, 100, 0])
-  pixels = Picture.of(map, Coverage.empty(Window.whole(map)), [], [], 5).pixels
+  pixels = bare(map, Window.whole(map), [], [], 5).pixels
   expect pixels[1] > pixels[2] > pixels[3]
 }
 
@@ -33,8 +37,7 @@ test "roofs and masts are marked in the middle of their cells" {
     Dot { cell: Cell { column: 0, row: 0 }, is_served: true },
     Dot { cell: Cell { column: 2, row: 0 }, is_served: false },
   ]
-  picture =
-    Picture.of(map, Coverage.empty(Window.whole(map)), dots, [Cell { column: 5, row: 0 }], 96)
+  picture = bare(map, Window.whole(map), dots, [Cell { column: 5, row: 0 }], 96)
   expect [8, 40, 88].map(x => picture.pixels[8 * 96 + x])
     == [Ink.served, Ink.unserved, Ink.mast].map(ink => ink.pixel())
 }
@@ -48,13 +51,7 @@ test "a picture fits its limit, wherever the marks are" (
   map = level_map(columns, rows)
   cell = Cell { column: Int(at) % columns, row: Int(at) / columns % rows }
   longest = Int(size) / 4 + 1
-  picture = Picture.of(
-    map,
-    Coverage.empty(Window.whole(map)),
-    [Dot { cell, is_served: true }],
-    [cell],
-    longest,
-  )
+  picture = bare(map, Window.whole(map), [Dot { cell, is_served: true }], [cell], longest)
   expect 1 <= picture.width <= longest and 1 <= picture.height <= longest
   expect picture.pixels.has(Ink.mast.pixel())
 }
@@ -68,7 +65,7 @@ test "a dot is on its own cell, however the window is enlarged or reduced" (
   window = Window { left: 3, top: 5, columns, rows }
   (east, south) = (Int(at) % columns, Int(at) / columns % rows)
   dot = Dot { cell: Cell { column: 3 + east, row: 5 + south }, is_served: true }
-  picture = Picture.of(level_map(25, 25), Coverage.empty(window), [dot], [], Int(size) / 4 + 1)
+  picture = bare(level_map(25, 25), window, [dot], [], Int(size) / 4 + 1)
 
   var nearest = Int.max_value()
   for i, pixel in picture.pixels {

@@ -26,16 +26,16 @@ pub fn Plan.add(edit self, links: [Link]) {
     @shortest[link.roof] = Offer { mast: @served.size, pole: link.pole }
   }
 
-  @served.push(links.filter(link => @allows(link.pole)))
+  @served.push(links.filter(link => allows(@max_pole, link.pole)))
 }
 
-fn Plan.allows(self, pole: Size) -> Bool { pole <= @max_pole }
+fn allows(max_pole: Height, pole: Size) -> Bool { pole <= max_pole }
 
 // The roofs in one mast's range, for its picture.
-pub fn Plan.dots_for(self, links: [Link], roofs: [Roof]) -> List<Dot> {
+pub fn dots_for(links: [Link], roofs: [Roof], max_pole: Height) -> List<Dot> {
   links.map(link => Dot {
     cell: roofs[link.roof].cell else panic("only a roof on the map has a link"),
-    is_served: @allows(link.pole),
+    is_served: allows(max_pole, link.pole),
   })
 }
 
@@ -44,7 +44,10 @@ pub fn Plan.all_dots(self, roofs: [Roof]) -> List<Dot> {
   var dots = List<Dot>()
   for index, roof in roofs {
     cell = roof.cell else continue
-    dots.push(Dot { cell, is_served: @shortest[index] is some(offer) and @allows(offer.pole) })
+    dots.push(Dot {
+      cell,
+      is_served: @shortest[index] is some(offer) and allows(@max_pole, offer.pole),
+    })
   }
 
   dots
@@ -58,7 +61,13 @@ pub fn Plan.ranking(self) -> Ranking { ranking.rank(@served, @shortest.size) }
 fn Plan.status(self, roof: Roof, shortest: Offer?) -> Status {
   if roof.cell is none { return :off_map }
   offer = shortest else return :out_of_range
-  if offer.pole == 0 { :in_sight } else if @allows(offer.pole) { :needs_pole } else { :blocked }
+  if offer.pole == 0 {
+    :in_sight
+  } else if allows(@max_pole, offer.pole) {
+    :needs_pole
+  } else {
+    :blocked
+  }
 }
 
 pub fn Plan.poles_csv(self, ranked: Ranking, masts: [Mast], roofs: [Roof]) -> Text {

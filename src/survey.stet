@@ -1,19 +1,22 @@
 // Works out what one mast can see, by sweeping its wedges on all cores.
 import parallel
-import ./coverage { Coverage }
+import ./coverage { Coverage, Lattice, Pixels, Window }
 import ./grid { Grid }
 import ./lengths { Point }
 import ./rays { Octant }
 import ./roof_index { RoofIndex }
+import ./samples { Samples }
 import ./sites { Mast }
 import ./sweep { House, Link }
 import ./view { Earth, View }
 import ./wedge { Target }
 
-pub data Rules { earth: Earth, house: House }
+pub data Rules { earth: Earth, house: House, pixels: Pixels }
 
 // There's a link for each roof that's on the map and in range, in the order of the roofs.
-pub data Survey { links: List<Link>, coverage: Coverage }
+// `own` has the cells that the mast's picture shows of `window`, and `share` has those that the
+// picture of the whole map does.
+pub data Survey { links: List<Link>, window: Window, own: Coverage, share: Coverage }
 
 // `max_work` sets the size of the wedges, which changes nothing but the speed.
 pub fn survey(
@@ -28,7 +31,7 @@ pub fn survey(
     if map.cell_at(mast.at) == mast.cell
         and mast.reaches(point)
         and map.cell_at(point) is some(cell) {
-      result.coverage.window.has(cell)
+      result.window.has(cell)
     }
   } by {
     grid.cells_apart(point.x - map.west, mast.at.x - map.west, mast.range, map.cell_size)
@@ -50,12 +53,20 @@ pub fn survey(
   }
 
   wedges = Octant.all.flat_map(octant => wedge.divide(view, octant, targets[Int(octant)], max_work))
-  findings = parallel.map(wedges, piece => sweep.sweep(view, piece, rules.house))
-  for found in findings { links.extend(found.links) }
-  links.sort_by_int(link => link.roof)
+  lattices: List<Lattice> = [
+    Lattice.of(view.window, rules.pixels),
+    Lattice.of(Window.whole(map), rules.pixels).within(view.window),
+  ]
 
-  var covered = view.blocked_coverage()
-  covered.shades[covered.window.index_of(mast.cell)] = :in_sight
-  covered.paint(findings.map(found => found.patch))
-  Survey { links, coverage: covered }
+  samples = lattices.map(lattice => Samples.new(lattice, mast.cell))
+  findings = parallel.map(wedges, piece => sweep.sweep(view, piece, rules.house, samples))
+  var covered = lattices.map(lattice => view.blocked_coverage(lattice))
+  for found in findings {
+    links.extend(found.links)
+    for i, patch in found.patches { covered[i].paint(patch) }
+  }
+
+  links.sort_by_int(link => link.roof)
+  share = covered.remove(1)
+  Survey { links, window: view.window, own: covered.remove(0), share }
 }

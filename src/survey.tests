@@ -5,7 +5,7 @@ import ./plain
 import ./sites { Roof }
 import ./worlds { SmallSide, Terrain, map_of, mast_at, metre, random_world, roof_at }
 
-const flat = Rules { earth: :flat, house: House { height: 500, max_pole: 300 } }
+const flat = Rules { earth: :flat, house: House { height: 500, max_pole: 300 }, pixels: 1600 }
 
 fn survey_of(
   map: Grid,
@@ -66,32 +66,47 @@ test "every pole is the plain version's" (
   expect survey_of(world.map, world.mast, world.roofs, Rules { ..flat, earth }).links == expected
 }
 
+fn plain_coverage(map: Grid, mast: Mast, lattice: Lattice, rules: Rules) -> Coverage {
+  var shades = List<Shade>()
+  for row in lattice.rows {
+    for column in lattice.columns {
+      (east, south) = (column - mast.cell.column, row - mast.cell.row)
+      squared = i128(east * east + south * south) * map.cell_size * map.cell_size
+      cell = Cell { column, row }
+      shades.push(
+        if squared > i128(mast.range) * mast.range {
+          :out_of_range
+        } else {
+          shade_for(
+            plain.pole(map, mast, cell, rules.house.height, rules.earth is :round),
+            rules.house,
+          )
+        }
+      )
+    }
+  }
+
+  Coverage { lattice, shades }
+}
+
 test "every cell's shade is the plain version's" (
   seed: u64,
   columns: SmallSide,
   rows: SmallSide,
   terrain: Terrain,
   earth: Earth,
+  few_pixels: SmallSide,
 ) {
   world = random_world(seed, columns, rows, terrain)
   (map, mast) = (world.map, world.mast)
   house = House { height: terrain.spread / 3, max_pole: terrain.spread / 2 }
-  covered = survey_of(map, mast, [], Rules { earth, house }).coverage
-  var in_range = 0
-  for i in 0..columns * rows {
-    cell = Cell { column: i % columns, row: i / columns }
-    (east, south) = (cell.column - mast.cell.column, cell.row - mast.cell.row)
-    if i128(east * east + south * south) * map.cell_size * map.cell_size
-        > i128(mast.range) * mast.range {
-      continue
-    }
+  rules = Rules { earth, house, pixels: each(1600, few_pixels) }
+  found = survey_of(map, mast, [], rules)
+  expect found.own == plain_coverage(map, mast, Lattice.of(found.window, rules.pixels), rules)
 
-    in_range += 1
-    pole = plain.pole(map, mast, cell, house.height, earth is :round)
-    expect covered.shade_at(cell) == shade_for(pole, house)
-  }
-
-  expect covered.shades.count(shade => shade != :out_of_range) == in_range
+  var overall = Coverage.empty(Lattice.of(Window.whole(map), rules.pixels))
+  overall.improve(found.share)
+  expect overall == plain_coverage(map, mast, overall.lattice, rules)
 }
 
 // The sweep passes over rings in shadow, so these ridges each rise out of the last one's.
@@ -107,7 +122,7 @@ test "ground that rises out of a long shadow is found" {
   for i, link in found.links {
     pole = plain.pole(map, mast, Cell { column: i % 64, row: i / 64 }, flat.house.height, false)
     expect link.pole == pole
-    expect found.coverage.shades[i] == shade_for(pole, flat.house)
+    expect found.own.shades[i] == shade_for(pole, flat.house)
   }
 
   expect found.links.size == roofs.size

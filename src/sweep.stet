@@ -1,7 +1,8 @@
 // Sweeps one wedge outward from its mast, a ring at a time, carrying each ray's horizon.
-import ./coverage { Patch, Run, Shade }
+import ./coverage { Patch, Shade }
 import ./lengths { Height }
 import ./rays
+import ./samples { Sampler, Samples }
 import ./sight { Offset, Ring, Slope, part_bits, parts }
 import ./view { View }
 import ./wedge { Fan, Wedge }
@@ -12,16 +13,17 @@ pub data Link { roof: Size, pole: Size }
 // The typical house that cells are shaded for.
 pub data House { height: Height, max_pole: Height }
 
-pub data Findings { links: List<Link>, patch: Patch }
+// There's a patch for each lattice.
+pub data Findings { links: List<Link>, patches: List<Patch> }
 
 // How many rings a sweep crosses before it looks for its lowest horizon again.
 const rings_per_refresh = 8
 
-pub fn sweep(view: View, wedge: Wedge, house: House) -> Findings {
+pub fn sweep(view: View, wedge: Wedge, house: House, lattices: [Samples]) -> Findings {
   (octant, fan) = (wedge.octant, wedge.fan())
-  var patch = Patch { east: octant.across_east, south: octant.across_south, runs: [], shades: [] }
-  if fan.count == 0 { return Findings { links: [], patch } }
+  if fan.count == 0 { return Findings { links: [], patches: [] } }
 
+  var samplers = lattices.map(samples => Sampler.new(samples, octant)), shades = List<Shade>()
   var links = List<Link>(), horizons = List.filled(fan.count, sight.open_sky)
   var buffer = List<Offset>.filled(fan.count + 2, 0)
 
@@ -45,12 +47,15 @@ pub fn sweep(view: View, wedge: Wedge, house: House) -> Findings {
 
     from = rays.first_cell(ring, wedge.from)
     to = min(rays.first_cell(ring, wedge.to), view.cells_in_view(octant, ring))
-    if from < to {
-      offset = patch.shades.size
-      patch.runs.push(Run { start: view.cell(octant, ring, from), count: to - from, offset })
+    if from < to and samplers.any(sampler => sampler.wants(ring)) {
+      shades.clear()
       for across in from..to {
         horizon = horizons[fan.position_of(rays.owner(ring, across))]
-        patch.shades.push(shade(horizon, strip[across - first], ring, house))
+        shades.push(shade(horizon, strip[across - first], ring, house))
+      }
+
+      for edit sampler in samplers {
+        if sampler.wants(ring) { sampler.add(ring, from, shades) }
       }
     }
 
@@ -59,7 +64,9 @@ pub fn sweep(view: View, wedge: Wedge, house: House) -> Findings {
     if rings_crossed % rings_per_refresh == 0 { lowest = lowest_of(horizons) }
   }
 
-  Findings { links, patch }
+  var patches = List<Patch>()
+  for sampler in take samplers { patches.push(sampler.finish()) }
+  Findings { links, patches }
 }
 
 fn lowest_of(horizons: [Slope]) -> Slope {

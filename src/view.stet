@@ -1,5 +1,5 @@
 // The map as it lies around one mast: in octants and rings, and measured up from the antenna.
-import ./coverage { Coverage, Window }
+import ./coverage { Coverage, Lattice, Window }
 import ./grid { Cell, Grid }
 import ./lengths
 import ./rays { Boundary, Octant }
@@ -30,7 +30,7 @@ pub type View {
 
   // The part of the map that has every point in range. Masts and roofs may be anywhere in their
   // cells, so this can reach a ring further than `last_in_range` does.
-  window: Window,
+  pub readonly window: Window,
 }
 
 pub fn View.new(map: Grid, mast: Mast, earth: Earth) -> View {
@@ -50,19 +50,20 @@ pub fn View.new(map: Grid, mast: Mast, earth: Earth) -> View {
   }
 }
 
-// Returns the window's cells, with all those blocked whose centers are in range.
-pub fn View.blocked_coverage(self) -> Coverage {
-  window = @window
-  middle = @origin.column - window.left
-  var covered = Coverage.empty(window)
-  covered.shades.parallel_chunks(window.columns, (start, edit row) => {
-    ring = (window.top + start / window.columns - @origin.row).abs()
-
-    // Roofs in this row may be in range, but no center is.
-    if ring >= @last_in_range.size { return }
-    half = @last_in_range[ring]
-    row[max(middle - half, 0)..min(middle + half + 1, row.size)].fill(:blocked)
-  })
+// Returns a lattice's cells as they are before a sweep. The mast's own is in sight, and the rest
+// are blocked if their centers are in range.
+pub fn View.blocked_coverage(self, take lattice: Lattice) -> Coverage {
+  var covered = Coverage.empty(lattice)
+  (columns, middle) = (covered.lattice.columns[..], @origin.column)
+  for i, row in covered.lattice.rows {
+    // Roofs in this row may be in range, though no center is.
+    half = @last_in_range.get((row - @origin.row).abs()) else continue
+    from = coverage.count_below(columns, middle - half)
+    to = coverage.count_below(columns, middle + half + 1)
+    edit shades = covered.shades.chunk(i, columns.size)
+    shades[from..to].fill(:blocked)
+    if row == @origin.row and columns.find(middle) is some(own) { shades[own] = :in_sight }
+  }
 
   covered
 }
