@@ -58,14 +58,7 @@ pub fn read(file: io.File, fill: Elevation?, piece_bytes: Size = 1 << 20) -> Gri
     fail Problem.too_few(found.cell_count(), header.columns * header.rows)
   }
 
-  Grid {
-    columns: header.columns,
-    rows: header.rows,
-    west: header.west,
-    south: header.south,
-    cell_size: header.cell_size,
-    ground: found.done,
-  }
+  Grid.new(header.columns, header.west, header.south, header.cell_size, found.done)
 }
 
 // Buffers about `wanted` bytes, and returns how many of them can be taken without cutting a word.

@@ -1,6 +1,7 @@
 // The height map.
 import ./heights { Ground, Heights }
 import ./lengths { CellSize, Point }
+import ./peaks { Peaks }
 
 // The limit keeps the products that compare two slopes within 64 bits.
 pub const max_side = 1 << 18
@@ -18,14 +19,25 @@ pub data Grid {
   south: Int,
   cell_size: CellSize,
   ground: List<Heights>,
+  peaks: Peaks,
 } where ground.size == rows
+
+pub fn Grid.new(
+  columns: Side,
+  west: Int,
+  south: Int,
+  cell_size: CellSize,
+  take ground: List<Heights>,
+) -> Grid {
+  peaks = Peaks.of(ground, columns)
+  Grid { columns, rows: ground.size, west, south, cell_size, ground, peaks }
+}
 
 // Cuts heights into rows. The map's southwest corner is at 0,0.
 pub fn Grid.of(columns: Side, cell_size: CellSize, heights: [Ground]) -> Grid {
   require heights.size % columns == 0
 
-  ground = heights.chunks(columns).map(row => Heights.of(row))
-  Grid { columns, rows: ground.size, west: 0, south: 0, cell_size, ground }
+  Grid.new(columns, 0, 0, cell_size, heights.chunks(columns).map(row => Heights.of(row)))
 }
 
 pub fn Grid.elevation(self, cell: Cell) -> lengths.Elevation {

@@ -7,6 +7,7 @@ import cores
 import io
 import system
 import ./ascii_grid
+import ./band { House }
 import ./coverage { Coverage, Lattice, Pixels, Window }
 import ./grid { Grid }
 import ./picture
@@ -14,7 +15,6 @@ import ./plan { Plan }
 import ./roof_index { RoofIndex }
 import ./sites { Mast, Roof }
 import ./survey { Rules }
-import ./sweep { House }
 
 type ElevationMetres = Decimal(2) where -20_000 <= it <= 20_000
 type HeightMetres = Decimal(2) where 0 <= it <= 20_000

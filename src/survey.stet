@@ -1,5 +1,6 @@
 // Works out what one mast can see, by sweeping its wedges on all cores.
 import parallel
+import ./band { House }
 import ./coverage { Coverage, Lattice, Pixels, Window }
 import ./grid { Grid }
 import ./lengths { Point }
@@ -7,7 +8,7 @@ import ./rays { Octant }
 import ./roof_index { RoofIndex }
 import ./samples { Samples }
 import ./sites { Mast }
-import ./sweep { House, Link }
+import ./sweep { Link }
 import ./view { Earth, View }
 import ./wedge { Target }
 
@@ -46,7 +47,8 @@ pub fn survey(
     if rays.place_of(cell.column - mast.cell.column, cell.row - mast.cell.row) is some(place) {
       (ring, across) = (place.ring, place.across)
       ray = rays.owner(ring, across)
-      targets[Int(place.octant)].push(Target { roof, ring, across, ray, height })
+      top = view.ground(place.octant, ring, across) + height
+      targets[Int(place.octant)].push(Target { roof, ring, ray, top })
     } else {
       links.push(Link { roof, pole: 0 })  // Nothing stands between a mast and its own cell.
     }

@@ -49,6 +49,16 @@ test "a ring of wall has no gaps" {
   expect poles(map, mast_at(map, 10, 10, 100), roofs, flat).count(pole => pole == 0) == 7 * 7
 }
 
+fn plain_links(world: worlds.World, earth: Earth) -> List<Link> {
+  var links = List<Link>()
+  for index, roof in world.roofs {
+    pole = plain.pole_for_roof(world.map, world.mast, roof, earth is :round) else continue
+    links.push(Link { roof: index, pole })
+  }
+
+  links
+}
+
 test "every pole is the plain version's" (
   seed: u64,
   columns: SmallSide,
@@ -57,13 +67,8 @@ test "every pole is the plain version's" (
   earth: Earth,
 ) {
   world = random_world(seed, columns, rows, terrain)
-  var expected = List<Link>()
-  for index, roof in world.roofs {
-    pole = plain.pole_for_roof(world.map, world.mast, roof, earth is :round) else continue
-    expected.push(Link { roof: index, pole })
-  }
-
-  expect survey_of(world.map, world.mast, world.roofs, Rules { ..flat, earth }).links == expected
+  expect survey_of(world.map, world.mast, world.roofs, Rules { ..flat, earth }).links
+    == plain_links(world, earth)
 }
 
 fn plain_coverage(map: Grid, mast: Mast, lattice: Lattice, rules: Rules) -> Coverage {
@@ -107,6 +112,22 @@ test "every cell's shade is the plain version's" (
   var overall = Coverage.empty(Lattice.of(Window.whole(map), rules.pixels))
   overall.improve(found.share)
   expect overall == plain_coverage(map, mast, overall.lattice, rules)
+}
+
+test "on hills, the poles and shades are the plain version's, however narrow the wedges" (
+  seed: u64,
+  terrain: Terrain,
+  earth: Earth,
+  work_bits: u8,
+) {
+  world = worlds.hilly_world(seed, terrain)
+  (map, mast) = (world.map, world.mast)
+  house = House { height: terrain.spread / 100, max_pole: terrain.spread / 50 }
+  rules = Rules { earth, house, pixels: 40 }
+  found = survey_of(map, mast, world.roofs, rules, 1 << (10 + Int(work_bits) % 10))
+  expect found.links == plain_links(world, earth)
+  expect found.own == plain_coverage(map, mast, found.own.lattice, rules)
+  expect found.share == plain_coverage(map, mast, found.share.lattice, rules)
 }
 
 // The sweep passes over rings in shadow, so these ridges each rise out of the last one's.

@@ -1,92 +1,207 @@
-// Sweeps one wedge outward from its mast, a ring at a time, carrying each ray's horizon.
+// Sweeps one wedge outward from its mast, a stretch of rings at a time, carrying each ray's
+// horizon.
+//
+// Two things save most of the work. Rays pass over a stretch whose tiles are all below their
+// horizons. And a ray isn't carried until a ring uses it: it then catches up, starting from the
+// ring that set its neighbor's horizon, which hides most of the others.
+import ./band { Band, House, WideBand, max_rays, spare_rays }
 import ./coverage { Patch, Shade }
-import ./lengths { Height }
-import ./rays
+import ./rays { Octant }
 import ./samples { Sampler, Samples }
-import ./sight { Offset, Ring, Slope, part_bits, parts }
-import ./view { View }
-import ./wedge { Fan, Wedge }
+import ./sight { Ring, Slope, part_bits, parts }
+import ./view { Skyline, Stretch, View }
+import ./wedge { Fan, Target, Wedge }
 
 // The pole, in centimetres, that a roof needs to see a mast.
 pub data Link { roof: Size, pole: Size }
 
-// The typical house that cells are shaded for.
-pub data House { height: Height, max_pole: Height }
-
 // There's a patch for each lattice.
 pub data Findings { links: List<Link>, patches: List<Patch> }
 
-// How many rings a sweep crosses before it looks for its lowest horizon again.
-const rings_per_refresh = 8
+// Rays are found to be in shadow this many at a time.
+const group_rays = 32
+
+// A sweep starts with the rays that this ring uses.
+const first_reach = 64
 
 pub fn sweep(view: View, wedge: Wedge, house: House, lattices: [Samples]) -> Findings {
-  (octant, fan) = (wedge.octant, wedge.fan())
-  if fan.count == 0 { return Findings { links: [], patches: [] } }
+  sweep_with(WideBand.new(), view, wedge, house, lattices)
+}
 
-  var samplers = lattices.map(samples => Sampler.new(samples, octant)), shades = List<Shade>()
-  var links = List<Link>(), horizons = List.filled(fan.count, sight.open_sky)
-  var buffer = List<Offset>.filled(fan.count + 2, 0)
+// Positions in a fan.
+data Span { from: Size, to: Size }
 
-  // No ray's horizon is below this. Horizons only rise, so that stays true as it gets out of date.
-  var lowest = sight.open_sky, rings_crossed = 0
-  for ring in 1..=wedge.depth {
-    // The strip has the cells on both sides of every ray.
-    first = (fan.first * ring) >> part_bits
-    edit strip = buffer[..((fan.ray(fan.count - 1) * ring) >> part_bits) + 2 - first]
-    highest = view.read_ring(octant, ring, first, edit strip)
+// `lit` has the rays that aren't in shadow in the current stretch.
+type Sweep<B: Band> {
+  view: read View,
+  octant: Octant,
+  house: House,
+  band: B,
+  samplers: List<Sampler>,
+  skyline: Skyline = Skyline.new(),
+  lit: List<Span> = [],
+  shades: List<Shade> = List.filled(max_rays + 2 * spare_rays, Shade.blocked),
+  links: List<Link> = [],
+}
 
-    // A ring is judged before it's crossed, since only nearer ground can hide it.
-    while wedge.targets.get(links.size) is some(target) and target.ring == ring {
-      top = strip[target.across - first] + target.height
-      pole = horizons[fan.position_of(target.ray)].pole_for(top, ring)
-      links.push(Link { roof: target.roof, pole })
+fn sweep_with<B: Band>(
+  take band: B,
+  view: View,
+  wedge: Wedge,
+  house: House,
+  lattices: [Samples],
+) -> Findings {
+  octant = wedge.octant
+  samplers = lattices.map(samples => Sampler.new(samples, octant))
+  var state = Sweep { view, octant, house, band, samplers }
+  state.links.reserve_exact(wedge.targets.size)
+  var fan = Fan.between(wedge.from, wedge.to, rays.spacing_bits(wedge.depth.clamp(1, first_reach)))
+  var horizons = List.filled(fan.count + spare_rays, B.pack(sight.open_sky)), ring = 1
+  while ring <= wedge.depth {
+    reach = parts >> fan.spacing_bits
+    edge = min(wedge.to, view.map_edge(octant, ring))
+    if ring > reach {
+      finer = Fan.between(wedge.from, edge, fan.spacing_bits - 1)
+      horizons = state.refine(horizons, fan, finer)
+      fan = finer
+      continue
     }
 
-    // Much of a hilly map is in shadow, where every cell is blocked and no horizon changes.
-    if shade(lowest, highest, ring, house) is :blocked { continue }
-
-    from = rays.first_cell(ring, wedge.from)
-    to = min(rays.first_cell(ring, wedge.to), view.cells_in_view(octant, ring))
-    if from < to and samplers.any(sampler => sampler.wants(ring)) {
-      shades.clear()
-      for across in from..to {
-        horizon = horizons[fan.position_of(rays.owner(ring, across))]
-        shades.push(shade(horizon, strip[across - first], ring, house))
-      }
-
-      for edit sampler in samplers {
-        if sampler.wants(ring) { sampler.add(ring, from, shades) }
-      }
-    }
-
-    cross_ring(edit horizons, fan, ring, strip)
-    rings_crossed += 1
-    if rings_crossed % rings_per_refresh == 0 { lowest = lowest_of(horizons) }
+    fan = Fan.between(wedge.from, edge, fan.spacing_bits)
+    stretch = view.stretch(octant, ring, min(reach, wedge.depth))
+    waiting = wedge.targets[state.links.size..]
+    targets = waiting[..waiting.find_where(target => target.ring > stretch.far) else waiting.size]
+    state.advance(edit horizons, fan, edge, stretch, targets)
+    ring = stretch.far + 1
   }
 
   var patches = List<Patch>()
-  for sampler in take samplers { patches.push(sampler.finish()) }
-  Findings { links, patches }
+  for sampler in take state.samplers { patches.push(sampler.finish()) }
+  Findings { links: take state.links, patches }
 }
 
-fn lowest_of(horizons: [Slope]) -> Slope {
-  var lowest = horizons[0]
-  for horizon in horizons { lowest = lowest.lower(horizon) }
-  lowest
-}
+// Finds the rays that something `margin` above the stretch's ground might reach the horizon of.
+inline fn Sweep.find_lit(
+  edit self,
+  horizons: [B.Horizon],
+  fan: Fan,
+  stretch: Stretch,
+  margin: Size,
+) {
+  @lit.clear()
+  if fan.count == 0 { return }
+  (near, far) = (stretch.near, stretch.far)
+  @skyline.load(@view, @octant, stretch, fan.first_cell(near), fan.last_cell(far))
+  for from in 0..fan.count by group_rays {
+    to = min(from + group_rays, fan.count)
+    group = fan.part(from, to)
+    top = @skyline.highest(group.first_cell(near), group.last_cell(far)) + margin
 
-inline fn shade(horizon: Slope, ground: Offset, ring: Ring, house: House) -> Shade {
-  roof = ground + house.height
-  if horizon.shows(roof, ring) { return :in_sight }
-  if horizon.shows(roof + house.max_pole, ring) { :needs_pole } else { :blocked }
-}
-
-fn cross_ring(edit horizons: [Slope], fan: Fan, ring: Ring, strip: [Offset]) {
-  var position = (fan.first * ring) % parts
-  for edit horizon in horizons {
-    (cell, part) = (position >> part_bits, position % parts)
-    rise = strip[cell] * (parts - part) + strip[cell + 1] * part
-    horizon = horizon.past(Slope { rise, run: ring })
-    position += ring << fan.spacing_bits
+    // The line to that height is steepest where it's nearest, or furthest if it's below the
+    // antenna.
+    if B.hides(horizons[from..], group.count, top, if top > 0 { near } else { far }) { continue }
+    if edit @lit.last() is some(span) and span.to == from and to - span.from <= max_rays {
+      span.to = to
+    } else {
+      @lit.push(Span { from, to })
+    }
   }
+}
+
+// Takes the fan across a stretch, judging its roofs and cells. `edge` is the boundary that ends it.
+simd fn Sweep.advance(
+  edit self,
+  edit horizons: [B.Horizon],
+  fan: Fan,
+  edge: rays.Boundary,
+  stretch: Stretch,
+  targets: [Target],
+) {
+  // In shadow, every cell is blocked and no horizon changes.
+  @find_lit(horizons, fan, stretch, @house.height + @house.max_pole)
+  for target in targets {
+    position = fan.position_of(target.ray)
+    if not @lit.any(span => span.from <= position < span.to) { @link(target, horizons[position]) }
+  }
+
+  for index in 0..@lit.size {
+    span = @lit[index]
+    part = fan.part(span.from, span.to)
+    end = min(part.ray(part.count), edge)
+    @band.load(@view, @octant, stretch, part)
+    var next: Size = 0
+    for ring in stretch.near..=stretch.far {
+      // A ring is judged before it's crossed, since only nearer ground can hide it.
+      while targets.get(next) is some(target) and target.ring == ring {
+        if part.first <= target.ray < end { @link(target, horizons[fan.position_of(target.ray)]) }
+        next += 1
+      }
+
+      if @samplers.any(sampler => sampler.wants(ring)) {
+        @shade(horizons[span.from..], part, end, ring)
+      }
+
+      @band.cross(edit horizons[span.from..], part, ring)
+    }
+  }
+}
+
+inline fn Sweep.link(edit self, target: Target, horizon: B.Horizon) {
+  @links.push(Link { roof: target.roof, pole: B.unpack(horizon).pole_for(target.top, target.ring) })
+}
+
+inline fn Sweep.shade(edit self, horizons: [B.Horizon], fan: Fan, end: rays.Boundary, ring: Ring) {
+  from = rays.first_cell(ring, fan.first)
+  to = min(rays.first_cell(ring, end), @view.cells_in_view(@octant, ring))
+  if from >= to { return }
+  @band.shade(horizons, fan, ring, from, to, @house, edit @shades)
+  for edit sampler in @samplers {
+    if sampler.wants(ring) { sampler.add(ring, from, @shades[..to - from]) }
+  }
+}
+
+// Returns the horizons of a fan with twice the rays, once the last ring that `fan` serves is
+// crossed.
+simd fn Sweep.refine(edit self, horizons: [B.Horizon], fan: Fan, finer: Fan) -> List<B.Horizon> {
+  reach = parts >> fan.spacing_bits
+  starts_old = finer.first == fan.first
+  added = Fan {
+    ..fan,
+    first: finer.ray(Int(starts_old)),
+    count: (finer.count + Int(not starts_old)) / 2,
+  }
+
+  var caught_up = List.filled(added.count + spare_rays, B.pack(sight.open_sky))
+  for i in 0..min(added.count, fan.count) {
+    caught_up[i] = B.pack(@slope_at(added.ray(i), B.unpack(horizons[i]).run))
+  }
+
+  var ring = 1
+  while ring <= reach {
+    stretch = @view.stretch(@octant, ring, reach)
+    @find_lit(caught_up, added, stretch, 0)
+    for span in @lit {
+      part = added.part(span.from, span.to)
+      @band.load(@view, @octant, stretch, part)
+      for crossed in stretch.near..=stretch.far {
+        @band.cross(edit caught_up[span.from..], part, crossed)
+      }
+    }
+
+    ring = stretch.far + 1
+  }
+
+  var merged = List.filled(finer.count + spare_rays, B.pack(sight.open_sky))
+  for i in 0..finer.count {
+    merged[i] = if (i % 2 == 0) == starts_old { horizons[i / 2] } else { caught_up[i / 2] }
+  }
+
+  merged
+}
+
+// The line to the ground where a ray crosses a ring.
+inline fn Sweep.slope_at(self, ray: rays.Direction, ring: Ring) -> Slope {
+  (cell, part) = ((ray * ring) >> part_bits, (ray * ring) % parts)
+  before = @view.ground(@octant, ring, cell)
+  Slope { rise: before * (parts - part) + @view.ground(@octant, ring, cell + 1) * part, run: ring }
 }

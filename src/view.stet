@@ -2,6 +2,7 @@
 import ./coverage { Coverage, Lattice, Window }
 import ./grid { Cell, Grid }
 import ./lengths
+import ./peaks { tile_side }
 import ./rays { Boundary, Octant }
 import ./sight { Offset, Ring, parts }
 import ./sites { Mast }
@@ -111,22 +112,82 @@ pub fn View.depth(self, octant: Octant, boundary: Boundary) -> Size {
   inside
 }
 
-// Fills `strip` with the ground along a ring, from cell `first` on, and returns the highest. A ray
-// can pass just outside the center of the map's last cell, so that cell's height carries on past
-// the edge.
-pub fn View.read_ring(
-  self,
+// Returns a boundary past which every ray has left the map by this ring.
+pub fn View.map_edge(self, octant: Octant, ring: Ring) -> Boundary {
+  min(((@room(octant.across_east, octant.across_south) + 1) * parts).ceil_div(ring), parts + 1)
+}
+
+// How far a cell's ground is above the antenna. A ray can pass just outside the center of the map's
+// last cell, so that cell's height carries on past the edge.
+pub inline fn View.ground(self, octant: Octant, ring: Ring, across: Size) -> Offset {
+  cell = @cell(octant, ring, min(across, @room(octant.across_east, octant.across_south)))
+  @map.elevation(cell) - @antenna - @drops[ring] - @drops[across]
+}
+
+// Fills `strip` with the ground along a ring, from cell `first` on.
+pub fn View.read_ring(self, octant: Octant, ring: Ring, first: Size, edit strip: [Offset]) {
+  axis = @cell(octant, ring, 0)
+  (east, south) = (octant.across_east, octant.across_south)
+  (room, level) = (@room(east, south), @antenna + @drops[ring])
+  for i, edit offset in strip {
+    steps = min(first + i, room)
+    height = @map.ground[axis.row + steps * south].at(axis.column + steps * east)
+    offset = Int(height) - level - @drops[first + i]
+  }
+}
+
+// Rings, from `near` to `far` inclusive, that all lie in one row or column of the map's tiles.
+pub data Stretch { near: Ring, far: Ring } where near <= far < near + tile_side
+
+// Returns the longest stretch that starts with `near`, and doesn't pass `limit`.
+pub fn View.stretch(self, octant: Octant, near: Ring, limit: Ring) -> Stretch {
+  start = @cell(octant, near, 0)
+  offset = (if octant.out_east == 0 { start.row } else { start.column }) % tile_side
+  left = if octant.out_east + octant.out_south > 0 { tile_side - 1 - offset } else { offset }
+  Stretch { near, far: min(near + left, limit) }
+}
+
+// The peaks of the tiles that a stretch crosses, as seen from the antenna.
+pub type Skyline { tiles: List<Offset> = [], first_tile: Size = 0, shift: Size = 0 }
+
+pub fn Skyline.new() -> Skyline { Skyline {} }
+
+// Finds the peaks for the cells from `first` to `last` across.
+pub fn Skyline.load(
+  edit self,
+  view: View,
   octant: Octant,
-  ring: Ring,
+  stretch: Stretch,
   first: Size,
-  edit strip: [Offset],
-) -> Offset {
-  room = @room(octant.across_east, octant.across_south)
-  level = @antenna + @drops[ring]
-  for i in 0..strip.size {
-    across = first + i
-    strip[i] = @map.elevation(@cell(octant, ring, min(across, room))) - level - @drops[across]
+  last: Size,
+) {
+  axis = view.cell(octant, stretch.near, 0)
+  offset = (if octant.across_east == 0 { axis.row } else { axis.column }) % tile_side
+  @shift = if octant.across_east + octant.across_south > 0 {
+    offset
+  } else {
+    tile_side - 1 - offset
   }
 
-  strip.max() else panic("a strip has cells")
+  @first_tile = (first + @shift) / tile_side
+  last_on_map = (view.room(octant.across_east, octant.across_south) + @shift) / tile_side
+  level = view.antenna + view.drops[stretch.near]
+
+  @tiles.clear()
+  for tile in @first_tile..=(last + @shift) / tile_side {
+    steps = min(tile, last_on_map)
+    column = axis.column / tile_side + steps * octant.across_east
+    row = axis.row / tile_side + steps * octant.across_south
+    nearest = max(tile * tile_side - @shift, 0)
+    @tiles.push(Int(view.map.peaks.at(column, row)) - level - view.drops[nearest])
+  }
+}
+
+// No ground in the stretch, from cell `first` to cell `last`, is higher than this.
+pub inline fn Skyline.highest(self, first: Size, last: Size) -> Offset {
+  (from, to) =
+    ((first + @shift) / tile_side - @first_tile, (last + @shift) / tile_side - @first_tile)
+  var highest = @tiles[from]
+  for peak in @tiles[from + 1..to + 1] { highest = max(highest, peak) }
+  highest
 }

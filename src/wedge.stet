@@ -1,12 +1,11 @@
 // A wedge is the rays of one octant between two boundaries, with the roofs that belong to them. It
 // shares nothing with any other, so a thread can sweep it alone.
-import ./lengths { Height }
-import ./rays { Across, Boundary, Direction, Octant }
-import ./sight { Ring }
+import ./rays { Boundary, Direction, Octant }
+import ./sight { Offset, Ring }
 import ./view { View }
 
-// `roof` is a position in the list of roofs.
-pub data Target { roof: Size, ring: Ring, across: Across, ray: Direction, height: Height }
+// `roof` is a position in the list of roofs, and `top` is how far the roof is above the antenna.
+pub data Target { roof: Size, ring: Ring, ray: Direction, top: Offset }
 
 // The targets are in order of their rings, and the sweep ends with ring `depth`.
 pub data Wedge { octant: Octant, from: Boundary, to: Boundary, depth: Size, targets: List<Target> }
@@ -25,8 +24,8 @@ fn Wedge.new(
 
 // Work is counted in steps, each of which takes one ray across one ring. This many take about a
 // millisecond, and leave a long wedge enough rays to make each ring worth its overhead.
-pub const usual_work = 1 << 19
-const steps_per_roof = 8
+pub const usual_work = 1 << 23
+const steps_per_roof = 64
 
 // Covers an octant with wedges, and halves any that has more than `max_work`, down to a single ray.
 // So they're narrow where roofs are crowded or the view is long, and wide elsewhere.
@@ -62,13 +61,26 @@ fn Wedge.narrowed(self, view: View, from: Boundary, to: Boundary) -> Wedge {
 // Evenly spaced rays.
 pub data Fan { first: Size, spacing_bits: Int where 0 <= it <= sight.part_bits, count: Size }
 
-// The rays that the last ring uses, which include those of every earlier ring.
-pub fn Wedge.fan(self) -> Fan {
-  spacing_bits = rays.spacing_bits(max(@depth, 1))
+// The rays between two boundaries that are multiples of two to this power.
+pub fn Fan.between(from: Boundary, to: Boundary, spacing_bits: Int) -> Fan {
   spacing = 1 << spacing_bits
-  first = @from.ceil_div(spacing)
-  Fan { first: first * spacing, spacing_bits, count: @to.ceil_div(spacing) - first }
+  first = from.ceil_div(spacing)
+  Fan { first: first * spacing, spacing_bits, count: max(to.ceil_div(spacing) - first, 0) }
 }
 
+// The rays that the last ring uses, which include those of every earlier ring.
+pub fn Wedge.fan(self) -> Fan { Fan.between(@from, @to, rays.spacing_bits(max(@depth, 1))) }
+
 pub inline fn Fan.position_of(self, ray: Direction) -> Int { (ray - @first) >> @spacing_bits }
-pub fn Fan.ray(self, position: Int) -> Int { @first + (position << @spacing_bits) }
+pub inline fn Fan.ray(self, position: Int) -> Int { @first + (position << @spacing_bits) }
+
+pub inline fn Fan.part(self, from: Size, to: Size) -> Fan {
+  Fan { ..self, first: @ray(from), count: to - from }
+}
+
+// Between these two rings, the rays pass between the cells from `first_cell` to `last_cell`.
+pub inline fn Fan.first_cell(self, near: Ring) -> Size { (@first * near) >> sight.part_bits }
+
+pub inline fn Fan.last_cell(self, far: Ring) -> Size {
+  ((@ray(@count - 1) * far) >> sight.part_bits) + 1
+}

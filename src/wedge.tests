@@ -5,13 +5,13 @@ const one_cell = map_of(1, 10, [0])
 // No cells are in view, so only the targets give a wedge any work.
 fn empty_view() -> View { View.new(one_cell, mast_at(one_cell, 0, 0, 0), :flat) }
 
-fn target_at(ring: Ring, across: Across) -> Target {
-  Target { roof: 0, ring, across, ray: rays.owner(ring, across), height: 0 }
+fn target_at(ring: Ring, across: rays.Across) -> Target {
+  Target { roof: 0, ring, ray: rays.owner(ring, across), top: 0 }
 }
 
 test "only the crowded part of an octant is divided finely" {
   village = List.filled_by(400, i => target_at(60 + i % 4, i / 100))
-  wedges = divide(empty_view(), :north_northeast, village + [target_at(60, 50)], 2500)
+  wedges = divide(empty_view(), :north_northeast, village + [target_at(60, 50)], 20_000)
   expect wedges.map(wedge => wedge.targets.size) == [200, 200, 0, 0, 0, 1]
   expect wedges.map(wedge => (wedge.to - wedge.from) * 64 / sight.parts) == [2, 2, 4, 8, 16, 32]
 }

@@ -63,3 +63,31 @@ fn nearby(point: Point, map: Grid, edit rng: random.Rng) -> Point {
   size = map.cell_size
   Point { x: point.x - size / 2 + rng.below(size), y: point.y - size / 2 + rng.below(size) }
 }
+
+// Hills on a map that's long enough for rays to be added and to pass over tiles, with a mast that
+// may be near any edge. Following rays one at a time is slow, so only a few cells have roofs.
+pub fn hilly_world(seed: u64, terrain: Terrain) -> World {
+  var rng = random.new(seed)
+  sides = [130 + rng.below(170), 1 + rng.below(90)]
+  (columns, rows) = if rng.below(2) == 0 { (sides[0], sides[1]) } else { (sides[1], sides[0]) }
+  (hill, rough) = (terrain.spread / 3, terrain.spread / [3, 300][rng.below(2)])
+  (length, breadth, phase) = (20 + rng.below(100), 20 + rng.below(100), rng.below(1000))
+  ground: List<Ground> = List.filled_by(columns * rows, i => {
+    (x, y) = (i % columns + phase, i / columns + phase)
+    i32(ridge(x + y / 3, length, hill) + ridge(y + x / 4, breadth, hill) - rng.below(rough + 1))
+  })
+
+  map = map_of(columns, [1, 30, 300][rng.below(3)], ground)
+  var roofs = List<Roof>()
+  for _ in 0..150 {
+    roof = roof_at(map, rng.below(columns), rng.below(rows), rng.below(hill / 10 + 1))
+    roofs.push(Roof { ..roof, at: nearby(roof.at, map, edit rng) })
+  }
+
+  mast = mast_at(map, rng.below(columns), rng.below(rows), rng.below(2 * hill + 1))
+  World { map, mast: Mast { ..mast, range: (60 + rng.below(260)) * map.cell_size - 1 }, roofs }
+}
+
+fn ridge(at: Int, period: Int, height: Int) -> Int {
+  (2 * (at % period) - period).abs() * height / period
+}
