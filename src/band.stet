@@ -2,6 +2,7 @@
 import ./coverage { Shade }
 import ./lengths { Height }
 import ./rays { Octant }
+import ./samples { Distance }
 import ./sight { Offset, Ring, Slope, part_bits, parts }
 import ./view { Stretch, View }
 import ./wedge { Fan }
@@ -30,16 +31,16 @@ pub trait Band {
   // Raises each horizon to the ground where its ray crosses the ring.
   cross(self, edit horizons: [Self.Horizon], fan: Fan, ring: Ring)
 
-  // Shades the ring's cells from `first` to `end`, and may write up to `spare_rays` more.
+  // Adds the shades of the ring's first `count` of these cells. It may read seven more.
   shade(
     self,
     horizons: [Self.Horizon],
     fan: Fan,
     ring: Ring,
-    first: Size,
-    end: Size,
+    cells: [Distance],
+    count: Size,
     house: House,
-    edit shades: [Shade],
+    edit shades: List<Shade>,
   )
 }
 
@@ -85,20 +86,20 @@ pub WideBand is Band {
     horizons: [Slope],
     fan: Fan,
     ring: Ring,
-    first: Size,
-    end: Size,
+    cells: [Distance],
+    count: Size,
     house: House,
-    edit shades: [Shade],
+    edit shades: List<Shade>,
   ) {
     strip = @strip(ring)
-    for across in first..end {
+    for across in cells[..count] {
       horizon = horizons[fan.position_of(rays.owner(ring, across))]
-      shades[across - first] = shade_of(horizon, strip[across - @first], ring, house)
+      shades.push(shade_of(horizon, strip[Int(across) - @first], ring, house))
     }
   }
 }
 
-pub inline fn shade_of(horizon: Slope, ground: Offset, ring: Ring, house: House) -> Shade {
+inline fn shade_of(horizon: Slope, ground: Offset, ring: Ring, house: House) -> Shade {
   roof = ground + house.height
   if horizon.shows(roof, ring) { return :in_sight }
   if horizon.shows(roof + house.max_pole, ring) { :needs_pole } else { :blocked }

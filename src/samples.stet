@@ -4,27 +4,35 @@ import ./grid { Cell }
 import ./rays { Octant }
 import ./sight { Ring }
 
+// In cells.
+pub type Distance = i32 where 0 <= it <= grid.max_side
+
+const spare_distances = 8
+
 // A lattice's columns or rows, going one way from the mast.
-// - `distances` has how many cells away each is, nearest first.
+// - `distances` has how many cells away each is, nearest first, and then a few spare ones that are
+//   off the map.
 // - `nearer` has, for each number of cells, how many of them are nearer than that.
 // - `start` is the nearest one's offset in a Coverage's shades, and `step` leads to the next one's.
-type Ruler { distances: List<u32>, nearer: List<u32>, start: Int, step: Int }
+type Ruler { distances: List<Distance>, nearer: List<u32>, start: Int, step: Int }
 
 fn Ruler.new(lines: [Size], origin: Size, sign: Int, stride: Size) -> Ruler {
   split = coverage.count_below(lines, origin + Int(sign < 0))
-  distances = if sign > 0 {
-    lines[split..].map(line => u32(line - origin))
+  var distances: List<Distance> = if sign > 0 {
+    lines[split..].map(line => i32(line - origin))
   } else {
-    lines[..split].reversed().map(line => u32(origin - line))
+    lines[..split].reversed().map(line => i32(origin - line))
   }
 
   var nearer = List<u32>()
   for count, distance in distances { nearer.grow_to(Int(distance) + 1, u32(count)) }
+  nearer.push(u32(distances.size))
+  distances.grow_by(spare_distances, grid.max_side)
   Ruler { distances, nearer, start: (split - Int(sign < 0)) * stride, step: sign * stride }
 }
 
 inline fn Ruler.count_nearer(self, distance: Size) -> Size {
-  if distance < @nearer.size { @nearer[distance] } else { @distances.size }
+  @nearer[min(distance, @nearer.size - 1)]
 }
 
 pub type Samples { east: Ruler, west: Ruler, south: Ruler, north: Ruler }
@@ -55,16 +63,20 @@ pub inline fn Sampler.wants(self, ring: Ring) -> Bool {
   @out.count_nearer(ring + 1) > @out.count_nearer(ring)
 }
 
-// Takes the shades of a ring's cells from `first` on, and keeps those of the samples.
-pub fn Sampler.add(edit self, ring: Ring, first: Size, shades: [Shade]) {
-  require @wants(ring)
-
-  (from, to) = (@across.count_nearer(first), @across.count_nearer(first + shades.size))
+// Has `shade` add the shades of a ring's samples, from cell `first` to just before `end`. It gets
+// their distances across, with some to spare, and how many there are.
+pub inline fn Sampler.add(
+  edit self,
+  ring: Ring,
+  first: Size,
+  end: Size,
+  shade: fn([Distance], Size, edit List<Shade>),
+) {
+  (from, to) = (@across.count_nearer(first), @across.count_nearer(end))
   if from == to { return }
   start = @out.start + @out.count_nearer(ring) * @out.step + @across.start + from * @across.step
   @patch.runs.push(Run { start, count: to - from })
-  if to - from == shades.size { return @patch.shades.extend(shades) }
-  for across in @across.distances[from..to] { @patch.shades.push(shades[Int(across) - first]) }
+  shade(@across.distances[from..], to - from, edit @patch.shades)
 }
 
 pub fn Sampler.finish(take self) -> Patch { @patch }

@@ -4,8 +4,10 @@
 // Two things save most of the work. Rays pass over a stretch whose tiles are all below their
 // horizons. And a ray isn't carried until a ring uses it: it then catches up, starting from the
 // ring that set its neighbor's horizon, which hides most of the others.
+import cpu/simd512
 import ./band { Band, House, WideBand, max_rays, spare_rays }
 import ./coverage { Patch, Shade }
+import ./narrow_band { NarrowBand }
 import ./rays { Octant }
 import ./samples { Sampler, Samples }
 import ./sight { Ring, Slope, part_bits, parts }
@@ -25,7 +27,11 @@ const group_rays = 32
 const first_reach = 64
 
 pub fn sweep(view: View, wedge: Wedge, house: House, lattices: [Samples]) -> Findings {
-  sweep_with(WideBand.new(), view, wedge, house, lattices)
+  if NarrowBand.of(view, wedge.depth) is some(narrow) {
+    sweep_with(narrow, view, wedge, house, lattices)
+  } else {
+    sweep_with(WideBand.new(), view, wedge, house, lattices)
+  }
 }
 
 // Positions in a fan.
@@ -40,7 +46,6 @@ type Sweep<B: Band> {
   samplers: List<Sampler>,
   skyline: Skyline = Skyline.new(),
   lit: List<Span> = [],
-  shades: List<Shade> = List.filled(max_rays + 2 * spare_rays, Shade.blocked),
   links: List<Link> = [],
 }
 
@@ -117,6 +122,8 @@ simd fn Sweep.advance(
   stretch: Stretch,
   targets: [Target],
 ) {
+  simd512.enable()
+
   // In shadow, every cell is blocked and no horizon changes.
   @find_lit(horizons, fan, stretch, @house.height + @house.max_pole)
   for target in targets {
@@ -154,15 +161,18 @@ inline fn Sweep.shade(edit self, horizons: [B.Horizon], fan: Fan, end: rays.Boun
   from = rays.first_cell(ring, fan.first)
   to = min(rays.first_cell(ring, end), @view.cells_in_view(@octant, ring))
   if from >= to { return }
-  @band.shade(horizons, fan, ring, from, to, @house, edit @shades)
   for edit sampler in @samplers {
-    if sampler.wants(ring) { sampler.add(ring, from, @shades[..to - from]) }
+    if not sampler.wants(ring) { continue }
+    sampler.add(ring, from, to, (cells, count, edit shades) => {
+      @band.shade(horizons, fan, ring, cells, count, @house, edit shades)
+    })
   }
 }
 
 // Returns the horizons of a fan with twice the rays, once the last ring that `fan` serves is
 // crossed.
 simd fn Sweep.refine(edit self, horizons: [B.Horizon], fan: Fan, finer: Fan) -> List<B.Horizon> {
+  simd512.enable()
   reach = parts >> fan.spacing_bits
   starts_old = finer.first == fan.first
   added = Fan {

@@ -15,16 +15,20 @@ const microns_per_centimetre = lengths.microns_per_metre / 100
 pub type Earth = round | flat
 
 // In centimetres. The earth falls away by 59 km over the longest range.
-type Drop = Int where 0 <= it <= 1 << 23
+pub type Drop = i32 where 0 <= it <= 1 << 23
 
 pub type View {
-  map: read Grid,
-  origin: Cell,
-  antenna: Int where -lengths.max_height <= it <= 2 * lengths.max_height,
+  pub readonly map: read Grid,
+  pub readonly origin: Cell,
+  pub readonly antenna: Int where -lengths.max_height <= it <= 2 * lengths.max_height,
 
   // How far the earth has fallen away after each number of cells in a straight line. It grows with
   // the distance squared, so a cell's is the sum of two: for its ring, and for how far it's across.
-  drops: List<Drop>,
+  // The last is repeated, so that a tile's worth can be read from anywhere in range.
+  pub readonly drops: List<Drop>,
+
+  // No ground that a sweep reads is further above or below the antenna than this.
+  pub readonly relief: Size,
 
   // For each ring in range, the last cell whose center is in range of the center of the mast's.
   last_in_range: List<Size>,
@@ -41,11 +45,24 @@ pub fn View.new(map: Grid, mast: Mast, earth: Earth) -> View {
   // reads the cell beyond it.
   last_ring = min(mast.range / map.cell_size + 1, max(map.columns, map.rows))
   radius_squared = Int(i128(mast.range) * mast.range / map.cell_size / map.cell_size)
+  antenna = map.elevation(mast.cell) + mast.height
+  var drops: List<Drop> =
+    List.filled_by(last_ring + 2, cells => drop_after(cells * map.cell_size, earth))
+  deepest = drops[last_ring + 1]
+  drops.grow_by(tile_side, deepest)
+
+  var relief = 0
+  reach = drops.size
+  for row in map.ground[max(mast.cell.row - reach, 0)..min(mast.cell.row + reach + 1, map.rows)] {
+    relief = max(relief, max(row.highest - antenna, antenna + 2 * Int(deepest) - row.lowest))
+  }
+
   View {
     map,
     origin: mast.cell,
-    antenna: map.elevation(mast.cell) + mast.height,
-    drops: List.filled_by(last_ring + 2, cells => drop_after(cells * map.cell_size, earth)),
+    antenna,
+    drops,
+    relief,
     last_in_range: List.filled_by(last_ring, ring => (radius_squared - ring * ring).isqrt()),
     window: Window.around(mast.cell, mast.range.ceil_div(map.cell_size), map),
   }
@@ -69,7 +86,7 @@ pub fn View.blocked_coverage(self, take lattice: Lattice) -> Coverage {
   covered
 }
 
-pub fn View.cell(self, octant: Octant, ring: Ring, across: Size) -> Cell {
+pub inline fn View.cell(self, octant: Octant, ring: Ring, across: Size) -> Cell {
   Cell {
     column: @origin.column + ring * octant.out_east + across * octant.across_east,
     row: @origin.row + ring * octant.out_south + across * octant.across_south,
@@ -79,12 +96,12 @@ pub fn View.cell(self, octant: Octant, ring: Ring, across: Size) -> Cell {
 fn drop_after(microns: Int, earth: Earth) -> Drop {
   match earth {
     :flat => 0
-    :round => Int(i128(microns) * microns / radio_earth_diameter / microns_per_centimetre)
+    :round => i32(i128(microns) * microns / radio_earth_diameter / microns_per_centimetre)
   }
 }
 
 // How many cells lie between the mast and the map's edge, in one of the four directions.
-fn View.room(self, east: Int, south: Int) -> Size {
+pub inline fn View.room(self, east: Int, south: Int) -> Size {
   if east > 0 { return @map.columns - 1 - @origin.column }
   if east < 0 { return @origin.column }
   if south > 0 { @map.rows - 1 - @origin.row } else { @origin.row }

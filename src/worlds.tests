@@ -32,10 +32,12 @@ pub data World { map: Grid, mast: Mast, roofs: List<Roof> }
 
 pub type SmallSide = Int where 1 <= it <= 20
 
-// How far heights vary, in centimetres. Level ground gives ties, and cliffs give large products.
+// How far heights vary, in centimetres. Level ground gives ties, mountains are around the limits of
+// two-byte heights and of the narrow band, and cliffs give large products.
 pub table Terrain | spread: Int {
   level           | 1
   rolling         | 1500
+  mountains       | 120_000
   cliffs          | 2_000_000
 }
 

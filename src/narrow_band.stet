@@ -1,0 +1,324 @@
+// A band that works on sixteen rays at once. It suits a view whose rings and heights are few and
+// small enough for a slope's rise to fit in 32 bits, as most are, and it's exact like any other.
+import hint
+import masks
+import cpu/simd
+import ./band { Band, House, max_rays }
+import ./coverage { Shade }
+import ./heights { Heights }
+import ./peaks { tile_side }
+import ./rays { Octant }
+import ./samples { Distance }
+import ./sight { Offset, Ring, Slope }
+import ./view { Stretch, View }
+import ./wedge { Fan }
+
+// These rings' rays are all multiples of `coarse`, so a centimetre needs that many fewer parts.
+const part_bits = 12
+const parts = 1 << part_bits
+const coarse_bits = sight.part_bits - part_bits
+
+const max_offset = 170_000
+type Near = i32 where -max_offset <= it <= max_offset
+type Step = i32 where -2 * max_offset <= it <= 2 * max_offset
+type NearRing = Int where 1 <= it <= parts
+
+// How far apart neighboring rays cross a ring, in parts of a cell.
+type Gap = i32 where 1 <= it <= parts
+
+const lanes = 16
+type Row = [Near; lanes]
+
+// A strip has a cell for each ray and for their drift along the stretch, and some to spare.
+const strip_cells = max_rays + 4 * lanes
+
+// It has a strip for each of a tile's rows or columns. Ring `near` is in the strip at `start`, and
+// later rings are each `step` further on.
+pub type NarrowBand {
+  ground: [Near; tile_side * strip_cells],
+  drops: List<u16>,
+  first: Size = 0,
+  near: Ring = 1,
+  start: Size = 0,
+  step: Int = 0,
+}
+
+// Returns none unless it suits this many rings of the view.
+pub fn NarrowBand.of(view: View, depth: Size) -> NarrowBand? {
+  drops = view.drops.first_items(depth + 2 + lanes)
+  if depth > parts or view.relief > max_offset or drops[drops.size - 1] > u16.max_value() {
+    return none
+  }
+
+  NarrowBand { ground: [0; tile_side * strip_cells], drops: drops.map(drop => u16(drop)) }
+}
+
+inline fn NarrowBand.strip(self, ring: Ring) -> [Near] {
+  start = @start + (ring - @near) * @step
+  @ground[start..start + strip_cells]
+}
+
+// A horizon is a slope's rise in the low half of a word, and its run in the high half.
+inline fn horizon_of(rise: i32, run: i32) -> u64 {
+  u64(u32.wrap(rise)) | (u64(u32.wrap(run)) << 32)
+}
+
+inline fn rise_of(horizon: u64) -> Int { i32.wrap(horizon) }
+inline fn run_of(horizon: u64) -> Int { i32.wrap(horizon >> 32) }
+
+pub NarrowBand is Band {
+  Horizon = u64
+
+  // No ground in the view is below the lowest Near, so that serves for the open sky.
+  inline fn pack(slope: Slope) -> u64 {
+    horizon_of(i32(max(slope.rise >> coarse_bits, -max_offset * parts)), i32(slope.run))
+  }
+
+  inline fn unpack(horizon: u64) -> Slope {
+    Slope { rise: rise_of(horizon) << coarse_bits, run: run_of(horizon) }
+  }
+
+  inline fn hides(horizons: [u64], _count: Size, top: Offset, ring: Ring) -> Bool {
+    if top > max_offset { return false }
+    (rise, run) = (i32(max(top, -max_offset) * parts), i32(ring))
+    group = horizons[..32]
+    masks.bitmask_x32(k => Int(rise) * run_of(group[k]) >= rise_of(group[k]) * Int(run)) == 0
+  }
+
+  inline fn load(edit self, view: View, octant: Octant, stretch: Stretch, fan: Fan) {
+    (@near, @first) = (stretch.near, fan.first_cell(stretch.near))
+    count = fan.last_cell(stretch.far) + 1 - @first
+    if octant.out_east == 0 {
+      @load_rows(view, octant, stretch, count)
+    } else {
+      @load_columns(view, octant, stretch, count)
+    }
+  }
+
+  inline fn cross(self, edit horizons: [u64], fan: Fan, ring: Ring) {
+    strip = @strip(ring)
+    run = i32(NearRing(ring))
+    gap = Gap(i32((ring << fan.spacing_bits) >> coarse_bits))
+    var position = ((fan.first * ring) >> coarse_bits) - @first * parts
+    for at in 0..fan.count by lanes {
+      cells = strip[position >> part_bits..][..lanes + 1]
+      part = i32(position & (parts - 1))
+      var before = [Near(0); lanes], steps = [Step(0); lanes], rises = [i32(0); lanes]
+      for k in 0..lanes { before[k] = cells[k] }
+      for k in 0..lanes { steps[k] = cells[k + 1] - cells[k] }
+      for k in 0..lanes {
+        crossing = part + i32(k) * gap
+
+        // The cell is already below 16. The mask has the compiler look it up with a shuffle.
+        cell = Int((crossing >> part_bits) & 15)
+        rises[k] = before[cell] * parts + steps[cell] * (crossing & (parts - 1))
+      }
+
+      edit row = horizons[at..at + lanes]
+      for k in 0..lanes {
+        is_steeper = Int(rises[k]) * run_of(row[k]) > rise_of(row[k]) * Int(run)
+        row[k] = if is_steeper { horizon_of(rises[k], run) } else { row[k] }
+      }
+
+      position += lanes * Int(gap)
+    }
+  }
+
+  inline fn shade(
+    self,
+    horizons: [u64],
+    fan: Fan,
+    ring: Ring,
+    cells: [Distance],
+    count: Size,
+    house: House,
+    edit shades: List<Shade>,
+  ) {
+    simd.enable_gathers()
+    (strip, run) = (@strip(ring), i32(NearRing(ring)))
+    (height, reach) = (i32(house.height), i32(house.height + house.max_pole))
+    (first, last) = (Distance(@first), cells[count - 1])
+    spacing_bits = rays.spacing_bits(ring)
+    pace = pace_of(ring)
+    (finer, skipped) = (Finer(spacing_bits - fan.spacing_bits), fan.first >> fan.spacing_bits)
+
+    size = shades.size
+    for at in 0..count by 8 {
+      var found = [u64(0); 8]
+      var ground = [Near(0); 8]
+      var grades = [u8(0); 8]
+      var chosen = [Shade.blocked; 8]
+      row = cells[at..at + 8]
+      var across = [Distance(0); 8]
+      for k in 0..8 { across[k] = min(row[k], last) }
+      for k in 0..8 { ground[k] = strip[Int(across[k] - first)] }
+      for k in 0..8 {
+        found[k] = horizons[(nearest_ray(across[k], pace) << finer) - skipped]
+      }
+
+      for k in 0..8 {
+        needed = (rise_of(found[k]) * Int(run) + parts - 1) >> part_bits
+        is_in_sight = Int(ground[k] + height) * run_of(found[k]) >= needed
+        is_served = Int(ground[k] + reach) * run_of(found[k]) >= needed
+        grades[k] = u8(Int(is_in_sight) + Int(is_served))
+      }
+
+      for k in 0..8 {
+        chosen[k] = if grades[k] == 2 {
+          :in_sight
+        } else if grades[k] == 1 {
+          :needs_pole
+        } else {
+          :blocked
+        }
+      }
+
+      shades.extend(chosen)
+    }
+
+    shades.truncate(size + count)
+  }
+}
+
+// How many of a ring's rays there are to a cell, as a fraction. It's rounded up by so little that,
+// in any NearRing, it gives each cell the same ray as `rays.owner` does.
+const pace_bits = 28
+type Pace = i32 where 1 << pace_bits <= it <= 1 << (pace_bits + 1)
+
+inline fn pace_of(ring: NearRing) -> Pace {
+  i32((1 << (sight.part_bits - rays.spacing_bits(ring) + pace_bits)).ceil_div(ring))
+}
+
+// Counts the ring's own rays.
+inline fn nearest_ray(across: Distance, pace: Pace) -> Size {
+  (Int(across) * Int(pace) + (1 << (pace_bits - 1))) >> pace_bits
+}
+
+// How many times a fan's rays have doubled since it had just those of a ring.
+type Finer = Int where 0 <= it <= part_bits
+
+// With a row's low bits added and a drop taken away, this is sure to be Near.
+type Lift = i32 where 65_535 - max_offset <= it <= max_offset - 65_535
+
+// Reads sixteen cells of a row from `column` on, less `level` and each one's drop. Those past an
+// edge of the map have the height of the last.
+inline fn read_row(row: Heights, column: Int, level: Int, drops: [u16; lanes]) -> Row {
+  var cells = [Near(0); lanes]
+  if 0 <= column <= row.low.size - lanes
+      and row.high.is_empty()
+      and Lift.of(Int(row.lowest) - level) is some(lift) {
+    for k in 0..lanes { cells[k] = lift + i32(row.low[column + k]) - i32(drops[k]) }
+  } else {
+    cells = read_any_row(row, column, level, drops)
+  }
+
+  cells
+}
+
+simd fn read_any_row(row: Heights, column: Int, level: Int, drops: [u16; lanes]) -> Row {
+  hint.no_inline()
+  var cells = [i32(0); lanes], checked = [Near(0); lanes]
+  if 0 <= column <= row.high.size - lanes {
+    (low, high) = (row.low[column..column + lanes], row.high[column..column + lanes])
+    for k in 0..lanes { cells[k] = row.lowest + (i32(high[k]) << 16) + i32(low[k]) }
+  } else {
+    for k in 0..lanes { cells[k] = row.at((column + k).clamp(0, row.low.size - 1)) }
+  }
+
+  for k in 0..lanes { checked[k] = cells[k] - i32(level) - i32(drops[k]) }
+  checked
+}
+
+// Each ring is along one of the map's rows.
+inline fn NarrowBand.load_rows(
+  edit self,
+  view: View,
+  octant: Octant,
+  stretch: Stretch,
+  count: Size,
+) {
+  (@start, @step) = (0, strip_cells)
+  (east, ahead) = (octant.across_east, tile_side * octant.out_south)
+  drops = @drops[@first..]
+  for ring in stretch.near..=stretch.far {
+    start = view.cell(octant, ring, 0)
+    row = view.map.ground[start.row]
+    next = view.map.ground[(start.row + ahead).clamp(0, view.map.rows - 1)].low[..]
+    level = view.antenna + view.drops[ring]
+    edit strip = @ground.chunk(ring - stretch.near, strip_cells)
+    for at in 0..count by lanes {
+      column = start.column + (@first + at) * east
+      next.prefetch(column)
+      some_drops = drops[at..at + lanes]
+      var lowered = [u16(0); lanes]
+      edit out = strip[at..at + lanes]
+      if east > 0 {
+        for k in 0..lanes { lowered[k] = some_drops[k] }
+        cells = read_row(row, column, level, lowered)
+        for k in 0..lanes { out[k] = cells[k] }
+      } else {
+        for k in 0..lanes { lowered[k] = some_drops[lanes - 1 - k] }
+        cells = read_row(row, column - (lanes - 1), level, lowered)
+        for k in 0..lanes { out[k] = cells[lanes - 1 - k] }
+      }
+    }
+  }
+}
+
+// Each ring is along a column, so the map is read in squares, which are turned on their sides.
+inline fn NarrowBand.load_columns(
+  edit self,
+  view: View,
+  octant: Octant,
+  stretch: Stretch,
+  count: Size,
+) {
+  axis = view.cell(octant, stretch.near, 0)
+  left = axis.column - axis.column % tile_side
+  (@start, @step) = ((axis.column - left) * strip_cells, octant.out_east * strip_cells)
+  var drops = [u16(0); lanes]
+  for k in 0..lanes { drops[k] = @drops[(left + k - view.origin.column).abs()] }
+
+  (south, ahead) = (octant.across_south, left + 2 * tile_side * octant.out_east)
+  room = view.room(0, south)
+  for at in 0..count by lanes {
+    var square = [[Near(0); lanes]; lanes]
+    for i in 0..lanes {
+      across = @first + at + i
+      row = view.map.ground[axis.row + min(across, room) * south]
+      row.low.prefetch(ahead)
+      square[i] = read_row(row, left, view.antenna + view.drops[across], drops)
+    }
+
+    for _ in 0..4 { square = interleaved(square) }
+    for i in 0..lanes {
+      edit out = @ground[i * strip_cells + at..][..lanes]
+      for k in 0..lanes { out[k] = square[i][k] }
+    }
+  }
+}
+
+// Riffles each of the top rows with one of the bottom ones. Four of these swap rows for columns.
+inline fn interleaved(square: [Row; lanes]) -> [Row; lanes] {
+  var mixed = [[Near(0); lanes]; lanes]
+  for i in 0..lanes {
+    (top, bottom, half) = (square[i / 2], square[i / 2 + 8], i % 2 * 8)
+    for k in 0..lanes {
+      mixed[i][k] = if k % 2 == 0 { top[half + k / 2] } else { bottom[half + k / 2] }
+    }
+  }
+
+  mixed
+}
+
+test "the pace gives every cell of every ring its own ray" {
+  for ring in 1..=parts {
+    (pace, spacing_bits) = (pace_of(ring), rays.spacing_bits(ring))
+    var wrong = 0
+    for across in 0..=ring {
+      wrong += Int(nearest_ray(i32(across), pace) << spacing_bits != rays.owner(ring, across))
+    }
+
+    expect wrong == 0
+  }
+}
