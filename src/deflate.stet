@@ -1,59 +1,178 @@
 // Compresses a picture's rows as a zlib stream (RFCs 1950 and 1951). It uses the fixed codes, and
 // only looks for repeats of the byte before and of the row above, which is where a map has them.
-import parallel
-import cursor/low_bits
+import masks
+import cpu/simd512
 
 const min_match = 3
 const max_match = 258
 const max_distance = 32_768
 const end_of_block = 256
 
-// Each `piece_bytes` of the data are compressed by themselves, on any core.
-pub fn compress(data: [u8], row_bytes: Size, piece_bytes: Size = 1 << 17) -> List<u8> {
-  require row_bytes > 0, piece_bytes > 0
+// Bytes are compared this many at a time.
+const window = 64
 
-  pieces = parallel.filled_by(data.size.ceil_div(piece_bytes), piece => {
-    start = piece * piece_bytes
-    compress_piece(data[..min(start + piece_bytes, data.size)], start, row_bytes)
-  })
+// The fixed codes of the bytes below this are all eight bits long, so they can be copied in bulk.
+// No other byte may be compressed.
+pub const byte_limit = 144
 
-  var out: List<u8> = [0x78, 0x01]
-  for piece in pieces { out.extend(piece) }
-  out.extend([0x03, 0x00])  // The last block, which is empty.
-  out.put_be32(adler32(data))
-  out
-}
+// What stands in for the row above the first, since it matches nothing.
+pub const nothing: u8 = 255
 
-// Compresses the data from `start` on. Its matches may reach back before that.
-fn compress_piece(data: [u8], start: Size, row_bytes: Size) -> List<u8> {
-  var out = low_bits.Writer.new(), at = start
-  out.put(0b010, 3)  // A block with fixed codes.
-  while at < data.size {
-    beside = match_length(data, at, 1)
-    above = match_length(data, at, row_bytes)
-    length = max(beside, above)
-    if length < min_match {
-      put_symbol(edit out, data[at])
-      at += 1
-    } else {
-      put_length(edit out, length)
-      put_distance(edit out, if length == beside { 1 } else { row_bytes })
-      at += length
+// The compressor may read this many bytes past the end of a piece.
+pub const spare_bytes = 2 * window
+
+// A stream is `opening`, any number of pieces, `closing` and the data's Adler-32 checksum.
+pub const opening: [u8; 2] = [0x78, 0x01]
+pub const closing: [u8; 2] = [0x03, 0x00]  // The last block, which is empty.
+
+// A match's length and distance, as they're written.
+data MatchCode { bits: u32, width: u8 where it < 32 }
+
+// `matches` has two codes for each length: for the byte before, and for the row above.
+pub type Compressor { row_bytes: Size, matches: [MatchCode; 2 * (max_match + 1)], out: List<u8> }
+
+pub fn Compressor.new(row_bytes: Size) -> Compressor {
+  require row_bytes > 0
+
+  var matches = [MatchCode { bits: 0, width: 0 }; 2 * (max_match + 1)]
+  for i, distance in [1, min(row_bytes, max_distance)] {
+    ending = distance_code(distance)
+    for length in min_match..=max_match {
+      matches[2 * length + i] = length_code(length).then(ending)
     }
   }
 
-  put_symbol(edit out, end_of_block)
-
-  // An empty stored block ends the piece on a byte, so that pieces can be joined.
-  out.put(0, 3)
-  out.align()
-  out.put(0xffff_0000, 32)
-  out.finish()
+  Compressor { row_bytes, matches, out: [] }
 }
 
-inline fn match_length(data: [u8], at: Size, distance: Size) -> Size {
-  if distance > min(at, max_distance) { return 0 }
-  data[at..min(at + max_match, data.size)].common_prefix(data[at - distance..]).size
+// Bits on their way into a buffer. Between codes, fewer than eight are waiting in `word`.
+type Bits { at: Size, word: u64, count: Int where 0 <= it < 8 }
+
+inline fn Bits.put(edit self, edit out: [u8], bits: u64, width: Int) {
+  require 0 <= width <= 56
+
+  (word, count) = (@word | (bits <<% @count), @count + width)
+  out.store_le64(@at, word)
+  self = Bits { at: @at + (count >> 3), word: word >> (count & ~7), count: count & 7 }
+}
+
+// Adds a piece for the data from `start` to `end`. Its matches reach back to the row before
+// `start`.
+pub simd fn Compressor.compress(
+  edit self,
+  data: [u8],
+  start: Size,
+  end: Size,
+  edit stream: List<u8>,
+) {
+  require @row_bytes <= start <= end, end + spare_bytes <= data.size
+
+  simd512.enable()
+
+  // At worst, three bytes take 25 bits.
+  @out.grow_to((end - start) * 25 / 24 + 32, 0)
+  edit out = @out[..]
+  (row_bytes, matches) = (@row_bytes, @matches[..])
+  if_near = if row_bytes <= max_distance { u64.max_value() } else { 0 }
+  var bits = Bits { at: 0, word: 0b010, count: 3 }  // A block with fixed codes.
+  var at = start, literals = [u8(0); window + 8]
+  while at < end {
+    // These have a bit for each byte that isn't a repeat.
+    past_end = if end - at < window { u64.max_value() <<% (end - at) } else { 0 }
+    not_beside = differences(data, at, 1) | past_end
+    not_above = differences(data, at, row_bytes) | past_end | ~if_near
+    if not_beside == 0 or not_above == 0 {
+      limit = min(max_match, end - at)
+      beside = if not_beside == 0 { long_match(data, at, 1, limit) } else { 0 }
+      above = if not_above == 0 { long_match(data, at, row_bytes, limit) } else { 0 }
+      code = matches[2 * max(beside, above) + Int(above > beside)]
+      bits.put(edit out, code.bits, code.width)
+      at += max(beside, above)
+      continue
+    }
+
+    // `ahead` has the bits from `done` on. Keeping it as a mask shortens each pass's wait for the
+    // last. A match that runs out of the window is left for the next.
+    encode_literals(data[at..at + window], edit literals)
+    starts = three_in_a_row(~not_beside) | three_in_a_row(~not_above)
+    var ahead = u64.max_value(), done = 0
+    loop {
+      from_start = from_lowest(starts & ahead)
+      after_beside = from_lowest(not_beside & from_start)
+      after_above = from_lowest(not_above & from_start)
+      ahead = after_beside & after_above
+      match_start = masks.first_set_bit(from_start)
+      if ahead == 0 {
+        stop = max(min(if from_start == 0 { window - 2 } else { match_start }, end - at), done)
+        put_literals(edit bits, edit out, literals, done, stop)
+        at += stop
+        break
+      }
+
+      put_literals(edit bits, edit out, literals, done, match_start)
+      done = masks.first_set_bit(ahead)
+      code = matches[2 * (done - match_start) + Int(after_above < after_beside)]
+      bits.put(edit out, code.bits, code.width)
+    }
+  }
+
+  // An empty stored block ends the piece on a byte, so that pieces can be joined.
+  bits.put(edit out, symbol_codes[end_of_block].bits, symbol_codes[end_of_block].width + 3)
+  bits.put(edit out, 0, (8 - bits.count) % 8)
+  bits.put(edit out, 0xffff_0000, 32)
+  stream.extend(out[..bits.at])
+}
+
+inline fn differences(data: [u8], at: Size, distance: Size) -> u64 {
+  (here, there) = (data[at..at + window], data[at - distance..][..window])
+  masks.bitmask_x64(k => here[k] != there[k])
+}
+
+// The length of a match that's known to fill its first window.
+inline fn long_match(data: [u8], at: Size, distance: Size, limit: Size) -> Size {
+  var length: Size = window
+  while length < limit {
+    found = differences(data, at + length, distance)
+    if found != 0 { return min(length + masks.first_set_bit(found), limit) }
+    length += window
+  }
+
+  limit
+}
+
+inline fn three_in_a_row(mask: u64) -> u64 { mask & (mask >> 1) & (mask >> 2) }
+
+// Sets the mask's lowest set bit and all those above it.
+inline fn from_lowest(mask: u64) -> u64 { mask | (0 -% mask) }
+
+const reversed_nibbles: [u8; 16] = [0, 8, 4, 12, 2, 10, 6, 14, 1, 9, 5, 13, 3, 11, 7, 15]
+
+inline fn encode_literals(bytes: [u8], edit codes: [u8; window + 8]) {
+  if masks.bitmask_x64(k => bytes[k] >= byte_limit) != 0 { panic("a byte has no short code") }
+  var row = [u8(0); window]
+  for k in 0..window {
+    low = reversed_nibbles[Int(bytes[k] & 15)]
+    row[k] = (low << 4) | reversed_nibbles[Int(((bytes[k] >> 4) + 3) & 15)]
+  }
+
+  for k in 0..window { codes[k] = row[k] }
+}
+
+inline fn put_literals(
+  edit bits: Bits,
+  edit out: [u8],
+  codes: [u8; window + 8],
+  from: Size,
+  to: Size,
+) {
+  var at = from
+  while to - at > 7 {
+    bits.put(edit out, codes.load_le64(at) & ((1 << 56) - 1), 56)
+    at += 7
+  }
+
+  width = 8 * (to - at)
+  bits.put(edit out, codes.load_le64(at) & ((u64(1) << width) - 1), width)
 }
 
 // A code's bits are in the order that they're written in.
@@ -75,39 +194,30 @@ fn fixed_code(symbol: Int) -> Code {
 }
 
 const symbol_codes: List<Code> = List.filled_by(286, symbol => fixed_code(symbol))
-const distance_codes: List<Code> = List.filled_by(30, symbol => Code(symbol, 5))
 
-inline fn put_symbol(edit out: low_bits.Writer, symbol: Size) {
-  out.put(symbol_codes[symbol].bits, symbol_codes[symbol].width)
+fn MatchCode.then(self, next: MatchCode) -> MatchCode {
+  MatchCode { bits: @bits | (next.bits << @width), width: @width + next.width }
 }
 
-// A length's symbol has its top three bits, and the rest follow as they are.
-inline fn put_length(edit out: low_bits.Writer, length: Size) {
-  if length == max_match { return put_symbol(edit out, 285) }
+// A code, and then the low `extra` bits of a value as they are.
+fn MatchCode.new(code: Code, value: Size, extra: Size) -> MatchCode {
+  MatchCode { bits: code.bits, width: code.width }.then(MatchCode {
+    bits: u32(value % (1 << extra)),
+    width: u8(extra),
+  })
+}
+
+// A length's symbol has its top three bits.
+fn length_code(length: Size) -> MatchCode {
+  if length == max_match { return MatchCode(symbol_codes[285], 0, 0) }
   value = length - min_match
   extra = max(value.bit_width() - 3, 0)
-  put_symbol(edit out, 257 + 4 * extra + (value >> extra))
-  out.put(value, extra)
+  MatchCode(symbol_codes[257 + 4 * extra + (value >> extra)], value, extra)
 }
 
 // A distance's symbol has its top two bits.
-inline fn put_distance(edit out: low_bits.Writer, distance: Size) {
+fn distance_code(distance: Size) -> MatchCode {
   value = distance - 1
   extra = max(value.bit_width() - 2, 0)
-  out.put(distance_codes[2 * extra + (value >> extra)].bits, 5)
-  out.put(value, extra)
-}
-
-fn adler32(data: [u8]) -> u32 {
-  var low = 1, high = 0
-  for chunk in data.chunks(1 << 20) {
-    for byte in chunk {
-      low += byte
-      high += low
-    }
-
-    (low, high) = (low % 65_521, high % 65_521)
-  }
-
-  u32(high << 16 | low)
+  MatchCode(Code(2 * extra + (value >> extra), 5), value, extra)
 }
