@@ -1,12 +1,13 @@
 // Draws coverage as colors over a shaded relief, with north at the top.
 import ./coverage { Coverage, Pixels, Shade, Window }
 import ./grid { Cell, Grid }
-import ./png { Color }
+import ./png { Color, Painter, strip_rows }
+import ./relief { Level, Relief, light_levels }
 
 pub data Dot { cell: Cell, is_served: Bool }
 
 const max_zoom = 16
-const light_levels = 32
+const max_radius = 3
 
 table tint(shade: Shade) -> Color {
   :out_of_range => [232, 230, 225]
@@ -36,17 +37,24 @@ fn lit(color: Color, level: Int) -> Color {
   ]
 }
 
-inline fn ground_pixel(shade: Shade, level: Int) -> u8 { u8(Int(shade) * light_levels + level) }
+inline fn ground_pixel(shade: Shade, level: Level) -> u8 { u8(Int(shade)) * light_levels + level }
 fn Ink.pixel(self) -> u8 { u8(Shade.all.size * light_levels + Int(self)) }
 
+// A dot or a triangle, by the pixel at its center.
+data Mark { x: u16, y: u16, ink: Ink }
+
 // A cell is `zoom` pixels wide, or else a pixel is `shrink` cells wide. One of the two is 1.
-type Picture {
+// `marks` has those that reach each strip, in the order that they're drawn, and `strip_starts` says
+// where each strip's begin.
+type Layout {
   window: Window,
   zoom: Size,
   shrink: Size,
   width: Size,
   height: Size,
-  pixels: List<u8>,
+  radius: Int where 0 <= it <= max_radius = 0,
+  marks: List<Mark> = [],
+  strip_starts: List<Size> = [],
 }
 
 // Returns a PNG file. `covered` has the cells that the picture shows of the window.
@@ -58,88 +66,165 @@ pub fn draw(
   masts: [Cell],
   longest: Pixels,
 ) -> List<u8> {
-  picture = Picture.of(map, window, covered, dots, masts, longest)
-  png.encode(picture.pixels, picture.width, palette)
+  layout = Layout.of(window, dots, masts, longest)
+  png.encode(Brush.new(map, covered, layout), layout.width, layout.height, palette)
 }
 
-fn Picture.of(
-  map: Grid,
-  window: Window,
-  covered: Coverage,
-  dots: [Dot],
-  masts: [Cell],
-  longest: Pixels,
-) -> Picture {
+fn Layout.of(window: Window, dots: [Dot], masts: [Cell], longest: Pixels) -> Layout {
   require dots.all(dot => window.has(dot.cell)), masts.all(cell => window.has(cell))
 
-  var picture = Picture.blank(window, longest)
-  picture.draw_ground(map, covered)
+  zoom = (longest / max(window.columns, window.rows)).clamp(1, max_zoom)
+  shrink = window.shrink(longest)
+  (width, height) = (window.columns.ceil_div(shrink) * zoom, window.rows.ceil_div(shrink) * zoom)
 
   // Dots get smaller as they get more numerous, so that they don't hide the map.
-  radius = min((picture.pixels.size / (200 * max(dots.size, 1))).isqrt(), 3)
-  for dot in dots {
-    picture.draw_dot(dot.cell, radius, if dot.is_served { :served } else { :unserved })
-  }
-
+  radius = min((width * height / (200 * max(dots.size, 1))).isqrt(), max_radius)
+  var layout = Layout { window, zoom, shrink, width, height, radius }
+  var marks =
+    dots.map(dot => layout.mark(dot.cell, if dot.is_served { :served } else { :unserved }))
   for cell in masts {
-    picture.draw_triangle(cell, 13, :outline)
-    picture.draw_triangle(cell, 9, :mast)
+    marks.extend([layout.mark(cell, :outline), layout.mark(cell, :mast)])
   }
 
-  picture
+  layout.deal(marks)
+  layout
 }
 
-fn Picture.blank(window: Window, longest: Pixels) -> Picture {
-  cells = max(window.columns, window.rows)
-  (zoom, shrink) = ((longest / cells).clamp(1, max_zoom), window.shrink(longest))
-  (width, height) = (window.columns.ceil_div(shrink) * zoom, window.rows.ceil_div(shrink) * zoom)
-  Picture { window, zoom, shrink, width, height, pixels: List.filled(width * height, 0) }
+inline fn Layout.mark(self, cell: Cell, ink: Ink) -> Mark {
+  Mark { x: @pixel(cell.column - @window.left), y: @pixel(cell.row - @window.top), ink }
 }
 
-fn Picture.draw_ground(edit self, map: Grid, covered: Coverage) {
-  (columns, rows) = (covered.lattice.columns[..], covered.lattice.rows[..])
-  (width, zoom, reach) = (@width, @zoom, @shrink)
-  @pixels.parallel_chunks(width * zoom, (start, edit lines) => {
-    y = start / lines.size
-    for x, shade in covered.shades.chunk(y, columns.size) {
-      level = light_level(map, Cell { column: columns[x], row: rows[y] }, reach)
-      lines.chunk(x, zoom).fill(ground_pixel(shade, level))
+inline fn Layout.pixel(self, cells: Size) -> u16 {
+  u16(Int(u32(cells) / u32(@shrink)) * @zoom + @zoom / 2)
+}
+
+// How far a mark reaches above and below its center. That's also a triangle's size.
+inline fn Layout.extent(self, ink: Ink) -> (Size, Size) {
+  if ink is :served | :unserved {
+    (@radius, @radius)
+  } else if ink is :mast {
+    (9, 4)
+  } else {
+    (13, 6)
+  }
+}
+
+inline fn Layout.strips_of(self, mark: Mark) -> (Size, Size) {
+  (above, below) = @extent(mark.ink)
+  (max(Int(mark.y) - above, 0) / strip_rows, min(Int(mark.y) + below, @height - 1) / strip_rows + 1)
+}
+
+fn Layout.deal(edit self, marks: [Mark]) {
+  var starts = List<Size>.filled(@height.ceil_div(strip_rows) + 1, 0)
+  for mark in marks {
+    (from, to) = @strips_of(mark)
+    for strip in from..to { starts[strip + 1] += 1 }
+  }
+
+  for strip in 1..starts.size { starts[strip] += starts[strip - 1] }
+  var dealt = List.filled(starts[starts.size - 1], Mark { x: 0, y: 0, ink: :served })
+  var next = copy starts
+  for mark in marks {
+    (from, to) = @strips_of(mark)
+    for strip in from..to {
+      dealt[next[strip]] = mark
+      next[strip] += 1
+    }
+  }
+
+  (@marks, @strip_starts) = (dealt, starts)
+}
+
+// `line` has the ground's pixels for row `line_row` of the lattice, and some to spare.
+type Brush {
+  layout: read Layout,
+  covered: read Coverage,
+  relief: Relief,
+  levels: List<Level>,
+  line: List<u8>,
+  line_row: Size? = none,
+}
+
+fn Brush.new(map: Grid, covered: Coverage, layout: Layout) -> Brush {
+  from map, covered, layout
+
+  Brush {
+    layout,
+    covered,
+    relief: Relief.new(map, covered.lattice, layout.shrink),
+    levels: List.filled(covered.lattice.columns.size, 0),
+    line: List.filled(layout.width + max_zoom, 0),
+  }
+}
+
+Brush is Painter {
+  fn paint(edit self, strip: Size, edit lines: [u8]) {
+    (layout, top) = (@layout, strip * strip_rows)
+    width = layout.width
+    for y in 0..lines.size / (width + 1) {
+      row = (top + y) / layout.zoom
+      if @line_row != row {
+        @relief.light(row, edit @levels)
+        color_line(@covered.shades.chunk(row, @levels.size), @levels, layout.zoom, edit @line)
+        @line_row = row
+      }
+
+      lines.chunk(y, width + 1)[1..].copy_from(@line[..width])
     }
 
-    for line in 1..zoom { lines.copy_items(0, line * width, width) }
-  })
-}
-
-// The light comes from the northwest, and slopes are exaggerated so that gentle hills show.
-inline fn light_level(map: Grid, cell: Cell, reach: Size) -> Int {
-  northwest = Cell { column: max(cell.column - reach, 0), row: max(cell.row - reach, 0) }
-  southeast = Cell {
-    column: min(cell.column + reach, map.columns - 1),
-    row: min(cell.row + reach, map.rows - 1),
-  }
-
-  rise = F32(map.elevation(southeast) - map.elevation(northwest))
-  run = F32(reach * map.cell_size) / 20_000.0  // Half of `reach`, in centimetres.
-  sine = rise / (rise * rise + run * run).sqrt()
-  (20.0 + sine * if sine > 0.0 { 12.0 } else { 20.0 }).to_int_clamped(0, light_levels - 1)
-}
-
-fn Picture.draw_dot(edit self, cell: Cell, radius: Size, ink: Ink) {
-  for down in -radius..=radius {
-    @draw_line(cell, down, (radius * radius + radius - down * down).isqrt(), ink)
+    draw_marks(layout, strip, edit lines)
   }
 }
 
-// The cell is at the triangle's center, which is `size` pixels below its tip.
-fn Picture.draw_triangle(edit self, cell: Cell, size: Size, ink: Ink) {
-  for down in -size..=size / 2 { @draw_line(cell, down, (down + size) * 4 / 7, ink) }
+simd fn color_line(shades: [Shade], levels: [Level], zoom: Size, edit line: [u8]) {
+  require shades.size == levels.size, line.size >= levels.size * zoom + max_zoom
+
+  if zoom == 1 {
+    edit pixels = line[..levels.size]
+    for x in 0..levels.size { pixels[x] = ground_pixel(shades[x], levels[x]) }
+    return
+  }
+
+  // Each cell is painted as wide as any can be, and the next is painted over what it spills.
+  var at: Size = 0
+  for x in 0..levels.size {
+    pixel = ground_pixel(shades[x], levels[x])
+    edit cell = line[at..at + max_zoom]
+    for k in 0..max_zoom { cell[k] = pixel }
+    at += zoom
+  }
 }
 
-// Draws a level line that's centered `down` pixels below a cell, as far as it's in the picture.
-fn Picture.draw_line(edit self, cell: Cell, down: Int, half_width: Size, ink: Ink) {
-  x = (cell.column - @window.left) / @shrink * @zoom + @zoom / 2
-  y = (cell.row - @window.top) / @shrink * @zoom + @zoom / 2 + down
-  if not (0 <= y < @height) { return }
-  start = y * @width
-  @pixels[start + max(x - half_width, 0)..start + min(x + half_width + 1, @width)].fill(ink.pixel())
+// For each radius, how far a dot reaches to the side, by how far a row is from its center.
+const dot_shapes: List<List<Size>> = List.filled_by(max_radius + 1, radius => {
+  List.filled_by(radius + 1, down => (radius * radius + radius - down * down).isqrt())
+})
+
+fn draw_marks(layout: Layout, strip: Size, edit lines: [u8]) {
+  (width, shape) = (layout.width, dot_shapes[layout.radius][..])
+  rows = lines.size / (width + 1)
+  for mark in layout.marks[layout.strip_starts[strip]..layout.strip_starts[strip + 1]] {
+    (x, y, pixel) = (Int(mark.x), Int(mark.y) - strip * strip_rows, mark.ink.pixel())
+    (above, below) = layout.extent(mark.ink)
+    if above == 0 {
+      lines[y * (width + 1) + 1 + x] = pixel
+      continue
+    }
+
+    for row in max(y - above, 0)..min(y + below + 1, rows) {
+      half = if above <= max_radius { shape[(row - y).abs()] } else { (row - y + above) * 4 / 7 }
+      start = row * (width + 1) + 1
+      fill_span(edit lines, start + max(x - half, 0), start + min(x + half + 1, width), pixel)
+    }
+  }
+}
+
+// Most spans are a few pixels of a dot, which one masked word covers.
+inline fn fill_span(edit lines: [u8], from: Size, to: Size, pixel: u8) {
+  if to - from >= 8 or from + 8 > lines.size { return lines[from..to].fill(pixel) }
+  mask = (u64(1) << (8 * (to - from))) - 1
+  lines.store_le64(
+    from,
+    (lines.load_le64(from) & ~mask) | ((u64(pixel) * 0x0101_0101_0101_0101) & mask),
+  )
 }

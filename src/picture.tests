@@ -1,5 +1,33 @@
+import random
 import ./coverage { Lattice }
-import ./worlds { SmallSide, map_of }
+import ./plain_picture
+import ./worlds { SmallSide, Terrain, map_of }
+
+type Picture { zoom: Size, shrink: Size, width: Size, height: Size, pixels: List<u8> }
+
+// Paints every strip, and joins their rows.
+fn Picture.of(
+  map: Grid,
+  window: Window,
+  covered: Coverage,
+  dots: [Dot],
+  masts: [Cell],
+  longest: Pixels,
+) -> Picture {
+  layout = Layout.of(window, dots, masts, longest)
+  (width, height) = (layout.width, layout.height)
+  var brush = Brush.new(map, covered, layout), pixels = List<u8>()
+  for top in 0..height by strip_rows {
+    var lines = List.filled(min(strip_rows, height - top) * (width + 1), u8(200))
+    brush.paint(top / strip_rows, edit lines)
+    for line in lines.chunks(width + 1) {
+      expect line[0] == 200
+      pixels.extend(line[1..])
+    }
+  }
+
+  Picture { zoom: layout.zoom, shrink: layout.shrink, width, height, pixels }
+}
 
 fn level_map(columns: Int, rows: Int) -> Grid {
   map_of(columns, 10, List.filled(columns * rows, 0))
@@ -12,6 +40,25 @@ fn bare(map: Grid, window: Window, dots: [Dot], masts: [Cell], longest: Pixels) 
 
 fn shades_of(picture: Picture) -> List<Int> {
   picture.pixels.map(pixel => Int(pixel) / light_levels)
+}
+
+test "every pixel is the plain version's" (seed: u64, terrain: Terrain, size: u8, dot_count: u8) {
+  map = worlds.hilly_world(seed, terrain).map
+  var rng = random.new(seed)
+  center = Cell { column: rng.below(map.columns), row: rng.below(map.rows) }
+  window = Window.around(center, rng.below([5, 40, 300][rng.below(3)]), map)
+  longest = Int(size) + 1
+  var covered = Coverage.empty(Lattice.of(window, longest))
+  for i in 0..covered.shades.size { covered.shades[i] = Shade.all[rng.below(4)] }
+
+  cells = List.filled_by(Int(dot_count) + 2, _ => Cell {
+    column: window.left + rng.below(window.columns),
+    row: window.top + rng.below(window.rows),
+  })
+
+  dots = cells[2..].map(cell => Dot { cell, is_served: rng.below(2) == 0 })
+  expect Picture.of(map, window, covered, dots, cells[..2], longest).pixels
+    == plain_picture.pixels(map, window, covered, dots, cells[..2], longest)
 }
 
 test "a small window is enlarged, with north at the top" {

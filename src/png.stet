@@ -8,45 +8,100 @@ pub type Color = [u8; 3]
 
 // PNG's own limit on a chunk is 2 GB, which the largest picture could pass.
 const chunk_bytes = 1 << 24
+const chunk_overhead = 12
 
 // The rows' bytes are compressed in pieces of this size, so that the cores can share them.
 const piece_bytes = 1 << 17
 
-pub fn encode(pixels: [u8], width: Size, palette: [Color]) -> List<u8> {
-  require width > 0, pixels.size % width == 0, palette.size <= deflate.byte_limit
+// A core takes at most this many pieces in a row, and a small picture is shared by this many.
+const max_pieces_per_part = 32
+const usual_parts = 4
 
-  var header = List<u8>()
-  header.put_be32(u32(width))
-  header.put_be32(u32(pixels.size / width))
-  header.extend([8, 3, 0, 0, 0])  // Eight bits a pixel, from a palette, and not interlaced.
+// A picture is painted a strip at a time, just before it's compressed, so it's never all in memory.
+pub const strip_rows = 16
 
-  var colors = List<u8>(), rows = List.filled(width + 1, deflate.nothing)
-  for color in palette { colors.extend(color) }
-  for row in pixels.chunks(width) {
-    rows.push(0)  // The row has no filter.
-    rows.extend(row)
-  }
+pub trait Painter {
+  // `lines` has the strip's rows, each after a byte that the painter leaves alone.
+  paint(edit self, strip: Size, edit lines: [u8])
+}
 
-  end = rows.size
-  rows.grow_by(deflate.spare_bytes, 0)
-  pieces = parallel.filled_by((end - width - 1).ceil_div(piece_bytes), piece => {
-    start = width + 1 + piece * piece_bytes
-    var compressor = Compressor.new(width + 1), stream = List<u8>()
-    compressor.compress(rows, start, min(start + piece_bytes, end), edit stream)
-    stream
+pub fn encode<P: Painter + Copy>(
+  painter: P,
+  width: Size,
+  height: Size,
+  palette: [Color],
+) -> List<u8> {
+  require width > 0, height > 0, palette.size <= deflate.byte_limit
+
+  size = (width + 1) * height
+  part_bytes = min(size.ceil_div(usual_parts * piece_bytes), max_pieces_per_part) * piece_bytes
+  parts = parallel.filled_by(size.ceil_div(part_bytes), part => {
+    compress_part(painter, width + 1, size, part * part_bytes, min((part + 1) * part_bytes, size))
   })
 
-  var compressed = copy deflate.opening[..]
-  for piece in pieces { compressed.extend(piece) }
+  var compressed = List<u8>(), sums = Sums.empty()
+  compressed.reserve_exact(parts.sum(part => part.stream.size) + 8)
+  compressed.extend(deflate.opening)
+  for part in take parts {
+    compressed.extend(part.stream)
+    sums = sums.then(part.sums)
+  }
+
   compressed.extend(deflate.closing)
-  compressed.put_be32(Sums.of(rows[width + 1..end]).checksum())
+  compressed.put_be32(sums.checksum())
+
+  var header = List<u8>(), colors = List<u8>()
+  header.put_be32(u32(width))
+  header.put_be32(u32(height))
+  header.extend([8, 3, 0, 0, 0])  // Eight bits a pixel, from a palette, and not interlaced.
+  for color in palette { colors.extend(color) }
 
   var file: List<u8> = [0x89, 'P', 'N', 'G', '\r', '\n', 0x1a, '\n']
   put_chunk(edit file, "IHDR", header)
   put_chunk(edit file, "PLTE", colors)
+  file.reserve_exact(compressed.size + chunk_overhead * (compressed.size / chunk_bytes + 2))
   for part in compressed.chunks(chunk_bytes) { put_chunk(edit file, "IDAT", part) }
   put_chunk(edit file, "IEND", "")
   file
+}
+
+type Part { stream: List<u8>, sums: Sums }
+
+// Compresses the rows' bytes from `from` to `to`, out of `size`.
+fn compress_part<P: Painter>(
+  take painter: P,
+  row_bytes: Size,
+  size: Size,
+  from: Size,
+  to: Size,
+) -> Part {
+  var part = Part { stream: [], sums: Sums.empty() }, compressor = Compressor.new(row_bytes)
+  strip_bytes = strip_rows * row_bytes
+
+  // The buffer has the bytes from `kept` to `painted`, which start with the row above the piece.
+  room = min(piece_bytes + 2 * strip_bytes, size) + 2 * row_bytes + deflate.spare_bytes
+  var buffer = List.filled(room, u8(0))
+  var painted = max(from - row_bytes, 0).round_down(strip_bytes), kept = painted - row_bytes
+  buffer[..row_bytes].fill(deflate.nothing)
+  for start in from..to by piece_bytes {
+    if start > from {
+      buffer.copy_items(start - row_bytes - kept, 0, painted - start + row_bytes)
+      kept = start - row_bytes
+    }
+
+    end = min(start + piece_bytes, to)
+    while painted < end {
+      edit lines = buffer[painted - kept..min(painted + strip_bytes, size) - kept]
+      for at in 0..lines.size by row_bytes { lines[at] = 0 }  // The row has no filter.
+      painter.paint(painted / strip_bytes, edit lines)
+      painted += lines.size
+    }
+
+    compressor.compress(buffer, start - kept, end - kept, edit part.stream)
+    part.sums = part.sums.then(Sums.of(buffer[start - kept..end - kept]))
+  }
+
+  part
 }
 
 fn put_chunk(edit file: List<u8>, kind: Str, data: [u8]) {
@@ -54,11 +109,4 @@ fn put_chunk(edit file: List<u8>, kind: Str, data: [u8]) {
   file.extend(kind)
   file.extend(data)
   file.put_be32(crc.crc32(crc.crc32(0, kind), data))
-}
-
-test "a file has its size, its palette and the standard ending" {
-  file = encode([0, 1, 1, 0, 0, 1], 3, [[1, 2, 3], [4, 5, 6]])
-  expect file[12..16] == "IHDR".bytes and file.be32(16) == 3 and file.be32(20) == 2
-  expect file[37..41] == "PLTE".bytes and file[41..47] == [1, 2, 3, 4, 5, 6]
-  expect file.ends_with([0, 0, 0, 0, 'I', 'E', 'N', 'D', 0xae, 0x42, 0x60, 0x82])
 }

@@ -1,0 +1,84 @@
+// How brightly the ground is lit, at the cells that a picture shows.
+import cpu/simd512
+import ./coverage { Lattice }
+import ./grid { Grid }
+import ./heights { Heights }
+
+pub const light_levels = 32
+pub type Level = u8 where it < light_levels
+
+// A row's lowest height plus any 16 bits is sure to be one of these.
+type Ground = i32 where -(1 << 22) <= it <= 1 << 22
+
+// A cell's light depends on the ground `reach` cells to its northwest and southeast. Those are
+// usually the cells that other pixels show, so `lines` keeps the last few rows that were read.
+pub type Relief { map: read Grid, lattice: read Lattice, reach: Size, lines: [Line; 3] }
+
+// A row's heights at every `reach` columns, from one before the lattice's first.
+type Line { row: Size? = none, ground: List<Ground> = [] }
+
+pub fn Relief.new(map: Grid, lattice: Lattice, reach: Size) -> Relief {
+  from map, lattice
+
+  Relief { map, lattice, reach, lines: [Line {}, Line {}, Line {}] }
+}
+
+// Finds the level of each cell in one of the lattice's rows.
+pub fn Relief.light(edit self, y: Size, edit levels: [Level]) {
+  (map, reach, row) = (@map, @reach, @lattice.rows[y])
+  (north, south) = (max(row - reach, 0), min(row + reach, map.rows - 1))
+  @load(y % 3, north)
+  @load((y + 2) % 3, south)
+  run = F32(reach * map.cell_size) / 20_000.0  // Half of `reach`, in centimetres.
+  (northwest, southeast) = (@lines[y % 3].ground[..levels.size], @lines[(y + 2) % 3].ground[2..])
+  light_row(northwest, southeast, run, edit levels)
+
+  // The last column may be nearer than `reach` to the one before it.
+  column = @lattice.columns[levels.size - 1]
+  rise = map.ground[south].at(min(column + reach, map.columns - 1))
+    - map.ground[north].at(max(column - reach, 0))
+  levels[levels.size - 1] = level_of(rise, run)
+}
+
+fn Relief.load(edit self, slot: Size, row: Size) {
+  edit line = @lines[slot]
+  if line.row == row { return }
+  line.row = row
+  line.ground.grow_to(@lattice.columns.size + 2, 0)
+  read_spaced(@map.ground[row], @lattice.columns[0] - @reach, @reach, edit line.ground)
+}
+
+// Columns that are off the map have the height of the nearest that isn't.
+simd fn read_spaced(row: Heights, first: Int, step: Size, edit ground: [Ground]) {
+  require step > 0
+
+  (low, lowest) = (row.low[..], row.lowest)
+  from = min(max(-first, 0).ceil_div(step), ground.size)
+  to = (low.size - first).ceil_div(step).clamp(from, ground.size)
+  ground[..from].fill(row.at(0))
+  ground[to..].fill(row.at(low.size - 1))
+
+  (start, count) = (first + from * step, to - from)
+  edit inside = ground[from..to]
+  if not row.high.is_empty() {
+    for i in 0..count { inside[i] = row.at(start + i * step) }
+  } else if step == 1 {
+    for i, height in low[start..start + count] { inside[i] = lowest + i32(height) }
+  } else {
+    for i in 0..count { inside[i] = lowest + i32(low[start + i * step]) }
+  }
+}
+
+simd fn light_row(northwest: [Ground], southeast: [Ground], run: F32, edit levels: [Level]) {
+  require northwest.size == levels.size, southeast.size == levels.size
+
+  simd512.enable()
+  for x in 0..levels.size { levels[x] = level_of(southeast[x] - northwest[x], run) }
+}
+
+// The light comes from the northwest, and slopes are exaggerated so that gentle hills show.
+inline fn level_of(centimetres: i32, run: F32) -> Level {
+  rise = F32(centimetres)
+  sine = rise / (rise * rise + run * run).sqrt()
+  u8((20.0 + sine * if sine > 0.0 { 12.0 } else { 20.0 }).to_int_clamped(0, light_levels - 1))
+}
