@@ -13,7 +13,7 @@ import ./grid { Grid }
 import ./picture
 import ./plan { Plan }
 import ./roof_index { RoofIndex }
-import ./sites { Mast, Roof }
+import ./sites { Mast, Roofs }
 import ./survey { Rules }
 
 type ElevationMetres = Decimal(2) where -20_000 <= it <= 20_000
@@ -43,7 +43,7 @@ Options is cli.Cli {
 }
 
 type BadInput { message: Text }
-type Inputs { map: Grid, masts: List<Mast>, roofs: List<Roof> }
+type Inputs { map: Grid, masts: List<Mast>, roofs: Roofs }
 
 fn read_inputs(options: Options) -> Inputs {
   fill = options.fill.map(metres => metres.units)
@@ -79,10 +79,10 @@ fn save(options: Options, name: Str, contents: [u8]) {
 // Each core takes a mast at a time, and saves its picture. One that has no mast left joins the
 // others in sweeping their wedges.
 fn survey_masts(inputs: Inputs, options: Options) -> Plan {
-  (map, roofs, pixels) = (inputs.map, inputs.roofs, options.pixels)
+  (map, roofs, pixels) = (inputs.map, inputs.roofs.list[..], options.pixels)
   house = House { height: options.house.units, max_pole: options.max_pole.units }
   rules = Rules { earth: if options.flat { :flat } else { :round }, house, pixels }
-  index = RoofIndex.new(roofs)
+  index = RoofIndex.new(roofs, map)
   whole = Window.whole(map)
   (gathered, overall) = cores.fold(
     List.filled_by(inputs.masts.size, number => number),
@@ -115,7 +115,7 @@ fn write_outputs(inputs: Inputs, options: Options) {
   ranked = gathered.ranking()
   save(options, "poles.csv", gathered.poles_csv(ranked, masts, roofs))
   save(options, "ranking.csv", gathered.ranking_csv(ranked, masts))
-  io.with_stdout(add => add(gathered.summary(ranked, masts, roofs)))
+  io.with_stdout(add => add(gathered.summary(ranked, masts, roofs.list)))
 }
 
 fn report(exit_code: u8, message: Str) -> u8 {

@@ -182,7 +182,8 @@ fn run_on_world(world: World, options: Str = "") {
   heights = worlds.heights_of(land).map(height => "{height}e-2").join(" ")
   var roof_rows = List<Text>()
   for i, roof in world.roofs {
-    roof_rows.push("{i},{roof.at.x}e-6,{roof.at.y}e-6,{roof.height}e-2")
+    height = worlds.height_of(land, roof.spot else panic("a world's roofs are on its map"))
+    roof_rows.push("{i},{roof.at.x}e-6,{roof.at.y}e-6,{height}e-2")
   }
 
   _ = run_on(
@@ -206,7 +207,7 @@ test "a mast's picture shows just the roofs in its range, each in its own cell" 
   var expected = List<SeenDot>()
   for roof in world.roofs {
     pole = plain.pole_for_roof(world.map, world.mast, roof, true) else continue
-    cell = roof.cell else continue
+    cell = (roof.spot else continue).cell()
     (east, south) = (cell.column - world.mast.cell.column, cell.row - world.mast.cell.row)
     if (east, south) != (0, 0) {
       expected.push((east, south, if pole <= 300 { :blue } else { :red }))

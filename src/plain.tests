@@ -7,7 +7,8 @@ import ./sites { Mast, Roof }
 pub fn pole_for_roof(map: Grid, mast: Mast, roof: Roof, is_round: Bool) -> Int? {
   (east, north) = (i128(roof.at.x - mast.at.x), i128(roof.at.y - mast.at.y))
   if east * east + north * north > i128(mast.range) * mast.range { return none }
-  pole(map, mast, try roof.cell, roof.height, is_round)
+  spot = try roof.spot
+  pole(map, mast, spot.cell(), Int(spot.top) - map.elevation(spot.cell()), is_round)
 }
 
 pub fn pole(map: Grid, mast: Mast, cell: Cell, height: Int, is_round: Bool) -> Int {

@@ -4,8 +4,8 @@ import unicode
 import ./lengths { Height, metres }
 import ./picture { Dot }
 import ./ranking { Offer, Ranking }
-import ./sites { Mast, Roof }
-import ./sweep { Link }
+import ./sites { Mast, Roof, Roofs }
+import ./survey { Link }
 
 type Status = in_sight | needs_pole | blocked | out_of_range | off_map
 
@@ -34,7 +34,7 @@ fn allows(max_pole: Height, pole: Size) -> Bool { pole <= max_pole }
 // The roofs in one mast's range, for its picture.
 pub fn dots_for(links: [Link], roofs: [Roof], max_pole: Height) -> List<Dot> {
   links.map(link => Dot {
-    cell: roofs[link.roof].cell else panic("only a roof on the map has a link"),
+    cell: (roofs[link.roof].spot else panic("only a roof on the map has a link")).cell(),
     is_served: allows(max_pole, link.pole),
   })
 }
@@ -43,7 +43,7 @@ pub fn dots_for(links: [Link], roofs: [Roof], max_pole: Height) -> List<Dot> {
 pub fn Plan.all_dots(self, roofs: [Roof]) -> List<Dot> {
   var dots = List<Dot>()
   for index, roof in roofs {
-    cell = roof.cell else continue
+    cell = (roof.spot else continue).cell()
     dots.push(Dot {
       cell,
       is_served: @shortest[index] is some(offer) and allows(@max_pole, offer.pole),
@@ -59,7 +59,7 @@ pub fn picture_name(mast: Size) -> Text { "mast-{mast + 1}.png" }
 pub fn Plan.ranking(self) -> Ranking { ranking.rank(@served, @shortest.size) }
 
 fn Plan.status(self, roof: Roof, shortest: Offer?) -> Status {
-  if roof.cell is none { return :off_map }
+  if roof.spot is none { return :off_map }
   offer = shortest else return :out_of_range
   if offer.pole == 0 {
     :in_sight
@@ -70,11 +70,11 @@ fn Plan.status(self, roof: Roof, shortest: Offer?) -> Status {
   }
 }
 
-pub fn Plan.poles_csv(self, ranked: Ranking, masts: [Mast], roofs: [Roof]) -> Text {
+pub fn Plan.poles_csv(self, ranked: Ranking, masts: [Mast], roofs: Roofs) -> Text {
   var out = csv.Writer.for_people(',', line_ending: :lf)
   out.write_row(["roof", "status", "best_mast", "best_pole", "ranked_mast", "ranked_pole"])
-  for index, roof in roofs {
-    out.write_cell(roof.name)
+  for index, roof in roofs.list {
+    out.write_cell(roofs.name(index))
     out.write_cell(@status(roof, @shortest[index]).name)
     write_offer(edit out, @shortest[index], masts)
     write_offer(edit out, ranked.offers[index], masts)

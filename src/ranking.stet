@@ -1,5 +1,5 @@
 // Ranks masts by the customers that each adds to those above it.
-import ./sweep { Link }
+import ./survey { Link }
 
 // A mast, by its position in the list of masts, and the pole that a roof needs to see it.
 pub data Offer { mast: Size, pole: Size }

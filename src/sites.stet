@@ -6,8 +6,36 @@ import ./lengths { Height, Point, Range }
 // `height` is the antenna's, above the map.
 pub data Mast { name: Text, at: Point, cell: Cell, height: Height, range: Range }
 
-// `height` is above the map too. A roof that's off the map has no cell.
-pub data Roof { name: Text, at: Point, cell: Cell?, height: Height }
+// A roof's cell, and its top in centimetres above sea level. There are many, so they're kept small.
+pub data Spot { column: Line, row: Line, top: Top }
+
+type Line = i32 where 0 <= it < grid.max_side
+type Top = i32 where -lengths.max_height <= it <= 2 * lengths.max_height
+
+pub inline fn Spot.cell(self) -> Cell { Cell { column: @column, row: @row } }
+
+// A roof that's off the map has no spot.
+pub data Roof { at: Point, spot: Spot? }
+
+// `height` is above the map too.
+pub inline fn Roof.on(map: Grid, at: Point, height: Height) -> Roof {
+  cell = map.cell_at(at) else return Roof { at, spot: none }
+  top = i32(map.elevation(cell) + height)
+  Roof { at, spot: Spot { column: i32(cell.column), row: i32(cell.row), top } }
+}
+
+// The roofs in the order of their file. Their names are joined, and `name_ends` divides them.
+pub data Roofs { list: List<Roof> = [], names: Text = "", name_ends: List<Size> = [] }
+
+pub fn Roofs.add(edit self, name: Str, roof: Roof) {
+  @list.push(roof)
+  @names.add(name)
+  @name_ends.push(@names.size)
+}
+
+pub fn Roofs.name(self, roof: Size) -> Str {
+  @names[if roof == 0 { 0 } else { @name_ends[roof - 1] }..@name_ends[roof]]
+}
 
 // Range is measured on the level between the two positions as given, and not between their cells.
 pub fn Mast.reaches(self, point: Point) -> Bool {
@@ -38,11 +66,15 @@ pub fn read_masts(text: Str, map: Grid) -> List<Mast> {
   })
 }
 
-pub fn read_roofs(text: Str, map: Grid) -> List<Roof> {
-  read_rows(text, ["name", "x", "y", "height"], (take name, row) => {
+pub fn read_roofs(text: Str, map: Grid) -> Roofs {
+  rows = read_rows(text, ["name", "x", "y", "height"], (take name, row) => {
     at = position(row)
-    Roof { name, at, cell: map.cell_at(at), height: height(row) }
+    (name, Roof.on(map, at, height(row)))
   })
+
+  var roofs = Roofs {}
+  for (name, roof) in rows { roofs.add(name, roof) }
+  roofs
 }
 
 // Names have to differ, or a customer who was listed twice would be counted twice.

@@ -18,7 +18,8 @@ test "columns are found by name, and others are ignored" {
 
 test "a roof may be off the map, but a mast may not" {
   text = "name,x,y,height,range\na,1,1,5,9\nb,20,1,5,9\n"
-  expect read_roofs(text, map).map(roof => roof.cell) == [Cell { column: 0, row: 0 }, none]
+  expect read_roofs(text, map).list.map(roof => roof.spot)
+    == [Spot { column: 0, row: 0, top: 500 }, none]
   expect read_masts(text, map) fails Problem { line: 3, message: "the mast is off the map" }
 }
 

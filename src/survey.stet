@@ -8,9 +8,12 @@ import ./rays { Octant }
 import ./roof_index { RoofIndex }
 import ./samples { Samples }
 import ./sites { Mast }
-import ./sweep { Link }
+import ./sweep
 import ./view { Earth, View }
-import ./wedge { Target }
+import ./wedge { Target, Wedge }
+
+// The pole, in centimetres, that a roof needs to see a mast.
+pub data Link { roof: Size, pole: Size }
 
 pub data Rules { earth: Earth, house: House, pixels: Pixels }
 
@@ -40,21 +43,25 @@ pub fn survey(
   }
 
   view = View.new(map, mast, rules.earth)
-  var links = List<Link>(), targets = Octant.all.map(_ => List<Target>())
-  for roof in index.in_range_of(mast) {
-    cell = index.roofs[roof].cell else continue
-    height = index.roofs[roof].height
-    if rays.place_of(cell.column - mast.cell.column, cell.row - mast.cell.row) is some(place) {
-      (ring, across) = (place.ring, place.across)
-      ray = rays.owner(ring, across)
-      top = view.ground(place.octant, ring, across) + height
-      targets[Int(place.octant)].push(Target { roof, ring, ray, top })
-    } else {
-      links.push(Link { roof, pole: 0 })  // Nothing stands between a mast and its own cell.
-    }
+  in_range = index.in_range_of(mast, view.window)
+  var links = in_range.map(roof => Link { roof, pole: 0 })
+  var targets = Octant.all.map(_ => List<Target>())
+  for link, roof in in_range {
+    spot = index.roofs[roof].spot else panic("only roofs on the map are in the index")
+
+    // Nothing stands between a mast and its own cell.
+    place = rays.place_of(Int(spot.column) - mast.cell.column, Int(spot.row) - mast.cell.row)
+      else continue
+    (ring, across) = (place.ring, place.across)
+    top = view.offset(spot.top, ring, across)
+    targets[Int(place.octant)].push(Target { link, ring, ray: rays.owner(ring, across), top })
   }
 
-  wedges = Octant.all.flat_map(octant => wedge.divide(view, octant, targets[Int(octant)], max_work))
+  var wedges = List<Wedge>()
+  for octant in Octant.all {
+    wedges.append(wedge.divide(view, octant, targets[Int(octant)].take(), max_work))
+  }
+
   lattices: List<Lattice> = [
     Lattice.of(view.window, rules.pixels),
     Lattice.of(Window.whole(map), rules.pixels).within(view.window),
@@ -64,11 +71,10 @@ pub fn survey(
   findings = parallel.map(wedges, piece => sweep.sweep(view, piece, rules.house, samples))
   var covered = lattices.map(lattice => view.blocked_coverage(lattice))
   for found in findings {
-    links.extend(found.links)
+    for (link, pole) in found.poles { links[link].pole = pole }
     for i, patch in found.patches { covered[i].paint(patch) }
   }
 
-  links.sort_by_int(link => link.roof)
   share = covered.remove(1)
   Survey { links, window: view.window, own: covered.remove(0), share }
 }

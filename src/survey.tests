@@ -14,7 +14,7 @@ fn survey_of(
   rules: Rules,
   max_work: Size = wedge.usual_work,
 ) -> Survey {
-  survey(map, mast, RoofIndex.new(roofs), rules, max_work)
+  survey(map, mast, RoofIndex.new(roofs, map), rules, max_work)
 }
 
 fn poles(map: Grid, mast: Mast, roofs: [Roof], rules: Rules) -> List<Int> {

@@ -14,11 +14,9 @@ import ./sight { Ring, Slope, part_bits, parts }
 import ./view { Skyline, Stretch, View }
 import ./wedge { Fan, Target, Wedge }
 
-// The pole, in centimetres, that a roof needs to see a mast.
-pub data Link { roof: Size, pole: Size }
-
-// There's a patch for each lattice.
-pub data Findings { links: List<Link>, patches: List<Patch> }
+// `poles` has each target's `link` and the pole that it needs, and there's a patch for each
+// lattice.
+pub data Findings { poles: List<(Size, Size)>, patches: List<Patch> }
 
 // Rays are found to be in shadow this many at a time.
 const group_rays = 32
@@ -46,7 +44,7 @@ type Sweep<B: Band> {
   samplers: List<Sampler>,
   skyline: Skyline = Skyline.new(),
   lit: List<Span> = [],
-  links: List<Link> = [],
+  poles: List<(Size, Size)> = [],
 }
 
 fn sweep_with<B: Band>(
@@ -59,7 +57,7 @@ fn sweep_with<B: Band>(
   octant = wedge.octant
   samplers = lattices.map(samples => Sampler.new(samples, octant))
   var state = Sweep { view, octant, house, band, samplers }
-  state.links.reserve_exact(wedge.targets.size)
+  state.poles.reserve_exact(wedge.targets.size)
   var fan = Fan.between(wedge.from, wedge.to, rays.spacing_bits(wedge.depth.clamp(1, first_reach)))
   var horizons = List.filled(fan.count + spare_rays, B.pack(sight.open_sky)), ring = 1
   while ring <= wedge.depth {
@@ -74,7 +72,7 @@ fn sweep_with<B: Band>(
 
     fan = Fan.between(wedge.from, edge, fan.spacing_bits)
     stretch = view.stretch(octant, ring, min(reach, wedge.depth))
-    waiting = wedge.targets[state.links.size..]
+    waiting = wedge.targets[state.poles.size..]
     targets = waiting[..waiting.find_where(target => target.ring > stretch.far) else waiting.size]
     state.advance(edit horizons, fan, edge, stretch, targets)
     ring = stretch.far + 1
@@ -82,7 +80,7 @@ fn sweep_with<B: Band>(
 
   var patches = List<Patch>()
   for sampler in take state.samplers { patches.push(sampler.finish()) }
-  Findings { links: take state.links, patches }
+  Findings { poles: take state.poles, patches }
 }
 
 // Finds the rays that something `margin` above the stretch's ground might reach the horizon of.
@@ -128,7 +126,7 @@ simd fn Sweep.advance(
   @find_lit(horizons, fan, stretch, @house.height + @house.max_pole)
   for target in targets {
     position = fan.position_of(target.ray)
-    if not @lit.any(span => span.from <= position < span.to) { @link(target, horizons[position]) }
+    if not @lit.any(span => span.from <= position < span.to) { @judge(target, horizons[position]) }
   }
 
   for index in 0..@lit.size {
@@ -140,7 +138,7 @@ simd fn Sweep.advance(
     for ring in stretch.near..=stretch.far {
       // A ring is judged before it's crossed, since only nearer ground can hide it.
       while targets.get(next) is some(target) and target.ring == ring {
-        if part.first <= target.ray < end { @link(target, horizons[fan.position_of(target.ray)]) }
+        if part.first <= target.ray < end { @judge(target, horizons[fan.position_of(target.ray)]) }
         next += 1
       }
 
@@ -153,8 +151,8 @@ simd fn Sweep.advance(
   }
 }
 
-inline fn Sweep.link(edit self, target: Target, horizon: B.Horizon) {
-  @links.push(Link { roof: target.roof, pole: B.unpack(horizon).pole_for(target.top, target.ring) })
+inline fn Sweep.judge(edit self, target: Target, horizon: B.Horizon) {
+  @poles.push((target.link, B.unpack(horizon).pole_for(target.top, target.ring)))
 }
 
 inline fn Sweep.shade(edit self, horizons: [B.Horizon], fan: Fan, end: rays.Boundary, ring: Ring) {

@@ -24,7 +24,7 @@ test "the narrow band agrees with the wide one, out to its last ring" {
   octant: Octant = if is_east { :east_southeast } else { :south_southeast }
   targets = List.filled_by(1000, i => {
     (ring, across) = (length - 1000 + i, 1 + i % 19)
-    Target { roof: i, ring, ray: rays.owner(ring, across), top: view.ground(octant, ring, across) }
+    Target { link: i, ring, ray: rays.owner(ring, across), top: view.ground(octant, ring, across) }
   })
 
   piece = Wedge { octant, from: 1, to: parts / 16, depth: length - 1, targets }
@@ -33,6 +33,6 @@ test "the narrow band agrees with the wide one, out to its last ring" {
   narrow = NarrowBand.of(view, piece.depth) else panic("the view should suit a narrow band")
   found = sweep_with(narrow, view, piece, house, lattices)
   expect found == sweep_with(WideBand.new(), view, piece, house, lattices)
-  expect found.links.any(link => link.pole > 0) and found.links.any(link => link.pole == 0)
+  expect found.poles.any(((_, pole)) => pole > 0) and found.poles.any(((_, pole)) => pole == 0)
   expect NarrowBand.of(view, piece.depth + 1) is none
 }

@@ -138,7 +138,12 @@ pub fn View.map_edge(self, octant: Octant, ring: Ring) -> Boundary {
 // last cell, so that cell's height carries on past the edge.
 pub inline fn View.ground(self, octant: Octant, ring: Ring, across: Size) -> Offset {
   cell = @cell(octant, ring, min(across, @room(octant.across_east, octant.across_south)))
-  @map.elevation(cell) - @antenna - @drops[ring] - @drops[across]
+  @offset(@map.elevation(cell), ring, across)
+}
+
+// How far something in a cell is above the antenna, given how far it's above sea level.
+pub inline fn View.offset(self, elevation: Int, ring: Ring, across: Size) -> Offset {
+  elevation - @antenna - @drops[ring] - @drops[across]
 }
 
 // Fills `strip` with the ground along a ring, from cell `first` on.

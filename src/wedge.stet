@@ -4,8 +4,9 @@ import ./rays { Boundary, Direction, Octant }
 import ./sight { Offset, Ring }
 import ./view { View }
 
-// `roof` is a position in the list of roofs, and `top` is how far the roof is above the antenna.
-pub data Target { roof: Size, ring: Ring, ray: Direction, top: Offset }
+// `link` is a position among the roofs in range, and `top` is how far the roof is above the
+// antenna.
+pub data Target { link: Size, ring: Ring, ray: Direction, top: Offset }
 
 // The targets are in order of their rings, and the sweep ends with ring `depth`.
 pub data Wedge { octant: Octant, from: Boundary, to: Boundary, depth: Size, targets: List<Target> }

@@ -25,8 +25,11 @@ pub fn mast_at(map: Grid, column: Int, row: Int, height: Int) -> Mast {
 }
 
 pub fn roof_at(map: Grid, column: Int, row: Int, height: Int) -> Roof {
-  Roof { name: "roof", at: center(map, column, row), cell: Cell { column, row }, height }
+  Roof.on(map, center(map, column, row), height)
 }
+
+// How far a roof is above the map.
+pub fn height_of(map: Grid, spot: sites.Spot) -> Int { Int(spot.top) - map.elevation(spot.cell()) }
 
 pub data World { map: Grid, mast: Mast, roofs: List<Roof> }
 
