@@ -40,7 +40,7 @@ pub fn Grid.of(columns: Side, cell_size: CellSize, heights: [Ground]) -> Grid {
   Grid.new(columns, 0, 0, cell_size, heights.chunks(columns).map(row => Heights.of(row)))
 }
 
-pub fn Grid.elevation(self, cell: Cell) -> lengths.Elevation {
+pub inline fn Grid.elevation(self, cell: Cell) -> lengths.Elevation {
   require cell.column < @columns, cell.row < @rows
 
   @ground[cell.row].at(cell.column)

@@ -64,7 +64,29 @@ pub fn metres(centimetres: Size) -> Text { "{centimetres / 100}.{(centimetres % 
 
 // Reads a number such as -12.5 or 1.25e+3, and returns it times 10^places, with a half rounded away
 // from zero. Returns none if it isn't a number, or if the result would be too large.
-fn read_scaled(text: [u8], places: u8) -> Int? {
+inline fn read_scaled(text: [u8], places: u8) -> Int? {
+  read_short(text, places) else read_any(text, places)
+}
+
+const powers_of_ten = [1, 10, 100, 1000, 10_000, 100_000, 1_000_000]
+
+// A quick way to read a few digits, and perhaps a point, that need no rounding.
+inline fn read_short(text: [u8], places: u8) -> Int? {
+  if text.size > 12 { return none }
+  var at: Size = 0, value = 0
+  while at < text.size and text[at].is_digit() {
+    value = 10 * value + Int(text[at] - '0')
+    at += 1
+  }
+
+  if at == 0 or (at < text.size and text[at] != '.') { return none }
+  fraction = text[min(at + 1, text.size)..]
+  if fraction.size > places { return none }
+  for byte in fraction { value = 10 * value + (try byte.to_digit(10)) }
+  value * powers_of_ten[Int(places) - fraction.size]
+}
+
+fn read_any(text: [u8], places: u8) -> Int? {
   (mantissa, exponent_text) = text.cut_in(exponent_marks)
   exponent = if exponent_text is some(written) { try i32.of(try written.to_int()) } else { 0 }
   is_negative = mantissa.starts_with("-")

@@ -45,3 +45,10 @@ test "the quick reader leaves unusual numbers alone" {
   expect scan_elevation(each("", "-", "+1", ".5", "nan", "99999999999999999999999"), 0) is none
   expect scan_elevation("1e3", 0) == (100, 1)
 }
+
+test "a short number is read as any other would be" (letters: List<u8>) {
+  text = letters.first_items(13).map(letter => "0123456789..-e"[Int(letter) % 14])
+  places = each(u8(2), u8(6))
+  expect read_scaled(text, places) == read_any(text, places)
+  expect read_short("999999999999", places) == 999_999_999_999 * 10.pow(places)
+}

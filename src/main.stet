@@ -12,6 +12,7 @@ import ./coverage { Coverage, Lattice, Pixels, Window }
 import ./grid { Grid }
 import ./picture
 import ./plan { Plan }
+import ./quick_roofs
 import ./roof_index { RoofIndex }
 import ./sites { Mast, Roofs }
 import ./survey { Rules }
@@ -52,7 +53,8 @@ fn read_inputs(options: Options) -> Inputs {
   }
 
   masts = read_sites(options.masts, text => sites.read_masts(text, map))
-  roofs = read_sites(options.roofs, text => sites.read_roofs(text, map))
+  roofs =
+    read_sites(options.roofs, text => quick_roofs.read(text, map) else sites.read_roofs(text, map))
   Inputs { map, masts, roofs }
 }
 

@@ -86,7 +86,7 @@ fn read_rows<T: Owned>(
   var sites = List<T>(), names = Set<Text>()
   {
     var row = csv.named_reader(text, ',')
-    row.rename_columns(name => name.trim().lower_ascii())
+    row.rename_columns(column_name)
     if columns.first_where(column => not row.names.any(name => name == column)) is some(column) {
       fail Problem { line: 1, message: "there's no column called {column}" }
     }
@@ -103,6 +103,8 @@ fn read_rows<T: Owned>(
 
   sites
 }
+
+pub fn column_name(heading: Str) -> Text { heading.trim().lower_ascii() }
 
 fn field(row: csv.Reader, column: Str) -> Str {
   (row.get(column) else panic("the header was checked for every column")).trim()

@@ -1,0 +1,158 @@
+// Reads a list of roofs on all cores, as long as it has no quotes and no mistakes. sites.stet reads
+// any other, and says what's wrong with it.
+import csv
+import masks
+import parallel
+import xxh
+import sorted/numbers
+import ./grid { Grid }
+import ./lengths { Height, Point }
+import ./sites { Roof, Roofs }
+
+// How many cells a row has, and which of them are wanted.
+type Columns { count: Size, name: Size, x: Size, y: Size, height: Size }
+
+// `hashes` has one for each name.
+type Piece { roofs: Roofs, hashes: List<u64> }
+
+pub fn read(text: Str, map: Grid, piece_bytes: Size = 1 << 17) -> Roofs? {
+  header_size = (try text.find('\n')) + 1
+  columns = try read_header(text[..header_size])
+  var texts = List<Str>(), rest = text[header_size..]
+  while not rest.is_empty() {
+    least = min(piece_bytes, rest.size - 1)
+    size = min(least + rest.bytes[least..].find_or_end('\n') + 1, rest.size)
+    texts.push(rest[..size])
+    rest = rest[size..]
+  }
+
+  var pieces = List<Piece>()
+  for piece in take parallel.map(texts, lines => read_piece(lines, columns, map)) {
+    pieces.push(try piece)
+  }
+
+  (is_unique, roofs) = parallel.both_complete(() => all_differ(pieces), () => join(pieces))
+  if is_unique { roofs } else { none }
+}
+
+fn read_header(line: Str) -> Columns? {
+  var row = csv.named_reader(line, ',') catch _ { return none }
+  row.rename_columns(sites.column_name) catch _ { return none }
+  Columns {
+    count: row.names.size,
+    name: try row.names.find("name"),
+    x: try row.names.find("x"),
+    y: try row.names.find("y"),
+    height: try row.names.find("height"),
+  }
+}
+
+fn read_piece(text: Str, columns: Columns, map: Grid) -> Piece? {
+  if text.has('"') or has_stray_return(text.bytes) { return none }
+  ends = cell_ends(text.bytes)
+  most = ends.size / columns.count
+  var roofs = Roofs {}, hashes = List<u64>(), sites_read = List<(Point, Height)>()
+  roofs.name_ends.reserve_exact(most)
+  hashes.reserve_exact(most)
+  sites_read.reserve_exact(most)
+
+  // `ends[at]` is the line break before the row.
+  var at: Size = 0
+  while at + 1 < ends.size {
+    (start, first_end) = (ends[at] + 1, ends[at + 1])
+    if text.get(first_end) != ',' {
+      if not (first_end == start or text[start..min(first_end + 1, text.size)] == "\r\n") {
+        return none
+      }
+
+      at += 1
+      continue
+    }
+
+    row = try ends.slice(at, at + columns.count + 1)
+    if not is_one_line(text.bytes, row) { return none }
+    name = cell(text, row, columns.name)
+    if name.is_empty() { return none }
+    x = try lengths.read_coordinate(cell(text, row, columns.x))
+    y = try lengths.read_coordinate(cell(text, row, columns.y))
+    sites_read.push((Point { x, y }, try lengths.read_height(cell(text, row, columns.height))))
+    roofs.names.add(name)
+    roofs.name_ends.push(roofs.names.size)
+    hashes.push(xxh.xxh64(name))
+    at += columns.count
+  }
+
+  // This has a loop to itself, so that many of the map's heights can be on their way at once.
+  roofs.list = sites_read.map(((point, height)) => Roof.on(map, point, height))
+  Piece { roofs, hashes }
+}
+
+// A carriage return may only come just before a line feed.
+fn has_stray_return(text: [u8]) -> Bool {
+  var rest = text
+  while rest.find('\r') is some(at) {
+    if rest.get(at + 1) != '\n' { return true }
+    rest = rest[at + 1..]
+  }
+
+  false
+}
+
+// Returns -1, and then where each comma and line break is, and the end of a last line that has
+// none.
+simd fn cell_ends(text: [u8]) -> List<Int> {
+  var ends: List<Int> = [-1], at: Size = 0
+  ends.reserve(text.size / 8)
+  while at + 32 <= text.size {
+    var found: u64 = masks.bitmask_x32(k => text[at + k] == ',' or text[at + k] == '\n')
+    while found != 0 {
+      ends.push(at + masks.first_set_bit(found))
+      found = masks.clear_first_set_bit(found)
+    }
+
+    at += 32
+  }
+
+  for i in at..text.size {
+    if text[i] is ',' | '\n' { ends.push(i) }
+  }
+
+  if not text.ends_with("\n") { ends.push(text.size) }
+  ends
+}
+
+inline fn is_one_line(text: [u8], row: [Int]) -> Bool {
+  row[1..row.size - 1].all(end => text.get(end) == ',') and text.get(row[row.size - 1]) != ','
+}
+
+inline fn cell(text: Str, row: [Int], column: Size) -> Str {
+  text[row[column] + 1..row[column + 1]].trim()
+}
+
+// Two names with one hash are taken for the same, which only costs the time of the full reader.
+fn all_differ(pieces: [Piece]) -> Bool {
+  var hashes = List<u64>()
+  hashes.reserve_exact(pieces.sum(piece => piece.hashes.size))
+  for piece in pieces { hashes.extend(piece.hashes) }
+  numbers.sort_u64s(edit hashes)
+  for i in 1..hashes.size {
+    if hashes[i] == hashes[i - 1] { return false }
+  }
+
+  true
+}
+
+fn join(pieces: [Piece]) -> Roofs {
+  var roofs = Roofs {}
+  count = pieces.sum(piece => piece.roofs.list.size)
+  roofs.list.reserve_exact(count)
+  roofs.name_ends.reserve_exact(count)
+  roofs.names.reserve(pieces.sum(piece => piece.roofs.names.size))
+  for piece in pieces {
+    for end in piece.roofs.name_ends { roofs.name_ends.push(roofs.names.size + end) }
+    roofs.list.extend(piece.roofs.list)
+    roofs.names.add(piece.roofs.names)
+  }
+
+  roofs
+}

@@ -1,0 +1,40 @@
+import sim
+import ./worlds { map_of }
+
+const map = map_of(2, 10, [100, 200])
+
+test "it reads an ordinary list, wherever the pieces end" (size: u8) {
+  text = each(
+    "name,x,y,height\nAnn,1,2,5\nBo,12.5,3e0,6.25\nCé,99,1,0",
+    "\u{feff}Height, Y ,note,X,Name\r\n\r\n5,2,,1, Ann \r\n6.25,3,x,12.5,Bo\n\n0,1,y,99,Cé\r\n",
+  )
+
+  expect read(text, map, size) == sites.read_roofs(text, map)
+}
+
+test "it leaves quotes, repeated names and bad rows to the full reader" {
+  row = each(
+    `"Bo",1,1,5`,
+    "Ann,2,2,5",
+    " ,1,1,5",
+    "Bo,1,1",
+    "Bo,1,1,5,",
+    "Bo,1\n1,5",
+    "B\ro,1,1,5",
+    "Bo,1,1,5\r",
+    " ",
+  )
+  expect read("name,x,y,height\nAnn,1,1,5\n{row}", map, each(1, 99)) is none
+}
+
+test "a damaged list is read as the full reader would, or not at all" (size: u8) {
+  var text = "name,x,y,height,note\r\nAnn,1,2,5,\r\nAn,12.5,3,6.25,a\n\nCy,99,1,0,b\n"
+  for _ in 0..=Sim.below(3) {
+    at = Sim.below(text.size + 1)
+    rest = text[min(at + Sim.below(2), text.size)..]
+    text =
+      "{text[..at]}{sim.one_of(["", ",", "\n", "\r", "\"", " ", "n", "1", ".", "-", "\t"])}{rest}"
+  }
+
+  if read(text, map, size % 64) is some(roofs) { expect roofs == sites.read_roofs(text, map) }
+}
