@@ -5,6 +5,7 @@
 import cli
 import cores
 import io
+import parallel
 import system
 import ./ascii_grid
 import ./band { House }
@@ -66,8 +67,8 @@ fn read_sites<T: Owned>(file: cli.File, parse: fn(Str) -> T fails sites.Problem)
   }
 }
 
-// Outputs aren't synced, since another run can make them again. An input can't be made again.
-fn save(options: Options, name: Str, contents: [u8]) {
+// An input can't be made again, so no output may replace one.
+fn output_path(options: Options, name: Str) -> Path {
   path: Path = "{options.out.path()}/{name}"
   for input in [options.map, options.masts, options.roofs] {
     if io.is_same_file(input.path(), path) {
@@ -75,18 +76,23 @@ fn save(options: Options, name: Str, contents: [u8]) {
     }
   }
 
-  io.save(path, contents, durable: false)
+  path
+}
+
+// Outputs aren't synced, since another run can make them again.
+fn save(options: Options, name: Str, contents: [u8]) {
+  io.save(output_path(options, name), contents, durable: false)
 }
 
 // Each core takes a mast at a time, and saves its picture. One that has no mast left joins the
 // others in sweeping their wedges.
-fn survey_masts(inputs: Inputs, options: Options) -> Plan {
+fn survey_masts(inputs: Inputs, options: Options) -> (Plan, Coverage) {
   (map, roofs, pixels) = (inputs.map, inputs.roofs.list[..], options.pixels)
   house = House { height: options.house.units, max_pole: options.max_pole.units }
   rules = Rules { earth: if options.flat { :flat } else { :round }, house, pixels }
   index = RoofIndex.new(roofs, map)
   whole = Window.whole(map)
-  (gathered, overall) = cores.fold(
+  cores.fold(
     List.filled_by(inputs.masts.size, number => number),
     :in_order,
     (Plan.new(roofs.size, house.max_pole), Coverage.empty(Lattice.of(whole, pixels))),
@@ -103,19 +109,27 @@ fn survey_masts(inputs: Inputs, options: Options) -> Plan {
       so_far.1.improve(found.1)
     },
   )
+}
 
-  mast_cells = inputs.masts.map(mast => mast.cell)
-  file = picture.draw(map, whole, overall, gathered.all_dots(roofs), mast_cells, pixels)
-  save(options, "coverage.png", file)
-  gathered
+fn draw_whole_map(inputs: Inputs, gathered: Plan, overall: Coverage, pixels: Pixels) -> List<u8> {
+  (dots, masts) = (gathered.all_dots(inputs.roofs.list), inputs.masts.map(mast => mast.cell))
+  picture.draw(inputs.map, Window.whole(inputs.map), overall, dots, masts, pixels)
 }
 
 fn write_outputs(inputs: Inputs, options: Options) {
   (masts, roofs) = (inputs.masts, inputs.roofs)
   io.make_folders(options.out.path())
-  gathered = survey_masts(inputs, options)
-  ranked = gathered.ranking()
-  save(options, "poles.csv", gathered.poles_csv(ranked, masts, roofs))
+  (gathered, overall) = survey_masts(inputs, options)
+  (ranked, whole_map) = parallel.both_complete(
+    () => gathered.ranking(),
+    () => draw_whole_map(inputs, gathered, overall, options.pixels),
+  )
+
+  save(options, "coverage.png", whole_map)
+  io.save_with(output_path(options, "poles.csv"), durable: false, add => {
+    gathered.write_poles(ranked, masts, roofs, add)
+  })
+
   save(options, "ranking.csv", gathered.ranking_csv(ranked, masts))
   io.with_stdout(add => add(gathered.summary(ranked, masts, roofs.list)))
 }

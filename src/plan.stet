@@ -1,32 +1,58 @@
 // Gathers the masts' surveys into the tables that the command writes, and the dots in its pictures.
 import csv
+import parallel
 import unicode
-import ./lengths { Height, metres }
+import ./lengths { Height }
 import ./picture { Dot }
+import ./poles_table { Row, Status }
 import ./ranking { Offer, Ranking }
 import ./sites { Mast, Roof, Roofs }
 import ./survey { Link }
 
-type Status = in_sight | needs_pole | blocked | out_of_range | off_map
-
+// For each roof, `shortest_poles` has the least that any mast in range needs, even if that's too
+// tall to put up, and `best_masts` has that mast.
 pub type Plan {
   max_pole: Height,
   served: List<List<Link>>,  // for each mast so far
-  shortest: List<Offer?>,    // for each roof, even if the pole is too tall to put up
+  shortest_poles: List<Int>,
+  best_masts: List<Size>,
 }
 
+const no_pole = Int.max_value()
+
 pub fn Plan.new(roof_count: Size, max_pole: Height) -> Plan {
-  Plan { max_pole, served: [], shortest: List.filled(roof_count, none) }
+  Plan {
+    max_pole,
+    served: [],
+    shortest_poles: List.filled(roof_count, no_pole),
+    best_masts: List.filled(roof_count, 0),
+  }
 }
 
 // Takes the next mast's links. If two masts need the same pole, the earlier one keeps the roof.
 pub fn Plan.add(edit self, links: [Link]) {
+  mast = @served.size
   for link in links {
-    if @shortest[link.roof] is some(best) and best.pole <= link.pole { continue }
-    @shortest[link.roof] = Offer { mast: @served.size, pole: link.pole }
+    is_better = link.pole < @shortest_poles[link.roof]
+    @best_masts[link.roof] = if is_better { mast } else { @best_masts[link.roof] }
+    @shortest_poles[link.roof] = min(@shortest_poles[link.roof], link.pole)
   }
 
-  @served.push(links.filter(link => allows(@max_pole, link.pole)))
+  var served =
+    List<Link>.filled(links.count(link => allows(@max_pole, link.pole)), Link { roof: 0, pole: 0 })
+  var count = 0
+  for link in links {
+    if count == served.size { break }
+    served[count] = link
+    count += Int(allows(@max_pole, link.pole))
+  }
+
+  @served.push(served)
+}
+
+inline fn Plan.shortest(self, roof: Size) -> Offer? {
+  pole = @shortest_poles[roof]
+  if pole == no_pole { none } else { Offer { mast: @best_masts[roof], pole } }
 }
 
 fn allows(max_pole: Height, pole: Size) -> Bool { pole <= max_pole }
@@ -42,11 +68,12 @@ pub fn dots_for(links: [Link], roofs: [Roof], max_pole: Height) -> List<Dot> {
 // Every roof on the map, for the picture of all the masts.
 pub fn Plan.all_dots(self, roofs: [Roof]) -> List<Dot> {
   var dots = List<Dot>()
+  dots.reserve_exact(roofs.size)
   for index, roof in roofs {
     cell = (roof.spot else continue).cell()
     dots.push(Dot {
       cell,
-      is_served: @shortest[index] is some(offer) and allows(@max_pole, offer.pole),
+      is_served: @shortest(index) is some(offer) and allows(@max_pole, offer.pole),
     })
   }
 
@@ -56,7 +83,7 @@ pub fn Plan.all_dots(self, roofs: [Roof]) -> List<Dot> {
 // Pictures go by number, since a mast's name needn't be a valid name for a file.
 pub fn picture_name(mast: Size) -> Text { "mast-{mast + 1}.png" }
 
-pub fn Plan.ranking(self) -> Ranking { ranking.rank(@served, @shortest.size) }
+pub fn Plan.ranking(self) -> Ranking { ranking.rank(@served, @best_masts.size) }
 
 fn Plan.status(self, roof: Roof, shortest: Offer?) -> Status {
   if roof.spot is none { return :off_map }
@@ -70,27 +97,31 @@ fn Plan.status(self, roof: Roof, shortest: Offer?) -> Status {
   }
 }
 
-pub fn Plan.poles_csv(self, ranked: Ranking, masts: [Mast], roofs: Roofs) -> Text {
-  var out = csv.Writer.for_people(',', line_ending: :lf)
-  out.write_row(["roof", "status", "best_mast", "best_pole", "ranked_mast", "ranked_pole"])
-  for index, roof in roofs.list {
-    out.write_cell(roofs.name(index))
-    out.write_cell(@status(roof, @shortest[index]).name)
-    write_offer(edit out, @shortest[index], masts)
-    write_offer(edit out, ranked.offers[index], masts)
-    out.end_row()
-  }
+// The cores share the rows of poles.csv in pieces, and only a batch of them is in memory at a time.
+const piece_rows = 2048
+const batch_rows = 16 * piece_rows
 
-  out.take_text()
-}
+pub fn Plan.write_poles<E>(
+  self,
+  ranked: Ranking,
+  masts: [Mast],
+  roofs: Roofs,
+  add: fn([u8]) fails E,
+) {
+  table = poles_table.Table.new(masts)
+  add(poles_table.header)
+  for start in 0..roofs.list.size by batch_rows {
+    end = min(start + batch_rows, roofs.list.size)
+    pieces = parallel.filled_by((end - start).ceil_div(piece_rows), piece => {
+      from = start + piece * piece_rows
+      table.text(from, min(from + piece_rows, end), index => {
+        best = @shortest(index)
+        status = @status(roofs.list[index], best)
+        Row { roof: roofs.name(index), status, best, ranked: ranked.offers[index] }
+      })
+    })
 
-fn write_offer(edit out: csv.Writer, offer: Offer?, masts: [Mast]) {
-  if offer is some(found) {
-    out.write_cell(masts[found.mast].name)
-    out.write_cell(metres(found.pole))
-  } else {
-    out.write_cell("")
-    out.write_cell("")
+    for piece in pieces { add(piece) }
   }
 }
 
@@ -121,7 +152,7 @@ pub fn Plan.ranking_csv(self, ranked: Ranking, masts: [Mast]) -> Text {
 // The ranking, and how many roofs have each status, for the terminal.
 pub fn Plan.summary(self, ranked: Ranking, masts: [Mast], roofs: [Roof]) -> Text {
   var counts = Status.all.map(_ => 0)
-  for index, roof in roofs { counts[Int(@status(roof, @shortest[index]))] += 1 }
+  for index, roof in roofs { counts[Int(@status(roof, @shortest(index)))] += 1 }
   tally = Status.all.map(status => "{counts[Int(status)]} {status.name}").join(", ")
   rows = @ranking_rows(ranked, masts)
   "{unicode.format_table(rows, [:right, :left, :right, :right, :right])}\nroofs: {tally}\n"

@@ -1,0 +1,85 @@
+// The text of poles.csv, which has a row for each roof.
+import csv
+import ./lengths { metres }
+import ./ranking { Offer }
+import ./sites { Mast }
+
+pub type Status = in_sight | needs_pole | blocked | out_of_range | off_map
+
+pub data Row { roof: Str, status: Status, best: Offer?, ranked: Offer? }
+
+pub const header = "roof,status,best_mast,best_pole,ranked_mast,ranked_pole\n"
+
+// The masts, and whether all of their names can be written as they are.
+pub type Table { masts: [Mast], are_masts_bare: Bool }
+
+pub fn Table.new(masts: [Mast]) -> Table {
+  Table { masts, are_masts_bare: are_bare(0, masts.size, mast => masts[mast].name[..]) }
+}
+
+// Returns the rows from `from` to `to`. Unless a name needs quotes, or could be taken for a
+// formula, the cells are simply joined.
+pub fn Table.text(self, from: Size, to: Size, row_at: fn(Size) -> Row) -> Text {
+  if not (@are_masts_bare and are_bare(from, to, index => row_at(index).roof)) {
+    return escaped_text(from, to, @masts, row_at)
+  }
+
+  var out = ""
+  out.reserve(64 * (to - from))
+  for index in from..to {
+    row = row_at(index)
+    out.add("{row.roof},{row.status.name}")
+    for offer in [row.best, row.ranked] {
+      if offer is some(found) {
+        out.add(",{@masts[found.mast].name},{found.pole / 100}.")
+        out.push(digits[found.pole / 10 % 10])
+        out.push(digits[found.pole % 10])
+      } else {
+        out.add(",,")
+      }
+    }
+
+    out.push('\n')
+  }
+
+  out
+}
+
+const digits: [Ascii; 10] = ['0', '1', '2', '3', '4', '5', '6', '7', '8', '9']
+
+// Asks the CSV library, whose rules these are. Whatever it does to a name makes the text longer.
+inline fn are_bare(from: Size, to: Size, name_at: fn(Size) -> Str) -> Bool {
+  var out = csv.Writer.for_people(',', line_ending: :lf), size = 0
+  for index in from..to {
+    name = name_at(index)
+    out.write_cell(name)
+    out.end_row()
+    size += name.size + 1
+  }
+
+  out.take_text().size == size
+}
+
+fn escaped_text(from: Size, to: Size, masts: [Mast], row_at: fn(Size) -> Row) -> Text {
+  var out = csv.Writer.for_people(',', line_ending: :lf)
+  for index in from..to {
+    row = row_at(index)
+    out.write_cell(row.roof)
+    out.write_cell(row.status.name)
+    write_offer(edit out, row.best, masts)
+    write_offer(edit out, row.ranked, masts)
+    out.end_row()
+  }
+
+  out.take_text()
+}
+
+fn write_offer(edit out: csv.Writer, offer: Offer?, masts: [Mast]) {
+  if offer is some(found) {
+    out.write_cell(masts[found.mast].name)
+    out.write_cell(metres(found.pole))
+  } else {
+    out.write_cell("")
+    out.write_cell("")
+  }
+}

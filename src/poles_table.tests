@@ -1,0 +1,45 @@
+import ./worlds { map_of, mast_at }
+
+fn expect_same(name: Str, pole: Size) {
+  mast = mast_at(map_of(1, 1, [0]), 0, 0, 0)
+  masts = [mast, Mast { ..mast, name }]
+  rows = [
+    Row { roof: name, status: :blocked, best: Offer { mast: 0, pole }, ranked: none },
+    Row { roof: "Ann", status: :in_sight, best: none, ranked: Offer { mast: 1, pole } },
+  ]
+
+  for i in 0..2 {
+    expect Table.new(masts).text(i, i + 1, at => rows[at])
+      == escaped_text(i, i + 1, masts, at => rows[at])
+  }
+}
+
+test "every short name is written as the CSV library would write it" {
+  letters = "aE01_ -.=,"
+  for number in 1..10_000 {
+    expect_same("{number}".bytes.map(digit => letters[Int(digit - '0')]).utf8_lossy(), number)
+  }
+}
+
+test "so are names that a spreadsheet might misread" (pole: Size) {
+  name = each(
+    "ID",
+    "ID3",
+    "sep",
+    "TRUE",
+    "007",
+    "1e5",
+    "3-4",
+    "MAR12",
+    "12345678901234567890",
+    "House 12",
+  )
+  expect_same(name, pole)
+}
+
+test "so is any name" (name: Text, pole: Size) { expect_same(name, pole) }
+
+test "ordinary names are bare" {
+  names = ["House 12", "roof-7", "007", "Café"]
+  expect are_bare(0, names.size, i => names[i])
+}
