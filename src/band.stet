@@ -1,5 +1,5 @@
 // The arithmetic of a sweep: the ground under some rays along a stretch, and their horizons.
-import ./coverage { Shade }
+import ./coverage { Shade, ShadeCode }
 import ./lengths { Height }
 import ./rays { Octant }
 import ./samples { Distance }
@@ -13,8 +13,11 @@ pub data House { height: Height, max_pole: Height }
 // A band is loaded with the ground under at most this many rays, so that it stays in the cache.
 pub const max_rays = 256
 
+// Rays are found to be in shadow this many at a time.
+pub const group_rays = 32
+
 // A list of horizons has this many to spare at its end, which a band may fill with anything.
-pub const spare_rays = 32
+pub const spare_rays = group_rays
 
 // Each `horizons` here starts with that of the fan's first ray.
 pub trait Band {
@@ -23,10 +26,14 @@ pub trait Band {
   pack(slope: Slope) -> Self.Horizon
   unpack(horizon: Self.Horizon) -> Slope
 
-  // Whether a point that's this high in this ring would be below the horizon of every ray.
+  // Whether a point that's this high in this ring would be below the horizon of every ray in a
+  // group.
   hides(horizons: [Self.Horizon], count: Size, top: Offset, ring: Ring) -> Bool
 
   load(edit self, view: View, octant: Octant, stretch: Stretch, fan: Fan)
+
+  // Starts to fetch this ring's share of the next stretch's ground, so that it arrives meanwhile.
+  prefetch(self, view: View, octant: Octant, ring: Ring)
 
   // Raises each horizon to the ground where its ray crosses the ring.
   cross(self, edit horizons: [Self.Horizon], fan: Fan, ring: Ring)
@@ -40,7 +47,7 @@ pub trait Band {
     cells: [Distance],
     count: Size,
     house: House,
-    edit shades: List<Shade>,
+    edit shades: List<ShadeCode>,
   )
 }
 
@@ -70,6 +77,8 @@ pub WideBand is Band {
     }
   }
 
+  fn prefetch(self, _view: View, _octant: Octant, _ring: Ring) {}
+
   fn cross(self, edit horizons: [Slope], fan: Fan, ring: Ring) {
     strip = @strip(ring)
     var position = fan.first * ring - @first * parts
@@ -89,12 +98,12 @@ pub WideBand is Band {
     cells: [Distance],
     count: Size,
     house: House,
-    edit shades: List<Shade>,
+    edit shades: List<ShadeCode>,
   ) {
     strip = @strip(ring)
     for across in cells[..count] {
       horizon = horizons[fan.position_of(rays.owner(ring, across))]
-      shades.push(shade_of(horizon, strip[Int(across) - @first], ring, house))
+      shades.push(shade_of(horizon, strip[Int(across) - @first], ring, house).code())
     }
   }
 }

@@ -4,6 +4,11 @@ import ./grid { Cell, Grid }
 // From worst to best.
 pub type Shade = out_of_range | blocked | needs_pole | in_sight
 
+// A shade's position in that order. Vector code can work with numbers, but not with cases.
+pub type ShadeCode = u8 where it <= 3
+
+pub inline fn Shade.code(self) -> ShadeCode { u8(Int(self)) }
+
 // A rectangle of cells.
 pub data Window { left: Size, top: Size, columns: grid.Side, rows: grid.Side }
 
@@ -58,11 +63,12 @@ pub fn count_below(lines: [Size], limit: Int) -> Size {
 }
 
 // A shade for each cell of a lattice, row by row.
-pub data Coverage { lattice: Lattice, shades: List<Shade> }
+pub data Coverage { lattice: Lattice, shades: List<ShadeCode> }
   where shades.size == lattice.columns.size * lattice.rows.size
 
 pub fn Coverage.empty(take lattice: Lattice) -> Coverage {
-  shades = List.filled(lattice.columns.size * lattice.rows.size, Shade.out_of_range)
+  shades =
+    List<ShadeCode>.filled(lattice.columns.size * lattice.rows.size, Shade.out_of_range.code())
   Coverage { lattice, shades }
 }
 
@@ -81,12 +87,10 @@ pub fn Coverage.improve(edit self, part: Coverage) {
   }
 }
 
-simd fn keep_better(edit shades: [Shade], others: [Shade]) {
+simd fn keep_better(edit shades: [ShadeCode], others: [ShadeCode]) {
   require shades.size == others.size
 
-  for i, other in others {
-    shades[i] = if Int(other) > Int(shades[i]) { other } else { shades[i] }
-  }
+  for i, other in others { shades[i] = max(shades[i], other) }
 }
 
 // Neighboring samples of one ring. `start` is the first one's position in a Coverage's shades.
@@ -94,7 +98,7 @@ pub data Run { start: Size, count: Size }
 
 // The shades that one wedge found, apart from those that it knew were blocked. They're in the order
 // of the runs, each of which moves by `stride` from one to the next.
-pub data Patch { stride: Int, runs: List<Run> = [], shades: List<Shade> = [] }
+pub data Patch { stride: Int, runs: List<Run> = [], shades: List<ShadeCode> = [] }
 
 pub fn Coverage.paint(edit self, patch: Patch) {
   var offset: Size = 0
@@ -114,13 +118,10 @@ test "each cell keeps its best shade" {
   var whole = Coverage.empty(Lattice { columns: [0, 2, 4], rows: [1, 3] })
   whole.improve(Coverage {
     lattice: Lattice { columns: [2, 4], rows: [1, 3] },
-    shades: [:blocked, :out_of_range, :in_sight, :blocked],
+    shades: [1, 0, 3, 1],
   })
 
-  whole.improve(Coverage {
-    lattice: Lattice { columns: [2, 4], rows: [3] },
-    shades: [:needs_pole, :needs_pole],
-  })
+  whole.improve(Coverage { lattice: Lattice { columns: [2, 4], rows: [3] }, shades: [2, 2] })
 
   expect whole.shades.map(shade => Int(shade)) == [0, 1, 0, 0, 3, 2]
 }

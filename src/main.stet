@@ -47,9 +47,14 @@ Options is cli.Cli {
 type BadInput { message: Text }
 type Inputs { map: Grid, masts: List<Mast>, roofs: Roofs }
 
+// Huge pages make a large map quicker to sweep, and would only cost a small one memory.
+const large_map_bytes = 1 << 27
+
 fn read_inputs(options: Options) -> Inputs {
+  file = io.open(options.map.path())
+  if file.stat().size >= large_map_bytes { cores.use_huge_pages() }
   fill = options.fill.map(metres => metres.units)
-  map = ascii_grid.read(io.open(options.map.path()), fill) catch ascii_grid.Problem(problem) {
+  map = ascii_grid.read(file, fill) catch ascii_grid.Problem(problem) {
     fail BadInput { message: "{options.map.text()}: {problem.message()}" }
   }
 

@@ -1,10 +1,9 @@
 // A band that works on sixteen rays at once. It suits a view whose rings and heights are few and
 // small enough for a slope's rise to fit in 32 bits, as most are, and it's exact like any other.
 import hint
-import masks
 import cpu/simd
-import ./band { Band, House, max_rays }
-import ./coverage { Shade }
+import ./band { Band, House, group_rays, max_rays }
+import ./coverage { ShadeCode }
 import ./heights { Heights }
 import ./peaks { tile_side }
 import ./rays { Octant }
@@ -29,6 +28,9 @@ type Gap = i32 where 1 <= it <= parts
 const lanes = 16
 type Row = [Near; lanes]
 
+// How many of a row's heights are in a line of the processor's cache.
+const line_cells = 32
+
 // A strip has a cell for each ray and for their drift along the stretch, and some to spare.
 const strip_cells = max_rays + 4 * lanes
 
@@ -38,6 +40,7 @@ pub type NarrowBand {
   ground: [Near; tile_side * strip_cells],
   drops: List<u16>,
   first: Size = 0,
+  count: Size = 0,
   near: Ring = 1,
   start: Size = 0,
   step: Int = 0,
@@ -66,6 +69,14 @@ inline fn horizon_of(rise: i32, run: i32) -> u64 {
 inline fn rise_of(horizon: u64) -> Int { i32.wrap(horizon) }
 inline fn run_of(horizon: u64) -> Int { i32.wrap(horizon >> 32) }
 
+// The compiler has a quicker way to multiply halves of words, so a number that's the same in every
+// lane is made one too.
+inline fn in_each_lane(horizon: u64) -> [u64; 8] {
+  var row = [u64(0); 8]
+  for k in 0..8 { row[k] = horizon }
+  row
+}
+
 pub NarrowBand is Band {
   Horizon = u64
 
@@ -80,24 +91,58 @@ pub NarrowBand is Band {
 
   inline fn hides(horizons: [u64], _count: Size, top: Offset, ring: Ring) -> Bool {
     if top > max_offset { return false }
-    (rise, run) = (i32(max(top, -max_offset) * parts), i32(ring))
-    group = horizons[..32]
-    masks.bitmask_x32(k => Int(rise) * run_of(group[k]) >= rise_of(group[k]) * Int(run)) == 0
+    line = in_each_lane(horizon_of(i32(max(top, -max_offset) * parts), i32(ring)))
+    var least = [Int.max_value(); 8]
+    group = horizons[..group_rays]
+    for at in 0..group_rays by 8 {
+      row = group[at..at + 8]
+      for k in 0..8 {
+        least[k] =
+          min(least[k], rise_of(row[k]) * run_of(line[k]) - rise_of(line[k]) * run_of(row[k]))
+      }
+    }
+
+    var all_above = true
+    for k in 0..8 { all_above &= least[k] > 0 }
+    all_above
   }
 
   inline fn load(edit self, view: View, octant: Octant, stretch: Stretch, fan: Fan) {
     (@near, @first) = (stretch.near, fan.first_cell(stretch.near))
-    count = fan.last_cell(stretch.far) + 1 - @first
+    @count = fan.last_cell(stretch.far) + 1 - @first
     if octant.out_east == 0 {
-      @load_rows(view, octant, stretch, count)
+      @load_rows(view, octant, stretch)
     } else {
-      @load_columns(view, octant, stretch, count)
+      @load_columns(view, octant, stretch)
+    }
+  }
+
+  inline fn prefetch(self, view: View, octant: Octant, ring: Ring) {
+    (axis, count) = (view.cell(octant, ring, 0), @count + tile_side)
+    if octant.out_east == 0 {
+      row = view.map.ground.get(axis.row + tile_side * octant.out_south) else return
+      start = axis.column
+        + @first * octant.across_east
+        - if octant.across_east < 0 { count } else { 0 }
+      for at in 0..count + line_cells by line_cells { row.low.prefetch(start + at) }
+    } else {
+      // A cache line lasts for two stretches, so each takes every other row, and each ring a share.
+      tile = axis.column / tile_side
+      column = tile * tile_side
+        + if octant.out_east > 0 { 3 * tile_side - 1 } else { -2 * tile_side }
+      start = axis.row
+        + @first * octant.across_south
+        - if octant.across_south < 0 { count } else { 0 }
+      first = (start & ~1) + tile % 2 + 2 * (axis.column % tile_side)
+      for y in first..start + count by 2 * tile_side {
+        if view.map.ground.get(y) is some(row) { row.low.prefetch(column) }
+      }
     }
   }
 
   inline fn cross(self, edit horizons: [u64], fan: Fan, ring: Ring) {
     strip = @strip(ring)
-    run = i32(NearRing(ring))
+    level = in_each_lane(horizon_of(0, i32(NearRing(ring))))
     gap = Gap(i32((ring << fan.spacing_bits) >> coarse_bits))
     var position = ((fan.first * ring) >> coarse_bits) - @first * parts
     for at in 0..fan.count by lanes {
@@ -116,8 +161,8 @@ pub NarrowBand is Band {
 
       edit row = horizons[at..at + lanes]
       for k in 0..lanes {
-        is_steeper = Int(rises[k]) * run_of(row[k]) > rise_of(row[k]) * Int(run)
-        row[k] = if is_steeper { horizon_of(rises[k], run) } else { row[k] }
+        is_steeper = Int(rises[k]) * run_of(row[k]) > rise_of(row[k]) * run_of(level[k % 8])
+        row[k] = if is_steeper { horizon_of(rises[k], 0) | level[k % 8] } else { row[k] }
       }
 
       position += lanes * Int(gap)
@@ -132,48 +177,40 @@ pub NarrowBand is Band {
     cells: [Distance],
     count: Size,
     house: House,
-    edit shades: List<Shade>,
+    edit shades: List<ShadeCode>,
   ) {
     simd.enable_gathers()
-    (strip, run) = (@strip(ring), i32(NearRing(ring)))
+    strip = @strip(ring)
     (height, reach) = (i32(house.height), i32(house.height + house.max_pole))
-    (first, last) = (Distance(@first), cells[count - 1])
-    spacing_bits = rays.spacing_bits(ring)
-    pace = pace_of(ring)
-    (finer, skipped) = (Finer(spacing_bits - fan.spacing_bits), fan.first >> fan.spacing_bits)
+    (first, last) = (Distance(i32(@first)), cells[count - 1])
+    scale = in_each_lane(horizon_of(pace_of(ring), i32(NearRing(ring))))
+    finer = Finer(rays.spacing_bits(ring) - fan.spacing_bits)
+    skipped = Distance(i32(fan.first >> fan.spacing_bits))
 
     size = shades.size
     for at in 0..count by 8 {
-      var found = [u64(0); 8]
-      var ground = [Near(0); 8]
-      var grades = [u8(0); 8]
-      var chosen = [Shade.blocked; 8]
+      var across = [Distance(0); 8], ground = [Near(0); 8], found = [u64(0); 8]
       row = cells[at..at + 8]
-      var across = [Distance(0); 8]
       for k in 0..8 { across[k] = min(row[k], last) }
       for k in 0..8 { ground[k] = strip[Int(across[k] - first)] }
+      var positions = [i32(0); 8]
       for k in 0..8 {
-        found[k] = horizons[(nearest_ray(across[k], pace) << finer) - skipped]
+        positions[k] = i32(nearest_ray(across[k], rise_of(scale[k])))
       }
 
+      for k in 0..8 { positions[k] = (positions[k] << finer) - skipped }
+      for k in 0..8 { found[k] = horizons[Int(positions[k])] }
+
+      var codes = [Grade(1); 8], bytes = [ShadeCode(0); 8]
       for k in 0..8 {
-        needed = (rise_of(found[k]) * Int(run) + parts - 1) >> part_bits
+        needed = (rise_of(found[k]) * run_of(scale[k]) + (parts - 1)) >> part_bits
         is_in_sight = Int(ground[k] + height) * run_of(found[k]) >= needed
         is_served = Int(ground[k] + reach) * run_of(found[k]) >= needed
-        grades[k] = u8(Int(is_in_sight) + Int(is_served))
+        codes[k] = 1 + Int(is_served) + Int(is_in_sight)
       }
 
-      for k in 0..8 {
-        chosen[k] = if grades[k] == 2 {
-          :in_sight
-        } else if grades[k] == 1 {
-          :needs_pole
-        } else {
-          :blocked
-        }
-      }
-
-      shades.extend(chosen)
+      for k in 0..8 { bytes[k] = u8(codes[k]) }
+      shades.extend(bytes)
     }
 
     shades.truncate(size + count)
@@ -190,9 +227,12 @@ inline fn pace_of(ring: NearRing) -> Pace {
 }
 
 // Counts the ring's own rays.
-inline fn nearest_ray(across: Distance, pace: Pace) -> Size {
-  (Int(across) * Int(pace) + (1 << (pace_bits - 1))) >> pace_bits
+inline fn nearest_ray(across: Distance, pace: Int) -> Int {
+  (Int(across) * pace + (1 << (pace_bits - 1))) >> pace_bits
 }
+
+// A ShadeCode for a cell that's in range, in a lane as wide as a horizon's.
+type Grade = Int where 1 <= it <= 3
 
 // How many times a fan's rays have doubled since it had just those of a ring.
 type Finer = Int where 0 <= it <= part_bits
@@ -230,25 +270,17 @@ simd fn read_any_row(row: Heights, column: Int, level: Int, drops: [u16; lanes])
 }
 
 // Each ring is along one of the map's rows.
-inline fn NarrowBand.load_rows(
-  edit self,
-  view: View,
-  octant: Octant,
-  stretch: Stretch,
-  count: Size,
-) {
+inline fn NarrowBand.load_rows(edit self, view: View, octant: Octant, stretch: Stretch) {
   (@start, @step) = (0, strip_cells)
-  (east, ahead) = (octant.across_east, tile_side * octant.out_south)
+  east = octant.across_east
   drops = @drops[@first..]
   for ring in stretch.near..=stretch.far {
     start = view.cell(octant, ring, 0)
     row = view.map.ground[start.row]
-    next = view.map.ground[(start.row + ahead).clamp(0, view.map.rows - 1)].low[..]
     level = view.antenna + view.drops[ring]
     edit strip = @ground.chunk(ring - stretch.near, strip_cells)
-    for at in 0..count by lanes {
+    for at in 0..@count by lanes {
       column = start.column + (@first + at) * east
-      next.prefetch(column)
       some_drops = drops[at..at + lanes]
       var lowered = [u16(0); lanes]
       edit out = strip[at..at + lanes]
@@ -266,27 +298,20 @@ inline fn NarrowBand.load_rows(
 }
 
 // Each ring is along a column, so the map is read in squares, which are turned on their sides.
-inline fn NarrowBand.load_columns(
-  edit self,
-  view: View,
-  octant: Octant,
-  stretch: Stretch,
-  count: Size,
-) {
+inline fn NarrowBand.load_columns(edit self, view: View, octant: Octant, stretch: Stretch) {
   axis = view.cell(octant, stretch.near, 0)
   left = axis.column - axis.column % tile_side
   (@start, @step) = ((axis.column - left) * strip_cells, octant.out_east * strip_cells)
   var drops = [u16(0); lanes]
   for k in 0..lanes { drops[k] = @drops[(left + k - view.origin.column).abs()] }
 
-  (south, ahead) = (octant.across_south, left + 2 * tile_side * octant.out_east)
+  south = octant.across_south
   room = view.room(0, south)
-  for at in 0..count by lanes {
+  for at in 0..@count by lanes {
     var square = [[Near(0); lanes]; lanes]
     for i in 0..lanes {
       across = @first + at + i
       row = view.map.ground[axis.row + min(across, room) * south]
-      row.low.prefetch(ahead)
       square[i] = read_row(row, left, view.antenna + view.drops[across], drops)
     }
 

@@ -42,6 +42,10 @@ pub inline fn Peaks.at(self, column: Size, row: Size) -> Ground {
   @highest[row * @columns + column]
 }
 
+pub inline fn Peaks.prefetch(self, column: Int, row: Int) {
+  @highest.prefetch(row * @columns + column)
+}
+
 test "a tile's peak is the highest of its cells" (cells: List<Ground>, width: u8) {
   columns = Int(width) % 40 + 1
   ground: List<Ground> =

@@ -1,5 +1,5 @@
 // Draws coverage as colors over a shaded relief, with north at the top.
-import ./coverage { Coverage, Pixels, Shade, Window }
+import ./coverage { Coverage, Pixels, Shade, ShadeCode, Window }
 import ./grid { Cell, Grid }
 import ./png { Color, Painter, strip_rows }
 import ./relief { Level, Relief, light_levels }
@@ -37,7 +37,7 @@ fn lit(color: Color, level: Int) -> Color {
   ]
 }
 
-inline fn ground_pixel(shade: Shade, level: Level) -> u8 { u8(Int(shade)) * light_levels + level }
+inline fn ground_pixel(shade: ShadeCode, level: Level) -> u8 { shade * light_levels + level }
 fn Ink.pixel(self) -> u8 { u8(Shade.all.size * light_levels + Int(self)) }
 
 // A dot or a triangle, by the pixel at its center.
@@ -176,7 +176,7 @@ Brush is Painter {
   }
 }
 
-simd fn color_line(shades: [Shade], levels: [Level], zoom: Size, edit line: [u8]) {
+simd fn color_line(shades: [ShadeCode], levels: [Level], zoom: Size, edit line: [u8]) {
   require shades.size == levels.size, line.size >= levels.size * zoom + max_zoom
 
   if zoom == 1 {

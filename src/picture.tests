@@ -49,7 +49,7 @@ test "every pixel is the plain version's" (seed: u64, terrain: Terrain, size: u8
   window = Window.around(center, rng.below([5, 40, 300][rng.below(3)]), map)
   longest = Int(size) + 1
   var covered = Coverage.empty(Lattice.of(window, longest))
-  for i in 0..covered.shades.size { covered.shades[i] = Shade.all[rng.below(4)] }
+  for i in 0..covered.shades.size { covered.shades[i] = u8(rng.below(4)) }
 
   cells = List.filled_by(Int(dot_count) + 2, _ => Cell {
     column: window.left + rng.below(window.columns),
@@ -63,10 +63,7 @@ test "every pixel is the plain version's" (seed: u64, terrain: Terrain, size: u8
 
 test "a small window is enlarged, with north at the top" {
   window = Window { left: 1, top: 1, columns: 2, rows: 2 }
-  covered = Coverage {
-    lattice: Lattice.of(window, 5),
-    shades: [:out_of_range, :blocked, :needs_pole, :in_sight],
-  }
+  covered = Coverage { lattice: Lattice.of(window, 5), shades: [0, 1, 2, 3] }
 
   picture = Picture.of(level_map(4, 4), window, covered, [], [], 5)
   expect shades_of(picture) == [0, 0, 1, 1, 0, 0, 1, 1, 2, 2, 3, 3, 2, 2, 3, 3]

@@ -1,8 +1,9 @@
 // The cells of a lattice as they lie around one mast, so that a sweep only shades those.
-import ./coverage { Lattice, Patch, Run, Shade }
+import ./coverage { Lattice, Patch, Run, ShadeCode }
 import ./grid { Cell }
 import ./rays { Octant }
 import ./sight { Ring }
+import ./view { Stretch }
 
 // In cells.
 pub type Distance = i32 where 0 <= it <= grid.max_side
@@ -59,8 +60,14 @@ pub fn Sampler.new(samples: Samples, octant: Octant) -> Sampler {
   Sampler { out, across, patch: Patch { stride: across.step } }
 }
 
-pub inline fn Sampler.wants(self, ring: Ring) -> Bool {
-  @out.count_nearer(ring + 1) > @out.count_nearer(ring)
+// Returns a bit for each ring of the stretch, from its nearest, that has samples.
+pub inline fn Sampler.rings_in(self, stretch: Stretch) -> u32 {
+  var rings: u32 = 0
+  for ring in @out.distances[@out.count_nearer(stretch.near)..@out.count_nearer(stretch.far + 1)] {
+    rings |= u32(1) << (Int(ring) - stretch.near)
+  }
+
+  rings
 }
 
 // Has `shade` add the shades of a ring's samples, from cell `first` to just before `end`. It gets
@@ -70,7 +77,7 @@ pub inline fn Sampler.add(
   ring: Ring,
   first: Size,
   end: Size,
-  shade: fn([Distance], Size, edit List<Shade>),
+  shade: fn([Distance], Size, edit List<ShadeCode>),
 ) {
   (from, to) = (@across.count_nearer(first), @across.count_nearer(end))
   if from == to { return }

@@ -67,7 +67,7 @@ pub fn survey(
     Lattice.of(Window.whole(map), rules.pixels).within(view.window),
   ]
 
-  samples = lattices.map(lattice => Samples.new(lattice, mast.cell))
+  samples = [Samples.new(lattices[0], mast.cell), Samples.new(lattices[1], mast.cell)]
   findings = parallel.map(wedges, piece => sweep.sweep(view, piece, rules.house, samples))
   var covered = lattices.map(lattice => view.blocked_coverage(lattice))
   for found in findings {

@@ -1,4 +1,4 @@
-import ./coverage { Shade }
+import ./coverage { Shade, ShadeCode }
 import ./grid { Cell }
 import ./lengths
 import ./plain
@@ -21,8 +21,16 @@ fn poles(map: Grid, mast: Mast, roofs: [Roof], rules: Rules) -> List<Int> {
   survey_of(map, mast, roofs, rules).links.map(link => link.pole)
 }
 
-fn shade_for(pole: Int, house: House) -> Shade {
-  if pole == 0 { :in_sight } else if pole <= house.max_pole { :needs_pole } else { :blocked }
+fn shade_for(pole: Int, house: House) -> ShadeCode {
+  shade: Shade = if pole == 0 {
+    :in_sight
+  } else if pole <= house.max_pole {
+    :needs_pole
+  } else {
+    :blocked
+  }
+
+  shade.code()
 }
 
 test "a hill hides what's behind it" {
@@ -72,7 +80,7 @@ test "every pole is the plain version's" (
 }
 
 fn plain_coverage(map: Grid, mast: Mast, lattice: Lattice, rules: Rules) -> Coverage {
-  var shades = List<Shade>()
+  var shades = List<ShadeCode>()
   for row in lattice.rows {
     for column in lattice.columns {
       (east, south) = (column - mast.cell.column, row - mast.cell.row)
@@ -80,7 +88,7 @@ fn plain_coverage(map: Grid, mast: Mast, lattice: Lattice, rules: Rules) -> Cove
       cell = Cell { column, row }
       shades.push(
         if squared > i128(mast.range) * mast.range {
-          :out_of_range
+          Shade.out_of_range.code()
         } else {
           shade_for(
             plain.pole(map, mast, cell, rules.house.height, rules.earth is :round),
@@ -124,7 +132,7 @@ test "on hills, the poles and shades are the plain version's, however narrow the
   (map, mast) = (world.map, world.mast)
   house = House { height: terrain.spread / 100, max_pole: terrain.spread / 50 }
   rules = Rules { earth, house, pixels: 40 }
-  found = survey_of(map, mast, world.roofs, rules, 1 << (10 + Int(work_bits) % 10))
+  found = survey_of(map, mast, world.roofs, rules, 1 << (10 + Int(work_bits) % 12))
   expect found.links == plain_links(world, earth)
   expect found.own == plain_coverage(map, mast, found.own.lattice, rules)
   expect found.share == plain_coverage(map, mast, found.share.lattice, rules)

@@ -5,7 +5,7 @@
 // horizons. And a ray isn't carried until a ring uses it: it then catches up, starting from the
 // ring that set its neighbor's horizon, which hides most of the others.
 import cpu/simd512
-import ./band { Band, House, WideBand, max_rays, spare_rays }
+import ./band { Band, House, WideBand, group_rays, max_rays, spare_rays }
 import ./coverage { Patch, Shade }
 import ./narrow_band { NarrowBand }
 import ./rays { Octant }
@@ -18,13 +18,10 @@ import ./wedge { Fan, Target, Wedge }
 // lattice.
 pub data Findings { poles: List<(Size, Size)>, patches: List<Patch> }
 
-// Rays are found to be in shadow this many at a time.
-const group_rays = 32
-
 // A sweep starts with the rays that this ring uses.
-const first_reach = 64
+const first_reach = 256
 
-pub fn sweep(view: View, wedge: Wedge, house: House, lattices: [Samples]) -> Findings {
+pub fn sweep(view: View, wedge: Wedge, house: House, lattices: [Samples; 2]) -> Findings {
   if NarrowBand.of(view, wedge.depth) is some(narrow) {
     sweep_with(narrow, view, wedge, house, lattices)
   } else {
@@ -52,7 +49,7 @@ fn sweep_with<B: Band>(
   view: View,
   wedge: Wedge,
   house: House,
-  lattices: [Samples],
+  lattices: [Samples; 2],
 ) -> Findings {
   octant = wedge.octant
   samplers = lattices.map(samples => Sampler.new(samples, octant))
@@ -129,6 +126,8 @@ simd fn Sweep.advance(
     if not @lit.any(span => span.from <= position < span.to) { @judge(target, horizons[position]) }
   }
 
+  if @lit.is_empty() { return }
+  wanted = [@samplers[0].rings_in(stretch), @samplers[1].rings_in(stretch)]
   for index in 0..@lit.size {
     span = @lit[index]
     part = fan.part(span.from, span.to)
@@ -142,10 +141,19 @@ simd fn Sweep.advance(
         next += 1
       }
 
-      if @samplers.any(sampler => sampler.wants(ring)) {
-        @shade(horizons[span.from..], part, end, ring)
+      bit = u32(1) << (ring - stretch.near)
+      if (wanted[0] | wanted[1]) & bit != 0 {
+        from = rays.first_cell(ring, part.first)
+        to = min(rays.first_cell(ring, end), @view.cells_in_view(@octant, ring))
+        for i, edit sampler in @samplers {
+          if wanted[i] & bit == 0 or from >= to { continue }
+          sampler.add(ring, from, to, (cells, count, edit shades) => {
+            @band.shade(horizons[span.from..], part, ring, cells, count, @house, edit shades)
+          })
+        }
       }
 
+      @band.prefetch(@view, @octant, ring)
       @band.cross(edit horizons[span.from..], part, ring)
     }
   }
@@ -153,18 +161,6 @@ simd fn Sweep.advance(
 
 inline fn Sweep.judge(edit self, target: Target, horizon: B.Horizon) {
   @poles.push((target.link, B.unpack(horizon).pole_for(target.top, target.ring)))
-}
-
-inline fn Sweep.shade(edit self, horizons: [B.Horizon], fan: Fan, end: rays.Boundary, ring: Ring) {
-  from = rays.first_cell(ring, fan.first)
-  to = min(rays.first_cell(ring, end), @view.cells_in_view(@octant, ring))
-  if from >= to { return }
-  for edit sampler in @samplers {
-    if not sampler.wants(ring) { continue }
-    sampler.add(ring, from, to, (cells, count, edit shades) => {
-      @band.shade(horizons, fan, ring, cells, count, @house, edit shades)
-    })
-  }
 }
 
 // Returns the horizons of a fan with twice the rays, once the last ring that `fan` serves is
@@ -192,6 +188,7 @@ simd fn Sweep.refine(edit self, horizons: [B.Horizon], fan: Fan, finer: Fan) -> 
       part = added.part(span.from, span.to)
       @band.load(@view, @octant, stretch, part)
       for crossed in stretch.near..=stretch.far {
+        @band.prefetch(@view, @octant, crossed)
         @band.cross(edit caught_up[span.from..], part, crossed)
       }
     }

@@ -1,3 +1,4 @@
+import arrays
 import random
 import ./coverage { Lattice, Window }
 import ./heights { Ground }
@@ -28,7 +29,10 @@ test "the narrow band agrees with the wide one, out to its last ring" {
   })
 
   piece = Wedge { octant, from: 1, to: parts / 16, depth: length - 1, targets }
-  lattices = [Samples.new(Lattice.of(Window.whole(map), 32_768), view.origin)]
+  lattices = arrays.map(
+    [32_768, 1000],
+    pixels => Samples.new(Lattice.of(Window.whole(map), pixels), view.origin),
+  )
   house = House { height: 100, max_pole: 300 }
   narrow = NarrowBand.of(view, piece.depth) else panic("the view should suit a narrow band")
   found = sweep_with(narrow, view, piece, house, lattices)

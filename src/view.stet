@@ -1,5 +1,5 @@
 // The map as it lies around one mast: in octants and rings, and measured up from the antenna.
-import ./coverage { Coverage, Lattice, Window }
+import ./coverage { Coverage, Lattice, Shade, Window }
 import ./grid { Cell, Grid }
 import ./lengths
 import ./peaks { tile_side }
@@ -79,8 +79,10 @@ pub fn View.blocked_coverage(self, take lattice: Lattice) -> Coverage {
     from = coverage.count_below(columns, middle - half)
     to = coverage.count_below(columns, middle + half + 1)
     edit shades = covered.shades.chunk(i, columns.size)
-    shades[from..to].fill(:blocked)
-    if row == @origin.row and columns.find(middle) is some(own) { shades[own] = :in_sight }
+    shades[from..to].fill(Shade.blocked.code())
+    if row == @origin.row and columns.find(middle) is some(own) {
+      shades[own] = Shade.in_sight.code()
+    }
   }
 
   covered
@@ -200,6 +202,7 @@ pub fn Skyline.load(
     steps = min(tile, last_on_map)
     column = axis.column / tile_side + steps * octant.across_east
     row = axis.row / tile_side + steps * octant.across_south
+    view.map.peaks.prefetch(column + 2 * octant.out_east, row + 2 * octant.out_south)
     nearest = max(tile * tile_side - @shift, 0)
     @tiles.push(Int(view.map.peaks.at(column, row)) - level - view.drops[nearest])
   }

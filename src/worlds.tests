@@ -73,7 +73,7 @@ fn nearby(point: Point, map: Grid, edit rng: random.Rng) -> Point {
 // may be near any edge. Following rays one at a time is slow, so only a few cells have roofs.
 pub fn hilly_world(seed: u64, terrain: Terrain) -> World {
   var rng = random.new(seed)
-  sides = [130 + rng.below(170), 1 + rng.below(90)]
+  sides = [300 + rng.below(500), 1 + rng.below(90)]
   (columns, rows) = if rng.below(2) == 0 { (sides[0], sides[1]) } else { (sides[1], sides[0]) }
   (hill, rough) = (terrain.spread / 3, terrain.spread / [3, 300][rng.below(2)])
   (length, breadth, phase) = (20 + rng.below(100), 20 + rng.below(100), rng.below(1000))
@@ -90,7 +90,7 @@ pub fn hilly_world(seed: u64, terrain: Terrain) -> World {
   }
 
   mast = mast_at(map, rng.below(columns), rng.below(rows), rng.below(2 * hill + 1))
-  World { map, mast: Mast { ..mast, range: (60 + rng.below(260)) * map.cell_size - 1 }, roofs }
+  World { map, mast: Mast { ..mast, range: (200 + rng.below(600)) * map.cell_size - 1 }, roofs }
 }
 
 fn ridge(at: Int, period: Int, height: Int) -> Int {
