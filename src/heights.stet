@@ -4,6 +4,9 @@ import ./lengths
 // An Elevation, in half the space.
 pub type Ground = i32 where -lengths.max_height <= it <= lengths.max_height
 
+// How many of a row's heights are in a line of the processor's cache.
+pub const line_cells = 32
+
 // Each height is kept as how far it's above the lowest. `low` has the low 16 bits of that, and
 // `high` has the rest, or is empty if they'd all be 0.
 pub type Heights {

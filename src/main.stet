@@ -97,6 +97,7 @@ fn survey_masts(inputs: Inputs, options: Options) -> (Plan, Coverage) {
   rules = Rules { earth: if options.flat { :flat } else { :round }, house, pixels }
   index = RoofIndex.new(roofs, map)
   whole = Window.whole(map)
+  sharers = (2 * cores.count()).ceil_div(max(inputs.masts.size, 1))
   cores.fold(
     List.filled_by(inputs.masts.size, number => number),
     :in_order,
@@ -104,8 +105,8 @@ fn survey_masts(inputs: Inputs, options: Options) -> (Plan, Coverage) {
     number => {
       mast = inputs.masts[number]
       found = survey.survey(map, mast, index, rules)
-      dots = plan.dots_for(found.links, roofs, house.max_pole)
-      file = picture.draw(map, found.window, found.own, dots, [mast.cell], pixels)
+      dots = plan.dots_for(found.links, found.spots, house.max_pole)
+      file = picture.draw(map, found.window, found.own, dots, [mast.cell], pixels, sharers)
       save(options, plan.picture_name(number), file)
       (take found.links, take found.share)
     },
@@ -116,18 +117,25 @@ fn survey_masts(inputs: Inputs, options: Options) -> (Plan, Coverage) {
   )
 }
 
-fn draw_whole_map(inputs: Inputs, gathered: Plan, overall: Coverage, pixels: Pixels) -> List<u8> {
+fn draw_whole_map(
+  inputs: Inputs,
+  gathered: Plan,
+  overall: Coverage,
+  pixels: Pixels,
+  sharers: Size,
+) -> List<u8> {
   (dots, masts) = (gathered.all_dots(inputs.roofs.list), inputs.masts.map(mast => mast.cell))
-  picture.draw(inputs.map, Window.whole(inputs.map), overall, dots, masts, pixels)
+  picture.draw(inputs.map, Window.whole(inputs.map), overall, dots, masts, pixels, sharers)
 }
 
 fn write_outputs(inputs: Inputs, options: Options) {
   (masts, roofs) = (inputs.masts, inputs.roofs)
   io.make_folders(options.out.path())
   (gathered, overall) = survey_masts(inputs, options)
+  sharers = 2 * cores.count()
   (ranked, whole_map) = parallel.both_complete(
     () => gathered.ranking(),
-    () => draw_whole_map(inputs, gathered, overall, options.pixels),
+    () => draw_whole_map(inputs, gathered, overall, options.pixels, sharers),
   )
 
   save(options, "coverage.png", whole_map)

@@ -4,7 +4,7 @@ import hint
 import cpu/simd
 import ./band { Band, House, group_rays, max_rays }
 import ./coverage { ShadeCode }
-import ./heights { Heights }
+import ./heights { Heights, line_cells }
 import ./peaks { tile_side }
 import ./rays { Octant }
 import ./samples { Distance }
@@ -27,9 +27,6 @@ type Gap = i32 where 1 <= it <= parts
 
 const lanes = 16
 type Row = [Near; lanes]
-
-// How many of a row's heights are in a line of the processor's cache.
-const line_cells = 32
 
 // A strip has a cell for each ray and for their drift along the stretch, and some to spare.
 const strip_cells = max_rays + 4 * lanes

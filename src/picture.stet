@@ -1,4 +1,5 @@
 // Draws coverage as colors over a shaded relief, with north at the top.
+import cpu/simd512
 import ./coverage { Coverage, Pixels, Shade, ShadeCode, Window }
 import ./grid { Cell, Grid }
 import ./png { Color, Painter, strip_rows }
@@ -57,7 +58,8 @@ type Layout {
   strip_starts: List<Size> = [],
 }
 
-// Returns a PNG file. `covered` has the cells that the picture shows of the window.
+// Returns a PNG file. `covered` has the cells that the picture shows of the window, and
+// `sharers` is how many cores may be free to help.
 pub fn draw(
   map: Grid,
   window: Window,
@@ -65,9 +67,10 @@ pub fn draw(
   dots: [Dot],
   masts: [Cell],
   longest: Pixels,
+  sharers: Size,
 ) -> List<u8> {
   layout = Layout.of(window, dots, masts, longest)
-  png.encode(Brush.new(map, covered, layout), layout.width, layout.height, palette)
+  png.encode(Brush.new(map, covered, layout), layout.width, layout.height, palette, sharers)
 }
 
 fn Layout.of(window: Window, dots: [Dot], masts: [Cell], longest: Pixels) -> Layout {
@@ -135,12 +138,14 @@ fn Layout.deal(edit self, marks: [Mark]) {
   (@marks, @strip_starts) = (dealt, starts)
 }
 
-// `line` has the ground's pixels for row `line_row` of the lattice, and some to spare.
+// `pixels` has the ground's colors for row `line_row` of the lattice, and `line` has them enlarged.
+// Both have a block to spare.
 type Brush {
   layout: read Layout,
   covered: read Coverage,
   relief: Relief,
   levels: List<Level>,
+  pixels: List<u8>,
   line: List<u8>,
   line_row: Size? = none,
 }
@@ -153,7 +158,8 @@ fn Brush.new(map: Grid, covered: Coverage, layout: Layout) -> Brush {
     covered,
     relief: Relief.new(map, covered.lattice, layout.shrink),
     levels: List.filled(covered.lattice.columns.size, 0),
-    line: List.filled(layout.width + max_zoom, 0),
+    pixels: List.filled(covered.lattice.columns.size + block, 0),
+    line: List.filled(layout.width + block, 0),
   }
 }
 
@@ -165,35 +171,48 @@ Brush is Painter {
       row = (top + y) / layout.zoom
       if @line_row != row {
         @relief.light(row, edit @levels)
-        color_line(@covered.shades.chunk(row, @levels.size), @levels, layout.zoom, edit @line)
+        shades = @covered.shades.chunk(row, @levels.size)
+        color_line(shades, @levels, edit @pixels[..shades.size])
+        if layout.zoom > 1 { enlarge(@pixels, shades.size, layout.zoom, edit @line) }
         @line_row = row
       }
 
-      lines.chunk(y, width + 1)[1..].copy_from(@line[..width])
+      lines.chunk(y, width + 1)[1..]
+        .copy_from(if layout.zoom > 1 { @line[..width] } else { @pixels[..width] })
     }
 
     draw_marks(layout, strip, edit lines)
   }
 }
 
-simd fn color_line(shades: [ShadeCode], levels: [Level], zoom: Size, edit line: [u8]) {
-  require shades.size == levels.size, line.size >= levels.size * zoom + max_zoom
+// Pixels are enlarged this many at a time.
+const block = 64
 
-  if zoom == 1 {
-    edit pixels = line[..levels.size]
-    for x in 0..levels.size { pixels[x] = ground_pixel(shades[x], levels[x]) }
-    return
-  }
+simd fn color_line(shades: [ShadeCode], levels: [Level], edit pixels: [u8]) {
+  require shades.size == levels.size, pixels.size == levels.size
 
-  // Each cell is painted as wide as any can be, and the next is painted over what it spills.
-  var at: Size = 0
-  for x in 0..levels.size {
-    pixel = ground_pixel(shades[x], levels[x])
-    edit cell = line[at..at + max_zoom]
-    for k in 0..max_zoom { cell[k] = pixel }
-    at += zoom
+  for x in 0..levels.size { pixels[x] = ground_pixel(shades[x], levels[x]) }
+}
+
+// Repeats each of the first `count` pixels. Each block is painted over what the last one spilled.
+simd fn enlarge(pixels: [u8], count: Size, zoom: Size, edit line: [u8]) {
+  simd512.enable()
+  var sources = [u8(0); block]
+  for k in 0..block { sources[k] = enlargements[zoom - 1][k] }
+  per_block = block / zoom
+  for x in 0..count by per_block {
+    var small = [u8(0); block], large = [u8(0); block]
+    from = pixels[x..x + block]
+    for k in 0..block { small[k] = from[k] }
+    for k in 0..block { large[k] = small[Int(sources[k] & 63)] }
+    edit to = line[x * zoom..][..block]
+    for k in 0..block { to[k] = large[k] }
   }
 }
+
+// For each zoom, which of a block's pixels each enlarged one repeats.
+const enlargements: List<List<u8>> =
+  List.filled_by(max_zoom, i => List.filled_by(block, k => u8(k / (i + 1))))
 
 // For each radius, how far a dot reaches to the side, by how far a row is from its center.
 const dot_shapes: List<List<Size>> = List.filled_by(max_radius + 1, radius => {

@@ -6,7 +6,7 @@ import ./lengths { Height }
 import ./picture { Dot }
 import ./poles_table { Row, Status }
 import ./ranking { Offer, Ranking }
-import ./sites { Mast, Roof, Roofs }
+import ./sites { Mast, Roof, Roofs, Spot }
 import ./survey { Link }
 
 // For each roof, `shortest_poles` has the least that any mast in range needs, even if that's too
@@ -58,10 +58,10 @@ inline fn Plan.shortest(self, roof: Size) -> Offer? {
 fn allows(max_pole: Height, pole: Size) -> Bool { pole <= max_pole }
 
 // The roofs in one mast's range, for its picture.
-pub fn dots_for(links: [Link], roofs: [Roof], max_pole: Height) -> List<Dot> {
-  links.map(link => Dot {
-    cell: (roofs[link.roof].spot else panic("only a roof on the map has a link")).cell(),
-    is_served: allows(max_pole, link.pole),
+pub fn dots_for(links: [Link], spots: [Spot], max_pole: Height) -> List<Dot> {
+  List.filled_by(links.size, i => Dot {
+    cell: spots[i].cell(),
+    is_served: allows(max_pole, links[i].pole),
   })
 }
 

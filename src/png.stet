@@ -13,9 +13,8 @@ const chunk_overhead = 12
 // The rows' bytes are compressed in pieces of this size, so that the cores can share them.
 const piece_bytes = 1 << 17
 
-// A core takes at most this many pieces in a row, and a small picture is shared by this many.
+// A core takes at most this many pieces in a row.
 const max_pieces_per_part = 32
-const usual_parts = 4
 
 // A picture is painted a strip at a time, just before it's compressed, so it's never all in memory.
 pub const strip_rows = 16
@@ -25,16 +24,18 @@ pub trait Painter {
   paint(edit self, strip: Size, edit lines: [u8])
 }
 
+// `sharers` is how many cores the work is divided for, which changes nothing but the speed.
 pub fn encode<P: Painter + Copy>(
   painter: P,
   width: Size,
   height: Size,
   palette: [Color],
+  sharers: Size,
 ) -> List<u8> {
-  require width > 0, height > 0, palette.size <= deflate.byte_limit
+  require width > 0, height > 0, sharers > 0, palette.size <= deflate.byte_limit
 
   size = (width + 1) * height
-  part_bytes = min(size.ceil_div(usual_parts * piece_bytes), max_pieces_per_part) * piece_bytes
+  part_bytes = min(size.ceil_div(sharers * piece_bytes), max_pieces_per_part) * piece_bytes
   parts = parallel.filled_by(size.ceil_div(part_bytes), part => {
     compress_part(painter, width + 1, size, part * part_bytes, min((part + 1) * part_bytes, size))
   })
@@ -76,6 +77,7 @@ fn compress_part<P: Painter>(
   to: Size,
 ) -> Part {
   var part = Part { stream: [], sums: Sums.empty() }, compressor = Compressor.new(row_bytes)
+  part.stream.reserve((to - from) / 8)
   strip_bytes = strip_rows * row_bytes
 
   // The buffer has the bytes from `kept` to `painted`, which start with the row above the piece.

@@ -198,8 +198,8 @@ inline fn convert(
     var values = [i32(0); lanes]
     for k in 0..lanes {
       pairs = (high[k] & 0x000f_000f) + (high[k] >> 8 & 0x000f_000f) * 10
-      metres = (pairs & 0xff) + (pairs >> 16 & 0xff) * 100
-      centimetres = i32(metres * 100 + (low[k] >> 8 & 15) * 10 + (low[k] & 15))
+      places = (low[k] & 15) + (low[k] >> 8 & 15) * 10
+      centimetres = i32((pairs >> 16 & 0xff) * 10_000 + ((pairs & 0xff) * 100 + places))
       values[k] = if sign[k] == 0 { centimetres } else { -centimetres }
       gaps[k] = min(gaps[k], (values[k] - avoided).abs())
     }

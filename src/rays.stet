@@ -51,27 +51,24 @@ pub fn place_of(east: Int, south: Int) -> Place? {
   require -grid.max_side <= east <= grid.max_side, -grid.max_side <= south <= grid.max_side
 
   // Every other cell is in exactly one octant.
-  claim (result is none) == (east == 0 and south == 0)
-  claim if result is some(place) {
+  tested claim (result is none) == (east == 0 and south == 0)
+  tested claim if result is some(place) {
     every octant: Octant { has_cell(octant, east, south) == (octant == place.octant) }
   }
 
-  claim if result is some(place) {
+  tested claim if result is some(place) {
     east == place.ring * place.octant.out_east + place.across * place.octant.across_east
       and south == place.ring * place.octant.out_south + place.across * place.octant.across_south
   }
 
   if east == 0 and south == 0 { return none }
-  octant: Octant = if east >= 0 and south < 0 {
-    if east < -south { :north_northeast } else { :east_northeast }
-  } else if east > 0 {
-    if south < east { :east_southeast } else { :south_southeast }
-  } else if south > 0 {
-    if -east < south { :south_southwest } else { :west_southwest }
-  } else {
-    if south > east { :west_northwest } else { :north_northwest }
-  }
 
+  // Roofs come in no order, so this counts the lines that have been passed, clockwise from north,
+  // and has no branch to guess at.
+  is_western = (east < 0) | ((east == 0) & (south > 0))
+  (x, y) = if is_western { (-east, -south) } else { (east, south) }
+  passed = 4 * Int(is_western) + Int(x >= -y) + Int(y >= 0) + Int(y >= x)
+  octant = Octant.all[passed]
   Place { octant, ring: max(east.abs(), south.abs()), across: min(east.abs(), south.abs()) }
 }
 

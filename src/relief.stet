@@ -2,7 +2,7 @@
 import cpu/simd512
 import ./coverage { Lattice }
 import ./grid { Grid }
-import ./heights { Heights }
+import ./heights { Heights, line_cells }
 
 pub const light_levels = 32
 pub type Level = u8 where it < light_levels
@@ -45,13 +45,19 @@ fn Relief.load(edit self, slot: Size, row: Size) {
   if line.row == row { return }
   line.row = row
   line.ground.grow_to(@lattice.columns.size + 2, 0)
-  read_spaced(@map.ground[row], @lattice.columns[0] - @reach, @reach, edit line.ground)
+  later = @map.ground[min(row + @reach * if @reach == 1 { 3 } else { 1 }, @map.rows - 1)].low[..]
+  read_spaced(@map.ground[row], later, @lattice.columns[0] - @reach, @reach, edit line.ground)
 }
 
-// Columns that are off the map have the height of the nearest that isn't.
-simd fn read_spaced(row: Heights, first: Int, step: Size, edit ground: [Ground]) {
-  require step > 0
-
+// Columns that are off the map have the height of the nearest that isn't. The same columns of
+// a `later` row are fetched meanwhile.
+simd fn read_spaced(
+  row: Heights,
+  later: [u16],
+  first: Int,
+  step: grid.Side,
+  edit ground: [Ground],
+) {
   (low, lowest) = (row.low[..], row.lowest)
   from = min(max(-first, 0).ceil_div(step), ground.size)
   to = (low.size - first).ceil_div(step).clamp(from, ground.size)
@@ -63,9 +69,20 @@ simd fn read_spaced(row: Heights, first: Int, step: Size, edit ground: [Ground])
   if not row.high.is_empty() {
     for i in 0..count { inside[i] = row.at(start + i * step) }
   } else if step == 1 {
+    for at in 0..count by line_cells { later.prefetch(start + at) }
     for i, height in low[start..start + count] { inside[i] = lowest + i32(height) }
   } else {
-    for i in 0..count { inside[i] = lowest + i32(low[start + i * step]) }
+    var at = start, i: Size = 0
+    while i + 8 <= count {
+      later.prefetch(at)
+      later.prefetch(at + 4 * step)
+      edit eight = inside[i..i + 8]
+      cells = low[at..at + 7 * step + 1]
+      for k in 0..8 { eight[k] = lowest + i32(cells[k * step]) }
+      (at, i) = (at + 8 * step, i + 8)
+    }
+
+    for rest in i..count { inside[rest] = lowest + i32(low[start + rest * step]) }
   }
 }
 

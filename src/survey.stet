@@ -7,7 +7,7 @@ import ./lengths { Point }
 import ./rays { Octant }
 import ./roof_index { RoofIndex }
 import ./samples { Samples }
-import ./sites { Mast }
+import ./sites { Mast, Spot }
 import ./sweep
 import ./view { Earth, View }
 import ./wedge { Target, Wedge }
@@ -17,10 +17,17 @@ pub data Link { roof: Size, pole: Size }
 
 pub data Rules { earth: Earth, house: House, pixels: Pixels }
 
-// There's a link for each roof that's on the map and in range, in the order of the roofs.
+// There's a link for each roof that's on the map and in range, in the order of the roofs, and
+// `spots` has where each of those roofs is.
 // `own` has the cells that the mast's picture shows of `window`, and `share` has those that the
 // picture of the whole map does.
-pub data Survey { links: List<Link>, window: Window, own: Coverage, share: Coverage }
+pub data Survey {
+  links: List<Link>,
+  spots: List<Spot>,
+  window: Window,
+  own: Coverage,
+  share: Coverage,
+}
 
 // `max_work` sets the size of the wedges, which changes nothing but the speed.
 pub fn survey(
@@ -46,9 +53,9 @@ pub fn survey(
   in_range = index.in_range_of(mast, view.window)
   var links = in_range.map(roof => Link { roof, pole: 0 })
   var targets = Octant.all.map(_ => List<Target>())
-  for link, roof in in_range {
-    spot = index.roofs[roof].spot else panic("only roofs on the map are in the index")
-
+  spots =
+    in_range.map(roof => index.roofs[roof].spot else panic("only roofs on the map are indexed"))
+  for link, spot in spots {
     // Nothing stands between a mast and its own cell.
     place = rays.place_of(Int(spot.column) - mast.cell.column, Int(spot.row) - mast.cell.row)
       else continue
@@ -76,5 +83,5 @@ pub fn survey(
   }
 
   share = covered.remove(1)
-  Survey { links, window: view.window, own: covered.remove(0), share }
+  Survey { links, spots, window: view.window, own: covered.remove(0), share }
 }
