@@ -65,7 +65,7 @@ fn read_inputs(options: Options) -> Inputs {
 }
 
 fn read_sites<T: Owned>(file: cli.File, parse: fn(Str) -> T fails sites.Problem) -> T {
-  bytes = io.reader(file.path()).read_all()
+  bytes = io.read(file.path())
   text = bytes.utf8() else fail BadInput { message: "{file.text()}: it isn't UTF-8 text" }
   parse(text) catch problem {
     fail BadInput { message: "{file.text()}: line {problem.line}: {problem.message}" }

@@ -5,7 +5,14 @@ import ./grid { Cell, Grid }
 import ./png { Color, Painter, strip_rows }
 import ./relief { Level, Relief, light_levels }
 
-pub data Dot { cell: Cell, is_served: Bool }
+// There's one for each roof, so they're kept small.
+pub type Dot { column: i32, row: i32, pub readonly is_served: Bool }
+
+pub inline fn Dot.new(cell: Cell, is_served: Bool) -> Dot {
+  Dot { column: i32(cell.column), row: i32(cell.row), is_served }
+}
+
+pub inline fn Dot.cell(self) -> Cell { Cell { column: @column, row: @row } }
 
 const max_zoom = 16
 const max_radius = 3
@@ -74,7 +81,7 @@ pub fn draw(
 }
 
 fn Layout.of(window: Window, dots: [Dot], masts: [Cell], longest: Pixels) -> Layout {
-  require dots.all(dot => window.has(dot.cell)), masts.all(cell => window.has(cell))
+  require dots.all(dot => window.has(dot.cell())), masts.all(cell => window.has(cell))
 
   zoom = (longest / max(window.columns, window.rows)).clamp(1, max_zoom)
   shrink = window.shrink(longest)
@@ -84,7 +91,7 @@ fn Layout.of(window: Window, dots: [Dot], masts: [Cell], longest: Pixels) -> Lay
   radius = min((width * height / (200 * max(dots.size, 1))).isqrt(), max_radius)
   var layout = Layout { window, zoom, shrink, width, height, radius }
   var marks =
-    dots.map(dot => layout.mark(dot.cell, if dot.is_served { :served } else { :unserved }))
+    dots.map(dot => layout.mark(dot.cell(), if dot.is_served { :served } else { :unserved }))
   for cell in masts {
     marks.extend([layout.mark(cell, :outline), layout.mark(cell, :mast)])
   }

@@ -38,7 +38,7 @@ pub fn pixels(
   for dot in dots {
     for down in -radius..=radius {
       half = (radius * radius + radius - down * down).isqrt()
-      canvas.draw_line(dot.cell, down, half, if dot.is_served { 128 } else { 129 })
+      canvas.draw_line(dot.cell(), down, half, if dot.is_served { 128 } else { 129 })
     }
   }
 

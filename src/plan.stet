@@ -5,7 +5,7 @@ import unicode
 import ./lengths { Height }
 import ./picture { Dot }
 import ./poles_table { Row, Status }
-import ./ranking { Offer, Ranking }
+import ./ranking { Offer, Ranking, Served }
 import ./sites { Mast, Roof, Roofs, Spot }
 import ./survey { Link }
 
@@ -13,7 +13,7 @@ import ./survey { Link }
 // tall to put up, and `best_masts` has that mast.
 pub type Plan {
   max_pole: Height,
-  served: List<List<Link>>,  // for each mast so far
+  served: List<List<Served>>,  // for each mast so far
   shortest_poles: List<Int>,
   best_masts: List<Size>,
 }
@@ -38,13 +38,10 @@ pub fn Plan.add(edit self, links: [Link]) {
     @shortest_poles[link.roof] = min(@shortest_poles[link.roof], link.pole)
   }
 
-  var served =
-    List<Link>.filled(links.count(link => allows(@max_pole, link.pole)), Link { roof: 0, pole: 0 })
-  var count = 0
+  var served = List<Served>()
+  served.reserve_exact(links.count(link => allows(@max_pole, link.pole)))
   for link in links {
-    if count == served.size { break }
-    served[count] = link
-    count += Int(allows(@max_pole, link.pole))
+    if allows(@max_pole, link.pole) { served.push(Served(link.roof, link.pole)) }
   }
 
   @served.push(served)
@@ -59,10 +56,7 @@ fn allows(max_pole: Height, pole: Size) -> Bool { pole <= max_pole }
 
 // The roofs in one mast's range, for its picture.
 pub fn dots_for(links: [Link], spots: [Spot], max_pole: Height) -> List<Dot> {
-  List.filled_by(links.size, i => Dot {
-    cell: spots[i].cell(),
-    is_served: allows(max_pole, links[i].pole),
-  })
+  List.filled_by(links.size, i => Dot(spots[i].cell(), allows(max_pole, links[i].pole)))
 }
 
 // Every roof on the map, for the picture of all the masts.
@@ -71,10 +65,7 @@ pub fn Plan.all_dots(self, roofs: [Roof]) -> List<Dot> {
   dots.reserve_exact(roofs.size)
   for index, roof in roofs {
     cell = (roof.spot else continue).cell()
-    dots.push(Dot {
-      cell,
-      is_served: @shortest(index) is some(offer) and allows(@max_pole, offer.pole),
-    })
+    dots.push(Dot(cell, @shortest(index) is some(offer) and allows(@max_pole, offer.pole)))
   }
 
   dots

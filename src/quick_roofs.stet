@@ -15,7 +15,10 @@ type Columns { count: Size, name: Size, x: Size, y: Size, height: Size }
 // `hashes` has one for each name.
 type Piece { roofs: Roofs, hashes: List<u64> }
 
-pub fn read(text: Str, map: Grid, piece_bytes: Size = 1 << 17) -> Roofs? {
+// This many pieces are parsed at a time, so that the list is never in memory twice.
+const batch_pieces = 32
+
+pub fn read(text: Str, map: Grid, piece_bytes: Size = 1 << 15) -> Roofs? {
   header_size = (try text.find('\n')) + 1
   columns = try read_header(text[..header_size])
   var texts = List<Str>(), rest = text[header_size..]
@@ -26,13 +29,29 @@ pub fn read(text: Str, map: Grid, piece_bytes: Size = 1 << 17) -> Roofs? {
     rest = rest[size..]
   }
 
-  var pieces = List<Piece>()
-  for piece in take parallel.map(texts, lines => read_piece(lines, columns, map)) {
-    pieces.push(try piece)
+  var roofs = Roofs {}, hashes = List<u64>()
+  breaks = parallel.map(texts, lines => lines.count("\n")).sum()
+  most = min(breaks, text.size / "a,1,1,1\n".size) + 1
+  roofs.list.reserve_exact(most)
+  roofs.name_ends.reserve_exact(most)
+  hashes.reserve_exact(most)
+  for batch in texts.chunks(batch_pieces) {
+    for found in parallel.map(batch, lines => read_piece(lines, columns, map)) {
+      piece = try found
+      for end in piece.roofs.name_ends { roofs.name_ends.push(roofs.names.size + end) }
+      roofs.list.extend(piece.roofs.list)
+      roofs.names.add(piece.roofs.names)
+      hashes.extend(piece.hashes)
+    }
   }
 
-  (is_unique, roofs) = parallel.both_complete(() => all_differ(pieces), () => join(pieces))
-  if is_unique { roofs } else { none }
+  // Two names with one hash are taken for the same, which only costs the time of the full reader.
+  numbers.sort_u64s(edit hashes)
+  for i in 1..hashes.size {
+    if hashes[i] == hashes[i - 1] { return none }
+  }
+
+  roofs
 }
 
 fn read_header(line: Str) -> Columns? {
@@ -127,32 +146,4 @@ inline fn is_one_line(text: [u8], row: [Int]) -> Bool {
 
 inline fn cell(text: Str, row: [Int], column: Size) -> Str {
   text[row[column] + 1..row[column + 1]].trim()
-}
-
-// Two names with one hash are taken for the same, which only costs the time of the full reader.
-fn all_differ(pieces: [Piece]) -> Bool {
-  var hashes = List<u64>()
-  hashes.reserve_exact(pieces.sum(piece => piece.hashes.size))
-  for piece in pieces { hashes.extend(piece.hashes) }
-  numbers.sort_u64s(edit hashes)
-  for i in 1..hashes.size {
-    if hashes[i] == hashes[i - 1] { return false }
-  }
-
-  true
-}
-
-fn join(pieces: [Piece]) -> Roofs {
-  var roofs = Roofs {}
-  count = pieces.sum(piece => piece.roofs.list.size)
-  roofs.list.reserve_exact(count)
-  roofs.name_ends.reserve_exact(count)
-  roofs.names.reserve(pieces.sum(piece => piece.roofs.names.size))
-  for piece in pieces {
-    for end in piece.roofs.name_ends { roofs.name_ends.push(roofs.names.size + end) }
-    roofs.list.extend(piece.roofs.list)
-    roofs.names.add(piece.roofs.names)
-  }
-
-  roofs
 }

@@ -1,4 +1,8 @@
-fn links_to(roofs: [Int]) -> List<Link> { roofs.map(roof => Link { roof, pole: 10 * roof }) }
+fn links_to(roofs: [Int]) -> List<Served> { roofs.map(roof => Served(roof, 10 * roof)) }
+
+test "a served roof reads back" (roof: u32, pole: Height) {
+  expect (Served(roof, pole).roof(), Served(roof, pole).pole()) == (Int(roof), pole)
+}
 
 test "a mast that repeats a better one's roofs falls below a smaller one" {
   ranking = rank([links_to([0, 1]), links_to([3]), links_to([0, 1, 2])], 5)
