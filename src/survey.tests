@@ -138,6 +138,26 @@ test "on hills, the poles and shades are the plain version's, however narrow the
   expect found.share == plain_coverage(map, mast, found.share.lattice, rules)
 }
 
+// Rays are dropped as they leave the range, and these roofs are in the last cells that they reach.
+test "roofs in the nearest corners of cells all around the end of the range have poles" (
+  range: u16,
+) {
+  map = map_of(70, 10, List.filled_by(70 * 70, i => i32(i * 37 % 900)))
+  mast = mast_at(map, 0, 0, 1500)
+  corner = lengths.Point { x: mast.at.x + 5 * metre - 1, y: mast.at.y - 5 * metre }
+  reach = 200 * metre + Int(range) * 7000
+  var roofs = List<Roof>()
+  for i in 0..70 * 70 {
+    at = worlds.center(map, i % 70, i / 70)
+    if ((i % 70).pow(2) + (i / 70).pow(2)).isqrt() + 1 >= reach / (10 * metre) {
+      roofs.push(Roof.on(map, lengths.Point { x: at.x - 5 * metre, y: at.y + 5 * metre - 1 }, 300))
+    }
+  }
+
+  world = worlds.World { map, mast: Mast { ..mast, at: corner, range: reach }, roofs }
+  expect survey_of(map, world.mast, roofs, flat).links == plain_links(world, :flat)
+}
+
 // The sweep passes over rings in shadow, so these ridges each rise out of the last one's.
 test "ground that rises out of a long shadow is found" {
   map = map_of(64, 10, List.filled_by(64 * 24, i => {

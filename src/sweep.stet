@@ -59,7 +59,7 @@ fn sweep_with<B: Band>(
   var horizons = List.filled(fan.count + spare_rays, B.pack(sight.open_sky)), ring = 1
   while ring <= wedge.depth {
     reach = parts >> fan.spacing_bits
-    edge = min(wedge.to, view.map_edge(octant, ring))
+    edge = min(wedge.to, view.edge(octant, ring))
     if ring > reach {
       finer = Fan.between(wedge.from, edge, fan.spacing_bits - 1)
       horizons = state.refine(horizons, fan, finer)

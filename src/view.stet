@@ -33,6 +33,10 @@ pub type View {
   // For each ring in range, the last cell whose center is in range of the center of the mast's.
   last_in_range: List<Size>,
 
+  // In cells. Two points are each within 0.71 of their cells' centers, so every point in range is
+  // in a cell whose center is within this of the center of the mast's.
+  outer_radius: Size,
+
   // The part of the map that has every point in range. Masts and roofs may be anywhere in their
   // cells, so this can reach a ring further than `last_in_range` does.
   pub readonly window: Window,
@@ -64,6 +68,7 @@ pub fn View.new(map: Grid, mast: Mast, earth: Earth) -> View {
     drops,
     relief,
     last_in_range: List.filled_by(last_ring, ring => (radius_squared - ring * ring).isqrt()),
+    outer_radius: mast.range.ceil_div(map.cell_size) + 2,
     window: Window.around(mast.cell, mast.range.ceil_div(map.cell_size), map),
   }
 }
@@ -131,9 +136,11 @@ pub fn View.depth(self, octant: Octant, boundary: Boundary) -> Size {
   inside
 }
 
-// Returns a boundary past which every ray has left the map by this ring.
-pub fn View.map_edge(self, octant: Octant, ring: Ring) -> Boundary {
-  min(((@room(octant.across_east, octant.across_south) + 1) * parts).ceil_div(ring), parts + 1)
+// Returns a boundary past which every ray has left the map or the range by this ring.
+pub fn View.edge(self, octant: Octant, ring: Ring) -> Boundary {
+  in_range = max(@outer_radius * @outer_radius - ring * ring, 0).isqrt()
+  last = min(@room(octant.across_east, octant.across_south), in_range)
+  min(((last + 1) * parts).ceil_div(ring), parts + 1)
 }
 
 // How far a cell's ground is above the antenna. A ray can pass just outside the center of the map's
