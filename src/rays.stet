@@ -51,12 +51,12 @@ pub fn place_of(east: Int, south: Int) -> Place? {
   require -grid.max_side <= east <= grid.max_side, -grid.max_side <= south <= grid.max_side
 
   // Every other cell is in exactly one octant.
-  tested claim (result is none) == (east == 0 and south == 0)
-  tested claim if result is some(place) {
+  claim (result is none) == (east == 0 and south == 0)
+  claim if result is some(place) {
     every octant: Octant { has_cell(octant, east, south) == (octant == place.octant) }
   }
 
-  tested claim if result is some(place) {
+  claim if result is some(place) {
     east == place.ring * place.octant.out_east + place.across * place.octant.across_east
       and south == place.ring * place.octant.out_south + place.across * place.octant.across_south
   }

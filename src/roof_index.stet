@@ -51,7 +51,7 @@ inline fn RoofIndex.square_of(self, column: Size, row: Size) -> Size {
 // Returns positions in `roofs`, in order. `window` has every point on the map that's in range.
 pub fn RoofIndex.in_range_of(self, mast: Mast, window: Window) -> List<Size> {
   // Roofs beyond range never count.
-  tested claim every roof in result { roof < @roofs.size and mast.reaches(@roofs[roof].at) }
+  claim every roof in result { roof < @roofs.size and mast.reaches(@roofs[roof].at) }
 
   nearby = @within(window)
   var found = List<Size>()
