@@ -73,14 +73,14 @@ pub simd fn Compressor.compress(
   @out.grow_to((end - start) * 25 / 24 + 32, 0)
   edit out = @out[..]
   (row_bytes, matches) = (@row_bytes, @matches[..])
-  if_near = if row_bytes <= max_distance { u64.max_value() } else { 0 }
+  within_reach = if row_bytes <= max_distance { u64.max_value() } else { 0 }
   var bits = Bits { at: 0, word: 0b010, count: 3 }  // A block with fixed codes.
   var at = start, literals = [u8(0); window + 8]
   while at < end {
     // These have a bit for each byte that isn't a repeat.
     past_end = if end - at < window { u64.max_value() <<% (end - at) } else { 0 }
     not_beside = differences(data, at, 1) | past_end
-    not_above = differences(data, at, row_bytes) | past_end | ~if_near
+    not_above = differences(data, at, row_bytes) | past_end | ~within_reach
     if not_beside == 0 or not_above == 0 {
       limit = min(max_match, end - at)
       beside = if not_beside == 0 { long_match(data, at, 1, limit) } else { 0 }

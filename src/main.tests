@@ -307,3 +307,14 @@ test "an input is never overwritten, and an output that can't be written is repo
     expect run_command("map masts roofs -o map/out").exit_code == 3
   })
 }
+
+test "one mast's picture that can't be saved stops the run, whichever core has it" with scenarios {
+  name = each("mast-1.png", "mast-2.png", "mast-3.png")
+  with_tool(() => {
+    write_file(name, roofs)
+    expect run_command("map masts {name} -o .")
+      == CommandResult { exit_code: 2, stderr: "rooftops: {name}: the output would overwrite it\n" }
+
+    expect read_file(name) == roofs and read_file("poles.csv") is none
+  })
+}

@@ -12,7 +12,7 @@ import ./sight { Offset, Ring, Slope }
 import ./view { Stretch, View }
 import ./wedge { Fan }
 
-// These rings' rays are all multiples of `coarse`, so a centimetre needs that many fewer parts.
+// These rings' rays are all multiples of 64, so a centimetre needs that many times fewer parts.
 const part_bits = 12
 const parts = 1 << part_bits
 const coarse_bits = sight.part_bits - part_bits

@@ -32,13 +32,6 @@ pub inline fn Slope.past(self, ground: Slope) -> Slope {
   if ground.rise * @run > @rise * ground.run { ground } else { self }
 }
 
-// Returns a horizon that hides only what both of these hide.
-pub inline fn Slope.lower(self, other: Slope) -> Slope {
-  claim clears(@rise, @run, result) and clears(other.rise, other.run, result)
-
-  if other.rise * @run < @rise * other.run { other } else { self }
-}
-
 // Whether a point in a later ring can see the antenna over this horizon.
 pub inline fn Slope.shows(self, top: Offset, ring: Ring) -> Bool {
   claim result == clears(top * parts, ring, self)

@@ -17,10 +17,10 @@ pub data Link { roof: Size, pole: Size }
 
 pub data Rules { earth: Earth, house: House, pixels: Pixels }
 
-// There's a link for each roof that's on the map and in range, in the order of the roofs, and
-// `spots` has where each of those roofs is.
-// `own` has the cells that the mast's picture shows of `window`, and `share` has those that the
-// picture of the whole map does.
+// - `links` has one for each roof that's on the map and in range, in the order of the roofs.
+// - `spots` has where each of those roofs is.
+// - `own` has the cells that the mast's picture shows of `window`.
+// - `share` has those that the picture of the whole map shows of it.
 pub data Survey {
   links: List<Link>,
   spots: List<Spot>,

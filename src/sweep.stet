@@ -6,7 +6,7 @@
 // ring that set its neighbor's horizon, which hides most of the others.
 import cpu/simd512
 import ./band { Band, House, WideBand, group_rays, max_rays, spare_rays }
-import ./coverage { Patch, Shade }
+import ./coverage { Patch }
 import ./narrow_band { NarrowBand }
 import ./rays { Octant }
 import ./samples { Sampler, Samples }
@@ -80,7 +80,8 @@ fn sweep_with<B: Band>(
   Findings { poles: take state.poles, patches }
 }
 
-// Finds the rays that something `margin` above the stretch's ground might reach the horizon of.
+// Lights each group of rays, unless it's sure to hide all that's within `margin` of the stretch's
+// ground.
 inline fn Sweep.find_lit(
   edit self,
   horizons: [B.Horizon],
