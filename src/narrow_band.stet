@@ -1,6 +1,5 @@
 // A band that works on sixteen rays at once. It suits a view whose rings and heights are few and
 // small enough for a slope's rise to fit in 32 bits, as most are, and it's exact like any other.
-import hint
 import cpu/simd
 import ./band { Band, House, group_rays, max_rays }
 import ./coverage { ShadeCode }
@@ -253,7 +252,6 @@ inline fn read_row(row: Heights, column: Int, level: Int, drops: [u16; lanes]) -
 }
 
 simd fn read_any_row(row: Heights, column: Int, level: Int, drops: [u16; lanes]) -> Row {
-  hint.no_inline()
   var cells = [i32(0); lanes], checked = [Near(0); lanes]
   if 0 <= column <= row.high.size - lanes {
     (low, high) = (row.low[column..column + lanes], row.high[column..column + lanes])

@@ -1,4 +1,3 @@
-import arrays
 import random
 import ./coverage { Lattice, Window }
 import ./heights { Ground }
@@ -29,10 +28,11 @@ test "the narrow band agrees with the wide one, out to its last ring" {
   })
 
   piece = Wedge { octant, from: 1, to: parts / 16, depth: length - 1, targets }
-  lattices = arrays.map(
-    [32_768, 1000],
-    pixels => Samples.new(Lattice.of(Window.whole(map), pixels), view.origin),
-  )
+  whole = Window.whole(map)
+  lattices = [
+    Samples.new(Lattice.of(whole, 32_768), view.origin),
+    Samples.new(Lattice.of(whole, 1000), view.origin),
+  ]
   house = House { height: 100, max_pole: 300 }
   narrow = NarrowBand.of(view, piece.depth) else panic("the view should suit a narrow band")
   found = sweep_with(narrow, view, piece, house, lattices)
