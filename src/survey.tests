@@ -158,6 +158,15 @@ test "roofs in the nearest corners of cells all around the end of the range have
   expect survey_of(map, world.mast, roofs, flat).links == plain_links(world, :flat)
 }
 
+test "below the antenna, a shadow that ends partway across a tile ends there" {
+  map = map_of(96, 10, List.filled_by(96 * 24, i => if i % 96 == 20 { 2000 } else { 0 }))
+  mast = mast_at(map, 0, 0, 3000)
+  rules = Rules { ..flat, house: House { height: 0, max_pole: 0 } }
+  found = survey_of(map, mast, [], rules).own
+  expect found.shades[59..61] == [Shade.blocked.code(), Shade.in_sight.code()]
+  expect found == plain_coverage(map, mast, found.lattice, rules)
+}
+
 // The sweep passes over rings in shadow, so these ridges each rise out of the last one's.
 test "ground that rises out of a long shadow is found" {
   map = map_of(64, 10, List.filled_by(64 * 24, i => {
