@@ -46,3 +46,5 @@ None.
   its middle.
 - Each output file is replaced whole, and never if it's one of the inputs. Other files in the folder
   stay, including the pictures from an earlier run that had more masts.
+- A picture that can't be saved stops the run before any table is written. Later masts' pictures may
+  have been saved by then.

@@ -19,9 +19,17 @@ rank  mast    new  total  alone  picture
 roofs: 276 in_sight, 11 needs_pole, 112 blocked, 1 out_of_range, 0 off_map
 ```
 
-On four cores, a map of 10,000 by 10,000 cells with 200,000 roofs and 20 masts that each reach 4,000
-cells takes about 3 s and 630 MB. It takes longer where hills hide less. `STET_CORES=1` limits it to
-one thread.
+On four cores with AVX-512, and with 200,000 roofs on rolling hills:
+
+| Map | Masts | Time | Memory |
+|-|-|-|-|
+| 10,000 by 10,000 cells of 5 m | 40 that reach 15 km | 0.4 s | 285 MB |
+| 3,600 by 3,600 cells of 30 m | 500 that reach 5 km | 0.2 s | 65 MB |
+
+It takes longer where hills hide less, and about a third longer with only AVX2. A mast's sweep is
+several times slower if it reaches more than 4,096 cells or about 100 km, or if ground in the rows
+that it reaches is more than 1,700 m above or below its antenna. Each core works on a mast of its
+own, and `STET_CORES=1` limits it to one.
 
 ## Input
 Every length is in metres, with x to the east and y to the north, so project a map that's in degrees.
@@ -65,21 +73,26 @@ cells, poles under 10 m differed from those for a line between the centers by 0.
 
 ## What's proved, and what's tested
 These are proved for every input:
-- Slopes are compared exactly, and a point clears the steeper of two obstructions just when it
-  clears both. The pole for an obstruction clears it, and one a centimetre shorter wouldn't.
+- A point clears the steeper of two obstructions just when it clears both, with their slopes compared
+  exactly. The pole for an obstruction clears it, and one a centimetre shorter wouldn't.
 - Raising a mast never lengthens the pole that any one obstruction calls for.
 - Every cell but the mast's own is in exactly one octant, and its ray passes through it. Wherever a
   wedge's boundary is, the cell is on the same side of it as its ray.
 - The roofs that are picked for a mast's sweep are all within its range.
-- The ground that's surveyed for a mast's picture includes the cell of every point on the map that's
-  in its range, wherever the mast stands in its own cell.
+- The part of the map that's chosen for a mast's picture includes the cell of every point on the map
+  that's in its range, wherever the mast stands in its own cell.
 - The ranking's new customers add up to the number of roofs that it gives a mast, so none is counted
   twice.
 
-The sweep that puts those together is only tested. On generated maps, every pole and every cell's
-shade is compared with a plain version that follows one ray at a time. Tests also raise masts, vary
-the wedges down to single rays, and compare the files that one, three and four threads write.
+The sweep that puts those together is only tested. So is the vector code that most sweeps use to
+compare slopes, shade cells and find a cell's ray, in place of the proved functions, and so is
+passing over ground in shadow. On generated maps, every pole and every cell's shade is compared with
+a plain version that follows one ray at a time, and the vector code's ray is checked for every cell
+that it can be given. Tests also raise masts, vary the wedges down to single rays, and compare the
+files that one, three and four threads write.
+
 Finding every roof in range, finding a position's cell, the order of the ranking, reading the input
-and writing the tables and pictures are only tested too. Tests run the command on generated maps,
-and read the dots back from the mast's picture. That a dot is inside its picture is checked on every
-run, as are indexes and overflow where they aren't proved.
+and writing the tables and pictures are only tested too. The quick readers are compared with the full
+ones, and the pictures and their compression with plain versions. Tests run the command on generated
+maps, and read the dots back from the mast's picture. That a dot is inside its picture is checked on
+every run, as are indexes and overflow where they aren't proved.
