@@ -1,6 +1,8 @@
 // These tests run the real main on a simulated machine.
 import server/scenarios { CommandResult, read_file, read_file_bytes, run_command, write_file }
+import ./jobs { Job }
 import ./plain
+import ./plain_command
 import ./seen { SeenDot }
 import ./worlds { SmallSide, Terrain, World, random_world }
 
@@ -237,6 +239,50 @@ test "accepted input gives every table and picture, at any size" (
       expect file.be32(16) is some(width) and 1 <= width <= longest
       expect file.be32(20) is some(height) and 1 <= height <= longest
     }
+  })
+}
+
+fn expect_plain_outputs(job: Job) {
+  expected = plain_command.outputs(job)
+  with_tool(() => {
+    printed = run_on(job.map_text(), job.mast_rows(), job.roof_rows(), job.options())
+    expect printed.lines().last() == expected.tally
+    expect pole_rows() == expected.pole_rows
+    expect read_file("out/ranking.csv") == expected.ranking
+    for name, pixels in expected.pictures {
+      expect seen.pixels(read_file_bytes("out/{name}") else panic("{name} wasn't written"))
+        == pixels
+    }
+  })
+}
+
+test "with several masts, every table and picture is the plain version's" (
+  seed: u64,
+  columns: SmallSide,
+  rows: SmallSide,
+  terrain: Terrain,
+) with scenarios {
+  expect_plain_outputs(
+    jobs.random_job(seed, random_world(seed, columns, rows, terrain).map, terrain)
+  )
+}
+
+test "on hills, every table and picture is the plain version's" (seed: u64, terrain: Terrain)
+    with scenarios {
+  set_time_limit(120s)
+  expect_plain_outputs(jobs.random_job(seed, worlds.hilly_world(seed, terrain).map, terrain))
+}
+
+test "the typical house is 5 m tall by default" with scenarios {
+  // Behind the hill, the line of sight is 5 m and then 5.01 m above the ground.
+  strip = "ncols 6 nrows 1 xllcorner 0 yllcorner 0 cellsize 10 0 0 0 10 5 4.99"
+  with_tool(() => {
+    pictures = ["", "--house 5", "--house 4.99", "--house 5.01"].map(option => {
+      _ = run_on(strip, ["Hill,5,5,10,100"], [], option)
+      read_file_bytes("out/coverage.png")
+    })
+
+    expect pictures.map(file => file == pictures[0]) == [true, true, false, false]
   })
 }
 

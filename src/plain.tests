@@ -1,7 +1,10 @@
 // The plain version, which follows README.md's rules for one cell at a time. It has no octants,
 // wedges or horizons, and calls none of the program's code but to look up a height.
+import ./band { House }
+import ./coverage { Coverage, Lattice, Shade, ShadeCode }
 import ./grid { Cell, Grid }
 import ./sites { Mast, Roof }
+import ./survey { Rules }
 
 // Returns none if the roof doesn't count for this mast.
 pub fn pole_for_roof(map: Grid, mast: Mast, roof: Roof, is_round: Bool) -> Int? {
@@ -39,6 +42,38 @@ pub fn pole(map: Grid, mast: Mast, cell: Cell, height: Int, is_round: Bool) -> I
   }
 
   needed
+}
+
+pub fn coverage_of(map: Grid, mast: Mast, lattice: Lattice, rules: Rules) -> Coverage {
+  var shades = List<ShadeCode>()
+  for row in lattice.rows {
+    for column in lattice.columns {
+      (east, south) = (column - mast.cell.column, row - mast.cell.row)
+      squared = i128(east * east + south * south) * map.cell_size * map.cell_size
+      cell = Cell { column, row }
+      shades.push(
+        if squared > i128(mast.range) * mast.range {
+          Shade.out_of_range.code()
+        } else {
+          shade_for(pole(map, mast, cell, rules.house.height, rules.earth is :round), rules.house)
+        }
+      )
+    }
+  }
+
+  Coverage { lattice, shades }
+}
+
+pub fn shade_for(needed: Int, house: House) -> ShadeCode {
+  shade: Shade = if needed == 0 {
+    :in_sight
+  } else if needed <= house.max_pole {
+    :needs_pole
+  } else {
+    :blocked
+  }
+
+  shade.code()
 }
 
 // The ground's height above the antenna.

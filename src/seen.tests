@@ -1,4 +1,4 @@
-// Reads a mast's picture back from its PNG file, as someone who looks at it would.
+// Reads a picture back from its PNG file, as someone who looks at it would.
 import ./inflate
 import ./png { Color }
 
@@ -26,6 +26,14 @@ fn Image.read(file: [u8]) -> Image {
     palette: chunks.get("PLTE") else panic("no palette"),
     rows: inflate.decompress(chunks.get("IDAT") else panic("no pixels")),
   }
+}
+
+// Returns each pixel's position in the palette, row by row from the north.
+pub fn pixels(file: [u8]) -> List<u8> {
+  image = Image.read(file)
+  var found = List<u8>()
+  for row in image.rows.chunks(image.width + 1) { found.extend(row[1..]) }
+  found
 }
 
 fn Image.color_in_middle(self, column: Int, row: Int) -> Color {

@@ -1,4 +1,4 @@
-import ./coverage { Shade, ShadeCode }
+import ./coverage { Shade }
 import ./grid { Cell }
 import ./lengths
 import ./plain
@@ -19,18 +19,6 @@ fn survey_of(
 
 fn poles(map: Grid, mast: Mast, roofs: [Roof], rules: Rules) -> List<Int> {
   survey_of(map, mast, roofs, rules).links.map(link => link.pole)
-}
-
-fn shade_for(pole: Int, house: House) -> ShadeCode {
-  shade: Shade = if pole == 0 {
-    :in_sight
-  } else if pole <= house.max_pole {
-    :needs_pole
-  } else {
-    :blocked
-  }
-
-  shade.code()
 }
 
 test "a hill hides what's behind it" {
@@ -79,29 +67,6 @@ test "every pole is the plain version's" (
     == plain_links(world, earth)
 }
 
-fn plain_coverage(map: Grid, mast: Mast, lattice: Lattice, rules: Rules) -> Coverage {
-  var shades = List<ShadeCode>()
-  for row in lattice.rows {
-    for column in lattice.columns {
-      (east, south) = (column - mast.cell.column, row - mast.cell.row)
-      squared = i128(east * east + south * south) * map.cell_size * map.cell_size
-      cell = Cell { column, row }
-      shades.push(
-        if squared > i128(mast.range) * mast.range {
-          Shade.out_of_range.code()
-        } else {
-          shade_for(
-            plain.pole(map, mast, cell, rules.house.height, rules.earth is :round),
-            rules.house,
-          )
-        }
-      )
-    }
-  }
-
-  Coverage { lattice, shades }
-}
-
 test "every cell's shade is the plain version's" (
   seed: u64,
   columns: SmallSide,
@@ -115,11 +80,11 @@ test "every cell's shade is the plain version's" (
   house = House { height: terrain.spread / 3, max_pole: terrain.spread / 2 }
   rules = Rules { earth, house, pixels: each(1600, few_pixels) }
   found = survey_of(map, mast, [], rules)
-  expect found.own == plain_coverage(map, mast, Lattice.of(found.window, rules.pixels), rules)
+  expect found.own == plain.coverage_of(map, mast, Lattice.of(found.window, rules.pixels), rules)
 
   var overall = Coverage.empty(Lattice.of(Window.whole(map), rules.pixels))
   overall.improve(found.share)
-  expect overall == plain_coverage(map, mast, overall.lattice, rules)
+  expect overall == plain.coverage_of(map, mast, overall.lattice, rules)
 }
 
 test "on hills, the poles and shades are the plain version's, however narrow the wedges" (
@@ -134,8 +99,8 @@ test "on hills, the poles and shades are the plain version's, however narrow the
   rules = Rules { earth, house, pixels: 40 }
   found = survey_of(map, mast, world.roofs, rules, 1 << (10 + Int(work_bits) % 12))
   expect found.links == plain_links(world, earth)
-  expect found.own == plain_coverage(map, mast, found.own.lattice, rules)
-  expect found.share == plain_coverage(map, mast, found.share.lattice, rules)
+  expect found.own == plain.coverage_of(map, mast, found.own.lattice, rules)
+  expect found.share == plain.coverage_of(map, mast, found.share.lattice, rules)
 }
 
 // Rays are dropped as they leave the range, and these roofs are in the last cells that they reach.
@@ -164,7 +129,7 @@ test "below the antenna, a shadow that ends partway across a tile ends there" {
   rules = Rules { ..flat, house: House { height: 0, max_pole: 0 } }
   found = survey_of(map, mast, [], rules).own
   expect found.shades[59..61] == [Shade.blocked.code(), Shade.in_sight.code()]
-  expect found == plain_coverage(map, mast, found.lattice, rules)
+  expect found == plain.coverage_of(map, mast, found.lattice, rules)
 }
 
 // The sweep passes over rings in shadow, so these ridges each rise out of the last one's.
@@ -180,7 +145,7 @@ test "ground that rises out of a long shadow is found" {
   for i, link in found.links {
     pole = plain.pole(map, mast, Cell { column: i % 64, row: i / 64 }, flat.house.height, false)
     expect link.pole == pole
-    expect found.own.shades[i] == shade_for(pole, flat.house)
+    expect found.own.shades[i] == plain.shade_for(pole, flat.house)
   }
 
   expect found.links.size == roofs.size

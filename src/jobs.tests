@@ -1,0 +1,86 @@
+// Whole inputs for the command: a map, several masts, roofs and options.
+import random
+import ./band { House }
+import ./grid { Grid }
+import ./lengths { Point, metres }
+import ./survey { Rules }
+import ./worlds { Terrain, metre }
+
+// Masts are called M0, M1 and so on, and roofs R0, R1 and so on.
+pub data MastRow { at: Point, height: Int, range: Int }
+pub data RoofRow { at: Point, height: Int }
+pub data Job { map: Grid, masts: List<MastRow>, roofs: List<RoofRow>, rules: Rules }
+
+// Ranges overlap, some masts are twins so that they tie, and some roofs are just off the map.
+pub fn random_job(seed: u64, land: Grid, terrain: Terrain) -> Job {
+  var rng = random.new(seed)
+  (west, south) = (rng.below(2000 * metre) - 1000 * metre, rng.below(2000 * metre) - 1000 * metre)
+  map = Grid { ..land, west, south }
+  spread = terrain.spread
+
+  var masts = List<MastRow>()
+  for _ in 0..2 + rng.below(3) {
+    range = rng.below(max(map.columns, map.rows) * map.cell_size)
+    masts.push(MastRow { at: anywhere(map, 0, edit rng), height: rng.below(spread + 1), range })
+  }
+
+  if rng.below(3) == 0 { masts.push(masts[rng.below(masts.size)]) }
+
+  var roofs = List<RoofRow>()
+  for _ in 0..rng.below(120) {
+    roofs.push(RoofRow {
+      at: anywhere(map, map.cell_size / 4, edit rng),
+      height: rng.below(spread / 4 + 1),
+    })
+  }
+
+  house = House { height: rng.below(spread / 4 + 2), max_pole: rng.below(spread / 2 + 2) }
+  rules = Rules {
+    earth: if rng.below(2) == 0 { :flat } else { :round },
+    house,
+    pixels: 40 + rng.below(120),
+  }
+
+  Job { map, masts, roofs, rules }
+}
+
+// A point that's on the map, or within `margin` of it.
+fn anywhere(map: Grid, margin: Int, edit rng: random.Rng) -> Point {
+  Point {
+    x: map.west - margin + rng.below(map.columns * map.cell_size + 2 * margin),
+    y: map.south - margin + rng.below(map.rows * map.cell_size + 2 * margin),
+  }
+}
+
+pub fn Job.map_text(self) -> Text {
+  corner = "xllcorner {@map.west}e-6 yllcorner {@map.south}e-6"
+  var text = "ncols {@map.columns} nrows {@map.rows} {corner} cellsize {@map.cell_size}e-6\n"
+  for row in @map.ground {
+    for height in row.list() {
+      text.add("{if height < 0 { "-" } else { "" }}{metres(Int(height).abs())} ")
+    }
+
+    text.push('\n')
+  }
+
+  text
+}
+
+pub fn Job.mast_rows(self) -> List<Text> {
+  List.filled_by(@masts.size, i => {
+    mast = @masts[i]
+    "M{i},{mast.at.x}e-6,{mast.at.y}e-6,{metres(mast.height)},{mast.range}e-6"
+  })
+}
+
+pub fn Job.roof_rows(self) -> List<Text> {
+  List.filled_by(@roofs.size, i => {
+    roof = @roofs[i]
+    "R{i},{roof.at.x}e-6,{roof.at.y}e-6,{metres(roof.height)}"
+  })
+}
+
+pub fn Job.options(self) -> Text {
+  (house, flat) = (@rules.house, if @rules.earth is :flat { " --flat" } else { "" })
+  "--house {metres(house.height)} --max-pole {metres(house.max_pole)} --pixels {@rules.pixels}{flat}"
+}
