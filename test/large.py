@@ -4,6 +4,7 @@ import csv
 import math
 import os
 import pathlib
+import random
 import struct
 import subprocess
 import sys
@@ -11,12 +12,15 @@ import time
 import zlib
 from fractions import Fraction
 
+import plain
+
+HOUSE, MAX_POLE = 500, 300  # The defaults, in centimetres.
 MAKE = pathlib.Path(__file__).resolve().parent.parent / "example" / "make.py"
 
 
-def run(out, *options, threads=4):
+def run(out, *options, threads=4, masts="masts.csv"):
     """Returns the files that the program wrote."""
-    command = [os.environ["PROGRAM"], "map.asc", "masts.csv", "roofs.csv", "--out", out, *options]
+    command = [os.environ["PROGRAM"], "map.asc", masts, "roofs.csv", "--out", out, *options]
     env = {**os.environ, "STET_CORES": str(threads)}
     subprocess.run(command, check=True, env=env, stdout=subprocess.DEVNULL)
     return {path.name: path.read_bytes() for path in pathlib.Path(out).iterdir()}
@@ -27,6 +31,7 @@ def rows_of(table):
 
 
 def check_png(file):
+    """Returns its rows of pixels."""
     assert file[:8] == b"\x89PNG\r\n\x1a\n"
     chunks, at = {}, 8
     while at < len(file):
@@ -38,6 +43,57 @@ def check_png(file):
     width, height = struct.unpack_from(">II", chunks[b"IHDR"])
     pixels = zlib.decompress(chunks[b"IDAT"])
     assert len(pixels) == (width + 1) * height and max(pixels) < len(chunks[b"PLTE"]) // 3
+    return [pixels[at + 1 : at + 1 + width] for at in range(0, len(pixels), width + 1)]
+
+
+def poles_alone(number):
+    """Runs one of the masts by itself, and returns each roof's pole or None."""
+    header, *masts = pathlib.Path("masts.csv").read_text().splitlines()
+    pathlib.Path("alone.csv").write_text(f"{header}\n{masts[number]}\n")
+    rows = rows_of(run("alone", "--pixels", "1", masts="alone.csv")["poles.csv"])
+    return [plain.centimetres(row["best_pole"]) if row["best_pole"] else None for row in rows]
+
+
+def check_tables(files, land, masts, roofs):
+    """Follows the rays of some roofs, and builds every row again from each mast's own poles."""
+    poles = {mast.name: poles_alone(number) for number, mast in enumerate(masts)}
+    served = {
+        name: {roof for roof, pole in enumerate(found) if pole is not None and pole <= MAX_POLE}
+        for name, found in poles.items()
+    }
+    for mast in masts:
+        for roof in [*range(0, len(roofs), 500), *sorted(served[mast.name])[:20]]:
+            assert poles[mast.name][roof] == land.pole_for_roof(mast, roofs[roof]), (mast, roof)
+
+    picks = plain.rank(served)
+    assert picks[1][1] > 0, "more than one mast should serve someone"
+    ranking = [(row["mast"], int(row["new"]), int(row["alone"])) for row in rows_of(files["ranking.csv"])]
+    assert ranking == [(name, new, len(served[name])) for name, new in picks]
+
+    def offer(name, roof):
+        return (name, "%d.%02d" % divmod(poles[name][roof], 100)) if name else ("", "")
+
+    rows = rows_of(files["poles.csv"])
+    assert [row["roof"] for row in rows] == [roof.name for roof in roofs]
+    for roof, row in enumerate(rows):
+        in_range = [name for name in poles if poles[name][roof] is not None]
+        best = min(in_range, key=lambda name: poles[name][roof], default=None)
+        ranked = next((name for name, _ in picks if roof in served[name]), None)
+        assert (row["best_mast"], row["best_pole"]) == offer(best, roof), row
+        assert (row["ranked_mast"], row["ranked_pole"]) == offer(ranked, roof), row
+
+
+def check_coverage(file, land, masts):
+    """Follows the rays of some pixels around each mast. A pixel is four cells wide."""
+    pixels, rng, seen = check_png(file), random.Random(1), set()
+    for mast in masts:
+        for spread in [20, 200] * 20:
+            x, y = (round(rng.gauss(line / 4, spread)) % len(pixels) for line in land.cell(mast))
+            shade, cell = pixels[y][x] // 32, (4 * x + 2, 4 * y + 2)
+            if shade <= 3:  # The rest are dots and triangles.
+                assert shade == max(land.shade(each, cell, HOUSE, MAX_POLE) for each in masts), cell
+                seen.add(shade)
+    assert seen >= {1, 3}
 
 
 def large_map():
@@ -46,6 +102,9 @@ def large_map():
     files = run("four")
     assert time.monotonic() - start < 30, "25 million cells should take about a second"
     assert run("one", threads=1) == files and run("three", threads=3) == files
+    land, masts = plain.Map("map.asc"), plain.read_sites("masts.csv")
+    check_tables(files, land, masts, plain.read_sites("roofs.csv"))
+    check_coverage(files["coverage.png"], land, masts)
     os.remove("map.asc")
 
     assert len(files) == 11

@@ -1,0 +1,89 @@
+"""README.md's rules, a ray at a time, for the files that example/make.py writes. All in centimetres."""
+import array
+import csv
+import functools
+import pathlib
+from collections import namedtuple
+
+Site = namedtuple("Site", "name x y height range")
+
+
+def centimetres(metres):
+    return round(float(metres) * 100)
+
+
+def read_sites(path):
+    rows = csv.DictReader(pathlib.Path(path).read_text().splitlines())
+    return [Site(row["name"], *(centimetres(row.get(key, 0)) for key in Site._fields[1:])) for row in rows]
+
+
+@functools.cache
+def read_row(line):
+    return array.array("i", map(centimetres, line.split()))
+
+
+class Map:
+    def __init__(self, path):
+        lines = pathlib.Path(path).read_text().splitlines()
+        header = dict(line.split() for line in lines[:6])
+        self.west, self.south = centimetres(header["xllcorner"]), centimetres(header["yllcorner"])
+        self.cell_size = centimetres(header["cellsize"])
+        self.rows = [read_row(line) for line in lines[6:]]
+
+    def cell(self, site):
+        rows_below = (site.y - self.south) // self.cell_size
+        return (site.x - self.west) // self.cell_size, len(self.rows) - 1 - rows_below
+
+    def height(self, column, row):
+        heights = self.rows[min(max(row, 0), len(self.rows) - 1)]
+        return heights[min(max(column, 0), len(heights) - 1)]
+
+    def drop(self, cells):
+        return (cells * self.cell_size) ** 2 // (2 * 849_466_700)
+
+    def pole(self, mast, cell, height):
+        column, row = self.cell(mast)
+        antenna = self.height(column, row) + mast.height
+        east, south = cell[0] - column, cell[1] - row
+        aside, far = sorted([abs(east), abs(south)])
+        if far == 0:
+            return 0
+
+        def ground(step, beside):
+            x, y = (step, beside) if abs(east) >= abs(south) else (beside, step)
+            found = self.height(column + (x if east > 0 else -x), row + (y if south > 0 else -y))
+            return found - antenna - self.drop(x) - self.drop(y)
+
+        count = 1 << (far - 1).bit_length()
+        slant = (2 * aside * count + far) // (2 * far)
+        top, needed = ground(far, aside) + height, 0
+        for step in range(1, far):
+            beside, part = divmod(slant * step, count)
+            rise = ground(step, beside) * (count - part) + ground(step, beside + 1) * part
+            needed = max(needed, -(-rise * far // (count * step)) - top)
+        return needed
+
+    def pole_for_roof(self, mast, roof):
+        """Returns None if the roof is out of range."""
+        if (roof.x - mast.x) ** 2 + (roof.y - mast.y) ** 2 > mast.range**2:
+            return None
+        return self.pole(mast, self.cell(roof), roof.height)
+
+    def shade(self, mast, cell, house, max_pole):
+        """Counts from 0 for out of range to 3 for in sight."""
+        column, row = self.cell(mast)
+        if ((cell[0] - column) ** 2 + (cell[1] - row) ** 2) * self.cell_size**2 > mast.range**2:
+            return 0
+        pole = self.pole(mast, cell, house)
+        return 3 if pole == 0 else 2 if pole <= max_pole else 1
+
+
+def rank(served):
+    """Takes each mast's set of roofs, and returns the masts in order, each with how many it adds."""
+    left, covered, picks = list(served), set(), []
+    while left:
+        best = max(left, key=lambda mast: len(served[mast] - covered))
+        picks.append((best, len(served[best] - covered)))
+        left.remove(best)
+        covered |= served[best]
+    return picks
