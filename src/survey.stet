@@ -15,6 +15,13 @@ import ./wedge { Target, Wedge }
 // The pole, in centimetres, that a roof needs to see a mast.
 pub data Link { roof: Size, pole: Size }
 
+// So no roof has two links.
+pub spec fn are_in_order(links: [Link]) -> Bool {
+  every j in 0..links.size {
+    every i in 0..j { links[i].roof < links[j].roof }
+  }
+}
+
 pub data Rules { earth: Earth, house: House, pixels: Pixels }
 
 // - `links` has one for each roof that's on the map and in range, in the order of the roofs.
@@ -47,6 +54,18 @@ pub fn survey(
   } by {
     grid.cells_apart(point.x - map.west, mast.at.x - map.west, mast.range, map.cell_size)
     grid.cells_apart(point.y - map.south, mast.at.y - map.south, mast.range, map.cell_size)
+  }
+
+  // There's a link for each roof that's on the map and in range, and for no other.
+  claim are_in_order(result.links)
+  claim every link in result.links {
+    index.roofs.get(link.roof) is some(roof) and roof.spot is not none and mast.reaches(roof.at)
+  }
+
+  claim every number, roof in index.roofs {
+    if roof_index.is_inside(roof, result.window) and mast.reaches(roof.at) {
+      any link in result.links { link.roof == number }
+    }
   }
 
   view = View.new(map, mast, rules.earth)
