@@ -16,7 +16,7 @@ import ./plan { Plan }
 import ./quick_roofs
 import ./roof_index { RoofIndex }
 import ./sites { Mast, Roofs }
-import ./survey { Rules }
+import ./survey { Link, Rules }
 
 type ElevationMetres = Decimal(2) where -20_000 <= it <= 20_000
 type HeightMetres = Decimal(2) where 0 <= it <= 20_000
@@ -89,6 +89,10 @@ fn save(options: Options, name: Str, contents: [u8]) {
   io.save(output_path(options, name), contents, durable: false)
 }
 
+// What's kept of a mast's survey once its picture is saved.
+type Kept { links: List<Link>, share: Coverage }
+  claim survey.are_in_order(@links)
+
 // Each core takes a mast at a time, and saves its picture. One that has no mast left joins the
 // others in sweeping their wedges.
 fn survey_masts(inputs: Inputs, options: Options) -> (Plan, Coverage) {
@@ -108,11 +112,11 @@ fn survey_masts(inputs: Inputs, options: Options) -> (Plan, Coverage) {
       dots = plan.dots_for(found.links, found.spots, house.max_pole)
       file = picture.draw(map, found.window, found.own, dots, [mast.cell], pixels, sharers)
       save(options, plan.picture_name(number), file)
-      (take found.links, take found.share)
+      Kept { links: take found.links, share: take found.share }
     },
-    (edit so_far, take found) => {
-      so_far.0.add(found.0)
-      so_far.1.improve(found.1)
+    (edit so_far, take kept) => {
+      so_far.0.add(kept.links)
+      so_far.1.improve(kept.share)
     },
   )
 }

@@ -16,6 +16,34 @@ pub type Plan {
   served: List<List<Served>>,  // for each mast so far
   shortest_poles: List<Int>,
   best_masts: List<Size>,
+  surveys: ProofOnly<List<List<Link>>> = proof_only([]),  // all that was added
+}
+  claim @surveys.size == @served.size, @best_masts.size == @shortest_poles.size
+  claim every links in @served { ranking.are_in_order(links) }
+  claim every mast, links in @surveys { are_served(links, @max_pole, @served[mast]) }
+  claim every roof, pole in @shortest_poles { is_shortest(@surveys, roof, @best_masts[roof], pole) }
+
+// A mast serves just the roofs in its range whose poles are no taller than the limit.
+spec fn are_served(links: [Link], max_pole: Int, served: [Served]) -> Bool {
+  (every link in links {
+    link.pole > max_pole
+      or any each in served { each.roof() == link.roof and each.pole() == link.pole }
+  })
+    and every each in served {
+      each.pole() <= max_pole
+        and any link in links { each.roof() == link.roof and each.pole() == link.pole }
+    }
+}
+
+// The roof needs this pole for this mast, a taller one for any earlier mast, and no shorter one for
+// any later. It has no pole only if no mast has it in range.
+spec fn is_shortest(surveys: [List<Link>], roof: Int, mast: Size, pole: Int) -> Bool {
+  (pole == no_pole
+      or (mast < surveys.size
+        and any link in surveys[mast] { link.roof == roof and link.pole == pole }))
+    and every other, links in surveys {
+      every link in links { link.roof != roof or link.pole >= pole + Int(other < mast) }
+    }
 }
 
 const no_pole = Int.max_value()
@@ -31,20 +59,58 @@ pub fn Plan.new(roof_count: Size, max_pole: Height) -> Plan {
 
 // Takes the next mast's links. If two masts need the same pole, the earlier one keeps the roof.
 pub fn Plan.add(edit self, links: [Link]) {
-  mast = @served.size
-  for link in links {
-    is_better = link.pole < @shortest_poles[link.roof]
-    @best_masts[link.roof] = if is_better { mast } else { @best_masts[link.roof] }
-    @shortest_poles[link.roof] = min(@shortest_poles[link.roof], link.pole)
+  proved require survey.are_in_order(links)
+  claim @surveys == old @surveys + [links]
+
+  (mast, max_pole) = (@served.size, @max_pole)
+  spec (masts, poles) = (@best_masts, @shortest_poles)
+  keep_shorter(edit @best_masts, edit @shortest_poles, mast, links)
+  prove every roof, pole in @shortest_poles {
+    is_shortest(@surveys + [links], roof, @best_masts[roof], pole)
+  } by {
+    prove is_shortest(@surveys, roof, masts[roof], poles[roof])
+    prove (@surveys + [links])[mast] == links
   }
+
+  @served.push(served_by(links, max_pole))
+  @surveys = proof_only(@surveys + [links])
+}
+
+// Gives the mast each roof whose pole it shortens.
+inline fn keep_shorter(edit masts: [Size], edit poles: [Int], mast: Size, links: [Link]) {
+  proved require masts.size == poles.size
+  claim every link in links { link.roof < poles.size and poles[link.roof] <= link.pole }
+  claim every roof, pole in poles {
+    if pole == (old poles)[roof] {
+      masts[roof] == (old masts)[roof]
+    } else {
+      pole < (old poles)[roof]
+        and masts[roof] == mast
+        and any link in links { link.roof == roof and link.pole == pole }
+    }
+  }
+
+  for link in links {
+    is_better = link.pole < poles[link.roof]
+    masts[link.roof] = if is_better { mast } else { masts[link.roof] }
+    poles[link.roof] = min(poles[link.roof], link.pole)
+  }
+}
+
+inline fn served_by(links: [Link], max_pole: Height) -> List<Served> {
+  proved require survey.are_in_order(links)
+  claim are_served(links, max_pole, result), ranking.are_in_order(result)
 
   var served = List<Served>()
-  served.reserve_exact(links.count(link => allows(@max_pole, link.pole)))
-  for link in links {
-    if allows(@max_pole, link.pole) { served.push(Served(link.roof, link.pole)) }
+  served.reserve_exact(links.count(link => allows(max_pole, link.pole)))
+  for at, link in links {
+    invariant are_served(links[..at], max_pole, served), ranking.are_in_order(served)
+    invariant every each in served { at > 0 and each.roof() <= links[at - 1].roof }
+
+    if allows(max_pole, link.pole) { served.push(Served(link.roof, link.pole)) }
   }
 
-  @served.push(served)
+  served
 }
 
 inline fn Plan.shortest(self, roof: Size) -> Offer? {

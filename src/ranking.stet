@@ -1,4 +1,6 @@
 // Ranks masts by the customers that each adds to those above it.
+part proofs/ranking
+
 import ./lengths { Height }
 
 // A roof that a mast serves, and the pole that it needs. All are kept, so each takes one word.
@@ -7,11 +9,13 @@ pub type Served { packed: Int where it >= 0 }
 const pole_limit = 1 << 21  // This is above any Height.
 
 pub inline fn Served.new(roof: Size, pole: Height) -> Served {
+  claim result.roof() == roof and result.pole() == pole
+
   Served { packed: roof * pole_limit + pole }
 }
 
-inline fn Served.roof(self) -> Size { @packed / pole_limit }
-inline fn Served.pole(self) -> Size { @packed % pole_limit }
+pub inline fn Served.roof(self) -> Size { @packed / pole_limit }
+pub inline fn Served.pole(self) -> Size { @packed % pole_limit }
 
 // A mast, by its position in the list of masts, and the pole that a roof needs to see it.
 pub data Offer { mast: Size, pole: Size }
@@ -21,8 +25,73 @@ pub data Pick { mast: Size, new_customers: Size }
 // `offers` has, for each roof, the highest mast in the ranking that serves it.
 pub data Ranking { picks: List<Pick>, offers: List<Offer?> }
 
+// A mast's roofs are in rising order, so none is listed twice.
+pub spec fn are_in_order(links: [Served]) -> Bool {
+  every j in 0..links.size {
+    every i in 0..j { links[i].roof() < links[j].roof() }
+  }
+}
+
+pub spec fn has_roof(links: [Served], roof: Int) -> Bool {
+  any link in links { link.roof() == roof }
+}
+
+spec fn serves(served: [List<Served>], mast: Int, roof: Int) -> Bool {
+  0 <= mast < served.size and has_roof(served[mast], roof)
+}
+
+spec fn is_picked(picks: [Pick], mast: Int) -> Bool {
+  any pick in picks { pick.mast == mast }
+}
+
+spec fn is_customer(served: [List<Served>], picks: [Pick], roof: Int) -> Bool {
+  any pick in picks { serves(served, pick.mast, roof) }
+}
+
+// How many of a mast's roofs none of these picks serves.
+spec fn gain(served: [List<Served>], picks: [Pick], mast: Int) -> Int {
+  if not (0 <= mast < served.size) { return 0 }
+  served[mast].count(link => not is_customer(served, picks, link.roof()))
+}
+
+// The rule: of the masts that aren't above it, a pick is the first that adds the most.
+spec fn is_next(served: [List<Served>], above: [Pick], pick: Pick) -> Bool {
+  pick.mast < served.size
+    and not is_picked(above, pick.mast)
+    and pick.new_customers == gain(served, above, pick.mast)
+    and every mast in 0..served.size {
+      is_picked(above, mast)
+        or gain(served, above, mast) + Int(mast < pick.mast) <= pick.new_customers
+    }
+}
+
+// Whether an offer is from the highest of the picks that serves the roof, and has its pole.
+spec fn is_highest(served: [List<Served>], picks: [Pick], roof: Int, offer: Offer) -> Bool {
+  offer.mast < served.size
+    and (any link in served[offer.mast] { link.roof() == roof and link.pole() == offer.pole })
+    and any i, pick in picks {
+      pick.mast == offer.mast and not is_customer(served, picks[..i], roof)
+    }
+}
+
 // `served` has the roofs that each mast serves. A tie goes to the earlier mast.
 pub fn rank(served: [List<Served>], roof_count: Size) -> Ranking {
+  proved require every links in served { are_in_order(links) }
+
+  // Each mast is in the ranking once, and adds at least as many as any below it would have.
+  claim result.picks.size == served.size
+  claim every mast in 0..served.size { is_picked(result.picks, mast) }
+  claim every i, pick in result.picks { is_next(served, result.picks[..i], pick) }
+
+  // A roof that any mast serves gets the highest one that does, and no other roof gets any.
+  claim every roof, offer in result.offers {
+    (offer is none) == every mast in 0..served.size { not serves(served, mast, roof) }
+  }
+
+  claim every roof, offer in result.offers {
+    if offer is some(found) { is_highest(served, result.picks, roof, found) }
+  }
+
   // No customer is counted twice.
   claim result.picks.sum(pick => pick.new_customers)
     == result.offers.count(offer => offer is not none)
@@ -40,29 +109,97 @@ pub fn rank(served: [List<Served>], roof_count: Size) -> Ranking {
     is_ahead,
   )
 
-  while waiting.pop(is_ahead) is some(leader) {
+  loop {
+    invariant picks.size + waiting.size == served.size and is_heap(waiting.items(), is_ahead)
+    invariant offers.size == roof_count and is_taken.size == roof_count
+    invariant picks.sum(pick => pick.new_customers) == offers.count(offer => offer is not none)
+    invariant are_waiting(served, picks, waiting.items())
+    invariant every i, pick in picks { is_next(served, picks[..i], pick) }
+    invariant every roof in 0..roof_count { is_taken[roof] == is_customer(served, picks, roof) }
+    invariant are_offers_for(served, picks, offers)
+
+    spec queue = waiting.items()
+    leader = waiting.pop(is_ahead) else break
+    spec rest = waiting.items()
     links = served[leader.mast]
-    unserved = links.count(link => not is_taken[link.roof()])
+    unserved = count_untaken(links, is_taken)
+    prove unserved == gain(served, picks, leader.mast) by {
+      count_same(
+        links,
+        link => is_taken.get(link.roof()) == false,
+        link => not is_customer(served, picks, link.roof()),
+      )
+    }
+
+    proof reordered(served, picks, queue, rest + [leader])
     if unserved < leader.new_customers {
-      waiting.push(Pick { ..leader, new_customers: unserved }, is_ahead)
+      recounted = Pick { ..leader, new_customers: unserved }
+      waiting.push(recounted, is_ahead)
+      proof still_waiting(served, picks, rest, leader, recounted)
+      proof reordered(served, picks, rest + [recounted], waiting.items())
     } else {
-      picks.push(Pick { ..leader, new_customers: sign_up(edit offers, leader.mast, links) })
-      for link in links { is_taken[link.roof()] = true }
+      spec earlier = offers
+      prove every link in links {
+        (offers.get(link.roof()) is some(none)) == (is_taken.get(link.roof()) == false)
+      }
+
+      proof count_same(
+        links,
+        link => is_taken.get(link.roof()) == false,
+        link => earlier.get(link.roof()) is some(none),
+      )
+      pick = Pick { ..leader, new_customers: sign_up(edit offers, leader.mast, links) }
+      proof leader_is_next(served, picks, rest, leader)
+      prove pick == leader
+      proof rest_wait(served, picks, rest, leader)
+      proof signed_up(served, picks, pick, earlier, offers)
+      proof one_more_pick(served, picks, pick)
+      picks.push(pick)
+      mark_taken(edit is_taken, links)
     }
   }
 
+  proof none_waiting(served, picks, waiting.items())
   Ranking { picks, offers }
 }
 
 fn is_ahead(a: Pick, b: Pick) -> Bool { (-a.new_customers, a.mast) < (-b.new_customers, b.mast) }
 
+inline fn count_untaken(links: [Served], is_taken: [Bool]) -> Size {
+  claim every link in links { link.roof() < is_taken.size }
+  claim result == links.count(link => is_taken.get(link.roof()) == false)
+
+  links.count(link => not is_taken[link.roof()])
+}
+
+inline fn mark_taken(edit is_taken: [Bool], links: [Served]) {
+  claim every roof in 0..is_taken.size {
+    is_taken[roof] == ((old is_taken)[roof] or has_roof(links, roof))
+  }
+
+  for at, link in links {
+    invariant every roof in 0..is_taken.size {
+      is_taken[roof] == ((old is_taken)[roof] or any i in 0..at { links[i].roof() == roof })
+    }
+
+    is_taken[link.roof()] = true
+  }
+}
+
 // Gives the mast each of its roofs that has none yet, and returns how many those were.
 fn sign_up(edit offers: [Offer?], mast: Size, links: [Served]) -> Size {
+  proved require are_in_order(links)
   claim offers.count(offer => offer is not none)
     == (old offers).count(offer => offer is not none) + result
+  claim result == links.count(link => (old offers).get(link.roof()) is some(none))
+  claim are_signed_up(old offers, offers, mast, links, links.size)
 
   var count: Size = 0
-  for link in links {
+  for at, link in links {
+    invariant count == links[..at].count(done => (old offers).get(done.roof()) is some(none))
+    invariant are_signed_up(old offers, offers, mast, links, at)
+
+    prove offers.get(link.roof()) == (old offers).get(link.roof())
     if offers[link.roof()] is none {
       offers[link.roof()] = Offer { mast, pole: link.pole() }
       count += 1
