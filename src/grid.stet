@@ -12,15 +12,22 @@ pub type Side = Int where 1 <= it <= max_side
 pub data Cell { column: Size, row: Size }
 
 // `west` and `south` are the map's outer edges, in microns.
-pub data Grid {
-  columns: Side,
-  rows: Side,
-  west: Int,
-  south: Int,
-  cell_size: CellSize,
-  ground: List<Heights>,
-  peaks: Peaks,
+pub type Grid {
+  pub readonly columns: Side,
+  pub readonly rows: Side,
+  pub readonly west: Int,
+  pub readonly south: Int,
+  pub readonly cell_size: CellSize,
+  pub readonly ground: List<Heights>,
+  pub readonly peaks: Peaks,
 } where ground.size == rows
+  claim every row in @ground { row.low.size == @columns }
+  claim @peaks.are_above(@ground)
+
+// A cell that's off the map has the height of the nearest that isn't.
+pub spec fn Grid.height(self, column: Int, row: Int) -> Int {
+  @ground[max(min(row, @rows - 1), 0)].height(column)
+}
 
 pub fn Grid.new(
   columns: Side,
@@ -29,6 +36,8 @@ pub fn Grid.new(
   cell_size: CellSize,
   take ground: List<Heights>,
 ) -> Grid {
+  require ground.all(row => row.low.size == columns)
+
   peaks = Peaks.of(ground, columns)
   Grid { columns, rows: ground.size, west, south, cell_size, ground, peaks }
 }
@@ -42,12 +51,25 @@ pub fn Grid.of(columns: Side, cell_size: CellSize, heights: [Ground]) -> Grid {
 
 pub inline fn Grid.elevation(self, cell: Cell) -> lengths.Elevation {
   require cell.column < @columns, cell.row < @rows
+  claim result == @height(cell.column, cell.row)
 
   @ground[cell.row].at(cell.column)
 }
 
-// Returns none for a point that's off the map. A cell includes its west and south edges.
+// Whether a cell is on the map, and has this point. It includes its west and south edges.
+pub spec fn Grid.has_in(self, cell: Cell, point: Point) -> Bool {
+  cell.column < @columns
+    and cell.row < @rows
+    and 0 <= point.x - @west - cell.column * @cell_size < @cell_size
+    and 0 <= point.y - @south - (@rows - 1 - cell.row) * @cell_size < @cell_size
+}
+
+// Returns none for a point that's off the map.
 pub fn Grid.cell_at(self, point: Point) -> Cell? {
+  claim if result is some(cell) { @has_in(cell, point) }
+  claim (result is not none)
+    == (0 <= point.x - @west < @columns * @cell_size and 0 <= point.y - @south < @rows * @cell_size)
+
   column = (point.x - @west).floor_div(@cell_size)
   rows_below = (point.y - @south).floor_div(@cell_size)
   if not (0 <= column < @columns and 0 <= rows_below < @rows) { return none }
@@ -67,7 +89,7 @@ pub proof fn cells_apart(a: Int, b: Int, distance: Size, size: CellSize) {
 
 test "a point is in the cell that has its west and south edges" {
   metre = lengths.microns_per_metre
-  grid = Grid { ..Grid.of(2, metre, [1, 2, 3, 4]), west: -metre }
+  grid = Grid.new(2, -metre, 0, metre, [Heights.of([1, 2]), Heights.of([3, 4])])
   expect grid.cell_at(Point { x: -metre, y: 0 }) == Cell { column: 0, row: 1 }
   expect grid.cell_at(Point { x: 0, y: metre }) == Cell { column: 1, row: 0 }
   expect grid.cell_at(Point { x: -metre - 1, y: 0 }) is none

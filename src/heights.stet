@@ -16,22 +16,41 @@ pub type Heights {
   pub readonly high: List<u8>,
 }
 
+// A column that's off the map has the height of the nearest that isn't.
+pub spec fn Heights.height(self, column: Int) -> Int {
+  claim result >= @lowest
+
+  nearest = max(min(column, @low.size - 1), 0)
+  Int(@lowest) + Int(@high.get(nearest) else 0) * 65_536 + Int(@low.get(nearest) else 0)
+}
+
 pub simd fn Heights.of(ground: [Ground]) -> Heights {
   require ground.size > 0
+  claim result.low.size == ground.size
+  claim every column, height in ground { result.height(column) == height }
 
   var lowest = ground[0], highest = ground[0]
-  for height in ground {
+  for at, height in ground {
+    invariant every i in 0..at { lowest <= ground[i] <= highest }
+
     (lowest, highest) = (min(lowest, height), max(highest, height))
   }
 
   var low = List<u16>(), high = List<u8>()
   low.reserve_exact(ground.size)
-  for height in ground { low.push(u16.wrap(height - lowest)) }
+  for at, height in ground {
+    invariant low.size == at and every i in 0..at { low[i] == (ground[i] - lowest) % 65_536 }
+
+    low.push(u16.wrap(height - lowest))
+  }
+
   if highest - lowest > u16.max_value() { high = ground.map(height => u8((height - lowest) >> 16)) }
   Heights { lowest, highest, low, high }
 }
 
 pub inline fn Heights.at(self, column: Size) -> Ground {
+  claim column < @low.size and result == @height(column)
+
   high: i32 = if @high.is_empty() { 0 } else { @high[column] }
   @lowest + (high << 16) + i32(@low[column])
 }

@@ -15,7 +15,7 @@ pub data Job { map: Grid, masts: List<MastRow>, roofs: List<RoofRow>, rules: Rul
 pub fn random_job(seed: u64, land: Grid, terrain: Terrain) -> Job {
   var rng = random.new(seed)
   (west, south) = (rng.below(2000 * metre) - 1000 * metre, rng.below(2000 * metre) - 1000 * metre)
-  map = Grid { ..land, west, south }
+  map = worlds.moved(land, west, south)
   spread = terrain.spread
 
   var masts = List<MastRow>()

@@ -7,29 +7,58 @@ pub const tile_side = 16
 
 pub type Peaks { columns: Size, highest: List<Ground> }
 
+// These count tiles, and not cells.
+pub spec fn Peaks.peak(self, column: Int, row: Int) -> Int {
+  Int(@highest.get(row * @columns + column) else 0)
+}
+
+// No cell is higher than its tile's peak.
+pub spec fn Peaks.are_above(self, ground: [Heights]) -> Bool {
+  every row, heights in ground {
+    every column in 0..heights.low.size {
+      heights.height(column) <= @peak(column / tile_side, row / tile_side)
+    }
+  }
+}
+
 pub fn Peaks.of(ground: [Heights], cell_columns: Size) -> Peaks {
+  claim result.are_above(ground)
+
   columns = cell_columns.ceil_div(tile_side)
   var highest = List<Ground>.filled(columns * ground.size.ceil_div(tile_side), 0)
   parallel.each_index(ground.size.ceil_div(tile_side), row => {
+    invariant every done in 0..min(row * tile_side, ground.size) {
+      is_under(ground[done], highest, done / tile_side * columns, row * columns)
+    }
+
     find_peaks(ground.chunk_up_to(row, tile_side), edit highest.chunk(row, columns))
   })
 
   Peaks { columns, highest }
 }
 
+// The row's tiles have their peaks between these positions, and it's nowhere above them.
+spec fn is_under(row: Heights, peaks: [Ground], start: Int, end: Int) -> Bool {
+  0 <= start and end <= peaks.size and every column in 0..row.low.size {
+    start + column / tile_side < end and row.height(column) <= peaks[start + column / tile_side]
+  }
+}
+
 simd fn find_peaks(rows: [Heights], edit peaks: [Ground]) {
+  claim every row in rows { is_under(row, peaks, 0, peaks.size) }
+
   var highest = List<i32>.filled(peaks.size * tile_side, i32.min_value())
-  for row in rows {
-    (lowest, low, high) = (row.lowest, row.low[..], row.high[..])
-    edit line = highest[..low.size]
-    if high.is_empty() {
-      for i in 0..low.size { line[i] = max(line[i], lowest + i32(low[i])) }
-    } else {
-      for i in 0..low.size { line[i] = max(line[i], row.at(i)) }
+  for at, row in rows {
+    invariant every done in rows[..at] {
+      done.low.size <= highest.size and every i in 0..done.low.size { done.height(i) <= highest[i] }
     }
+
+    keep_higher(edit highest[..row.low.size], row)
   }
 
   for tile, edit peak in peaks {
+    invariant every i in 0..tile * tile_side { highest[i] <= peaks[i / tile_side] }
+
     cells = highest.chunk(tile, tile_side)
     var most = i32.min_value()
     for k in 0..tile_side { most = max(most, cells[k]) }
@@ -37,8 +66,22 @@ simd fn find_peaks(rows: [Heights], edit peaks: [Ground]) {
   }
 }
 
-// These count tiles, and not cells.
+inline fn keep_higher(edit line: [i32], row: Heights) {
+  require line.size == row.low.size
+  claim every i, height in line { height >= (old line)[i] and height >= row.height(i) }
+
+  (lowest, low) = (row.lowest, row.low[..])
+  if row.high.is_empty() {
+    for i in 0..low.size { line[i] = max(line[i], lowest + i32(low[i])) }
+  } else {
+    for i in 0..low.size { line[i] = max(line[i], row.at(i)) }
+  }
+}
+
+// These count tiles too.
 pub inline fn Peaks.at(self, column: Size, row: Size) -> Ground {
+  claim result == @peak(column, row)
+
   @highest[row * @columns + column]
 }
 

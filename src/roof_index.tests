@@ -1,5 +1,6 @@
 import ./lengths { Point }
 import ./view { View }
+import ./worlds
 
 type Near = Int where -5 <= it <= 5
 
@@ -12,12 +13,7 @@ test "it finds every roof in range, once" (
   range: Near,
 ) {
   (side, step) = each((6, 5_000), (260, 235_000))
-  map = Grid {
-    ..Grid.of(side, 10_000, List.filled(side * side, 0)),
-    west: -5 * step,
-    south: -5 * step,
-  }
-
+  map = worlds.moved(Grid.of(side, 10_000, List.filled(side * side, 0)), -5 * step, -5 * step)
   roofs = points.map(point => Roof.on(map, Point { x: point.0 * step, y: point.1 * step }, 0))
   at = Point { x: x * step, y: y * step }
   cell = map.cell_at(at) else panic("every point is on the map")

@@ -11,6 +11,10 @@ pub fn map_of(columns: Int, cell_metres: Int, ground: [Ground]) -> Grid {
   Grid.of(columns, cell_metres * metre, ground)
 }
 
+pub fn moved(map: Grid, west: Int, south: Int) -> Grid {
+  Grid.new(map.columns, west, south, map.cell_size, map.ground)
+}
+
 // Row by row from the north.
 pub fn heights_of(map: Grid) -> List<Ground> { map.ground.flat_map(row => row.list()) }
 
