@@ -75,7 +75,7 @@ pub fn place_of(east: Int, south: Int) -> Place? {
 // A ring's rays are the directions that are multiples of two to this power.
 pub inline fn spacing_bits(ring: Ring) -> Int {
   claim 0 <= result <= part_bits
-  claim ring << result <= parts
+  claim ring << result <= parts < 2 * (ring << result)
 
   part_bits - (ring - 1).bit_width()
 }
@@ -86,6 +86,11 @@ pub fn owner(ring: Ring, across: Across) -> Direction {
 
   // The ray passes through the cell, at most half a cell from its center.
   claim -parts <= 2 * (result * ring - across * parts) <= parts
+
+  // It's the nearest of the ring's rays, and a tie goes to the one that's further from the axis.
+  spec spacing_of_rays = 1 << spacing_bits(ring)
+  claim result % spacing_of_rays == 0
+  claim -spacing_of_rays * ring < 2 * (result * ring - across * parts) <= spacing_of_rays * ring
 
   spacing = 1 << spacing_bits(ring)
   (2 * across * parts + ring * spacing) / (2 * ring * spacing) * spacing

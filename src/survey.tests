@@ -36,6 +36,18 @@ test "the sea hides a distant roof, unless the earth is flat" {
   expect poles(map, mast, roofs, flat) == [0]
 }
 
+test "the earth's fall fits its type, with the widest cells and the longest range" {
+  map = map_of(120, 10_000, List.filled(120, -2_000_000))
+  world = worlds.World {
+    map,
+    mast: mast_at(map, 0, 0, 2_000_000),
+    roofs: [roof_at(map, 100, 0, 0)],
+  }
+
+  links = survey_of(map, world.mast, world.roofs, Rules { ..flat, earth: :round }).links
+  expect links.size == 1 and links == plain_links(world, :round)
+}
+
 test "a ring of wall has no gaps" {
   map = map_of(21, 1, List.filled_by(21 * 21, i => {
     if max((i % 21 - 10).abs(), (i / 21 - 10).abs()) == 3 { 1000 } else { 0 }

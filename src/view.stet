@@ -1,9 +1,12 @@
 // The map as it lies around one mast: in octants and rings, and measured up from the antenna.
+part proofs/view
+
 import ./coverage { Coverage, Lattice, Shade, Window }
 import ./grid { Cell, Grid }
 import ./lengths
+import ./outlook { Outlook, cell_under, fall }
 import ./peaks { tile_side }
-import ./rays { Boundary, Octant }
+import ./rays { Boundary, Direction, Octant }
 import ./sight { Offset, Ring, parts }
 import ./sites { Mast }
 
@@ -14,61 +17,96 @@ const microns_per_centimetre = lengths.microns_per_metre / 100
 
 pub type Earth = round | flat
 
-// In centimetres. The earth falls away by 59 km over the longest range.
+// In centimetres. The earth falls away by 82 km over the longest range and 18 of the widest cells.
 pub type Drop = i32 where 0 <= it <= 1 << 23
 
 pub type View {
   pub readonly map: read Grid,
   pub readonly origin: Cell,
   pub readonly antenna: Int where -lengths.max_height <= it <= 2 * lengths.max_height,
+  pub readonly earth: Earth,
 
   // How far the earth has fallen away after each number of cells in a straight line. It grows with
   // the distance squared, so a cell's is the sum of two: for its ring, and for how far it's across.
-  // The last is repeated, so that a tile's worth can be read from anywhere in range.
+  // It goes on past the range, so that a tile's worth can be read from anywhere in it.
   pub readonly drops: List<Drop>,
 
   // No ground that a sweep reads is further above or below the antenna than this.
-  pub readonly relief: Size,
+  pub readonly relief: Offset,
 
   // For each ring in range, the last cell whose center is in range of the center of the mast's.
   last_in_range: List<Size>,
 
   // In cells. Two points are each within 0.71 of their cells' centers, so every point in range is
   // in a cell whose center is within this of the center of the mast's.
-  outer_radius: Size,
+  pub readonly outer_radius: Size,
 
   // The part of the map that has every point in range. Masts and roofs may be anywhere in their
   // cells, so this can reach a ring further than `last_in_range` does.
   pub readonly window: Window,
 }
+  claim @origin.column < @map.columns and @origin.row < @map.rows
+  claim @drops.size > tile_side
+    and every cells, drop in @drops { drop == fall(cells * @map.cell_size, @earth) }
+  claim every row, heights in @map.ground {
+    if (row - @origin.row).abs() < @drops.size {
+      @antenna + 2 * @drops[@drops.size - 1] - heights.lowest <= @relief
+    }
+  }
+
+  claim every ring, last in @last_in_range {
+    ring * ring + last * last <= @outer_radius * @outer_radius
+  }
+
+pub spec fn View.outlook(self, octant: Octant) -> Outlook {
+  Outlook { map: @map, origin: @origin, antenna: @antenna, earth: @earth, octant }
+}
+
+// Whether a cell is on the map, and near enough that a point in it could be in range.
+pub spec fn View.has(self, octant: Octant, ring: Int, across: Int) -> Bool {
+  opaque
+
+  ring <= @room(octant.out_east, octant.out_south)
+    and 0 <= across <= @room(octant.across_east, octant.across_south)
+    and ring * ring + across * across <= @outer_radius * @outer_radius
+}
 
 pub fn View.new(map: Grid, mast: Mast, earth: Earth) -> View {
   from map
+  claim identical(result.map, map) and result.origin == mast.cell and result.earth == earth
+  claim result.antenna == map.height(mast.cell.column, mast.cell.row) + mast.height
+  claim result.outer_radius == mast.range.ceil_div(map.cell_size) + 2
+  claim result.window == Window.around(mast.cell, mast.range.ceil_div(map.cell_size), map)
 
   // A roof in range may be a ring further out than any cell's center is, and a ray in that ring
   // reads the cell beyond it.
   last_ring = min(mast.range / map.cell_size + 1, max(map.columns, map.rows))
   radius_squared = Int(i128(mast.range) * mast.range / map.cell_size / map.cell_size)
   antenna = map.elevation(mast.cell) + mast.height
-  var drops: List<Drop> =
-    List.filled_by(last_ring + 2, cells => drop_after(cells * map.cell_size, earth))
-  deepest = drops[last_ring + 1]
-  drops.grow_by(tile_side, deepest)
+  drops: List<Drop> =
+    List.filled_by(last_ring + 2 + tile_side, cells => drop_after(cells * map.cell_size, earth))
+  (reach, deepest) = (drops.size, Int(drops[drops.size - 1]))
 
   var relief = 0
-  reach = drops.size
-  for row in map.ground[max(mast.cell.row - reach, 0)..min(mast.cell.row + reach + 1, map.rows)] {
-    relief = max(relief, max(row.highest - antenna, antenna + 2 * Int(deepest) - row.lowest))
+  north = max(mast.cell.row - reach, 0)
+  for row in north..min(mast.cell.row + reach + 1, map.rows) {
+    invariant every done in north..row { antenna + 2 * deepest - map.ground[done].lowest <= relief }
+
+    heights = map.ground[row]
+    relief = max(relief, max(heights.highest - antenna, antenna + 2 * deepest - heights.lowest))
   }
 
+  outer_radius = mast.range.ceil_div(map.cell_size) + 2
+  proof radius_is_within(mast.range, map.cell_size)
   View {
     map,
     origin: mast.cell,
     antenna,
+    earth,
     drops,
     relief,
     last_in_range: List.filled_by(last_ring, ring => (radius_squared - ring * ring).isqrt()),
-    outer_radius: mast.range.ceil_div(map.cell_size) + 2,
+    outer_radius,
     window: Window.around(mast.cell, mast.range.ceil_div(map.cell_size), map),
   }
 }
@@ -101,6 +139,8 @@ pub inline fn View.cell(self, octant: Octant, ring: Ring, across: Size) -> Cell 
 }
 
 fn drop_after(microns: Int, earth: Earth) -> Drop {
+  claim result == fall(microns, earth)
+
   match earth {
     :flat => 0
     :round => i32(i128(microns) * microns / radio_earth_diameter / microns_per_centimetre)
@@ -116,12 +156,16 @@ pub inline fn View.room(self, east: Int, south: Int) -> Size {
 
 // How many of a ring's cells, counting from the axis, are both on the map and in range.
 pub fn View.cells_in_view(self, octant: Octant, ring: Ring) -> Size {
+  claim every across in 0..result { @has(octant, ring, across) }
+
   if ring >= @last_in_range.size or ring > @room(octant.out_east, octant.out_south) { return 0 }
   min(@last_in_range[ring], @room(octant.across_east, octant.across_south)) + 1
 }
 
 // Returns a ring past which no ray from `boundary` on has a cell in view.
 pub fn View.depth(self, octant: Octant, boundary: Boundary) -> Size {
+  claim result <= @room(octant.out_east, octant.out_south)
+
   // Those rays' cells only move away from the axis as the view narrows, so this can be a search.
   var inside: Size = 0, outside: Size = @last_in_range.size
   while outside - inside > 1 {
@@ -138,6 +182,10 @@ pub fn View.depth(self, octant: Octant, boundary: Boundary) -> Size {
 
 // Returns a boundary past which every ray has left the map or the range by this ring.
 pub fn View.edge(self, octant: Octant, ring: Ring) -> Boundary {
+  claim every ray: Direction {
+    if @has(octant, ring, cell_under(ray, ring)) { ray < result }
+  }
+
   in_range = max(@outer_radius * @outer_radius - ring * ring, 0).isqrt()
   last = min(@room(octant.across_east, octant.across_south), in_range)
   min(((last + 1) * parts).ceil_div(ring), parts + 1)
@@ -146,6 +194,9 @@ pub fn View.edge(self, octant: Octant, ring: Ring) -> Boundary {
 // How far a cell's ground is above the antenna. A ray can pass just outside the center of the map's
 // last cell, so that cell's height carries on past the edge.
 pub inline fn View.ground(self, octant: Octant, ring: Ring, across: Size) -> Offset {
+  claim result == @outlook(octant).ground(ring, across) by { cases octant }
+  claim ring < @drops.size and across < @drops.size
+
   cell = @cell(octant, ring, min(across, @room(octant.across_east, octant.across_south)))
   @offset(@map.elevation(cell), ring, across)
 }
@@ -157,13 +208,18 @@ pub inline fn View.offset(self, elevation: Int, ring: Ring, across: Size) -> Off
 
 // Fills `strip` with the ground along a ring, from cell `first` on.
 pub fn View.read_ring(self, octant: Octant, ring: Ring, first: Size, edit strip: [Offset]) {
+  claim every i, offset in strip { offset == @outlook(octant).ground(ring, first + i) }
+
   axis = @cell(octant, ring, 0)
   (east, south) = (octant.across_east, octant.across_south)
   (room, level) = (@room(east, south), @antenna + @drops[ring])
   for i, edit offset in strip {
+    invariant every done in 0..i { strip[done] == @outlook(octant).ground(ring, first + done) }
+
     steps = min(first + i, room)
     height = @map.ground[axis.row + steps * south].at(axis.column + steps * east)
     offset = Int(height) - level - @drops[first + i]
+    prove offset == @outlook(octant).ground(ring, first + i) by { cases octant }
   }
 }
 

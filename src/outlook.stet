@@ -1,0 +1,123 @@
+// README.md's rules for sight, as the claims use them. Nothing here runs, and it knows nothing of
+// horizons, tiles or wedges.
+import ./coverage { Shade }
+import ./grid { Cell, Grid }
+import ./rays { Octant }
+import ./sight { parts }
+import ./view { Earth }
+
+// One octant of the map, as seen from an antenna that's this many centimetres above sea level.
+pub spec data Outlook { map: Grid, origin: Cell, antenna: Int, earth: Earth, octant: Octant }
+
+// In centimetres: the distance squared, over the diameter of an earth of 4/3 the true radius.
+pub spec fn fall(microns: Int, earth: Earth) -> Int {
+  opaque
+
+  claim result >= 0
+
+  if earth is :flat { 0 } else { microns * microns / 16_989_334_000_000 / 10_000 }
+}
+
+pub spec fn Outlook.column(self, ring: Int, across: Int) -> Int {
+  @origin.column + ring * @octant.out_east + across * @octant.across_east
+}
+
+pub spec fn Outlook.row(self, ring: Int, across: Int) -> Int {
+  @origin.row + ring * @octant.out_south + across * @octant.across_south
+}
+
+// How far something in a cell is above the antenna, given how far it's above sea level.
+pub spec fn Outlook.offset(self, elevation: Int, ring: Int, across: Int) -> Int {
+  elevation - @antenna - fall(ring * @map.cell_size, @earth) - fall(across * @map.cell_size, @earth)
+}
+
+pub spec fn Outlook.ground(self, ring: Int, across: Int) -> Int {
+  opaque
+
+  @offset(@map.height(@column(ring, across), @row(ring, across)), ring, across)
+}
+
+// A ray crosses a ring between this cell and the next.
+pub spec fn cell_under(ray: Int, ring: Int) -> Int { ray * ring / parts }
+
+// The ground where a ray crosses a ring, in parts of a centimetre.
+pub spec fn Outlook.rise(self, ray: Int, ring: Int) -> Int {
+  opaque
+
+  (cell, part) = (cell_under(ray, ring), ray * ring % parts)
+  @ground(ring, cell) * (parts - part) + @ground(ring, cell + 1) * part
+}
+
+// A point sees the antenna if the line to it is at least as steep as that to any nearer ground on
+// its ray.
+pub spec fn Outlook.sees(self, ray: Int, ring: Int, top: Int) -> Bool {
+  every nearer in 1..ring { top * parts * nearer >= @rise(ray, nearer) * ring }
+}
+
+// The pole clears all the ground on the ray, and one a centimetre shorter wouldn't.
+pub spec fn Outlook.is_pole(self, ray: Int, ring: Int, top: Int, pole: Int) -> Bool {
+  opaque
+
+  pole >= 0 and @sees(ray, ring, top + pole) and (pole == 0 or not @sees(ray, ring, top + pole - 1))
+}
+
+// The shade of a cell that's in range, for a house of this height.
+pub spec fn Outlook.shade(
+  self,
+  ray: Int,
+  ring: Int,
+  across: Int,
+  house: Int,
+  max_pole: Int,
+) -> Shade {
+  roof = @ground(ring, across) + house
+  if @sees(ray, ring, roof) { return :in_sight }
+  if @sees(ray, ring, roof + max_pole) { :needs_pole } else { :blocked }
+}
+
+pub proof fn the_earth_only_falls(nearer: Int, further: Int, cell_size: Int, earth: Earth) {
+  require 0 <= nearer <= further, cell_size >= 0
+  claim fall(nearer * cell_size, earth) <= fall(further * cell_size, earth)
+
+  (near, far) = (nearer * cell_size, further * cell_size)
+  prove 0 <= near <= far
+  prove near * near <= far * far
+}
+
+// A point that sees an antenna still does if either of them is raised.
+proof fn raising_keeps_sight(low: Outlook, lift: Int, ray: Int, ring: Int, top: Int, taller: Int) {
+  require lift >= 0, taller >= top, low.sees(ray, ring, top)
+
+  spec high = Outlook { ..low, antenna: low.antenna + lift }
+  claim high.sees(ray, ring, taller - lift)
+
+  prove every nearer in 1..ring {
+    (taller - lift) * parts * nearer >= high.rise(ray, nearer) * ring
+  } by {
+    cell = cell_under(ray, nearer)
+    prove high.ground(nearer, cell) == low.ground(nearer, cell) - lift
+    prove high.ground(nearer, cell + 1) == low.ground(nearer, cell + 1) - lift
+    prove high.rise(ray, nearer) == low.rise(ray, nearer) - lift * parts
+    prove top * parts * nearer >= low.rise(ray, nearer) * ring
+    prove lift * nearer <= lift * ring and top * nearer <= taller * nearer
+  }
+}
+
+// Raising the antenna by `lift` lowers a roof's top by as much.
+pub proof fn raising_shortens_poles(
+  low: Outlook,
+  lift: Int,
+  ray: Int,
+  ring: Int,
+  top: Int,
+  before: Int,
+  after: Int,
+) {
+  require lift >= 0, low.is_pole(ray, ring, top, before)
+  require Outlook { ..low, antenna: low.antenna + lift }.is_pole(ray, ring, top - lift, after)
+  claim after <= before
+
+  if after > before {
+    raising_keeps_sight(low, lift, ray, ring, top + before, top + after - 1)
+  }
+}
