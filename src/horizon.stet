@@ -1,0 +1,142 @@
+// What the proofs know of the one slope that a sweep carries for each ray, and why that's enough.
+import ./outlook { Outlook, cell_under }
+import ./sight { Slope, parts }
+
+// A slope, however a band stores it.
+pub spec data Line { rise: Int, run: Int }
+
+pub spec fn Line.of(slope: Slope) -> Line { Line { rise: slope.rise, run: slope.run } }
+
+pub spec fn Line.is_below(self, other: Line) -> Bool {
+  opaque
+
+  @rise * other.run < other.rise * @run
+}
+
+pub spec fn Line.past(self, ground: Line) -> Line {
+  if @is_below(ground) { ground } else { self }
+}
+
+// Whether a point that's this high in this ring is below the line.
+pub spec fn Line.hides(self, top: Int, ring: Int) -> Bool {
+  Line { rise: top * parts, run: ring }.is_below(self)
+}
+
+pub spec fn to_ground(land: Outlook, ray: Int, ring: Int) -> Line {
+  Line { rise: land.rise(ray, ring), run: ring }
+}
+
+// A line that's under both cells of the first ring stands for the open sky.
+pub spec fn is_sky(land: Outlook, line: Line) -> Bool {
+  line.run == 1 and line.rise <= min(land.ground(1, 0), land.ground(1, 1)) * parts
+}
+
+// No ground on the ray before ring `crossed` is above the line, and unless it's the sky, it touches
+// some before ring `known`. The two only differ while a new ray is catching up.
+pub spec fn is_horizon(land: Outlook, ray: Int, line: Line, crossed: Int, known: Int) -> Bool {
+  opaque
+
+  claim if result { 1 <= line.run < max(known, 2) }
+
+  (is_sky(land, line) or (1 <= line.run < known and line == to_ground(land, ray, line.run)))
+    and every ring in 1..crossed { not line.is_below(to_ground(land, ray, ring)) }
+}
+
+// Between these rings, the line hides all that's within `margin` of the cells beside the ray.
+pub spec fn is_shadow(
+  land: Outlook,
+  ray: Int,
+  line: Line,
+  near: Int,
+  far: Int,
+  margin: Int,
+) -> Bool {
+  opaque
+
+  every ring in near..far + 1 {
+    cell = cell_under(ray, ring)
+    line.hides(max(land.ground(ring, cell), land.ground(ring, cell + 1)) + margin, ring)
+  }
+}
+
+proof fn slopes_are_ordered(a: Line, b: Line, c: Line) {
+  require a.run > 0, b.run > 0, c.run > 0
+  claim if a.is_below(c) { a.is_below(b) or b.is_below(c) }
+  claim not (a.is_below(b) and b.is_below(a))
+}
+
+pub proof fn lower_is_hidden_too(line: Line, top: Int, lower: Int, ring: Int) {
+  claim if line.run > 0 and lower <= top and line.hides(top, ring) { line.hides(lower, ring) }
+}
+
+pub proof fn crossing_a_ring(land: Outlook, ray: Int, line: Line, ring: Int, known: Int) {
+  require ring >= 1, is_horizon(land, ray, line, ring, max(known, ring))
+
+  spec ground = to_ground(land, ray, ring)
+  claim is_horizon(land, ray, line.past(ground), ring + 1, max(known, ring + 1))
+
+  prove every nearer in 1..ring + 1 {
+    not line.past(ground).is_below(to_ground(land, ray, nearer))
+  } by {
+    slopes_are_ordered(ground, line, to_ground(land, ray, nearer))
+  }
+}
+
+// Ground in shadow would change no horizon, so it needn't be read.
+pub proof fn passing_over_shadow(
+  land: Outlook,
+  ray: Int,
+  line: Line,
+  near: Int,
+  far: Int,
+  margin: Int,
+  end: Int,
+  known: Int,
+) {
+  require 1 <= near <= end <= far + 1, ray >= 0, margin >= 0
+  require is_horizon(land, ray, line, near, max(known, near)),
+    is_shadow(land, ray, line, near, far, margin)
+  claim is_horizon(land, ray, line, end, max(known, end))
+
+  prove every ring in near..end { not line.is_below(to_ground(land, ray, ring)) } by {
+    cell = cell_under(ray, ring)
+    top = max(land.ground(ring, cell), land.ground(ring, cell + 1)) + margin
+    between_two_heights(land.ground(ring, cell), land.ground(ring, cell + 1), ray * ring % parts)
+    prove land.rise(ray, ring) <= top * parts
+    prove line.hides(top, ring)
+  }
+}
+
+proof fn between_two_heights(one: Int, other: Int, part: Int) {
+  require 0 <= part <= parts
+  claim min(one, other) * parts <= one * (parts - part) + other * part <= max(one, other) * parts
+}
+
+// In the first ring, this keeps a point above the line that stands for the sky.
+pub spec fn is_above_ground(land: Outlook, ring: Int, top: Int) -> Bool {
+  ring > 1 or top >= min(land.ground(1, 0), land.ground(1, 1))
+}
+
+// A point clears all the ground on its ray just when it clears the ray's horizon.
+pub proof fn the_horizon_decides(land: Outlook, ray: Int, line: Line, ring: Int, top: Int) {
+  require 0 <= ray <= parts,
+    ring >= 1,
+    is_above_ground(land, ring, top),
+    is_horizon(land, ray, line, ring, ring)
+  claim land.sees(ray, ring, top) == not line.hides(top, ring)
+
+  point = Line { rise: top * parts, run: ring }
+  unfold is_horizon(land, ray, line, ring, ring)
+  if line.hides(top, ring) {
+    if is_sky(land, line) {
+      between_two_heights(land.ground(1, 0), land.ground(1, 1), ray)
+      prove line.rise <= land.rise(ray, 1) by { cases ray == parts }
+    }
+
+    prove line.run < ring and top * parts * line.run < land.rise(ray, line.run) * ring
+  } else {
+    prove every nearer in 1..ring { top * parts * nearer >= land.rise(ray, nearer) * ring } by {
+      slopes_are_ordered(point, line, to_ground(land, ray, nearer))
+    }
+  }
+}
