@@ -1,6 +1,8 @@
 // The arithmetic of a sweep: the ground under some rays along a stretch, and their horizons.
 import ./coverage { Shade, ShadeCode }
+import ./horizon { Line, horizons_agree }
 import ./lengths { Height }
+import ./outlook { cell_under }
 import ./rays { Octant }
 import ./samples { Distance }
 import ./sight { Offset, Ring, Slope, part_bits, parts }
@@ -23,20 +25,50 @@ pub const spare_rays = group_rays
 pub trait Band {
   type Horizon: Plain
 
+  spec line(packed: Self.Horizon) -> Line
+
+  // It only carries rays that are multiples of `grain`, over ground that's no lower than `lowest`.
+  spec grain() -> Int
+  spec lowest() -> Int
+  spec is_for(self, view: View) -> Bool
+
+  // The ground that it has loaded for a cell.
+  spec height(self, ring: Int, across: Int) -> Int
+
   pack(slope: Slope) -> Self.Horizon
-  unpack(horizon: Self.Horizon) -> Slope
+    claim if slope.rise % Self.grain() == 0 {
+      Self.line(result) == Line { rise: max(slope.rise, Self.lowest() * parts), run: slope.run }
+    }
+
+  unpack(packed: Self.Horizon) -> Slope
+    claim Line.of(result) == Self.line(packed)
 
   // Whether a point that's this high in this ring would be below the horizon of every ray in a
   // group.
   hides(horizons: [Self.Horizon], count: Size, top: Offset, ring: Ring) -> Bool
+    claim if result and count <= group_rays {
+      count <= horizons.size and every i in 0..count {
+        Self.line(horizons[i]).run < 1 or Self.line(horizons[i]).hides(top, ring)
+      }
+    }
 
   load(edit self, view: View, octant: Octant, stretch: Stretch, fan: Fan)
 
   // Starts to fetch this ring's share of the next stretch's ground, so that it arrives meanwhile.
   prefetch(self, view: View, octant: Octant, ring: Ring)
 
-  // Raises each horizon to the ground where its ray crosses the ring.
+  // Raises each horizon to the ground where its ray crosses the ring. Later groups' are left alone.
   cross(self, edit horizons: [Self.Horizon], fan: Fan, ring: Ring)
+    claim fan.count <= horizons.size
+    claim every i in 0..fan.count {
+      if fan.is_on(Self.grain()) {
+        Self.line(horizons[i])
+          == Self.line((old horizons)[i]).past(crossing(self, fan.direction(i), ring))
+      }
+    }
+    claim every i in fan.count.round_up(group_rays)..horizons.size {
+      identical(horizons[i], (old horizons)[i])
+    }
 
   // Adds the shades of the ring's first `count` of these cells. It may read seven more.
   shade(
@@ -51,6 +83,15 @@ pub trait Band {
   )
 }
 
+// The line to the ground that a band has loaded, where a ray crosses a ring.
+pub spec fn crossing<B: Band>(band: B, ray: Int, ring: Int) -> Line {
+  (cell, part) = (cell_under(ray, ring), ray * ring % parts)
+  Line {
+    rise: band.height(ring, cell) * (parts - part) + band.height(ring, cell + 1) * part,
+    run: ring,
+  }
+}
+
 // Works for any heights and any range, one ray at a time.
 pub type WideBand { near: Ring = 1, first: Size = 0, width: Size = 0, ground: List<Offset> = [] }
 
@@ -61,8 +102,17 @@ fn WideBand.strip(self, ring: Ring) -> [Offset] { @ground.chunk(ring - @near, @w
 pub WideBand is Band {
   Horizon = Slope
 
+  spec fn line(packed: Slope) -> Line { Line.of(packed) }
+  spec fn grain() -> Int { 1 }
+  spec fn lowest() -> Int { sight.open_sky.rise / parts }
+  spec fn is_for(self, _view: View) -> Bool { true }
+
+  spec fn height(self, ring: Int, across: Int) -> Int {
+    @ground.get((ring - @near) * @width + across - @first) else 0
+  }
+
   fn pack(slope: Slope) -> Slope { slope }
-  fn unpack(horizon: Slope) -> Slope { horizon }
+  fn unpack(packed: Slope) -> Slope { packed }
 
   fn hides(horizons: [Slope], count: Size, top: Offset, ring: Ring) -> Bool {
     not horizons[..count].any(horizon => horizon.shows(top, ring))
@@ -82,9 +132,19 @@ pub WideBand is Band {
   fn cross(self, edit horizons: [Slope], fan: Fan, ring: Ring) {
     strip = @strip(ring)
     var position = fan.first * ring - @first * parts
-    for edit horizon in horizons[..fan.count] {
+    for at, edit horizon in horizons[..fan.count] {
+      invariant position == fan.direction(at) * ring - @first * parts
+      invariant every i in 0..at {
+        Line.of(horizons[i])
+          == Line.of((old horizons)[i]).past(crossing(self, fan.direction(i), ring))
+      }
+
+      invariant every i in at..horizons.size { horizons[i] == (old horizons)[i] }
+
       (cell, part) = (position >> part_bits, position % parts)
       rise = strip[cell] * (parts - part) + strip[cell + 1] * part
+      prove Line { rise, run: ring } == crossing(self, fan.direction(at), ring)
+      proof horizons_agree(horizon, Slope { rise, run: ring })
       horizon = horizon.past(Slope { rise, run: ring })
       position += ring << fan.spacing_bits
     }

@@ -1,4 +1,6 @@
 // What the proofs know of the one slope that a sweep carries for each ray, and why that's enough.
+import ./band { House }
+import ./coverage { Shade }
 import ./outlook { Outlook, cell_under }
 import ./sight { Slope, parts }
 
@@ -20,6 +22,12 @@ pub spec fn Line.past(self, ground: Line) -> Line {
 // Whether a point that's this high in this ring is below the line.
 pub spec fn Line.hides(self, top: Int, ring: Int) -> Bool {
   Line { rise: top * parts, run: ring }.is_below(self)
+}
+
+// The shade of a cell whose ground is this high, behind the line.
+pub spec fn Line.shade(self, ground: Int, ring: Int, house: House) -> Shade {
+  if not @hides(ground + house.height, ring) { return :in_sight }
+  if not @hides(ground + house.height + house.max_pole, ring) { :needs_pole } else { :blocked }
 }
 
 pub spec fn to_ground(land: Outlook, ray: Int, ring: Int) -> Line {
@@ -57,6 +65,10 @@ pub spec fn is_shadow(
     cell = cell_under(ray, ring)
     line.hides(max(land.ground(ring, cell), land.ground(ring, cell + 1)) + margin, ring)
   }
+}
+
+pub proof fn horizons_agree(slope: Slope, ground: Slope) {
+  claim Line.of(slope.past(ground)) == Line.of(slope).past(Line.of(ground))
 }
 
 proof fn slopes_are_ordered(a: Line, b: Line, c: Line) {

@@ -1,9 +1,13 @@
 // A band that works on sixteen rays at once. It suits a view whose rings and heights are few and
 // small enough for a slope's rise to fit in 32 bits, as most are, and it's exact like any other.
+part proofs/narrow_band
+
 import cpu/simd
 import ./band { Band, House, group_rays, max_rays }
 import ./coverage { ShadeCode }
 import ./heights { Heights, line_cells }
+import ./horizon { Line }
+import ./outlook { cell_under }
 import ./peaks { tile_side }
 import ./rays { Octant }
 import ./samples { Distance }
@@ -59,6 +63,8 @@ inline fn NarrowBand.strip(self, ring: Ring) -> [Near] {
 
 // A horizon is a slope's rise in the low half of a word, and its run in the high half.
 inline fn horizon_of(rise: i32, run: i32) -> u64 {
+  claim rise_of(result) == rise and run_of(result) == run
+
   u64(u32.wrap(rise)) | (u64(u32.wrap(run)) << 32)
 }
 
@@ -68,6 +74,8 @@ inline fn run_of(horizon: u64) -> Int { i32.wrap(horizon >> 32) }
 // The compiler has a quicker way to multiply halves of words, so a number that's the same in every
 // lane is made one too.
 inline fn in_each_lane(horizon: u64) -> [u64; 8] {
+  claim every lane in result { lane == horizon }
+
   var row = [u64(0); 8]
   for k in 0..8 { row[k] = horizon }
   row
@@ -76,13 +84,25 @@ inline fn in_each_lane(horizon: u64) -> [u64; 8] {
 pub NarrowBand is Band {
   Horizon = u64
 
+  spec fn line(packed: u64) -> Line { line_of(packed) }
+  spec fn grain() -> Int { 1 << coarse_bits }
+  spec fn lowest() -> Int { -max_offset }
+
+  spec fn is_for(self, view: View) -> Bool {
+    @drops.size <= view.drops.size and every i, drop in @drops { drop == view.drops[i] }
+  }
+
+  spec fn height(self, ring: Int, across: Int) -> Int {
+    @ground.get(@start + (ring - @near) * @step + across - @first) else 0
+  }
+
   // No ground in the view is below the lowest Near, so that serves for the open sky.
   inline fn pack(slope: Slope) -> u64 {
     horizon_of(i32(max(slope.rise >> coarse_bits, -max_offset * parts)), i32(slope.run))
   }
 
-  inline fn unpack(horizon: u64) -> Slope {
-    Slope { rise: rise_of(horizon) << coarse_bits, run: run_of(horizon) }
+  inline fn unpack(packed: u64) -> Slope {
+    Slope { rise: rise_of(packed) << coarse_bits, run: run_of(packed) }
   }
 
   inline fn hides(horizons: [u64], _count: Size, top: Offset, ring: Ring) -> Bool {
@@ -91,6 +111,10 @@ pub NarrowBand is Band {
     var least = [Int.max_value(); 8]
     group = horizons[..group_rays]
     for at in 0..group_rays by 8 {
+      invariant every i in 0..at {
+        least[i % 8] <= rise_of(group[i]) * ring - max(top, -max_offset) * parts * run_of(group[i])
+      }
+
       row = group[at..at + 8]
       for k in 0..8 {
         least[k] =
@@ -100,6 +124,13 @@ pub NarrowBand is Band {
 
     var all_above = true
     for k in 0..8 { all_above &= least[k] > 0 }
+    prove every i in 0..group_rays {
+      if all_above and line_of(horizons[i]).run >= 1 { line_of(horizons[i]).hides(top, ring) }
+    } by {
+      prove least[i % 8] > 0
+      hidden_in_coarse_parts(horizons[i], max(top, -max_offset), top, ring)
+    }
+
     all_above
   }
 
@@ -142,25 +173,30 @@ pub NarrowBand is Band {
     gap = Gap(i32((ring << fan.spacing_bits) >> coarse_bits))
     var position = ((fan.first * ring) >> coarse_bits) - @first * parts
     for at in 0..fan.count by lanes {
+      invariant position == ((fan.first * ring) >> coarse_bits) - @first * parts + at * gap
+        and at <= horizons.size
+      invariant every i in 0..at {
+        if fan.is_on(1 << coarse_bits) {
+          line_of(horizons[i])
+            == line_of((old horizons)[i]).past(band.crossing(self, fan.direction(i), ring))
+        }
+      }
+
+      invariant every i in at..horizons.size { horizons[i] == (old horizons)[i] }
+
       cells = strip[position >> part_bits..][..lanes + 1]
-      part = i32(position & (parts - 1))
-      var before = [Near(0); lanes], steps = [Step(0); lanes], rises = [i32(0); lanes]
-      for k in 0..lanes { before[k] = cells[k] }
-      for k in 0..lanes { steps[k] = cells[k + 1] - cells[k] }
-      for k in 0..lanes {
-        crossing = part + i32(k) * gap
-
-        // The cell is already below 16. The mask has the compiler look it up with a shuffle.
-        cell = Int((crossing >> part_bits) & 15)
-        rises[k] = before[cell] * parts + steps[cell] * (crossing & (parts - 1))
+      rises = interpolate(cells, i32(position & (parts - 1)), gap)
+      prove every i in at..at + lanes {
+        if fan.is_on(1 << coarse_bits) {
+          band.crossing(self, fan.direction(i), ring)
+            == Line { rise: rises[i - at] << coarse_bits, run: ring }
+        }
+      } by {
+        a_lane_has_its_ray(fan, ring, at, i - at)
+        a_lane_has_its_ground(self, fan.direction(i), ring, cells, position, (i - at) * gap)
       }
 
-      edit row = horizons[at..at + lanes]
-      for k in 0..lanes {
-        is_steeper = Int(rises[k]) * run_of(row[k]) > rise_of(row[k]) * run_of(level[k % 8])
-        row[k] = if is_steeper { horizon_of(rises[k], 0) | level[k % 8] } else { row[k] }
-      }
-
+      raise(edit horizons[at..at + lanes], rises, level)
       position += lanes * Int(gap)
     }
   }
@@ -210,6 +246,51 @@ pub NarrowBand is Band {
     }
 
     shades.truncate(size + count)
+  }
+}
+
+// Returns the ground under sixteen rays, the first of which is `part` of the way across a cell.
+inline fn interpolate(cells: [Near], part: i32, gap: Gap) -> [i32; lanes] {
+  require cells.size == lanes + 1, 0 <= part < parts
+  claim every k, rise in result { rise == between(cells, part + k * gap) }
+
+  var before = [Near(0); lanes], steps = [Step(0); lanes], rises = [i32(0); lanes]
+  for k in 0..lanes { before[k] = cells[k] }
+  for k in 0..lanes { steps[k] = cells[k + 1] - cells[k] }
+  for k in 0..lanes {
+    invariant every done in 0..k { rises[done] == between(cells, part + done * gap) }
+
+    crossing = part + i32(k) * gap
+
+    // The cell is already below 16. The mask has the compiler look it up with a shuffle.
+    cell = Int((crossing >> part_bits) & 15)
+    prove cell == crossing / parts
+    rises[k] = before[cell] * parts + steps[cell] * (crossing & (parts - 1))
+  }
+
+  rises
+}
+
+// Raises sixteen horizons to the ground in a ring. Each lane of `level` has that ring as its run.
+inline fn raise(edit row: [u64], rises: [i32; lanes], level: [u64; 8]) {
+  require row.size == lanes
+  proved require every lane in level { lane == level[0] and rise_of(lane) == 0 }
+  claim every k in 0..lanes {
+    line_of(row[k])
+      == line_of((old row)[k]).past(Line { rise: rises[k] << coarse_bits, run: run_of(level[0]) })
+  }
+
+  for k in 0..lanes {
+    invariant every i in 0..k {
+      line_of(row[i])
+        == line_of((old row)[i]).past(Line { rise: rises[i] << coarse_bits, run: run_of(level[0]) })
+    }
+
+    invariant every i in k..lanes { row[i] == (old row)[i] }
+
+    proof joining_halves(rises[k], level[k % 8])
+    is_steeper = Int(rises[k]) * run_of(row[k]) > rise_of(row[k]) * run_of(level[k % 8])
+    row[k] = if is_steeper { horizon_of(rises[k], 0) | level[k % 8] } else { row[k] }
   }
 }
 

@@ -62,6 +62,19 @@ fn Wedge.narrowed(self, view: View, from: Boundary, to: Boundary) -> Wedge {
 // Evenly spaced rays.
 pub data Fan { first: Size, spacing_bits: Int where 0 <= it <= sight.part_bits, count: Size }
 
+pub spec fn Fan.spacing(self) -> Int { 1 << @spacing_bits }
+pub spec fn Fan.direction(self, position: Int) -> Int { @first + position * @spacing() }
+pub spec fn Fan.position(self, ray: Int) -> Int { (ray - @first) >> @spacing_bits }
+
+pub spec fn Fan.has(self, ray: Int) -> Bool {
+  0 <= @position(ray) < @count and @direction(@position(ray)) == ray
+}
+
+// Whether all of its rays are multiples of `grain`.
+pub spec fn Fan.is_on(self, grain: Int) -> Bool {
+  grain > 0 and @first % grain == 0 and @spacing() % grain == 0
+}
+
 // The rays between two boundaries that are multiples of two to this power.
 pub fn Fan.between(from: Boundary, to: Boundary, spacing_bits: Int) -> Fan {
   spacing = 1 << spacing_bits

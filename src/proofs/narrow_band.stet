@@ -1,0 +1,60 @@
+// Why coarser parts and halves of words give the same answers as whole numbers do.
+part of narrow_band
+
+spec fn line_of(packed: u64) -> Line {
+  Line { rise: rise_of(packed) << coarse_bits, run: run_of(packed) }
+}
+
+// The ground this many parts along some cells.
+spec fn between(cells: [Near], position: Int) -> Int {
+  opaque
+
+  (cell, part) = (position / parts, position % parts)
+  Int(cells.get(cell) else 0) * (parts - part) + Int(cells.get(cell + 1) else 0) * part
+}
+
+proof fn joining_halves(rise: i32, level: u64) {
+  require rise_of(level) == 0
+  claim rise_of(horizon_of(rise, 0) | level) == rise by bits
+  claim run_of(horizon_of(rise, 0) | level) == run_of(level) by bits
+}
+
+proof fn hidden_in_coarse_parts(packed: u64, top: Int, lower: Int, ring: Int) {
+  require run_of(packed) >= 1, lower <= top, rise_of(packed) * ring > top * parts * run_of(packed)
+  claim line_of(packed).hides(lower, ring)
+}
+
+proof fn a_lane_has_its_ray(fan: Fan, ring: Ring, at: Int, lane: Int) {
+  require fan.is_on(1 << coarse_bits)
+
+  spec gap = (ring << fan.spacing_bits) >> coarse_bits
+  claim fan.direction(at + lane) * ring
+    == (((fan.first * ring) >> coarse_bits) + at * gap + lane * gap) << coarse_bits
+
+  prove fan.first * ring == (fan.first >> coarse_bits) * ring * 64
+  prove gap * 64 == ring * fan.spacing() by { cases fan.spacing_bits }
+}
+
+proof fn a_lane_has_its_ground(
+  narrow: NarrowBand,
+  ray: Int,
+  ring: Int,
+  cells: [Near],
+  position: Int,
+  further: Int,
+) {
+  require position >= 0, 0 <= further <= (lanes - 1) * parts, cells.size == lanes + 1
+  require ray * ring == (narrow.first * parts + position + further) << coarse_bits
+  require every k, cell in cells {
+    cell == narrow.height(ring, narrow.first + position / parts + k)
+  }
+
+  claim band.crossing(narrow, ray, ring).rise
+    == between(cells, position % parts + further) << coarse_bits
+
+  along = position % parts + further
+  prove cell_under(ray, ring) == narrow.first + position / parts + along / parts
+  prove ray * ring % sight.parts == (along % parts) << coarse_bits
+  prove cells[along / parts] == narrow.height(ring, cell_under(ray, ring))
+  prove cells[along / parts + 1] == narrow.height(ring, cell_under(ray, ring) + 1)
+}
