@@ -2,7 +2,7 @@
 import ./coverage { Shade, ShadeCode }
 import ./horizon { Line, horizons_agree }
 import ./lengths { Height }
-import ./outlook { cell_under }
+import ./outlook { Outlook, cell_under }
 import ./rays { Octant }
 import ./samples { Distance }
 import ./sight { Offset, Ring, Slope, part_bits, parts }
@@ -53,6 +53,9 @@ pub trait Band {
     }
 
   load(edit self, view: View, octant: Octant, stretch: Stretch, fan: Fan)
+    claim if (old self).is_for(view) and view.is_tiled(octant, stretch) {
+      @is_for(view) and is_loaded(self, view.outlook(octant), stretch, fan)
+    }
 
   // Starts to fetch this ring's share of the next stretch's ground, so that it arrives meanwhile.
   prefetch(self, view: View, octant: Octant, ring: Ring)
@@ -81,6 +84,16 @@ pub trait Band {
     house: House,
     edit shades: List<ShadeCode>,
   )
+}
+
+// Whether a band has the ground of every cell that a fan's rays pass in a stretch.
+pub spec fn is_loaded<B: Band>(band: B, land: Outlook, stretch: Stretch, fan: Fan) -> Bool {
+  every ring in stretch.near..stretch.far + 1 {
+    every across in cell_under(fan.first, stretch.near)
+        ..cell_under(fan.direction(fan.count - 1), stretch.far) + 2 {
+      band.height(ring, across) == land.ground(ring, across)
+    }
+  }
 }
 
 // The line to the ground that a band has loaded, where a ray crosses a ring.
@@ -123,7 +136,21 @@ pub WideBand is Band {
     @width = fan.last_cell(stretch.far) + 1 - @first
     @ground.grow_to((stretch.far - stretch.near + 1) * @width, 0)
     for ring in stretch.near..=stretch.far {
+      invariant every done in stretch.near..ring {
+        every across in @first..@first + @width {
+          @height(done, across) == view.outlook(octant).ground(done, across)
+        }
+      }
+
+      spec before = self
       view.read_ring(octant, ring, @first, edit @ground.chunk(ring - @near, @width))
+      prove every done in stretch.near..ring {
+        every across in @first..@first + @width {
+          @height(done, across) == before.height(done, across)
+        }
+      } by {
+        prove 0 <= (done - @near) * @width <= (ring - @near) * @width - @width
+      }
     }
   }
 

@@ -7,7 +7,7 @@ import ./band { Band, House, group_rays, max_rays }
 import ./coverage { ShadeCode }
 import ./heights { Heights, line_cells }
 import ./horizon { Line }
-import ./outlook { cell_under }
+import ./outlook { Outlook, cell_under, fall }
 import ./peaks { tile_side }
 import ./rays { Octant }
 import ./samples { Distance }
@@ -48,6 +48,10 @@ pub type NarrowBand {
 
 // Returns none unless it suits this many rings of the view.
 pub fn NarrowBand.of(view: View, depth: Size) -> NarrowBand? {
+  claim if result is some(narrow) {
+    narrow.is_for(view) and depth <= parts and view.relief <= max_offset
+  }
+
   drops = view.drops.first_items(depth + 2 + lanes)
   if depth > parts or view.relief > max_offset or drops[drops.size - 1] > u16.max_value() {
     return none
@@ -320,6 +324,8 @@ type Lift = i32 where 65_535 - max_offset <= it <= max_offset - 65_535
 // Reads sixteen cells of a row from `column` on, less `level` and each one's drop. Those past an
 // edge of the map have the height of the last.
 inline fn read_row(row: Heights, column: Int, level: Int, drops: [u16; lanes]) -> Row {
+  claim every k, cell in result { cell == row.height(column + k) - level - drops[k] }
+
   var cells = [Near(0); lanes]
   if 0 <= column <= row.low.size - lanes
       and row.high.is_empty()
@@ -333,6 +339,8 @@ inline fn read_row(row: Heights, column: Int, level: Int, drops: [u16; lanes]) -
 }
 
 simd fn read_any_row(row: Heights, column: Int, level: Int, drops: [u16; lanes]) -> Row {
+  claim every k, cell in result { cell == row.height(column + k) - level - drops[k] }
+
   var cells = [i32(0); lanes], checked = [Near(0); lanes]
   if 0 <= column <= row.high.size - lanes {
     (low, high) = (row.low[column..column + lanes], row.high[column..column + lanes])
@@ -347,60 +355,184 @@ simd fn read_any_row(row: Heights, column: Int, level: Int, drops: [u16; lanes])
 
 // Each ring is along one of the map's rows.
 inline fn NarrowBand.load_rows(edit self, view: View, octant: Octant, stretch: Stretch) {
+  proved require octant.out_east == 0, @near == stretch.near
+  claim if @is_for(view) { has_ground(self, view.outlook(octant), stretch) }
+
   (@start, @step) = (0, strip_cells)
-  east = octant.across_east
-  drops = @drops[@first..]
-  for ring in stretch.near..=stretch.far {
-    start = view.cell(octant, ring, 0)
-    row = view.map.ground[start.row]
-    level = view.antenna + view.drops[ring]
-    edit strip = @ground.chunk(ring - stretch.near, strip_cells)
-    for at in 0..@count by lanes {
-      column = start.column + (@first + at) * east
-      some_drops = drops[at..at + lanes]
-      var lowered = [u16(0); lanes]
-      edit out = strip[at..at + lanes]
-      if east > 0 {
-        for k in 0..lanes { lowered[k] = some_drops[k] }
-        cells = read_row(row, column, level, lowered)
-        for k in 0..lanes { out[k] = cells[k] }
-      } else {
-        for k in 0..lanes { lowered[k] = some_drops[lanes - 1 - k] }
-        cells = read_row(row, column - (lanes - 1), level, lowered)
-        for k in 0..lanes { out[k] = cells[lanes - 1 - k] }
+  spec land = view.outlook(octant)
+  for ring in stretch.near..stretch.far + 1 {
+    invariant every done in stretch.near..ring {
+      every across in @first..@first + @count {
+        if @is_for(view) { @height(done, across) == land.ground(done, across) }
       }
+    }
+
+    start = view.cell(octant, ring, 0)
+    (row, level) = (view.map.ground[start.row], view.antenna + view.drops[ring])
+    column = start.column + @first * octant.across_east
+    edit strip = @ground.chunk(ring - stretch.near, strip_cells)
+    read_strip(row, column, octant.across_east > 0, level, @drops[@first..], @count, edit strip)
+    prove every across in @first..@first + @count {
+      if @is_for(view) { @height(ring, across) == land.ground(ring, across) }
+    } by {
+      ground_along_a_row(view, octant, ring, @first, across - @first)
+    }
+  }
+}
+
+// Reads at least `count` cells, going east or west from `column`.
+inline fn read_strip(
+  row: Heights,
+  column: Int,
+  is_east: Bool,
+  level: Int,
+  drops: [u16],
+  count: Size,
+  edit strip: [Near],
+) {
+  claim count <= strip.size and count <= drops.size
+  claim every i in 0..count {
+    strip[i] == row.height(if is_east { column + i } else { column - i }) - level - drops[i]
+  }
+
+  for at in 0..count by lanes {
+    invariant at <= strip.size and at <= drops.size
+    invariant every i in 0..at {
+      strip[i] == row.height(if is_east { column + i } else { column - i }) - level - drops[i]
+    }
+
+    some_drops = drops[at..at + lanes]
+    var lowered = [u16(0); lanes]
+    edit out = strip[at..at + lanes]
+    if is_east {
+      for k in 0..lanes { lowered[k] = some_drops[k] }
+      cells = read_row(row, column + at, level, lowered)
+      for k in 0..lanes { out[k] = cells[k] }
+    } else {
+      for k in 0..lanes { lowered[k] = some_drops[lanes - 1 - k] }
+      cells = read_row(row, column - at - (lanes - 1), level, lowered)
+      for k in 0..lanes { out[k] = cells[lanes - 1 - k] }
     }
   }
 }
 
 // Each ring is along a column, so the map is read in squares, which are turned on their sides.
 inline fn NarrowBand.load_columns(edit self, view: View, octant: Octant, stretch: Stretch) {
+  proved require octant.out_east != 0, @near == stretch.near
+  claim if @is_for(view) and view.is_tiled(octant, stretch) {
+    has_ground(self, view.outlook(octant), stretch)
+  }
+
   axis = view.cell(octant, stretch.near, 0)
   left = axis.column - axis.column % tile_side
   (@start, @step) = ((axis.column - left) * strip_cells, octant.out_east * strip_cells)
   var drops = [u16(0); lanes]
-  for k in 0..lanes { drops[k] = @drops[(left + k - view.origin.column).abs()] }
+  for k in 0..lanes {
+    invariant every done in 0..k {
+      @drops.get((left + done - view.origin.column).abs()) == drops[done]
+    }
+
+    drops[k] = @drops[(left + k - view.origin.column).abs()]
+  }
 
   south = octant.across_south
-  room = view.room(0, south)
   for at in 0..@count by lanes {
-    var square = [[Near(0); lanes]; lanes]
-    for i in 0..lanes {
-      across = @first + at + i
-      row = view.map.ground[axis.row + min(across, room) * south]
-      square[i] = read_row(row, left, view.antenna + view.drops[across], drops)
+    invariant at <= strip_cells and every k in 0..lanes {
+      every i in 0..at {
+        cell_of(@ground, k, i) == beside_axis(view, left + k, south, @first + i) - drops[k]
+      }
     }
 
-    for _ in 0..4 { square = interleaved(square) }
-    for i in 0..lanes {
-      edit out = @ground[i * strip_cells + at..][..lanes]
-      for k in 0..lanes { out[k] = square[i][k] }
+    put_square(edit @ground, at, transposed(read_square(view, left, south, @first + at, drops)))
+  }
+
+  prove every ring in stretch.near..stretch.far + 1 {
+    every across in @first..@first + @count {
+      if @is_for(view) and view.is_tiled(octant, stretch) {
+        @height(ring, across) == view.outlook(octant).ground(ring, across)
+      }
+    }
+  } by {
+    ground_along_a_column(view, octant, stretch, ring, across)
+    k = view.outlook(octant).column(ring, 0) - left
+    prove drops[k] == fall(ring * view.map.cell_size, view.earth)
+    prove @height(ring, across) == cell_of(@ground, k, across - @first) by { cases octant }
+  }
+}
+
+// Reads sixteen rows, going north or south from the one that's `first` from the mast's.
+inline fn read_square(
+  view: View,
+  left: Int,
+  south: Int,
+  first: Size,
+  drops: [u16; lanes],
+) -> [Row; lanes] {
+  proved require south == 1 or south == -1
+  claim every i in 0..lanes {
+    every k in 0..lanes {
+      result[i][k] == beside_axis(view, left + k, south, first + i) - drops[k]
     }
   }
+
+  room = view.room(0, south)
+  var square = [[Near(0); lanes]; lanes]
+  for i in 0..lanes {
+    invariant every done in 0..i {
+      every k in 0..lanes {
+        square[done][k] == beside_axis(view, left + k, south, first + done) - drops[k]
+      }
+    }
+
+    across = first + i
+    row = view.map.ground[view.origin.row + min(across, room) * south]
+    square[i] = read_row(row, left, view.antenna + view.drops[across], drops)
+    prove every k in 0..lanes {
+      square[i][k] == beside_axis(view, left + k, south, across) - drops[k]
+    } by {
+      cases south == 1
+    }
+  }
+
+  square
+}
+
+inline fn put_square(edit ground: [Near; tile_side * strip_cells], at: Size, square: [Row; lanes]) {
+  require at + lanes <= strip_cells
+  claim every k in 0..lanes {
+    every i in 0..at + lanes {
+      cell_of(ground, k, i) == if i < at { cell_of(old ground, k, i) } else { square[k][i - at] }
+    }
+  }
+
+  for strip in 0..lanes {
+    invariant every k in 0..lanes {
+      every i in 0..at { cell_of(ground, k, i) == cell_of(old ground, k, i) }
+    }
+
+    invariant every k in 0..strip {
+      every i in at..at + lanes { cell_of(ground, k, i) == square[k][i - at] }
+    }
+
+    edit out = ground[strip * strip_cells + at..][..lanes]
+    for k in 0..lanes { out[k] = square[strip][k] }
+  }
+}
+
+inline fn transposed(square: [Row; lanes]) -> [Row; lanes] {
+  claim every i in 0..lanes {
+    every k in 0..lanes { result[i][k] == square[k][i] }
+  }
+
+  interleaved(interleaved(interleaved(interleaved(square))))
 }
 
 // Riffles each of the top rows with one of the bottom ones. Four of these swap rows for columns.
 inline fn interleaved(square: [Row; lanes]) -> [Row; lanes] {
+  claim every i in 0..lanes {
+    every k in 0..lanes { result[i][k] == square[i / 2 + k % 2 * 8][i % 2 * 8 + k / 2] }
+  }
+
   var mixed = [[Near(0); lanes]; lanes]
   for i in 0..lanes {
     (top, bottom, half) = (square[i / 2], square[i / 2 + 8], i % 2 * 8)

@@ -38,7 +38,7 @@ pub spec fn Outlook.ground(self, ring: Int, across: Int) -> Int {
 }
 
 // A ray crosses a ring between this cell and the next.
-pub spec fn cell_under(ray: Int, ring: Int) -> Int { ray * ring / parts }
+pub spec fn cell_under(ray: Int, ring: Int) -> Int { (ray * ring).floor_div(parts) }
 
 // The ground where a ray crosses a ring, in parts of a centimetre.
 pub spec fn Outlook.rise(self, ray: Int, ring: Int) -> Int {

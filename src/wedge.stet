@@ -1,5 +1,6 @@
 // A wedge is the rays of one octant between two boundaries, with the roofs that belong to them. It
 // shares nothing with any other, so a thread can sweep it alone.
+import ./outlook { cell_under }
 import ./rays { Boundary, Direction, Octant }
 import ./sight { Offset, Ring }
 import ./view { View }
@@ -86,15 +87,26 @@ pub fn Fan.between(from: Boundary, to: Boundary, spacing_bits: Int) -> Fan {
 pub fn Wedge.fan(self) -> Fan { Fan.between(@from, @to, rays.spacing_bits(max(@depth, 1))) }
 
 pub inline fn Fan.position_of(self, ray: Direction) -> Int { (ray - @first) >> @spacing_bits }
-pub inline fn Fan.ray(self, position: Int) -> Int { @first + (position << @spacing_bits) }
+
+pub inline fn Fan.ray(self, position: Int) -> Int {
+  claim result == @direction(position)
+
+  @first + (position << @spacing_bits)
+}
 
 pub inline fn Fan.part(self, from: Size, to: Size) -> Fan {
   Fan { ..self, first: @ray(from), count: to - from }
 }
 
 // Between these two rings, the rays pass between the cells from `first_cell` to `last_cell`.
-pub inline fn Fan.first_cell(self, near: Ring) -> Size { (@first * near) >> sight.part_bits }
+pub inline fn Fan.first_cell(self, near: Ring) -> Size {
+  claim result == cell_under(@first, near)
+
+  (@first * near) >> sight.part_bits
+}
 
 pub inline fn Fan.last_cell(self, far: Ring) -> Size {
+  claim result == cell_under(@direction(@count - 1), far) + 1
+
   ((@ray(@count - 1) * far) >> sight.part_bits) + 1
 }

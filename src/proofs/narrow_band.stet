@@ -58,3 +58,65 @@ proof fn a_lane_has_its_ground(
   prove cells[along / parts] == narrow.height(ring, cell_under(ray, ring))
   prove cells[along / parts + 1] == narrow.height(ring, cell_under(ray, ring) + 1)
 }
+
+spec fn has_ground(narrow: NarrowBand, land: Outlook, stretch: Stretch) -> Bool {
+  every ring in stretch.near..stretch.far + 1 {
+    every across in narrow.first..narrow.first + narrow.count {
+      narrow.height(ring, across) == land.ground(ring, across)
+    }
+  }
+}
+
+spec fn cell_of(ground: [Near], strip: Int, at: Int) -> Int {
+  ground.get(strip * strip_cells + at) else 0
+}
+
+// A cell's ground, lowered for how far it's north or south of the mast, but not yet for its column.
+spec fn beside_axis(view: View, column: Int, south: Int, across: Int) -> Int {
+  opaque
+
+  view.map.height(column, view.origin.row + across * south)
+    - view.antenna
+    - fall(across * view.map.cell_size, view.earth)
+}
+
+proof fn ground_along_a_row(view: View, octant: Octant, ring: Int, first: Int, further: Int) {
+  spec land = view.outlook(octant)
+
+  require octant.out_east == 0, 0 <= land.row(ring, 0) < view.map.rows
+  require 0 <= ring < view.drops.size, 0 <= first + further < view.drops.size
+
+  spec start = land.column(ring, 0) + first * octant.across_east
+  claim land.ground(ring, first + further)
+    == view.map.ground[land.row(ring, 0)].height(
+      if octant.across_east > 0 { start + further } else { start - further }
+    )
+      - view.antenna
+      - view.drops[ring]
+      - view.drops[first + further]
+
+  unfold land.ground(ring, first + further)
+  cases octant
+}
+
+proof fn ground_along_a_column(
+  view: View,
+  octant: Octant,
+  stretch: Stretch,
+  ring: Int,
+  across: Int,
+) {
+  require octant.out_east != 0, view.is_tiled(octant, stretch), stretch.near <= ring <= stretch.far
+
+  spec land = view.outlook(octant)
+  spec column = land.column(ring, 0)
+  claim column / tile_side == land.column(stretch.near, 0) / tile_side and column >= 0
+  claim (column - view.origin.column).abs() == ring
+  claim land.ground(ring, across)
+    == beside_axis(view, column, octant.across_south, across)
+      - fall(ring * view.map.cell_size, view.earth)
+
+  unfold land.ground(ring, across)
+  unfold view.is_tiled(octant, stretch)
+  cases octant
+}
