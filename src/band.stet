@@ -84,6 +84,20 @@ pub trait Band {
     house: House,
     edit shades: List<ShadeCode>,
   )
+    claim shades.size == old shades.size + count and count <= cells.size
+    claim every i in 0..old shades.size { shades[i] == (old shades)[i] }
+    claim every i in 0..count {
+      if cells[i] <= cells[count - 1] and has_ray_of(fan, ring, cells[i]) {
+        horizons.get(fan.position(rays.owner(ring, cells[i]))) is some(packed)
+          and (Self.line(packed).run < 1
+            or shades[old shades.size + i]
+              == Int(Self.line(packed).shade(@height(ring, cells[i]), ring, house)))
+      }
+    }
+}
+
+pub spec fn has_ray_of(fan: Fan, ring: Ring, across: Int) -> Bool {
+  0 <= across <= ring and fan.has(rays.owner(ring, across))
 }
 
 // Whether a band has the ground of every cell that a fan's rays pass in a stretch.
@@ -188,7 +202,16 @@ pub WideBand is Band {
     edit shades: List<ShadeCode>,
   ) {
     strip = @strip(ring)
-    for across in cells[..count] {
+    for at, across in cells[..count] {
+      invariant shades.size == old shades.size + at
+        and every i in 0..old shades.size { shades[i] == (old shades)[i] }
+      invariant every i in 0..at {
+        cells[i] <= ring
+          and horizons.get(fan.position(rays.owner(ring, cells[i]))) is some(found)
+          and shades[old shades.size + i]
+            == Int(Line.of(found).shade(@height(ring, cells[i]), ring, house))
+      }
+
       horizon = horizons[fan.position_of(rays.owner(ring, across))]
       shades.push(shade_of(horizon, strip[Int(across) - @first], ring, house).code())
     }
@@ -196,6 +219,8 @@ pub WideBand is Band {
 }
 
 inline fn shade_of(horizon: Slope, ground: Offset, ring: Ring, house: House) -> Shade {
+  claim result == Line.of(horizon).shade(ground, ring, house)
+
   roof = ground + house.height
   if horizon.shows(roof, ring) { return :in_sight }
   if horizon.shows(roof + house.max_pole, ring) { :needs_pole } else { :blocked }

@@ -217,7 +217,7 @@ pub NarrowBand is Band {
   ) {
     simd.enable_gathers()
     strip = @strip(ring)
-    (height, reach) = (i32(house.height), i32(house.height + house.max_pole))
+
     (first, last) = (Distance(i32(@first)), cells[count - 1])
     scale = in_each_lane(horizon_of(pace_of(ring), i32(NearRing(ring))))
     finer = Finer(rays.spacing_bits(ring) - fan.spacing_bits)
@@ -225,28 +225,30 @@ pub NarrowBand is Band {
 
     size = shades.size
     for at in 0..count by 8 {
-      var across = [Distance(0); 8], ground = [Near(0); 8], found = [u64(0); 8]
+      invariant shades.size == size + at and at <= cells.size
+      invariant every i in 0..size { shades[i] == (old shades)[i] }
+      invariant every i in 0..at {
+        is_shaded(self, horizons, fan, ring, min(cells[i], last), house, shades[size + i])
+      }
+
+      var across = [Distance(0); 8], ground = [Near(0); 8]
       row = cells[at..at + 8]
       for k in 0..8 { across[k] = min(row[k], last) }
       for k in 0..8 { ground[k] = strip[Int(across[k] - first)] }
-      var positions = [i32(0); 8]
-      for k in 0..8 {
-        positions[k] = i32(nearest_ray(across[k], rise_of(scale[k])))
+      found = horizons_of(horizons, across, scale, finer, skipped)
+      codes = grade(found, ground, scale, house)
+      prove every k in 0..8 {
+        is_shaded(self, horizons, fan, ring, min(cells[at + k], last), house, codes[k])
+      } by {
+        prove across[k] == min(cells[at + k], last) and ground[k] == @height(ring, across[k])
+        prove rise_of(scale[k]) == pace_of(ring) and run_of(scale[k]) == ring
+        if band.has_ray_of(fan, ring, across[k]) {
+          the_pace_finds_the_owner(ring, across[k])
+          positions_agree(fan, rays.spacing_bits(ring), paced(across[k], pace_of(ring)))
+        }
       }
 
-      for k in 0..8 { positions[k] = (positions[k] << finer) - skipped }
-      for k in 0..8 { found[k] = horizons[Int(positions[k])] }
-
-      var codes = [Grade(1); 8], bytes = [ShadeCode(0); 8]
-      for k in 0..8 {
-        needed = (rise_of(found[k]) * run_of(scale[k]) + (parts - 1)) >> part_bits
-        is_in_sight = Int(ground[k] + height) * run_of(found[k]) >= needed
-        is_served = Int(ground[k] + reach) * run_of(found[k]) >= needed
-        codes[k] = 1 + Int(is_served) + Int(is_in_sight)
-      }
-
-      for k in 0..8 { bytes[k] = u8(codes[k]) }
-      shades.extend(bytes)
+      shades.extend(codes)
     }
 
     shades.truncate(size + count)
@@ -298,6 +300,60 @@ inline fn raise(edit row: [u64], rises: [i32; lanes], level: [u64; 8]) {
   }
 }
 
+// Looks up the horizons of eight cells. Each lane of `scale` has the ring's pace as its rise, and
+// the fan has skipped some rays before its first.
+inline fn horizons_of(
+  horizons: [u64],
+  across: [Distance; 8],
+  scale: [u64; 8],
+  finer: Finer,
+  skipped: Distance,
+) -> [u64; 8] {
+  claim every k in 0..8 {
+    horizons.get((paced(across[k], rise_of(scale[k])) << finer) - skipped) == result[k]
+  }
+
+  var positions = [i32(0); 8], found = [u64(0); 8]
+  for k in 0..8 {
+    positions[k] = i32(nearest_ray(across[k], rise_of(scale[k])))
+  }
+
+  for k in 0..8 { positions[k] = (positions[k] << finer) - skipped }
+  for k in 0..8 { found[k] = horizons[Int(positions[k])] }
+  found
+}
+
+// Shades eight cells behind their horizons. Each lane of `scale` has the ring as its run.
+inline fn grade(
+  found: [u64; 8],
+  ground: [Near; 8],
+  scale: [u64; 8],
+  house: House,
+) -> [ShadeCode; 8] {
+  claim every k in 0..8 {
+    result[k] == Int(line_of(found[k]).shade(ground[k], run_of(scale[k]), house))
+      or run_of(found[k]) < 1
+  } by {
+    grades_are_shades(found[k], ground[k], run_of(scale[k]), house)
+  }
+
+  (height, reach) = (i32(house.height), i32(house.height + house.max_pole))
+  var codes = [Grade(1); 8], bytes = [ShadeCode(0); 8]
+  for k in 0..8 {
+    invariant every i in 0..k {
+      codes[i] == grade_of(found[i], ground[i], run_of(scale[i]), house)
+    }
+
+    needed = (rise_of(found[k]) * run_of(scale[k]) + (parts - 1)) >> part_bits
+    is_in_sight = Int(ground[k] + height) * run_of(found[k]) >= needed
+    is_served = Int(ground[k] + reach) * run_of(found[k]) >= needed
+    codes[k] = 1 + Int(is_served) + Int(is_in_sight)
+  }
+
+  for k in 0..8 { bytes[k] = u8(codes[k]) }
+  bytes
+}
+
 // How many of a ring's rays there are to a cell, as a fraction. It's rounded up by so little that,
 // in any NearRing, it gives each cell the same ray as `rays.owner` does.
 const pace_bits = 28
@@ -309,6 +365,8 @@ inline fn pace_of(ring: NearRing) -> Pace {
 
 // Counts the ring's own rays.
 inline fn nearest_ray(across: Distance, pace: Int) -> Int {
+  claim result == paced(across, pace)
+
   (Int(across) * pace + (1 << (pace_bits - 1))) >> pace_bits
 }
 

@@ -120,3 +120,72 @@ proof fn ground_along_a_column(
   unfold view.is_tiled(octant, stretch)
   cases octant
 }
+
+spec fn is_shaded(
+  narrow: NarrowBand,
+  horizons: [u64],
+  fan: Fan,
+  ring: Ring,
+  across: Distance,
+  house: House,
+  code: Int,
+) -> Bool {
+  opaque
+
+  if band.has_ray_of(fan, ring, across) {
+    horizons.get(fan.position(rays.owner(ring, across))) is some(packed)
+      and (run_of(packed) < 1
+        or code == Int(line_of(packed).shade(narrow.height(ring, across), ring, house)))
+  }
+}
+
+spec fn paced(across: Int, pace: Int) -> Int {
+  opaque
+
+  (across * pace + (1 << (pace_bits - 1))) >> pace_bits
+}
+
+proof fn the_pace_finds_the_owner(ring: NearRing, across: Int) {
+  require 0 <= across <= ring
+  claim paced(across, pace_of(ring)) << rays.spacing_bits(ring) == rays.owner(ring, across)
+
+  bits = rays.spacing_bits(ring)
+  (count, ray) = (1 << (sight.part_bits - bits), rays.owner(ring, across) >> bits)
+  prove -ring < 2 * (ray * ring - across * count) <= ring by { cases bits }
+  rounding_up_is_harmless(ring, across, count, pace_of(ring), ray)
+}
+
+// The pace is out by less than 1/ring for each cell, which never adds up to a tie between two rays.
+proof fn rounding_up_is_harmless(ring: NearRing, across: Int, count: Int, pace: Int, ray: Int) {
+  require 0 <= across <= ring, -ring < 2 * (ray * ring - across * count) <= ring
+  require 0 <= pace * ring - (count << pace_bits) < ring
+  claim paced(across, pace) == ray
+
+  prove 0 <= across * (pace * ring - (count << pace_bits)) <= parts * parts
+
+  rest = across * pace + (1 << (pace_bits - 1)) - (ray << pace_bits)
+  prove 0 <= rest * ring < ring << pace_bits
+  prove 0 <= rest < 1 << pace_bits
+}
+
+proof fn positions_agree(fan: Fan, bits: Int, ray: Int) {
+  require fan.spacing_bits <= bits <= sight.part_bits, fan.has(ray << bits)
+  claim fan.position(ray << bits)
+    == (ray << (bits - fan.spacing_bits)) - (fan.first >> fan.spacing_bits)
+
+  prove ray << bits == (ray << (bits - fan.spacing_bits)) * fan.spacing()
+  prove fan.first
+    == ((ray << (bits - fan.spacing_bits)) - fan.position(ray << bits)) * fan.spacing()
+}
+
+spec fn grade_of(packed: u64, ground: Int, ring: Int, house: House) -> Int {
+  needed = (rise_of(packed) * ring + (parts - 1)) >> part_bits
+  roof = ground + house.height
+  1 + Int((roof + house.max_pole) * run_of(packed) >= needed) + Int(roof * run_of(packed) >= needed)
+}
+
+proof fn grades_are_shades(packed: u64, ground: Int, ring: Int, house: House) {
+  claim if run_of(packed) >= 1 {
+    grade_of(packed, ground, ring, house) == Int(line_of(packed).shade(ground, ring, house))
+  }
+}
