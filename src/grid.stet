@@ -56,6 +56,10 @@ pub inline fn Grid.elevation(self, cell: Cell) -> lengths.Elevation {
   @ground[cell.row].at(cell.column)
 }
 
+pub spec fn Grid.has(self, point: Point) -> Bool {
+  0 <= point.x - @west < @columns * @cell_size and 0 <= point.y - @south < @rows * @cell_size
+}
+
 // Whether a cell is on the map, and has this point. It includes its west and south edges.
 pub spec fn Grid.has_in(self, cell: Cell, point: Point) -> Bool {
   cell.column < @columns
@@ -67,8 +71,7 @@ pub spec fn Grid.has_in(self, cell: Cell, point: Point) -> Bool {
 // Returns none for a point that's off the map.
 pub fn Grid.cell_at(self, point: Point) -> Cell? {
   claim if result is some(cell) { @has_in(cell, point) }
-  claim (result is not none)
-    == (0 <= point.x - @west < @columns * @cell_size and 0 <= point.y - @south < @rows * @cell_size)
+  claim (result is not none) == @has(point)
 
   column = (point.x - @west).floor_div(@cell_size)
   rows_below = (point.y - @south).floor_div(@cell_size)

@@ -45,7 +45,10 @@ Options is cli.Cli {
 }
 
 type BadInput { message: Text }
+
 type Inputs { map: Grid, masts: List<Mast>, roofs: Roofs }
+  claim every mast in @masts { mast.is_on(@map) }
+  claim sites.are_placed(@roofs.list, @map)
 
 // Huge pages make a large map quicker to sweep, and would only cost a small one memory.
 const large_map_bytes = 1 << 27

@@ -4,10 +4,16 @@ import ./coverage { Shade }
 import ./grid { Cell, Grid }
 import ./rays { Octant }
 import ./sight { parts }
+import ./sites { Mast, Spot }
 import ./view { Earth }
 
 // One octant of the map, as seen from an antenna that's this many centimetres above sea level.
 pub spec data Outlook { map: Grid, origin: Cell, antenna: Int, earth: Earth, octant: Octant }
+
+pub spec fn Outlook.of(map: Grid, mast: Mast, earth: Earth, octant: Octant) -> Outlook {
+  antenna = map.height(mast.cell.column, mast.cell.row) + mast.height
+  Outlook { map, origin: mast.cell, antenna, earth, octant }
+}
 
 // In centimetres: the distance squared, over the diameter of an earth of 4/3 the true radius.
 pub spec fn fall(microns: Int, earth: Earth) -> Int {
@@ -24,6 +30,15 @@ pub spec fn Outlook.column(self, ring: Int, across: Int) -> Int {
 
 pub spec fn Outlook.row(self, ring: Int, across: Int) -> Int {
   @origin.row + ring * @octant.out_south + across * @octant.across_south
+}
+
+pub spec fn Outlook.ring_of(self, cell: Cell) -> Int {
+  (cell.column - @origin.column) * @octant.out_east + (cell.row - @origin.row) * @octant.out_south
+}
+
+pub spec fn Outlook.across_of(self, cell: Cell) -> Int {
+  (cell.column - @origin.column) * @octant.across_east
+    + (cell.row - @origin.row) * @octant.across_south
 }
 
 // How far something in a cell is above the antenna, given how far it's above sea level.
@@ -59,6 +74,19 @@ pub spec fn Outlook.is_pole(self, ray: Int, ring: Int, top: Int, pole: Int) -> B
   opaque
 
   pole >= 0 and @sees(ray, ring, top + pole) and (pole == 0 or not @sees(ray, ring, top + pole - 1))
+}
+
+// Whether the octant has this roof, and this is its pole.
+pub spec fn Outlook.is_pole_at(self, spot: Spot, pole: Int) -> Bool {
+  (ring, across) = (@ring_of(spot.cell()), @across_of(spot.cell()))
+  @octant.has(ring, across)
+    and @is_pole(rays.ray_of(ring, across), ring, @offset(spot.top, ring, across), pole)
+}
+
+// Nothing stands between a mast and its own cell.
+pub spec fn is_pole_for(map: Grid, mast: Mast, earth: Earth, spot: Spot, pole: Int) -> Bool {
+  if spot.cell() == mast.cell { return pole == 0 }
+  any octant: Octant { Outlook.of(map, mast, earth, octant).is_pole_at(spot, pole) }
 }
 
 // The shade of a cell that's in range, for a house of this height.

@@ -19,6 +19,8 @@ type Piece { roofs: Roofs, hashes: List<u64> }
 const batch_pieces = 32
 
 pub fn read(text: Str, map: Grid, piece_bytes: Size = 1 << 15) -> Roofs? {
+  claim if result is some(found) { sites.are_placed(found.list, map) }
+
   header_size = (try text.find('\n')) + 1
   columns = try read_header(text[..header_size])
   var texts = List<Str>(), rest = text[header_size..]
@@ -36,7 +38,11 @@ pub fn read(text: Str, map: Grid, piece_bytes: Size = 1 << 15) -> Roofs? {
   roofs.name_ends.reserve_exact(most)
   hashes.reserve_exact(most)
   for batch in texts.chunks(batch_pieces) {
+    invariant sites.are_placed(roofs.list, map)
+
     for found in parallel.map(batch, lines => read_piece(lines, columns, map)) {
+      invariant sites.are_placed(roofs.list, map)
+
       piece = try found
       for end in piece.roofs.name_ends { roofs.name_ends.push(roofs.names.size + end) }
       roofs.list.extend(piece.roofs.list)
@@ -67,6 +73,8 @@ fn read_header(line: Str) -> Columns? {
 }
 
 fn read_piece(text: Str, columns: Columns, map: Grid) -> Piece? {
+  claim if result is some(piece) { sites.are_placed(piece.roofs.list, map) }
+
   if text.has('"') or has_stray_return(text.bytes) { return none }
   ends = cell_ends(text.bytes)
   most = ends.size / columns.count

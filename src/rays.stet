@@ -38,11 +38,15 @@ pub fn Octant.boundaries(self) -> (Boundary, Boundary) {
 
 pub data Place { octant: Octant, ring: Ring, across: Across } where across <= ring
 
+pub spec fn Octant.has(self, ring: Int, across: Int) -> Bool {
+  if @has_axis { 0 <= across < ring } else { 0 < across <= ring }
+}
+
 // Whether an octant has the cell that's this many cells east and south of the mast.
 spec fn has_cell(octant: Octant, east: Int, south: Int) -> Bool {
   ring = east * octant.out_east + south * octant.out_south
   across = east * octant.across_east + south * octant.across_south
-  if octant.has_axis { 0 <= across < ring } else { 0 < across <= ring }
+  octant.has(ring, across)
 }
 
 // Finds the cell that's this many cells east and south of the mast. Returns none for the mast's
@@ -94,6 +98,30 @@ pub fn owner(ring: Ring, across: Across) -> Direction {
 
   spacing = 1 << spacing_bits(ring)
   (2 * across * parts + ring * spacing) / (2 * ring * spacing) * spacing
+}
+
+// `owner`, for claims about any numbers.
+pub spec fn ray_of(ring: Int, across: Int) -> Int {
+  opaque
+
+  claim 0 <= result <= parts
+
+  if 1 <= ring <= grid.max_side and 0 <= across <= ring { owner(ring, across) } else { 0 }
+}
+
+// A cell's ray is one of its ring's and its octant's, and passes beside its center.
+pub proof fn a_ray_passes_its_cell(octant: Octant, ring: Ring, across: Across) {
+  require across <= ring
+
+  spec ray = ray_of(ring, across)
+  claim ray == owner(ring, across) and ray % (1 << spacing_bits(ring)) == 0
+  claim (across - 1) * parts < ray * ring < (across + 1) * parts
+  claim octant.has(ring, across) == (octant.boundaries().0 <= ray < octant.boundaries().1)
+
+  spacing = 1 << spacing_bits(ring)
+  prove if across == ring { (parts - ray) * ring < spacing * ring }
+  prove if across == ring { parts - ray < spacing }
+  prove if across == ring { ray == parts } by { cases spacing_bits(ring) }
 }
 
 // Returns the first cell of a ring whose ray is past a boundary.

@@ -17,8 +17,28 @@ pub inline fn Spot.cell(self) -> Cell { Cell { column: @column, row: @row } }
 // A roof that's off the map has no spot.
 pub data Roof { at: Point, spot: Spot? }
 
+pub spec fn Mast.is_on(self, map: Grid) -> Bool { map.has_in(@cell, @at) }
+
+// A roof has a spot just if it's on the map. That's in the cell that has it, and not underground.
+pub spec fn Roof.is_placed_on(self, map: Grid) -> Bool {
+  opaque
+
+  if @spot is some(spot) {
+    map.has_in(spot.cell(), @at) and spot.top >= map.height(spot.column, spot.row)
+  } else {
+    not map.has(@at)
+  }
+}
+
+pub spec fn are_placed(roofs: [Roof], map: Grid) -> Bool {
+  every roof in roofs { roof.is_placed_on(map) }
+}
+
 // `height` is above the map too.
 pub inline fn Roof.on(map: Grid, at: Point, height: Height) -> Roof {
+  claim result.at == at and result.is_placed_on(map)
+  claim if result.spot is some(spot) { spot.top == map.height(spot.column, spot.row) + height }
+
   cell = map.cell_at(at) else return Roof { at, spot: none }
   top = i32(map.elevation(cell) + height)
   Roof { at, spot: Spot { column: i32(cell.column), row: i32(cell.row), top } }
@@ -52,6 +72,10 @@ pub fn Mast.reaches(self, point: Point) -> Bool {
 pub data Problem { line: Size, message: Text }
 
 pub fn read_masts(text: Str, map: Grid) -> List<Mast> {
+  claim if succeeds {
+    every mast in result { mast.is_on(map) }
+  }
+
   read_rows(text, ["name", "x", "y", "height", "range"], (take name, row) => {
     at = position(row)
     Mast {
@@ -67,6 +91,8 @@ pub fn read_masts(text: Str, map: Grid) -> List<Mast> {
 }
 
 pub fn read_roofs(text: Str, map: Grid) -> Roofs {
+  claim if succeeds { are_placed(result.list, map) }
+
   rows = read_rows(text, ["name", "x", "y", "height"], (take name, row) => {
     at = position(row)
     (name, Roof.on(map, at, height(row)))

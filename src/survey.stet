@@ -1,15 +1,18 @@
 // Works out what one mast can see, by sweeping its wedges on all cores.
+part proofs/survey
+
 import parallel
 import ./band { House }
 import ./coverage { Coverage, Lattice, Pixels, Window }
 import ./grid { Grid }
 import ./lengths { Point }
+import ./outlook
 import ./rays { Octant }
 import ./roof_index { RoofIndex }
 import ./samples { Samples }
 import ./sites { Mast, Spot }
 import ./sweep
-import ./view { Earth, View }
+import ./view { Earth, View, nearer_cells_are_in_view, points_in_range_are_in_view }
 import ./wedge { Target, Wedge }
 
 // The pole, in centimetres, that a roof needs to see a mast.
@@ -44,6 +47,8 @@ pub fn survey(
   rules: Rules,
   max_work: Size = wedge.usual_work,
 ) -> Survey {
+  proved require mast.is_on(map), sites.are_placed(index.roofs, map)
+
   // The mast's picture has a place for any roof in range, wherever the two stand in their cells.
   claim every point: Point {
     if map.cell_at(mast.at) == mast.cell
@@ -63,31 +68,25 @@ pub fn survey(
   }
 
   claim every number, roof in index.roofs {
-    if roof_index.is_inside(roof, result.window) and mast.reaches(roof.at) {
+    if roof.spot is not none and mast.reaches(roof.at) {
       any link in result.links { link.roof == number }
     }
   }
 
   view = View.new(map, mast, rules.earth)
   in_range = index.in_range_of(mast, view.window)
+  prove every roof in index.roofs {
+    if roof.spot is some(spot) and mast.reaches(roof.at) {
+      view.window.has(spot.cell()) and stands_in(view, spot)
+    }
+  } by {
+    roofs_in_range_are_in_view(view, mast, roof)
+  }
+
   var links = in_range.map(roof => Link { roof, pole: 0 })
-  var targets = Octant.all.map(_ => List<Target>())
   spots =
     in_range.map(roof => index.roofs[roof].spot else panic("only roofs on the map are indexed"))
-  for link, spot in spots {
-    // Nothing stands between a mast and its own cell.
-    place = rays.place_of(Int(spot.column) - mast.cell.column, Int(spot.row) - mast.cell.row)
-      else continue
-    (ring, across) = (place.ring, place.across)
-    top = view.offset(spot.top, ring, across)
-    targets[Int(place.octant)].push(Target { link, ring, ray: rays.owner(ring, across), top })
-  }
-
-  var wedges = List<Wedge>()
-  for octant in Octant.all {
-    wedges.append(wedge.divide(view, octant, targets[Int(octant)].take(), max_work))
-  }
-
+  wedges = cut_wedges(view, spots, max_work)
   lattices: List<Lattice> = [
     Lattice.of(view.window, rules.pixels),
     Lattice.of(Window.whole(map), rules.pixels).within(view.window),
@@ -103,4 +102,74 @@ pub fn survey(
 
   share = covered.remove(1)
   Survey { links, spots, window: view.window, own: covered.remove(0), share }
+}
+
+// Returns the roofs as targets, in a list for each octant.
+fn find_targets(view: View, spots: [Spot]) -> List<List<Target>> {
+  claim result.size == Octant.all.size
+  claim every octant: Octant { are_targets_for(view, octant, spots, result[Int(octant)]) }
+  claim every link, spot in spots {
+    spot.cell() == view.origin or any list in result { has_link(list, link) }
+  }
+
+  var targets = Octant.all.map(_ => List<Target>())
+  for link, spot in spots {
+    invariant targets.size == Octant.all.size
+    invariant every octant: Octant { are_targets_for(view, octant, spots, targets[Int(octant)]) }
+    invariant every done in 0..link {
+      spots[done].cell() == view.origin or any list in targets { has_link(list, done) }
+    }
+
+    // Nothing stands between a mast and its own cell.
+    place = rays.place_of(Int(spot.column) - view.origin.column, Int(spot.row) - view.origin.row)
+      else continue
+    (ring, across) = (place.ring, place.across)
+    target = Target {
+      link,
+      ring,
+      ray: rays.owner(ring, across),
+      top: view.offset(spot.top, ring, across),
+    }
+
+    prove is_target_for(view, place.octant, spot, target) by { cases place.octant }
+    targets[Int(place.octant)].push(target)
+    prove has_link(targets[Int(place.octant)], link)
+  }
+
+  targets
+}
+
+// Covers every octant with wedges, each of which has the roofs on its rays.
+fn cut_wedges(view: View, spots: [Spot], max_work: Size) -> List<Wedge> {
+  proved require every spot in spots { stands_in(view, spot) }
+  claim every piece in result {
+    piece.is_in(view) and are_targets_for(view, piece.octant, spots, piece.targets)
+  }
+
+  claim every link, spot in spots { spot.cell() == view.origin or is_swept(result, link) }
+
+  var targets = find_targets(view, spots), wedges = List<Wedge>()
+  spec found = targets
+  for number, octant in Octant.all {
+    invariant targets.size == found.size
+      and every later in number..found.size { targets[later] == found[later] }
+    invariant every piece in wedges {
+      piece.is_in(view) and are_targets_for(view, piece.octant, spots, piece.targets)
+    }
+
+    invariant every done in 0..number {
+      every target in found[done] { is_swept(wedges, target.link) }
+    }
+
+    prove Int(octant) == number
+    proof targets_are_in_view(view, octant, spots, found[number])
+    slices = wedge.divide(view, octant, targets[number].take(), max_work)
+    prove every target in found[number] { is_swept(slices, target.link) } by {
+      prove wedge.has_ray(slices, target.ray)
+    }
+
+    wedges.append(slices)
+  }
+
+  wedges
 }

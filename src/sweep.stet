@@ -22,6 +22,8 @@ pub data Findings { poles: List<(Size, Size)>, patches: List<Patch> }
 const first_reach = 256
 
 pub fn sweep(view: View, wedge: Wedge, house: House, lattices: [Samples; 2]) -> Findings {
+  proved require wedge.is_in(view)
+
   if NarrowBand.of(view, wedge.depth) is some(narrow) {
     sweep_with(narrow, view, wedge, house, lattices)
   } else {

@@ -71,6 +71,15 @@ pub spec fn View.has(self, octant: Octant, ring: Int, across: Int) -> Bool {
     and ring * ring + across * across <= @outer_radius * @outer_radius
 }
 
+pub spec fn View.has_cell(self, cell: Cell) -> Bool {
+  opaque
+
+  (east, south) = (cell.column - @origin.column, cell.row - @origin.row)
+  cell.column < @map.columns
+    and cell.row < @map.rows
+    and east * east + south * south <= @outer_radius * @outer_radius
+}
+
 pub fn View.new(map: Grid, mast: Mast, earth: Earth) -> View {
   from map
   claim identical(result.map, map) and result.origin == mast.cell and result.earth == earth
