@@ -4,10 +4,14 @@
 // Two things save most of the work. Rays pass over a stretch whose tiles are all below their
 // horizons. And a ray isn't carried until a ring uses it: it then catches up, starting from the
 // ring that set its neighbor's horizon, which hides most of the others.
+part proofs/shadows
+
 import cpu/simd512
 import ./band { Band, House, WideBand, group_rays, max_rays, spare_rays }
 import ./coverage { Patch }
+import ./horizon { Line, is_shadow }
 import ./narrow_band { NarrowBand }
+import ./outlook { Outlook, cell_under }
 import ./rays { Octant }
 import ./samples { Sampler, Samples }
 import ./sight { Ring, Slope, part_bits, parts }
@@ -46,6 +50,8 @@ type Sweep<B: Band> {
   poles: List<(Size, Size)> = [],
 }
 
+spec fn Sweep.land(self) -> Outlook { @view.outlook(@octant) }
+
 fn sweep_with<B: Band>(
   take band: B,
   view: View,
@@ -53,6 +59,8 @@ fn sweep_with<B: Band>(
   house: House,
   lattices: [Samples; 2],
 ) -> Findings {
+  proved require wedge.is_in(view)
+
   octant = wedge.octant
   samplers = lattices.map(samples => Sampler.new(samples, octant))
   var state = Sweep { view, octant, house, band, samplers }
@@ -91,24 +99,95 @@ inline fn Sweep.find_lit(
   stretch: Stretch,
   margin: Size,
 ) {
+  proved require @view.is_tiled(@octant, stretch)
+  claim are_spans(@lit, fan.count)
+
+  // A ray only passes over ground that's hidden.
+  claim are_unlit_in_shadow<B>(@land(), horizons, fan, stretch, margin, @lit, fan.count)
+
   @lit.clear()
   if fan.count == 0 { return }
-  (near, far) = (stretch.near, stretch.far)
-  @skyline.load(@view, @octant, stretch, fan.first_cell(near), fan.last_cell(far))
+  @skyline.load(@view, @octant, stretch, fan.first_cell(stretch.near), fan.last_cell(stretch.far))
+  prove is_under(@land(), @skyline, stretch, fan)
   for from in 0..fan.count by group_rays {
-    to = min(from + group_rays, fan.count)
-    group = fan.part(from, to)
-    top = @skyline.highest(group.first_cell(near), group.last_cell(far)) + margin
+    invariant are_spans(@lit, fan.count) and every span in @lit { span.to <= from }
+    invariant are_unlit_in_shadow<B>(
+      @land(),
+      horizons,
+      fan,
+      stretch,
+      margin,
+      @lit,
+      min(from, fan.count),
+    )
 
-    // The line to that height is steepest where it's nearest, or furthest if it's below the
-    // antenna.
-    if B.hides(horizons[from..], group.count, top, if top > 0 { near } else { far }) { continue }
-    if edit @lit.last() is some(span) and span.to == from and to - span.from <= max_rays {
-      span.to = to
-    } else {
-      @lit.push(Span { from, to })
+    to = min(from + group_rays, fan.count)
+    if not @is_in_shadow(horizons, fan, from, to, stretch, margin) {
+      light(edit @lit, from, to, fan.count)
     }
   }
+}
+
+inline fn Sweep.is_in_shadow(
+  self,
+  horizons: [B.Horizon],
+  fan: Fan,
+  from: Size,
+  to: Size,
+  stretch: Stretch,
+  margin: Size,
+) -> Bool {
+  proved require from < to <= min(from + group_rays, fan.count)
+  proved require is_under(@land(), @skyline, stretch, fan)
+  claim every i in from..to {
+    if result {
+      is_ray_in_shadow<B>(@land(), horizons, fan, i, stretch, margin)
+    }
+  }
+
+  (group, near, far) = (fan.part(from, to), stretch.near, stretch.far)
+  highest = @skyline.highest(group.first_cell(near), group.last_cell(far))
+  top = highest + margin
+
+  // The line to that height is steepest where it's nearest, or furthest if it's below the antenna.
+  is_hidden = B.hides(horizons[from..], group.count, top, if top > 0 { near } else { far })
+  prove every i in from..to {
+    if is_hidden {
+      is_ray_in_shadow<B>(@land(), horizons, fan, i, stretch, margin)
+    }
+  } by {
+    prove identical(horizons[from..][i - from], horizons[i])
+    prove group.direction(i - from) == fan.direction(i)
+    a_ray_is_under_its_groups_peak(@land(), @skyline, stretch, fan, i, group, i - from, highest)
+    a_hidden_peak_is_in_shadow(
+      @land(),
+      fan.direction(i),
+      B.line(horizons[i]),
+      stretch,
+      highest,
+      margin,
+    )
+  }
+
+  is_hidden
+}
+
+// Adds a group to the last span, if it follows that and there's room.
+inline fn light(edit lit: List<Span>, from: Size, to: Size, _count: Size) {
+  proved require are_spans(lit, _count), every span in lit { span.to <= from }
+  proved require from % group_rays == 0, from < to, to == min(from + group_rays, _count)
+  claim are_spans(lit, _count) and every span in lit { span.to <= to }
+  claim every i in 0..to {
+    if i >= from or is_lit(old lit, 0, i) { is_lit(lit, 0, i) }
+  }
+
+  if edit lit.last() is some(span) and span.to == from and to - span.from <= max_rays {
+    span.to = to
+  } else {
+    lit.push(Span { from, to })
+  }
+
+  prove lit[lit.size - 1].from <= from and lit[lit.size - 1].to == to
 }
 
 // Takes the fan across a stretch, judging its roofs and cells. `edge` is the boundary that ends it.
@@ -120,6 +199,8 @@ simd fn Sweep.advance(
   stretch: Stretch,
   targets: [Target],
 ) {
+  proved require @view.is_tiled(@octant, stretch)
+
   simd512.enable()
 
   // In shadow, every cell is blocked and no horizon changes.
@@ -169,6 +250,8 @@ inline fn Sweep.judge(edit self, target: Target, horizon: B.Horizon) {
 // Returns the horizons of a fan with twice the rays, once the last ring that `fan` serves is
 // crossed.
 simd fn Sweep.refine(edit self, horizons: [B.Horizon], fan: Fan, finer: Fan) -> List<B.Horizon> {
+  proved require parts >> fan.spacing_bits <= @view.room(@octant.out_east, @octant.out_south)
+
   simd512.enable()
   reach = parts >> fan.spacing_bits
   starts_old = finer.first == fan.first
