@@ -119,7 +119,7 @@ pub proof fn passing_over_shadow(
   }
 }
 
-proof fn between_two_heights(one: Int, other: Int, part: Int) {
+pub proof fn between_two_heights(one: Int, other: Int, part: Int) {
   require 0 <= part <= parts
   claim min(one, other) * parts <= one * (parts - part) + other * part <= max(one, other) * parts
 }

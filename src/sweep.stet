@@ -4,19 +4,20 @@
 // Two things save most of the work. Rays pass over a stretch whose tiles are all below their
 // horizons. And a ray isn't carried until a ring uses it: it then catches up, starting from the
 // ring that set its neighbor's horizon, which hides most of the others.
-part proofs/shadows
+part proofs/horizons, proofs/shadows
 
 import cpu/simd512
-import ./band { Band, House, WideBand, group_rays, max_rays, spare_rays }
+import ./band { Band, House, WideBand, crossing, group_rays, is_loaded, max_rays, spare_rays }
 import ./coverage { Patch }
-import ./horizon { Line, is_shadow }
+import ./grid
+import ./horizon { Line, is_horizon, is_shadow }
 import ./narrow_band { NarrowBand }
 import ./outlook { Outlook, cell_under }
-import ./rays { Octant }
+import ./rays { Boundary, Octant }
 import ./samples { Sampler, Samples }
 import ./sight { Ring, Slope, part_bits, parts }
-import ./view { Skyline, Stretch, View }
-import ./wedge { Fan, Target, Wedge }
+import ./view { Skyline, Stretch, View, nearer_cells_are_in_view, no_ground_is_below_the_relief }
+import ./wedge { Fan, Target, Wedge, gaps_fill_a_fan }
 
 // `poles` has each target's `link` and the pole that it needs, and there's a patch for each
 // lattice.
@@ -38,17 +39,16 @@ pub fn sweep(view: View, wedge: Wedge, house: House, lattices: [Samples; 2]) -> 
 // Positions in a fan.
 data Span { from: Size, to: Size }
 
-// `lit` has the rays that aren't in shadow in the current stretch.
+// Carries rays outward. `lit` has those that aren't in shadow in the current stretch.
 type Sweep<B: Band> {
   view: read View,
   octant: Octant,
   house: House,
   band: B,
-  samplers: List<Sampler>,
   skyline: Skyline = Skyline.new(),
   lit: List<Span> = [],
-  poles: List<(Size, Size)> = [],
 }
+  claim @band.is_for(@view) and -@view.relief >= B.lowest()
 
 spec fn Sweep.land(self) -> Outlook { @view.outlook(@octant) }
 
@@ -59,35 +59,82 @@ fn sweep_with<B: Band>(
   house: House,
   lattices: [Samples; 2],
 ) -> Findings {
-  proved require wedge.is_in(view)
+  proved require wedge.is_in(view), wedge.depth * B.grain() <= parts
+  proved require band.is_for(view), -view.relief >= B.lowest()
 
   octant = wedge.octant
-  samplers = lattices.map(samples => Sampler.new(samples, octant))
-  var state = Sweep { view, octant, house, band, samplers }
-  state.poles.reserve_exact(wedge.targets.size)
-  var fan = Fan.between(wedge.from, wedge.to, rays.spacing_bits(wedge.depth.clamp(1, first_reach)))
-  var horizons = List.filled(fan.count + spare_rays, B.pack(sight.open_sky)), ring = 1
+  spec land = view.outlook(octant)
+  var state = Sweep { view, octant, house, band }, poles = List<(Size, Size)>()
+  var samplers = lattices.map(samples => Sampler.new(samples, octant))
+  poles.reserve_exact(wedge.targets.size)
+
+  var edge = wedge.to, ring = 1
+  var fan = Fan.between(wedge.from, edge, rays.spacing_bits(wedge.depth.clamp(1, first_reach)))
+  var horizons = state.open_horizons(fan)
   while ring <= wedge.depth {
+    invariant edge <= wedge.to and fan.fills(wedge.from, edge) and fan.spacing() >= B.grain()
+    invariant 1 <= ring <= (parts >> fan.spacing_bits) + 1
+    invariant are_horizons<B>(land, horizons, fan, ring, ring)
+    invariant are_gone(view, octant, edge, wedge.to, ring)
+
     reach = parts >> fan.spacing_bits
-    edge = min(wedge.to, view.edge(octant, ring))
+    spec last_edge = edge
+    edge = narrow_edge(view, octant, edge, wedge.to, ring)
     if ring > reach {
       finer = Fan.between(wedge.from, edge, fan.spacing_bits - 1)
-      horizons = state.refine(horizons, fan, finer)
+      added = fan.gaps(finer)
+      prove finer.spacing() >= B.grain() and ring <= parts >> finer.spacing_bits by {
+        cases fan.spacing_bits
+      }
+
+      proof a_band_can_carry<B>(finer, wedge.from, edge)
+      proof gaps_fill_a_fan(fan, finer, added, wedge.from, last_edge, edge, B.grain())
+      horizons = state.refine(horizons, fan, added, finer, reach)
       fan = finer
       continue
     }
 
+    spec wider = fan
     fan = Fan.between(wedge.from, edge, fan.spacing_bits)
+    proof dropping_rays<B>(land, horizons, wider, fan, wedge.from, last_edge, edge, ring)
+    proof a_band_can_carry<B>(fan, wedge.from, edge)
     stretch = view.stretch(octant, ring, min(reach, wedge.depth))
-    waiting = wedge.targets[state.poles.size..]
+    waiting = wedge.targets[poles.size..]
     targets = waiting[..waiting.find_where(target => target.ring > stretch.far) else waiting.size]
-    state.advance(edit horizons, fan, edge, stretch, targets)
+    state.advance(edit horizons, fan, edge, stretch, targets, edit poles, edit samplers)
     ring = stretch.far + 1
   }
 
   var patches = List<Patch>()
-  for sampler in take state.samplers { patches.push(sampler.finish()) }
-  Findings { poles: take state.poles, patches }
+  for sampler in take samplers { patches.push(sampler.finish()) }
+  Findings { poles, patches }
+}
+
+// Moves an edge in, past the rays that have left the view by this ring.
+inline fn narrow_edge(
+  view: View,
+  octant: Octant,
+  edge: Boundary,
+  _end: Boundary,
+  ring: Ring,
+) -> Boundary {
+  proved require are_gone(view, octant, edge, _end, ring)
+  claim result <= edge and are_gone(view, octant, result, _end, ring)
+
+  narrowed = min(edge, view.edge(octant, ring))
+  proof rays_stay_gone(view, octant, narrowed, edge, _end, ring)
+  narrowed
+}
+
+// The horizons of rays that have crossed nothing.
+inline fn Sweep.open_horizons(self, fan: Fan) -> List<B.Horizon> {
+  claim are_horizons<B>(@land(), result, fan, 1, 1)
+
+  sky = B.pack(sight.open_sky)
+  proof no_ground_is_below_the_relief(@view, @octant, 1, 0)
+  proof no_ground_is_below_the_relief(@view, @octant, 1, 1)
+  prove horizon.is_sky(@land(), B.line(sky))
+  List.filled(fan.count + spare_rays, sky)
 }
 
 // Lights each group of rays, unless it's sure to hide all that's within `margin` of the stretch's
@@ -190,109 +237,261 @@ inline fn light(edit lit: List<Span>, from: Size, to: Size, _count: Size) {
   prove lit[lit.size - 1].from <= from and lit[lit.size - 1].to == to
 }
 
+// Loads the ground under one span of a fan, and returns its rays.
+inline fn Sweep.load(edit self, fan: Fan, span: Span, stretch: Stretch) -> Fan {
+  proved require @view.is_tiled(@octant, stretch), fan.is_on(B.grain())
+  claim result.is_part_of(fan, span.from, span.to) and @is_ready(result, stretch)
+
+  part = fan.part(span.from, span.to)
+  proof wedge.rays_are_on_the_grain(fan, B.grain(), span.from)
+  @band.load(@view, @octant, stretch, part)
+  part
+}
+
+// Takes the loaded rays across one ring.
+inline fn Sweep.cross(
+  self,
+  edit horizons: [B.Horizon],
+  part: Fan,
+  _stretch: Stretch,
+  ring: Ring,
+  _known: Int,
+) {
+  proved require @is_ready(part, _stretch), _stretch.near <= ring <= _stretch.far
+  proved require are_horizons<B>(@land(), horizons, part, ring, max(_known, ring))
+  claim are_horizons<B>(@land(), horizons, part, ring + 1, max(_known, ring + 1))
+  claim are_later_groups_kept<B>(old horizons, horizons, part)
+
+  @band.prefetch(@view, @octant, ring)
+  @band.cross(edit horizons, part, ring)
+  prove every i in 0..part.count {
+    is_horizon(@land(), part.direction(i), B.line(horizons[i]), ring + 1, max(_known, ring + 1))
+  } by {
+    a_band_has_a_rays_ground(@band, @land(), _stretch, part, i, ring)
+    horizon.crossing_a_ring(@land(), part.direction(i), B.line((old horizons)[i]), ring, _known)
+  }
+}
+
 // Takes the fan across a stretch, judging its roofs and cells. `edge` is the boundary that ends it.
 simd fn Sweep.advance(
   edit self,
   edit horizons: [B.Horizon],
   fan: Fan,
-  edge: rays.Boundary,
+  edge: Boundary,
   stretch: Stretch,
   targets: [Target],
+  edit poles: List<(Size, Size)>,
+  edit samplers: [Sampler],
 ) {
-  proved require @view.is_tiled(@octant, stretch)
+  proved require @view.is_tiled(@octant, stretch), fan.is_on(B.grain())
+  proved require are_horizons<B>(@land(), horizons, fan, stretch.near, stretch.near)
+  claim are_horizons<B>(@land(), horizons, fan, stretch.far + 1, stretch.far + 1)
 
   simd512.enable()
 
   // In shadow, every cell is blocked and no horizon changes.
-  @find_lit(horizons, fan, stretch, @house.height + @house.max_pole)
+  margin = @house.height + @house.max_pole
+  @find_lit(horizons, fan, stretch, margin)
   for target in targets {
     position = fan.position_of(target.ray)
-    if not @lit.any(span => span.from <= position < span.to) { @judge(target, horizons[position]) }
-  }
-
-  if @lit.is_empty() { return }
-  wanted = [@samplers[0].rings_in(stretch), @samplers[1].rings_in(stretch)]
-  for index in 0..@lit.size {
-    span = @lit[index]
-    part = fan.part(span.from, span.to)
-    end = min(part.ray(part.count), edge)
-    @band.load(@view, @octant, stretch, part)
-    var next: Size = 0
-    for ring in stretch.near..=stretch.far {
-      // A ring is judged before it's crossed, since only nearer ground can hide it.
-      while targets.get(next) is some(target) and target.ring == ring {
-        if part.first <= target.ray < end { @judge(target, horizons[fan.position_of(target.ray)]) }
-        next += 1
-      }
-
-      bit = u32(1) << (ring - stretch.near)
-      if (wanted[0] | wanted[1]) & bit != 0 {
-        from = rays.first_cell(ring, part.first)
-        to = min(rays.first_cell(ring, end), @view.cells_in_view(@octant, ring))
-        for i, edit sampler in @samplers {
-          if wanted[i] & bit == 0 or from >= to { continue }
-          sampler.add(ring, from, to, (cells, count, edit shades) => {
-            @band.shade(horizons[span.from..], part, ring, cells, count, @house, edit shades)
-          })
-        }
-      }
-
-      @band.prefetch(@view, @octant, ring)
-      @band.cross(edit horizons[span.from..], part, ring)
+    if not @lit.any(span => span.from <= position < span.to) {
+      @judge(target, horizons[position], edit poles)
     }
   }
+
+  proof unlit_rays_are_across<B>(@land(), horizons, fan, stretch, margin, @lit, 0)
+  if @lit.is_empty() { return }
+  wanted = [samplers[0].rings_in(stretch), samplers[1].rings_in(stretch)]
+  for index in 0..@lit.size {
+    invariant are_across<B>(@land(), horizons, fan, stretch, @lit, index, 0)
+
+    span = @lit[index]
+    part = @load(fan, span, stretch)
+    spec before = horizons
+    proof a_span_is_waiting<B>(@land(), horizons, fan, part, stretch, @lit, index, 0)
+    @advance_part(
+      edit horizons[span.from..],
+      part,
+      edge,
+      stretch,
+      targets,
+      wanted,
+      edit poles,
+      edit samplers,
+    )
+    proof a_span_is_across<B>(@land(), before, horizons, fan, part, stretch, @lit, index, 0)
+  }
 }
 
-inline fn Sweep.judge(edit self, target: Target, horizon: B.Horizon) {
-  @poles.push((target.link, B.unpack(horizon).pole_for(target.top, target.ring)))
+// Does that for the rays that are loaded. `wanted` has each sampler's rings.
+inline fn Sweep.advance_part(
+  self,
+  edit horizons: [B.Horizon],
+  part: Fan,
+  edge: Boundary,
+  stretch: Stretch,
+  targets: [Target],
+  wanted: [u32; 2],
+  edit poles: List<(Size, Size)>,
+  edit samplers: [Sampler],
+) {
+  proved require @is_ready(part, stretch)
+  proved require are_horizons<B>(@land(), horizons, part, stretch.near, stretch.near)
+  claim are_horizons<B>(@land(), horizons, part, stretch.far + 1, stretch.far + 1)
+  claim are_later_groups_kept<B>(old horizons, horizons, part)
+
+  end = min(part.ray(part.count), edge)
+  var next: Size = 0
+  for ring in stretch.near..stretch.far + 1 {
+    invariant are_horizons<B>(@land(), horizons, part, ring, ring)
+    invariant are_later_groups_kept<B>(old horizons, horizons, part)
+
+    // A ring is judged before it's crossed, since only nearer ground can hide it.
+    while targets.get(next) is some(target) and target.ring == ring {
+      position = part.position_of(target.ray)
+      if 0 <= position < part.count { @judge(target, horizons[position], edit poles) }
+      next += 1
+    }
+
+    bit = u32(1) << (ring - stretch.near)
+    if (wanted[0] | wanted[1]) & bit != 0 {
+      from = rays.first_cell(ring, part.first)
+      to = min(rays.first_cell(ring, end), @view.cells_in_view(@octant, ring))
+      for i, edit sampler in samplers {
+        if wanted[i] & bit == 0 or from >= to { continue }
+        sampler.add(ring, from, to, (cells, count, edit shades) => {
+          @band.shade(horizons, part, ring, cells, count, @house, edit shades)
+        })
+      }
+    }
+
+    @cross(edit horizons, part, stretch, ring, 0)
+  }
 }
 
-// Returns the horizons of a fan with twice the rays, once the last ring that `fan` serves is
-// crossed.
-simd fn Sweep.refine(edit self, horizons: [B.Horizon], fan: Fan, finer: Fan) -> List<B.Horizon> {
-  proved require parts >> fan.spacing_bits <= @view.room(@octant.out_east, @octant.out_south)
+inline fn Sweep.judge(self, target: Target, packed: B.Horizon, edit poles: List<(Size, Size)>) {
+  poles.push((target.link, B.unpack(packed).pole_for(target.top, target.ring)))
+}
+
+// Returns the horizons of a fan with twice the rays, once `reach`, the last ring that `fan` serves,
+// is crossed. `added` has the new rays.
+simd fn Sweep.refine(
+  edit self,
+  horizons: [B.Horizon],
+  fan: Fan,
+  added: Fan,
+  finer: Fan,
+  reach: Ring,
+) -> List<B.Horizon> {
+  proved require finer.interleaves(fan, added), added.is_on(B.grain())
+  proved require reach <= @view.room(@octant.out_east, @octant.out_south)
+  proved require are_horizons<B>(@land(), horizons, fan, reach + 1, reach + 1)
+  claim are_horizons<B>(@land(), result, finer, reach + 1, reach + 1)
 
   simd512.enable()
-  reach = parts >> fan.spacing_bits
-  starts_old = finer.first == fan.first
-  added = Fan {
-    ..fan,
-    first: finer.ray(Int(starts_old)),
-    count: (finer.count + Int(not starts_old)) / 2,
-  }
-
-  var caught_up = List.filled(added.count + spare_rays, B.pack(sight.open_sky))
-  for i in 0..min(added.count, fan.count) {
-    caught_up[i] = B.pack(@slope_at(added.ray(i), B.unpack(horizons[i]).run))
-  }
-
-  var ring = 1
+  var caught_up = @first_guesses(horizons, fan, added, reach), ring = 1
   while ring <= reach {
-    stretch = @view.stretch(@octant, ring, reach)
-    @find_lit(caught_up, added, stretch, 0)
-    for span in @lit {
-      part = added.part(span.from, span.to)
-      @band.load(@view, @octant, stretch, part)
-      for crossed in stretch.near..=stretch.far {
-        @band.prefetch(@view, @octant, crossed)
-        @band.cross(edit caught_up[span.from..], part, crossed)
-      }
-    }
+    invariant 1 <= ring <= reach + 1 and are_horizons<B>(@land(), caught_up, added, ring, reach + 1)
 
+    stretch = @view.stretch(@octant, ring, reach)
+    @catch_up(edit caught_up, added, stretch, reach + 1)
     ring = stretch.far + 1
   }
 
+  starts_old = finer.first == fan.first
   var merged = List.filled(finer.count + spare_rays, B.pack(sight.open_sky))
   for i in 0..finer.count {
+    invariant every done in 0..i {
+      is_horizon(@land(), finer.direction(done), B.line(merged[done]), reach + 1, reach + 1)
+    }
+
+    proof unfold finer.interleaves(fan, added)
     merged[i] = if (i % 2 == 0) == starts_old { horizons[i / 2] } else { caught_up[i / 2] }
   }
 
   merged
 }
 
+// Starts each new ray with its own ground in the ring that set its neighbor's horizon.
+inline fn Sweep.first_guesses(
+  self,
+  horizons: [B.Horizon],
+  fan: Fan,
+  added: Fan,
+  _reach: Ring,
+) -> List<B.Horizon> {
+  proved require are_horizons<B>(@land(), horizons, fan, _reach + 1, _reach + 1),
+    added.is_on(B.grain())
+  claim are_horizons<B>(@land(), result, added, 1, _reach + 1)
+
+  var guesses = @open_horizons(added)
+  for i in 0..min(added.count, fan.count) {
+    invariant are_horizons<B>(@land(), guesses, added, 1, _reach + 1)
+
+    proof wedge.rays_are_on_the_grain(added, B.grain(), i)
+    guess = @ground_at(added.ray(i), B.unpack(horizons[i]).run)
+    prove is_horizon(@land(), added.direction(i), B.line(guess), 1, _reach + 1)
+    guesses[i] = guess
+  }
+
+  guesses
+}
+
+// Takes new rays across a stretch that has been judged already.
+inline fn Sweep.catch_up(
+  edit self,
+  edit horizons: [B.Horizon],
+  fan: Fan,
+  stretch: Stretch,
+  known: Int,
+) {
+  proved require @view.is_tiled(@octant, stretch), fan.is_on(B.grain()), stretch.far < known
+  proved require are_horizons<B>(@land(), horizons, fan, stretch.near, known)
+  claim are_horizons<B>(@land(), horizons, fan, stretch.far + 1, known)
+
+  @find_lit(horizons, fan, stretch, 0)
+  proof unlit_rays_are_across<B>(@land(), horizons, fan, stretch, 0, @lit, known)
+  for index in 0..@lit.size {
+    invariant are_across<B>(@land(), horizons, fan, stretch, @lit, index, known)
+
+    span = @lit[index]
+    part = @load(fan, span, stretch)
+    spec before = horizons
+    proof a_span_is_waiting<B>(@land(), horizons, fan, part, stretch, @lit, index, known)
+    @cross_stretch(edit horizons[span.from..], part, stretch, known)
+    proof a_span_is_across<B>(@land(), before, horizons, fan, part, stretch, @lit, index, known)
+  }
+}
+
+inline fn Sweep.cross_stretch(
+  self,
+  edit horizons: [B.Horizon],
+  part: Fan,
+  stretch: Stretch,
+  known: Int,
+) {
+  proved require @is_ready(part, stretch), stretch.far < known
+  proved require are_horizons<B>(@land(), horizons, part, stretch.near, known)
+  claim are_horizons<B>(@land(), horizons, part, stretch.far + 1, known)
+  claim are_later_groups_kept<B>(old horizons, horizons, part)
+
+  for ring in stretch.near..stretch.far + 1 {
+    invariant are_horizons<B>(@land(), horizons, part, ring, known)
+    invariant are_later_groups_kept<B>(old horizons, horizons, part)
+
+    @cross(edit horizons, part, stretch, ring, known)
+  }
+}
+
 // The line to the ground where a ray crosses a ring.
-inline fn Sweep.slope_at(self, ray: rays.Direction, ring: Ring) -> Slope {
+inline fn Sweep.ground_at(self, ray: rays.Direction, ring: Ring) -> B.Horizon {
+  proved require B.grain() > 0 and ray % B.grain() == 0
+  claim B.line(result) == horizon.to_ground(@land(), ray, ring)
+
   (cell, part) = ((ray * ring) >> part_bits, (ray * ring) % parts)
   before = @view.ground(@octant, ring, cell)
-  Slope { rise: before * (parts - part) + @view.ground(@octant, ring, cell + 1) * part, run: ring }
+  rise = before * (parts - part) + @view.ground(@octant, ring, cell + 1) * part
+  prove rise == @land().rise(ray, ring)
+  proof a_band_can_hold<B>(@view, @octant, ray, ring)
+  B.pack(Slope { rise, run: ring })
 }

@@ -187,6 +187,12 @@ pub inline fn Fan.part(self, from: Size, to: Size) -> Fan {
   Fan { ..self, first: @ray(from), count: to - from }
 }
 
+// Returns the rays that this lacks, of a fan whose rays are half as far apart.
+pub inline fn Fan.gaps(self, finer: Fan) -> Fan {
+  starts_old = finer.first == @first
+  Fan { ..self, first: finer.ray(Int(starts_old)), count: (finer.count + Int(not starts_old)) / 2 }
+}
+
 // Between these two rings, the rays pass between the cells from `first_cell` to `last_cell`.
 pub inline fn Fan.first_cell(self, near: Ring) -> Size {
   claim result == cell_under(@first, near)

@@ -4,3 +4,46 @@ part of wedge
 pub proof fn rays_are_in_order(fan: Fan, position: Int, later: Int) {
   claim (position <= later) == (fan.direction(position) <= fan.direction(later))
 }
+
+pub proof fn rays_are_on_the_grain(fan: Fan, grain: Int, position: Int) {
+  require fan.is_on(grain)
+  claim fan.direction(position) % grain == 0
+
+  prove fan.direction(position) == (fan.first / grain + position * (fan.spacing() / grain)) * grain
+}
+
+// Every other one of its rays is one of `fan`'s, and the rest are those of `added`.
+pub spec fn Fan.interleaves(self, fan: Fan, added: Fan) -> Bool {
+  opaque
+
+  every i in 0..@count {
+    source = if (i % 2 == 0) == (@first == fan.first) { fan } else { added }
+    i / 2 < source.count and @direction(i) == source.direction(i / 2)
+  }
+}
+
+pub proof fn gaps_fill_a_fan(
+  fan: Fan,
+  finer: Fan,
+  added: Fan,
+  from: Int,
+  to: Int,
+  edge: Int,
+  grain: Int,
+) {
+  require fan.fills(from, to),
+    finer.fills(from, edge),
+    edge <= to,
+    finer.spacing_bits == fan.spacing_bits - 1
+  require added.spacing_bits == fan.spacing_bits,
+    added.first == finer.direction(Int(finer.first == fan.first))
+  require added.count == (finer.count + Int(finer.first != fan.first)) / 2, finer.is_on(grain)
+  claim finer.interleaves(fan, added) and added.is_on(grain)
+
+  rays_are_on_the_grain(finer, grain, Int(finer.first == fan.first))
+  prove fan.spacing() == 2 * finer.spacing()
+  prove added.is_on(grain)
+  unfold fan.fills(from, to)
+  unfold finer.fills(from, edge)
+  prove finer.interleaves(fan, added) by { cases fan.spacing_bits }
+}
