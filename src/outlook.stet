@@ -2,6 +2,7 @@
 // horizons, tiles or wedges.
 import ./coverage { Shade }
 import ./grid { Cell, Grid }
+import ./lengths { Height }
 import ./rays { Octant }
 import ./sight { parts }
 import ./sites { Mast, Spot }
@@ -41,6 +42,8 @@ pub spec fn Outlook.across_of(self, cell: Cell) -> Int {
     + (cell.row - @origin.row) * @octant.across_south
 }
 
+pub spec fn Outlook.has(self, cell: Cell) -> Bool { @octant.has(@ring_of(cell), @across_of(cell)) }
+
 // How far something in a cell is above the antenna, given how far it's above sea level.
 pub spec fn Outlook.offset(self, elevation: Int, ring: Int, across: Int) -> Int {
   elevation - @antenna - fall(ring * @map.cell_size, @earth) - fall(across * @map.cell_size, @earth)
@@ -79,7 +82,7 @@ pub spec fn Outlook.is_pole(self, ray: Int, ring: Int, top: Int, pole: Int) -> B
 // Whether the octant has this roof, and this is its pole.
 pub spec fn Outlook.is_pole_at(self, spot: Spot, pole: Int) -> Bool {
   (ring, across) = (@ring_of(spot.cell()), @across_of(spot.cell()))
-  @octant.has(ring, across)
+  @has(spot.cell())
     and @is_pole(rays.ray_of(ring, across), ring, @offset(spot.top, ring, across), pole)
 }
 
@@ -132,7 +135,7 @@ proof fn raising_keeps_sight(low: Outlook, lift: Int, ray: Int, ring: Int, top: 
 }
 
 // Raising the antenna by `lift` lowers a roof's top by as much.
-pub proof fn raising_shortens_poles(
+proof fn raising_shortens_poles(
   low: Outlook,
   lift: Int,
   ray: Int,
@@ -147,5 +150,44 @@ pub proof fn raising_shortens_poles(
 
   if after > before {
     raising_keeps_sight(low, lift, ray, ring, top + before, top + after - 1)
+  }
+}
+
+pub proof fn a_cell_has_one_octant(one: Outlook, other: Outlook, cell: Cell) {
+  require one.origin == other.origin, one.has(cell), other.has(cell)
+  claim one.octant == other.octant
+
+  cases one.octant, other.octant
+}
+
+pub proof fn a_taller_mast_needs_no_taller_pole(
+  map: Grid,
+  mast: Mast,
+  height: Height,
+  earth: Earth,
+  spot: Spot,
+  before: Int,
+  after: Int,
+) {
+  spec raised = Mast { ..mast, height }
+
+  require height >= mast.height
+  require is_pole_for(map, mast, earth, spot, before), is_pole_for(map, raised, earth, spot, after)
+
+  claim after <= before
+
+  prove every one: Octant {
+    every other: Octant {
+      if Outlook.of(map, mast, earth, one).is_pole_at(spot, before)
+          and Outlook.of(map, raised, earth, other).is_pole_at(spot, after) {
+        after <= before
+      }
+    }
+  } by {
+    low = Outlook.of(map, mast, earth, one)
+    a_cell_has_one_octant(low, Outlook.of(map, raised, earth, other), spot.cell())
+    (ring, across) = (low.ring_of(spot.cell()), low.across_of(spot.cell()))
+    (ray, top) = (rays.ray_of(ring, across), low.offset(spot.top, ring, across))
+    raising_shortens_poles(low, height - mast.height, ray, ring, top, before, after)
   }
 }

@@ -5,13 +5,13 @@ import parallel
 import ./band { House }
 import ./coverage { Coverage, Lattice, Pixels, Window }
 import ./grid { Grid }
-import ./lengths { Point }
+import ./lengths { Height, Point }
 import ./outlook
 import ./rays { Octant }
 import ./roof_index { RoofIndex }
 import ./samples { Samples }
-import ./sites { Mast, Spot }
-import ./sweep
+import ./sites { Mast, Roof, Spot }
+import ./sweep { Findings }
 import ./view { Earth, View, nearer_cells_are_in_view, points_in_range_are_in_view }
 import ./wedge { Target, Wedge }
 
@@ -22,6 +22,36 @@ pub data Link { roof: Size, pole: Size }
 pub spec fn are_in_order(links: [Link]) -> Bool {
   every j in 0..links.size {
     every i in 0..j { links[i].roof < links[j].roof }
+  }
+}
+
+// There's one link for each roof that's on the map and in range, and none for any other. Its pole
+// clears all the ground on the roof's ray, and one a centimetre shorter wouldn't.
+pub spec fn are_links_for(
+  map: Grid,
+  mast: Mast,
+  earth: Earth,
+  roofs: [Roof],
+  links: [Link],
+) -> Bool {
+  are_in_order(links)
+    and (every number, roof in roofs {
+      if roof.spot is not none and mast.reaches(roof.at) {
+        any link in links { link.roof == number }
+      }
+    })
+    and every link in links {
+      roofs.get(link.roof) is some(roof)
+        and mast.reaches(roof.at)
+        and roof.spot is some(spot)
+        and outlook.is_pole_for(map, mast, earth, spot, link.pole)
+    }
+}
+
+// They have every roof that the others do, and need no taller pole for it.
+pub spec fn are_no_worse(links: [Link], others: [Link]) -> Bool {
+  every other in others {
+    any link in links { link.roof == other.roof and link.pole <= other.pole }
   }
 }
 
@@ -61,17 +91,7 @@ pub fn survey(
     grid.cells_apart(point.y - map.south, mast.at.y - map.south, mast.range, map.cell_size)
   }
 
-  // There's a link for each roof that's on the map and in range, and for no other.
-  claim are_in_order(result.links)
-  claim every link in result.links {
-    index.roofs.get(link.roof) is some(roof) and roof.spot is not none and mast.reaches(roof.at)
-  }
-
-  claim every number, roof in index.roofs {
-    if roof.spot is not none and mast.reaches(roof.at) {
-      any link in result.links { link.roof == number }
-    }
-  }
+  claim are_links_for(map, mast, rules.earth, index.roofs, result.links)
 
   view = View.new(map, mast, rules.earth)
   in_range = index.in_range_of(mast, view.window)
@@ -94,9 +114,20 @@ pub fn survey(
 
   samples = [Samples.new(lattices[0], mast.cell), Samples.new(lattices[1], mast.cell)]
   findings = parallel.map(wedges, piece => sweep.sweep(view, piece, rules.house, samples))
+  prove every i, found in findings {
+    sweep.are_poles_for(view.outlook(wedges[i].octant), wedges[i].targets, found.poles)
+  }
+
+  proof wedges_judge_every_roof(view, spots, wedges, findings)
+  gather_poles(edit links, findings, view, spots)
+  prove every i, link in links {
+    outlook.is_pole_for(map, mast, rules.earth, spots[i], link.pole)
+  } by {
+    a_view_has_its_masts_outlook(view, mast, spots[i], link.pole)
+  }
+
   var covered = lattices.map(lattice => view.blocked_coverage(lattice))
   for found in findings {
-    for (link, pole) in found.poles { links[link].pole = pole }
     for i, patch in found.patches { covered[i].paint(patch) }
   }
 
@@ -172,4 +203,46 @@ fn cut_wedges(view: View, spots: [Spot], max_work: Size) -> List<Wedge> {
   }
 
   wedges
+}
+
+// A roof in the mast's own cell is in no wedge, and keeps its pole of 0.
+fn gather_poles(edit links: [Link], findings: [Findings], _view: View, _spots: [Spot]) {
+  proved require are_all_judged(_view, _spots, findings)
+  proved require links.size == _spots.size, every link in links { link.pole == 0 }
+  claim every i, link in links {
+    link.roof == (old links)[i].roof and is_pole_in(_view, _spots[i], link.pole)
+  }
+
+  for number, found in findings {
+    invariant are_settled(_view, _spots, old links, links, findings, number)
+
+    for at, (link, pole) in found.poles {
+      invariant are_settled(_view, _spots, old links, links, findings, number)
+      invariant every done in found.poles[..at] {
+        is_pole_in(_view, _spots[done.0], links[done.0].pole)
+      }
+
+      links[link].pole = pole
+    }
+  }
+}
+
+// Raising a mast never loses a roof, or lengthens its pole. The heights may be equal, so the size
+// of the wedges changes no pole either.
+pub proof fn raising_a_mast_never_loses_a_roof(
+  map: Grid,
+  mast: Mast,
+  height: Height,
+  index: RoofIndex,
+  rules: Rules,
+  work: Size,
+  other_work: Size,
+) {
+  require mast.is_on(map), sites.are_placed(index.roofs, map), height >= mast.height
+
+  spec raised = Mast { ..mast, height }
+  claim if survey(map, mast, index, rules, work) returns before
+      and survey(map, raised, index, rules, other_work) returns after {
+    are_no_worse(after.links, before.links)
+  }
 }

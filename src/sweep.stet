@@ -4,7 +4,7 @@
 // Two things save most of the work. Rays pass over a stretch whose tiles are all below their
 // horizons. And a ray isn't carried until a ring uses it: it then catches up, starting from the
 // ring that set its neighbor's horizon, which hides most of the others.
-part proofs/horizons, proofs/shadows
+part proofs/horizons, proofs/poles, proofs/shadows
 
 import cpu/simd512
 import ./band { Band, House, WideBand, crossing, group_rays, is_loaded, max_rays, spare_rays }
@@ -17,17 +17,34 @@ import ./rays { Boundary, Octant }
 import ./samples { Sampler, Samples }
 import ./sight { Ring, Slope, part_bits, parts }
 import ./view { Skyline, Stretch, View, nearer_cells_are_in_view, no_ground_is_below_the_relief }
-import ./wedge { Fan, Target, Wedge, gaps_fill_a_fan }
+import ./wedge { Fan, Target, Wedge, a_fan_has_a_rings_rays, are_by_ring, gaps_fill_a_fan }
 
 // `poles` has each target's `link` and the pole that it needs, and there's a patch for each
 // lattice.
 pub data Findings { poles: List<(Size, Size)>, patches: List<Patch> }
+
+// Each target has a pole, and each pole is the right one for a target.
+pub spec fn are_poles_for(land: Outlook, targets: [Target], poles: [(Size, Size)]) -> Bool {
+  (every found in poles { is_right(land, targets, found.0, found.1) })
+    and every target in targets { has_pole(poles, target.link) }
+}
+
+pub spec fn is_right(land: Outlook, targets: [Target], link: Int, pole: Int) -> Bool {
+  any target in targets {
+    target.link == link and land.is_pole(target.ray, target.ring, target.top, pole)
+  }
+}
+
+pub spec fn has_pole(poles: [(Size, Size)], link: Int) -> Bool {
+  any found in poles { found.0 == link }
+}
 
 // A sweep starts with the rays that this ring uses.
 const first_reach = 256
 
 pub fn sweep(view: View, wedge: Wedge, house: House, lattices: [Samples; 2]) -> Findings {
   proved require wedge.is_in(view)
+  claim are_poles_for(view.outlook(wedge.octant), wedge.targets, result.poles)
 
   if NarrowBand.of(view, wedge.depth) is some(narrow) {
     sweep_with(narrow, view, wedge, house, lattices)
@@ -61,6 +78,7 @@ fn sweep_with<B: Band>(
 ) -> Findings {
   proved require wedge.is_in(view), wedge.depth * B.grain() <= parts
   proved require band.is_for(view), -view.relief >= B.lowest()
+  claim are_poles_for(view.outlook(wedge.octant), wedge.targets, result.poles)
 
   octant = wedge.octant
   spec land = view.outlook(octant)
@@ -68,7 +86,7 @@ fn sweep_with<B: Band>(
   var samplers = lattices.map(samples => Sampler.new(samples, octant))
   poles.reserve_exact(wedge.targets.size)
 
-  var edge = wedge.to, ring = 1
+  var edge = wedge.to, ring = 1, judged: Size = 0
   var fan = Fan.between(wedge.from, edge, rays.spacing_bits(wedge.depth.clamp(1, first_reach)))
   var horizons = state.open_horizons(fan)
   while ring <= wedge.depth {
@@ -76,6 +94,7 @@ fn sweep_with<B: Band>(
     invariant 1 <= ring <= (parts >> fan.spacing_bits) + 1
     invariant are_horizons<B>(land, horizons, fan, ring, ring)
     invariant are_gone(view, octant, edge, wedge.to, ring)
+    invariant are_judged(land, wedge.targets, judged, ring, poles)
 
     reach = parts >> fan.spacing_bits
     spec last_edge = edge
@@ -99,12 +118,16 @@ fn sweep_with<B: Band>(
     proof dropping_rays<B>(land, horizons, wider, fan, wedge.from, last_edge, edge, ring)
     proof a_band_can_carry<B>(fan, wedge.from, edge)
     stretch = view.stretch(octant, ring, min(reach, wedge.depth))
-    waiting = wedge.targets[poles.size..]
-    targets = waiting[..waiting.find_where(target => target.ring > stretch.far) else waiting.size]
+    reached = end_of_stretch(wedge.targets, judged, stretch)
+    proof targets_are_carried(view, wedge, fan, edge, stretch, judged, reached, poles)
+    spec earlier = poles
+    targets = wedge.targets[judged..reached]
     state.advance(edit horizons, fan, edge, stretch, targets, edit poles, edit samplers)
-    ring = stretch.far + 1
+    proof a_stretch_is_judged(land, wedge.targets, judged, reached, stretch, earlier, poles)
+    (ring, judged) = (stretch.far + 1, reached)
   }
 
+  proof all_are_judged(view, wedge, judged, ring, poles)
   var patches = List<Patch>()
   for sampler in take samplers { patches.push(sampler.finish()) }
   Findings { poles, patches }
@@ -124,6 +147,14 @@ inline fn narrow_edge(
   narrowed = min(edge, view.edge(octant, ring))
   proof rays_stay_gone(view, octant, narrowed, edge, _end, ring)
   narrowed
+}
+
+// Returns the position of the first target from `start` on that's beyond the stretch.
+inline fn end_of_stretch(targets: [Target], start: Size, stretch: Stretch) -> Size {
+  claim is_end_of_stretch(targets, start, result, stretch)
+
+  waiting = targets[start..]
+  start + (waiting.find_where(target => target.ring > stretch.far) else waiting.size)
 }
 
 // The horizons of rays that have crossed nothing.
@@ -285,6 +316,10 @@ simd fn Sweep.advance(
 ) {
   proved require @view.is_tiled(@octant, stretch), fan.is_on(B.grain())
   proved require are_horizons<B>(@land(), horizons, fan, stretch.near, stretch.near)
+  proved require are_in_stretch(@land(), targets, stretch),
+    every target in targets { fan.has(target.ray) }
+  claim are_added(@land(), targets, old poles, poles)
+  claim every target in targets { has_pole(poles, target.link) }
   claim are_horizons<B>(@land(), horizons, fan, stretch.far + 1, stretch.far + 1)
 
   simd512.enable()
@@ -292,22 +327,21 @@ simd fn Sweep.advance(
   // In shadow, every cell is blocked and no horizon changes.
   margin = @house.height + @house.max_pole
   @find_lit(horizons, fan, stretch, margin)
-  for target in targets {
-    position = fan.position_of(target.ray)
-    if not @lit.any(span => span.from <= position < span.to) {
-      @judge(target, horizons[position], edit poles)
-    }
-  }
-
+  @judge_in_shadow(horizons, fan, stretch, margin, targets, edit poles)
   proof unlit_rays_are_across<B>(@land(), horizons, fan, stretch, margin, @lit, 0)
   if @lit.is_empty() { return }
   wanted = [samplers[0].rings_in(stretch), samplers[1].rings_in(stretch)]
   for index in 0..@lit.size {
     invariant are_across<B>(@land(), horizons, fan, stretch, @lit, index, 0)
+    invariant are_added(@land(), targets, old poles, poles)
+    invariant every target in targets {
+      is_lit(@lit, index, fan.position(target.ray)) or has_pole(poles, target.link)
+    }
 
     span = @lit[index]
     part = @load(fan, span, stretch)
-    spec before = horizons
+    spec (before, earlier) = (horizons, poles)
+    proof targets_are_found_in_a_part(targets, part, fan, span)
     proof a_span_is_waiting<B>(@land(), horizons, fan, part, stretch, @lit, index, 0)
     @advance_part(
       edit horizons[span.from..],
@@ -319,6 +353,7 @@ simd fn Sweep.advance(
       edit poles,
       edit samplers,
     )
+    proof adding_more(@land(), targets, old poles, earlier, poles)
     proof a_span_is_across<B>(@land(), before, horizons, fan, part, stretch, @lit, index, 0)
   }
 }
@@ -337,21 +372,27 @@ inline fn Sweep.advance_part(
 ) {
   proved require @is_ready(part, stretch)
   proved require are_horizons<B>(@land(), horizons, part, stretch.near, stretch.near)
+  proved require are_in_stretch(@land(), targets, stretch), are_in_step(targets, part)
+  claim are_added(@land(), targets, old poles, poles)
+  claim every target in targets {
+    if part.has(target.ray) { has_pole(poles, target.link) }
+  }
+
   claim are_horizons<B>(@land(), horizons, part, stretch.far + 1, stretch.far + 1)
   claim are_later_groups_kept<B>(old horizons, horizons, part)
 
   end = min(part.ray(part.count), edge)
   var next: Size = 0
   for ring in stretch.near..stretch.far + 1 {
+    invariant are_added(@land(), targets, old poles, poles)
+    invariant are_passed(targets, next, part, ring, poles)
     invariant are_horizons<B>(@land(), horizons, part, ring, ring)
     invariant are_later_groups_kept<B>(old horizons, horizons, part)
 
     // A ring is judged before it's crossed, since only nearer ground can hide it.
-    while targets.get(next) is some(target) and target.ring == ring {
-      position = part.position_of(target.ray)
-      if 0 <= position < part.count { @judge(target, horizons[position], edit poles) }
-      next += 1
-    }
+    spec earlier = poles
+    next = @judge_ring(horizons, part, stretch, ring, targets, next, edit poles)
+    proof adding_more(@land(), targets, old poles, earlier, poles)
 
     bit = u32(1) << (ring - stretch.near)
     if (wanted[0] | wanted[1]) & bit != 0 {
@@ -369,8 +410,85 @@ inline fn Sweep.advance_part(
   }
 }
 
-inline fn Sweep.judge(self, target: Target, packed: B.Horizon, edit poles: List<(Size, Size)>) {
-  poles.push((target.link, B.unpack(packed).pole_for(target.top, target.ring)))
+// Judges the targets in one ring that are on these rays. They start at `first`, and it returns
+// where the next ring's do.
+inline fn Sweep.judge_ring(
+  self,
+  horizons: [B.Horizon],
+  part: Fan,
+  _stretch: Stretch,
+  ring: Ring,
+  targets: [Target],
+  first: Size,
+  edit poles: List<(Size, Size)>,
+) -> Size {
+  proved require are_horizons<B>(@land(), horizons, part, ring, ring)
+  proved require are_in_stretch(@land(), targets, _stretch), are_in_step(targets, part)
+  proved require are_passed(targets, first, part, ring, poles)
+  claim are_passed(targets, result, part, ring + 1, poles)
+  claim are_added(@land(), targets, old poles, poles)
+
+  var next = first
+  while targets.get(next) is some(target) and target.ring == ring {
+    invariant are_passed(targets, next, part, ring, poles)
+    invariant are_added(@land(), targets, old poles, poles)
+
+    position = part.position_of(target.ray)
+    if 0 <= position < part.count { @judge(targets, next, horizons[position], edit poles) }
+    next += 1
+  }
+
+  next
+}
+
+inline fn Sweep.judge_in_shadow(
+  self,
+  horizons: [B.Horizon],
+  fan: Fan,
+  _stretch: Stretch,
+  _margin: Size,
+  targets: [Target],
+  edit poles: List<(Size, Size)>,
+) {
+  proved require are_horizons<B>(@land(), horizons, fan, _stretch.near, _stretch.near)
+  proved require are_unlit_in_shadow<B>(@land(), horizons, fan, _stretch, _margin, @lit, fan.count)
+  proved require are_in_stretch(@land(), targets, _stretch),
+    every target in targets { fan.has(target.ray) }
+  claim are_added(@land(), targets, old poles, poles)
+  claim every target in targets {
+    is_lit(@lit, 0, fan.position(target.ray)) or has_pole(poles, target.link)
+  }
+
+  for number, target in targets {
+    invariant are_added(@land(), targets, old poles, poles)
+    invariant every i in 0..number {
+      is_lit(@lit, 0, fan.position(targets[i].ray)) or has_pole(poles, targets[i].link)
+    }
+
+    position = fan.position_of(target.ray)
+    if @lit.any(span => span.from <= position < span.to) { continue }
+    spec (line, near, far) = (B.line(horizons[position]), _stretch.near, _stretch.far)
+    proof horizon.passing_over_shadow(@land(), target.ray, line, near, far, _margin, target.ring, 0)
+    @judge(targets, number, horizons[position], edit poles)
+  }
+}
+
+inline fn Sweep.judge(
+  self,
+  targets: [Target],
+  number: Size,
+  packed: B.Horizon,
+  edit poles: List<(Size, Size)>,
+) {
+  proved require targets.get(number) is some(one)
+    and horizon.is_above_ground(@land(), one.ring, one.top)
+    and is_horizon(@land(), one.ray, B.line(packed), one.ring, one.ring)
+  claim are_added(@land(), targets, old poles, poles) and has_pole(poles, targets[number].link)
+
+  (target, slope) = (targets[number], B.unpack(packed))
+  pole = slope.pole_for(target.top, target.ring)
+  proof the_pole_over_the_horizon(@land(), target, slope, pole)
+  poles.push((target.link, pole))
 }
 
 // Returns the horizons of a fan with twice the rays, once `reach`, the last ring that `fan` serves,

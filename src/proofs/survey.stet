@@ -30,7 +30,7 @@ spec fn is_swept(wedges: [Wedge], link: Int) -> Bool {
   any piece in wedges { has_link(piece.targets, link) }
 }
 
-proof fn roofs_in_range_are_in_view(view: View, mast: Mast, roof: sites.Roof) {
+proof fn roofs_in_range_are_in_view(view: View, mast: Mast, roof: Roof) {
   spec map = view.map
   spec radius = mast.range.ceil_div(map.cell_size)
 
@@ -70,5 +70,132 @@ proof fn targets_are_in_view(view: View, octant: Octant, spots: [Spot], targets:
     target.is_in(view, octant) and octant.boundaries().0 <= target.ray < octant.boundaries().1
   } by {
     a_target_is_in_view(view, octant, spots[target.link], target)
+  }
+}
+
+spec fn is_pole_in(view: View, spot: Spot, pole: Int) -> Bool {
+  opaque
+
+  claim if spot.cell() == view.origin { result == (pole == 0) }
+
+  if spot.cell() == view.origin { return pole == 0 }
+  any octant: Octant { view.outlook(octant).is_pole_at(spot, pole) }
+}
+
+spec fn are_all_judged(view: View, spots: [Spot], findings: [Findings]) -> Bool {
+  (every found in findings {
+    every pole in found.poles {
+      pole.0 < spots.size and is_pole_in(view, spots[pole.0], pole.1)
+    }
+  })
+    and every link, spot in spots {
+      spot.cell() == view.origin or any found in findings { sweep.has_pole(found.poles, link) }
+    }
+}
+
+// The links for the mast's own cell are right, and so are those in the first `count` findings.
+spec fn are_settled(
+  view: View,
+  spots: [Spot],
+  before: [Link],
+  links: [Link],
+  findings: [Findings],
+  count: Int,
+) -> Bool {
+  links.size == spots.size
+    and before.size == spots.size
+    and count <= findings.size
+    and every i, link in links {
+      link.roof == before[i].roof
+        and if spots[i].cell() == view.origin
+            or (any done in 0..count { sweep.has_pole(findings[done].poles, i) }) {
+              is_pole_in(view, spots[i], link.pole)
+            }
+    }
+}
+
+proof fn a_targets_pole_is_its_roofs(
+  view: View,
+  spots: [Spot],
+  piece: Wedge,
+  link: Size,
+  pole: Int,
+) {
+  require are_targets_for(view, piece.octant, spots, piece.targets)
+  require sweep.is_right(view.outlook(piece.octant), piece.targets, link, pole)
+  claim link < spots.size and is_pole_in(view, spots[link], pole)
+
+  prove link < spots.size and view.outlook(piece.octant).is_pole_at(spots[link], pole)
+}
+
+proof fn wedges_judge_every_roof(view: View, spots: [Spot], wedges: [Wedge], findings: [Findings]) {
+  require every piece in wedges { are_targets_for(view, piece.octant, spots, piece.targets) }
+  require every link, spot in spots { spot.cell() == view.origin or is_swept(wedges, link) }
+  require findings.size == wedges.size
+  require every i, found in findings {
+    sweep.are_poles_for(view.outlook(wedges[i].octant), wedges[i].targets, found.poles)
+  }
+
+  claim are_all_judged(view, spots, findings)
+
+  prove every i, found in findings {
+    every pole in found.poles {
+      pole.0 < spots.size and is_pole_in(view, spots[pole.0], pole.1)
+    }
+  } by {
+    a_targets_pole_is_its_roofs(view, spots, wedges[i], pole.0, pole.1)
+  }
+
+  prove every i, piece in wedges {
+    every target in piece.targets { sweep.has_pole(findings[i].poles, target.link) }
+  }
+}
+
+proof fn a_view_has_its_masts_outlook(view: View, mast: Mast, spot: Spot, pole: Int) {
+  require view.origin == mast.cell,
+    view.antenna == view.map.height(mast.cell.column, mast.cell.row) + mast.height
+  require is_pole_in(view, spot, pole)
+  claim outlook.is_pole_for(view.map, mast, view.earth, spot, pole)
+
+  prove every octant: Octant {
+    identical(view.outlook(octant), outlook.Outlook.of(view.map, mast, view.earth, octant))
+  }
+}
+
+proof fn taller_masts_have_no_worse_links(
+  map: Grid,
+  mast: Mast,
+  taller: Mast,
+  earth: Earth,
+  roofs: [Roof],
+  before: [Link],
+  after: [Link],
+) {
+  about are_links_for(map, mast, earth, roofs, before),
+    are_links_for(map, taller, earth, roofs, after)
+  spec height = taller.height
+
+  require height >= mast.height, taller == Mast { ..mast, height }
+  require are_links_for(map, mast, earth, roofs, before),
+    are_links_for(map, taller, earth, roofs, after)
+
+  claim are_no_worse(after, before)
+
+  prove every link in before {
+    any raised in after { raised.roof == link.roof }
+  } by {
+    prove taller.reaches(roofs[link.roof].at)
+  }
+
+  prove every link in before {
+    every raised in after {
+      if raised.roof == link.roof { raised.pole <= link.pole }
+    }
+  } by {
+    if roofs[link.roof].spot is some(spot) {
+      outlook.a_taller_mast_needs_no_taller_pole(
+        map, mast, height, earth, spot, link.pole, raised.pole,
+      )
+    }
   }
 }

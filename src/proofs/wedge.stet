@@ -47,3 +47,24 @@ pub proof fn gaps_fill_a_fan(
   unfold finer.fills(from, edge)
   prove finer.interleaves(fan, added) by { cases fan.spacing_bits }
 }
+
+pub proof fn a_ray_is_found_in_a_part(part: Fan, whole: Fan, from: Int, to: Int, ray: Int) {
+  require part.is_part_of(whole, from, to)
+  claim part.position(ray) == whole.position(ray) - from by { cases whole.spacing_bits }
+  claim part.direction(part.position(ray)) == whole.direction(whole.position(ray)) by {
+    cases whole.spacing_bits
+  }
+}
+
+// A fan has the rays of every ring out to its reach.
+pub proof fn a_fan_has_a_rings_rays(fan: Fan, from: Int, to: Int, ring: Ring, ray: Int) {
+  require fan.fills(from, to), from <= ray < to
+  require ring <= sight.parts >> fan.spacing_bits, ray % (1 << rays.spacing_bits(ring)) == 0
+  claim fan.has(ray)
+
+  bits = rays.spacing_bits(ring)
+  prove bits >= fan.spacing_bits by { cases bits }
+  prove ray % fan.spacing() == 0 by { cases fan.spacing_bits }
+  unfold fan.fills(from, to)
+  cases fan.spacing_bits
+}
