@@ -36,8 +36,41 @@ pub fn Window.shrink(self, longest: Pixels) -> Size { max(@columns, @rows).ceil_
 // The cells where some of the map's columns and rows cross. Both lists are in rising order.
 pub data Lattice { columns: List<Size>, rows: List<Size> }
 
+pub spec fn are_rising(lines: [Size], limit: Int) -> Bool {
+  every j, line in lines {
+    line < limit and every i in 0..j { lines[i] < line }
+  }
+}
+
+pub spec fn Lattice.is_on(self, map: Grid) -> Bool {
+  are_rising(@columns, map.columns) and are_rising(@rows, map.rows)
+}
+
+// Its cells' places count from 0, row by row.
+pub spec fn Lattice.count(self) -> Int { @columns.size * @rows.size }
+
+pub spec fn Lattice.cell(self, place: Int) -> Cell {
+  opaque
+
+  width = max(@columns.size, 1)
+  Cell { column: @columns.get(place % width) else 0, row: @rows.get(place / width) else 0 }
+}
+
+pub proof fn a_cell_has_a_place(lattice: Lattice, x: Int, y: Int) {
+  require 0 <= x < lattice.columns.size, 0 <= y < lattice.rows.size
+
+  spec place = y * lattice.columns.size + x
+  claim 0 <= place < lattice.count()
+  claim lattice.cell(place) == Cell { column: lattice.columns[x], row: lattice.rows[y] }
+
+  prove place / lattice.columns.size == y and place % lattice.columns.size == x
+}
+
 // The cells that a picture shows. A pixel that covers several shows the one in its middle.
 pub fn Lattice.of(window: Window, longest: Pixels) -> Lattice {
+  claim are_rising(result.columns, window.left + window.columns)
+  claim are_rising(result.rows, window.top + window.rows)
+
   shrink = window.shrink(longest)
   Lattice {
     columns: middles(window.left, window.columns, shrink),
@@ -46,6 +79,13 @@ pub fn Lattice.of(window: Window, longest: Pixels) -> Lattice {
 }
 
 fn middles(first: Size, count: Size, shrink: Size) -> List<Size> {
+  require shrink > 0
+  claim are_rising(result, first + count)
+
+  prove every j in 0..count.ceil_div(shrink) {
+    j * shrink < count and every i in 0..j { i * shrink + shrink <= j * shrink }
+  }
+
   List.filled_by(count.ceil_div(shrink), i => first + min(i * shrink + shrink / 2, count - 1))
 }
 
@@ -59,6 +99,11 @@ pub fn Lattice.within(self, window: Window) -> Lattice {
 }
 
 pub fn count_below(lines: [Size], limit: Int) -> Size {
+  claim result <= lines.size
+  claim if are_rising(lines, grid.max_side) {
+    every i, line in lines { (i < result) == (line < limit) }
+  }
+
   lines.partition_point(line => line < limit)
 }
 
@@ -100,17 +145,112 @@ pub data Run { start: Size, count: Size }
 // of the runs, each of which moves by `stride` from one to the next.
 pub data Patch { stride: Int, runs: List<Run> = [], shades: List<ShadeCode> = [] }
 
-pub fn Coverage.paint(edit self, patch: Patch) {
-  var offset: Size = 0
-  for run in patch.runs {
-    shades = patch.shades[offset..offset + run.count]
-    if patch.stride == 1 {
-      @shades[run.start..run.start + run.count].copy_from(shades)
-    } else {
-      for i, shade in shades { @shades[run.start + i * patch.stride] = shade }
-    }
+spec fn places_of(runs: [Run], stride: Int) -> [Int] {
+  runs.flat_map(run => range_list(0, run.count).map(i => run.start + i * stride))
+}
 
+// Where each of its shades belongs.
+pub spec fn Patch.places(self) -> [Int] {
+  opaque
+
+  places_of(@runs, @stride)
+}
+
+pub proof fn one_more_run(before: Patch, after: Patch, run: Run) {
+  require after.runs == before.runs + [run], after.stride == before.stride
+
+  spec size = before.places().size
+  claim after.places().size == size + run.count
+  claim every i in 0..size { after.places()[i] == before.places()[i] }
+  claim every i in size..size + run.count {
+    after.places()[i] == run.start + (i - size) * after.stride
+  }
+}
+
+// Each place among the first `count` has one of the shades that go there, and the rest are as they
+// were.
+pub spec fn is_painted(
+  before: [ShadeCode],
+  after: [ShadeCode],
+  places: [Int],
+  shades: [ShadeCode],
+  count: Int,
+) -> Bool {
+  before.size == after.size
+    and count <= places.size
+    and count <= shades.size
+    and every place, shade in after {
+      (any i in 0..count { places[i] == place and shades[i] == shade })
+        or (shade == before[place] and every i in 0..count { places[i] != place })
+    }
+}
+
+pub fn Coverage.paint(edit self, patch: Patch) {
+  spec places = patch.places()
+  claim is_painted(old @shades, @shades, places, patch.shades, places.size)
+
+  var offset: Size = 0
+  for number, run in patch.runs {
+    invariant offset == places_of(patch.runs[..number], patch.stride).size
+    invariant is_painted(old @shades, @shades, places, patch.shades, offset)
+
+    proof a_runs_places(patch, number)
+    paint_run(edit @shades, patch, run, offset)
     offset += run.count
+  }
+}
+
+proof fn a_runs_places(patch: Patch, number: Size) {
+  require number < patch.runs.size
+
+  spec run = patch.runs[number]
+  spec offset = places_of(patch.runs[..number], patch.stride).size
+  claim places_of(patch.runs[..number + 1], patch.stride).size == offset + run.count
+  claim is_run_at(patch, run, offset)
+
+  (earlier, later) = (patch.runs[..number], patch.runs[number + 1..])
+  prove patch.runs == earlier + [run] + later
+  prove patch.places()
+    == places_of(earlier, patch.stride)
+      + places_of([run], patch.stride)
+      + places_of(later, patch.stride)
+}
+
+spec fn is_run_at(patch: Patch, run: Run, offset: Int) -> Bool {
+  0 <= offset
+    and offset + run.count <= patch.places().size
+    and every i in offset..offset + run.count {
+      patch.places()[i] == run.start + (i - offset) * patch.stride
+    }
+}
+
+inline fn paint_run(edit all: [ShadeCode], patch: Patch, run: Run, offset: Size) {
+  spec places = patch.places()
+  proved require is_run_at(patch, run, offset)
+  claim offset + run.count <= patch.shades.size
+  claim every place, shade in all {
+    (any i in offset..offset + run.count { places[i] == place and patch.shades[i] == shade })
+      or (shade == (old all)[place]
+        and every i in offset..offset + run.count { places[i] != place })
+  }
+
+  shades = patch.shades[offset..offset + run.count]
+  if patch.stride == 1 {
+    all[run.start..run.start + run.count].copy_from(shades)
+    prove every place in run.start..run.start + run.count {
+      places[offset + place - run.start] == place
+        and patch.shades[offset + place - run.start] == all[place]
+    }
+  } else {
+    for done, next in shades {
+      invariant every place, shade in all {
+        (any i in offset..offset + done { places[i] == place and patch.shades[i] == shade })
+          or (shade == (old all)[place] and every i in offset..offset + done { places[i] != place })
+      }
+
+      prove places[offset + done] == run.start + done * patch.stride
+      all[run.start + done * patch.stride] = next
+    }
   }
 }
 

@@ -106,6 +106,11 @@ pub spec fn Outlook.shade(
   if @sees(ray, ring, roof + max_pole) { :needs_pole } else { :blocked }
 }
 
+pub spec fn distance_squared(one: Cell, other: Cell) -> Int {
+  (east, south) = (other.column - one.column, other.row - one.row)
+  east * east + south * south
+}
+
 pub proof fn the_earth_only_falls(nearer: Int, further: Int, cell_size: Int, earth: Earth) {
   require 0 <= nearer <= further, cell_size >= 0
   claim fall(nearer * cell_size, earth) <= fall(further * cell_size, earth)

@@ -1,7 +1,7 @@
 // The map as it lies around one mast: in octants and rings, and measured up from the antenna.
 part proofs/view
 
-import ./coverage { Coverage, Lattice, Shade, Window }
+import ./coverage { Coverage, Lattice, Shade, ShadeCode, Window }
 import ./grid { Cell, Grid }
 import ./lengths
 import ./outlook { Outlook, cell_under, fall }
@@ -34,6 +34,10 @@ pub type View {
   // No ground that a sweep reads is further above or below the antenna than this.
   pub readonly relief: Offset,
 
+  // In cells. A center is in range of the center of the mast's cell if it's within the root of
+  // this.
+  pub readonly radius_squared: Size,
+
   // For each ring in range, the last cell whose center is in range of the center of the mast's.
   last_in_range: List<Size>,
 
@@ -55,8 +59,29 @@ pub type View {
   }
 
   claim every ring, last in @last_in_range {
-    ring * ring + last * last <= @outer_radius * @outer_radius
+    last * last <= @radius_squared - ring * ring < (last + 1) * (last + 1)
   }
+  claim @last_in_range.size * @last_in_range.size > @radius_squared
+    or @last_in_range.size >= max(@map.columns, @map.rows)
+  claim @radius_squared <= @outer_radius * @outer_radius
+
+// Whether a cell is on the map, and its center is in range.
+pub spec fn View.shows(self, octant: Octant, ring: Int, across: Int) -> Bool {
+  opaque
+
+  claim if result { @has(octant, ring, across) }
+
+  ring <= @room(octant.out_east, octant.out_south)
+    and 0 <= across <= @room(octant.across_east, octant.across_south)
+    and ring * ring + across * across <= @radius_squared
+}
+
+pub spec fn View.first_shade(self, cell: Cell) -> Shade {
+  opaque
+
+  if cell == @origin { return :in_sight }
+  if outlook.distance_squared(@origin, cell) <= @radius_squared { :blocked } else { :out_of_range }
+}
 
 pub spec fn View.outlook(self, octant: Octant) -> Outlook {
   Outlook { map: @map, origin: @origin, antenna: @antenna, earth: @earth, octant }
@@ -84,6 +109,7 @@ pub fn View.new(map: Grid, mast: Mast, earth: Earth) -> View {
   from map
   claim identical(result.map, map) and result.origin == mast.cell and result.earth == earth
   claim result.antenna == map.height(mast.cell.column, mast.cell.row) + mast.height
+  claim result.radius_squared == mast.range * mast.range / map.cell_size / map.cell_size
   claim result.outer_radius == mast.range.ceil_div(map.cell_size) + 2
   claim result.window == Window.around(mast.cell, mast.range.ceil_div(map.cell_size), map)
 
@@ -107,6 +133,7 @@ pub fn View.new(map: Grid, mast: Mast, earth: Earth) -> View {
 
   outer_radius = mast.range.ceil_div(map.cell_size) + 2
   proof radius_is_within(mast.range, map.cell_size)
+  proof the_next_ring_is_out_of_range(mast.range, map.cell_size)
   View {
     map,
     origin: mast.cell,
@@ -114,6 +141,7 @@ pub fn View.new(map: Grid, mast: Mast, earth: Earth) -> View {
     earth,
     drops,
     relief,
+    radius_squared,
     last_in_range: List.filled_by(last_ring, ring => (radius_squared - ring * ring).isqrt()),
     outer_radius,
     window: Window.around(mast.cell, mast.range.ceil_div(map.cell_size), map),
@@ -123,21 +151,50 @@ pub fn View.new(map: Grid, mast: Mast, earth: Earth) -> View {
 // Returns a lattice's cells as they are before a sweep. The mast's own is in sight, and the rest
 // are blocked if their centers are in range.
 pub fn View.blocked_coverage(self, take lattice: Lattice) -> Coverage {
-  var covered = Coverage.empty(lattice)
-  (columns, middle) = (covered.lattice.columns[..], @origin.column)
-  for i, row in covered.lattice.rows {
-    // Roofs in this row may be in range, though no center is.
-    half = @last_in_range.get((row - @origin.row).abs()) else continue
-    from = coverage.count_below(columns, middle - half)
-    to = coverage.count_below(columns, middle + half + 1)
-    edit shades = covered.shades.chunk(i, columns.size)
-    shades[from..to].fill(Shade.blocked.code())
-    if row == @origin.row and columns.find(middle) is some(own) {
-      shades[own] = Shade.in_sight.code()
+  claim result.lattice == lattice
+  claim every place, shade in result.shades {
+    if lattice.is_on(@map) { shade == Int(@first_shade(lattice.cell(place))) }
+  }
+
+  width = lattice.columns.size
+  var shades = List<ShadeCode>.filled(width * lattice.rows.size, Shade.out_of_range.code())
+  for y, row in lattice.rows {
+    invariant y * width <= shades.size
+      and every place in y * width..shades.size { shades[place] == Int(Shade.out_of_range) }
+    invariant every place in 0..y * width {
+      if lattice.is_on(@map) { shades[place] == Int(@first_shade(lattice.cell(place))) }
+    }
+
+    @block_row(lattice.columns, row, edit shades.chunk(y, width))
+    prove every place in y * width..y * width + width {
+      if lattice.is_on(@map) { shades[place] == Int(@first_shade(lattice.cell(place))) }
+    } by {
+      coverage.a_cell_has_a_place(lattice, place - y * width, y)
     }
   }
 
-  covered
+  Coverage { lattice, shades }
+}
+
+inline fn View.block_row(self, columns: [Size], row: Size, edit shades: [ShadeCode]) {
+  proved require shades.size == columns.size,
+    every shade in shades { shade == Int(Shade.out_of_range) }
+  claim every x, column in columns {
+    if row < @map.rows and coverage.are_rising(columns, @map.columns) {
+      shades[x] == Int(@first_shade(Cell { column, row }))
+    }
+  } by {
+    the_last_in_range_is_exact(self, (row - @origin.row).abs(), (column - @origin.column).abs())
+  }
+
+  // Roofs in this row may be in range, though no center is.
+  half = @last_in_range.get((row - @origin.row).abs()) else return
+  from = coverage.count_below(columns, @origin.column - half)
+  to = coverage.count_below(columns, @origin.column + half + 1)
+  shades[from..to].fill(Shade.blocked.code())
+  if row == @origin.row and columns.find(@origin.column) is some(own) {
+    shades[own] = Shade.in_sight.code()
+  }
 }
 
 pub inline fn View.cell(self, octant: Octant, ring: Ring, across: Size) -> Cell {
@@ -165,7 +222,9 @@ pub inline fn View.room(self, east: Int, south: Int) -> Size {
 
 // How many of a ring's cells, counting from the axis, are both on the map and in range.
 pub fn View.cells_in_view(self, octant: Octant, ring: Ring) -> Size {
-  claim every across in 0..result { @has(octant, ring, across) }
+  claim every across: Size { (across < result) == @shows(octant, ring, across) } by {
+    the_last_in_range_is_exact(self, ring, across)
+  }
 
   if ring >= @last_in_range.size or ring > @room(octant.out_east, octant.out_south) { return 0 }
   min(@last_in_range[ring], @room(octant.across_east, octant.across_south)) + 1
@@ -174,10 +233,15 @@ pub fn View.cells_in_view(self, octant: Octant, ring: Ring) -> Size {
 // Returns a ring past which no ray from `boundary` on has a cell in view.
 pub fn View.depth(self, octant: Octant, boundary: Boundary) -> Size {
   claim result <= @room(octant.out_east, octant.out_south)
+  claim not @shows(octant, result + 1, cell_under(boundary, result + 1))
 
   // Those rays' cells only move away from the axis as the view narrows, so this can be a search.
   var inside: Size = 0, outside: Size = @last_in_range.size
+  proof the_last_in_range_is_exact(self, outside, cell_under(boundary, outside))
   while outside - inside > 1 {
+    invariant inside < outside and not @shows(octant, outside, cell_under(boundary, outside))
+    invariant inside <= @room(octant.out_east, octant.out_south)
+
     ring = (inside + outside) / 2
     if boundary * ring / parts < @cells_in_view(octant, ring) {
       inside = ring

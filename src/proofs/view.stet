@@ -134,3 +134,35 @@ proof fn one_more_cell_each_way(east: Int, south: Int, columns: Int, rows: Int, 
   prove columns <= radius and rows <= radius
   prove east * east <= (columns + 1) * (columns + 1) and south * south <= (rows + 1) * (rows + 1)
 }
+
+proof fn the_next_ring_is_out_of_range(range: lengths.Range, size: lengths.CellSize) {
+  spec ring = range / size + 1
+  claim ring * ring > range * range / size / size
+
+  prove range < ring * size
+  prove range * range < (ring * size) * (ring * size)
+  whole_squares_are_enough(ring * ring, range, size)
+}
+
+pub proof fn whole_squares_are_enough(squares: Int, range: lengths.Range, size: lengths.CellSize) {
+  claim (squares <= range * range / size / size) == (squares * size * size <= range * range)
+
+  prove (squares <= range * range / size / size) == (squares * size <= range * range / size)
+}
+
+proof fn the_last_in_range_is_exact(view: View, ring: Int, across: Int) {
+  require ring >= 0, across >= 0
+  claim ring >= max(view.map.columns, view.map.rows)
+    or (ring * ring + across * across <= view.radius_squared)
+      == (view.last_in_range.get(ring) is some(last) and across <= last)
+
+  if view.last_in_range.get(ring) is some(last) {
+    prove if across <= last {
+      across * across <= last * last
+    } else {
+      (last + 1) * (last + 1) <= across * across
+    }
+  } else {
+    prove view.last_in_range.size * view.last_in_range.size <= ring * ring
+  }
+}
