@@ -62,6 +62,7 @@ type Sweep<B: Band> {
   octant: Octant,
   house: House,
   band: B,
+  samplers: [Sampler; 2],
   skyline: Skyline = Skyline.new(),
   lit: List<Span> = [],
 }
@@ -82,8 +83,9 @@ fn sweep_with<B: Band>(
 
   octant = wedge.octant
   spec land = view.outlook(octant)
-  var state = Sweep { view, octant, house, band }, poles = List<(Size, Size)>()
-  var samplers = lattices.map(samples => Sampler.new(samples, octant))
+  samplers = [Sampler.new(lattices[0], octant), Sampler.new(lattices[1], octant)]
+  var state = Sweep { view, octant, house, band, samplers }
+  var poles = List<(Size, Size)>(), patches = samplers.map(sampler => sampler.empty_patch())
   poles.reserve_exact(wedge.targets.size)
 
   var edge = wedge.to, ring = 1, judged: Size = 0
@@ -122,14 +124,12 @@ fn sweep_with<B: Band>(
     proof targets_are_carried(view, wedge, fan, edge, stretch, judged, reached, poles)
     spec earlier = poles
     targets = wedge.targets[judged..reached]
-    state.advance(edit horizons, fan, edge, stretch, targets, edit poles, edit samplers)
+    state.advance(edit horizons, fan, edge, stretch, targets, edit poles, edit patches)
     proof a_stretch_is_judged(land, wedge.targets, judged, reached, stretch, earlier, poles)
     (ring, judged) = (stretch.far + 1, reached)
   }
 
   proof all_are_judged(view, wedge, judged, ring, poles)
-  var patches = List<Patch>()
-  for sampler in take samplers { patches.push(sampler.finish()) }
   Findings { poles, patches }
 }
 
@@ -312,7 +312,7 @@ simd fn Sweep.advance(
   stretch: Stretch,
   targets: [Target],
   edit poles: List<(Size, Size)>,
-  edit samplers: [Sampler],
+  edit patches: [Patch],
 ) {
   proved require @view.is_tiled(@octant, stretch), fan.is_on(B.grain())
   proved require are_horizons<B>(@land(), horizons, fan, stretch.near, stretch.near)
@@ -330,7 +330,7 @@ simd fn Sweep.advance(
   @judge_in_shadow(horizons, fan, stretch, margin, targets, edit poles)
   proof unlit_rays_are_across<B>(@land(), horizons, fan, stretch, margin, @lit, 0)
   if @lit.is_empty() { return }
-  wanted = [samplers[0].rings_in(stretch), samplers[1].rings_in(stretch)]
+  wanted = [@samplers[0].rings_in(stretch), @samplers[1].rings_in(stretch)]
   for index in 0..@lit.size {
     invariant are_across<B>(@land(), horizons, fan, stretch, @lit, index, 0)
     invariant are_added(@land(), targets, old poles, poles)
@@ -351,7 +351,7 @@ simd fn Sweep.advance(
       targets,
       wanted,
       edit poles,
-      edit samplers,
+      edit patches,
     )
     proof adding_more(@land(), targets, old poles, earlier, poles)
     proof a_span_is_across<B>(@land(), before, horizons, fan, part, stretch, @lit, index, 0)
@@ -368,7 +368,7 @@ inline fn Sweep.advance_part(
   targets: [Target],
   wanted: [u32; 2],
   edit poles: List<(Size, Size)>,
-  edit samplers: [Sampler],
+  edit patches: [Patch],
 ) {
   proved require @is_ready(part, stretch)
   proved require are_horizons<B>(@land(), horizons, part, stretch.near, stretch.near)
@@ -398,11 +398,12 @@ inline fn Sweep.advance_part(
     if (wanted[0] | wanted[1]) & bit != 0 {
       from = rays.first_cell(ring, part.first)
       to = min(rays.first_cell(ring, end), @view.cells_in_view(@octant, ring))
-      for i, edit sampler in samplers {
+      for i, edit patch in patches {
         if wanted[i] & bit == 0 or from >= to { continue }
-        sampler.add(ring, from, to, (cells, count, edit shades) => {
-          @band.shade(horizons, part, ring, cells, count, @house, edit shades)
-        })
+        (run, cells) = @samplers[i].run(ring, from, to)
+        if run.count == 0 { continue }
+        patch.runs.push(run)
+        @band.shade(horizons, part, ring, cells, run.count, @house, edit patch.shades)
       }
     }
 
