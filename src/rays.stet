@@ -128,6 +128,7 @@ pub proof fn a_ray_passes_its_cell(octant: Octant, ring: Ring, across: Across) {
 pub inline fn first_cell(ring: Ring, boundary: Boundary) -> Int {
   // So wherever a boundary is, each cell is on the same side of it as its ray.
   claim every across in 0..=ring { (across >= result) == (owner(ring, across) >= boundary) }
+  claim 0 <= result <= ring + 1
 
   spacing = 1 << spacing_bits(ring)
   ray = boundary.round_up(spacing)

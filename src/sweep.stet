@@ -4,10 +4,11 @@
 // Two things save most of the work. Rays pass over a stretch whose tiles are all below their
 // horizons. And a ray isn't carried until a ring uses it: it then catches up, starting from the
 // ring that set its neighbor's horizon, which hides most of the others.
-part proofs/horizons, proofs/poles, proofs/shadows
+part proofs/horizons, proofs/poles, proofs/shades, proofs/shadows
 
 import cpu/simd512
 import ./band { Band, House, WideBand, crossing, group_rays, is_loaded, max_rays, spare_rays }
+import ./chart { Chart }
 import ./coverage { Patch }
 import ./grid
 import ./horizon { Line, is_horizon, is_shadow }
@@ -39,12 +40,32 @@ pub spec fn has_pole(poles: [(Size, Size)], link: Int) -> Bool {
   any found in poles { found.0 == link }
 }
 
+// Each patch has the right shade for each of the wedge's cells that isn't blocked, and no wrong
+// one.
+pub spec fn are_patches_for(
+  view: View,
+  wedge: Wedge,
+  house: House,
+  lattices: [Samples; 2],
+  patches: [Patch],
+) -> Bool {
+  patches.size == 2 and every n in 0..2 {
+    Chart { view, octant: wedge.octant, house, lattice: lattices[n].lattice }.is_patch_for(
+      patches[n],
+      wedge.from,
+      wedge.to,
+    )
+  }
+}
+
 // A sweep starts with the rays that this ring uses.
 const first_reach = 256
 
 pub fn sweep(view: View, wedge: Wedge, house: House, lattices: [Samples; 2]) -> Findings {
   proved require wedge.is_in(view)
+  proved require every each in lattices { each.origin == view.origin }
   claim are_poles_for(view.outlook(wedge.octant), wedge.targets, result.poles)
+  claim are_patches_for(view, wedge, house, lattices, result.patches)
 
   if NarrowBand.of(view, wedge.depth) is some(narrow) {
     sweep_with(narrow, view, wedge, house, lattices)
@@ -67,6 +88,7 @@ type Sweep<B: Band> {
   lit: List<Span> = [],
 }
   claim @band.is_for(@view) and -@view.relief >= B.lowest()
+  claim every sampler in @samplers { sampler.origin == @view.origin and sampler.octant == @octant }
 
 spec fn Sweep.land(self) -> Outlook { @view.outlook(@octant) }
 
@@ -79,7 +101,9 @@ fn sweep_with<B: Band>(
 ) -> Findings {
   proved require wedge.is_in(view), wedge.depth * B.grain() <= parts
   proved require band.is_for(view), -view.relief >= B.lowest()
+  proved require every each in lattices { each.origin == view.origin }
   claim are_poles_for(view.outlook(wedge.octant), wedge.targets, result.poles)
+  claim are_patches_for(view, wedge, house, lattices, result.patches)
 
   octant = wedge.octant
   spec land = view.outlook(octant)
@@ -97,6 +121,10 @@ fn sweep_with<B: Band>(
     invariant are_horizons<B>(land, horizons, fan, ring, ring)
     invariant are_gone(view, octant, edge, wedge.to, ring)
     invariant are_judged(land, wedge.targets, judged, ring, poles)
+    invariant state.can_add_to(patches)
+    invariant every n in 0..2 {
+      state.chart(n).are_done(patches[n], wedge.from, wedge.to, 1, ring)
+    }
 
     reach = parts >> fan.spacing_bits
     spec last_edge = edge
@@ -124,12 +152,16 @@ fn sweep_with<B: Band>(
     proof targets_are_carried(view, wedge, fan, edge, stretch, judged, reached, poles)
     spec earlier = poles
     targets = wedge.targets[judged..reached]
-    state.advance(edit horizons, fan, edge, stretch, targets, edit poles, edit patches)
+    state.advance(edit horizons, fan, wedge.from, edge, stretch, targets, edit poles, edit patches)
     proof a_stretch_is_judged(land, wedge.targets, judged, reached, stretch, earlier, poles)
+    proof no_sample_is_gone(state.chart(0), edge, wedge.to, ring)
+    proof no_sample_is_gone(state.chart(1), edge, wedge.to, ring)
     (ring, judged) = (stretch.far + 1, reached)
   }
 
   proof all_are_judged(view, wedge, judged, ring, poles)
+  proof no_sample_is_deeper(state.chart(0), wedge)
+  proof no_sample_is_deeper(state.chart(1), wedge)
   Findings { poles, patches }
 }
 
@@ -308,6 +340,7 @@ simd fn Sweep.advance(
   edit self,
   edit horizons: [B.Horizon],
   fan: Fan,
+  _from: Boundary,
   edge: Boundary,
   stretch: Stretch,
   targets: [Target],
@@ -318,6 +351,8 @@ simd fn Sweep.advance(
   proved require are_horizons<B>(@land(), horizons, fan, stretch.near, stretch.near)
   proved require are_in_stretch(@land(), targets, stretch),
     every target in targets { fan.has(target.ray) }
+  proved require serves(fan, @octant, _from, edge, stretch.far), @can_add_to(patches)
+  claim @has_shaded(old patches, patches, _from, edge, stretch.near, stretch.far + 1)
   claim are_added(@land(), targets, old poles, poles)
   claim every target in targets { has_pole(poles, target.link) }
   claim are_horizons<B>(@land(), horizons, fan, stretch.far + 1, stretch.far + 1)
@@ -329,10 +364,21 @@ simd fn Sweep.advance(
   @find_lit(horizons, fan, stretch, margin)
   @judge_in_shadow(horizons, fan, stretch, margin, targets, edit poles)
   proof unlit_rays_are_across<B>(@land(), horizons, fan, stretch, margin, @lit, 0)
+  prove every n in 0..2 {
+    are_shaded(@chart(n), patches[n], fan, _from, edge, stretch, @lit, 0)
+  } by {
+    unlit_samples_are_blocked<B>(@chart(n), patches[n], horizons, fan, _from, edge, stretch, @lit)
+  }
+
   if @lit.is_empty() { return }
   wanted = [@samplers[0].rings_in(stretch), @samplers[1].rings_in(stretch)]
   for index in 0..@lit.size {
     invariant are_across<B>(@land(), horizons, fan, stretch, @lit, index, 0)
+    invariant every n in 0..2 { @chart(n).has_grown((old patches)[n], patches[n]) }
+    invariant every n in 0..2 {
+      are_shaded(@chart(n), patches[n], fan, _from, edge, stretch, @lit, index)
+    }
+
     invariant are_added(@land(), targets, old poles, poles)
     invariant every target in targets {
       is_lit(@lit, index, fan.position(target.ray)) or has_pole(poles, target.link)
@@ -340,13 +386,15 @@ simd fn Sweep.advance(
 
     span = @lit[index]
     part = @load(fan, span, stretch)
-    spec (before, earlier) = (horizons, poles)
+    end = min(part.ray(part.count), edge)
+    spec (before, earlier, unshaded) = (horizons, poles, patches)
+    proof a_part_fills_its_boundaries(fan, part, span, _from, edge)
     proof targets_are_found_in_a_part(targets, part, fan, span)
     proof a_span_is_waiting<B>(@land(), horizons, fan, part, stretch, @lit, index, 0)
     @advance_part(
       edit horizons[span.from..],
       part,
-      edge,
+      end,
       stretch,
       targets,
       wanted,
@@ -355,6 +403,22 @@ simd fn Sweep.advance(
     )
     proof adding_more(@land(), targets, old poles, earlier, poles)
     proof a_span_is_across<B>(@land(), before, horizons, fan, part, stretch, @lit, index, 0)
+    prove every n in 0..2 {
+      are_shaded(@chart(n), patches[n], fan, _from, edge, stretch, @lit, index + 1)
+    } by {
+      a_span_is_shaded(
+        @chart(n),
+        unshaded[n],
+        patches[n],
+        fan,
+        part,
+        _from,
+        edge,
+        stretch,
+        @lit,
+        index,
+      )
+    }
   }
 }
 
@@ -363,7 +427,7 @@ inline fn Sweep.advance_part(
   self,
   edit horizons: [B.Horizon],
   part: Fan,
-  edge: Boundary,
+  end: Boundary,
   stretch: Stretch,
   targets: [Target],
   wanted: [u32; 2],
@@ -373,6 +437,9 @@ inline fn Sweep.advance_part(
   proved require @is_ready(part, stretch)
   proved require are_horizons<B>(@land(), horizons, part, stretch.near, stretch.near)
   proved require are_in_stretch(@land(), targets, stretch), are_in_step(targets, part)
+  proved require serves(part, @octant, part.first, end, stretch.far), @can_add_to(patches)
+  proved require @are_wanted(wanted, stretch)
+  claim @has_shaded(old patches, patches, part.first, end, stretch.near, stretch.far + 1)
   claim are_added(@land(), targets, old poles, poles)
   claim every target in targets {
     if part.has(target.ray) { has_pole(poles, target.link) }
@@ -381,9 +448,9 @@ inline fn Sweep.advance_part(
   claim are_horizons<B>(@land(), horizons, part, stretch.far + 1, stretch.far + 1)
   claim are_later_groups_kept<B>(old horizons, horizons, part)
 
-  end = min(part.ray(part.count), edge)
   var next: Size = 0
   for ring in stretch.near..stretch.far + 1 {
+    invariant @has_shaded(old patches, patches, part.first, end, stretch.near, ring)
     invariant are_added(@land(), targets, old poles, poles)
     invariant are_passed(targets, next, part, ring, poles)
     invariant are_horizons<B>(@land(), horizons, part, ring, ring)
@@ -394,21 +461,106 @@ inline fn Sweep.advance_part(
     next = @judge_ring(horizons, part, stretch, ring, targets, next, edit poles)
     proof adding_more(@land(), targets, old poles, earlier, poles)
 
-    bit = u32(1) << (ring - stretch.near)
-    if (wanted[0] | wanted[1]) & bit != 0 {
-      from = rays.first_cell(ring, part.first)
-      to = min(rays.first_cell(ring, end), @view.cells_in_view(@octant, ring))
-      for i, edit patch in patches {
-        if wanted[i] & bit == 0 or from >= to { continue }
-        (run, cells) = @samplers[i].run(ring, from, to)
-        if run.count == 0 { continue }
-        patch.runs.push(run)
-        @band.shade(horizons, part, ring, cells, run.count, @house, edit patch.shades)
-      }
-    }
-
+    @shade_ring(horizons, part, end, stretch, ring, wanted, edit patches)
     @cross(edit horizons, part, stretch, ring, 0)
   }
+}
+
+// Shades one ring's samples that are on these rays.
+inline fn Sweep.shade_ring(
+  self,
+  horizons: [B.Horizon],
+  part: Fan,
+  end: Boundary,
+  stretch: Stretch,
+  ring: Ring,
+  wanted: [u32; 2],
+  edit patches: [Patch],
+) {
+  proved require @is_ready(part, stretch), stretch.near <= ring <= stretch.far
+  proved require are_horizons<B>(@land(), horizons, part, ring, ring), @are_wanted(wanted, stretch)
+  proved require serves(part, @octant, part.first, end, ring), @can_add_to(patches)
+  claim @has_shaded(old patches, patches, part.first, end, ring, ring + 1)
+
+  proof a_sampler_agrees_with_its_chart(@samplers[0], @chart(0))
+  proof a_sampler_agrees_with_its_chart(@samplers[1], @chart(1))
+  has_samples = [
+    (wanted[0] >> (ring - stretch.near)) & 1 != 0,
+    (wanted[1] >> (ring - stretch.near)) & 1 != 0,
+  ]
+  prove every n in 0..2 { has_samples[n] == @samplers[n].has_ring(ring) }
+  if not (has_samples[0] | has_samples[1]) { return }
+  (from, to) = @cells_of(part, end, ring)
+  if from >= to { return }
+  for number in 0..2 {
+    invariant every n in 0..number {
+      @chart(n).has_grown((old patches)[n], patches[n])
+        and @chart(n).are_done(patches[n], part.first, end, ring, ring + 1)
+    }
+
+    invariant every n in number..2 { identical(patches[n], (old patches)[n]) }
+
+    if has_samples[number] {
+      @shade_run(horizons, part, end, stretch, ring, from, to, number, edit patches[number])
+    }
+  }
+}
+
+// Returns the first of a ring's cells that's in view and on these rays, and the one after the last.
+inline fn Sweep.cells_of(self, part: Fan, end: Boundary, ring: Ring) -> (Size, Size) {
+  proved require serves(part, @octant, part.first, end, ring)
+  claim are_cells_of(@view, @octant, part, end, ring, result.0, result.1)
+
+  from = rays.first_cell(ring, part.first)
+  to = min(rays.first_cell(ring, end), @view.cells_in_view(@octant, ring))
+  prove every across in 0..ring + 1 { rays.ray_of(ring, across) == rays.owner(ring, across) }
+  prove every across in from..to {
+    @octant.has(ring, across) and part.has(rays.ray_of(ring, across))
+  } by {
+    rays.a_ray_passes_its_cell(@octant, ring, across)
+    a_fan_has_a_rings_rays(part, part.first, end, ring, rays.ray_of(ring, across))
+  }
+
+  (from, to)
+}
+
+// Shades those of the cells that one of the lattices has.
+inline fn Sweep.shade_run(
+  self,
+  horizons: [B.Horizon],
+  part: Fan,
+  _end: Boundary,
+  _stretch: Stretch,
+  ring: Ring,
+  from: Size,
+  to: Size,
+  number: Size,
+  edit patch: Patch,
+) {
+  proved require number < 2 and @samplers[number].has_ring(ring)
+  spec chart = @chart(number)
+  proved require @is_ready(part, _stretch), _stretch.near <= ring <= _stretch.far
+  proved require are_horizons<B>(@land(), horizons, part, ring, ring)
+  proved require are_cells_of(@view, @octant, part, _end, ring, from, to)
+  proved require patch.stride == @samplers[number].stride(), chart.agrees_with(patch)
+  claim chart.has_grown(old patch, patch)
+    and chart.are_done(patch, part.first, _end, ring, ring + 1)
+
+  proof a_sampler_agrees_with_its_chart(@samplers[number], chart)
+  (run, cells) = @samplers[number].run(ring, from, to)
+  if run.count == 0 { return }
+  patch.runs.push(run)
+  @band.shade(horizons, part, ring, cells, run.count, @house, edit patch.shades)
+  prove every i in 0..run.count {
+    chart.has(run.start + i * patch.stride)
+      and patch.shades[old patch.shades.size + i] == Int(chart.shade(run.start + i * patch.stride))
+  } by {
+    place = run.start + i * patch.stride
+    prove chart.across(place) == cells[i] and chart.ring(place) == ring and chart.has(place)
+    a_band_gives_the_shade(@band, chart, place, horizons, part, _stretch)
+  }
+
+  proof adding_a_run(chart, old patch, patch, run)
 }
 
 // Judges the targets in one ring that are on these rays. They start at `first`, and it returns

@@ -6,7 +6,7 @@ import ./horizon
 import ./outlook { cell_under }
 import ./rays { Boundary, Direction, Octant }
 import ./sight { Offset, Ring }
-import ./view { View }
+import ./view { View, nearer_cells_are_in_view }
 
 // `link` is a position among the roofs in range, and `top` is how far the roof is above the
 // antenna.
@@ -35,6 +35,7 @@ pub spec fn Wedge.is_in(self, view: View) -> Bool {
   @octant.boundaries().0 <= @from
     and @to <= @octant.boundaries().1
     and @depth <= view.room(@octant.out_east, @octant.out_south)
+    and not view.shows(@octant, @depth + 1, cell_under(@from, @depth + 1))
     and are_by_ring(@targets)
     and every target in @targets {
       target.is_in(view, @octant) and @from <= target.ray < @to and target.ring <= @depth
@@ -57,7 +58,9 @@ fn Wedge.new(
     and result.targets == targets
 
   // A roof can be in range though the center of its cell isn't.
-  depth = max(view.depth(octant, from), targets.last()?.ring else 0)
+  shown = view.depth(octant, from)
+  depth = max(shown, targets.last()?.ring else 0)
+  proof rays_stay_out_of_view(view, octant, from, shown + 1, depth + 1)
   Wedge { octant, from, to, depth, targets }
 }
 

@@ -91,6 +91,7 @@ pub proof fn nearer_cells_are_in_view(
 ) {
   require view.has(octant, ring, across), 0 <= nearer <= ring, 0 <= less <= across
   claim view.has(octant, nearer, less)
+  claim if view.shows(octant, ring, across) { view.shows(octant, nearer, less) }
 
   prove nearer * nearer <= ring * ring and less * less <= across * across
 }

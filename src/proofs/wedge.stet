@@ -68,3 +68,19 @@ pub proof fn a_fan_has_a_rings_rays(fan: Fan, from: Int, to: Int, ring: Ring, ra
   unfold fan.fills(from, to)
   cases fan.spacing_bits
 }
+
+proof fn rays_stay_out_of_view(view: View, octant: Octant, ray: Boundary, ring: Int, later: Int) {
+  require 0 <= ring <= later, not view.shows(octant, ring, cell_under(ray, ring))
+  claim not view.shows(octant, later, cell_under(ray, later))
+
+  if view.shows(octant, later, cell_under(ray, later)) {
+    nearer_cells_are_in_view(
+      view,
+      octant,
+      later,
+      cell_under(ray, later),
+      ring,
+      cell_under(ray, ring),
+    )
+  }
+}
