@@ -1,5 +1,6 @@
 // README.md's rules for sight, as the claims use them. Nothing here runs, and it knows nothing of
 // horizons, tiles or wedges.
+import ./band { House }
 import ./coverage { Shade }
 import ./grid { Cell, Grid }
 import ./lengths { Height }
@@ -111,6 +112,63 @@ pub spec fn distance_squared(one: Cell, other: Cell) -> Int {
   east * east + south * south
 }
 
+pub spec fn Outlook.shade_at(self, cell: Cell, house: House) -> Shade {
+  (ring, across) = (@ring_of(cell), @across_of(cell))
+  @shade(rays.ray_of(ring, across), ring, across, house.height, house.max_pole)
+}
+
+// For the ground's colors, range is measured between the centers of cells.
+pub spec fn is_shade_for(
+  map: Grid,
+  mast: Mast,
+  earth: Earth,
+  house: House,
+  cell: Cell,
+  code: Int,
+) -> Bool {
+  opaque
+
+  if cell == mast.cell { return code == Int(Shade.in_sight) }
+  if distance_squared(mast.cell, cell) * map.cell_size * map.cell_size > mast.range * mast.range {
+    return code == Int(Shade.out_of_range)
+  }
+
+  any octant: Octant {
+    land = Outlook.of(map, mast, earth, octant)
+    land.has(cell) and code == Int(land.shade_at(cell, house))
+  }
+}
+
+// So neither the wedges nor the threads can change it.
+pub proof fn a_cell_has_one_shade(
+  map: Grid,
+  mast: Mast,
+  earth: Earth,
+  house: House,
+  cell: Cell,
+  code: Int,
+  other_code: Int,
+) {
+  require is_shade_for(map, mast, earth, house, cell, code),
+    is_shade_for(map, mast, earth, house, cell, other_code)
+  claim code == other_code
+
+  prove every one: Octant {
+    every other: Octant {
+      if Outlook.of(map, mast, earth, one).has(cell)
+          and Outlook.of(map, mast, earth, other).has(cell) {
+        one == other
+      }
+    }
+  } by {
+    a_cell_has_one_octant(
+      Outlook.of(map, mast, earth, one),
+      Outlook.of(map, mast, earth, other),
+      cell,
+    )
+  }
+}
+
 pub proof fn the_earth_only_falls(nearer: Int, further: Int, cell_size: Int, earth: Earth) {
   require 0 <= nearer <= further, cell_size >= 0
   claim fall(nearer * cell_size, earth) <= fall(further * cell_size, earth)
@@ -156,6 +214,27 @@ proof fn raising_shortens_poles(
   if after > before {
     raising_keeps_sight(low, lift, ray, ring, top + before, top + after - 1)
   }
+}
+
+// The octant that has the cell that's this many cells east and south of the mast.
+pub spec fn octant_of(east: Int, south: Int) -> Octant {
+  opaque
+
+  claim (east == 0 and south == 0) or rays.has_cell(result, east, south)
+
+  if east >= 0 and south < 0 {
+    return if east < -south { :north_northeast } else { :east_northeast }
+  }
+
+  if east > 0 {
+    return if south < east { :east_southeast } else { :south_southeast }
+  }
+
+  if south > 0 {
+    return if -east < south { :south_southwest } else { :west_southwest }
+  }
+
+  if -south < -east { :west_northwest } else { :north_northwest }
 }
 
 pub proof fn a_cell_has_one_octant(one: Outlook, other: Outlook, cell: Cell) {

@@ -43,7 +43,7 @@ pub spec fn Octant.has(self, ring: Int, across: Int) -> Bool {
 }
 
 // Whether an octant has the cell that's this many cells east and south of the mast.
-spec fn has_cell(octant: Octant, east: Int, south: Int) -> Bool {
+pub spec fn has_cell(octant: Octant, east: Int, south: Int) -> Bool {
   ring = east * octant.out_east + south * octant.out_south
   across = east * octant.across_east + south * octant.across_south
   octant.has(ring, across)

@@ -1,8 +1,9 @@
 // Works out what one mast can see, by sweeping its wedges on all cores.
-part proofs/survey
+part proofs/patches, proofs/survey
 
 import parallel
 import ./band { House }
+import ./chart { Chart }
 import ./coverage { Coverage, Lattice, Pixels, Window }
 import ./grid { Grid }
 import ./lengths { Height, Point }
@@ -12,7 +13,9 @@ import ./roof_index { RoofIndex }
 import ./samples { Samples }
 import ./sites { Mast, Roof, Spot }
 import ./sweep { Findings }
-import ./view { Earth, View, nearer_cells_are_in_view, points_in_range_are_in_view }
+import ./view {
+  Earth, View, nearer_cells_are_in_view, points_in_range_are_in_view, whole_squares_are_enough,
+}
 import ./wedge { Target, Wedge }
 
 // The pole, in centimetres, that a roof needs to see a mast.
@@ -57,6 +60,12 @@ pub spec fn are_no_worse(links: [Link], others: [Link]) -> Bool {
 
 pub data Rules { earth: Earth, house: House, pixels: Pixels }
 
+pub spec fn is_coverage_for(map: Grid, mast: Mast, rules: Rules, covered: Coverage) -> Bool {
+  every place, shade in covered.shades {
+    outlook.is_shade_for(map, mast, rules.earth, rules.house, covered.lattice.cell(place), shade)
+  }
+}
+
 // - `links` has one for each roof that's on the map and in range, in the order of the roofs.
 // - `spots` has where each of those roofs is.
 // - `own` has the cells that the mast's picture shows of `window`.
@@ -92,6 +101,14 @@ pub fn survey(
   }
 
   claim are_links_for(map, mast, rules.earth, index.roofs, result.links)
+  claim result.spots.size == result.links.size
+  claim every i, link in result.links { index.roofs.get(link.roof)?.spot == result.spots.get(i) }
+
+  // Every cell that a picture shows has the right shade.
+  claim result.own.lattice == Lattice.of(result.window, rules.pixels)
+  claim result.share.lattice == Lattice.of(Window.whole(map), rules.pixels).within(result.window)
+  claim is_coverage_for(map, mast, rules, result.own)
+    and is_coverage_for(map, mast, rules, result.share)
 
   view = View.new(map, mast, rules.earth)
   in_range = index.in_range_of(mast, view.window)
@@ -126,13 +143,15 @@ pub fn survey(
     a_view_has_its_masts_outlook(view, mast, spots[i], link.pole)
   }
 
-  var covered = lattices.map(lattice => view.blocked_coverage(lattice))
-  for found in findings {
-    for i, patch in found.patches { covered[i].paint(patch) }
+  prove every i, found in findings {
+    sweep.are_patches_for(view, wedges[i], rules.house, samples, found.patches)
   }
 
-  share = covered.remove(1)
-  Survey { links, spots, window: view.window, own: covered.remove(0), share }
+  own = gather_shades(view, lattices[0], findings, 0, wedges, rules.house)
+  share = gather_shades(view, lattices[1], findings, 1, wedges, rules.house)
+  proof a_view_has_its_masts_coverage(view, mast, rules, own)
+  proof a_view_has_its_masts_coverage(view, mast, rules, share)
+  Survey { links, spots, window: view.window, own, share }
 }
 
 // Returns the roofs as targets, in a list for each octant.
@@ -178,6 +197,7 @@ fn cut_wedges(view: View, spots: [Spot], max_work: Size) -> List<Wedge> {
   }
 
   claim every link, spot in spots { spot.cell() == view.origin or is_swept(result, link) }
+  claim every octant: Octant { is_covered(result, octant) }
 
   var targets = find_targets(view, spots), wedges = List<Wedge>()
   spec found = targets
@@ -190,6 +210,10 @@ fn cut_wedges(view: View, spots: [Spot], max_work: Size) -> List<Wedge> {
 
     invariant every done in 0..number {
       every target in found[done] { is_swept(wedges, target.link) }
+    }
+
+    invariant every done: Octant {
+      if Int(done) < number { is_covered(wedges, done) }
     }
 
     prove Int(octant) == number
@@ -225,6 +249,41 @@ fn gather_poles(edit links: [Link], findings: [Findings], _view: View, _spots: [
       links[link].pole = pole
     }
   }
+}
+
+// Paints each wedge's patch for the lattice with this number.
+fn gather_shades(
+  view: View,
+  lattice: Lattice,
+  findings: [Findings],
+  number: Size,
+  _wedges: [Wedge],
+  _house: House,
+) -> Coverage {
+  proved require lattice.is_on(view.map), every octant: Octant { is_covered(_wedges, octant) }
+  proved require are_all_shaded(view, _house, lattice, _wedges, findings, number)
+  claim result.lattice == lattice and is_coverage_in(view, _house, result)
+
+  var covered = view.blocked_coverage(lattice)
+  for at, found in findings {
+    invariant are_painted(view, _house, lattice, covered.shades, findings, number, at)
+
+    spec before = covered.shades
+    covered.paint(found.patches[number])
+    proof painting_a_patch(
+      view, _house, lattice, before, covered.shades, _wedges, findings, number, at,
+    )
+  }
+
+  prove every place, shade in covered.shades {
+    is_shade_in(view, _house, lattice.cell(place), shade)
+  } by {
+    if not is_patched(findings, number, findings.size, place) {
+      an_unpatched_cell_keeps_its_shade(view, _house, lattice, _wedges, findings, number, place)
+    }
+  }
+
+  covered
 }
 
 // Raising a mast never loses a roof, or lengthens its pole. The heights may be equal, so the size
