@@ -70,6 +70,37 @@ test "a long map reads back, whether or not its lines are its rows" {
   expect heights_of(read_text(text, piece_bytes: each(20_000, 1 << 20))) == ground
 }
 
+// Most of a long map goes through the quick reader.
+test "one missing or unreadable height is refused, anywhere in a long map" (position: u16) {
+  (mark, word) = each(
+    ("-9999", "-9999"),
+    ("-9999", "-9999.00"),
+    ("999", "999.00"),
+    ("-9999", "1x.00"),
+    ("-9999", "20000.01"),
+    ("-9999", "1.2.30"),
+    ("-9999", "-"),
+  )
+  var words = List.filled_by(100 * 20, i => lengths.metres(i * 7919 % 90_000))
+  at = Int(position) % words.size
+  words[at] = word
+  lines = words.chunks(100).map(line => line.join(" ")).join("\n")
+  text = "ncols 100 nrows 20 xllcorner 0 yllcorner 0 cellsize 1 nodata_value {mark}\n{lines}"
+  (row, column) = (at / 100 + 1, at % 100 + 1)
+  expected: Problem = if word.starts_with(mark) {
+    :no_data(row, column)
+  } else {
+    :bad_height(row, column)
+  }
+
+  _ = read_text(text, piece_bytes: 5000) catch Problem(problem) {
+    expect problem == expected
+    return
+  }
+
+  panic("the map was accepted")
+}
+
 test "a word may be longer than the buffer" {
   text = "{header}1 2 3.{"0".repeat(3 * read_bytes)} 4 5 6"
   expect heights_of(read_text(text, piece_bytes: 1 << 20)) == [100, 200, 300, 400, 500, 600]

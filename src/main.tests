@@ -286,6 +286,53 @@ test "the typical house is 5 m tall by default" with scenarios {
   })
 }
 
+fn color_name(color: [u8; 3]) -> Text {
+  (red, green, blue) = (Int(color[0]), Int(color[1]), Int(color[2]))
+  if green > max(red, blue) + 40 { return "green" }
+  if min(red, green) > blue + 80 { return "yellow" }
+  if min(red, min(green, blue)) > 170 { return "pale" }
+  if blue > max(red, green) { "slate" } else { "{red},{green},{blue}" }
+}
+
+test "ground is green in sight, yellow with a pole, slate if blocked and pale out of range"
+    with scenarios {
+  strip = "ncols 7 nrows 1 xllcorner 0 yllcorner 0 cellsize 100 0 0 10 5 4 1 1"
+  with_tool(() => {
+    _ = run_on(strip, ["Hill,50,50,10,500"], [], "--flat")
+    colors = seen.top_colors(read_file_bytes("out/coverage.png") else panic("it wasn't written"))
+    expect colors[3..].map(color => color_name(color)) == ["green", "yellow", "slate", "pale"]
+  })
+}
+
+test "a picture measures at most 1600 pixels by default" with scenarios {
+  (columns, width) = each((1600, 1600), (1601, 801))
+  with_tool(() => {
+    _ = run_on(level_map(columns, 1, 10), [], [])
+    expect (read_file_bytes("out/coverage.png") else []).be32(16) is some(found) and found == width
+  })
+}
+
+test "a mast's name isn't a formula in either table" with scenarios {
+  with_tool(() => {
+    _ = run_on(map, ["=West,5,5,10,45"], ["Ann,15,5,5"])
+    for name in ["out/poles.csv", "out/ranking.csv"] {
+      table = read_file(name) else panic("{name} wasn't written")
+      expect table.count("'=West") == table.count("=West") > 0
+    }
+  })
+}
+
+test "the order in which the cores finish their masts changes nothing" with scenarios {
+  with_tool(() => {
+    printed = run_command("map masts roofs -o first --pixels 8")
+    simulate(only: [], () => {
+      expect run_command("map masts roofs -o out --pixels 8") == printed
+    })
+
+    expect printed.exit_code == 0 and read_file("out/poles.csv") == read_file("first/poles.csv")
+  })
+}
+
 fn poles_line(arguments: Str, line: Int) -> Text {
   expect run_command("map masts roofs -o out {arguments}").exit_code == 0
   (read_file("out/poles.csv") else "").lines()[line]
@@ -351,6 +398,19 @@ test "an input is never overwritten, and an output that can't be written is repo
 
     expect read_file("poles.csv") == roofs
     expect run_command("map masts roofs -o map/out").exit_code == 3
+  })
+}
+
+test "neither the map nor the list of masts is overwritten" with scenarios {
+  (contents, arguments) = each((map, "ranking.csv masts roofs"), (masts, "map ranking.csv roofs"))
+  with_tool(() => {
+    write_file("ranking.csv", contents)
+    expect run_command("{arguments} -o .") == CommandResult {
+      exit_code: 2,
+      stderr: "rooftops: ranking.csv: the output would overwrite it\n",
+    }
+
+    expect read_file("ranking.csv") == contents
   })
 }
 

@@ -42,6 +42,12 @@ fn Image.color_in_middle(self, column: Int, row: Int) -> Color {
   [@palette[at], @palette[at + 1], @palette[at + 2]]
 }
 
+// Returns the color in the middle of each cell of the top row.
+pub fn top_colors(file: [u8]) -> List<Color> {
+  image = Image.read(file)
+  List.filled_by(image.width / zoom, column => image.color_in_middle(column, 0))
+}
+
 // Returns the dots row by row from the north. The triangle hides any in the mast's own cell.
 pub fn dots(file: [u8]) -> List<SeenDot> {
   image = Image.read(file)
