@@ -96,17 +96,49 @@ pub fn owner(ring: Ring, across: Across) -> Direction {
   claim result % spacing_of_rays == 0
   claim -spacing_of_rays * ring < 2 * (result * ring - across * parts) <= spacing_of_rays * ring
 
+  claim result == ray_of(ring, across)
+  claim never panics
+
   spacing = 1 << spacing_bits(ring)
+  proof no_ray_is_past_the_diagonal(ring, across, spacing_bits(ring))
   (2 * across * parts + ring * spacing) / (2 * ring * spacing) * spacing
 }
 
-// `owner`, for claims about any numbers.
+// The multiple of `spacing` that's nearest to the direction of a cell's center.
+spec fn nearest(ring: Int, across: Int, spacing: Int) -> Int {
+  require ring > 0, spacing > 0
+
+  (2 * across * parts + ring * spacing) / (2 * ring * spacing) * spacing
+}
+
+// Whether a cell's ray is the ring's `number`th or a later one.
+proof fn rounding_to_a_ray(ring: Int, across: Int, spacing: Int, number: Int) {
+  require ring > 0, spacing > 0, across >= 0
+  claim (nearest(ring, across, spacing) >= number * spacing)
+    == (2 * across * parts >= ring * (2 * number * spacing - spacing))
+
+  found = (2 * across * parts + ring * spacing) / (2 * ring * spacing)
+  prove (found >= number) == (2 * across * parts + ring * spacing >= number * (2 * ring * spacing))
+  prove (found >= number) == (found * spacing >= number * spacing)
+}
+
+proof fn no_ray_is_past_the_diagonal(ring: Int, across: Int, bits: Int) {
+  require ring > 0, 0 <= across <= ring, 0 <= bits <= part_bits
+  claim 0 <= nearest(ring, across, 1 << bits) <= parts
+
+  rounding_to_a_ray(ring, across, 1 << bits, (parts >> bits) + 1)
+  cases bits
+}
+
+// A cell's ray, for claims about any numbers.
 pub spec fn ray_of(ring: Int, across: Int) -> Int {
   opaque
 
   claim 0 <= result <= parts
 
-  if 1 <= ring <= grid.max_side and 0 <= across <= ring { owner(ring, across) } else { 0 }
+  if not (1 <= ring <= grid.max_side and 0 <= across <= ring) { return 0 }
+  proof no_ray_is_past_the_diagonal(ring, across, spacing_bits(ring))
+  nearest(ring, across, 1 << spacing_bits(ring))
 }
 
 // A cell's ray is one of its ring's and its octant's, and passes beside its center.
@@ -124,6 +156,11 @@ pub proof fn a_ray_passes_its_cell(octant: Octant, ring: Ring, across: Across) {
   prove if across == ring { ray == parts } by { cases spacing_bits(ring) }
 }
 
+proof fn rounding_up_a_boundary(ray: Direction, boundary: Boundary, bits: Int) {
+  require 0 <= bits <= part_bits, ray % (1 << bits) == 0
+  claim (ray >= boundary) == (ray >= boundary.round_up(1 << bits)) by { cases bits }
+}
+
 // Returns the first cell of a ring whose ray is past a boundary.
 pub inline fn first_cell(ring: Ring, boundary: Boundary) -> Int {
   // So wherever a boundary is, each cell is on the same side of it as its ray.
@@ -132,6 +169,15 @@ pub inline fn first_cell(ring: Ring, boundary: Boundary) -> Int {
 
   spacing = 1 << spacing_bits(ring)
   ray = boundary.round_up(spacing)
+  prove every across in 0..=ring {
+    (owner(ring, across) >= boundary) == (2 * across * parts >= ring * (2 * ray - spacing))
+  } by {
+    prove ray / spacing * spacing == ray
+    prove owner(ring, across) == nearest(ring, across, spacing)
+    rounding_to_a_ray(ring, across, spacing, ray / spacing)
+    rounding_up_a_boundary(owner(ring, across), boundary, spacing_bits(ring))
+  }
+
   (ring * (2 * ray - spacing)).ceil_div(2 * parts)
 }
 
