@@ -162,8 +162,6 @@ pub WideBand is Band {
         every across in @first..@first + @width {
           @height(done, across) == before.height(done, across)
         }
-      } by {
-        prove 0 <= (done - @near) * @width <= (ring - @near) * @width - @width
       }
     }
   }
@@ -175,12 +173,6 @@ pub WideBand is Band {
     var position = fan.first * ring - @first * parts
     for at, edit horizon in horizons[..fan.count] {
       invariant position == fan.direction(at) * ring - @first * parts
-      invariant every i in 0..at {
-        Line.of(horizons[i])
-          == Line.of((old horizons)[i]).past(crossing(self, fan.direction(i), ring))
-      }
-
-      invariant every i in at..horizons.size { horizons[i] == (old horizons)[i] }
 
       (cell, part) = (position >> part_bits, position % parts)
       rise = strip[cell] * (parts - part) + strip[cell + 1] * part

@@ -62,8 +62,6 @@ pub proof fn a_cell_has_a_place(lattice: Lattice, x: Int, y: Int) {
   spec place = y * lattice.columns.size + x
   claim 0 <= place < lattice.count()
   claim lattice.cell(place) == Cell { column: lattice.columns[x], row: lattice.rows[y] }
-
-  prove place / lattice.columns.size == y and place % lattice.columns.size == x
 }
 
 // The cells that a picture shows. A pixel that covers several shows the one in its middle.
@@ -81,10 +79,6 @@ pub fn Lattice.of(window: Window, longest: Pixels) -> Lattice {
 fn middles(first: Size, count: Size, shrink: Size) -> List<Size> {
   require shrink > 0
   claim are_rising(result, first + count)
-
-  prove every j in 0..count.ceil_div(shrink) {
-    j * shrink < count and every i in 0..j { i * shrink + shrink <= j * shrink }
-  }
 
   List.filled_by(count.ceil_div(shrink), i => first + min(i * shrink + shrink / 2, count - 1))
 }
@@ -191,7 +185,6 @@ pub fn Coverage.paint(edit self, patch: Patch) {
 
   var offset: Size = 0
   for number, run in patch.runs {
-    invariant offset == places_of(patch.runs[..number], patch.stride).size
     invariant is_painted(old @shades, @shades, places, patch.shades, offset)
 
     proof a_runs_places(patch, number)
@@ -210,10 +203,6 @@ proof fn a_runs_places(patch: Patch, number: Size) {
 
   (earlier, later) = (patch.runs[..number], patch.runs[number + 1..])
   prove patch.runs == earlier + [run] + later
-  prove patch.places()
-    == places_of(earlier, patch.stride)
-      + places_of([run], patch.stride)
-      + places_of(later, patch.stride)
 }
 
 spec fn is_run_at(patch: Patch, run: Run, offset: Int) -> Bool {
@@ -237,20 +226,8 @@ inline fn paint_run(edit all: [ShadeCode], patch: Patch, run: Run, offset: Size)
   shades = patch.shades[offset..offset + run.count]
   if patch.stride == 1 {
     all[run.start..run.start + run.count].copy_from(shades)
-    prove every place in run.start..run.start + run.count {
-      places[offset + place - run.start] == place
-        and patch.shades[offset + place - run.start] == all[place]
-    }
   } else {
-    for done, next in shades {
-      invariant every place, shade in all {
-        (any i in offset..offset + done { places[i] == place and patch.shades[i] == shade })
-          or (shade == (old all)[place] and every i in offset..offset + done { places[i] != place })
-      }
-
-      prove places[offset + done] == run.start + done * patch.stride
-      all[run.start + done * patch.stride] = next
-    }
+    for done, next in shades { all[run.start + done * patch.stride] = next }
   }
 }
 

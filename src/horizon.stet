@@ -71,12 +71,6 @@ pub proof fn horizons_agree(slope: Slope, ground: Slope) {
   claim Line.of(slope.past(ground)) == Line.of(slope).past(Line.of(ground))
 }
 
-proof fn slopes_are_ordered(a: Line, b: Line, c: Line) {
-  require a.run > 0, b.run > 0, c.run > 0
-  claim if a.is_below(c) { a.is_below(b) or b.is_below(c) }
-  claim not (a.is_below(b) and b.is_below(a))
-}
-
 pub proof fn lower_is_hidden_too(line: Line, top: Int, lower: Int, ring: Int) {
   claim if line.run > 0 and lower <= top and line.hides(top, ring) { line.hides(lower, ring) }
 }
@@ -86,12 +80,6 @@ pub proof fn crossing_a_ring(land: Outlook, ray: Int, line: Line, ring: Int, kno
 
   spec ground = to_ground(land, ray, ring)
   claim is_horizon(land, ray, line.past(ground), ring + 1, max(known, ring + 1))
-
-  prove every nearer in 1..ring + 1 {
-    not line.past(ground).is_below(to_ground(land, ray, nearer))
-  } by {
-    slopes_are_ordered(ground, line, to_ground(land, ray, nearer))
-  }
 }
 
 // Ground in shadow would change no horizon, so it needn't be read.
@@ -112,10 +100,7 @@ pub proof fn passing_over_shadow(
 
   prove every ring in near..end { not line.is_below(to_ground(land, ray, ring)) } by {
     cell = cell_under(ray, ring)
-    top = max(land.ground(ring, cell), land.ground(ring, cell + 1)) + margin
     between_two_heights(land.ground(ring, cell), land.ground(ring, cell + 1), ray * ring % parts)
-    prove land.rise(ray, ring) <= top * parts
-    prove line.hides(top, ring)
   }
 }
 
@@ -137,18 +122,7 @@ pub proof fn the_horizon_decides(land: Outlook, ray: Int, line: Line, ring: Int,
     is_horizon(land, ray, line, ring, ring)
   claim land.sees(ray, ring, top) == not line.hides(top, ring)
 
-  point = Line { rise: top * parts, run: ring }
-  unfold is_horizon(land, ray, line, ring, ring)
   if line.hides(top, ring) {
-    if is_sky(land, line) {
-      between_two_heights(land.ground(1, 0), land.ground(1, 1), ray)
-      prove line.rise <= land.rise(ray, 1) by { cases ray == parts }
-    }
-
-    prove line.run < ring and top * parts * line.run < land.rise(ray, line.run) * ring
-  } else {
-    prove every nearer in 1..ring { top * parts * nearer >= land.rise(ray, nearer) * ring } by {
-      slopes_are_ordered(point, line, to_ground(land, ray, nearer))
-    }
+    if is_sky(land, line) { prove line.rise <= land.rise(ray, 1) }
   }
 }

@@ -179,12 +179,6 @@ pub NarrowBand is Band {
     for at in 0..fan.count by lanes {
       invariant position == ((fan.first * ring) >> coarse_bits) - @first * parts + at * gap
         and at <= horizons.size
-      invariant every i in 0..at {
-        if fan.is_on(1 << coarse_bits) {
-          line_of(horizons[i])
-            == line_of((old horizons)[i]).past(band.crossing(self, fan.direction(i), ring))
-        }
-      }
 
       invariant every i in at..horizons.size { horizons[i] == (old horizons)[i] }
 
@@ -226,7 +220,6 @@ pub NarrowBand is Band {
     size = shades.size
     for at in 0..count by 8 {
       invariant shades.size == size + at and at <= cells.size
-      invariant every i in 0..size { shades[i] == (old shades)[i] }
       invariant every i in 0..at {
         is_shaded(self, horizons, fan, ring, min(cells[i], last), house, shades[size + i])
       }
@@ -241,7 +234,6 @@ pub NarrowBand is Band {
         is_shaded(self, horizons, fan, ring, min(cells[at + k], last), house, codes[k])
       } by {
         prove across[k] == min(cells[at + k], last) and ground[k] == @height(ring, across[k])
-        prove rise_of(scale[k]) == pace_of(ring) and run_of(scale[k]) == ring
         if band.has_ray_of(fan, ring, across[k]) {
           the_pace_finds_the_owner(ring, across[k])
           positions_agree(fan, rays.spacing_bits(ring), paced(across[k], pace_of(ring)))
@@ -264,8 +256,6 @@ inline fn interpolate(cells: [Near], part: i32, gap: Gap) -> [i32; lanes] {
   for k in 0..lanes { before[k] = cells[k] }
   for k in 0..lanes { steps[k] = cells[k + 1] - cells[k] }
   for k in 0..lanes {
-    invariant every done in 0..k { rises[done] == between(cells, part + done * gap) }
-
     crossing = part + i32(k) * gap
 
     // The cell is already below 16. The mask has the compiler look it up with a shuffle.
@@ -287,11 +277,6 @@ inline fn raise(edit row: [u64], rises: [i32; lanes], level: [u64; 8]) {
   }
 
   for k in 0..lanes {
-    invariant every i in 0..k {
-      line_of(row[i])
-        == line_of((old row)[i]).past(Line { rise: rises[i] << coarse_bits, run: run_of(level[0]) })
-    }
-
     invariant every i in k..lanes { row[i] == (old row)[i] }
 
     proof joining_halves(rises[k], level[k % 8])
@@ -333,17 +318,11 @@ inline fn grade(
   claim every k in 0..8 {
     result[k] == Int(line_of(found[k]).shade(ground[k], run_of(scale[k]), house))
       or run_of(found[k]) < 1
-  } by {
-    grades_are_shades(found[k], ground[k], run_of(scale[k]), house)
   }
 
   (height, reach) = (i32(house.height), i32(house.height + house.max_pole))
   var codes = [Grade(1); 8], bytes = [ShadeCode(0); 8]
   for k in 0..8 {
-    invariant every i in 0..k {
-      codes[i] == grade_of(found[i], ground[i], run_of(scale[i]), house)
-    }
-
     needed = (rise_of(found[k]) * run_of(scale[k]) + (parts - 1)) >> part_bits
     is_in_sight = Int(ground[k] + height) * run_of(found[k]) >= needed
     is_served = Int(ground[k] + reach) * run_of(found[k]) >= needed
@@ -419,12 +398,6 @@ inline fn NarrowBand.load_rows(edit self, view: View, octant: Octant, stretch: S
   (@start, @step) = (0, strip_cells)
   spec land = view.outlook(octant)
   for ring in stretch.near..stretch.far + 1 {
-    invariant every done in stretch.near..ring {
-      every across in @first..@first + @count {
-        if @is_for(view) { @height(done, across) == land.ground(done, across) }
-      }
-    }
-
     start = view.cell(octant, ring, 0)
     (row, level) = (view.map.ground[start.row], view.antenna + view.drops[ring])
     column = start.column + @first * octant.across_east
@@ -432,8 +405,6 @@ inline fn NarrowBand.load_rows(edit self, view: View, octant: Octant, stretch: S
     read_strip(row, column, octant.across_east > 0, level, @drops[@first..], @count, edit strip)
     prove every across in @first..@first + @count {
       if @is_for(view) { @height(ring, across) == land.ground(ring, across) }
-    } by {
-      ground_along_a_row(view, octant, ring, @first, across - @first)
     }
   }
 }
@@ -454,11 +425,6 @@ inline fn read_strip(
   }
 
   for at in 0..count by lanes {
-    invariant at <= strip.size and at <= drops.size
-    invariant every i in 0..at {
-      strip[i] == row.height(if is_east { column + i } else { column - i }) - level - drops[i]
-    }
-
     some_drops = drops[at..at + lanes]
     var lowered = [u16(0); lanes]
     edit out = strip[at..at + lanes]
@@ -514,7 +480,7 @@ inline fn NarrowBand.load_columns(edit self, view: View, octant: Octant, stretch
     ground_along_a_column(view, octant, stretch, ring, across)
     k = view.outlook(octant).column(ring, 0) - left
     prove drops[k] == fall(ring * view.map.cell_size, view.earth)
-    prove @height(ring, across) == cell_of(@ground, k, across - @first) by { cases octant }
+    prove @height(ring, across) == cell_of(@ground, k, across - @first)
   }
 }
 
@@ -545,11 +511,6 @@ inline fn read_square(
     across = first + i
     row = view.map.ground[view.origin.row + min(across, room) * south]
     square[i] = read_row(row, left, view.antenna + view.drops[across], drops)
-    prove every k in 0..lanes {
-      square[i][k] == beside_axis(view, left + k, south, across) - drops[k]
-    } by {
-      cases south == 1
-    }
   }
 
   square
@@ -566,10 +527,6 @@ inline fn put_square(edit ground: [Near; tile_side * strip_cells], at: Size, squ
   for strip in 0..lanes {
     invariant every k in 0..lanes {
       every i in 0..at { cell_of(ground, k, i) == cell_of(old ground, k, i) }
-    }
-
-    invariant every k in 0..strip {
-      every i in at..at + lanes { cell_of(ground, k, i) == square[k][i - at] }
     }
 
     edit out = ground[strip * strip_cells + at..][..lanes]

@@ -152,30 +152,11 @@ pub proof fn a_cell_has_one_shade(
   require is_shade_for(map, mast, earth, house, cell, code),
     is_shade_for(map, mast, earth, house, cell, other_code)
   claim code == other_code
-
-  prove every one: Octant {
-    every other: Octant {
-      if Outlook.of(map, mast, earth, one).has(cell)
-          and Outlook.of(map, mast, earth, other).has(cell) {
-        one == other
-      }
-    }
-  } by {
-    a_cell_has_one_octant(
-      Outlook.of(map, mast, earth, one),
-      Outlook.of(map, mast, earth, other),
-      cell,
-    )
-  }
 }
 
 pub proof fn the_earth_only_falls(nearer: Int, further: Int, cell_size: Int, earth: Earth) {
   require 0 <= nearer <= further, cell_size >= 0
   claim fall(nearer * cell_size, earth) <= fall(further * cell_size, earth)
-
-  (near, far) = (nearer * cell_size, further * cell_size)
-  prove 0 <= near <= far
-  prove near * near <= far * far
 }
 
 // A point that sees an antenna still does if either of them is raised.
@@ -188,12 +169,7 @@ proof fn raising_keeps_sight(low: Outlook, lift: Int, ray: Int, ring: Int, top: 
   prove every nearer in 1..ring {
     (taller - lift) * parts * nearer >= high.rise(ray, nearer) * ring
   } by {
-    cell = cell_under(ray, nearer)
-    prove high.ground(nearer, cell) == low.ground(nearer, cell) - lift
-    prove high.ground(nearer, cell + 1) == low.ground(nearer, cell + 1) - lift
     prove high.rise(ray, nearer) == low.rise(ray, nearer) - lift * parts
-    prove top * parts * nearer >= low.rise(ray, nearer) * ring
-    prove lift * nearer <= lift * ring and top * nearer <= taller * nearer
   }
 }
 
@@ -240,8 +216,6 @@ pub spec fn octant_of(east: Int, south: Int) -> Octant {
 pub proof fn a_cell_has_one_octant(one: Outlook, other: Outlook, cell: Cell) {
   require one.origin == other.origin, one.has(cell), other.has(cell)
   claim one.octant == other.octant
-
-  cases one.octant, other.octant
 }
 
 pub proof fn a_taller_mast_needs_no_taller_pole(

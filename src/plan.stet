@@ -63,14 +63,7 @@ pub fn Plan.add(edit self, links: [Link]) {
   claim @surveys == old @surveys + [links]
 
   (mast, max_pole) = (@served.size, @max_pole)
-  spec (masts, poles) = (@best_masts, @shortest_poles)
   keep_shorter(edit @best_masts, edit @shortest_poles, mast, links)
-  prove every roof, pole in @shortest_poles {
-    is_shortest(@surveys + [links], roof, @best_masts[roof], pole)
-  } by {
-    prove is_shortest(@surveys, roof, masts[roof], poles[roof])
-    prove (@surveys + [links])[mast] == links
-  }
 
   @served.push(served_by(links, max_pole))
   @surveys = proof_only(@surveys + [links])
@@ -103,10 +96,7 @@ inline fn served_by(links: [Link], max_pole: Height) -> List<Served> {
 
   var served = List<Served>()
   served.reserve_exact(links.count(link => allows(max_pole, link.pole)))
-  for at, link in links {
-    invariant are_served(links[..at], max_pole, served), ranking.are_in_order(served)
-    invariant every each in served { at > 0 and each.roof() <= links[at - 1].roof }
-
+  for link in links {
     if allows(max_pole, link.pole) { served.push(Served(link.roof, link.pole)) }
   }
 

@@ -41,8 +41,6 @@ pub fn read(text: Str, map: Grid, piece_bytes: Size = 1 << 15) -> Roofs? {
     invariant sites.are_placed(roofs.list, map)
 
     for found in parallel.map(batch, lines => read_piece(lines, columns, map)) {
-      invariant sites.are_placed(roofs.list, map)
-
       piece = try found
       for end in piece.roofs.name_ends { roofs.name_ends.push(roofs.names.size + end) }
       roofs.list.extend(piece.roofs.list)

@@ -111,55 +111,36 @@ pub fn rank(served: [List<Served>], roof_count: Size) -> Ranking {
 
   loop {
     invariant picks.size + waiting.size == served.size and is_heap(waiting.items(), is_ahead)
-    invariant offers.size == roof_count and is_taken.size == roof_count
-    invariant picks.sum(pick => pick.new_customers) == offers.count(offer => offer is not none)
     invariant are_waiting(served, picks, waiting.items())
-    invariant every i, pick in picks { is_next(served, picks[..i], pick) }
     invariant every roof in 0..roof_count { is_taken[roof] == is_customer(served, picks, roof) }
     invariant are_offers_for(served, picks, offers)
+
+    // The ranking so far follows the rule.
+    invariant every i, pick in picks { is_next(served, picks[..i], pick) }
 
     spec queue = waiting.items()
     leader = waiting.pop(is_ahead) else break
     spec rest = waiting.items()
     links = served[leader.mast]
     unserved = count_untaken(links, is_taken)
-    prove unserved == gain(served, picks, leader.mast) by {
-      count_same(
-        links,
-        link => is_taken.get(link.roof()) == false,
-        link => not is_customer(served, picks, link.roof()),
-      )
-    }
 
     proof reordered(served, picks, queue, rest + [leader])
     if unserved < leader.new_customers {
       recounted = Pick { ..leader, new_customers: unserved }
       waiting.push(recounted, is_ahead)
-      proof still_waiting(served, picks, rest, leader, recounted)
       proof reordered(served, picks, rest + [recounted], waiting.items())
     } else {
       spec earlier = offers
-      prove every link in links {
-        (offers.get(link.roof()) is some(none)) == (is_taken.get(link.roof()) == false)
-      }
 
-      proof count_same(
-        links,
-        link => is_taken.get(link.roof()) == false,
-        link => earlier.get(link.roof()) is some(none),
-      )
       pick = Pick { ..leader, new_customers: sign_up(edit offers, leader.mast, links) }
       proof leader_is_next(served, picks, rest, leader)
-      prove pick == leader
       proof rest_wait(served, picks, rest, leader)
       proof signed_up(served, picks, pick, earlier, offers)
-      proof one_more_pick(served, picks, pick)
       picks.push(pick)
       mark_taken(edit is_taken, links)
     }
   }
 
-  proof none_waiting(served, picks, waiting.items())
   Ranking { picks, offers }
 }
 
@@ -177,13 +158,7 @@ inline fn mark_taken(edit is_taken: [Bool], links: [Served]) {
     is_taken[roof] == ((old is_taken)[roof] or has_roof(links, roof))
   }
 
-  for at, link in links {
-    invariant every roof in 0..is_taken.size {
-      is_taken[roof] == ((old is_taken)[roof] or any i in 0..at { links[i].roof() == roof })
-    }
-
-    is_taken[link.roof()] = true
-  }
+  for link in links { is_taken[link.roof()] = true }
 }
 
 // Gives the mast each of its roofs that has none yet, and returns how many those were.
@@ -196,10 +171,8 @@ fn sign_up(edit offers: [Offer?], mast: Size, links: [Served]) -> Size {
 
   var count: Size = 0
   for at, link in links {
-    invariant count == links[..at].count(done => (old offers).get(done.roof()) is some(none))
     invariant are_signed_up(old offers, offers, mast, links, at)
 
-    prove offers.get(link.roof()) == (old offers).get(link.roof())
     if offers[link.roof()] is none {
       offers[link.roof()] = Offer { mast, pole: link.pole() }
       count += 1

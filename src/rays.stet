@@ -116,10 +116,6 @@ proof fn rounding_to_a_ray(ring: Int, across: Int, spacing: Int, number: Int) {
   require ring > 0, spacing > 0, across >= 0
   claim (nearest(ring, across, spacing) >= number * spacing)
     == (2 * across * parts >= ring * (2 * number * spacing - spacing))
-
-  found = (2 * across * parts + ring * spacing) / (2 * ring * spacing)
-  prove (found >= number) == (2 * across * parts + ring * spacing >= number * (2 * ring * spacing))
-  prove (found >= number) == (found * spacing >= number * spacing)
 }
 
 proof fn no_ray_is_past_the_diagonal(ring: Int, across: Int, bits: Int) {
@@ -127,7 +123,6 @@ proof fn no_ray_is_past_the_diagonal(ring: Int, across: Int, bits: Int) {
   claim 0 <= nearest(ring, across, 1 << bits) <= parts
 
   rounding_to_a_ray(ring, across, 1 << bits, (parts >> bits) + 1)
-  cases bits
 }
 
 // A cell's ray, for claims about any numbers.
@@ -153,12 +148,7 @@ pub proof fn a_ray_passes_its_cell(octant: Octant, ring: Ring, across: Across) {
   spacing = 1 << spacing_bits(ring)
   prove if across == ring { (parts - ray) * ring < spacing * ring }
   prove if across == ring { parts - ray < spacing }
-  prove if across == ring { ray == parts } by { cases spacing_bits(ring) }
-}
-
-proof fn rounding_up_a_boundary(ray: Direction, boundary: Boundary, bits: Int) {
-  require 0 <= bits <= part_bits, ray % (1 << bits) == 0
-  claim (ray >= boundary) == (ray >= boundary.round_up(1 << bits)) by { cases bits }
+  prove if across == ring { ray == parts }
 }
 
 // Returns the first cell of a ring whose ray is past a boundary.
@@ -171,11 +161,6 @@ pub inline fn first_cell(ring: Ring, boundary: Boundary) -> Int {
   ray = boundary.round_up(spacing)
   prove every across in 0..=ring {
     (owner(ring, across) >= boundary) == (2 * across * parts >= ring * (2 * ray - spacing))
-  } by {
-    prove ray / spacing * spacing == ray
-    prove owner(ring, across) == nearest(ring, across, spacing)
-    rounding_to_a_ray(ring, across, spacing, ray / spacing)
-    rounding_up_a_boundary(owner(ring, across), boundary, spacing_bits(ring))
   }
 
   (ring * (2 * ray - spacing)).ceil_div(2 * parts)

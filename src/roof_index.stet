@@ -79,7 +79,6 @@ fn find_ends(roofs: [Roof], squares: Squares, count: Size) -> List<Size> {
     if roof.spot is some(spot) { ends[squares.number(spot.column, spot.row)] += 1 }
   }
 
-  proof counts_add_up(roofs, squares, 0)
   for next in 1..ends.size {
     invariant every square, end in ends {
       end
@@ -90,7 +89,6 @@ fn find_ends(roofs: [Roof], squares: Squares, count: Size) -> List<Size> {
         }
     }
 
-    proof counts_add_up(roofs, squares, next)
     ends[next] += ends[next - 1]
   }
 
@@ -123,12 +121,9 @@ pub fn RoofIndex.in_range_of(self, mast: Mast, window: Window) -> List<Size> {
   var found = List<Size>()
   found.reserve_exact(nearby.size)
   for i, roof in nearby {
-    invariant every each in found { each < @roofs.size and mast.reaches(@roofs[each].at) }
     invariant every k in 0..i {
       nearby[k] < @roofs.size and if mast.reaches(@roofs[nearby[k]].at) { found.has(nearby[k]) }
     }
-
-    invariant are_rising(found) and every each in found { i > 0 and each <= nearby[i - 1] }
 
     @roofs.prefetch(nearby.get(i + 24) else 0)
     if mast.reaches(@roofs[roof].at) { found.push(roof) }
@@ -174,7 +169,6 @@ fn RoofIndex.within(self, window: Window) -> List<Size> {
         @by_square[from..to].has(number)
       }
     } by {
-      unfold square_of(@squares, roof)
       filed_between(@roofs, @squares, @by_square, number, first + left, first + right + 1, from, to)
     }
   }
@@ -187,15 +181,8 @@ inline fn mark(edit marked: [u64], roofs: [Size]) {
     if is_marked(old marked, roof) or roofs.has(roof) { is_marked(marked, roof) }
   }
 
-  for at, roof in roofs {
-    invariant every each: Size {
-      if is_marked(old marked, each) { is_marked(marked, each) }
-    }
-
-    invariant every i in 0..at { is_marked(marked, roofs[i]) }
-
+  for roof in roofs {
     word = marked[roof / 64]
-    proof setting_a_bit(word, roof % 64)
     marked[roof / 64] = word | (u64(1) << (roof % 64))
   }
 }
@@ -210,12 +197,6 @@ inline fn list_marked(marked: [u64], count: Size) -> List<Size> {
   var roofs = List<Size>()
   roofs.reserve_exact(count)
   for word, bits in marked {
-    invariant every roof in 0..64 * word {
-      if is_marked(marked, roof) { roofs.has(roof) }
-    }
-
-    invariant are_rising(roofs) and every roof in roofs { roof < 64 * word }
-
     var left = bits
     while left != 0 {
       invariant every roof in 0..64 * word + 64 {

@@ -25,7 +25,7 @@ type Ruler { distances: List<Distance>, nearer: List<u32>, start: Int, step: Int
 
 fn Ruler.new(lines: [Size], origin: Size, sign: Int, stride: Size) -> Ruler {
   proved require are_rising(lines, grid.max_side), sign == 1 or sign == -1
-  claim result.is_of(lines, origin, sign, stride) by { cases sign == 1 }
+  claim result.is_of(lines, origin, sign, stride)
 
   split = coverage.count_below(lines, origin + Int(sign < 0))
   var distances: List<Distance> = if sign > 0 {
@@ -46,7 +46,6 @@ fn count_each_distance(distances: [Distance]) -> List<u32> {
   var nearer = List<u32>()
   for count, distance in distances {
     invariant nearer.size == if count == 0 { 0 } else { distances[count - 1] + 1 }
-    invariant are_counts(nearer, distances, distances.size)
 
     nearer.grow_to(Int(distance) + 1, u32(count))
   }
@@ -155,7 +154,6 @@ pub inline fn Sampler.rings_in(self, stretch: Stretch) -> u32 {
       has_bit(rings, bit) == any i in from..from + done { @out.distances[i] == stretch.near + bit }
     }
 
-    proof setting_a_bit(rings, Int(ring) - stretch.near)
     rings |= u32(1) << (Int(ring) - stretch.near)
   }
 

@@ -131,9 +131,6 @@ pub fn survey(
 
   samples = [Samples.new(lattices[0], mast.cell), Samples.new(lattices[1], mast.cell)]
   findings = parallel.map(wedges, piece => sweep.sweep(view, piece, rules.house, samples))
-  prove every i, found in findings {
-    sweep.are_poles_for(view.outlook(wedges[i].octant), wedges[i].targets, found.poles)
-  }
 
   proof wedges_judge_every_roof(view, spots, wedges, findings)
   gather_poles(edit links, findings, view, spots)
@@ -141,10 +138,6 @@ pub fn survey(
     outlook.is_pole_for(map, mast, rules.earth, spots[i], link.pole)
   } by {
     a_view_has_its_masts_outlook(view, mast, spots[i], link.pole)
-  }
-
-  prove every i, found in findings {
-    sweep.are_patches_for(view, wedges[i], rules.house, samples, found.patches)
   }
 
   own = gather_shades(view, lattices[0], findings, 0, wedges, rules.house)
@@ -164,12 +157,6 @@ fn find_targets(view: View, spots: [Spot]) -> List<List<Target>> {
 
   var targets = Octant.all.map(_ => List<Target>())
   for link, spot in spots {
-    invariant targets.size == Octant.all.size
-    invariant every octant: Octant { are_targets_for(view, octant, spots, targets[Int(octant)]) }
-    invariant every done in 0..link {
-      spots[done].cell() == view.origin or any list in targets { has_link(list, done) }
-    }
-
     // Nothing stands between a mast and its own cell.
     place = rays.place_of(Int(spot.column) - view.origin.column, Int(spot.row) - view.origin.row)
       else continue
@@ -181,9 +168,8 @@ fn find_targets(view: View, spots: [Spot]) -> List<List<Target>> {
       top: view.offset(spot.top, ring, across),
     }
 
-    prove is_target_for(view, place.octant, spot, target) by { cases place.octant }
+    prove is_target_for(view, place.octant, spot, target)
     targets[Int(place.octant)].push(target)
-    prove has_link(targets[Int(place.octant)], link)
   }
 
   targets
@@ -202,12 +188,6 @@ fn cut_wedges(view: View, spots: [Spot], max_work: Size) -> List<Wedge> {
   var targets = find_targets(view, spots), wedges = List<Wedge>()
   spec found = targets
   for number, octant in Octant.all {
-    invariant targets.size == found.size
-      and every later in number..found.size { targets[later] == found[later] }
-    invariant every piece in wedges {
-      piece.is_in(view) and are_targets_for(view, piece.octant, spots, piece.targets)
-    }
-
     invariant every done in 0..number {
       every target in found[done] { is_swept(wedges, target.link) }
     }
@@ -216,7 +196,6 @@ fn cut_wedges(view: View, spots: [Spot], max_work: Size) -> List<Wedge> {
       if Int(done) < number { is_covered(wedges, done) }
     }
 
-    prove Int(octant) == number
     proof targets_are_in_view(view, octant, spots, found[number])
     slices = wedge.divide(view, octant, targets[number].take(), max_work)
     prove every target in found[number] { is_swept(slices, target.link) } by {
@@ -238,8 +217,6 @@ fn gather_poles(edit links: [Link], findings: [Findings], _view: View, _spots: [
   }
 
   for number, found in findings {
-    invariant are_settled(_view, _spots, old links, links, findings, number)
-
     for at, (link, pole) in found.poles {
       invariant are_settled(_view, _spots, old links, links, findings, number)
       invariant every done in found.poles[..at] {
@@ -266,8 +243,6 @@ fn gather_shades(
 
   var covered = view.blocked_coverage(lattice)
   for at, found in findings {
-    invariant are_painted(view, _house, lattice, covered.shades, findings, number, at)
-
     spec before = covered.shades
     covered.paint(found.patches[number])
     proof painting_a_patch(

@@ -4,6 +4,8 @@
 // Two things save most of the work. Rays pass over a stretch whose tiles are all below their
 // horizons. And a ray isn't carried until a ring uses it: it then catches up, starting from the
 // ring that set its neighbor's horizon, which hides most of the others.
+//
+// A parameter whose name starts with _ is only for the proofs.
 part proofs/horizons, proofs/poles, proofs/shades, proofs/shadows
 
 import cpu/simd512
@@ -118,8 +120,11 @@ fn sweep_with<B: Band>(
   while ring <= wedge.depth {
     invariant edge <= wedge.to and fan.fills(wedge.from, edge) and fan.spacing() >= B.grain()
     invariant 1 <= ring <= (parts >> fan.spacing_bits) + 1
+
+    // Every ray has its true horizon so far, and those that were dropped have left the view.
     invariant are_horizons<B>(land, horizons, fan, ring, ring)
-    invariant are_gone(view, octant, edge, wedge.to, ring)
+      and are_gone(view, octant, edge, wedge.to, ring)
+
     invariant are_judged(land, wedge.targets, judged, ring, poles)
     invariant state.can_add_to(patches)
     invariant every n in 0..2 {
@@ -132,9 +137,7 @@ fn sweep_with<B: Band>(
     if ring > reach {
       finer = Fan.between(wedge.from, edge, fan.spacing_bits - 1)
       added = fan.gaps(finer)
-      prove finer.spacing() >= B.grain() and ring <= parts >> finer.spacing_bits by {
-        cases fan.spacing_bits
-      }
+      prove finer.spacing() >= B.grain() and ring <= parts >> finer.spacing_bits
 
       proof a_band_can_carry<B>(finer, wedge.from, edge)
       proof gaps_fill_a_fan(fan, finer, added, wedge.from, last_edge, edge, B.grain())
@@ -146,20 +149,16 @@ fn sweep_with<B: Band>(
     spec wider = fan
     fan = Fan.between(wedge.from, edge, fan.spacing_bits)
     proof dropping_rays<B>(land, horizons, wider, fan, wedge.from, last_edge, edge, ring)
-    proof a_band_can_carry<B>(fan, wedge.from, edge)
     stretch = view.stretch(octant, ring, min(reach, wedge.depth))
     reached = end_of_stretch(wedge.targets, judged, stretch)
     proof targets_are_carried(view, wedge, fan, edge, stretch, judged, reached, poles)
-    spec earlier = poles
     targets = wedge.targets[judged..reached]
     state.advance(edit horizons, fan, wedge.from, edge, stretch, targets, edit poles, edit patches)
-    proof a_stretch_is_judged(land, wedge.targets, judged, reached, stretch, earlier, poles)
     proof no_sample_is_gone(state.chart(0), edge, wedge.to, ring)
     proof no_sample_is_gone(state.chart(1), edge, wedge.to, ring)
     (ring, judged) = (stretch.far + 1, reached)
   }
 
-  proof all_are_judged(view, wedge, judged, ring, poles)
   proof no_sample_is_deeper(state.chart(0), wedge)
   proof no_sample_is_deeper(state.chart(1), wedge)
   Findings { poles, patches }
@@ -196,7 +195,6 @@ inline fn Sweep.open_horizons(self, fan: Fan) -> List<B.Horizon> {
   sky = B.pack(sight.open_sky)
   proof no_ground_is_below_the_relief(@view, @octant, 1, 0)
   proof no_ground_is_below_the_relief(@view, @octant, 1, 1)
-  prove horizon.is_sky(@land(), B.line(sky))
   List.filled(fan.count + spare_rays, sky)
 }
 
@@ -218,19 +216,7 @@ inline fn Sweep.find_lit(
   @lit.clear()
   if fan.count == 0 { return }
   @skyline.load(@view, @octant, stretch, fan.first_cell(stretch.near), fan.last_cell(stretch.far))
-  prove is_under(@land(), @skyline, stretch, fan)
   for from in 0..fan.count by group_rays {
-    invariant are_spans(@lit, fan.count) and every span in @lit { span.to <= from }
-    invariant are_unlit_in_shadow<B>(
-      @land(),
-      horizons,
-      fan,
-      stretch,
-      margin,
-      @lit,
-      min(from, fan.count),
-    )
-
     to = min(from + group_rays, fan.count)
     if not @is_in_shadow(horizons, fan, from, to, stretch, margin) {
       light(edit @lit, from, to, fan.count)
@@ -266,8 +252,6 @@ inline fn Sweep.is_in_shadow(
       is_ray_in_shadow<B>(@land(), horizons, fan, i, stretch, margin)
     }
   } by {
-    prove identical(horizons[from..][i - from], horizons[i])
-    prove group.direction(i - from) == fan.direction(i)
     a_ray_is_under_its_groups_peak(@land(), @skyline, stretch, fan, i, group, i - from, highest)
     a_hidden_peak_is_in_shadow(
       @land(),
@@ -296,8 +280,6 @@ inline fn light(edit lit: List<Span>, from: Size, to: Size, _count: Size) {
   } else {
     lit.push(Span { from, to })
   }
-
-  prove lit[lit.size - 1].from <= from and lit[lit.size - 1].to == to
 }
 
 // Loads the ground under one span of a fan, and returns its rays.
@@ -306,12 +288,11 @@ inline fn Sweep.load(edit self, fan: Fan, span: Span, stretch: Stretch) -> Fan {
   claim result.is_part_of(fan, span.from, span.to) and @is_ready(result, stretch)
 
   part = fan.part(span.from, span.to)
-  proof wedge.rays_are_on_the_grain(fan, B.grain(), span.from)
   @band.load(@view, @octant, stretch, part)
   part
 }
 
-// Takes the loaded rays across one ring.
+// Takes the loaded rays across one ring. `_known` is 0, unless they're catching up to that ring.
 inline fn Sweep.cross(
   self,
   edit horizons: [B.Horizon],
@@ -373,13 +354,10 @@ simd fn Sweep.advance(
   if @lit.is_empty() { return }
   wanted = [@samplers[0].rings_in(stretch), @samplers[1].rings_in(stretch)]
   for index in 0..@lit.size {
+    // Only the rays of later spans have yet to cross.
     invariant are_across<B>(@land(), horizons, fan, stretch, @lit, index, 0)
     invariant every n in 0..2 { @chart(n).has_grown((old patches)[n], patches[n]) }
-    invariant every n in 0..2 {
-      are_shaded(@chart(n), patches[n], fan, _from, edge, stretch, @lit, index)
-    }
 
-    invariant are_added(@land(), targets, old poles, poles)
     invariant every target in targets {
       is_lit(@lit, index, fan.position(target.ray)) or has_pole(poles, target.link)
     }
@@ -401,7 +379,6 @@ simd fn Sweep.advance(
       edit poles,
       edit patches,
     )
-    proof adding_more(@land(), targets, old poles, earlier, poles)
     proof a_span_is_across<B>(@land(), before, horizons, fan, part, stretch, @lit, index, 0)
     prove every n in 0..2 {
       are_shaded(@chart(n), patches[n], fan, _from, edge, stretch, @lit, index + 1)
@@ -451,15 +428,8 @@ inline fn Sweep.advance_part(
   var next: Size = 0
   for ring in stretch.near..stretch.far + 1 {
     invariant @has_shaded(old patches, patches, part.first, end, stretch.near, ring)
-    invariant are_added(@land(), targets, old poles, poles)
-    invariant are_passed(targets, next, part, ring, poles)
-    invariant are_horizons<B>(@land(), horizons, part, ring, ring)
-    invariant are_later_groups_kept<B>(old horizons, horizons, part)
 
-    // A ring is judged before it's crossed, since only nearer ground can hide it.
-    spec earlier = poles
     next = @judge_ring(horizons, part, stretch, ring, targets, next, edit poles)
-    proof adding_more(@land(), targets, old poles, earlier, poles)
 
     @shade_ring(horizons, part, end, stretch, ring, wanted, edit patches)
     @cross(edit horizons, part, stretch, ring, 0)
@@ -513,7 +483,6 @@ inline fn Sweep.cells_of(self, part: Fan, end: Boundary, ring: Ring) -> (Size, S
 
   from = rays.first_cell(ring, part.first)
   to = min(rays.first_cell(ring, end), @view.cells_in_view(@octant, ring))
-  prove every across in 0..ring + 1 { rays.ray_of(ring, across) == rays.owner(ring, across) }
   prove every across in from..to {
     @octant.has(ring, across) and part.has(rays.ray_of(ring, across))
   } by {
@@ -556,7 +525,6 @@ inline fn Sweep.shade_run(
       and patch.shades[old patch.shades.size + i] == Int(chart.shade(run.start + i * patch.stride))
   } by {
     place = run.start + i * patch.stride
-    prove chart.across(place) == cells[i] and chart.ring(place) == ring and chart.has(place)
     a_band_gives_the_shade(@band, chart, place, horizons, part, _stretch)
   }
 
@@ -583,9 +551,6 @@ inline fn Sweep.judge_ring(
 
   var next = first
   while targets.get(next) is some(target) and target.ring == ring {
-    invariant are_passed(targets, next, part, ring, poles)
-    invariant are_added(@land(), targets, old poles, poles)
-
     position = part.position_of(target.ray)
     if 0 <= position < part.count { @judge(targets, next, horizons[position], edit poles) }
     next += 1
@@ -613,11 +578,6 @@ inline fn Sweep.judge_in_shadow(
   }
 
   for number, target in targets {
-    invariant are_added(@land(), targets, old poles, poles)
-    invariant every i in 0..number {
-      is_lit(@lit, 0, fan.position(targets[i].ray)) or has_pole(poles, targets[i].link)
-    }
-
     position = fan.position_of(target.ray)
     if @lit.any(span => span.from <= position < span.to) { continue }
     spec (line, near, far) = (B.line(horizons[position]), _stretch.near, _stretch.far)
@@ -662,8 +622,6 @@ simd fn Sweep.refine(
   simd512.enable()
   var caught_up = @first_guesses(horizons, fan, added, reach), ring = 1
   while ring <= reach {
-    invariant 1 <= ring <= reach + 1 and are_horizons<B>(@land(), caught_up, added, ring, reach + 1)
-
     stretch = @view.stretch(@octant, ring, reach)
     @catch_up(edit caught_up, added, stretch, reach + 1)
     ring = stretch.far + 1
@@ -672,11 +630,6 @@ simd fn Sweep.refine(
   starts_old = finer.first == fan.first
   var merged = List.filled(finer.count + spare_rays, B.pack(sight.open_sky))
   for i in 0..finer.count {
-    invariant every done in 0..i {
-      is_horizon(@land(), finer.direction(done), B.line(merged[done]), reach + 1, reach + 1)
-    }
-
-    proof unfold finer.interleaves(fan, added)
     merged[i] = if (i % 2 == 0) == starts_old { horizons[i / 2] } else { caught_up[i / 2] }
   }
 
@@ -697,9 +650,6 @@ inline fn Sweep.first_guesses(
 
   var guesses = @open_horizons(added)
   for i in 0..min(added.count, fan.count) {
-    invariant are_horizons<B>(@land(), guesses, added, 1, _reach + 1)
-
-    proof wedge.rays_are_on_the_grain(added, B.grain(), i)
     guess = @ground_at(added.ray(i), B.unpack(horizons[i]).run)
     prove is_horizon(@land(), added.direction(i), B.line(guess), 1, _reach + 1)
     guesses[i] = guess
@@ -727,10 +677,8 @@ inline fn Sweep.catch_up(
 
     span = @lit[index]
     part = @load(fan, span, stretch)
-    spec before = horizons
     proof a_span_is_waiting<B>(@land(), horizons, fan, part, stretch, @lit, index, known)
     @cross_stretch(edit horizons[span.from..], part, stretch, known)
-    proof a_span_is_across<B>(@land(), before, horizons, fan, part, stretch, @lit, index, known)
   }
 }
 
@@ -746,12 +694,7 @@ inline fn Sweep.cross_stretch(
   claim are_horizons<B>(@land(), horizons, part, stretch.far + 1, known)
   claim are_later_groups_kept<B>(old horizons, horizons, part)
 
-  for ring in stretch.near..stretch.far + 1 {
-    invariant are_horizons<B>(@land(), horizons, part, ring, known)
-    invariant are_later_groups_kept<B>(old horizons, horizons, part)
-
-    @cross(edit horizons, part, stretch, ring, known)
-  }
+  for ring in stretch.near..stretch.far + 1 { @cross(edit horizons, part, stretch, ring, known) }
 }
 
 // The line to the ground where a ray crosses a ring.
@@ -762,7 +705,6 @@ inline fn Sweep.ground_at(self, ray: rays.Direction, ring: Ring) -> B.Horizon {
   (cell, part) = ((ray * ring) >> part_bits, (ray * ring) % parts)
   before = @view.ground(@octant, ring, cell)
   rise = before * (parts - part) + @view.ground(@octant, ring, cell + 1) * part
-  prove rise == @land().rise(ray, ring)
   proof a_band_can_hold<B>(@view, @octant, ray, ring)
   B.pack(Slope { rise, run: ring })
 }

@@ -132,7 +132,6 @@ pub fn View.new(map: Grid, mast: Mast, earth: Earth) -> View {
   }
 
   outer_radius = mast.range.ceil_div(map.cell_size) + 2
-  proof radius_is_within(mast.range, map.cell_size)
   proof the_next_ring_is_out_of_range(mast.range, map.cell_size)
   View {
     map,
@@ -166,11 +165,6 @@ pub fn View.blocked_coverage(self, take lattice: Lattice) -> Coverage {
     }
 
     @block_row(lattice.columns, row, edit shades.chunk(y, width))
-    prove every place in y * width..y * width + width {
-      if lattice.is_on(@map) { shades[place] == Int(@first_shade(lattice.cell(place))) }
-    } by {
-      coverage.a_cell_has_a_place(lattice, place - y * width, y)
-    }
   }
 
   Coverage { lattice, shades }
@@ -222,9 +216,7 @@ pub inline fn View.room(self, east: Int, south: Int) -> Size {
 
 // How many of a ring's cells, counting from the axis, are both on the map and in range.
 pub fn View.cells_in_view(self, octant: Octant, ring: Ring) -> Size {
-  claim every across: Size { (across < result) == @shows(octant, ring, across) } by {
-    the_last_in_range_is_exact(self, ring, across)
-  }
+  claim every across: Size { (across < result) == @shows(octant, ring, across) }
 
   if ring >= @last_in_range.size or ring > @room(octant.out_east, octant.out_south) { return 0 }
   min(@last_in_range[ring], @room(octant.across_east, octant.across_south)) + 1
@@ -237,11 +229,7 @@ pub fn View.depth(self, octant: Octant, boundary: Boundary) -> Size {
 
   // Those rays' cells only move away from the axis as the view narrows, so this can be a search.
   var inside: Size = 0, outside: Size = @last_in_range.size
-  proof the_last_in_range_is_exact(self, outside, cell_under(boundary, outside))
   while outside - inside > 1 {
-    invariant inside < outside and not @shows(octant, outside, cell_under(boundary, outside))
-    invariant inside <= @room(octant.out_east, octant.out_south)
-
     ring = (inside + outside) / 2
     if boundary * ring / parts < @cells_in_view(octant, ring) {
       inside = ring
@@ -267,7 +255,7 @@ pub fn View.edge(self, octant: Octant, ring: Ring) -> Boundary {
 // How far a cell's ground is above the antenna. A ray can pass just outside the center of the map's
 // last cell, so that cell's height carries on past the edge.
 pub inline fn View.ground(self, octant: Octant, ring: Ring, across: Size) -> Offset {
-  claim result == @outlook(octant).ground(ring, across) by { cases octant }
+  claim result == @outlook(octant).ground(ring, across)
   claim ring < @drops.size and across < @drops.size
 
   cell = @cell(octant, ring, min(across, @room(octant.across_east, octant.across_south)))
@@ -312,9 +300,7 @@ pub spec fn View.is_tiled(self, octant: Octant, stretch: Stretch) -> Bool {
 // Returns the longest stretch that starts with `near`, and doesn't pass `limit`.
 pub fn View.stretch(self, octant: Octant, near: Ring, limit: Ring) -> Stretch {
   claim result.near == near and result.far <= limit
-  claim if limit <= @room(octant.out_east, octant.out_south) { @is_tiled(octant, result) } by {
-    cases octant
-  }
+  claim if limit <= @room(octant.out_east, octant.out_south) { @is_tiled(octant, result) }
 
   start = @cell(octant, near, 0)
   offset = (if octant.out_east == 0 { start.row } else { start.column }) % tile_side
@@ -359,7 +345,7 @@ pub fn Skyline.load(
     tile_side - 1 - offset
   }
 
-  prove @shift == shift_of(view, octant) by { cases octant }
+  prove @shift == shift_of(view, octant)
   @first_tile = (first + @shift) / tile_side
   last_on_map = (view.room(octant.across_east, octant.across_south) + @shift) / tile_side
   level = view.antenna + view.drops[stretch.near]
@@ -371,15 +357,12 @@ pub fn Skyline.load(
       top == top_of_tile(view, octant, stretch.near, @first_tile + i)
     }
 
-    invariant tile == @first_tile or stretch.near < view.drops.size
-
     steps = min(tile, last_on_map)
     column = axis.column / tile_side + steps * octant.across_east
     row = axis.row / tile_side + steps * octant.across_south
     view.map.peaks.prefetch(column + 2 * octant.out_east, row + 2 * octant.out_south)
     nearest = max(tile * tile_side - @shift, 0)
     peak = Int(view.map.peaks.at(column, row)) - level - view.drops[nearest]
-    prove peak == top_of_tile(view, octant, stretch.near, tile)
     @tiles.push(peak)
   }
 }

@@ -115,7 +115,6 @@ pub fn divide(
       wedges.push(wedge)
     } else {
       middle = fan.ray(fan.count / 2)
-      proof rays_are_in_order(fan, 0, fan.count / 2)
       proof rays_are_in_order(fan, fan.count / 2, fan.count - 1)
       waiting.push(wedge.narrowed(view, middle, wedge.to))
       waiting.push(wedge.narrowed(view, wedge.from, middle))

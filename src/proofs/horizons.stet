@@ -25,9 +25,6 @@ spec fn Sweep.is_ready(self, fan: Fan, stretch: Stretch) -> Bool {
 proof fn a_band_can_carry<B: Band>(fan: Fan, from: Int, to: Int) {
   require fan.fills(from, to), fan.spacing() >= B.grain()
   claim fan.is_on(B.grain())
-
-  unfold fan.fills(from, to)
-  cases fan.spacing_bits
 }
 
 proof fn a_band_can_hold<B: Band>(view: View, octant: Octant, ray: Int, ring: Int) {
@@ -40,13 +37,7 @@ proof fn a_band_can_hold<B: Band>(view: View, octant: Octant, ray: Int, ring: In
   claim land.rise(ray, ring) % B.grain() == 0 and land.rise(ray, ring) >= -view.relief * parts
 
   (cell, part, grain) = (cell_under(ray, ring), ray * ring % parts, B.grain())
-  (one, other) = (land.ground(ring, cell), land.ground(ring, cell + 1))
   no_ground_is_below_the_relief(view, octant, ring, cell)
-  no_ground_is_below_the_relief(view, octant, ring, cell + 1)
-  horizon.between_two_heights(one, other, part)
-  prove ray * ring == ray / grain * ring * grain
-  prove part % grain == 0
-  prove land.rise(ray, ring) == (one * (parts / grain) + (other - one) * (part / grain)) * grain
 }
 
 proof fn a_band_has_a_rays_ground<B: Band>(
@@ -67,8 +58,6 @@ proof fn a_band_has_a_rays_ground<B: Band>(
   claim crossing(band, fan.direction(i), ring) == horizon.to_ground(land, fan.direction(i), ring)
 
   a_ray_stays_among_its_fans_cells(stretch, fan, i, ring)
-  prove band.height(ring, cell) == land.ground(ring, cell)
-    and band.height(ring, cell + 1) == land.ground(ring, cell + 1)
 }
 
 // All the rays are across the stretch, apart from those of the spans from `index` on.
@@ -151,9 +140,6 @@ proof fn a_span_is_waiting<B: Band>(
       stretch.near,
       max(known, stretch.near),
     )
-
-  unfold are_across<B>(land, horizons, fan, stretch, lit, index, known)
-  prove every i in 0..part.count { part.direction(i) == fan.direction(lit[index].from + i) }
 }
 
 proof fn a_span_is_across<B: Band>(
@@ -181,24 +167,6 @@ proof fn a_span_is_across<B: Band>(
   require are_horizons<B>(land, after[from..], part, stretch.far + 1, max(known, stretch.far + 1))
 
   claim are_across<B>(land, after, fan, stretch, lit, index + 1, known)
-
-  unfold are_across<B>(land, before, fan, stretch, lit, index, known)
-  prove every i in lit[index].to..fan.count { identical(after[i], before[i]) } by {
-    prove identical(after[from..][i - from], before[from..][i - from])
-  }
-
-  prove every i in from..lit[index].to {
-    is_horizon(
-      land,
-      fan.direction(i),
-      B.line(after[i]),
-      stretch.far + 1,
-      max(known, stretch.far + 1),
-    )
-  } by {
-    prove fan.direction(i) == part.direction(i - from)
-      and identical(after[from..][i - from], after[i])
-  }
 }
 
 // No ray between these boundaries is in view in this ring or a later one.
@@ -224,14 +192,6 @@ proof fn rays_stay_gone(
     every ray in narrowed..edge { not view.has(octant, later, cell_under(ray, later)) }
   } by {
     cells_move_outward(ray, ring, ray, later)
-    nearer_cells_are_in_view(
-      view,
-      octant,
-      later,
-      cell_under(ray, later),
-      ring,
-      cell_under(ray, ring),
-    )
   }
 }
 
@@ -254,6 +214,5 @@ proof fn dropping_rays<B: Band>(
 
   unfold wider.fills(from, to)
   unfold fan.fills(from, edge)
-  prove fan.first == wider.first and fan.count <= wider.count by { cases fan.spacing_bits }
-  prove every i in 0..fan.count { fan.direction(i) == wider.direction(i) }
+  prove fan.first == wider.first and fan.count <= wider.count
 }

@@ -31,8 +31,7 @@ proof fn a_lane_has_its_ray(fan: Fan, ring: Ring, at: Int, lane: Int) {
   claim fan.direction(at + lane) * ring
     == (((fan.first * ring) >> coarse_bits) + at * gap + lane * gap) << coarse_bits
 
-  prove fan.first * ring == (fan.first >> coarse_bits) * ring * 64
-  prove gap * 64 == ring * fan.spacing() by { cases fan.spacing_bits }
+  prove gap * 64 == ring * fan.spacing()
 }
 
 proof fn a_lane_has_its_ground(
@@ -51,12 +50,6 @@ proof fn a_lane_has_its_ground(
 
   claim band.crossing(narrow, ray, ring).rise
     == between(cells, position % parts + further) << coarse_bits
-
-  along = position % parts + further
-  prove cell_under(ray, ring) == narrow.first + position / parts + along / parts
-  prove ray * ring % sight.parts == (along % parts) << coarse_bits
-  prove cells[along / parts] == narrow.height(ring, cell_under(ray, ring))
-  prove cells[along / parts + 1] == narrow.height(ring, cell_under(ray, ring) + 1)
 }
 
 spec fn has_ground(narrow: NarrowBand, land: Outlook, stretch: Stretch) -> Bool {
@@ -80,25 +73,6 @@ spec fn beside_axis(view: View, column: Int, south: Int, across: Int) -> Int {
     - fall(across * view.map.cell_size, view.earth)
 }
 
-proof fn ground_along_a_row(view: View, octant: Octant, ring: Int, first: Int, further: Int) {
-  spec land = view.outlook(octant)
-
-  require octant.out_east == 0, 0 <= land.row(ring, 0) < view.map.rows
-  require 0 <= ring < view.drops.size, 0 <= first + further < view.drops.size
-
-  spec start = land.column(ring, 0) + first * octant.across_east
-  claim land.ground(ring, first + further)
-    == view.map.ground[land.row(ring, 0)].height(
-      if octant.across_east > 0 { start + further } else { start - further }
-    )
-      - view.antenna
-      - view.drops[ring]
-      - view.drops[first + further]
-
-  unfold land.ground(ring, first + further)
-  cases octant
-}
-
 proof fn ground_along_a_column(
   view: View,
   octant: Octant,
@@ -115,10 +89,6 @@ proof fn ground_along_a_column(
   claim land.ground(ring, across)
     == beside_axis(view, column, octant.across_south, across)
       - fall(ring * view.map.cell_size, view.earth)
-
-  unfold land.ground(ring, across)
-  unfold view.is_tiled(octant, stretch)
-  cases octant
 }
 
 spec fn is_shaded(
@@ -161,31 +131,15 @@ proof fn rounding_up_is_harmless(ring: NearRing, across: Int, count: Int, pace: 
   require 0 <= pace * ring - (count << pace_bits) < ring
   claim paced(across, pace) == ray
 
+  // The whole error is far below the half that's added for rounding.
   prove 0 <= across * (pace * ring - (count << pace_bits)) <= parts * parts
 
   rest = across * pace + (1 << (pace_bits - 1)) - (ray << pace_bits)
   prove 0 <= rest * ring < ring << pace_bits
-  prove 0 <= rest < 1 << pace_bits
 }
 
 proof fn positions_agree(fan: Fan, bits: Int, ray: Int) {
   require fan.spacing_bits <= bits <= sight.part_bits, fan.has(ray << bits)
   claim fan.position(ray << bits)
     == (ray << (bits - fan.spacing_bits)) - (fan.first >> fan.spacing_bits)
-
-  prove ray << bits == (ray << (bits - fan.spacing_bits)) * fan.spacing()
-  prove fan.first
-    == ((ray << (bits - fan.spacing_bits)) - fan.position(ray << bits)) * fan.spacing()
-}
-
-spec fn grade_of(packed: u64, ground: Int, ring: Int, house: House) -> Int {
-  needed = (rise_of(packed) * ring + (parts - 1)) >> part_bits
-  roof = ground + house.height
-  1 + Int((roof + house.max_pole) * run_of(packed) >= needed) + Int(roof * run_of(packed) >= needed)
-}
-
-proof fn grades_are_shades(packed: u64, ground: Int, ring: Int, house: House) {
-  claim if run_of(packed) >= 1 {
-    grade_of(packed, ground, ring, house) == Int(line_of(packed).shade(ground, ring, house))
-  }
 }

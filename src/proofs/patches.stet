@@ -74,21 +74,10 @@ proof fn a_chart_has_its_cells_in_range(chart: Chart, place: Int) {
   claim chart.has(place) == (land.has(cell) and chart.view.first_shade(cell) == :blocked)
   claim chart.shade(place) == land.shade_at(cell, chart.house)
 
-  width = chart.lattice.columns.size
-  prove width > 0
-  coverage.a_cell_has_a_place(chart.lattice, place % width, place / width)
   prove cell.column < chart.view.map.columns and cell.row < chart.view.map.rows
   (ring, across) = (land.ring_of(cell), land.across_of(cell))
   prove chart.ring(place) == ring and chart.across(place) == across
-  prove ring * ring + across * across == outlook.distance_squared(land.origin, cell) by {
-    cases chart.octant
-  }
-
-  unfold chart.view.shows(chart.octant, ring, across)
-  unfold chart.view.first_shade(cell)
-  prove chart.has(place) == (land.has(cell) and chart.view.first_shade(cell) == :blocked) by {
-    cases chart.octant
-  }
+  prove ring * ring + across * across == outlook.distance_squared(land.origin, cell)
 }
 
 proof fn painting_a_patch(
@@ -114,8 +103,6 @@ proof fn painting_a_patch(
   claim are_painted(view, house, lattice, after, findings, number, at + 1)
 
   chart = Chart { view, octant: wedges[at].octant, house, lattice }
-  prove chart.agrees_with(patch)
-  unfold chart.agrees_with(patch)
   prove every i, place in patch.places() {
     is_shade_in(view, house, lattice.cell(place), patch.shades[i])
   } by {
@@ -142,7 +129,6 @@ proof fn an_unpatched_cell_keeps_its_shade(
   claim is_shade_in(view, house, cell, Int(view.first_shade(cell)))
 
   if view.first_shade(cell) == :blocked {
-    prove cell != view.origin
     octant = outlook.octant_of(cell.column - view.origin.column, cell.row - view.origin.row)
     chart = Chart { view, octant, house, lattice }
     a_chart_has_its_cells_in_range(chart, place)
@@ -174,7 +160,5 @@ proof fn a_view_has_its_masts_coverage(view: View, mast: Mast, rules: Rules, cov
     cell = covered.lattice.cell(place)
     whole_squares_are_enough(outlook.distance_squared(mast.cell, cell), mast.range, map.cell_size)
     unfold is_shade_in(view, rules.house, cell, shade)
-    unfold view.first_shade(cell)
-    unfold outlook.is_shade_for(map, mast, rules.earth, rules.house, cell, shade)
   }
 }

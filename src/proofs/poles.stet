@@ -10,9 +10,6 @@ proof fn the_pole_over_the_horizon(land: Outlook, target: Target, slope: Slope, 
 
   (ray, ring, top) = (target.ray, target.ring, target.top + pole)
   horizon.the_horizon_decides(land, ray, Line.of(slope), ring, top)
-  if pole > 0 {
-    horizon.the_horizon_decides(land, ray, Line.of(slope), ring, top - 1)
-  }
 }
 
 // The list has only grown, and by right poles for these targets.
@@ -25,20 +22,6 @@ spec fn are_added(
   before.size <= after.size
     and (every i in 0..before.size { after[i] == before[i] })
     and every i in before.size..after.size { is_right(land, targets, after[i].0, after[i].1) }
-}
-
-proof fn adding_more(
-  land: Outlook,
-  targets: [Target],
-  first: [(Size, Size)],
-  second: [(Size, Size)],
-  third: [(Size, Size)],
-) {
-  require are_added(land, targets, first, second), are_added(land, targets, second, third)
-  claim are_added(land, targets, first, third)
-  claim every target in targets {
-    if has_pole(second, target.link) { has_pole(third, target.link) }
-  }
 }
 
 spec fn are_in_stretch(land: Outlook, targets: [Target], stretch: Stretch) -> Bool {
@@ -58,8 +41,6 @@ proof fn targets_are_found_in_a_part(targets: [Target], part: Fan, fan: Fan, spa
   claim every target in targets {
     part.position(target.ray) == fan.position(target.ray) - span.from
       and part.direction(part.position(target.ray)) == target.ray
-  } by {
-    wedge.a_ray_is_found_in_a_part(part, fan, span.from, span.to, target.ray)
   }
 }
 
@@ -121,41 +102,9 @@ proof fn targets_are_carried(
   claim are_in_stretch(land, piece.targets[start..end], stretch)
   claim every target in piece.targets[start..end] { fan.has(target.ray) }
 
-  unfold are_judged(land, piece.targets, start, stretch.near, poles)
   prove every target in piece.targets[start..end] {
     fan.has(target.ray) and horizon.is_above_ground(land, target.ring, target.top)
   } by {
-    prove target.is_in(view, piece.octant) and stretch.near <= target.ring <= stretch.far
-    unfold target.is_in(view, piece.octant)
     a_fan_has_a_rings_rays(fan, piece.from, edge, target.ring, target.ray)
   }
-}
-
-proof fn a_stretch_is_judged(
-  land: Outlook,
-  targets: [Target],
-  start: Size,
-  end: Size,
-  stretch: Stretch,
-  before: [(Size, Size)],
-  after: [(Size, Size)],
-) {
-  require are_by_ring(targets), is_end_of_stretch(targets, start, end, stretch)
-  require are_judged(land, targets, start, stretch.near, before)
-  require are_added(land, targets[start..end], before, after)
-  require every target in targets[start..end] { has_pole(after, target.link) }
-  claim are_judged(land, targets, end, stretch.far + 1, after)
-
-  unfold are_judged(land, targets, start, stretch.near, before)
-  prove every i in start..end { has_pole(after, targets[i].link) } by {
-    prove targets[start..end][i - start] == targets[i]
-  }
-}
-
-proof fn all_are_judged(view: View, piece: Wedge, count: Size, ring: Int, poles: [(Size, Size)]) {
-  spec land = view.outlook(piece.octant)
-
-  require piece.is_in(view), ring > piece.depth, are_judged(land, piece.targets, count, ring, poles)
-
-  claim are_poles_for(land, piece.targets, poles)
 }

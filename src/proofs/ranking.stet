@@ -46,18 +46,6 @@ proof fn reordered(served: [List<Served>], picks: [Pick], queue: [Pick], other: 
   claim are_waiting(served, picks, other)
 }
 
-proof fn still_waiting(
-  served: [List<Served>],
-  picks: [Pick],
-  rest: [Pick],
-  leader: Pick,
-  recounted: Pick,
-) {
-  require are_waiting(served, picks, rest + [leader])
-  require recounted.mast == leader.mast, recounted.new_customers == gain(served, picks, leader.mast)
-  claim are_waiting(served, picks, rest + [recounted])
-}
-
 proof fn leader_is_next(served: [List<Served>], picks: [Pick], rest: [Pick], leader: Pick) {
   require are_waiting(served, picks, rest + [leader])
   require gain(served, picks, leader.mast) >= leader.new_customers
@@ -65,31 +53,9 @@ proof fn leader_is_next(served: [List<Served>], picks: [Pick], rest: [Pick], lea
   claim is_next(served, picks, leader)
 }
 
-proof fn one_more_pick(served: [List<Served>], picks: [Pick], pick: Pick) {
-  require is_next(served, picks, pick), every i, each in picks { is_next(served, picks[..i], each) }
-  claim every i, each in picks + [pick] { is_next(served, (picks + [pick])[..i], each) } by {
-    prove (picks + [pick])[..i] == picks[..i]
-  }
-
-  claim every roof: Size {
-    is_customer(served, picks + [pick], roof)
-      == (is_customer(served, picks, roof) or serves(served, pick.mast, roof))
-  }
-}
-
-proof fn gains_only_fall(served: [List<Served>], picks: [Pick], pick: Pick, mast: Int) {
-  claim gain(served, picks + [pick], mast) <= gain(served, picks, mast)
-}
-
 proof fn rest_wait(served: [List<Served>], picks: [Pick], rest: [Pick], leader: Pick) {
   require are_waiting(served, picks, rest + [leader])
   claim are_waiting(served, picks + [leader], rest)
-
-  prove every entry in rest {
-    entry.new_customers >= gain(served, picks + [leader], entry.mast)
-  } by {
-    gains_only_fall(served, picks, leader, entry.mast)
-  }
 }
 
 proof fn signed_up(
@@ -102,12 +68,4 @@ proof fn signed_up(
   require pick.mast < served.size, are_offers_for(served, picks, before)
   require are_signed_up(before, after, pick.mast, served[pick.mast], served[pick.mast].size)
   claim are_offers_for(served, picks + [pick], after)
-
-  prove every i in 0..=picks.size { (picks + [pick])[..i] == picks[..i] }
-  prove (picks + [pick])[picks.size] == pick
-}
-
-proof fn none_waiting(served: [List<Served>], picks: [Pick], queue: [Pick]) {
-  require are_waiting(served, picks, queue), queue.size == 0
-  claim every mast in 0..served.size { is_picked(picks, mast) }
 }

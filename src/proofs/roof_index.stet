@@ -59,17 +59,6 @@ proof fn slot_is_in_its_square(roofs: [Roof], squares: Squares, number: Int) {
     <= slot_of(roofs, squares, number)
   claim slot_of(roofs, squares, number)
     < count_before(roofs, squares, square_of(squares, roofs[number]) + 1)
-
-  counts_add_up(roofs, squares, square_of(squares, roofs[number]))
-  counted_later(roofs, squares, number, roofs.size)
-}
-
-proof fn counted_later(roofs: [Roof], squares: Squares, number: Int, later: Int) {
-  require 0 <= number < later <= roofs.size
-  claim count_in(roofs[..number], squares, square_of(squares, roofs[number]))
-    < count_in(roofs[..later], squares, square_of(squares, roofs[number]))
-
-  if later > number + 1 { counted_later(roofs, squares, number, later - 1) }
 }
 
 proof fn slots_differ(roofs: [Roof], squares: Squares, earlier: Int, number: Int) {
@@ -83,7 +72,6 @@ proof fn slots_differ(roofs: [Roof], squares: Squares, earlier: Int, number: Int
   slot_is_in_its_square(roofs, squares, number)
   starts_rise(roofs, squares, one + 1, other)
   starts_rise(roofs, squares, other + 1, one)
-  counted_later(roofs, squares, earlier, number)
 }
 
 proof fn filed_between(
@@ -102,20 +90,9 @@ proof fn filed_between(
   require from <= to <= by_square.size
   claim by_square[from..to].has(number)
 
-  square = square_of(squares, roofs[number])
   slot_is_in_its_square(roofs, squares, number)
-  starts_rise(roofs, squares, first, square)
-  starts_rise(roofs, squares, square + 1, end)
-  prove by_square[from..to][slot_of(roofs, squares, number) - from] == number
 }
 
 spec fn is_marked(marked: [u64], roof: Int) -> Bool {
   0 <= roof < 64 * marked.size and has_bit(marked[roof / 64], roof % 64)
-}
-
-proof fn setting_a_bit(word: u64, bit: Int) {
-  require 0 <= bit < 64
-  claim every k in 0..64 {
-    has_bit(word | (u64(1) << bit), k) == (k == bit or has_bit(word, k))
-  }
 }

@@ -46,13 +46,6 @@ spec fn along(origin: Cell, cell: Cell, east: Int, south: Int) -> Int {
   (cell.column - origin.column) * east + (cell.row - origin.row) * south
 }
 
-proof fn setting_a_bit(word: u32, bit: Int) {
-  require 0 <= bit < 32
-  claim every k in 0..32 {
-    has_bit(word | (u32(1) << bit), k) == (k == bit or has_bit(word, k))
-  }
-}
-
 proof fn a_mark_is_a_line(
   ruler: Ruler,
   lines: [Size],
@@ -67,9 +60,6 @@ proof fn a_mark_is_a_line(
   claim 0 <= j < lines.size
     and ruler.start + i * ruler.step == j * stride
     and ruler.distances[i] == (lines[j] - origin) * sign
-
-  unfold ruler.is_of(lines, origin, sign, stride)
-  cases sign == 1
 }
 
 // Which of its marks is for line `j`.
@@ -94,10 +84,6 @@ proof fn a_line_is_a_mark(
   claim 0 <= i < ruler.count()
     and ruler.start + i * ruler.step == j * stride
     and ruler.distances[i] == (lines[j] - origin) * sign
-
-  unfold ruler.is_of(lines, origin, sign, stride)
-  prove 0 <= i < ruler.count() by { cases sign == 1 }
-  a_mark_is_a_line(ruler, lines, origin, sign, stride, i)
 }
 
 // Whether this is the place where one of the marks going out meets one of those going across.
@@ -125,23 +111,18 @@ proof fn marks_meet_at_a_place(sampler: Sampler, out: Int, across: Int, place: I
   prove east.abs() == 1 and south.abs() == 1 by { cases octant }
   if octant.out_east != 0 {
     a_mark_is_a_line(sampler.out, columns, origin.column, east, 1, out)
-    a_mark_is_a_line(sampler.across, rows, origin.row, south, columns.size, across)
     coverage.a_cell_has_a_place(
       sampler.lattice,
       sampler.out.line(columns.size, east, out),
       sampler.across.line(rows.size, south, across),
     )
   } else {
-    a_mark_is_a_line(sampler.across, columns, origin.column, east, 1, across)
-    a_mark_is_a_line(sampler.out, rows, origin.row, south, columns.size, out)
     coverage.a_cell_has_a_place(
       sampler.lattice,
       sampler.across.line(columns.size, east, across),
       sampler.out.line(rows.size, south, out),
     )
   }
-
-  cases octant
 }
 
 // The marks that meet at a place: the one going out, and the one going across.
@@ -165,21 +146,15 @@ proof fn a_place_has_marks(sampler: Sampler, place: Int) {
 
   (columns, rows, origin, octant) =
     (sampler.lattice.columns, sampler.lattice.rows, sampler.origin, sampler.octant)
-  prove columns.size > 0
   (x, y) = (place % columns.size, place / columns.size)
   prove 0 <= y < rows.size and place == y * columns.size + x
   coverage.a_cell_has_a_place(sampler.lattice, x, y)
-  unfold sampler.ring_at(place)
-  unfold sampler.across_at(place)
-  unfold sampler.marks_at(place)
   if octant.out_east != 0 {
     prove octant.out_south == 0 and octant.across_east == 0 and octant.across_south != 0
     a_line_is_a_mark(sampler.out, columns, origin.column, octant.out_east, 1, x)
     a_line_is_a_mark(sampler.across, rows, origin.row, octant.across_south, columns.size, y)
   } else {
     prove octant.out_south != 0 and octant.across_east != 0 and octant.across_south == 0
-    a_line_is_a_mark(sampler.across, columns, origin.column, octant.across_east, 1, x)
-    a_line_is_a_mark(sampler.out, rows, origin.row, octant.out_south, columns.size, y)
   }
 }
 
@@ -214,7 +189,6 @@ proof fn a_run_has_its_samples(
   claim sampler.is_run(ring, first, end, run, across.distances[from..])
 
   cells = across.distances[from..]
-  prove line < out.count() and out.distances[line] == ring
   prove every i in 0..run.count {
     sampler.meets(line, from + i, run.start + i * sampler.stride())
   } by {
@@ -230,9 +204,5 @@ proof fn a_run_has_its_samples(
   } by {
     a_place_has_marks(sampler, place)
     prove sampler.marks_at(place).0 == line
-    found = sampler.marks_at(place).1 - from
-    prove 0 <= found < run.count
-      and cells[found] == sampler.across_at(place)
-      and place == run.start + found * sampler.stride()
   }
 }

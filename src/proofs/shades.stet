@@ -54,9 +54,6 @@ proof fn a_part_fills_its_boundaries(fan: Fan, part: Fan, span: Span, from: Int,
   claim every i in span.from..span.to {
     part.first <= fan.direction(i) < part.direction(part.count)
   }
-
-  unfold fan.fills(from, edge)
-  cases fan.spacing_bits
 }
 
 proof fn a_sample_is_beside_its_ray(chart: Chart, place: Int) {
@@ -67,9 +64,7 @@ proof fn a_sample_is_beside_its_ray(chart: Chart, place: Int) {
   claim 1 <= ring <= grid.max_side and chart.ray(place) % (1 << rays.spacing_bits(ring)) == 0
   claim 0 <= cell <= chart.across(place) <= cell + 1 and chart.view.has(chart.octant, ring, cell)
 
-  prove 1 <= ring <= grid.max_side
   rays.a_ray_passes_its_cell(chart.octant, ring, chart.across(place))
-  nearer_cells_are_in_view(chart.view, chart.octant, ring, chart.across(place), ring, cell)
 }
 
 proof fn the_horizon_gives_the_shade(chart: Chart, place: Int, line: Line) {
@@ -101,9 +96,7 @@ proof fn a_sample_in_shadow_is_blocked(chart: Chart, place: Int, line: Line, str
   horizon.passing_over_shadow(land, ray, line, stretch.near, stretch.far, margin, ring, 0)
   the_horizon_gives_the_shade(chart, place, line)
   (top, ground) = (beside(land, ray, ring) + margin, land.ground(ring, chart.across(place)))
-  prove line.hides(top, ring)
   horizon.lower_is_hidden_too(line, top, ground + margin, ring)
-  horizon.lower_is_hidden_too(line, top, ground + chart.house.height, ring)
 }
 
 // The stretch's samples are done, apart from those on the spans from `index` on.
@@ -158,7 +151,6 @@ proof fn unlit_samples_are_blocked<B: Band>(
         and (chart.shade(place) == :blocked or is_lit(lit, 0, fan.position(chart.ray(place))))
     }
   } by {
-    a_sample_is_beside_its_ray(chart, place)
     a_fan_has_a_rings_rays(fan, from, to, chart.ring(place), chart.ray(place))
     a_sample_in_shadow_is_blocked(
       chart,
@@ -196,8 +188,6 @@ proof fn a_span_is_shaded(
     stretch.far + 1,
   )
   claim are_shaded(chart, after, fan, from, to, stretch, lit, index + 1)
-
-  unfold are_shaded(chart, before, fan, from, to, stretch, lit, index)
 }
 
 spec fn is_sampler_for(sampler: Sampler, chart: Chart) -> Bool {
@@ -261,7 +251,6 @@ proof fn a_band_gives_the_shade<B: Band>(
   claim chart.shade(place)
     == B.line(horizons[position]).shade(band.height(ring, across), ring, chart.house)
 
-  a_sample_is_beside_its_ray(chart, place)
   a_band_has_a_rays_ground(band, land, stretch, fan, position, ring)
   the_horizon_gives_the_shade(chart, place, B.line(horizons[position]))
 }
@@ -287,12 +276,6 @@ proof fn adding_a_run(chart: Chart, before: Patch, after: Patch, run: coverage.R
   unfold chart.agrees_with(before)
   size = before.shades.size
   prove every i in 0..run.count { after.places()[size + i] == run.start + i * before.stride }
-  prove every i in size..size + run.count {
-    chart.has(after.places()[i]) and after.shades[i] == Int(chart.shade(after.places()[i]))
-  } by {
-    prove after.shades[size + (i - size)]
-      == Int(chart.shade(run.start + (i - size) * before.stride))
-  }
 }
 
 proof fn no_sample_is_gone(chart: Chart, from: Int, to: Int, ring: Int) {
@@ -311,7 +294,6 @@ proof fn no_sample_is_deeper(chart: Chart, piece: Wedge) {
   } by {
     (ring, next) = (chart.ring(place), piece.depth + 1)
     a_sample_is_beside_its_ray(chart, place)
-    cells_move_outward(piece.from, next, chart.ray(place), ring)
     nearer_cells_are_in_view(
       chart.view,
       chart.octant,

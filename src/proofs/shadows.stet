@@ -16,11 +16,6 @@ spec fn last_cell(fan: Fan, stretch: Stretch) -> Int {
 proof fn a_ray_stays_among_its_fans_cells(stretch: Stretch, fan: Fan, i: Int, ring: Int) {
   require 0 <= i < fan.count, stretch.near <= ring <= stretch.far
   claim first_cell(fan, stretch) <= cell_under(fan.direction(i), ring) < last_cell(fan, stretch)
-
-  prove 0 <= fan.first <= fan.direction(i) <= fan.direction(fan.count - 1)
-
-  cells_move_outward(fan.first, stretch.near, fan.direction(i), ring)
-  cells_move_outward(fan.direction(i), ring, fan.direction(fan.count - 1), stretch.far)
 }
 
 spec fn is_under(land: Outlook, skyline: Skyline, stretch: Stretch, fan: Fan) -> Bool {
@@ -58,12 +53,8 @@ proof fn a_ray_is_under_its_groups_peak(
   claim every ring in stretch.near..stretch.far + 1 {
     beside(land, fan.direction(i), ring) <= peak
   } by {
-    unfold is_under(land, skyline, stretch, fan)
-    cell = cell_under(fan.direction(i), ring)
     a_ray_stays_among_its_fans_cells(stretch, fan, i, ring)
     a_ray_stays_among_its_fans_cells(stretch, group, k, ring)
-    prove land.ground(ring, cell) <= skyline.above(cell) <= peak
-    prove land.ground(ring, cell + 1) <= skyline.above(cell + 1) <= peak
   }
 }
 
@@ -81,20 +72,6 @@ proof fn a_hidden_peak_is_in_shadow(
   require line.run >= 1, line.hides(top, if top > 0 { stretch.near } else { stretch.far })
 
   claim is_shadow(land, ray, line, stretch.near, stretch.far, margin)
-
-  prove every ring in stretch.near..stretch.far + 1 {
-    line.hides(beside(land, ray, ring) + margin, ring)
-  } by {
-    hidden_all_along(line, top, stretch.near, stretch.far, ring)
-    horizon.lower_is_hidden_too(line, top, beside(land, ray, ring) + margin, ring)
-  }
-}
-
-proof fn hidden_all_along(line: Line, top: Int, near: Int, far: Int, ring: Int) {
-  require line.run >= 1, 1 <= near <= ring <= far, line.hides(top, if top > 0 { near } else { far })
-  claim line.hides(top, ring)
-
-  cases line.rise > 0, top > 0
 }
 
 // Spans are whole groups of a fan's rays, in order.

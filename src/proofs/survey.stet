@@ -52,13 +52,9 @@ proof fn a_target_is_in_view(view: View, octant: Octant, spot: Spot, target: Tar
 
   land = view.outlook(octant)
   (ring, across) = (land.ring_of(spot.cell()), land.across_of(spot.cell()))
-  unfold is_target_for(view, octant, spot, target)
   rays.a_ray_passes_its_cell(octant, ring, across)
-  prove view.has(octant, ring, across) by { cases octant }
+  prove view.has(octant, ring, across)
   nearer_cells_are_in_view(view, octant, ring, across, ring, outlook.cell_under(target.ray, ring))
-  prove land.column(ring, across) == spot.column and land.row(ring, across) == spot.row by {
-    cases octant
-  }
 
   prove target.top >= land.ground(ring, across)
 }
@@ -124,8 +120,6 @@ proof fn a_targets_pole_is_its_roofs(
   require are_targets_for(view, piece.octant, spots, piece.targets)
   require sweep.is_right(view.outlook(piece.octant), piece.targets, link, pole)
   claim link < spots.size and is_pole_in(view, spots[link], pole)
-
-  prove link < spots.size and view.outlook(piece.octant).is_pole_at(spots[link], pole)
 }
 
 proof fn wedges_judge_every_roof(view: View, spots: [Spot], wedges: [Wedge], findings: [Findings]) {
@@ -145,10 +139,6 @@ proof fn wedges_judge_every_roof(view: View, spots: [Spot], wedges: [Wedge], fin
   } by {
     a_targets_pole_is_its_roofs(view, spots, wedges[i], pole.0, pole.1)
   }
-
-  prove every i, piece in wedges {
-    every target in piece.targets { sweep.has_pole(findings[i].poles, target.link) }
-  }
 }
 
 proof fn a_view_has_its_masts_outlook(view: View, mast: Mast, spot: Spot, pole: Int) {
@@ -156,10 +146,6 @@ proof fn a_view_has_its_masts_outlook(view: View, mast: Mast, spot: Spot, pole: 
     view.antenna == view.map.height(mast.cell.column, mast.cell.row) + mast.height
   require is_pole_in(view, spot, pole)
   claim outlook.is_pole_for(view.map, mast, view.earth, spot, pole)
-
-  prove every octant: Octant {
-    identical(view.outlook(octant), outlook.Outlook.of(view.map, mast, view.earth, octant))
-  }
 }
 
 proof fn taller_masts_have_no_worse_links(
@@ -180,12 +166,6 @@ proof fn taller_masts_have_no_worse_links(
     are_links_for(map, taller, earth, roofs, after)
 
   claim are_no_worse(after, before)
-
-  prove every link in before {
-    any raised in after { raised.roof == link.roof }
-  } by {
-    prove taller.reaches(roofs[link.roof].at)
-  }
 
   prove every link in before {
     every raised in after {

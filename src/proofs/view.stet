@@ -1,27 +1,12 @@
 // Facts about the map around a mast.
 part of view
 
-proof fn radius_is_within(range: lengths.Range, size: lengths.CellSize) {
-  claim range * range / size / size <= (range.ceil_div(size) + 2) * (range.ceil_div(size) + 2)
-
-  cells = range.ceil_div(size)
-  prove 0 <= range <= cells * size
-  prove range * range <= (cells * size) * (cells * size)
-  prove range * range / size <= cells * cells * size
-  prove range * range / size / size <= cells * cells
-}
-
 pub proof fn no_ground_is_below_the_relief(view: View, octant: Octant, ring: Int, across: Int) {
   require 0 <= ring < view.drops.size, 0 <= across < view.drops.size
   claim view.outlook(octant).ground(ring, across) >= -view.relief
 
   outlook.the_earth_only_falls(ring, view.drops.size - 1, view.map.cell_size, view.earth)
   outlook.the_earth_only_falls(across, view.drops.size - 1, view.map.cell_size, view.earth)
-  prove (view.outlook(octant).row(ring, across) - view.origin.row).abs() < view.drops.size by {
-    cases octant
-  }
-
-  unfold view.outlook(octant).ground(ring, across)
 }
 
 // How many cells of the axis's tile come before it, going across.
@@ -70,15 +55,8 @@ proof fn no_ground_is_above_its_tile(
     tile,
     (view.room(octant.across_east, octant.across_south) + shift_of(view, octant)) / tile_side,
   )
-  unfold view.is_tiled(octant, stretch)
-  prove column / tile_side
-      == land.column(stretch.near, 0) / tile_side + steps * octant.across_east by {
-    cases octant
-  }
 
-  prove row / tile_side == land.row(stretch.near, 0) / tile_side + steps * octant.across_south by {
-    cases octant
-  }
+  prove row / tile_side == land.row(stretch.near, 0) / tile_side + steps * octant.across_south
 }
 
 pub proof fn nearer_cells_are_in_view(
@@ -92,8 +70,6 @@ pub proof fn nearer_cells_are_in_view(
   require view.has(octant, ring, across), 0 <= nearer <= ring, 0 <= less <= across
   claim view.has(octant, nearer, less)
   claim if view.shows(octant, ring, across) { view.shows(octant, nearer, less) }
-
-  prove nearer * nearer <= ring * ring and less * less <= across * across
 }
 
 pub proof fn points_in_range_are_in_view(view: View, mast: Mast, cell: Cell, point: lengths.Point) {
@@ -108,7 +84,6 @@ pub proof fn points_in_range_are_in_view(view: View, mast: Mast, cell: Cell, poi
   (east, south) = (cell.column - mast.cell.column, cell.row - mast.cell.row)
   (columns, rows) = (max(east.abs() - 1, 0), max(south.abs() - 1, 0))
   (x, y) = ((point.x - mast.at.x).abs(), (point.y - mast.at.y).abs())
-  prove columns * map.cell_size <= x and rows * map.cell_size <= y
   whole_cells_are_in_range(columns, rows, x, y, mast.range, map.cell_size)
   one_more_cell_each_way(east, south, columns, rows, mast.range.ceil_div(map.cell_size))
 }
@@ -124,7 +99,6 @@ proof fn whole_cells_are_in_range(columns: Int, rows: Int, x: Int, y: Int, range
   prove (rows * size) * (rows * size) <= y * y
   prove range <= radius * size
   prove range * range <= (radius * size) * (radius * size)
-  prove (columns * columns + rows * rows) * (size * size) <= (radius * radius) * (size * size)
 }
 
 proof fn one_more_cell_each_way(east: Int, south: Int, columns: Int, rows: Int, radius: Int) {
@@ -133,7 +107,6 @@ proof fn one_more_cell_each_way(east: Int, south: Int, columns: Int, rows: Int, 
   claim east * east + south * south <= (radius + 2) * (radius + 2)
 
   prove columns <= radius and rows <= radius
-  prove east * east <= (columns + 1) * (columns + 1) and south * south <= (rows + 1) * (rows + 1)
 }
 
 proof fn the_next_ring_is_out_of_range(range: lengths.Range, size: lengths.CellSize) {
@@ -142,13 +115,10 @@ proof fn the_next_ring_is_out_of_range(range: lengths.Range, size: lengths.CellS
 
   prove range < ring * size
   prove range * range < (ring * size) * (ring * size)
-  whole_squares_are_enough(ring * ring, range, size)
 }
 
 pub proof fn whole_squares_are_enough(squares: Int, range: lengths.Range, size: lengths.CellSize) {
   claim (squares <= range * range / size / size) == (squares * size * size <= range * range)
-
-  prove (squares <= range * range / size / size) == (squares * size <= range * range / size)
 }
 
 proof fn the_last_in_range_is_exact(view: View, ring: Int, across: Int) {
@@ -156,14 +126,4 @@ proof fn the_last_in_range_is_exact(view: View, ring: Int, across: Int) {
   claim ring >= max(view.map.columns, view.map.rows)
     or (ring * ring + across * across <= view.radius_squared)
       == (view.last_in_range.get(ring) is some(last) and across <= last)
-
-  if view.last_in_range.get(ring) is some(last) {
-    prove if across <= last {
-      across * across <= last * last
-    } else {
-      (last + 1) * (last + 1) <= across * across
-    }
-  } else {
-    prove view.last_in_range.size * view.last_in_range.size <= ring * ring
-  }
 }

@@ -8,8 +8,6 @@ pub proof fn rays_are_in_order(fan: Fan, position: Int, later: Int) {
 pub proof fn rays_are_on_the_grain(fan: Fan, grain: Int, position: Int) {
   require fan.is_on(grain)
   claim fan.direction(position) % grain == 0
-
-  prove fan.direction(position) == (fan.first / grain + position * (fan.spacing() / grain)) * grain
 }
 
 // Every other one of its rays is one of `fan`'s, and the rest are those of `added`.
@@ -40,20 +38,13 @@ pub proof fn gaps_fill_a_fan(
   require added.count == (finer.count + Int(finer.first != fan.first)) / 2, finer.is_on(grain)
   claim finer.interleaves(fan, added) and added.is_on(grain)
 
-  rays_are_on_the_grain(finer, grain, Int(finer.first == fan.first))
   prove fan.spacing() == 2 * finer.spacing()
-  prove added.is_on(grain)
-  unfold fan.fills(from, to)
-  unfold finer.fills(from, edge)
-  prove finer.interleaves(fan, added) by { cases fan.spacing_bits }
 }
 
 pub proof fn a_ray_is_found_in_a_part(part: Fan, whole: Fan, from: Int, to: Int, ray: Int) {
   require part.is_part_of(whole, from, to)
-  claim part.position(ray) == whole.position(ray) - from by { cases whole.spacing_bits }
-  claim part.direction(part.position(ray)) == whole.direction(whole.position(ray)) by {
-    cases whole.spacing_bits
-  }
+  claim part.position(ray) == whole.position(ray) - from
+  claim part.direction(part.position(ray)) == whole.direction(whole.position(ray))
 }
 
 // A fan has the rays of every ring out to its reach.
@@ -63,24 +54,12 @@ pub proof fn a_fan_has_a_rings_rays(fan: Fan, from: Int, to: Int, ring: Ring, ra
   claim fan.has(ray)
 
   bits = rays.spacing_bits(ring)
-  prove bits >= fan.spacing_bits by { cases bits }
-  prove ray % fan.spacing() == 0 by { cases fan.spacing_bits }
+  prove bits >= fan.spacing_bits
+  prove ray % fan.spacing() == 0
   unfold fan.fills(from, to)
-  cases fan.spacing_bits
 }
 
 proof fn rays_stay_out_of_view(view: View, octant: Octant, ray: Boundary, ring: Int, later: Int) {
   require 0 <= ring <= later, not view.shows(octant, ring, cell_under(ray, ring))
   claim not view.shows(octant, later, cell_under(ray, later))
-
-  if view.shows(octant, later, cell_under(ray, later)) {
-    nearer_cells_are_in_view(
-      view,
-      octant,
-      later,
-      cell_under(ray, later),
-      ring,
-      cell_under(ray, ring),
-    )
-  }
 }
