@@ -82,5 +82,6 @@ pub fn Job.roof_rows(self) -> List<Text> {
 
 pub fn Job.options(self) -> Text {
   (house, flat) = (@rules.house, if @rules.earth is :flat { " --flat" } else { "" })
-  "--house {metres(house.height)} --max-pole {metres(house.max_pole)} --pixels {@rules.pixels}{flat}"
+  heights = "--house {metres(house.height)} --max-pole {metres(house.max_pole)}"
+  "{heights} --pixels {@rules.pixels}{flat}"
 }

@@ -67,7 +67,8 @@ def check_tables(files, land, masts, roofs):
 
     picks = plain.rank(served)
     assert picks[1][1] > 0, "more than one mast should serve someone"
-    ranking = [(row["mast"], int(row["new"]), int(row["alone"])) for row in rows_of(files["ranking.csv"])]
+    rows = rows_of(files["ranking.csv"])
+    ranking = [(row["mast"], int(row["new"]), int(row["alone"])) for row in rows]
     assert ranking == [(name, new, len(served[name])) for name, new in picks]
 
     def offer(name, roof):

@@ -1,4 +1,7 @@
-"""README.md's rules, a ray at a time, for the files that example/make.py writes. All in centimetres."""
+"""README.md's rules, a ray at a time, for the files that example/make.py writes.
+
+Every length is in centimetres.
+"""
 import array
 import csv
 import functools
@@ -14,7 +17,8 @@ def centimetres(metres):
 
 def read_sites(path):
     rows = csv.DictReader(pathlib.Path(path).read_text().splitlines())
-    return [Site(row["name"], *(centimetres(row.get(key, 0)) for key in Site._fields[1:])) for row in rows]
+    keys = Site._fields[1:]
+    return [Site(row["name"], *(centimetres(row.get(key, 0)) for key in keys)) for row in rows]
 
 
 @functools.cache
@@ -79,7 +83,7 @@ class Map:
 
 
 def rank(served):
-    """Takes each mast's set of roofs, and returns the masts in order, each with how many it adds."""
+    """Takes each mast's set of roofs, and returns the masts in order, with what each adds."""
     left, covered, picks = list(served), set(), []
     while left:
         best = max(left, key=lambda mast: len(served[mast] - covered))
