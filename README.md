@@ -72,27 +72,44 @@ cells, poles under 10 m differed from those for a line between the centers by 0.
 0.9 m at worst.
 
 ## What's proved, and what's tested
-These are proved for every input:
-- A point clears the steeper of two obstructions just when it clears both, with their slopes compared
-  exactly. The pole for an obstruction clears it, and one a centimetre shorter wouldn't.
-- Raising a mast never lengthens the pole that any one obstruction calls for.
-- Every cell but the mast's own is in exactly one octant, and its ray passes through it. Wherever a
-  wedge's boundary is, the cell is on the same side of it as its ray.
-- The roofs that are picked for a mast's sweep are all within its range.
+src/outlook.stet states the rules of sight above for the proofs, and the claims on `survey` in
+src/survey.stet tie them to the code that runs. They cover both the vector code and the scalar code,
+passing over ground in shadow, and adding and dropping rays. To read a file without its proofs, use
+`stet doc src/sweep.stet --code`.
+
+These are proved for every map, mast and list of roofs that the readers accept:
+- A mast's survey has each roof that's on the map and in its range, once, and no other. A mast or a
+  roof is taken to be in the cell that has its position.
+- Each pole clears all the ground on its roof's ray, with slopes compared exactly, and one a
+  centimetre shorter wouldn't.
+- Each cell that's chosen for a picture gets the right shade from each mast that's asked about it:
+  in sight, needs a pole, blocked or out of range.
+- Every cell but the mast's own has one ray, so the wedges change no pole and no shade.
+- Raising a mast never loses a roof, or lengthens its pole.
 - The part of the map that's chosen for a mast's picture includes the cell of every point on the map
   that's in its range, wherever the mast stands in its own cell.
-- The ranking's new customers add up to the number of roofs that it gives a mast, so none is counted
-  twice.
 
-The sweep that puts those together is only tested. So is the vector code that most sweeps use to
-compare slopes, shade cells and find a cell's ray, in place of the proved functions, and so is
-passing over ground in shadow. On generated maps, every pole and every cell's shade is compared with
-a plain version that follows one ray at a time, and the vector code's ray is checked for every cell
-that it can be given. Tests also raise masts, vary the wedges down to single rays, and compare the
-files that one, three and four threads write.
+And these for whatever surveys are gathered:
+- A mast serves just the roofs in its survey whose poles are within the limit. The best mast that's
+  kept for a roof is the first of those that need the shortest pole.
+- The ranking has each mast once. Each is the first of the rest that adds the most roofs to those
+  above it, and its `new` is that number, so no customer is counted twice. A roof's ranked mast is
+  the highest that serves it, with that mast's pole.
 
-Finding every roof in range, finding a position's cell, the order of the ranking, reading the input
-and writing the tables and pictures are only tested too. The quick readers are compared with the full
-ones, and the pictures and their compression with plain versions. Tests run the command on generated
-maps, and read the dots back from the mast's picture. That a dot is inside its picture is checked on
-every run, as are indexes and overflow where they aren't proved.
+The proofs are about runs that finish. Indexes and overflow are checked as the program runs wherever
+they aren't proved, and so is that a dot is inside its picture. That accepted input never fails such
+a check is only tested. The proofs also rely on Stet to give parallel work a plain loop's result.
+
+These are only tested:
+- Reading the options, and the numbers and names in the files, including refusing a height that's
+  missing or can't be read. The quick readers are compared with the full ones.
+- Passing the options to the surveys, and gathering those in the order of the masts.
+- Working out each roof's `status`, and writing the tables.
+- Choosing a picture's cells, merging the masts' shades for coverage.png, the colors, the dots and
+  the compression.
+
+For those, tests run the command with several masts and any options, on generated maps of up to 800
+cells on a side, and compare every row and pixel with a plain version that follows one ray at a time.
+test/large.py runs eight masts on 25 million cells. It compares a sample of the poles and pixels with
+another plain version, builds the ranking and every roof's masts again from runs of one mast each,
+and compares the files that one, three and four threads write.
