@@ -36,6 +36,12 @@ test "a cell with no data is refused, unless there's a height to fill it with" {
   expect heights_of(read_text(text, fill: 77)) == [100, 200, 300, 0, 77, 600]
 }
 
+test "if the header gives no mark for no data, it's -9999" {
+  text = "{header}1 2 3\n4 -9999 6\n"
+  expect read_text(text) fails Problem.no_data(2, 2)
+  expect heights_of(read_text(text, fill: 77)) == [100, 200, 300, 400, 77, 600]
+}
+
 test "a bad header is refused" {
   expect read_text("") fails Problem.missing("ncols")
   expect read_text(header.replace("yllcorner -200", "")) fails Problem.missing("yllcorner")
