@@ -107,6 +107,44 @@ test "one missing or unreadable height is refused, anywhere in a long map" (posi
   panic("the map was accepted")
 }
 
+type Position = Int where 0 <= it < 100 * 20
+
+// Wherever this word is in a long map, it's refused as a hole, or it alone gets the fill.
+fn expect_hole(mark_line: Str, word: Str, at: Position, fill: Elevation) {
+  var ground: List<Ground> = List.filled_by(100 * 20, i => i32(i * 7919 % 90_000 + 1))
+  var words = ground.map(cell => lengths.metres(cell))
+  (words[at], ground[at]) = (word, i32(fill))
+  lines = words.chunks(100).map(line => line.join(" ")).join("\n")
+  text = "ncols 100 nrows 20 xllcorner 0 yllcorner 0 cellsize 1\n{mark_line}\n{lines}"
+  expect read_text(text, piece_bytes: 5000) fails Problem.no_data(at / 100 + 1, at % 100 + 1)
+  expect heights_of(read_text(text, fill, 5000)) == ground
+}
+
+// Ways to write a whole number.
+table Spelling | ending: Str {
+  bare         | ""
+  one_place    | ".0"
+  two_places   | ".00"
+  many_places  | ".000000"
+  exponent     | "00e-2"
+}
+
+// These are below all of that map's ground.
+type Mark = Int where -100_000 <= it <= 0
+
+test "a hole is never taken for ground, however the map gives its mark" (
+  given: (Mark, Spelling)?,
+  in_cell: Spelling,
+  at: Position,
+  fill: Elevation,
+) {
+  if given is some((mark, in_header)) {
+    expect_hole("NODATA_value {mark}{in_header.ending}", "{mark}{in_cell.ending}", at, fill)
+  } else {
+    expect_hole("", "-9999{in_cell.ending}", at, fill)
+  }
+}
+
 test "a word may be longer than the buffer" {
   text = "{header}1 2 3.{"0".repeat(3 * read_bytes)} 4 5 6"
   expect heights_of(read_text(text, piece_bytes: 1 << 20)) == [100, 200, 300, 400, 500, 600]
