@@ -12,6 +12,9 @@ const header_bytes = 1 << 16
 // A piece is read this much at a time, so that it's still in the cache when it's parsed.
 const read_bytes = 1 << 16
 
+// The format's mark for a cell with no data, unless the header gives another.
+const default_mark = "-9999"
+
 const blank = ascii_set(" \t\r\n")
 
 pub type Problem =
@@ -43,8 +46,7 @@ pub fn read(file: io.File, fill: Elevation?, piece_bytes: Size = 1 << 20) -> Gri
   (header, header_size) = Header.parse(reader.buffered()[..size])
   reader.skip(header_size)
 
-  elevation = if header.no_data is some(word) { lengths.read_elevation(word) } else { none }
-  no_data = NoData { word: header.no_data, elevation, fill }
+  no_data = NoData { word: header.no_data, elevation: lengths.read_elevation(header.no_data), fill }
   (found, _) = cores.fold_stream(
     reader,
     (edit source) => next_piece(edit source, piece_bytes),
@@ -145,7 +147,7 @@ type Header {
   west: Int,
   south: Int,
   cell_size: CellSize,
-  no_data: List<u8>?,
+  no_data: List<u8>,
 }
 
 // Also returns the header's size in bytes.
@@ -165,7 +167,8 @@ fn Header.parse(text: [u8]) -> (Header, Size) {
     else fail Problem.bad_value("cellsize", lengths.cell_size_rule)
   west = edge(values, :xllcorner, :xllcenter, cell_size)
   south = edge(values, :yllcorner, :yllcenter, cell_size)
-  (Header { columns, rows, west, south, cell_size, no_data: values.get(:nodata_value) }, at)
+  no_data = values.get(:nodata_value) else default_mark.bytes
+  (Header { columns, rows, west, south, cell_size, no_data }, at)
 }
 
 fn required(values: Map<Key, List<u8>>, key: Key) -> List<u8> {
@@ -196,7 +199,7 @@ fn edge(values: Map<Key, List<u8>>, corner: Key, center: Key, cell_size: CellSiz
 }
 
 // How a cell with no data is written, that word as a height if it's one, and the height to give it.
-type NoData { word: List<u8>?, elevation: Elevation?, fill: Elevation? }
+type NoData { word: List<u8>, elevation: Elevation?, fill: Elevation? }
 
 type BadWord = bad_height | no_data
 
@@ -253,7 +256,7 @@ fn parse_words(text: [u8], no_data: NoData, edit ground: List<Ground>) -> BadWor
 
     word = next_word(text, edit at)
     if word.is_empty() { return none }
-    if no_data.word is some(mark) and is_same_number(word, mark) {
+    if is_same_number(word, no_data.word) {
       ground.push(i32(no_data.fill else return :no_data))
     } else {
       elevation = lengths.read_elevation(word) else return :bad_height

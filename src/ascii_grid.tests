@@ -63,7 +63,8 @@ test "bad heights, or the wrong number of them, are refused" {
 test "heights read back wherever the pieces end" (first: Ground, rest: List<Ground>, size: u8) {
   ground = [first] + rest
   words = ground.map(cell => "{if cell < 0 { "-" } else { "" }}{lengths.metres(Int(cell).abs())}")
-  text = "ncols {ground.size} nrows 1 xllcorner 0 yllcorner 0 cellsize 1 {words.join(" ")}"
+  place = "xllcorner 0 yllcorner 0 cellsize 1"
+  text = "ncols {ground.size} nrows 1 {place} {worlds.no_holes} {words.join(" ")}"
   expect heights_of(read_text(text, piece_bytes: size)) == ground
 }
 

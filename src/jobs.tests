@@ -55,6 +55,7 @@ fn anywhere(map: Grid, margin: Int, edit rng: random.Rng) -> Point {
 pub fn Job.map_text(self) -> Text {
   corner = "xllcorner {@map.west}e-6 yllcorner {@map.south}e-6"
   var text = "ncols {@map.columns} nrows {@map.rows} {corner} cellsize {@map.cell_size}e-6\n"
+  text.add("{worlds.no_holes}\n")
   for row in @map.ground {
     for height in row.list() {
       text.add("{if height < 0 { "-" } else { "" }}{metres(Int(height).abs())} ")

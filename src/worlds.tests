@@ -7,6 +7,9 @@ import ./sites { Mast, Roof }
 
 pub const metre = 1_000_000
 
+// For a map's header. No height can be this mark, so a generated one is never a hole.
+pub const no_holes = "nodata_value -99999"
+
 pub fn map_of(columns: Int, cell_metres: Int, ground: [Ground]) -> Grid {
   Grid.of(columns, cell_metres * metre, ground)
 }
