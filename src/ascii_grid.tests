@@ -28,7 +28,11 @@ test "a cell with no data is refused, unless there's a height to fill it with" {
     ("-9999", "-9999.00"),
     ("0", "0.0"),
     ("nan", "nan"),
+    ("nan", "-nan"),
+    ("NaN", "nan"),
     ("-3.4028234663852885981e+38", "-3.4028235e+38"),
+    ("-3.40282e+38", "-3.4028234663852886e+38"),
+    ("-1.7976931348623157e+308", "-1.797693134862315708e+308"),
   )
 
   text = "{header}NODATA_value {mark}\n1 2 3\n0.001 {word} 6\n"
