@@ -150,6 +150,52 @@ test "a hole is never taken for ground, however the map gives its mark" (
   }
 }
 
+// What a map of floats may use for its mark.
+type FloatMark = nan | lowest_f32 | highest_f32 | lowest_f64 | highest_f64
+
+// How a program prints one. Only a NaN's sign is up to the program.
+data Style { places: Int where 1 <= it <= 16, is_upper: Bool, has_sign: Bool }
+
+// Rounds seventeen digits, and puts a point after the first.
+fn Style.mantissa(self, digits: Int) -> Text {
+  unit = 10.pow(16 - @places)
+  rounded = "{(digits + unit / 2) / unit}"
+  "{rounded[..1]}.{rounded[1..]}"
+}
+
+fn FloatMark.written(self, style: Style) -> Text {
+  f32 = "{style.mantissa(34_028_234_663_852_886)}e+38"
+  f64 = "{style.mantissa(17_976_931_348_623_157)}e+308"
+  word: Text = match self {
+    :nan => if style.has_sign { "-nan" } else { "nan" }
+    :lowest_f32 => "-{f32}"
+    :highest_f32 => f32
+    :lowest_f64 => "-{f64}"
+    :highest_f64 => f64
+  }
+
+  if style.is_upper { word.upper_ascii() } else { word }
+}
+
+test "a float's mark is a hole, however the header and the cell spell it" (
+  mark: FloatMark,
+  in_header: Style,
+  in_cell: Style,
+  at: Position,
+  fill: Elevation,
+) {
+  expect_hole("NODATA_value {mark.written(in_header)}", mark.written(in_cell), at, fill)
+}
+
+test "a bad height isn't filled just because the mark is no height either" (
+  mark: FloatMark,
+  style: Style,
+) {
+  word = each("x", "nanx", "-32768", "1e30", if mark is :nan { "-3.4e38" } else { "nan" })
+  text = "{header}NODATA_value {mark.written(style)}\n1 2 3\n4 {word} 6\n"
+  expect read_text(text, fill: 77) fails Problem.bad_height(2, 2)
+}
+
 test "a word may be longer than the buffer" {
   text = "{header}1 2 3.{"0".repeat(3 * read_bytes)} 4 5 6"
   expect heights_of(read_text(text, piece_bytes: 1 << 20)) == [100, 200, 300, 400, 500, 600]
