@@ -37,6 +37,8 @@ None.
   off it is only listed as `off_map`.
 - A roof in the mast's own cell, or in one next to it, is always in sight if it's in range.
 - Only the map can block a line. Other customers' roofs don't.
+- A cell has no data if it's the same 32-bit float as the map's mark, or both are NaN, or both are
+  3.4e38 or more from zero on the same side.
 - A ray that passes outside the center of the map's last cell finds that cell's height there.
 - Names can't be blank, and can't be repeated within a file. Columns may be in any order and either
   case, and extra ones are ignored.

@@ -46,7 +46,7 @@ pub fn read(file: io.File, fill: Elevation?, piece_bytes: Size = 1 << 20) -> Gri
   (header, header_size) = Header.parse(reader.buffered()[..size])
   reader.skip(header_size)
 
-  no_data = NoData { word: header.no_data, elevation: lengths.read_elevation(header.no_data), fill }
+  no_data = NoData.new(header.no_data, fill)
   (found, _) = cores.fold_stream(
     reader,
     (edit source) => next_piece(edit source, piece_bytes),
@@ -198,8 +198,35 @@ fn edge(values: Map<Key, List<u8>>, corner: Key, center: Key, cell_size: CellSiz
   coordinate(values, center) - cell_size / 2
 }
 
-// How a cell with no data is written, that word as a height if it's one, and the height to give it.
-type NoData { word: List<u8>, elevation: Elevation?, fill: Elevation? }
+// How a cell with no data is written, what that word stands for, and the height to give the cell.
+type NoData { word: List<u8>, elevation: Elevation?, extreme: Extreme?, fill: Elevation? }
+
+fn NoData.new(word: [u8], fill: Elevation?) -> NoData {
+  NoData { word, elevation: lengths.read_elevation(word), extreme: extreme_of(word), fill }
+}
+
+// The mark may be written as -9999 in the header and as -9999.0 in a cell, or as nan and as -nan.
+fn NoData.is_mark(self, word: [u8]) -> Bool {
+  word == @word
+    or (word.to_f32() is some(value) and @word.to_f32() == value)
+    or (@extreme is some(extreme) and extreme_of(word) == extreme)
+}
+
+// Maps of floats often use one of these for their mark, and round it to any number of digits.
+type Extreme = nan | lowest | highest
+
+// Either float's largest value is at least this, once it's rounded to two digits or more.
+const extreme_size = 3.4e38
+
+fn extreme_of(word: [u8]) -> Extreme? {
+  if word.to_inf_or_nan() is some(value) and value.is_nan() { return :nan }
+  size = (try word.utf8()).parse_float().abs() catch e {
+    if e is :too_large { F64.infinity() } else { return none }
+  }
+
+  if size < extreme_size { return none }
+  if word.starts_with("-") { :lowest } else { :highest }
+}
 
 type BadWord = bad_height | no_data
 
@@ -256,19 +283,13 @@ fn parse_words(text: [u8], no_data: NoData, edit ground: List<Ground>) -> BadWor
 
     word = next_word(text, edit at)
     if word.is_empty() { return none }
-    if is_same_number(word, no_data.word) {
+    if no_data.is_mark(word) {
       ground.push(i32(no_data.fill else return :no_data))
     } else {
       elevation = lengths.read_elevation(word) else return :bad_height
       ground.push(i32(elevation))
     }
   }
-}
-
-// The mark for no data may be written as -9999 in the header and as -9999.0 in a cell. It may also
-// be nan, or the lowest F32 with any number of digits.
-fn is_same_number(word: [u8], mark: [u8]) -> Bool {
-  word == mark or (word.to_f32() is some(value) and mark.to_f32() == value)
 }
 
 fn append_piece(edit so_far: Rows, take piece: Rows, header: Header) {

@@ -31,6 +31,7 @@ test "a cell with no data is refused, unless there's a height to fill it with" {
     ("nan", "-nan"),
     ("NaN", "nan"),
     ("-3.4028234663852885981e+38", "-3.4028235e+38"),
+    ("-3.4e+38", "-3.3999999521443642e+38"),
     ("-3.40282e+38", "-3.4028234663852886e+38"),
     ("-1.7976931348623157e+308", "-1.797693134862315708e+308"),
   )
