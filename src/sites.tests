@@ -16,6 +16,11 @@ test "columns are found by name, and others are ignored" {
   ]
 }
 
+test "columns that are ignored may have the same name" {
+  text = "name,x,y,height,phone,{each("phone", "Phone")}\nAnn,1,2,5,0123,0456\n"
+  expect read_roofs(text, map) == read_roofs("name,x,y,height\nAnn,1,2,5\n", map)
+}
+
 test "a roof may be off the map, but a mast may not" {
   text = "name,x,y,height,range\na,1,1,5,9\nb,20,1,5,9\n"
   expect read_roofs(text, map).list.map(roof => roof.spot)
