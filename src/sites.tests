@@ -1,3 +1,5 @@
+import ./quick_roofs
+
 const metre = lengths.microns_per_metre
 
 // Two cells of 10 m, side by side.
@@ -19,6 +21,31 @@ test "columns are found by name, and others are ignored" {
 test "columns that are ignored may have the same name" {
   text = "name,x,y,height,phone,{each("phone", "Phone")}\nAnn,1,2,5,0123,0456\n"
   expect read_roofs(text, map) == read_roofs("name,x,y,height\nAnn,1,2,5\n", map)
+}
+
+// There are few, so that they repeat.
+table Extra | heading: Str | cell: Str {
+  note      | "note"       | "a"
+  upper     | " NOTE"      | "7"
+  unnamed   | ""           | ""
+  similar   | "x2"         | "-1"
+  quoted    | `"a, b"`     | `"c, d"`
+}
+
+test "no extra columns change what's read, wherever they are" (extras: List<(Extra, u8)>) {
+  var headings: List<Text> = ["name", "x", "y", "height", "range"]
+  var cells: List<Text> = ["Ann", "1", "2", "5", "9"]
+  plain = "{headings.join(",")}\n{cells.join(",")}\n"
+  for (extra, position) in extras {
+    at = Int(position) % (headings.size + 1)
+    headings.insert(at, extra.heading)
+    cells.insert(at, extra.cell)
+  }
+
+  text = "{headings.join(",")}\n{cells.join(",")}\n"
+  expect read_masts(text, map) == read_masts(plain, map)
+  expect read_roofs(text, map) == read_roofs(plain, map)
+  if quick_roofs.read(text, map) is some(roofs) { expect roofs == read_roofs(plain, map) }
 }
 
 test "a roof may be off the map, but a mast may not" {
