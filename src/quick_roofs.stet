@@ -1,5 +1,5 @@
-// Reads a list of roofs on all cores, as long as it has no quotes and no mistakes. sites.stet reads
-// any other, and says what's wrong with it.
+// Reads a list of roofs on all cores, as long as it has no quotes, no repeated headings and no
+// mistakes. sites.stet reads any other, and says what's wrong with it.
 import csv
 import masks
 import parallel

@@ -103,21 +103,25 @@ pub fn read_roofs(text: Str, map: Grid) -> Roofs {
   roofs
 }
 
+// One row's cells, under their columns' names.
+type Row { columns: [Text], cells: [Text], line: Size }
+
 // Names have to differ, or a customer who was listed twice would be counted twice.
 fn read_rows<T: Owned>(
   text: Str,
-  columns: [Str],
-  read_row: fn(take Text, csv.Reader) -> T fails Problem,
+  wanted: [Str],
+  read_row: fn(take Text, Row) -> T fails Problem,
 ) -> List<T> {
   var sites = List<T>(), names = Set<Text>()
   {
-    var row = csv.named_reader(text, ',')
-    row.rename_columns(column_name)
-    if columns.first_where(column => not row.names.any(name => name == column)) is some(column) {
-      fail Problem { line: 1, message: "there's no column called {column}" }
-    }
+    var reader = csv.reader(text, ',')
+    columns = read_header(edit reader, wanted)
+    while reader.next() {
+      row = Row { columns, cells: reader.row, line: reader.line }
+      if row.cells.size != columns.size {
+        fail csv.ParseError { line: row.line, kind: :wrong_cell_count }
+      }
 
-    while row.next() {
       name = field(row, "name")
       if name.is_empty() or names.has(name) { fail bad_field(row, "name", "unique, and not blank") }
       names.add(name)
@@ -130,23 +134,39 @@ fn read_rows<T: Owned>(
   sites
 }
 
-pub fn column_name(heading: Str) -> Text { heading.trim().lower_ascii() }
+// Returns the columns' names. Only those that are wanted have to differ.
+fn read_header(edit reader: csv.Reader, wanted: [Str]) -> List<Text> {
+  columns = if reader.next() { reader.row.map(column_name) } else { [] }
+  for column in wanted {
+    match columns.count(name => name == column) {
+      0 => fail Problem { line: reader.line, message: "there's no column called {column}" }
+      1 => {}
+      else => fail csv.ParseError { line: reader.line, kind: :duplicate_column }
+    }
+  }
 
-fn field(row: csv.Reader, column: Str) -> Str {
-  (row.get(column) else panic("the header was checked for every column")).trim()
+  columns
 }
 
-fn bad_field(row: csv.Reader, column: Str, rule: Str) -> Problem {
+pub fn column_name(heading: Str) -> Text { heading.trim().lower_ascii() }
+
+fn field(row: Row, column: Str) -> Str {
+  at = row.columns.find_where(name => name == column)
+    else panic("the header was checked for every column")
+  row.cells[at].trim()
+}
+
+fn bad_field(row: Row, column: Str, rule: Str) -> Problem {
   Problem { line: row.line, message: "{column} must be {rule}" }
 }
 
-fn position(row: csv.Reader) -> Point { Point { x: coordinate(row, "x"), y: coordinate(row, "y") } }
+fn position(row: Row) -> Point { Point { x: coordinate(row, "x"), y: coordinate(row, "y") } }
 
-fn coordinate(row: csv.Reader, column: Str) -> lengths.Coordinate {
+fn coordinate(row: Row, column: Str) -> lengths.Coordinate {
   lengths.read_coordinate(field(row, column))
     else fail bad_field(row, column, lengths.coordinate_rule)
 }
 
-fn height(row: csv.Reader) -> Height {
+fn height(row: Row) -> Height {
   lengths.read_height(field(row, "height")) else fail bad_field(row, "height", lengths.height_rule)
 }

@@ -60,6 +60,14 @@ test "a bad row is refused, with its line" {
   expect read_masts("name,x,y,height,range\na,1,1,5,9\n{row}\n", map) fails Problem { line: 3, .. }
 }
 
+test "a row must have as many cells as the header, even for columns that are ignored" {
+  text = "name,x,y,height,note\n{each("a,1,1,5", "a,1,1,5,b,c")}\n"
+  expect read_roofs(text, map) fails Problem {
+    line: 2,
+    message: "a row has a different number of cells than the header",
+  }
+}
+
 test "a header must have each column once" {
   text = each("", "name,x,y\n", "name,x,y,height,X\n")
   expect read_roofs(text, map) fails Problem { line: 1, .. }
