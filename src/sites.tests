@@ -60,6 +60,21 @@ test "a bad row is refused, with its line" {
   expect read_masts("name,x,y,height,range\na,1,1,5,9\n{row}\n", map) fails Problem { line: 3, .. }
 }
 
+test "no kind of space makes a name new, or keeps it from being blank" {
+  space = each(" ", "\t", "\u{a0}", "\u{2009}", "\u{3000}")
+  name = each(space, "Ann{space}", "{space}Ann")
+  text = "name,x,y,height,range\nAnn,1,1,5,9\n{name},1,1,5,9\n"
+  expect read_masts(text, map) fails Problem { line: 3, .. }
+  expect read_roofs(text, map) fails Problem { line: 3, .. }
+  expect quick_roofs.read(text, map) is none
+}
+
+test "any kind of space around a heading or a cell is dropped" {
+  text = "name_,_x,y,height\n_Ann_,1_,_2,5\n".replace("_", each(" ", "\u{a0}", "\u{3000}"))
+  expected = read_roofs("name,x,y,height\nAnn,1,2,5\n", map)
+  expect read_roofs(text, map) == expected and quick_roofs.read(text, map) == expected
+}
+
 test "a row must have as many cells as the header, even for columns that are ignored" {
   text = "name,x,y,height,note\n{each("a,1,1,5", "a,1,1,5,b,c")}\n"
   expect read_roofs(text, map) fails Problem {
