@@ -40,8 +40,8 @@ None.
 - A cell has no data if it's the same 32-bit float as the map's mark, or both are NaN, or both are
   3.4e38 or more from zero on the same side.
 - A ray that passes outside the center of the map's last cell finds that cell's height there.
-- Names can't be blank, and can't be repeated within a file. Columns may be in any order and either
-  case, and extra ones are ignored.
+- Spaces of any kind around a heading or a cell are dropped. Names can't be blank, and can't be
+  repeated within a file. Columns may be in any order and either case, and extra ones are ignored.
 - A tie, for the shortest pole or in the ranking, goes to the mast that's listed first.
 - In the CSV files, a name that a spreadsheet would run as a formula gets a ' in front.
 - A small picture is enlarged by up to 16 times. In one that's reduced, each pixel shows the cell in

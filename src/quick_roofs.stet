@@ -3,6 +3,7 @@
 import csv
 import masks
 import parallel
+import unicode
 import xxh
 import sorted/numbers
 import ./grid { Grid }
@@ -151,5 +152,5 @@ inline fn is_one_line(text: [u8], row: [Int]) -> Bool {
 }
 
 inline fn cell(text: Str, row: [Int], column: Size) -> Str {
-  text[row[column] + 1..row[column + 1]].trim()
+  unicode.trim(text[row[column] + 1..row[column + 1]])
 }

@@ -1,5 +1,6 @@
 // The masts and the roofs, and the CSV files that list them.
 import csv
+import unicode
 import ./grid { Cell, Grid }
 import ./lengths { Height, Point, Range }
 
@@ -148,12 +149,12 @@ fn read_header(edit reader: csv.Reader, wanted: [Str]) -> List<Text> {
   columns
 }
 
-pub fn column_name(heading: Str) -> Text { heading.trim().lower_ascii() }
+pub fn column_name(heading: Str) -> Text { unicode.trim(heading).lower_ascii() }
 
 fn field(row: Row, column: Str) -> Str {
   at = row.columns.find_where(name => name == column)
     else panic("the header was checked for every column")
-  row.cells[at].trim()
+  unicode.trim(row.cells[at])
 }
 
 fn bad_field(row: Row, column: Str, rule: Str) -> Problem {
