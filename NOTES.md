@@ -1,7 +1,25 @@
 # Notes
 
 ## Open questions
-None.
+1. Should a thin diagonal wall always block a ray? Today one can slip between its cells' corners. On
+   10 m cells, a 30 m wall where column + row = 21 leaves a 5 m roof at 20,20 `in_sight` of a 10 m
+   mast at 0,0, though the roof at 21,20 needs a 25 m pole. It matters on maps that have buildings or
+   hedges. Also looking at the ground between steps would close the gap, but would lengthen other
+   poles and slow the sweep.
+2. Should a file have to end with a line break? Today it needn't, so one that's cut short inside its
+   last number is accepted, and a height of 115 becomes 11. Refusing that would also refuse many
+   files that are written by hand. A list that's cut between rows can't be noticed either way.
+3. Should -9999 be a hole even where the header gives another mark, or a garbled one? Today it's
+   then ground 10 km deep, which blocks nothing. That could happen in a map that's joined from
+   several sources.
+4. Should a cell under about 10 cm be refused? Today a map in degrees is taken to be in metres if
+   its cells are 0.01 or wider, as one-minute cells are, and its answers are then meaningless. A
+   higher limit would refuse the finest drone surveys.
+5. Are `Ann` and `ann` one customer? Today they're two, and so are two names at one position, or a
+   name whose accent is encoded in two ways. Taking them for repeats would refuse some real lists.
+6. Should a run replace the whole folder or none of it? Today one that fails or is killed leaves
+   some new files among the old, even if it stops because an output would overwrite an input. A run
+   with fewer masts leaves the old run's extra pictures. Replacing it all would mean removing files.
 
 ## Rules that must always hold
 1. A roof's pole clears all the ground on its ray, and one a centimetre shorter wouldn't. Slopes are

@@ -70,7 +70,10 @@ ground under that ray is interpolated between the two cells beside it, and lower
 
 A ray can miss its cell's center by up to half a cell, so leave a margin. On the example's 10 m
 cells, poles under 10 m differed from those for a line between the centers by 0.1 m typically, and
-0.9 m at worst.
+by up to about 1 m. Beside a building's sharp edge, the difference can be many metres.
+
+A ray only meets the ground once at each step. So on or near a diagonal from the mast, it can slip
+between the corners of a wall or a hedge that's one cell thick and runs across it.
 
 ## What's proved, and what's tested
 src/outlook.stet states the rules of sight above for the proofs, and the claims on `survey` in
@@ -102,10 +105,11 @@ they aren't proved, and so is that a dot is inside its picture. That accepted in
 a check is only tested. The proofs also rely on Stet to give parallel work a plain loop's result.
 
 These are only tested:
-- Reading the options, and the numbers and names in the files, including refusing a height that's
-  missing or can't be read. The quick readers are compared with the full ones.
+- Reading the options and the files: that no mast or roof is left out, that each gets its own row's
+  numbers, and that a height that's missing or can't be read is refused. The quick readers are
+  compared with the full ones.
 - Passing the options to the surveys, and gathering those in the order of the masts.
-- Working out each roof's `status`, and writing the tables.
+- Working out each roof's `status` and the ranking's `total` and `alone`, and writing the tables.
 - Choosing a picture's cells, merging the masts' shades for coverage.png, the colors, the dots and
   the compression.
 
