@@ -363,6 +363,35 @@ test "--fill gives a height to missing cells, and --flat leaves out the curve" w
   })
 }
 
+// Returns one row of 10 m cells, whose header has a mark other than -9999.
+fn joined_map(row: Str) -> Text {
+  place = "xllcorner 0\nyllcorner 0\ncellsize 10"
+  "ncols {row.words().count()}\nnrows 1\n{place}\nNODATA_value -32768\n{row}\n"
+}
+
+test "a cell of -9999 is refused, though the header gives another mark" with scenarios {
+  with_tool(() => {
+    write_file("map", joined_map("0 0 -9999 0 0"))
+    write_file("masts", "name,x,y,height,range\nHill,5,5,10,1000\n")
+    write_file("roofs", "name,x,y,height\nFarm,45,5,5\n")
+    expect run_command("map masts roofs -o out") == CommandResult {
+      exit_code: 2,
+      stderr: "rooftops: map: row 1, column 3 has no data; give such cells a height with --fill\n",
+    }
+
+    expect read_file("out/poles.csv") is none
+  })
+}
+
+test "--fill fills both -9999 and the header's own mark" with scenarios {
+  strip = joined_map("0 -9999.0 0 0 0 -32768 0")
+  with_tool(() => {
+    expect run_on(strip, ["Hill,35,5,10,1000"], ["West,5,5,5", "East,65,5,5"], "--fill 30")
+      == hill_summary(0, blocked: 2)
+    expect pole_rows() == ["West,blocked,Hill,35.00,,", "East,blocked,Hill,35.00,,"]
+  })
+}
+
 test "there may be no masts, or no roofs" with scenarios {
   with_tool(() => {
     write_file(each("masts", "roofs"), "name,x,y,height,range\n")
