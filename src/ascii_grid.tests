@@ -188,6 +188,34 @@ test "a float's mark is a hole, however the header and the cell spell it" (
   expect_hole("NODATA_value {mark.written(in_header)}", mark.written(in_cell), at, fill)
 }
 
+// What a header may say of its mark.
+type Given = nothing | whole(Mark, Spelling) | float(FloatMark, Style) | garbled(List<u8>)
+
+fn Given.line(self) -> Text {
+  match self {
+    :nothing => ""
+    :whole(mark, spelling) => "NODATA_value {mark}{spelling.ending}"
+    :float(mark, style) => "NODATA_value {mark.written(style)}"
+    :garbled(bytes) => "NODATA_value ?{bytes.filter(byte => not blank.has(byte)).utf8_lossy()}"
+  }
+}
+
+test "-9999 is never taken for ground, whatever the header says" (
+  given: Given,
+  in_cell: Spelling,
+  at: Position,
+  fill: Elevation,
+) {
+  expect_hole(given.line(), "-9999{in_cell.ending}", at, fill)
+}
+
+test "-9999 is a hole wherever its point is, and heights beside it are ground" {
+  word = each("-9999.", "-09999", "-9.999E+03", "-.9999e4", "-99990e-1", "-9999.0000001")
+  text = "{header}NODATA_value 7\n-9999.01 -9998.99 9999\n{word} 7 6\n"
+  expect read_text(text) fails Problem.no_data(2, 1)
+  expect heights_of(read_text(text, fill: 77)) == [-999_901, -999_899, 999_900, 77, 77, 600]
+}
+
 test "a bad height isn't filled just because the mark is no height either" (
   mark: FloatMark,
   style: Style,
