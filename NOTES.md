@@ -9,15 +9,12 @@
 2. Should a file have to end with a line break? Today it needn't, so one that's cut short inside its
    last number is accepted, and a height of 115 becomes 11. Refusing that would also refuse many
    files that are written by hand. A list that's cut between rows can't be noticed either way.
-3. Should -9999 be a hole even where the header gives another mark, or a garbled one? Today it's
-   then ground 10 km deep, which blocks nothing. That could happen in a map that's joined from
-   several sources.
-4. Should a cell under about 10 cm be refused? Today a map in degrees is taken to be in metres if
+3. Should a cell under about 10 cm be refused? Today a map in degrees is taken to be in metres if
    its cells are 0.01 or wider, as one-minute cells are, and its answers are then meaningless. A
    higher limit would refuse the finest drone surveys.
-5. Are `Ann` and `ann` one customer? Today they're two, and so are two names at one position, or a
+4. Are `Ann` and `ann` one customer? Today they're two, and so are two names at one position, or a
    name whose accent is encoded in two ways. Taking them for repeats would refuse some real lists.
-6. Should a run replace the whole folder or none of it? Today one that fails or is killed leaves
+5. Should a run replace the whole folder or none of it? Today one that fails or is killed leaves
    some new files among the old, even if it stops because an output would overwrite an input. A run
    with fewer masts leaves the old run's extra pictures. Replacing it all would mean removing files.
 
@@ -30,7 +27,8 @@
 4. A roof beyond a mast's range never counts for it.
 5. No customer is counted as new twice, and each mast in the ranking adds at least as many as any
    below it would have.
-6. A height that's missing or can't be read is refused, and never guessed at.
+6. A height that's missing or can't be read is refused, and never guessed at. A cell with no data is
+   never taken for ground, unless `--fill` gives its height.
 7. Input that's accepted gives all of its tables and pictures, wherever masts and roofs stand in
    their cells.
 8. A mast's picture shows just the roofs on the map that are in its range, each as a dot in its own
@@ -55,8 +53,8 @@
   off it is only listed as `off_map`.
 - A roof in the mast's own cell, or in one next to it, is always in sight if it's in range.
 - Only the map can block a line. Other customers' roofs don't.
-- A cell has no data if it's the same 32-bit float as the map's mark, or both are NaN, or both are
-  3.4e38 or more from zero on the same side.
+- A cell has no data if it's the same 32-bit float as -9999 or as the header's mark, or if it and
+  that mark are both NaN, or both 3.4e38 or more from zero on the same side.
 - A ray that passes outside the center of the map's last cell finds that cell's height there.
 - Spaces of any kind around a heading or a cell are dropped. Names can't be blank, and can't be
   repeated within a file. Columns may be in any order and either case, and extra ones are ignored.

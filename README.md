@@ -34,7 +34,7 @@ own, and `STET_CORES=1` limits it to one.
 ## Input
 Every length is in metres, with x to the east and y to the north, so project a map that's in degrees.
 - **The map** is an Esri ASCII grid, as `gdal_translate -of AAIGrid` writes. A cell has no data if it
-  has the header's `NODATA_value`, or -9999 if the header gives none.
+  has the header's `NODATA_value`, or -9999 whatever the header says.
 - **The masts** are a CSV file with the columns `name`, `x`, `y`, `height` and `range`.
 - **The roofs** are a CSV file with the columns `name`, `x`, `y` and `height`.
 

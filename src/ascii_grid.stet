@@ -5,15 +5,12 @@ import io
 import ./grid { Grid, Side }
 import ./heights { Ground, Heights }
 import ./lengths { CellSize, Coordinate, Elevation }
-import ./quick_heights { Scratch }
+import ./quick_heights { Scratch, usual_mark }
 
 const header_bytes = 1 << 16
 
 // A piece is read this much at a time, so that it's still in the cache when it's parsed.
 const read_bytes = 1 << 16
-
-// The format's mark for a cell with no data, unless the header gives another.
-const default_mark = "-9999"
 
 const blank = ascii_set(" \t\r\n")
 
@@ -167,7 +164,7 @@ fn Header.parse(text: [u8]) -> (Header, Size) {
     else fail Problem.bad_value("cellsize", lengths.cell_size_rule)
   west = edge(values, :xllcorner, :xllcenter, cell_size)
   south = edge(values, :yllcorner, :yllcenter, cell_size)
-  no_data = values.get(:nodata_value) else default_mark.bytes
+  no_data = values.get(:nodata_value) else "{usual_mark}".into_bytes()
   (Header { columns, rows, west, south, cell_size, no_data }, at)
 }
 
@@ -198,7 +195,8 @@ fn edge(values: Map<Key, List<u8>>, corner: Key, center: Key, cell_size: CellSiz
   coordinate(values, center) - cell_size / 2
 }
 
-// How a cell with no data is written, what that word stands for, and the height to give the cell.
+// The header's mark for a cell with no data, what that word stands for, and the height to give the
+// cell. The usual mark counts as well, since a map may be joined from several sources.
 type NoData { word: List<u8>, elevation: Elevation?, extreme: Extreme?, fill: Elevation? }
 
 fn NoData.new(word: [u8], fill: Elevation?) -> NoData {
@@ -208,8 +206,14 @@ fn NoData.new(word: [u8], fill: Elevation?) -> NoData {
 // The mark may be written as -9999 in the header and as -9999.0 in a cell, or as nan and as -nan.
 fn NoData.is_mark(self, word: [u8]) -> Bool {
   word == @word
-    or (word.to_f32() is some(value) and @word.to_f32() == value)
+    or (word.to_f32() is some(value) and (value == F32(usual_mark) or @word.to_f32() == value))
     or (@extreme is some(extreme) and extreme_of(word) == extreme)
+}
+
+// Whether a word that's read as this height might be a mark.
+inline fn NoData.is_near_mark(self, elevation: Elevation) -> Bool {
+  (elevation - 100 * usual_mark).abs() <= 1
+    or (@elevation is some(mark) and (elevation - mark).abs() <= 1)
 }
 
 // Maps of floats often use one of these for their mark, and round it to any number of digits.
@@ -267,10 +271,10 @@ fn Rows.pack_rows(edit self) {
 fn parse_words(text: [u8], no_data: NoData, edit ground: List<Ground>) -> BadWord? {
   var at: Size = 0
   loop {
-    // Nearly every word is a plain number that's nothing like the mark, and then one blank.
+    // Nearly every word is a plain number that's nothing like a mark, and then one blank.
     while lengths.scan_elevation(text, at) is some((elevation, end)) {
       if not (end < text.size and blank.has(text[end])) { break }
-      if no_data.elevation is some(mark) and (elevation - mark).abs() <= 1 { break }
+      if no_data.is_near_mark(elevation) { break }
       ground.push(i32(elevation))
       at = end + 1
     }

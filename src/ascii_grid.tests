@@ -69,8 +69,8 @@ test "heights read back wherever the pieces end" (first: Ground, rest: List<Grou
   ground = [first] + rest
   words = ground.map(cell => "{if cell < 0 { "-" } else { "" }}{lengths.metres(Int(cell).abs())}")
   place = "xllcorner 0 yllcorner 0 cellsize 1"
-  text = "ncols {ground.size} nrows 1 {place} {worlds.no_holes} {words.join(" ")}"
-  expect heights_of(read_text(text, piece_bytes: size)) == ground
+  text = "ncols {ground.size} nrows 1 {place} {words.join(" ")}"
+  expect heights_of(read_text(text, worlds.same_fill, size)) == ground
 }
 
 test "a long map reads back, whether or not its lines are its rows" {

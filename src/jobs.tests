@@ -55,7 +55,6 @@ fn anywhere(map: Grid, margin: Int, edit rng: random.Rng) -> Point {
 pub fn Job.map_text(self) -> Text {
   corner = "xllcorner {@map.west}e-6 yllcorner {@map.south}e-6"
   var text = "ncols {@map.columns} nrows {@map.rows} {corner} cellsize {@map.cell_size}e-6\n"
-  text.add("{worlds.no_holes}\n")
   for row in @map.ground {
     for height in row.list() {
       text.add("{if height < 0 { "-" } else { "" }}{metres(Int(height).abs())} ")
@@ -84,5 +83,5 @@ pub fn Job.roof_rows(self) -> List<Text> {
 pub fn Job.options(self) -> Text {
   (house, flat) = (@rules.house, if @rules.earth is :flat { " --flat" } else { "" })
   heights = "--house {metres(house.height)} --max-pole {metres(house.max_pole)}"
-  "{heights} --pixels {@rules.pixels}{flat}"
+  "{heights} --fill={worlds.same_fill}e-2 --pixels {@rules.pixels}{flat}"
 }

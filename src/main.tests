@@ -189,10 +189,10 @@ fn run_on_world(world: World, options: Str = "") {
   }
 
   _ = run_on(
-    "{header} cellsize {land.cell_size}e-6 {worlds.no_holes} {heights}",
+    "{header} cellsize {land.cell_size}e-6 {heights}",
     ["Hill,{mast.at.x}e-6,{mast.at.y}e-6,{mast.height}e-2,{mast.range}e-6"],
     roof_rows,
-    options,
+    "--fill={worlds.same_fill}e-2 {options}",
   )
 }
 

@@ -7,6 +7,9 @@ import ./lengths { Elevation }
 
 pub const max_bytes = 4096
 
+// A cell with this many metres has no data, whatever mark the map's header gives.
+pub const usual_mark = -9999
+
 // Each byte is first replaced by a code. A digit's is its value, and any other is one of these.
 const blank_code: u8 = 0x80
 const point_code: u8 = 0x40
@@ -33,7 +36,7 @@ pub fn Scratch.new() -> Scratch {
 }
 
 // Adds the text's heights to `ground`. Returns false, and adds none, if any word is unusual, or is
-// within a centimetre of `mark`.
+// within a centimetre of `mark` or the usual one.
 pub fn read(
   text: [u8],
   mark: Elevation?,
@@ -202,6 +205,7 @@ inline fn convert(
       centimetres = i32((pairs >> 16 & 0xff) * 10_000 + ((pairs & 0xff) * 100 + places))
       values[k] = if sign[k] == 0 { centimetres } else { -centimetres }
       gaps[k] = min(gaps[k], (values[k] - avoided).abs())
+      gaps[k] = min(gaps[k], (values[k] - 100 * usual_mark).abs())
     }
 
     for k in 0..lanes { out[at + k] = values[k] }

@@ -27,6 +27,11 @@ test "it leaves the mark for no data, and heights beside it, to the full reader"
   expect quick("1.00 -99.00", each(-9902, -9898)) == [100, -9900]
 }
 
+test "it leaves -9999 to the full reader, whatever the mark" {
+  expect quick(each("1 -9999", "1.00 -9999.0"), each(none, 0)) is none
+  expect quick("-9998 -9999.1") == [-999_800, -999_910]
+}
+
 test "every short word that it reads is read as the full reader would" {
   letters = "17.- "
   var scratch = Scratch.new()

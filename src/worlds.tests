@@ -7,8 +7,9 @@ import ./sites { Mast, Roof }
 
 pub const metre = 1_000_000
 
-// For a map's header. No height can be this mark, so a generated one is never a hole.
-pub const no_holes = "nodata_value -99999"
+// A generated height may be -9999 m, which marks a hole. With this fill, it reads back all the
+// same.
+pub const same_fill = -999_900
 
 pub fn map_of(columns: Int, cell_metres: Int, ground: [Ground]) -> Grid {
   Grid.of(columns, cell_metres * metre, ground)
