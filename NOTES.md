@@ -6,17 +6,6 @@
    mast at 0,0, though the roof at 21,20 needs a 25 m pole. It matters on maps that have buildings or
    hedges. Also looking at the ground between steps would close the gap, but would lengthen other
    poles and slow the sweep.
-2. Should a file have to end with a line break? Today it needn't, so one that's cut short inside its
-   last number is accepted, and a height of 115 becomes 11. Refusing that would also refuse many
-   files that are written by hand. A list that's cut between rows can't be noticed either way.
-3. Should a cell under about 10 cm be refused? Today a map in degrees is taken to be in metres if
-   its cells are 0.01 or wider, as one-minute cells are, and its answers are then meaningless. A
-   higher limit would refuse the finest drone surveys.
-4. Are `Ann` and `ann` one customer? Today they're two, and so are two names at one position, or a
-   name whose accent is encoded in two ways. Taking them for repeats would refuse some real lists.
-5. Should a run replace the whole folder or none of it? Today one that fails or is killed leaves
-   some new files among the old, even if it stops because an output would overwrite an input. A run
-   with fewer masts leaves the old run's extra pictures. Replacing it all would mean removing files.
 
 ## Rules that must always hold
 1. A roof's pole clears all the ground on its ray, and one a centimetre shorter wouldn't. Slopes are
@@ -57,7 +46,8 @@
   that mark are both NaN, or both 3.4e38 or more from zero on the same side.
 - A ray that passes outside the center of the map's last cell finds that cell's height there.
 - Spaces of any kind around a heading or a cell are dropped. Names can't be blank, and can't be
-  repeated within a file. Columns may be in any order and either case, and extra ones are ignored.
+  repeated within a file, but `Ann` and `ann` are two names. Columns may be in any order and either
+  case, and extra ones are ignored.
 - A tie, for the shortest pole or in the ranking, goes to the mast that's listed first.
 - In the CSV files, a name that a spreadsheet would run as a formula gets a ' in front.
 - A small picture is enlarged by up to 16 times. In one that's reduced, each pixel shows the cell in

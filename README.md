@@ -40,6 +40,10 @@ Every length is in metres, with x to the east and y to the north, so project a m
 
 A `height` is above the map, so give a roof 0 if the map already has its building.
 
+Two mistakes may go unnoticed. A file needn't end with a line break, so one that's cut short inside
+its last number is accepted, and so is a list that's cut between rows. And a map in degrees is taken
+to be in metres if its cells are 0.01 or wider.
+
 | Option | Default | |
 |-|-|-|
 | `--max-pole METRES` | 3 | A mast serves a roof in its range if a pole this tall is enough. |
@@ -48,7 +52,8 @@ A `height` is above the map, so give a roof 0 if the map already has its buildin
 | `--fill METRES` | | The height of cells with no data. Without it, a map that has any is refused. |
 | `--flat` | | Leaves out the curve of the earth. |
 
-It exits with 2 for bad input, and with 3 if it can't write its output.
+It exits with 2 for bad input, and with 3 if it can't write its output. Files are replaced one at a
+time and none is removed, so a failed run may leave new files among old ones.
 
 ## Output
 - **poles.csv** has a row for each roof. Its `status` is `in_sight`, `needs_pole`, `blocked` (the
