@@ -16,6 +16,7 @@ import ./sweep { Findings }
 import ./view {
   Earth, View, nearer_cells_are_in_view, points_in_range_are_in_view, whole_squares_are_enough,
 }
+import ./walls
 import ./wedge { Target, Wedge }
 
 // The pole, in centimetres, that a roof needs to see a mast.
@@ -55,6 +56,14 @@ pub spec fn are_links_for(
 pub spec fn are_no_worse(links: [Link], others: [Link]) -> Bool {
   every other in others {
     any link in links { link.roof == other.roof and link.pole <= other.pole }
+  }
+}
+
+// Each of their roofs is inside the yard, or has a pole whose top is above the yard's level.
+pub spec fn are_kept_out(yard: walls.Yard, roofs: [Roof], links: [Link]) -> Bool {
+  every link in links {
+    roofs.get(link.roof)?.spot is some(spot)
+      and (yard.cells.has(spot.cell()) or spot.top + link.pole > yard.level)
   }
 }
 
@@ -278,5 +287,24 @@ pub proof fn raising_a_mast_never_loses_a_roof(
   claim if survey(map, mast, index, rules, work) returns before
       and survey(map, raised, index, rules, other_work) returns after {
     are_no_worse(after.links, before.links)
+  }
+}
+
+// On a flat earth, a roof that's outside a wall needs a pole that reaches higher than `level`, if
+// the wall does and the antenna doesn't.
+pub proof fn no_roof_is_served_through_a_wall(
+  map: Grid,
+  mast: Mast,
+  index: RoofIndex,
+  rules: Rules,
+  work: Size,
+  yard: walls.Yard,
+) {
+  require mast.is_on(map), sites.are_placed(index.roofs, map), rules.earth is :flat
+  require yard.encloses(map, mast.cell)
+  require map.height(mast.cell.column, mast.cell.row) + mast.height <= yard.level
+
+  claim if survey(map, mast, index, rules, work) returns found {
+    are_kept_out(yard, index.roofs, found.links)
   }
 }

@@ -1,3 +1,4 @@
+import random
 import ./coverage { Shade }
 import ./grid { Cell }
 import ./lengths
@@ -55,6 +56,41 @@ test "a ring of wall has no gaps" {
 
   roofs = List.filled_by(21 * 21, i => roof_at(map, i % 21, i / 21, 0))
   expect poles(map, mast_at(map, 10, 10, 100), roofs, flat).count(pole => pole == 0) == 7 * 7
+}
+
+// Returns the cells that someone could walk to from the mast, going from side to side of open
+// cells. Those next to the mast's count as open.
+fn walk_from(mast: Cell, side: Int, is_wall: [Bool]) -> Set<Cell> {
+  var reached = Set<Cell>(), waiting: List<(Int, Int)> = [(mast.column, mast.row)]
+  while waiting.pop() is some((column, row)) {
+    if not (0 <= column < side and 0 <= row < side) or reached.has(Cell { column, row }) {
+      continue
+    }
+
+    is_next = max((column - mast.column).abs(), (row - mast.row).abs()) <= 1
+    if is_wall[row * side + column] and not is_next { continue }
+    reached.add(Cell { column, row })
+    waiting.extend([(column - 1, row), (column + 1, row), (column, row - 1), (column, row + 1)])
+  }
+
+  reached
+}
+
+// The walls have any shape, and are just a centimetre higher than the antenna may be.
+test "no roof sees a mast through an unbroken wall" (seed: u64, side: SmallSide, terrain: Terrain) {
+  var rng = random.new(seed)
+  (level, share) = (terrain.spread - 1, 20 + rng.below(35))
+  (column, row) = (rng.below(side), rng.below(side))
+  is_wall = List.filled_by(side * side, i => i != row * side + column and rng.below(100) < share)
+  map = map_of(side, 10, is_wall.map(wall => i32(if wall { 1 } else { -rng.below(level + 1) })))
+  depth = -map.elevation(Cell { column, row })
+  mast = mast_at(map, column, row, depth - rng.below(2) * rng.below(depth + 1))
+  roofs = List.filled_by(side * side, i => roof_at(map, i % side, i / side, 0))
+  reached = walk_from(mast.cell, side, is_wall)
+  for i, pole in poles(map, mast, roofs, flat) {
+    cell = Cell { column: i % side, row: i / side }
+    expect reached.has(cell) or map.elevation(cell) + pole > 0
+  }
 }
 
 fn plain_links(world: worlds.World, earth: Earth) -> List<Link> {

@@ -179,3 +179,29 @@ proof fn taller_masts_have_no_worse_links(
     }
   }
 }
+
+proof fn walls_keep_links_out(
+  map: Grid,
+  mast: Mast,
+  earth: Earth,
+  roofs: [Roof],
+  links: [Link],
+  yard: walls.Yard,
+) {
+  about are_links_for(map, mast, earth, roofs, links), are_kept_out(yard, roofs, links)
+
+  require mast.is_on(map), sites.are_placed(roofs, map), earth is :flat
+  require yard.encloses(map, mast.cell), are_links_for(map, mast, earth, roofs, links)
+  require map.height(mast.cell.column, mast.cell.row) + mast.height <= yard.level
+
+  claim are_kept_out(yard, roofs, links)
+
+  prove every link in links {
+    roofs[link.roof].spot is some(spot)
+      and (yard.cells.has(spot.cell()) or spot.top + link.pole > yard.level)
+  } by {
+    if roofs[link.roof].spot is some(spot) {
+      walls.a_wall_hides_a_roof(yard, map, mast, spot, link.pole)
+    }
+  }
+}
