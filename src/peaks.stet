@@ -1,5 +1,6 @@
-// The highest ground in each square tile of the map, so that a sweep can pass over a tile that's in
-// shadow without reading it.
+// The highest ground in and next to each square tile of the map, so that a sweep can pass over a
+// tile that's in shadow without reading it. A ray that leaves a tile meets the ground between its
+// cells and the next ones, which is why those count.
 import parallel
 import ./heights { Ground, Heights }
 
@@ -12,13 +13,19 @@ pub spec fn Peaks.peak(self, column: Int, row: Int) -> Int {
   Int(@highest.get(row * @columns + column) else 0)
 }
 
-// No cell is higher than its tile's peak.
+// No cell is higher than the peak of its tile, or of one that it touches.
 pub spec fn Peaks.are_above(self, ground: [Heights]) -> Bool {
-  every row, heights in ground {
-    every column in 0..heights.low.size {
-      heights.height(column) <= @peak(column / tile_side, row / tile_side)
+  every row in 0..ground.size {
+    every other in max(row - 1, 0)..min(row + 2, ground.size) {
+      every column in 0..ground[other].low.size {
+        highest_beside(ground[other], column) <= @peak(column / tile_side, row / tile_side)
+      }
     }
   }
+}
+
+pub spec fn highest_beside(row: Heights, column: Int) -> Int {
+  max(row.height(column), max(row.height(column - 1), row.height(column + 1)))
 }
 
 pub fn Peaks.of(ground: [Heights], cell_columns: Size) -> Peaks {
@@ -28,10 +35,13 @@ pub fn Peaks.of(ground: [Heights], cell_columns: Size) -> Peaks {
   var highest = List<Ground>.filled(columns * ground.size.ceil_div(tile_side), 0)
   parallel.each_index(ground.size.ceil_div(tile_side), row => {
     invariant every done in 0..min(row * tile_side, ground.size) {
-      is_under(ground[done], highest, done / tile_side * columns, row * columns)
+      every other in max(done - 1, 0)..min(done + 2, ground.size) {
+        is_under(ground[other], highest, done / tile_side * columns, row * columns)
+      }
     }
 
-    find_peaks(ground.chunk_up_to(row, tile_side), edit highest.chunk(row, columns))
+    (from, to) = (max(row * tile_side - 1, 0), min((row + 1) * tile_side + 1, ground.size))
+    find_peaks(ground[from..to], edit highest.chunk(row, columns))
   })
 
   Peaks { columns, highest }
@@ -40,27 +50,32 @@ pub fn Peaks.of(ground: [Heights], cell_columns: Size) -> Peaks {
 // The row's tiles have their peaks between these positions, and it's nowhere above them.
 spec fn is_under(row: Heights, peaks: [Ground], start: Int, end: Int) -> Bool {
   0 <= start and end <= peaks.size and every column in 0..row.low.size {
-    start + column / tile_side < end and row.height(column) <= peaks[start + column / tile_side]
+    start + column / tile_side < end
+      and highest_beside(row, column) <= peaks[start + column / tile_side]
   }
 }
 
 simd fn find_peaks(rows: [Heights], edit peaks: [Ground]) {
   claim every row in rows { is_under(row, peaks, 0, peaks.size) }
 
-  var highest = List<i32>.filled(peaks.size * tile_side, i32.min_value())
+  // This has a column to spare on each side.
+  var highest = List<i32>.filled(peaks.size * tile_side + 2, i32.min_value())
   for at, row in rows {
     invariant every done in rows[..at] {
-      done.low.size <= highest.size and every i in 0..done.low.size { done.height(i) <= highest[i] }
+      done.low.size <= peaks.size * tile_side
+        and every i in 0..done.low.size { done.height(i) <= highest[i + 1] }
     }
 
-    keep_higher(edit highest[..row.low.size], row)
+    keep_higher(edit highest[1..peaks.size * tile_side + 1][..row.low.size], row)
   }
 
   for tile, edit peak in peaks {
-    invariant every i in 0..tile * tile_side { highest[i] <= peaks[i / tile_side] }
+    invariant every i in 0..tile * tile_side {
+      max(highest[i], max(highest[i + 1], highest[i + 2])) <= peaks[i / tile_side]
+    }
 
-    cells = highest.chunk(tile, tile_side)
-    var most = i32.min_value()
+    cells = highest[tile * tile_side..][..tile_side + 2]
+    var most = max(cells[tile_side], cells[tile_side + 1])
     for k in 0..tile_side { most = max(most, cells[k]) }
     peak = most
   }
@@ -89,15 +104,22 @@ pub inline fn Peaks.prefetch(self, column: Int, row: Int) {
   @highest.prefetch(row * @columns + column)
 }
 
-test "a tile's peak is the highest of its cells" (cells: List<Ground>, width: u8) {
+test "a tile's peak is the highest of its cells and those that touch them" (
+  cells: List<Ground>,
+  width: u8,
+) {
   columns = Int(width) % 40 + 1
   ground: List<Ground> =
     List.filled_by(37 * columns, i => cells.get(i % (cells.size + 11)) else i32(-i))
   peaks = Peaks.of(ground.chunks(columns).map(row => Heights.of(row)), columns)
   var expected = List<Ground>.filled(peaks.highest.size, -2_000_000)
   for i, height in ground {
-    edit peak = expected[i / columns / tile_side * peaks.columns + i % columns / tile_side]
-    peak = max(peak, height)
+    for row in max(i / columns - 1, 0)..min(i / columns + 2, 37) {
+      for column in max(i % columns - 1, 0)..min(i % columns + 2, columns) {
+        edit peak = expected[row / tile_side * peaks.columns + column / tile_side]
+        peak = max(peak, height)
+      }
+    }
   }
 
   expect peaks.highest == expected
