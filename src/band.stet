@@ -102,9 +102,9 @@ pub spec fn has_ray_of(fan: Fan, ring: Ring, across: Int) -> Bool {
 
 // Whether a band has the ground of every cell that a fan's rays pass in a stretch.
 pub spec fn is_loaded<B: Band>(band: B, land: Outlook, stretch: Stretch, fan: Fan) -> Bool {
-  every ring in stretch.near..stretch.far + 1 {
+  every ring in stretch.near..stretch.far + 2 {
     every across in cell_under(fan.first, stretch.near)
-        ..cell_under(fan.direction(fan.count - 1), stretch.far) + 2 {
+        ..cell_under(fan.direction(fan.count - 1), stretch.far) + 3 {
       band.height(ring, across) == land.ground(ring, across)
     }
   }
@@ -148,8 +148,8 @@ pub WideBand is Band {
   fn load(edit self, view: View, octant: Octant, stretch: Stretch, fan: Fan) {
     (@near, @first) = (stretch.near, fan.first_cell(stretch.near))
     @width = fan.last_cell(stretch.far) + 1 - @first
-    @ground.grow_to((stretch.far - stretch.near + 1) * @width, 0)
-    for ring in stretch.near..=stretch.far {
+    @ground.grow_to((stretch.far - stretch.near + 2) * @width, 0)
+    for ring in stretch.near..stretch.far + 2 {
       invariant every done in stretch.near..ring {
         every across in @first..@first + @width {
           @height(done, across) == view.outlook(octant).ground(done, across)

@@ -34,10 +34,12 @@ type Row = [Near; lanes]
 // A strip has a cell for each ray and for their drift along the stretch, and some to spare.
 const strip_cells = max_rays + 4 * lanes
 
-// It has a strip for each of a tile's rows or columns. Ring `near` is in the strip at `start`, and
-// later rings are each `step` further on.
+// There's a strip for each of a tile's rows or columns, and for one more on each side.
+const strips = tile_side + 2
+
+// Ring `near` is in the strip at `start`, and later rings are each `step` further on.
 pub type NarrowBand {
-  ground: [Near; tile_side * strip_cells],
+  ground: [Near; strips * strip_cells],
   drops: List<u16>,
   first: Size = 0,
   count: Size = 0,
@@ -57,7 +59,7 @@ pub fn NarrowBand.of(view: View, depth: Size) -> NarrowBand? {
     return none
   }
 
-  NarrowBand { ground: [0; tile_side * strip_cells], drops: drops.map(drop => u16(drop)) }
+  NarrowBand { ground: [0; strips * strip_cells], drops: drops.map(drop => u16(drop)) }
 }
 
 inline fn NarrowBand.strip(self, ring: Ring) -> [Near] {
@@ -397,8 +399,8 @@ inline fn NarrowBand.load_rows(edit self, view: View, octant: Octant, stretch: S
 
   (@start, @step) = (0, strip_cells)
   spec land = view.outlook(octant)
-  for ring in stretch.near..stretch.far + 1 {
-    start = view.cell(octant, ring, 0)
+  for ring in stretch.near..stretch.far + 2 {
+    start = view.axis(octant, ring)
     (row, level) = (view.map.ground[start.row], view.antenna + view.drops[ring])
     column = start.column + @first * octant.across_east
     edit strip = @ground.chunk(ring - stretch.near, strip_cells)
@@ -449,7 +451,7 @@ inline fn NarrowBand.load_columns(edit self, view: View, octant: Octant, stretch
 
   axis = view.cell(octant, stretch.near, 0)
   left = axis.column - axis.column % tile_side
-  (@start, @step) = ((axis.column - left) * strip_cells, octant.out_east * strip_cells)
+  (@start, @step) = ((axis.column - left + 1) * strip_cells, octant.out_east * strip_cells)
   var drops = [u16(0); lanes]
   for k in 0..lanes {
     invariant every done in 0..k {
@@ -481,6 +483,27 @@ inline fn NarrowBand.load_columns(edit self, view: View, octant: Octant, stretch
     k = view.outlook(octant).column(ring, 0) - left
     prove drops[k] == fall(ring * view.map.cell_size, view.earth)
     prove @height(ring, across) == cell_of(@ground, k, across - @first)
+  }
+
+  // The ring after the stretch is usually in the next tile.
+  edit beyond = @ground[@start + (stretch.far + 1 - @near) * @step..][..@count]
+  read_column(view, octant, stretch.far + 1, @first, edit beyond)
+}
+
+inline fn read_column(view: View, octant: Octant, ring: Ring, first: Size, edit strip: [Near]) {
+  proved require octant.out_east != 0
+  claim every i, cell in strip { cell == view.outlook(octant).ground(ring, first + i) }
+
+  (axis, south) = (view.axis(octant, ring), octant.across_south)
+  (room, level) = (view.room(0, south), view.antenna + view.drops[ring])
+  for i, edit cell in strip {
+    invariant every done in 0..i {
+      strip[done] == view.outlook(octant).ground(ring, first + done)
+    }
+
+    height = view.map.ground[axis.row + min(first + i, room) * south].at(axis.column)
+    cell = i32(Int(height) - level - view.drops[first + i])
+    prove cell == view.outlook(octant).ground(ring, first + i) by { cases octant }
   }
 }
 
@@ -516,7 +539,8 @@ inline fn read_square(
   square
 }
 
-inline fn put_square(edit ground: [Near; tile_side * strip_cells], at: Size, square: [Row; lanes]) {
+// Fills part of each of the tile's own strips.
+inline fn put_square(edit ground: [Near; strips * strip_cells], at: Size, square: [Row; lanes]) {
   require at + lanes <= strip_cells
   claim every k in 0..lanes {
     every i in 0..at + lanes {
@@ -529,7 +553,7 @@ inline fn put_square(edit ground: [Near; tile_side * strip_cells], at: Size, squ
       every i in 0..at { cell_of(ground, k, i) == cell_of(old ground, k, i) }
     }
 
-    edit out = ground[strip * strip_cells + at..][..lanes]
+    edit out = ground[(strip + 1) * strip_cells + at..][..lanes]
     for k in 0..lanes { out[k] = square[strip][k] }
   }
 }

@@ -252,13 +252,19 @@ pub fn View.edge(self, octant: Octant, ring: Ring) -> Boundary {
   min(((last + 1) * parts).ceil_div(ring), parts + 1)
 }
 
+// A ring's cell on the axis, or the last one there if the ring is off the map.
+pub inline fn View.axis(self, octant: Octant, ring: Ring) -> Cell {
+  @cell(octant, min(ring, @room(octant.out_east, octant.out_south)), 0)
+}
+
 // How far a cell's ground is above the antenna. A ray can pass just outside the center of the map's
 // last cell, so that cell's height carries on past the edge.
 pub inline fn View.ground(self, octant: Octant, ring: Ring, across: Size) -> Offset {
   claim result == @outlook(octant).ground(ring, across)
   claim ring < @drops.size and across < @drops.size
 
-  cell = @cell(octant, ring, min(across, @room(octant.across_east, octant.across_south)))
+  out = min(ring, @room(octant.out_east, octant.out_south))
+  cell = @cell(octant, out, min(across, @room(octant.across_east, octant.across_south)))
   @offset(@map.elevation(cell), ring, across)
 }
 
@@ -271,7 +277,7 @@ pub inline fn View.offset(self, elevation: Int, ring: Ring, across: Size) -> Off
 pub fn View.read_ring(self, octant: Octant, ring: Ring, first: Size, edit strip: [Offset]) {
   claim every i, offset in strip { offset == @outlook(octant).ground(ring, first + i) }
 
-  axis = @cell(octant, ring, 0)
+  axis = @axis(octant, ring)
   (east, south) = (octant.across_east, octant.across_south)
   (room, level) = (@room(east, south), @antenna + @drops[ring])
   for i, edit offset in strip {
@@ -285,6 +291,7 @@ pub fn View.read_ring(self, octant: Octant, ring: Ring, first: Size, edit strip:
 }
 
 // Rings, from `near` to `far` inclusive, that all lie in one row or column of the map's tiles.
+// Rays leave it by the ground between `far` and the ring after, so they read that one too.
 pub data Stretch { near: Ring, far: Ring } where near <= far < near + tile_side
 
 // Whether a stretch is on the map, and does lie in one row or column of tiles.
@@ -327,7 +334,7 @@ pub fn Skyline.load(
   first: Size,
   last: Size,
 ) {
-  claim every ring in stretch.near..stretch.far + 1 {
+  claim every ring in stretch.near..stretch.far + 2 {
     every across in first..last + 1 {
       if view.is_tiled(octant, stretch) {
         view.outlook(octant).ground(ring, across) <= @above(across)

@@ -195,7 +195,8 @@ pub inline fn Fan.gaps(self, finer: Fan) -> Fan {
   Fan { ..self, first: finer.ray(Int(starts_old)), count: (finer.count + Int(not starts_old)) / 2 }
 }
 
-// Between these two rings, the rays pass between the cells from `first_cell` to `last_cell`.
+// From ring `near` to the one after `far`, the rays only meet ground that's between the cells from
+// `first_cell` to `last_cell`.
 pub inline fn Fan.first_cell(self, near: Ring) -> Size {
   claim result == cell_under(@first, near)
 
@@ -203,7 +204,7 @@ pub inline fn Fan.first_cell(self, near: Ring) -> Size {
 }
 
 pub inline fn Fan.last_cell(self, far: Ring) -> Size {
-  claim result == cell_under(@direction(@count - 1), far) + 1
+  claim result == cell_under(@direction(@count - 1), far) + 2
 
-  ((@ray(@count - 1) * far) >> sight.part_bits) + 1
+  ((@ray(@count - 1) * far) >> sight.part_bits) + 2
 }

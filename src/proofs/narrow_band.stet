@@ -53,15 +53,16 @@ proof fn a_lane_has_its_ground(
 }
 
 spec fn has_ground(narrow: NarrowBand, land: Outlook, stretch: Stretch) -> Bool {
-  every ring in stretch.near..stretch.far + 1 {
+  every ring in stretch.near..stretch.far + 2 {
     every across in narrow.first..narrow.first + narrow.count {
       narrow.height(ring, across) == land.ground(ring, across)
     }
   }
 }
 
+// This counts the tile's own strips.
 spec fn cell_of(ground: [Near], strip: Int, at: Int) -> Int {
-  ground.get(strip * strip_cells + at) else 0
+  ground.get((strip + 1) * strip_cells + at) else 0
 }
 
 // A cell's ground, lowered for how far it's north or south of the mast, but not yet for its column.

@@ -10,7 +10,7 @@ proof fn cells_move_outward(ray: Int, ring: Int, later_ray: Int, later_ring: Int
 spec fn first_cell(fan: Fan, stretch: Stretch) -> Int { cell_under(fan.first, stretch.near) }
 
 spec fn last_cell(fan: Fan, stretch: Stretch) -> Int {
-  cell_under(fan.direction(fan.count - 1), stretch.far) + 1
+  cell_under(fan.direction(fan.count - 1), stretch.far) + 2
 }
 
 proof fn a_ray_stays_among_its_fans_cells(stretch: Stretch, fan: Fan, i: Int, ring: Int) {

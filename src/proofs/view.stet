@@ -33,7 +33,7 @@ proof fn no_ground_is_above_its_tile(
   ring: Int,
   across: Int,
 ) {
-  require view.is_tiled(octant, stretch), stretch.near <= ring <= stretch.far, across >= 0
+  require view.is_tiled(octant, stretch), stretch.near <= ring <= stretch.far + 1, across >= 0
 
   spec tile = (across + shift_of(view, octant)) / tile_side
   claim view.outlook(octant).ground(ring, across) <= top_of_tile(view, octant, stretch.near, tile)
