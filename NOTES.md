@@ -1,15 +1,11 @@
 # Notes
 
 ## Open questions
-1. Should a thin diagonal wall always block a ray? Today one can slip between its cells' corners. On
-   10 m cells, a 30 m wall where column + row = 21 leaves a 5 m roof at 20,20 `in_sight` of a 10 m
-   mast at 0,0, though the roof at 21,20 needs a 25 m pole. It matters on maps that have buildings or
-   hedges. Also looking at the ground between steps would close the gap, but would lengthen other
-   poles and slow the sweep.
+None.
 
 ## Rules that must always hold
-1. A roof's pole clears all the ground on its ray, and one a centimetre shorter wouldn't. Slopes are
-   compared exactly.
+1. A roof's pole clears the ground wherever its ray meets it, at a step or between two, and one a
+   centimetre shorter wouldn't. Slopes are compared exactly.
 2. Each cell belongs to one fixed ray of each mast, so neither the wedges nor the number of threads
    changes any result.
 3. Raising a mast never loses a roof.
@@ -22,6 +18,9 @@
    their cells.
 8. A mast's picture shows just the roofs on the map that are in its range, each as a dot in its own
    cell. Dots may cover each other, or lie under a triangle.
+9. On a flat earth, no mast serves a roof through an unbroken wall that's higher than both the
+   antenna and the top of the tallest pole, even if the wall's cells touch only at corners. A wall
+   in a cell next to the mast's is excepted.
 
 ## Other rules
 - A new customer is a roof that no mast higher in the ranking serves. No mast is taken to be built

@@ -73,12 +73,15 @@ ray that goes a whole number of cells aside for every p that it goes out. At eac
 ground under that ray is interpolated between the two cells beside it, and lowered for an earth of
 4/3 the true radius, as is usual for radio.
 
+The ray also meets the ground wherever it crosses the straight line between the centers of two cells
+that touch, at a side or a corner. The ground there is interpolated between those two, each lowered
+for the earth, and its slope is taken at the crossing's exact distance. So a wall or a hedge that's
+one cell thick blocks a ray at any angle. Only crossings after step 1 and before the cell's own step
+count, so a roof next to the mast is always in sight, and a wall next to the mast may be missed.
+
 A ray can miss its cell's center by up to half a cell, so leave a margin. On the example's 10 m
 cells, poles under 10 m differed from those for a line between the centers by 0.1 m typically, and
 by up to about 1 m. Beside a building's sharp edge, the difference can be many metres.
-
-A ray only meets the ground once at each step. So on or near a diagonal from the mast, it can slip
-between the corners of a wall or a hedge that's one cell thick and runs across it.
 
 ## What's proved, and what's tested
 src/outlook.stet states the rules of sight above for the proofs, and the claims on `survey` in

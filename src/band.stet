@@ -1,6 +1,6 @@
 // The arithmetic of a sweep: the ground under some rays along a stretch, and their horizons.
 import ./coverage { Shade, ShadeCode }
-import ./horizon { Line, horizons_agree }
+import ./horizon { Beside, Line, horizons_agree }
 import ./lengths { Height }
 import ./outlook { Outlook, cell_under }
 import ./rays { Octant }
@@ -35,10 +35,11 @@ pub trait Band {
   // The ground that it has loaded for a cell.
   spec height(self, ring: Int, across: Int) -> Int
 
+  open_sky() -> Self.Horizon
+    claim Self.line(result) == Line.to(Self.lowest() * parts, 1)
+
   pack(slope: Slope) -> Self.Horizon
-    claim if slope.rise % Self.grain() == 0 {
-      Self.line(result) == Line { rise: max(slope.rise, Self.lowest() * parts), run: slope.run }
-    }
+    claim if slope.rise % Self.grain() == 0 { Self.line(result) == Line.of(slope) }
 
   unpack(packed: Self.Horizon) -> Slope
     claim Line.of(result) == Self.line(packed)
@@ -60,7 +61,8 @@ pub trait Band {
   // Starts to fetch this ring's share of the next stretch's ground, so that it arrives meanwhile.
   prefetch(self, view: View, octant: Octant, ring: Ring)
 
-  // Raises each horizon to the ground where its ray crosses the ring. Later groups' are left alone.
+  // Raises each horizon to the ground that its ray meets from this ring until the next. Later
+  // groups' are left alone.
   cross(self, edit horizons: [Self.Horizon], fan: Fan, ring: Ring)
     claim fan.count <= horizons.size
     claim every i in 0..fan.count {
@@ -110,13 +112,13 @@ pub spec fn is_loaded<B: Band>(band: B, land: Outlook, stretch: Stretch, fan: Fa
   }
 }
 
-// The line to the ground that a band has loaded, where a ray crosses a ring.
+// The line to the steepest ground that a ray meets from a ring until the next, as a band has it.
 pub spec fn crossing<B: Band>(band: B, ray: Int, ring: Int) -> Line {
-  (cell, part) = (cell_under(ray, ring), ray * ring % parts)
-  Line {
-    rise: band.height(ring, cell) * (parts - part) + band.height(ring, cell + 1) * part,
-    run: ring,
-  }
+  cell = cell_under(ray, ring)
+  Beside {
+    near: (band.height(ring, cell), band.height(ring, cell + 1), band.height(ring, cell + 2)),
+    far: (band.height(ring + 1, cell), band.height(ring + 1, cell + 1)),
+  }.steepest(ray, ring)
 }
 
 // Works for any heights and any range, one ray at a time.
@@ -138,6 +140,7 @@ pub WideBand is Band {
     @ground.get((ring - @near) * @width + across - @first) else 0
   }
 
+  fn open_sky() -> Slope { sight.open_sky }
   fn pack(slope: Slope) -> Slope { slope }
   fn unpack(packed: Slope) -> Slope { packed }
 
@@ -169,17 +172,19 @@ pub WideBand is Band {
   fn prefetch(self, _view: View, _octant: Octant, _ring: Ring) {}
 
   fn cross(self, edit horizons: [Slope], fan: Fan, ring: Ring) {
-    strip = @strip(ring)
-    var position = fan.first * ring - @first * parts
+    (near, far) = (@strip(ring), @strip(ring + 1))
     for at, edit horizon in horizons[..fan.count] {
-      invariant position == fan.direction(at) * ring - @first * parts
-
-      (cell, part) = (position >> part_bits, position % parts)
-      rise = strip[cell] * (parts - part) + strip[cell + 1] * part
-      prove Line { rise, run: ring } == crossing(self, fan.direction(at), ring)
-      proof horizons_agree(horizon, Slope { rise, run: ring })
-      horizon = horizon.past(Slope { rise, run: ring })
-      position += ring << fan.spacing_bits
+      ray = fan.ray(at)
+      cell = ((ray * ring) >> part_bits) - @first
+      ground = sight.steepest(
+        [near[cell], near[cell + 1], near[cell + 2]],
+        [far[cell], far[cell + 1]],
+        ray,
+        ring,
+      )
+      prove Line.of(ground) == crossing(self, ray, ring)
+      proof horizons_agree(horizon, ground)
+      horizon = horizon.past(ground)
     }
   }
 

@@ -2,12 +2,16 @@
 import ./band { House }
 import ./coverage { Shade }
 import ./outlook { Outlook, cell_under }
-import ./sight { Slope, parts }
+import ./sight { Offset, Slope, parts }
 
 // A slope, however a band stores it.
-pub spec data Line { rise: Int, run: Int }
+pub spec data Line { rise: Int, run: Int, ring: Int }
 
-pub spec fn Line.of(slope: Slope) -> Line { Line { rise: slope.rise, run: slope.run } }
+pub spec fn Line.of(slope: Slope) -> Line {
+  Line { rise: slope.rise, run: slope.run, ring: slope.ring }
+}
+
+pub spec fn Line.to(rise: Int, ring: Int) -> Line { Line { rise, run: ring, ring } }
 
 pub spec fn Line.is_below(self, other: Line) -> Bool {
   opaque
@@ -21,7 +25,7 @@ pub spec fn Line.past(self, ground: Line) -> Line {
 
 // Whether a point that's this high in this ring is below the line.
 pub spec fn Line.hides(self, top: Int, ring: Int) -> Bool {
-  Line { rise: top * parts, run: ring }.is_below(self)
+  Line.to(top * parts, ring).is_below(self)
 }
 
 // The shade of a cell whose ground is this high, behind the line.
@@ -30,13 +34,52 @@ pub spec fn Line.shade(self, ground: Int, ring: Int, house: House) -> Shade {
   if not @hides(ground + house.height + house.max_pole, ring) { :needs_pole } else { :blocked }
 }
 
+// The heights that decide what a ray meets from one ring to the next, as `sight.steepest` has them.
+pub spec data Beside { near: (Int, Int, Int), far: (Int, Int) }
+
+pub spec fn Beside.of(near: [Offset; 3], far: [Offset; 2]) -> Beside {
+  Beside { near: (near[0], near[1], near[2]), far: (far[0], far[1]) }
+}
+
+pub spec fn Beside.ray(land: Outlook, ray: Int, ring: Int) -> Beside {
+  cell = cell_under(ray, ring)
+  Beside {
+    near: (land.ground(ring, cell), land.ground(ring, cell + 1), land.ground(ring, cell + 2)),
+    far: (land.ground(ring + 1, cell), land.ground(ring + 1, cell + 1)),
+  }
+}
+
+// What both bands work out, each in its own way.
+pub spec fn Beside.steepest(self, ray: Int, ring: Int) -> Line {
+  opaque
+
+  (cell, start) = (cell_under(ray, ring), ray * ring % parts)
+  end = start + ray
+  here = Line.to(@near.0 * (parts - start) + @near.1 * start, ring)
+  facing = Line { rise: @near.1 * end + @far.0 * (parts - start), run: ring + cell + 1, ring }
+  leading = Line { rise: @near.0 * (parts - end) + @far.1 * start, run: ring - cell, ring }
+  side = Line { rise: @near.1 * (end - parts) + @far.1 * (parts - start), run: cell + 1, ring }
+  corner = Line {
+    rise: @near.2 * (end - parts) + @far.1 * (2 * parts - start),
+    run: ring + cell + 2,
+    ring,
+  }
+
+  if end <= 0 { return here }
+  if end > parts { return here.past(facing).past(side.past(corner)) }
+  if start > 0 and end < parts { here.past(facing).past(leading) } else { here.past(facing) }
+}
+
+// The line to the steepest ground that a ray meets in a ring, or on its way to the next.
 pub spec fn to_ground(land: Outlook, ray: Int, ring: Int) -> Line {
-  Line { rise: land.rise(ray, ring), run: ring }
+  Beside.ray(land, ray, ring).steepest(ray, ring)
 }
 
 // A line that's under both cells of the first ring stands for the open sky.
 pub spec fn is_sky(land: Outlook, line: Line) -> Bool {
-  line.run == 1 and line.rise <= min(land.ground(1, 0), land.ground(1, 1)) * parts
+  line.run == 1
+    and line.ring == 1
+    and line.rise <= min(land.ground(1, 0), land.ground(1, 1)) * parts
 }
 
 // No ground on the ray before ring `crossed` is above the line, and unless it's the sky, it touches
@@ -44,9 +87,10 @@ pub spec fn is_sky(land: Outlook, line: Line) -> Bool {
 pub spec fn is_horizon(land: Outlook, ray: Int, line: Line, crossed: Int, known: Int) -> Bool {
   opaque
 
-  claim if result { 1 <= line.run < max(known, 2) }
+  claim if result { line.run >= 1 and 1 <= line.ring < max(known, 2) }
 
-  (is_sky(land, line) or (1 <= line.run < known and line == to_ground(land, ray, line.run)))
+  (is_sky(land, line)
+      or (line.run >= 1 and 1 <= line.ring < known and line == to_ground(land, ray, line.ring)))
     and every ring in 1..crossed { not line.is_below(to_ground(land, ray, ring)) }
 }
 

@@ -22,10 +22,10 @@ const coarse_bits = sight.part_bits - part_bits
 
 const max_offset = 170_000
 type Near = i32 where -max_offset <= it <= max_offset
-type Step = i32 where -2 * max_offset <= it <= 2 * max_offset
 type NearRing = Int where 1 <= it <= parts
 
-// How far apart neighboring rays cross a ring, in parts of a cell.
+// A ray, and how far apart neighboring ones are, in parts of a cell for each ring.
+type NearRay = i32 where 0 <= it <= parts
 type Gap = i32 where 1 <= it <= parts
 
 const lanes = 16
@@ -67,15 +67,16 @@ inline fn NarrowBand.strip(self, ring: Ring) -> [Near] {
   @ground[start..start + strip_cells]
 }
 
-// A horizon is a slope's rise in the low half of a word, and its run in the high half.
-inline fn horizon_of(rise: i32, run: i32) -> u64 {
-  claim rise_of(result) == rise and run_of(result) == run
+// A horizon has a slope's rise in the low half of a word, and then its ring and its run.
+inline fn horizon_of(rise: i32, run: u16, ring: u16) -> u64 {
+  claim rise_of(result) == rise and run_of(result) == run and ring_of(result) == ring
 
-  u64(u32.wrap(rise)) | (u64(u32.wrap(run)) << 32)
+  u64(u32.wrap(rise)) | (u64(ring) << 32) | (u64(run) << 48)
 }
 
 inline fn rise_of(horizon: u64) -> Int { i32.wrap(horizon) }
-inline fn run_of(horizon: u64) -> Int { i32.wrap(horizon >> 32) }
+inline fn ring_of(horizon: u64) -> Int { u16.wrap(horizon >> 32) }
+inline fn run_of(horizon: u64) -> Int { i32.wrap(horizon >> 48) }
 
 // The compiler has a quicker way to multiply halves of words, so a number that's the same in every
 // lane is made one too.
@@ -103,17 +104,19 @@ pub NarrowBand is Band {
   }
 
   // No ground in the view is below the lowest Near, so that serves for the open sky.
+  inline fn open_sky() -> u64 { horizon_of(-max_offset * parts, 1, 1) }
+
   inline fn pack(slope: Slope) -> u64 {
-    horizon_of(i32(max(slope.rise >> coarse_bits, -max_offset * parts)), i32(slope.run))
+    horizon_of(i32(slope.rise >> coarse_bits), u16(slope.run), u16(slope.ring))
   }
 
   inline fn unpack(packed: u64) -> Slope {
-    Slope { rise: rise_of(packed) << coarse_bits, run: run_of(packed) }
+    Slope { rise: rise_of(packed) << coarse_bits, run: run_of(packed), ring: ring_of(packed) }
   }
 
   inline fn hides(horizons: [u64], _count: Size, top: Offset, ring: Ring) -> Bool {
     if top > max_offset { return false }
-    line = in_each_lane(horizon_of(i32(max(top, -max_offset) * parts), i32(ring)))
+    line = in_each_lane(horizon_of(i32(max(top, -max_offset) * parts), u16(ring), 0))
     var least = [Int.max_value(); 8]
     group = horizons[..group_rays]
     for at in 0..group_rays by 8 {
@@ -174,30 +177,13 @@ pub NarrowBand is Band {
   }
 
   inline fn cross(self, edit horizons: [u64], fan: Fan, ring: Ring) {
-    strip = @strip(ring)
-    level = in_each_lane(horizon_of(0, i32(NearRing(ring))))
-    gap = Gap(i32((ring << fan.spacing_bits) >> coarse_bits))
-    var position = ((fan.first * ring) >> coarse_bits) - @first * parts
+    (near, far) = (@strip(ring), @strip(ring + 1))
+    spacing = Gap(i32((1 << fan.spacing_bits) >> coarse_bits))
     for at in 0..fan.count by lanes {
-      invariant position == ((fan.first * ring) >> coarse_bits) - @first * parts + at * gap
-        and at <= horizons.size
-
-      invariant every i in at..horizons.size { horizons[i] == (old horizons)[i] }
-
-      cells = strip[position >> part_bits..][..lanes + 1]
-      rises = interpolate(cells, i32(position & (parts - 1)), gap)
-      prove every i in at..at + lanes {
-        if fan.is_on(1 << coarse_bits) {
-          band.crossing(self, fan.direction(i), ring)
-            == Line { rise: rises[i - at] << coarse_bits, run: ring }
-        }
-      } by {
-        a_lane_has_its_ray(fan, ring, at, i - at)
-        a_lane_has_its_ground(self, fan.direction(i), ring, cells, position, (i - at) * gap)
-      }
-
-      raise(edit horizons[at..at + lanes], rises, level)
-      position += lanes * Int(gap)
+      ray = NearRay(i32(fan.ray(at) >> coarse_bits))
+      cell = ((Int(ray) * ring) >> part_bits) - @first
+      found = steepest(near[cell..][..lanes + 2], far[cell..][..lanes + 1], ray, spacing, ring)
+      raise(edit horizons[at..at + lanes], found, ring)
     }
   }
 
@@ -215,7 +201,7 @@ pub NarrowBand is Band {
     strip = @strip(ring)
 
     (first, last) = (Distance(i32(@first)), cells[count - 1])
-    scale = in_each_lane(horizon_of(pace_of(ring), i32(NearRing(ring))))
+    scale = in_each_lane(horizon_of(pace_of(ring), u16(NearRing(ring)), 0))
     finer = Finer(rays.spacing_bits(ring) - fan.spacing_bits)
     skipped = Distance(i32(fan.first >> fan.spacing_bits))
 
@@ -249,42 +235,76 @@ pub NarrowBand is Band {
   }
 }
 
-// Returns the ground under sixteen rays, the first of which is `part` of the way across a cell.
-inline fn interpolate(cells: [Near], part: i32, gap: Gap) -> [i32; lanes] {
-  require cells.size == lanes + 1, 0 <= part < parts
-  claim every k, rise in result { rise == between(cells, part + k * gap) }
+// Does what `sight.steepest` does, for sixteen rays, but leaves their rings at 0. The cells start
+// with the first ray's.
+inline fn steepest(
+  near: [Near],
+  far: [Near],
+  first: NearRay,
+  spacing: Gap,
+  ring: NearRing,
+) -> [u64; lanes] {
+  require near.size == lanes + 2, far.size == lanes + 1, spacing * ring <= parts
 
-  var before = [Near(0); lanes], steps = [Step(0); lanes], rises = [i32(0); lanes]
-  for k in 0..lanes { before[k] = cells[k] }
-  for k in 0..lanes { steps[k] = cells[k + 1] - cells[k] }
+  (near0, near1, near2) = (row_at(near, 0), row_at(near, 1), row_at(near, 2))
+  (far0, far1) = (row_at(far, 0), row_at(far, 1))
+  var found = [u64(0); lanes]
   for k in 0..lanes {
-    crossing = part + i32(k) * gap
+    // Only spare lanes can be past the diagonal.
+    ray = min(first + i32(k) * spacing, parts)
 
-    // The cell is already below 16. The mask has the compiler look it up with a shuffle.
-    cell = Int((crossing >> part_bits) & 15)
-    prove cell == crossing / parts
-    rises[k] = before[cell] * parts + steps[cell] * (crossing & (parts - 1))
+    // This is already below 16. The mask has the compiler look the cells up with shuffles.
+    i = Int((((ray * i32(ring)) >> part_bits) - ((first * i32(ring)) >> part_bits)) & 15)
+    found[k] = steepest_in_lane([near0[i], near1[i], near2[i]], [far0[i], far1[i]], ray, ring)
   }
 
-  rises
+  found
 }
 
-// Raises sixteen horizons to the ground in a ring. Each lane of `level` has that ring as its run.
-inline fn raise(edit row: [u64], rises: [i32; lanes], level: [u64; 8]) {
+// It weighs every line, with no branch. One that the ray doesn't cross gets a slope of 0 / 0, which
+// is steeper than nothing.
+inline fn steepest_in_lane(near: [Near; 3], far: [Near; 2], ray: NearRay, ring: NearRing) -> u64 {
+  out = i32(ring)
+  (cell, start) = ((ray * out) >> part_bits, (ray * out) & (parts - 1))
+  end = start + ray
+
+  here = slope_if(true, near[0] * (parts - start) + near[1] * start, out)
+  facing = slope_if(end > 0, near[1] * end + far[0] * (parts - start), out + cell + 1)
+  leading = near[0] * (parts - end) + far[1] * start
+  side = near[1] * (end - parts) + far[1] * (parts - start)
+  either = slope_if(
+    (start > 0) & (end != parts),
+    if end > parts { side } else { leading },
+    if end > parts { cell + 1 } else { out - cell },
+  )
+  corner =
+    slope_if(end > parts, near[2] * (end - parts) + far[1] * (2 * parts - start), out + cell + 2)
+  past(past(here, facing), past(either, corner))
+}
+
+inline fn slope_if(is_crossed: Bool, rise: i32, run: i32) -> u64 {
+  (kept_rise, kept_run) = (if is_crossed { rise } else { 0 }, if is_crossed { run } else { 0 })
+  u64(u32.wrap(kept_rise)) | (u64(u32.wrap(kept_run) <<% 16) << 32)
+}
+
+inline fn row_at(cells: [Near], at: Size) -> Row {
+  require at + lanes <= cells.size
+  claim every k, cell in result { cell == cells[at + k] }
+
+  var row = [Near(0); lanes]
+  for k in 0..lanes { row[k] = cells[at + k] }
+  row
+}
+
+inline fn past(horizon: u64, ground: u64) -> u64 {
+  is_steeper = rise_of(ground) * run_of(horizon) > rise_of(horizon) * run_of(ground)
+  if is_steeper { ground } else { horizon }
+}
+
+inline fn raise(edit row: [u64], found: [u64; lanes], ring: NearRing) {
   require row.size == lanes
-  proved require every lane in level { lane == level[0] and rise_of(lane) == 0 }
-  claim every k in 0..lanes {
-    line_of(row[k])
-      == line_of((old row)[k]).past(Line { rise: rises[k] << coarse_bits, run: run_of(level[0]) })
-  }
 
-  for k in 0..lanes {
-    invariant every i in k..lanes { row[i] == (old row)[i] }
-
-    proof joining_halves(rises[k], level[k % 8])
-    is_steeper = Int(rises[k]) * run_of(row[k]) > rise_of(row[k]) * run_of(level[k % 8])
-    row[k] = if is_steeper { horizon_of(rises[k], 0) | level[k % 8] } else { row[k] }
-  }
+  for k in 0..lanes { row[k] = past(row[k], found[k] | (u64(ring) << 32)) }
 }
 
 // Looks up the horizons of eight cells. Each lane of `scale` has the ring's pace as its rise, and

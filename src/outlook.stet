@@ -67,10 +67,39 @@ pub spec fn Outlook.rise(self, ray: Int, ring: Int) -> Int {
   @ground(ring, cell) * (parts - part) + @ground(ring, cell + 1) * part
 }
 
-// A point sees the antenna if the line to it is at least as steep as that to any nearer ground on
-// its ray.
+// How many parts of a cell a cell's center is past a ray, going across its ring.
+pub spec fn aside(ray: Int, ring: Int, across: Int) -> Int { across * parts - ray * ring }
+
+// Whether cell `from` of a ring touches cell `to` of the next, and the ray crosses the line between
+// their centers on its way from one ring to the other.
+pub spec fn crosses(ray: Int, ring: Int, from: Int, to: Int) -> Bool {
+  (start, end) = (aside(ray, ring, from), aside(ray, ring + 1, to))
+  -1 <= to - from <= 1 and (start < 0 < end or end < 0 < start)
+}
+
+// The ground at that crossing, and its distance in rings. Each cell counts for as much as the other
+// is aside from the ray, and neither answer is divided by the sum of those weights.
+pub spec fn Outlook.crossing(self, ray: Int, ring: Int, from: Int, to: Int) -> (Int, Int) {
+  (near, far) = (aside(ray, ring + 1, to).abs(), aside(ray, ring, from).abs())
+  (@ground(ring, from) * near + @ground(ring + 1, to) * far, ring * near + (ring + 1) * far)
+}
+
+// Whether the line to a point is at least as steep as that to any ground that its ray meets in a
+// nearer ring, or between that and the next.
+pub spec fn Outlook.clears(self, ray: Int, nearer: Int, ring: Int, top: Int) -> Bool {
+  opaque
+
+  top * parts * nearer >= @rise(ray, nearer) * ring and every from: Int {
+    every to: Int {
+      (height, distance) = @crossing(ray, nearer, from, to)
+      if crosses(ray, nearer, from, to) { top * distance >= height * ring }
+    }
+  }
+}
+
+// A point sees the antenna if it clears all the ground from the first ring to just before its own.
 pub spec fn Outlook.sees(self, ray: Int, ring: Int, top: Int) -> Bool {
-  every nearer in 1..ring { top * parts * nearer >= @rise(ray, nearer) * ring }
+  every nearer in 1..ring { @clears(ray, nearer, ring, top) }
 }
 
 // The pole clears all the ground on the ray, and one a centimetre shorter wouldn't.
@@ -166,11 +195,26 @@ proof fn raising_keeps_sight(low: Outlook, lift: Int, ray: Int, ring: Int, top: 
   spec high = Outlook { ..low, antenna: low.antenna + lift }
   claim high.sees(ray, ring, taller - lift)
 
-  prove every nearer in 1..ring {
-    (taller - lift) * parts * nearer >= high.rise(ray, nearer) * ring
-  } by {
-    prove high.rise(ray, nearer) == low.rise(ray, nearer) - lift * parts
+  prove every nearer in 1..ring { high.clears(ray, nearer, ring, taller - lift) } by {
+    raising_keeps_clear(low, lift, ray, nearer, ring, top, taller)
   }
+}
+
+proof fn raising_keeps_clear(
+  low: Outlook,
+  lift: Int,
+  ray: Int,
+  nearer: Int,
+  ring: Int,
+  top: Int,
+  taller: Int,
+) {
+  require lift >= 0, taller >= top, 1 <= nearer < ring, low.clears(ray, nearer, ring, top)
+
+  spec high = Outlook { ..low, antenna: low.antenna + lift }
+  claim high.clears(ray, nearer, ring, taller - lift)
+
+  prove high.rise(ray, nearer) == low.rise(ray, nearer) - lift * parts
 }
 
 // Raising the antenna by `lift` lowers a roof's top by as much.

@@ -27,21 +27,38 @@ pub fn pole(map: Grid, mast: Mast, cell: Cell, height: Int, is_round: Bool) -> I
   top = ground(map, mast, east, south, is_round) + height
   var needed = 0
   for step in 1..far {
-    var rise = 0
-    for (beside, weight) in [
-      (slant * step / count, count - slant * step % count),
-      (slant * step / count + 1, slant * step % count),
-    ] {
-      (x, y) = if east.abs() >= south.abs() { (step, beside) } else { (beside, step) }
-      if weight > 0 {
-        rise += weight * ground(map, mast, x * east.sign(), y * south.sign(), is_round)
-      }
-    }
+    // The ray meets the ground between two cells, each of which counts for as much as the other is
+    // aside from it. They're both at this step, or they touch and the second is at the next.
+    under = slant * step / count
+    for (next, from, to) in pairs {
+      ends = [(step, under + from), (step + next, under + to)]
+      gaps = [ends[0].1 * count - slant * ends[0].0, ends[1].1 * count - slant * ends[1].0]
+      if next == 1 and gaps[0] * gaps[1] >= 0 { continue }
 
-    needed = max(needed, (rise * far).ceil_div(count * step) - top)
+      var rise = 0, distance = 0
+      for i, (out, beside) in ends {
+        (x, y) = if east.abs() >= south.abs() { (out, beside) } else { (beside, out) }
+        weight = gaps[1 - i].abs()
+        rise += weight * ground(map, mast, x * east.sign(), y * south.sign(), is_round)
+        distance += weight * out
+      }
+
+      needed = max(needed, (rise * far).ceil_div(distance) - top)
+    }
   }
 
   needed
+}
+
+// The two cells beside a ray, and then every cell near it with each that it touches a step further
+// out. An entry has that step, and how far each cell is aside from the one under the ray.
+const pairs: List<(Int, Int, Int)> = {
+  var all: List<(Int, Int, Int)> = [(0, 0, 1)]
+  for from in -1..=2 {
+    for to in from - 1..=from + 1 { all.push((1, from, to)) }
+  }
+
+  all
 }
 
 pub fn coverage_of(map: Grid, mast: Mast, lattice: Lattice, rules: Rules) -> Coverage {

@@ -1,6 +1,8 @@
 // Lines of sight along one ray, in whole numbers. Heights here are measured up from the mast's
 // antenna, and distances in rings, each of which is one cell further out than the last.
 import ./grid
+import ./horizon { Beside, Line }
+import ./rays { Direction }
 
 // A ray passes between two cells, so the ground under it is kept in parts of a centimetre.
 pub const part_bits = 18
@@ -9,15 +11,20 @@ pub const parts = 1 << part_bits
 const max_offset = 1 << 25
 
 pub type Ring = Int where 1 <= it <= grid.max_side
-pub type Offset = Int where -max_offset <= it <= max_offset                // In centimetres.
-pub type Rise = Int where -max_offset * parts <= it <= max_offset * parts  // In parts.
+pub type Offset = Int where -max_offset <= it <= max_offset  // In centimetres.
 
-// The line from the antenna to a point. It's a fraction that's never divided, so it's never
-// rounded.
-pub data Slope { rise: Rise, run: Ring }
+// A ray crosses up to twice as many diagonals as rings. The product of these two just fits an Int.
+pub type Rise = Int where -2 * max_offset * parts <= it <= 2 * max_offset * parts  // In parts.
+pub type Run = Int where 1 <= it < 2 * grid.max_side
+
+// The line from the antenna to a point that's in `ring`, or between that and the next. It's a
+// fraction that's never divided, so it's never rounded.
+pub data Slope { rise: Rise, run: Run, ring: Ring }
+
+pub inline fn Slope.to(rise: Rise, ring: Ring) -> Slope { Slope { rise, run: ring, ring } }
 
 // The horizon of a ray that has crossed no ground yet. It hides nothing.
-pub const open_sky = Slope { rise: -max_offset * parts, run: 1 }
+pub const open_sky = Slope.to(-max_offset * parts, 1)
 
 // The rule: a point is in sight past some nearer ground if the line to it is at least as steep.
 pub spec fn clears(rise: Int, run: Int, ground: Slope) -> Bool {
@@ -30,6 +37,44 @@ pub inline fn Slope.past(self, ground: Slope) -> Slope {
   claim clears(result.rise, result.run, self) and clears(result.rise, result.run, ground)
 
   if ground.rise * @run > @rise * ground.run { ground } else { self }
+}
+
+// Returns the steepest ground that a ray meets in a ring, or on its way to the next. `near` and
+// `far` have those rings' cells, from the last that isn't past the ray in the nearer one.
+//
+// Lines between centers run four ways, and those of each kind are evenly spaced from the mast. So a
+// crossing's run is the number of its line, and its weights add up to how many parts of a line the
+// ray passes in a ring.
+pub inline fn steepest(near: [Offset; 3], far: [Offset; 2], ray: Direction, ring: Ring) -> Slope {
+  claim Line.of(result) == Beside.of(near, far).steepest(ray, ring)
+
+  // The ray is this many parts past those first cells.
+  (cell, start) = ((ray * ring) >> part_bits, ray * ring % parts)
+  end = start + ray
+
+  var found = Slope.to(near[0] * (parts - start) + near[1] * start, ring)
+
+  // Unless it's the axis, it crosses the diagonal that faces the mast.
+  if end > 0 {
+    facing = near[1] * end + far[0] * (parts - start)
+    found = found.past(Slope { rise: facing, run: ring + cell + 1, ring })
+  }
+
+  // If it stays in one square of centers, it crosses the diagonal that leads away too.
+  if start > 0 and end < parts {
+    leading = near[0] * (parts - end) + far[1] * start
+    found = found.past(Slope { rise: leading, run: ring - cell, ring })
+  }
+
+  // If it leaves by the square's side, it cuts the next one's corner.
+  if end > parts {
+    side = near[1] * (end - parts) + far[1] * (parts - start)
+    corner = near[2] * (end - parts) + far[1] * (2 * parts - start)
+    to_side = Slope { rise: side, run: cell + 1, ring }
+    found = found.past(to_side.past(Slope { rise: corner, run: ring + cell + 2, ring }))
+  }
+
+  found
 }
 
 // Whether a point in a later ring can see the antenna over this horizon.
@@ -57,8 +102,8 @@ pub proof fn open_sky_hides_nothing(top: Offset, ring: Ring) {
   claim open_sky.pole_for(top, ring) == 0
 }
 
-// Raising the antenna by `lift` lowers everything else by as much. No nearer ground then calls for
-// a taller pole than it did.
+// Raising the antenna by `lift` lowers everything else by as much. No ground in a nearer ring then
+// calls for a taller pole than it did.
 pub proof fn raising_never_lengthens_a_pole(ground: Slope, top: Offset, ring: Ring, lift: Size) {
   require ground.run < ring
   require top - lift >= -max_offset, ground.rise - lift * parts >= -max_offset * parts
@@ -68,21 +113,20 @@ pub proof fn raising_never_lengthens_a_pole(ground: Slope, top: Offset, ring: Ri
 }
 
 test "a pole reaches the line over the steepest ground, and not the highest" {
-  horizon =
-    open_sky.past(Slope { rise: 100 * parts, run: 2 }).past(Slope { rise: 140 * parts, run: 3 })
+  horizon = open_sky.past(Slope.to(100 * parts, 2)).past(Slope.to(140 * parts, 3))
   expect horizon.pole_for(30, 10) == 470
   expect horizon.shows(500, 10) and not horizon.shows(499, 10)
 }
 
 test "a pole is rounded up, and is never negative" {
-  expect Slope { rise: 100 * parts, run: 3 }.pole_for(0, 4) == 134
-  expect Slope { rise: -100 * parts, run: 3 }.pole_for(-200, 4) == 67
-  expect Slope { rise: -100 * parts, run: 3 }.pole_for(0, 4) == 0
+  expect Slope.to(100 * parts, 3).pole_for(0, 4) == 134
+  expect Slope.to(-100 * parts, 3).pole_for(-200, 4) == 67
+  expect Slope.to(-100 * parts, 3).pole_for(0, 4) == 0
 }
 
 test "slopes that a float would take for equal are told apart" {
-  lower = Slope { rise: (1 << 42) + 1, run: 1 << 18 }
-  higher = Slope { rise: (1 << 42) - (1 << 24) + 1, run: (1 << 18) - 1 }
+  lower = Slope.to((1 << 42) + 1, 1 << 18)
+  higher = Slope.to((1 << 42) - (1 << 24) + 1, (1 << 18) - 1)
   expect F64(lower.rise) / F64(lower.run) == F64(higher.rise) / F64(higher.run)
   expect lower.past(higher) == higher and higher.past(lower) == higher
 }

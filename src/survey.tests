@@ -55,7 +55,11 @@ test "a ring of wall has no gaps" {
   }))
 
   roofs = List.filled_by(21 * 21, i => roof_at(map, i % 21, i / 21, 0))
-  expect poles(map, mast_at(map, 10, 10, 100), roofs, flat).count(pole => pole == 0) == 7 * 7
+  for i, pole in poles(map, mast_at(map, 10, 10, 100), roofs, flat) {
+    // At each corner, the line that joins two sides of the wall hides three cells of its top.
+    (east, south) = ((i % 21 - 10).abs(), (i / 21 - 10).abs())
+    expect (pole == 0) == (max(east, south) <= 3 and east + south < 5)
+  }
 }
 
 // Returns the cells that someone could walk to from the mast, going from side to side of open

@@ -192,7 +192,7 @@ inline fn end_of_stretch(targets: [Target], start: Size, stretch: Stretch) -> Si
 inline fn Sweep.open_horizons(self, fan: Fan) -> List<B.Horizon> {
   claim are_horizons<B>(@land(), result, fan, 1, 1)
 
-  sky = B.pack(sight.open_sky)
+  sky = B.open_sky()
   proof no_ground_is_below_the_relief(@view, @octant, 1, 0)
   proof no_ground_is_below_the_relief(@view, @octant, 1, 1)
   List.filled(fan.count + spare_rays, sky)
@@ -246,7 +246,7 @@ inline fn Sweep.is_in_shadow(
   top = highest + margin
 
   // The line to that height is steepest where it's nearest, or furthest if it's below the antenna.
-  is_hidden = B.hides(horizons[from..], group.count, top, if top > 0 { near } else { far })
+  is_hidden = B.hides(horizons[from..], group.count, top, if top > 0 { near } else { far + 1 })
   prove every i in from..to {
     if is_hidden {
       is_ray_in_shadow<B>(@land(), horizons, fan, i, stretch, margin)
@@ -292,7 +292,7 @@ inline fn Sweep.load(edit self, fan: Fan, span: Span, stretch: Stretch) -> Fan {
   part
 }
 
-// Takes the loaded rays across one ring. `_known` is 0, unless they're catching up to that ring.
+// Takes the loaded rays from a ring to the next. `_known` is 0, or the ring they're catching up to.
 inline fn Sweep.cross(
   self,
   edit horizons: [B.Horizon],
@@ -628,7 +628,7 @@ simd fn Sweep.refine(
   }
 
   starts_old = finer.first == fan.first
-  var merged = List.filled(finer.count + spare_rays, B.pack(sight.open_sky))
+  var merged = List.filled(finer.count + spare_rays, B.open_sky())
   for i in 0..finer.count {
     merged[i] = if (i % 2 == 0) == starts_old { horizons[i / 2] } else { caught_up[i / 2] }
   }
@@ -650,7 +650,7 @@ inline fn Sweep.first_guesses(
 
   var guesses = @open_horizons(added)
   for i in 0..min(added.count, fan.count) {
-    guess = @ground_at(added.ray(i), B.unpack(horizons[i]).run)
+    guess = @ground_at(added.ray(i), B.unpack(horizons[i]).ring)
     prove is_horizon(@land(), added.direction(i), B.line(guess), 1, _reach + 1)
     guesses[i] = guess
   }
@@ -697,14 +697,18 @@ inline fn Sweep.cross_stretch(
   for ring in stretch.near..stretch.far + 1 { @cross(edit horizons, part, stretch, ring, known) }
 }
 
-// The line to the ground where a ray crosses a ring.
+// The line to the steepest ground that a ray meets from a ring until the next.
 inline fn Sweep.ground_at(self, ray: rays.Direction, ring: Ring) -> B.Horizon {
   proved require B.grain() > 0 and ray % B.grain() == 0
   claim B.line(result) == horizon.to_ground(@land(), ray, ring)
 
-  (cell, part) = ((ray * ring) >> part_bits, (ray * ring) % parts)
-  before = @view.ground(@octant, ring, cell)
-  rise = before * (parts - part) + @view.ground(@octant, ring, cell + 1) * part
-  proof a_band_can_hold<B>(@view, @octant, ray, ring)
-  B.pack(Slope { rise, run: ring })
+  cell = (ray * ring) >> part_bits
+  near = [
+    @view.ground(@octant, ring, cell),
+    @view.ground(@octant, ring, cell + 1),
+    @view.ground(@octant, ring, cell + 2),
+  ]
+  far = [@view.ground(@octant, ring + 1, cell), @view.ground(@octant, ring + 1, cell + 1)]
+  proof a_band_can_hold<B>(@land(), ray, ring)
+  B.pack(sight.steepest(near, far, ray, ring))
 }

@@ -65,6 +65,17 @@ class Map:
             beside, part = divmod(slant * step, count)
             rise = ground(step, beside) * (count - part) + ground(step, beside + 1) * part
             needed = max(needed, -(-rise * far // (count * step)) - top)
+
+        # Lines through cells' centers go `turn` cells aside at each step. The one that starts
+        # `start` cells aside from the mast meets the ray after start * count / closing steps.
+        for turn in (-1, 0, 1):
+            closing = slant - turn * count
+            whole = abs(closing)
+            for number in range(whole // count + 1, -(-far * whole // count)):
+                step, part = divmod(number * count, whole)
+                beside = (number if closing > 0 else -number) + turn * step
+                rise = ground(step, beside) * (whole - part) + ground(step + 1, beside + turn) * part
+                needed = max(needed, -(-rise * far // (number * count)) - top)
         return needed
 
     def pole_for_roof(self, mast, roof):

@@ -27,17 +27,9 @@ proof fn a_band_can_carry<B: Band>(fan: Fan, from: Int, to: Int) {
   claim fan.is_on(B.grain())
 }
 
-proof fn a_band_can_hold<B: Band>(view: View, octant: Octant, ray: Int, ring: Int) {
-  require ray >= 0,
-    ray % B.grain() == 0,
-    0 <= ring < view.drops.size,
-    cell_under(ray, ring) + 1 < view.drops.size
-
-  spec land = view.outlook(octant)
-  claim land.rise(ray, ring) % B.grain() == 0 and land.rise(ray, ring) >= -view.relief * parts
-
-  (cell, part, grain) = (cell_under(ray, ring), ray * ring % parts, B.grain())
-  no_ground_is_below_the_relief(view, octant, ring, cell)
+proof fn a_band_can_hold<B: Band>(land: Outlook, ray: Int, ring: Int) {
+  require ray >= 0, ray % B.grain() == 0, ring >= 0
+  claim horizon.to_ground(land, ray, ring).rise % B.grain() == 0
 }
 
 proof fn a_band_has_a_rays_ground<B: Band>(

@@ -2,54 +2,12 @@
 part of narrow_band
 
 spec fn line_of(packed: u64) -> Line {
-  Line { rise: rise_of(packed) << coarse_bits, run: run_of(packed) }
-}
-
-// The ground this many parts along some cells.
-spec fn between(cells: [Near], position: Int) -> Int {
-  opaque
-
-  (cell, part) = (position / parts, position % parts)
-  Int(cells.get(cell) else 0) * (parts - part) + Int(cells.get(cell + 1) else 0) * part
-}
-
-proof fn joining_halves(rise: i32, level: u64) {
-  require rise_of(level) == 0
-  claim rise_of(horizon_of(rise, 0) | level) == rise by bits
-  claim run_of(horizon_of(rise, 0) | level) == run_of(level) by bits
+  Line { rise: rise_of(packed) << coarse_bits, run: run_of(packed), ring: ring_of(packed) }
 }
 
 proof fn hidden_in_coarse_parts(packed: u64, top: Int, lower: Int, ring: Int) {
   require run_of(packed) >= 1, lower <= top, rise_of(packed) * ring > top * parts * run_of(packed)
   claim line_of(packed).hides(lower, ring)
-}
-
-proof fn a_lane_has_its_ray(fan: Fan, ring: Ring, at: Int, lane: Int) {
-  require fan.is_on(1 << coarse_bits)
-
-  spec gap = (ring << fan.spacing_bits) >> coarse_bits
-  claim fan.direction(at + lane) * ring
-    == (((fan.first * ring) >> coarse_bits) + at * gap + lane * gap) << coarse_bits
-
-  prove gap * 64 == ring * fan.spacing()
-}
-
-proof fn a_lane_has_its_ground(
-  narrow: NarrowBand,
-  ray: Int,
-  ring: Int,
-  cells: [Near],
-  position: Int,
-  further: Int,
-) {
-  require position >= 0, 0 <= further <= (lanes - 1) * parts, cells.size == lanes + 1
-  require ray * ring == (narrow.first * parts + position + further) << coarse_bits
-  require every k, cell in cells {
-    cell == narrow.height(ring, narrow.first + position / parts + k)
-  }
-
-  claim band.crossing(narrow, ray, ring).rise
-    == between(cells, position % parts + further) << coarse_bits
 }
 
 spec fn has_ground(narrow: NarrowBand, land: Outlook, stretch: Stretch) -> Bool {
