@@ -176,12 +176,13 @@ pub WideBand is Band {
     for at, edit horizon in horizons[..fan.count] {
       ray = fan.ray(at)
       cell = ((ray * ring) >> part_bits) - @first
-      ground = sight.steepest(
-        [near[cell], near[cell + 1], near[cell + 2]],
-        [far[cell], far[cell + 1]],
-        ray,
-        ring,
-      )
+      (here, next) = ([near[cell], near[cell + 1], near[cell + 2]], [far[cell], far[cell + 1]])
+
+      // Most ground is hidden even where rays are lit, and one test can show that.
+      top = max(max(max(here[0], here[1]), here[2]), max(next[0], next[1]))
+      if not horizon.shows(top, if top > 0 { ring } else { ring + 1 }) { continue }
+
+      ground = sight.steepest(here, next, ray, ring)
       prove Line.of(ground) == crossing(self, ray, ring)
       proof horizons_agree(horizon, ground)
       horizon = horizon.past(ground)
