@@ -1,6 +1,6 @@
 // The arithmetic of a sweep: the ground under some rays along a stretch, and their horizons.
 import ./coverage { Shade, ShadeCode }
-import ./horizon { Beside, Line, horizons_agree }
+import ./horizon { Beside, Line, hidden_all_along, hidden_cells_raise_nothing, horizons_agree }
 import ./lengths { Height }
 import ./outlook { Outlook, cell_under }
 import ./rays { Octant }
@@ -112,13 +112,17 @@ pub spec fn is_loaded<B: Band>(band: B, land: Outlook, stretch: Stretch, fan: Fa
   }
 }
 
-// The line to the steepest ground that a ray meets from a ring until the next, as a band has it.
-pub spec fn crossing<B: Band>(band: B, ray: Int, ring: Int) -> Line {
+pub spec fn beside<B: Band>(band: B, ray: Int, ring: Int) -> Beside {
   cell = cell_under(ray, ring)
   Beside {
     near: (band.height(ring, cell), band.height(ring, cell + 1), band.height(ring, cell + 2)),
     far: (band.height(ring + 1, cell), band.height(ring + 1, cell + 1)),
-  }.steepest(ray, ring)
+  }
+}
+
+// The line to the steepest ground that a ray meets from a ring until the next, as a band has it.
+pub spec fn crossing<B: Band>(band: B, ray: Int, ring: Int) -> Line {
+  beside(band, ray, ring).steepest(ray, ring)
 }
 
 // Works for any heights and any range, one ray at a time.
@@ -177,10 +181,17 @@ pub WideBand is Band {
       ray = fan.ray(at)
       cell = ((ray * ring) >> part_bits) - @first
       (here, next) = ([near[cell], near[cell + 1], near[cell + 2]], [far[cell], far[cell + 1]])
+      prove Beside.of(here, next) == beside(self, ray, ring)
 
       // Most ground is hidden even where rays are lit, and one test can show that.
       top = max(max(max(here[0], here[1]), here[2]), max(next[0], next[1]))
-      if not horizon.shows(top, if top > 0 { ring } else { ring + 1 }) { continue }
+      if not horizon.shows(top, if top > 0 { ring } else { ring + 1 }) {
+        spec line = Line.of(horizon)
+        proof hidden_all_along(line, top, ring, ring + 1, ring)
+        proof hidden_all_along(line, top, ring, ring + 1, ring + 1)
+        proof hidden_cells_raise_nothing(Beside.of(here, next), line, ray, ring, top)
+        continue
+      }
 
       ground = sight.steepest(here, next, ray, ring)
       prove Line.of(ground) == crossing(self, ray, ring)

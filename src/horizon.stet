@@ -1,4 +1,6 @@
 // What the proofs know of the one slope that a sweep carries for each ray, and why that's enough.
+part proofs/crossings
+
 import ./band { House }
 import ./coverage { Shade }
 import ./outlook { Outlook, cell_under }
@@ -49,25 +51,41 @@ pub spec fn Beside.ray(land: Outlook, ray: Int, ring: Int) -> Beside {
   }
 }
 
+pub spec fn Beside.highest(self) -> Int {
+  max(max(max(@near.0, @near.1), @near.2), max(@far.0, @far.1))
+}
+
+// The lines to the ground in a ring, and to each crossing that there may be before the next.
+pub spec data Lines { here: Line, facing: Line, leading: Line, side: Line, corner: Line }
+
+pub spec fn Beside.lines(self, ray: Int, ring: Int) -> Lines {
+  (cell, start) = (cell_under(ray, ring), ray * ring % parts)
+  end = start + ray
+  Lines {
+    here: Line.to(@near.0 * (parts - start) + @near.1 * start, ring),
+    facing: Line { rise: @near.1 * end + @far.0 * (parts - start), run: ring + cell + 1, ring },
+    leading: Line { rise: @near.0 * (parts - end) + @far.1 * start, run: ring - cell, ring },
+    side: Line { rise: @near.1 * (end - parts) + @far.1 * (parts - start), run: cell + 1, ring },
+    corner: Line {
+      rise: @near.2 * (end - parts) + @far.1 * (2 * parts - start),
+      run: ring + cell + 2,
+      ring,
+    },
+  }
+}
+
 // What both bands work out, each in its own way.
 pub spec fn Beside.steepest(self, ray: Int, ring: Int) -> Line {
   opaque
 
-  (cell, start) = (cell_under(ray, ring), ray * ring % parts)
-  end = start + ray
-  here = Line.to(@near.0 * (parts - start) + @near.1 * start, ring)
-  facing = Line { rise: @near.1 * end + @far.0 * (parts - start), run: ring + cell + 1, ring }
-  leading = Line { rise: @near.0 * (parts - end) + @far.1 * start, run: ring - cell, ring }
-  side = Line { rise: @near.1 * (end - parts) + @far.1 * (parts - start), run: cell + 1, ring }
-  corner = Line {
-    rise: @near.2 * (end - parts) + @far.1 * (2 * parts - start),
-    run: ring + cell + 2,
-    ring,
-  }
+  claim result.ring == ring
+  claim if ray >= 0 and ring >= 1 { result.run >= 1 }
 
-  if end <= 0 { return here }
-  if end > parts { return here.past(facing).past(side.past(corner)) }
-  if start > 0 and end < parts { here.past(facing).past(leading) } else { here.past(facing) }
+  (lines, start) = (@lines(ray, ring), ray * ring % parts)
+  if start + ray <= 0 { return lines.here }
+  first = lines.here.past(lines.facing)
+  if start + ray > parts { return first.past(lines.side.past(lines.corner)) }
+  if start > 0 and start + ray < parts { first.past(lines.leading) } else { first }
 }
 
 // The line to the steepest ground that a ray meets in a ring, or on its way to the next.
@@ -94,7 +112,8 @@ pub spec fn is_horizon(land: Outlook, ray: Int, line: Line, crossed: Int, known:
     and every ring in 1..crossed { not line.is_below(to_ground(land, ray, ring)) }
 }
 
-// Between these rings, the line hides all that's within `margin` of the cells beside the ray.
+// From ring `near` until the one after `far`, the line hides all that's within `margin` of the
+// cells beside the ray.
 pub spec fn is_shadow(
   land: Outlook,
   ray: Int,
@@ -106,8 +125,8 @@ pub spec fn is_shadow(
   opaque
 
   every ring in near..far + 1 {
-    cell = cell_under(ray, ring)
-    line.hides(max(land.ground(ring, cell), land.ground(ring, cell + 1)) + margin, ring)
+    top = Beside.ray(land, ray, ring).highest() + margin
+    line.hides(top, ring) and line.hides(top, ring + 1)
   }
 }
 
@@ -120,7 +139,7 @@ pub proof fn lower_is_hidden_too(line: Line, top: Int, lower: Int, ring: Int) {
 }
 
 pub proof fn crossing_a_ring(land: Outlook, ray: Int, line: Line, ring: Int, known: Int) {
-  require ring >= 1, is_horizon(land, ray, line, ring, max(known, ring))
+  require ray >= 0, ring >= 1, is_horizon(land, ray, line, ring, max(known, ring))
 
   spec ground = to_ground(land, ray, ring)
   claim is_horizon(land, ray, line.past(ground), ring + 1, max(known, ring + 1))
@@ -143,8 +162,8 @@ pub proof fn passing_over_shadow(
   claim is_horizon(land, ray, line, end, max(known, end))
 
   prove every ring in near..end { not line.is_below(to_ground(land, ray, ring)) } by {
-    cell = cell_under(ray, ring)
-    between_two_heights(land.ground(ring, cell), land.ground(ring, cell + 1), ray * ring % parts)
+    beside = Beside.ray(land, ray, ring)
+    hidden_cells_raise_nothing(beside, line, ray, ring, beside.highest() + margin)
   }
 }
 
@@ -166,7 +185,22 @@ pub proof fn the_horizon_decides(land: Outlook, ray: Int, line: Line, ring: Int,
     is_horizon(land, ray, line, ring, ring)
   claim land.sees(ray, ring, top) == not line.hides(top, ring)
 
+  prove every nearer in 1..ring {
+    land.clears(ray, nearer, ring, top) == not to_ground(land, ray, nearer).hides(top, ring)
+  } by {
+    the_steepest_decides(land, ray, nearer, ring, top)
+  }
+
   if line.hides(top, ring) {
-    if is_sky(land, line) { prove line.rise <= land.rise(ray, 1) }
+    if is_sky(land, line) {
+      prove line.rise <= land.rise(ray, 1)
+      prove not land.clears(ray, 1, ring, top)
+    } else {
+      prove not land.clears(ray, line.ring, ring, top)
+    }
+  } else {
+    prove every nearer in 1..ring { land.clears(ray, nearer, ring, top) } by {
+      either_line_hides(line, to_ground(land, ray, nearer), top, ring)
+    }
   }
 }

@@ -6,7 +6,7 @@ import cpu/simd
 import ./band { Band, House, group_rays, max_rays }
 import ./coverage { ShadeCode }
 import ./heights { Heights, line_cells }
-import ./horizon { Line }
+import ./horizon { Beside, Line }
 import ./outlook { Outlook, cell_under, fall }
 import ./peaks { tile_side }
 import ./rays { Octant }
@@ -178,11 +178,31 @@ pub NarrowBand is Band {
 
   inline fn cross(self, edit horizons: [u64], fan: Fan, ring: Ring) {
     (near, far) = (@strip(ring), @strip(ring + 1))
+    _ = NearRay(i32(fan.ray(fan.count - 1) >> coarse_bits))
     spacing = Gap(i32((1 << fan.spacing_bits) >> coarse_bits))
     for at in 0..fan.count by lanes {
+      invariant at <= horizons.size
+        and every i in at..horizons.size { horizons[i] == (old horizons)[i] }
+      invariant every i in 0..min(at, fan.count) {
+        if fan.is_on(1 << coarse_bits) {
+          line_of(horizons[i])
+            == line_of((old horizons)[i]).past(band.crossing(self, fan.direction(i), ring))
+        }
+      }
+
       ray = NearRay(i32(fan.ray(at) >> coarse_bits))
       cell = ((Int(ray) * ring) >> part_bits) - @first
-      found = steepest(near[cell..][..lanes + 2], far[cell..][..lanes + 1], ray, spacing, ring)
+      (here, next) = (near[cell..][..lanes + 2], far[cell..][..lanes + 1])
+      found = steepest(here, next, ray, spacing, ring)
+      prove every i in at..min(at + lanes, fan.count) {
+        if fan.is_on(1 << coarse_bits) {
+          band.crossing(self, fan.direction(i), ring) == in_ring(found[i - at], ring)
+        }
+      } by {
+        a_lane_has_its_ray(fan, at, i - at)
+        a_lane_has_its_ground(self, here, next, ray, spacing, i - at, ring)
+      }
+
       raise(edit horizons[at..at + lanes], found, ring)
     }
   }
@@ -245,16 +265,28 @@ inline fn steepest(
   ring: NearRing,
 ) -> [u64; lanes] {
   require near.size == lanes + 2, far.size == lanes + 1, spacing * ring <= parts
+  claim every k, slope in result {
+    ring_of(slope) == 0
+      and in_ring(slope, ring) == in_lane(near, far, first, min(first + k * spacing, parts), ring)
+  }
 
   (near0, near1, near2) = (row_at(near, 0), row_at(near, 1), row_at(near, 2))
   (far0, far1) = (row_at(far, 0), row_at(far, 1))
   var found = [u64(0); lanes]
   for k in 0..lanes {
+    invariant every done in 0..k {
+      ring_of(found[done]) == 0
+        and in_ring(found[done], ring)
+          == in_lane(near, far, first, min(first + done * spacing, parts), ring)
+    }
+
     // Only spare lanes can be past the diagonal.
     ray = min(first + i32(k) * spacing, parts)
 
     // This is already below 16. The mask has the compiler look the cells up with shuffles.
     i = Int((((ray * i32(ring)) >> part_bits) - ((first * i32(ring)) >> part_bits)) & 15)
+    proof a_lane_is_among_the_cells(first, spacing, k, ray, ring)
+    prove i == ray * ring / parts - first * ring / parts
     found[k] = steepest_in_lane([near0[i], near1[i], near2[i]], [far0[i], far1[i]], ray, ring)
   }
 
@@ -264,6 +296,9 @@ inline fn steepest(
 // It weighs every line, with no branch. One that the ray doesn't cross gets a slope of 0 / 0, which
 // is steeper than nothing.
 inline fn steepest_in_lane(near: [Near; 3], far: [Near; 2], ray: NearRay, ring: NearRing) -> u64 {
+  claim ring_of(result) == 0
+  claim in_ring(result, ring) == beside_at(near, far, 0).steepest(ray << coarse_bits, ring)
+
   out = i32(ring)
   (cell, start) = ((ray * out) >> part_bits, (ray * out) & (parts - 1))
   end = start + ray
@@ -279,10 +314,39 @@ inline fn steepest_in_lane(near: [Near; 3], far: [Near; 2], ray: NearRay, ring: 
   )
   corner =
     slope_if(end > parts, near[2] * (end - parts) + far[1] * (2 * parts - start), out + cell + 2)
-  past(past(here, facing), past(either, corner))
+
+  spec lines = beside_at(near, far, 0).lines(ray << coarse_bits, ring)
+  prove cell == cell_under(ray << coarse_bits, ring)
+    and start << coarse_bits == (ray << coarse_bits) * ring % sight.parts
+  prove in_ring(here, ring) == lines.here
+  prove if end > 0 { in_ring(facing, ring) == lines.facing }
+  prove if start > 0 and end < parts { in_ring(either, ring) == lines.leading }
+  prove if end > parts {
+    in_ring(either, ring) == lines.side and in_ring(corner, ring) == lines.corner
+  }
+
+  (first, second) = (past(here, facing), past(either, corner))
+  prove in_ring(first, ring) == if end > 0 { lines.here.past(lines.facing) } else { lines.here }
+  prove if end > parts {
+    in_ring(second, ring) == lines.side.past(lines.corner)
+  } else {
+    second == either
+  }
+
+  prove line_of(first).is_below(line_of(second))
+    == in_ring(first, ring).is_below(in_ring(second, ring))
+  prove (start > 0 and end != parts) or not line_of(first).is_below(line_of(second))
+  past(first, second)
 }
 
 inline fn slope_if(is_crossed: Bool, rise: i32, run: i32) -> u64 {
+  claim ring_of(result) == 0 and rise_of(result) == if is_crossed { rise } else { 0 }
+  claim if not is_crossed {
+    run_of(result) == 0
+  } else if 0 <= run <= u16.max_value() {
+    run_of(result) == run
+  }
+
   (kept_rise, kept_run) = (if is_crossed { rise } else { 0 }, if is_crossed { run } else { 0 })
   u64(u32.wrap(kept_rise)) | (u64(u32.wrap(kept_run) <<% 16) << 32)
 }
@@ -297,14 +361,26 @@ inline fn row_at(cells: [Near], at: Size) -> Row {
 }
 
 inline fn past(horizon: u64, ground: u64) -> u64 {
+  claim result == if line_of(horizon).is_below(line_of(ground)) { ground } else { horizon }
+
   is_steeper = rise_of(ground) * run_of(horizon) > rise_of(horizon) * run_of(ground)
   if is_steeper { ground } else { horizon }
 }
 
+// Raises sixteen horizons to the ground that was found for a ring.
 inline fn raise(edit row: [u64], found: [u64; lanes], ring: NearRing) {
   require row.size == lanes
+  proved require every slope in found { ring_of(slope) == 0 }
+  claim every k in 0..lanes {
+    line_of(row[k]) == line_of((old row)[k]).past(in_ring(found[k], ring))
+  }
 
-  for k in 0..lanes { row[k] = past(row[k], found[k] | (u64(ring) << 32)) }
+  for k in 0..lanes {
+    invariant every i in k..lanes { row[i] == (old row)[i] }
+
+    proof adding_the_ring(found[k], u64(ring))
+    row[k] = past(row[k], found[k] | (u64(ring) << 32))
+  }
 }
 
 // Looks up the horizons of eight cells. Each lane of `scale` has the ring's pace as its rise, and

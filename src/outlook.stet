@@ -84,16 +84,28 @@ pub spec fn Outlook.crossing(self, ray: Int, ring: Int, from: Int, to: Int) -> (
   (@ground(ring, from) * near + @ground(ring + 1, to) * far, ring * near + (ring + 1) * far)
 }
 
-// Whether the line to a point is at least as steep as that to any ground that its ray meets in a
-// nearer ring, or between that and the next.
+// If the ray crosses there, the line to a point is at least as steep as that to the ground.
+pub spec fn Outlook.clears_line(
+  self,
+  ray: Int,
+  nearer: Int,
+  from: Int,
+  to: Int,
+  ring: Int,
+  top: Int,
+) -> Bool {
+  opaque
+
+  (height, distance) = @crossing(ray, nearer, from, to)
+  if crosses(ray, nearer, from, to) { top * distance >= height * ring }
+}
+
+// Whether a point clears all the ground that its ray meets in a nearer ring, or before the next.
 pub spec fn Outlook.clears(self, ray: Int, nearer: Int, ring: Int, top: Int) -> Bool {
   opaque
 
-  top * parts * nearer >= @rise(ray, nearer) * ring and every from: Int {
-    every to: Int {
-      (height, distance) = @crossing(ray, nearer, from, to)
-      if crosses(ray, nearer, from, to) { top * distance >= height * ring }
-    }
+  top * parts * nearer >= @rise(ray, nearer) * ring and every from in 0..nearer + 3 {
+    every to in from - 1..from + 2 { @clears_line(ray, nearer, from, to, ring, top) }
   }
 }
 
@@ -183,6 +195,24 @@ pub proof fn a_cell_has_one_shade(
   claim code == other_code
 }
 
+// The ranges in `clears` leave out no line that a ray crosses.
+pub proof fn every_line_is_cleared(
+  land: Outlook,
+  ray: Int,
+  nearer: Int,
+  from: Int,
+  to: Int,
+  ring: Int,
+  top: Int,
+) {
+  require 0 <= ray <= parts, nearer >= 1
+  claim if land.clears(ray, nearer, ring, top) {
+    land.clears_line(ray, nearer, from, to, ring, top)
+  }
+
+  prove if crosses(ray, nearer, from, to) { 0 <= from < nearer + 3 }
+}
+
 pub proof fn the_earth_only_falls(nearer: Int, further: Int, cell_size: Int, earth: Earth) {
   require 0 <= nearer <= further, cell_size >= 0
   claim fall(nearer * cell_size, earth) <= fall(further * cell_size, earth)
@@ -215,6 +245,18 @@ proof fn raising_keeps_clear(
   claim high.clears(ray, nearer, ring, taller - lift)
 
   prove high.rise(ray, nearer) == low.rise(ray, nearer) - lift * parts
+  prove every from in 0..nearer + 3 {
+    every to in from - 1..from + 2 { high.clears_line(ray, nearer, from, to, ring, taller - lift) }
+  } by {
+    (height, distance) = low.crossing(ray, nearer, from, to)
+    weight = aside(ray, nearer, from).abs() + aside(ray, nearer + 1, to).abs()
+    prove low.clears_line(ray, nearer, from, to, ring, top)
+    prove high.ground(nearer, from) == low.ground(nearer, from) - lift
+    prove high.ground(nearer + 1, to) == low.ground(nearer + 1, to) - lift
+    prove high.crossing(ray, nearer, from, to) == (height - lift * weight, distance)
+    prove 0 <= distance <= ring * weight
+    prove lift * distance <= lift * ring * weight and top * distance <= taller * distance
+  }
 }
 
 // Raising the antenna by `lift` lowers a roof's top by as much.

@@ -1,6 +1,10 @@
 // No ray passes through an unbroken wall, whatever its shape. Nothing here runs.
+part proofs/walls
+
 import ./grid { Cell, Grid }
-import ./outlook { distance_squared, is_pole_for }
+import ./outlook { Outlook, cell_under, distance_squared, is_pole_for }
+import ./rays { Octant }
+import ./sight { parts }
 import ./sites { Mast, Spot }
 
 // Some cells, and a height above sea level that the wall around them is higher than.
@@ -31,4 +35,13 @@ pub proof fn a_wall_hides_a_roof(yard: Yard, map: Grid, mast: Mast, spot: Spot, 
   require spot.top >= map.height(spot.column, spot.row), is_pole_for(map, mast, :flat, spot, pole)
 
   claim yard.cells.has(spot.cell()) or spot.top + pole > yard.level
+
+  prove every octant: Octant {
+    if Outlook.of(map, mast, :flat, octant).is_pole_at(spot, pole)
+        and spot.top + pole <= yard.level {
+      yard.cells.has(spot.cell())
+    }
+  } by {
+    a_roof_in_sight_is_inside(yard, Outlook.of(map, mast, :flat, octant), spot, pole)
+  }
 }

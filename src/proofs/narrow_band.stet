@@ -5,9 +5,78 @@ spec fn line_of(packed: u64) -> Line {
   Line { rise: rise_of(packed) << coarse_bits, run: run_of(packed), ring: ring_of(packed) }
 }
 
+spec fn in_ring(packed: u64, ring: Int) -> Line { Line { ..line_of(packed), ring } }
+
+proof fn adding_the_ring(packed: u64, ring: u64) {
+  require ring_of(packed) == 0, ring <= parts
+  claim rise_of(packed | (ring << 32)) == rise_of(packed) by bits
+  claim run_of(packed | (ring << 32)) == run_of(packed) by bits
+  claim ring_of(packed | (ring << 32)) == ring by bits
+}
+
 proof fn hidden_in_coarse_parts(packed: u64, top: Int, lower: Int, ring: Int) {
   require run_of(packed) >= 1, lower <= top, rise_of(packed) * ring > top * parts * run_of(packed)
   claim line_of(packed).hides(lower, ring)
+}
+
+spec fn beside_at(near: [Near], far: [Near], at: Int) -> Beside {
+  Beside {
+    near: (near.get(at) else 0, near.get(at + 1) else 0, near.get(at + 2) else 0),
+    far: (far.get(at) else 0, far.get(at + 1) else 0),
+  }
+}
+
+// The steepest ground for a ray, among cells that start with those of the ray `first`.
+spec fn in_lane(near: [Near], far: [Near], first: Int, ray: Int, ring: Int) -> Line {
+  opaque
+
+  beside_at(near, far, ray * ring / parts - first * ring / parts).steepest(ray << coarse_bits, ring)
+}
+
+proof fn a_lane_has_its_ray(fan: Fan, at: Int, lane: Int) {
+  require fan.is_on(1 << coarse_bits), at + lane < fan.count
+
+  spec ray = (fan.direction(at) >> coarse_bits) + lane * (fan.spacing() >> coarse_bits)
+  claim fan.direction(at + lane) == ray << coarse_bits
+  claim ray <= fan.direction(fan.count - 1) >> coarse_bits
+
+  wedge.rays_are_on_the_grain(fan, 1 << coarse_bits, at)
+  wedge.rays_are_in_order(fan, at + lane, fan.count - 1)
+  prove (fan.spacing() >> coarse_bits) * 64 == fan.spacing()
+}
+
+proof fn a_lane_is_among_the_cells(first: Int, spacing: Int, lane: Int, ray: Int, ring: Int) {
+  require 0 <= first <= ray <= first + lane * spacing,
+    0 <= lane < lanes,
+    ring >= 1,
+    spacing * ring <= parts
+  claim 0 <= ray * ring / parts - first * ring / parts < lanes
+
+  prove lane * spacing * ring <= (lanes - 1) * parts
+  prove first * ring <= ray * ring <= first * ring + lane * spacing * ring
+}
+
+proof fn a_lane_has_its_ground(
+  narrow: NarrowBand,
+  near: [Near],
+  far: [Near],
+  first: Int,
+  spacing: Int,
+  lane: Int,
+  ring: Int,
+) {
+  require first >= 0, spacing >= 1, 0 <= lane < lanes, ring >= 1, spacing * ring <= parts
+  require near.size == lanes + 2, far.size == lanes + 1
+  require every k, cell in near { cell == narrow.height(ring, first * ring / parts + k) }
+  require every k, cell in far { cell == narrow.height(ring + 1, first * ring / parts + k) }
+
+  spec ray = first + lane * spacing
+  claim band.crossing(narrow, ray << coarse_bits, ring) == in_lane(near, far, first, ray, ring)
+
+  a_lane_is_among_the_cells(first, spacing, lane, ray, ring)
+  prove cell_under(ray << coarse_bits, ring) == ray * ring / parts
+  prove band.beside(narrow, ray << coarse_bits, ring)
+    == beside_at(near, far, ray * ring / parts - first * ring / parts)
 }
 
 spec fn has_ground(narrow: NarrowBand, land: Outlook, stretch: Stretch) -> Bool {

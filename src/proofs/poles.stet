@@ -10,6 +10,9 @@ proof fn the_pole_over_the_horizon(land: Outlook, target: Target, slope: Slope, 
 
   (ray, ring, top) = (target.ray, target.ring, target.top + pole)
   horizon.the_horizon_decides(land, ray, Line.of(slope), ring, top)
+  if pole > 0 {
+    horizon.the_horizon_decides(land, ray, Line.of(slope), ring, top - 1)
+  }
 }
 
 // The list has only grown, and by right poles for these targets.

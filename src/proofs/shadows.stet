@@ -15,23 +15,24 @@ spec fn last_cell(fan: Fan, stretch: Stretch) -> Int {
 
 proof fn a_ray_stays_among_its_fans_cells(stretch: Stretch, fan: Fan, i: Int, ring: Int) {
   require 0 <= i < fan.count, stretch.near <= ring <= stretch.far
-  claim first_cell(fan, stretch) <= cell_under(fan.direction(i), ring) < last_cell(fan, stretch)
+  claim first_cell(fan, stretch)
+    <= cell_under(fan.direction(i), ring)
+    <= last_cell(fan, stretch) - 2
 }
 
 spec fn is_under(land: Outlook, skyline: Skyline, stretch: Stretch, fan: Fan) -> Bool {
   opaque
 
-  every ring in stretch.near..stretch.far + 1 {
+  every ring in stretch.near..stretch.far + 2 {
     every across in first_cell(fan, stretch)..last_cell(fan, stretch) + 1 {
       land.ground(ring, across) <= skyline.above(across)
     }
   }
 }
 
-// The higher of the two cells beside a ray.
+// The highest of the cells beside a ray, from a ring to the next.
 spec fn beside(land: Outlook, ray: Int, ring: Int) -> Int {
-  cell = cell_under(ray, ring)
-  max(land.ground(ring, cell), land.ground(ring, cell + 1))
+  horizon.Beside.ray(land, ray, ring).highest()
 }
 
 proof fn a_ray_is_under_its_groups_peak(
@@ -69,9 +70,19 @@ proof fn a_hidden_peak_is_in_shadow(
   spec top = peak + margin
 
   require every ring in stretch.near..stretch.far + 1 { beside(land, ray, ring) <= peak }
-  require line.run >= 1, line.hides(top, if top > 0 { stretch.near } else { stretch.far })
+  require line.run >= 1, line.hides(top, if top > 0 { stretch.near } else { stretch.far + 1 })
 
   claim is_shadow(land, ray, line, stretch.near, stretch.far, margin)
+
+  prove every ring in stretch.near..stretch.far + 1 {
+    lower = beside(land, ray, ring) + margin
+    line.hides(lower, ring) and line.hides(lower, ring + 1)
+  } by {
+    horizon.hidden_all_along(line, top, stretch.near, stretch.far + 1, ring)
+    horizon.hidden_all_along(line, top, stretch.near, stretch.far + 1, ring + 1)
+    horizon.lower_is_hidden_too(line, top, beside(land, ray, ring) + margin, ring)
+    horizon.lower_is_hidden_too(line, top, beside(land, ray, ring) + margin, ring + 1)
+  }
 }
 
 // Spans are whole groups of a fan's rays, in order.

@@ -46,17 +46,48 @@ proof fn no_ground_is_above_its_tile(
     map.cell_size,
     view.earth,
   )
-  column = max(min(land.column(ring, across), map.columns - 1), 0)
-  row = max(min(land.row(ring, across), map.rows - 1), 0)
-  prove map.height(land.column(ring, across), land.row(ring, across))
-    == map.ground[row].height(column)
-  prove map.ground[row].height(column) <= map.peaks.peak(column / tile_side, row / tile_side)
-  steps = min(
-    tile,
-    (view.room(octant.across_east, octant.across_south) + shift_of(view, octant)) / tile_side,
-  )
 
-  prove row / tile_side == land.row(stretch.near, 0) / tile_side + steps * octant.across_south
+  // The ring after the stretch touches its last.
+  inner = min(ring, stretch.far)
+  (column, row) =
+    (nearest(land.column(inner, across), map.columns), nearest(land.row(inner, across), map.rows))
+  (x, y) =
+    (nearest(land.column(ring, across), map.columns), nearest(land.row(ring, across), map.rows))
+  prove column - 1 <= x <= column + 1 and row - 1 <= y <= row + 1 by { cases octant }
+  prove map.height(land.column(ring, across), land.row(ring, across)) == map.ground[y].height(x)
+  prove map.ground[y].height(x) <= peaks.highest_beside(map.ground[y], column)
+  prove peaks.highest_beside(map.ground[y], column)
+    <= map.peaks.peak(column / tile_side, row / tile_side)
+  a_cell_is_in_its_tile(view, octant, stretch, inner, across)
+}
+
+// The nearest of the map's `count` rows or columns.
+spec fn nearest(line: Int, count: Int) -> Int { max(min(line, count - 1), 0) }
+
+proof fn a_cell_is_in_its_tile(
+  view: View,
+  octant: Octant,
+  stretch: Stretch,
+  ring: Int,
+  across: Int,
+) {
+  require view.is_tiled(octant, stretch), stretch.near <= ring <= stretch.far, across >= 0
+
+  spec land = view.outlook(octant)
+  spec shift = shift_of(view, octant)
+  spec steps = min(
+    (across + shift) / tile_side,
+    (view.room(octant.across_east, octant.across_south) + shift) / tile_side,
+  )
+  claim nearest(land.column(ring, across), view.map.columns) / tile_side
+      == land.column(stretch.near, 0) / tile_side + steps * octant.across_east by {
+    cases octant
+  }
+
+  claim nearest(land.row(ring, across), view.map.rows) / tile_side
+      == land.row(stretch.near, 0) / tile_side + steps * octant.across_south by {
+    cases octant
+  }
 }
 
 pub proof fn nearer_cells_are_in_view(
