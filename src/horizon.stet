@@ -192,15 +192,6 @@ pub proof fn the_horizon_decides(land: Outlook, ray: Int, line: Line, ring: Int,
   }
 
   if line.hides(top, ring) {
-    if is_sky(land, line) {
-      prove line.rise <= land.rise(ray, 1)
-      prove not land.clears(ray, 1, ring, top)
-    } else {
-      prove not land.clears(ray, line.ring, ring, top)
-    }
-  } else {
-    prove every nearer in 1..ring { land.clears(ray, nearer, ring, top) } by {
-      either_line_hides(line, to_ground(land, ray, nearer), top, ring)
-    }
+    if is_sky(land, line) { prove line.rise <= land.rise(ray, 1) }
   }
 }

@@ -209,8 +209,6 @@ pub proof fn every_line_is_cleared(
   claim if land.clears(ray, nearer, ring, top) {
     land.clears_line(ray, nearer, from, to, ring, top)
   }
-
-  prove if crosses(ray, nearer, from, to) { 0 <= from < nearer + 3 }
 }
 
 pub proof fn the_earth_only_falls(nearer: Int, further: Int, cell_size: Int, earth: Earth) {
@@ -250,11 +248,9 @@ proof fn raising_keeps_clear(
   } by {
     (height, distance) = low.crossing(ray, nearer, from, to)
     weight = aside(ray, nearer, from).abs() + aside(ray, nearer + 1, to).abs()
-    prove low.clears_line(ray, nearer, from, to, ring, top)
-    prove high.ground(nearer, from) == low.ground(nearer, from) - lift
-    prove high.ground(nearer + 1, to) == low.ground(nearer + 1, to) - lift
+
+    // The crossing sinks by as much as the point does, and it's nearer.
     prove high.crossing(ray, nearer, from, to) == (height - lift * weight, distance)
-    prove 0 <= distance <= ring * weight
     prove lift * distance <= lift * ring * weight and top * distance <= taller * distance
   }
 }

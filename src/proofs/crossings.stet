@@ -16,6 +16,7 @@ spec fn is_crossed(ray: Int, ring: Int, from: Int, to: Int) -> Bool {
     or ((from == 1 or from == 2) and to == 1 and end > parts)
 }
 
+// The line that faces the mast, the one that leads away, a square's side and the next one's corner.
 proof fn four_lines_can_be_crossed(ray: Int, ring: Int, from: Int, to: Int) {
   require 0 <= ray <= parts, ring >= 1
 
@@ -51,8 +52,6 @@ proof fn a_crossing_has_a_line(
 
   if outlook.crosses(ray, nearer, from, to) {
     prove distance == (from - nearer * (to - from)).abs() * parts
-    prove distance > 0
-    prove line.rise == height and line.run * parts == distance
   }
 }
 
@@ -88,7 +87,6 @@ proof fn the_steepest_decides(land: Outlook, ray: Int, nearer: Int, ring: Int, t
   is_hidden = to_ground(land, ray, nearer).hides(top, ring)
   any_line_hides(Beside.ray(land, ray, nearer), ray, nearer, ring, top)
   the_lines_are_the_crossings(land, ray, nearer)
-  prove lines.here.hides(top, ring) == (top * parts * nearer < land.rise(ray, nearer) * ring)
   if is_hidden {
     a_hiding_line_is_not_cleared(land, ray, nearer, cell + 1, cell, ring, top)
     a_hiding_line_is_not_cleared(land, ray, nearer, cell, cell + 1, ring, top)
@@ -98,6 +96,7 @@ proof fn the_steepest_decides(land: Outlook, ray: Int, nearer: Int, ring: Int, t
     prove every from in 0..nearer + 3 {
       every to in from - 1..from + 2 { land.clears_line(ray, nearer, from, to, ring, top) }
     } by {
+      // Any line that the ray crosses is one of those that were weighed.
       four_lines_can_be_crossed(ray, nearer, from, to)
       a_crossing_has_a_line(land, ray, nearer, from, to, ring, top)
     }
@@ -120,11 +119,7 @@ proof fn a_hiding_line_is_not_cleared(
     not to_crossing(land, ray, nearer, from, to).hides(top, ring)
   }
 
-  four_lines_can_be_crossed(ray, nearer, from, to)
   a_crossing_has_a_line(land, ray, nearer, from, to, ring, top)
-  prove if land.clears(ray, nearer, ring, top) {
-    land.clears_line(ray, nearer, from, to, ring, top)
-  }
 }
 
 proof fn any_line_hides(beside: Beside, ray: Int, nearer: Int, ring: Int, top: Int) {
@@ -141,7 +136,6 @@ proof fn any_line_hides(beside: Beside, ray: Int, nearer: Int, ring: Int, top: I
   first = lines.here.past(lines.facing)
   either_line_hides(lines.here, lines.facing, top, ring)
   either_line_hides(lines.side, lines.corner, top, ring)
-  either_line_hides(first, lines.side.past(lines.corner), top, ring)
   if is_crossed(ray, nearer, 0, 1) { either_line_hides(first, lines.leading, top, ring) }
 }
 
@@ -165,11 +159,10 @@ pub proof fn hidden_cells_raise_nothing(beside: Beside, line: Line, ray: Int, ri
   (lines, near, far) = (beside.lines(ray, ring), beside.near, beside.far)
   start = ray * ring % parts
   end = start + ray
-  lower_is_hidden_too(line, top, near.0, ring)
-  lower_is_hidden_too(line, top, near.1, ring)
   lower_is_hidden_too(line, top, near.2, ring)
-  lower_is_hidden_too(line, top, far.0, ring + 1)
   lower_is_hidden_too(line, top, far.1, ring + 1)
+
+  // Each line's ground is between two of the cells.
   between_two_heights(near.0, near.1, start)
   prove lines.here.rise <= top * parts
   prove not line.is_below(lines.here)

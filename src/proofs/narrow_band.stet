@@ -39,10 +39,6 @@ proof fn a_lane_has_its_ray(fan: Fan, at: Int, lane: Int) {
   spec ray = (fan.direction(at) >> coarse_bits) + lane * (fan.spacing() >> coarse_bits)
   claim fan.direction(at + lane) == ray << coarse_bits
   claim ray <= fan.direction(fan.count - 1) >> coarse_bits
-
-  wedge.rays_are_on_the_grain(fan, 1 << coarse_bits, at)
-  wedge.rays_are_in_order(fan, at + lane, fan.count - 1)
-  prove (fan.spacing() >> coarse_bits) * 64 == fan.spacing()
 }
 
 proof fn a_lane_is_among_the_cells(first: Int, spacing: Int, lane: Int, ray: Int, ring: Int) {
@@ -51,9 +47,6 @@ proof fn a_lane_is_among_the_cells(first: Int, spacing: Int, lane: Int, ray: Int
     ring >= 1,
     spacing * ring <= parts
   claim 0 <= ray * ring / parts - first * ring / parts < lanes
-
-  prove lane * spacing * ring <= (lanes - 1) * parts
-  prove first * ring <= ray * ring <= first * ring + lane * spacing * ring
 }
 
 proof fn a_lane_has_its_ground(
@@ -74,9 +67,6 @@ proof fn a_lane_has_its_ground(
   claim band.crossing(narrow, ray << coarse_bits, ring) == in_lane(near, far, first, ray, ring)
 
   a_lane_is_among_the_cells(first, spacing, lane, ray, ring)
-  prove cell_under(ray << coarse_bits, ring) == ray * ring / parts
-  prove band.beside(narrow, ray << coarse_bits, ring)
-    == beside_at(near, far, ray * ring / parts - first * ring / parts)
 }
 
 spec fn has_ground(narrow: NarrowBand, land: Outlook, stretch: Stretch) -> Bool {

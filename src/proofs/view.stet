@@ -54,10 +54,7 @@ proof fn no_ground_is_above_its_tile(
   (x, y) =
     (nearest(land.column(ring, across), map.columns), nearest(land.row(ring, across), map.rows))
   prove column - 1 <= x <= column + 1 and row - 1 <= y <= row + 1 by { cases octant }
-  prove map.height(land.column(ring, across), land.row(ring, across)) == map.ground[y].height(x)
   prove map.ground[y].height(x) <= peaks.highest_beside(map.ground[y], column)
-  prove peaks.highest_beside(map.ground[y], column)
-    <= map.peaks.peak(column / tile_side, row / tile_side)
   a_cell_is_in_its_tile(view, octant, stretch, inner, across)
 }
 
@@ -80,14 +77,10 @@ proof fn a_cell_is_in_its_tile(
     (view.room(octant.across_east, octant.across_south) + shift) / tile_side,
   )
   claim nearest(land.column(ring, across), view.map.columns) / tile_side
-      == land.column(stretch.near, 0) / tile_side + steps * octant.across_east by {
-    cases octant
-  }
+    == land.column(stretch.near, 0) / tile_side + steps * octant.across_east
 
   claim nearest(land.row(ring, across), view.map.rows) / tile_side
-      == land.row(stretch.near, 0) / tile_side + steps * octant.across_south by {
-    cases octant
-  }
+    == land.row(stretch.near, 0) / tile_side + steps * octant.across_south
 }
 
 pub proof fn nearer_cells_are_in_view(

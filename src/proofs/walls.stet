@@ -49,12 +49,8 @@ proof fn walking(yard: Yard, land: Outlook, ring: Int, across: Int, out: Int, as
 
   (cell, next) = (cell_at(land, ring, across), cell_at(land, ring + out, across + aside))
   flat_ground(land, ring + out, across + aside)
-  prove (next.column - cell.column).abs() + (next.row - cell.row).abs() <= 1 by {
-    cases land.octant
-  }
 
   prove cell == next or distance_squared(cell, next) == 1
-  unfold yard.encloses(land.map, land.origin)
 }
 
 // A point that's no higher than `level` can't clear nearer ground that's between two higher cells.
@@ -70,9 +66,6 @@ proof fn high_ground_blocks(
   require heights.0 > level, heights.1 > level or weights.1 == 0
   require 0 <= distance <= ring * (weights.0 + weights.1)
   claim top * distance < (heights.0 * weights.0 + heights.1 * weights.1) * ring
-
-  prove top * distance <= level * distance <= level * ring * (weights.0 + weights.1)
-  prove heights.0 * weights.0 + heights.1 * weights.1 > level * (weights.0 + weights.1)
 }
 
 proof fn a_cleared_line_has_a_low_end(
@@ -148,22 +141,11 @@ proof fn a_ray_stays_in_for_a_step(
   walking(yard, land, nearer + 1, cell, 0, 1)
   walking(yard, land, nearer + 1, cell + 1, 0, -1)
   walking(yard, land, nearer + 1, cell + 1, 0, 1)
-  prove cell_under(ray, nearer + 1) == cell + end / parts
-    and ray * (nearer + 1) % parts == end % parts
 }
 
 proof fn the_first_ring_is_inside(yard: Yard, land: Outlook, across: Int) {
   require yard.suits(land), 0 <= across <= 1
   claim yard.holds(land, 1, across)
-
-  cell = cell_at(land, 1, across)
-  prove (cell.column - land.origin.column).abs() <= 1
-      and (cell.row - land.origin.row).abs() <= 1 by {
-    cases land.octant
-  }
-
-  prove distance_squared(land.origin, cell) <= 2
-  unfold yard.encloses(land.map, land.origin)
 }
 
 proof fn a_ray_stays_in(yard: Yard, land: Outlook, ray: Int, reached: Int, ring: Int, top: Int) {
@@ -176,6 +158,7 @@ proof fn a_ray_stays_in(yard: Yard, land: Outlook, ray: Int, reached: Int, ring:
   claim yard.holds_ray(land, ray, reached)
 
   if reached == 1 {
+    // A ray starts between two cells that are next to the mast's.
     the_first_ring_is_inside(yard, land, 0)
     the_first_ring_is_inside(yard, land, 1)
   } else {
@@ -190,9 +173,7 @@ proof fn a_roof_in_sight_is_inside(yard: Yard, land: Outlook, spot: Spot, pole: 
   claim yard.cells.has(spot.cell())
 
   (ring, across) = (land.ring_of(spot.cell()), land.across_of(spot.cell()))
-  prove cell_at(land, ring, across) == spot.cell() and ring <= grid.max_side by {
-    cases land.octant
-  }
+  prove cell_at(land, ring, across) == spot.cell() and ring <= grid.max_side
 
   rays.a_ray_passes_its_cell(land.octant, ring, across)
   a_ray_stays_in(
@@ -204,5 +185,4 @@ proof fn a_roof_in_sight_is_inside(yard: Yard, land: Outlook, spot: Spot, pole: 
     land.offset(spot.top, ring, across) + pole,
   )
   flat_ground(land, ring, across)
-  prove yard.holds(land, ring, across)
 }
