@@ -178,8 +178,8 @@ pub NarrowBand is Band {
 
   inline fn cross(self, edit horizons: [u64], fan: Fan, ring: Ring) {
     (near, far) = (@strip(ring), @strip(ring + 1))
-    _ = NearRay(i32(fan.ray(fan.count - 1) >> coarse_bits))
     spacing = Gap(i32((1 << fan.spacing_bits) >> coarse_bits))
+    _last = NearRay(i32(fan.ray(fan.count - 1) >> coarse_bits))  // So none is past the diagonal.
     for at in 0..fan.count by lanes {
       invariant at <= horizons.size
         and every i in at..horizons.size { horizons[i] == (old horizons)[i] }

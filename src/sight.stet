@@ -130,3 +130,11 @@ test "slopes that a float would take for equal are told apart" {
   expect F64(lower.rise) / F64(lower.run) == F64(higher.rise) / F64(higher.run)
   expect lower.past(higher) == higher and higher.past(lower) == higher
 }
+
+test "the steepest crossings compare without overflow, in the last ring" {
+  (ring, ray) = (grid.max_side - 1, each(1, parts / 3, parts - 2, parts - 1, parts))
+  height: Offset = each(-max_offset, max_offset)
+  ground = steepest([height; 3], [height; 2], ray, ring)
+  expect ground.past(ground) == ground
+  expect ground.shows(height, ring + 1) == (height < 0)
+}
