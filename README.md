@@ -19,12 +19,12 @@ rank  mast    new  total  alone  picture
 roofs: 276 in_sight, 11 needs_pole, 112 blocked, 1 out_of_range, 0 off_map
 ```
 
-On four cores with AVX-512, and with 200,000 roofs on rolling hills:
+On four cores with AVX-512, and with 200,000 roofs on example/make.py's hills:
 
 | Map | Masts | Time | Memory |
 |-|-|-|-|
-| 10,000 by 10,000 cells of 5 m | 40 that reach 15 km | 0.4 s | 285 MB |
-| 3,600 by 3,600 cells of 30 m | 500 that reach 5 km | 0.2 s | 65 MB |
+| 10,000 by 10,000 cells of 5 m | 40 that reach 15 km | 0.3 s | 280 MB |
+| 3,600 by 3,600 cells of 30 m | 500 that reach 5 km | 0.25 s | 65 MB |
 
 It takes longer where hills hide less, and about a third longer with only AVX2. A mast's sweep is
 several times slower if it reaches more than 4,096 cells or about 100 km, or if ground in the rows
@@ -84,16 +84,19 @@ cells, poles under 10 m differed from those for a line between the centers by 0.
 by up to about 1 m. Beside a building's sharp edge, the difference can be many metres.
 
 ## What's proved, and what's tested
-src/outlook.stet states the rules of sight above for the proofs, and the claims on `survey` in
-src/survey.stet tie them to the code that runs. They cover both the vector code and the scalar code,
-passing over ground in shadow, and adding and dropping rays. To read a file without its proofs, use
-`stet doc src/sweep.stet --code`.
+src/outlook.stet states the rules of sight above for the proofs, src/walls.stet says what an unbroken
+wall is, and the claims in src/survey.stet tie them to the code that runs. They cover both the vector
+code and the scalar code, passing over ground in shadow, and adding and dropping rays. To read a file
+without its proofs, use `stet doc src/sweep.stet --code`.
 
 These are proved for every map, mast and list of roofs that the readers accept:
 - A mast's survey has each roof that's on the map and in its range, once, and no other. A mast or a
   roof is taken to be in the cell that has its position.
-- Each pole clears all the ground on its roof's ray, with slopes compared exactly, and one a
-  centimetre shorter wouldn't.
+- Each pole clears the ground wherever its roof's ray meets it, at a step or between two, with
+  slopes compared exactly, and one a centimetre shorter wouldn't.
+- On a flat earth, no roof is served through an unbroken wall that's higher than both the antenna
+  and the top of its pole. The wall may have any shape, its cells need only touch at corners, and it
+  may end at the map's edges. A wall in a cell next to the mast's is excepted.
 - Each cell that's chosen for a picture gets the right shade from each mast that's asked about it:
   in sight, needs a pole, blocked or out of range.
 - Every cell but the mast's own has one ray, so the wedges change no pole and no shade.
@@ -114,8 +117,8 @@ a check is only tested. The proofs also rely on Stet to give parallel work a pla
 
 These are only tested:
 - Reading the options and the files: that no mast or roof is left out, that each gets its own row's
-  numbers, and that a height that's missing or can't be read is refused. The quick readers are
-  compared with the full ones.
+  numbers, that a height that's missing or can't be read is refused, and that a cell with no data is
+  never taken for ground. The quick readers are compared with the full ones.
 - Passing the options to the surveys, and gathering those in the order of the masts.
 - Working out each roof's `status` and the ranking's `total` and `alone`, and writing the tables.
 - Choosing a picture's cells, merging the masts' shades for coverage.png, the colors, the dots and
