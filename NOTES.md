@@ -5,10 +5,11 @@ None.
 
 ## Rules that must always hold
 1. A roof's pole clears the ground wherever its ray meets it, at a step or between two, and one a
-   centimetre shorter wouldn't. Slopes are compared exactly.
+   centimetre shorter wouldn't. With zones on, it keeps its room there too, and is never shorter
+   than the bare pole. Slopes and rooms are exact.
 2. Each cell belongs to one fixed ray of each mast, so neither the wedges nor the number of threads
    changes any result.
-3. Raising a mast never loses a roof.
+3. Raising a mast, raising its frequency or lowering the clearance never loses a roof.
 4. A roof beyond a mast's range never counts for it.
 5. No customer is counted as new twice, and each mast in the ranking adds at least as many as any
    below it would have.
@@ -21,13 +22,20 @@ None.
 9. On a flat earth, no mast serves a roof through an unbroken wall that's higher than both the
    antenna and the top of the tallest pole, even if the wall's cells touch only at corners. A wall
    in a cell next to the mast's is excepted.
+10. With zones off, the tables and pictures have no trace of them: no column, count or color.
 
 ## Other rules
 - A new customer is a roof that no mast higher in the ranking serves. No mast is taken to be built
   already.
 - The tallest pole is 3 m, unless `--max-pole` is given.
-- A bare line of sight is enough. No room is kept for a radio link's Fresnel zone, and a line that
-  just touches the ground is clear.
+- Zones are on if the masts' file has a column `mhz`, even with no rows, or if `--mhz` is given. Then
+  poles keep room for each link's Fresnel zone, and decide all but the ground's colors. With zones
+  off, a bare line of sight is enough.
+- A line that just touches the ground is clear, and so is one that has just its room.
+- A frequency or a clearance is written with no point or exponent, so `5800.0` is refused. So are
+  two `mhz` columns in the masts' file. One in the roofs' file is ignored.
+- A `grazing` roof is nobody's customer. The mast that it could see with a bare pole needn't be its
+  `best_mast`, so its `bare_pole` may be over the limit.
 - The earth curves, unless `--flat` is given.
 - Heights are rounded to the nearest centimetre, and positions to the nearest micron. A pole is
   rounded up.
