@@ -2,6 +2,7 @@
 // was rounded. Their limits are far beyond anything on Earth, and keep every product in 64 bits.
 
 pub const microns_per_metre = 1_000_000
+pub const microns_per_centimetre = microns_per_metre / 100
 pub const max_height = 20_000 * 100
 const max_coordinate = 1_000_000_000 * microns_per_metre
 

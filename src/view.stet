@@ -3,7 +3,7 @@ part proofs/view
 
 import ./coverage { Coverage, Lattice, Shade, ShadeCode, Window }
 import ./grid { Cell, Grid }
-import ./lengths
+import ./lengths { microns_per_centimetre }
 import ./outlook { Outlook, cell_under, fall }
 import ./peaks { tile_side }
 import ./rays { Boundary, Direction, Octant }
@@ -13,7 +13,6 @@ import ./sites { Mast }
 // Air bends radio waves toward the ground, which is usually allowed for by taking 4/3 of the
 // earth's 6,371 km radius. This is twice that, in microns.
 const radio_earth_diameter = 2 * 8_494_667 * lengths.microns_per_metre
-const microns_per_centimetre = lengths.microns_per_metre / 100
 
 pub type Earth = round | flat
 

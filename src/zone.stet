@@ -1,0 +1,47 @@
+// The room that a radio link needs around its line, which is a share of its first Fresnel zone.
+import ./lengths { CellSize, microns_per_centimetre }
+import ./rays { Across }
+import ./sight { Ring }
+
+pub type Mhz = Int where 100 <= it <= 100_000
+pub type Percent = Int where 0 <= it <= 100
+
+// `clearance` is how much of the zone's radius to keep clear.
+pub data Radio { mhz: Mhz, clearance: Percent }
+
+// The link to a roof that's this many steps from its mast, and this many centimetres on the level.
+pub data Zone { radio: Radio, steps: Ring, distance: Size }
+
+const light_speed = 299_792_458  // In metres a second.
+
+pub fn Zone.new(radio: Radio, ring: Ring, across: Across, cell_size: CellSize) -> Zone {
+  squared = i128(ring * ring + across * across) * cell_size * cell_size
+  Zone { radio, steps: ring, distance: root_of(squared, microns_per_centimetre.pow(2)) }
+}
+
+// How many centimetres higher the cells at this step count as.
+pub fn Zone.room(self, step: Size) -> Size {
+  require step <= @steps
+
+  // The percent's hundred cancels the centimetres'. What's left is for the megahertz, and for the
+  // distance being in centimetres.
+  (percent, spread) = (@radio.clearance, step * (@steps - step))
+  root_of(
+    i128(percent * percent * light_speed) * @distance * spread,
+    i128(@radio.mhz * 100_000_000) * (@steps * @steps),
+  )
+}
+
+// How far a step is from the roof, rounded up to a whole metre.
+pub fn Zone.metres_from_roof(self, step: Size) -> Size {
+  require step <= @steps
+
+  (@distance * (@steps - step)).ceil_div(100 * @steps)
+}
+
+// The square root of a fraction, rounded up.
+inline fn root_of(numerator: i128, denominator: i128) -> Size {
+  require numerator >= 0, denominator > 0
+
+  if numerator == 0 { 0 } else { Int((numerator - 1) / denominator).isqrt() + 1 }
+}
