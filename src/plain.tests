@@ -5,6 +5,7 @@ import ./coverage { Coverage, Lattice, Shade, ShadeCode }
 import ./grid { Cell, Grid }
 import ./sites { Mast, Roof }
 import ./survey { Rules }
+import ./zone { Radio }
 
 // Returns none if the roof doesn't count for this mast.
 pub fn pole_for_roof(map: Grid, mast: Mast, roof: Roof, is_round: Bool) -> Int? {
@@ -15,9 +16,33 @@ pub fn pole_for_roof(map: Grid, mast: Mast, roof: Roof, is_round: Bool) -> Int? 
 }
 
 pub fn pole(map: Grid, mast: Mast, cell: Cell, height: Int, is_round: Bool) -> Int {
+  poles_by_step(map, mast, cell, height, is_round).max() else 0
+}
+
+pub fn bare_pole(map: Grid, mast: Mast, cell: Cell, height: Int, is_round: Bool) -> Int {
+  pole(map, Mast { ..mast, radio: none }, cell, height, is_round)
+}
+
+// The metres from the roof to the last step that would stop a shorter pole.
+pub fn obstacle(map: Grid, mast: Mast, cell: Cell, height: Int, is_round: Bool) -> Int? {
+  poles = poles_by_step(map, mast, cell, height, is_round)
+  tallest = try poles.max()
+  if tallest == 0 { return none }
+  step = try poles.find_last_where(needed => needed > tallest - 1)
+  (distance(map, mast, cell) * (poles.size - step)).ceil_div(100 * poles.size)
+}
+
+// The pole that the ground at each step calls for, there or before the next, from step 0 on.
+fn poles_by_step(map: Grid, mast: Mast, cell: Cell, height: Int, is_round: Bool) -> List<Int> {
   (east, south) = (cell.column - mast.cell.column, cell.row - mast.cell.row)
   (far, aside) = (max(east.abs(), south.abs()), min(east.abs(), south.abs()))
-  if far == 0 { return 0 }
+  if far == 0 { return [] }
+
+  var rooms = List.filled(far + 1, 0)
+  if mast.radio is some(radio) {
+    centimetres = distance(map, mast, cell)
+    for step in 0..=far { rooms[step] = room(radio, centimetres, step, far) }
+  }
 
   // The cell's ray goes `slant` cells aside for every `count` that it goes out.
   var count = 1
@@ -25,7 +50,7 @@ pub fn pole(map: Grid, mast: Mast, cell: Cell, height: Int, is_round: Bool) -> I
   slant = (2 * aside * count + far) / (2 * far)
 
   top = ground(map, mast, east, south, is_round) + height
-  var needed = 0
+  var needed = List.filled(far, 0)
   for step in 1..far {
     // The ray meets the ground between two cells, each of which counts for as much as the other is
     // aside from it. They're both at this step, or they touch and the second is at the next.
@@ -35,19 +60,45 @@ pub fn pole(map: Grid, mast: Mast, cell: Cell, height: Int, is_round: Bool) -> I
       gaps = [ends[0].1 * count - slant * ends[0].0, ends[1].1 * count - slant * ends[1].0]
       if next == 1 and gaps[0] * gaps[1] >= 0 { continue }
 
-      var rise = 0, distance = 0
+      var rise = 0, run = 0
       for i, (out, beside) in ends {
         (x, y) = if east.abs() >= south.abs() { (out, beside) } else { (beside, out) }
         weight = gaps[1 - i].abs()
-        rise += weight * ground(map, mast, x * east.sign(), y * south.sign(), is_round)
-        distance += weight * out
+        raised = ground(map, mast, x * east.sign(), y * south.sign(), is_round) + rooms[out]
+        rise += weight * raised
+        run += weight * out
       }
 
-      needed = max(needed, (rise * far).ceil_div(distance) - top)
+      needed[step] = max(needed[step], (rise * far).ceil_div(run) - top)
     }
   }
 
   needed
+}
+
+// In centimetres, between the centers of the cells.
+fn distance(map: Grid, mast: Mast, cell: Cell) -> Int {
+  east = i128(cell.column - mast.cell.column) * map.cell_size
+  south = i128(cell.row - mast.cell.row) * map.cell_size
+  least(found => i128(found * 10_000) * (found * 10_000) >= east * east + south * south)
+}
+
+// In centimetres. Squared, the rule is (room / 100 × n)² ≥ (PERCENT / 100)² × L × D × s × (n − s).
+fn room(radio: Radio, centimetres: Int, s: Int, n: Int) -> Int {
+  wanted = i128(radio.clearance * radio.clearance) * 299_792_458 * centimetres * s * (n - s)
+  least(found => i128(found * n) * (found * n) * radio.mhz * 1_000_000 * 100 >= wanted)
+}
+
+// The least whole number that's enough, by doubling and then halving.
+fn least(is_enough: fn(Int) -> Bool) -> Int {
+  var low = -1, high = 1
+  while not is_enough(high) { high *= 2 }
+  while high - low > 1 {
+    middle = (low + high) / 2
+    if is_enough(middle) { high = middle } else { low = middle }
+  }
+
+  high
 }
 
 // The two cells beside a ray, and then every cell near it with each that it touches a step further
@@ -72,7 +123,8 @@ pub fn coverage_of(map: Grid, mast: Mast, lattice: Lattice, rules: Rules) -> Cov
         if squared > i128(mast.range) * mast.range {
           Shade.out_of_range.code()
         } else {
-          shade_for(pole(map, mast, cell, rules.house.height, rules.earth is :round), rules.house)
+          needed = bare_pole(map, mast, cell, rules.house.height, rules.earth is :round)
+          shade_for(needed, rules.house)
         }
       )
     }

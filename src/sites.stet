@@ -3,9 +3,17 @@ import csv
 import unicode
 import ./grid { Cell, Grid }
 import ./lengths { Height, Point, Range }
+import ./zone { Radio }
 
-// `height` is the antenna's, above the map.
-pub data Mast { name: Text, at: Point, cell: Cell, height: Height, range: Range }
+// `height` is the antenna's, above the map. It has a `radio` only if zones are on.
+pub data Mast {
+  name: Text,
+  at: Point,
+  cell: Cell,
+  height: Height,
+  range: Range,
+  radio: Radio? = none,
+}
 
 // A roof's cell, and its top in centimetres above sea level. There are many, so they're kept small.
 pub data Spot { column: Line, row: Line, top: Top }

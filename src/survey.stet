@@ -4,6 +4,7 @@ part proofs/patches, proofs/survey
 import parallel
 import ./band { House }
 import ./chart { Chart }
+import ./clearance { Detail }
 import ./coverage { Coverage, Lattice, Pixels, Window }
 import ./grid { Grid }
 import ./lengths { Height, Point }
@@ -18,6 +19,7 @@ import ./view {
 }
 import ./walls
 import ./wedge { Target, Wedge }
+import ./zone { Radio }
 
 // The pole, in centimetres, that a roof needs to see a mast.
 pub data Link { roof: Size, pole: Size }
@@ -77,11 +79,13 @@ pub spec fn is_coverage_for(map: Grid, mast: Mast, rules: Rules, covered: Covera
 
 // - `links` has one for each roof that's on the map and in range, in the order of the roofs.
 // - `spots` has where each of those roofs is.
+// - `details` has more about each of their poles if the mast has a radio, and is empty if not.
 // - `own` has the cells that the mast's picture shows of `window`.
 // - `share` has those that the picture of the whole map shows of it.
 pub data Survey {
   links: List<Link>,
   spots: List<Spot>,
+  details: List<Detail>,
   window: Window,
   own: Coverage,
   share: Coverage,
@@ -149,11 +153,17 @@ pub fn survey(
     a_view_has_its_masts_outlook(view, mast, spots[i], link.pole)
   }
 
+  details: List<Detail> = if mast.radio is some(radio) {
+    keep_room(edit links, view, radio, spots)
+  } else {
+    []
+  }
+
   own = gather_shades(view, lattices[0], findings, 0, wedges, rules.house)
   share = gather_shades(view, lattices[1], findings, 1, wedges, rules.house)
   proof a_view_has_its_masts_coverage(view, mast, rules, own)
   proof a_view_has_its_masts_coverage(view, mast, rules, share)
-  Survey { links, spots, window: view.window, own, share }
+  Survey { links, spots, details, window: view.window, own, share }
 }
 
 // Returns the roofs as targets, in a list for each octant.
@@ -235,6 +245,14 @@ fn gather_poles(edit links: [Link], findings: [Findings], _view: View, _spots: [
       links[link].pole = pole
     }
   }
+}
+
+// Replaces each bare pole with the one that keeps its room.
+fn keep_room(edit links: [Link], view: View, radio: Radio, spots: [Spot]) -> List<Detail> {
+  found =
+    parallel.filled_by(links.size, i => clearance.pole_for(view, radio, spots[i], links[i].pole))
+  for i, edit link in links { link.pole = found[i].0 }
+  found.map(((_, detail)) => detail)
 }
 
 // Paints each wedge's patch for the lattice with this number.

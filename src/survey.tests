@@ -238,3 +238,68 @@ test "a longer range changes no pole" (seed: u64, side: SmallSide, terrain: Terr
     expect link.pole == all[link.roof]
   }
 }
+
+fn expect_plain_zones(world: worlds.World, radio: Radio, earth: Earth, max_work: Size) {
+  (map, mast, is_round) = (world.map, Mast { ..world.mast, radio }, earth is :round)
+  rules = Rules { ..flat, earth, pixels: 40 }
+  found = survey_of(map, mast, world.roofs, rules, max_work)
+  expect found.links == plain_links(worlds.World { ..world, mast }, earth)
+  expect found.details == found.spots.map(spot => {
+    (cell, height) = (spot.cell(), worlds.height_of(map, spot))
+    Detail {
+      bare_pole: plain.bare_pole(map, mast, cell, height, is_round),
+      obstacle: plain.obstacle(map, mast, cell, height, is_round),
+    }
+  })
+
+  bare = survey_of(map, world.mast, world.roofs, rules)
+  expect (found.own, found.share) == (bare.own, bare.share)
+}
+
+test "with zones, every pole and obstacle is the plain version's, and the shades are bare" (
+  seed: u64,
+  columns: SmallSide,
+  rows: SmallSide,
+  terrain: Terrain,
+  earth: Earth,
+  radio: Radio,
+  max_work: u8,
+) {
+  expect_plain_zones(random_world(seed, columns, rows, terrain), radio, earth, max_work)
+}
+
+test "so they are on hills" (seed: u64, terrain: Terrain, earth: Earth, radio: Radio) {
+  set_time_limit(120s)
+  expect_plain_zones(worlds.hilly_world(seed, terrain), radio, earth, wedge.usual_work)
+}
+
+test "of two steps that set the same pole, the obstacle is the nearer to the roof" {
+  map = map_of(5, 10, [0, 100, 200, 0, 0])
+  mast = Mast { ..mast_at(map, 0, 0, 0), radio: Radio { mhz: 900, clearance: 0 } }
+  found = survey_of(map, mast, [roof_at(map, 4, 0, 0), roof_at(map, 4, 0, 400)], flat)
+  expect found.details
+    == [Detail { bare_pole: 400, obstacle: 20 }, Detail { bare_pole: 0, obstacle: none }]
+}
+
+test "a taller mast, a higher frequency, less clearance or no zone never lengthens a pole" (
+  seed: u64,
+  side: SmallSide,
+  terrain: Terrain,
+  earth: Earth,
+  radio: Radio,
+  change: u16,
+) {
+  world = random_world(seed, side, side, terrain)
+  (mast, rules) = (Mast { ..world.mast, radio }, Rules { ..flat, earth })
+  before = survey_of(world.map, mast, world.roofs, rules).links
+  for better in [
+    Mast { ..mast, height: min(mast.height + change, lengths.max_height) },
+    Mast { ..mast, radio: Radio { ..radio, mhz: min(radio.mhz + change, 100_000) } },
+    Mast { ..mast, radio: Radio { ..radio, clearance: Int(change) % (radio.clearance + 1) } },
+    Mast { ..mast, radio: none },
+  ] {
+    after = survey_of(world.map, better, world.roofs, rules).links
+    expect after.map(link => link.roof) == before.map(link => link.roof)
+    for i, link in after { expect link.pole <= before[i].pole }
+  }
+}

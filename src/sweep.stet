@@ -702,13 +702,7 @@ inline fn Sweep.ground_at(self, ray: rays.Direction, ring: Ring) -> B.Horizon {
   proved require B.grain() > 0 and ray % B.grain() == 0
   claim B.line(result) == horizon.to_ground(@land(), ray, ring)
 
-  cell = (ray * ring) >> part_bits
-  near = [
-    @view.ground(@octant, ring, cell),
-    @view.ground(@octant, ring, cell + 1),
-    @view.ground(@octant, ring, cell + 2),
-  ]
-  far = [@view.ground(@octant, ring + 1, cell), @view.ground(@octant, ring + 1, cell + 1)]
+  (near, far) = @view.beside(@octant, ray, ring)
   proof a_band_can_hold<B>(@land(), ray, ring)
   B.pack(sight.steepest(near, far, ray, ring))
 }

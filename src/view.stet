@@ -267,6 +267,22 @@ pub inline fn View.ground(self, octant: Octant, ring: Ring, across: Size) -> Off
   @offset(@map.elevation(cell), ring, across)
 }
 
+// The ground that decides what a ray meets from a ring until the next, for `sight.steepest`.
+pub inline fn View.beside(
+  self,
+  octant: Octant,
+  ray: Direction,
+  ring: Ring,
+) -> ([Offset; 3], [Offset; 2]) {
+  cell = (ray * ring) >> sight.part_bits
+  near = [
+    @ground(octant, ring, cell),
+    @ground(octant, ring, cell + 1),
+    @ground(octant, ring, cell + 2),
+  ]
+  (near, [@ground(octant, ring + 1, cell), @ground(octant, ring + 1, cell + 1)])
+}
+
 // How far something in a cell is above the antenna, given how far it's above sea level.
 pub inline fn View.offset(self, elevation: Int, ring: Ring, across: Size) -> Offset {
   elevation - @antenna - @drops[ring] - @drops[across]
