@@ -17,6 +17,7 @@ import ./quick_roofs
 import ./roof_index { RoofIndex }
 import ./sites { Mast, Roofs }
 import ./survey { Link, Rules }
+import ./zone { Mhz, Percent }
 
 type ElevationMetres = Decimal(2) where -20_000 <= it <= 20_000
 type HeightMetres = Decimal(2) where 0 <= it <= 20_000
@@ -24,7 +25,7 @@ type HeightMetres = Decimal(2) where 0 <= it <= 20_000
 // Finds which roofs can see a wireless mast, and the pole that each needs. Lengths are in metres.
 data Options {
   map: cli.File,               // heights, as an Esri ASCII grid
-  masts: cli.File,             // CSV with the columns name, x, y, height and range
+  masts: cli.File,             // CSV with the columns name, x, y, height, range and perhaps mhz
   roofs: cli.File,             // CSV with the columns name, x, y and height
   out: cli.File,               // the folder to write in
   max_pole: HeightMetres = 3,  // the tallest pole that an installer will put up
@@ -32,6 +33,8 @@ data Options {
   pixels: Pixels = 1600,       // the most that a picture measures on a side
   fill: ElevationMetres?,      // the height of cells with no data, which are otherwise refused
   flat: Bool,                  // leave out the curve of the earth
+  mhz: Mhz?,                   // keep room for Fresnel zones, at this frequency if a mast has none
+  clearance: Percent?,         // how much of a zone's radius to keep clear (default: 60)
 }
 
 Options is cli.Cli {
@@ -41,12 +44,13 @@ Options is cli.Cli {
   out as "-o --out FOLDER",
   max_pole as "--max-pole METRES",
   house as "--house METRES",
-  fill as "--fill METRES"
+  fill as "--fill METRES",
+  clearance as "--clearance PERCENT"
 }
 
 type BadInput { message: Text }
 
-type Inputs { map: Grid, masts: List<Mast>, roofs: Roofs }
+type Inputs { map: Grid, masts: List<Mast>, roofs: Roofs, has_zones: Bool }
   claim every mast in @masts { mast.is_on(@map) }
   claim sites.are_placed(@roofs.list, @map)
 
@@ -61,10 +65,15 @@ fn read_inputs(options: Options) -> Inputs {
     fail BadInput { message: "{options.map.text()}: {problem.message()}" }
   }
 
-  masts = read_sites(options.masts, text => sites.read_masts(text, map))
+  clearance = options.clearance else zone.usual_clearance
+  masts = read_sites(options.masts, text => sites.read_masts(text, map, options.mhz, clearance))
+  if options.clearance is not none and not masts.has_zones {
+    fail BadInput { message: "--clearance needs a frequency; give --mhz, or a column called mhz" }
+  }
+
   roofs =
     read_sites(options.roofs, text => quick_roofs.read(text, map) else sites.read_roofs(text, map))
-  Inputs { map, masts, roofs }
+  Inputs { map, masts: take masts.list, roofs, has_zones: masts.has_zones }
 }
 
 fn read_sites<T: Owned>(file: cli.File, parse: fn(Str) -> T fails sites.Problem) -> T {

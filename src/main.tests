@@ -87,9 +87,18 @@ fn level_map(columns: Int, rows: Int, cell_metres: Int) -> Text {
 }
 
 // Runs the command on these files, which it has to accept, and returns what it prints.
-fn run_on(map_text: Str, mast_rows: [Text], roof_rows: [Text], options: Str = "") -> Text {
+fn run_on(
+  map_text: Str,
+  mast_rows: [Text],
+  roof_rows: [Text],
+  options: Str = "",
+  has_mhz: Bool = false,
+) -> Text {
   write_file("map", map_text)
-  write_file("masts", "name,x,y,height,range\n" + mast_rows.join("\n"))
+  write_file(
+    "masts",
+    "name,x,y,height,range{if has_mhz { ",mhz" } else { "" }}\n" + mast_rows.join("\n"),
+  )
   write_file("roofs", "name,x,y,height\n" + roof_rows.join("\n"))
   result = run_command("map masts roofs --out out {options}")
   expect (result.exit_code, result.stderr) == (0, "")
@@ -242,6 +251,55 @@ test "walls beside a ray, or before its first step, hide nothing" with scenarios
   with_tool(() => {
     expect run_on(land, ["Hill,15,15,10,1000"], ["Lane,65,15,5", "Next,5,25,5"]) == hill_summary(2)
     expect best_poles() == "0.00 0.00"
+  })
+}
+
+// Returns a map with these rows of heights, and its corner at 0,0.
+fn map_with(cell_metres: Str, rows: [Text]) -> Text {
+  header = "ncols {rows[0].words().count()}\nnrows {rows.size}\nxllcorner 0\nyllcorner 0"
+  "{header}\ncellsize {cell_metres}\n{rows.join("\n")}\n"
+}
+
+test "with zones, a pole keeps its room over a hill" with scenarios {
+  homes: List<Text> = [
+    "A,2500,500,16.12", "B,2500,500,16.11", "C,2500,500,13.12",
+    "D,2500,500,13.11", "E,2500,500,7", "F,2500,500,6.99",
+  ]
+
+  with_tool(() => {
+    _ = run_on(map_with("1000", ["0 10 0"]), ["Hill,500,500,10,5000"], homes, "--flat --mhz 5800")
+    expect best_poles() == "0.00 0.01 3.00 3.01 9.12 9.13"
+  })
+}
+
+test "a bad frequency or clearance is refused, and nothing is written" with scenarios {
+  (cell, options, message) = each(
+    ("", "", "masts: line 3: mhz is blank, and there's no --mhz"),
+    ("5.8", "--mhz 5800", "masts: line 3: mhz must be a whole number from 100 to 100000"),
+    ("900", "--mhz 99", "--mhz"),
+    ("900", "--mhz 100001", "--mhz"),
+    ("900", "--mhz 5800.0", "--mhz"),
+    ("900", "--clearance 101", "--clearance"),
+    ("900", "--clearance -1", "--clearance"),
+    ("900", "--clearance 0.6", "--clearance"),
+  )
+
+  with_tool(() => {
+    write_file("masts", "name,x,y,height,range,mhz\nHill,5,5,10,50,5800\nMill,15,5,10,50,{cell}\n")
+    result = run_command("map masts roofs -o out {options}")
+    expect (result.exit_code, result.stdout) == (2, "") and result.stderr.contains(message)
+    expect read_file("out/mast-1.png") is none and read_file("out/poles.csv") is none
+  })
+}
+
+test "--clearance is refused with zones off" with scenarios {
+  with_tool(() => {
+    expect run_command("map masts roofs -o out --clearance 60") == CommandResult {
+      exit_code: 2,
+      stderr: "rooftops: --clearance needs a frequency; give --mhz, or a column called mhz\n",
+    }
+
+    expect read_file("out/mast-1.png") is none and read_file("out/poles.csv") is none
   })
 }
 

@@ -3,7 +3,7 @@ import csv
 import unicode
 import ./grid { Cell, Grid }
 import ./lengths { Height, Point, Range }
-import ./zone { Radio }
+import ./zone { Mhz, Percent, Radio }
 
 // `height` is the antenna's, above the map. It has a `radio` only if zones are on.
 pub data Mast {
@@ -80,12 +80,22 @@ pub fn Mast.reaches(self, point: Point) -> Bool {
 
 pub data Problem { line: Size, message: Text }
 
-pub fn read_masts(text: Str, map: Grid) -> List<Mast> {
+// If zones are on, every mast has a radio.
+pub data Masts { list: List<Mast>, has_zones: Bool }
+
+// `mhz` is for the masts whose rows have none.
+pub fn read_masts(
+  text: Str,
+  map: Grid,
+  mhz: Mhz? = none,
+  clearance: Percent = zone.usual_clearance,
+) -> Masts {
   claim if succeeds {
-    every mast in result { mast.is_on(map) }
+    every mast in result.list { mast.is_on(map) }
   }
 
-  read_rows(text, ["name", "x", "y", "height", "range"], (take name, row) => {
+  wanted = ["name", "x", "y", "height", "range"]
+  (columns, list) = read_rows(text, wanted, optional: ["mhz"], (take name, row) => {
     at = position(row)
     Mast {
       name,
@@ -95,14 +105,17 @@ pub fn read_masts(text: Str, map: Grid) -> List<Mast> {
       height: height(row),
       range: lengths.read_range(field(row, "range"))
         else fail bad_field(row, "range", lengths.range_rule),
+      radio: frequency(row, mhz).map(found => Radio { mhz: found, clearance }),
     }
   })
+
+  Masts { list, has_zones: mhz is not none or columns.has("mhz") }
 }
 
 pub fn read_roofs(text: Str, map: Grid) -> Roofs {
   claim if succeeds { are_placed(result.list, map) }
 
-  rows = read_rows(text, ["name", "x", "y", "height"], (take name, row) => {
+  (_, rows) = read_rows(text, ["name", "x", "y", "height"], optional: [], (take name, row) => {
     at = position(row)
     (name, Roof.on(map, at, height(row)))
   })
@@ -115,16 +128,18 @@ pub fn read_roofs(text: Str, map: Grid) -> Roofs {
 // One row's cells, under their columns' names.
 type Row { columns: [Text], cells: [Text], line: Size }
 
-// Names have to differ, or a customer who was listed twice would be counted twice.
+// Returns the columns' names, and a site for each row. Sites' names have to differ, or a customer
+// who was listed twice would be counted twice.
 fn read_rows<T: Owned>(
   text: Str,
   wanted: [Str],
+  optional: [Str],
   read_row: fn(take Text, Row) -> T fails Problem,
-) -> List<T> {
-  var sites = List<T>(), names = Set<Text>()
+) -> (List<Text>, List<T>) {
+  var columns = List<Text>(), sites = List<T>(), names = Set<Text>()
   {
     var reader = csv.reader(text, ',')
-    columns = read_header(edit reader, wanted)
+    columns = read_header(edit reader, wanted, optional)
     while reader.next() {
       row = Row { columns, cells: reader.row, line: reader.line }
       if row.cells.size != columns.size {
@@ -140,17 +155,23 @@ fn read_rows<T: Owned>(
     fail Problem { line: e.line, message: "{e.kind.message()}" }
   }
 
-  sites
+  (columns, sites)
 }
 
-// Returns the columns' names. Only those that are wanted have to differ.
-fn read_header(edit reader: csv.Reader, wanted: [Str]) -> List<Text> {
+// Returns the columns' names. Only those that are wanted or optional have to differ.
+fn read_header(edit reader: csv.Reader, wanted: [Str], optional: [Str]) -> List<Text> {
   columns = if reader.next() { reader.row.map(column_name) } else { [] }
   for column in wanted {
     match columns.count(name => name == column) {
       0 => fail Problem { line: reader.line, message: "there's no column called {column}" }
       1 => {}
       else => fail csv.ParseError { line: reader.line, kind: :duplicate_column }
+    }
+  }
+
+  for column in optional {
+    if columns.count(name => name == column) > 1 {
+      fail Problem { line: reader.line, message: "there's more than one column called {column}" }
     }
   }
 
@@ -178,4 +199,16 @@ fn coordinate(row: Row, column: Str) -> lengths.Coordinate {
 
 fn height(row: Row) -> Height {
   lengths.read_height(field(row, "height")) else fail bad_field(row, "height", lengths.height_rule)
+}
+
+// Returns none if zones are off.
+fn frequency(row: Row, usual: Mhz?) -> Mhz? {
+  if not row.columns.has("mhz") { return usual }
+  text = field(row, "mhz")
+  if text.is_empty() {
+    return usual else fail Problem { line: row.line, message: "mhz is blank, and there's no --mhz" }
+  }
+
+  number = text.to_int() else fail bad_field(row, "mhz", zone.mhz_rule)
+  Mhz.of(number) else fail bad_field(row, "mhz", zone.mhz_rule)
 }

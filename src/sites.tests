@@ -7,7 +7,7 @@ const map = Grid.of(2, 10 * metre, [0, 0])
 
 test "columns are found by name, and others are ignored" {
   text = "\u{feff}Range, Y ,X,owner,Height,Name\r\n500, 2 ,12.5,Ann,30,\"Mill, east\"\r\n"
-  expect read_masts(text, map) == [
+  expect read_masts(text, map).list == [
     Mast {
       name: "Mill, east",
       at: Point { x: 12_500_000, y: 2 * metre },
@@ -89,7 +89,37 @@ test "a header must have each column once" {
 }
 
 test "a roof at exactly the range is reached, and one a micron further isn't" {
-  mast = read_masts("name,x,y,height,range\na,1,1,5,5\n", map)[0]
+  mast = read_masts("name,x,y,height,range\na,1,1,5,5\n", map).list[0]
   expect mast.reaches(Point { x: 4 * metre, y: -3 * metre })
   expect not mast.reaches(Point { x: 4 * metre + 1, y: -3 * metre })
+}
+
+test "a mast has its own frequency, or else the usual one" {
+  text = "name,x,y,height,range, MHz \na,1,1,5,9,100\nb,1,1,5,9, \nc,1,1,5,9, 100000\n"
+  expect read_masts(text, map, 900, 7).list.map(mast => mast.radio)
+    == [100, 900, 100_000].map(mhz => some(Radio { mhz, clearance: 7 }))
+}
+
+test "zones are on if there's a column or a usual frequency, even with no masts" {
+  (column, usual) = (each("", ",mhz"), each(none, some(900)))
+  expect read_masts("name,x,y,height,range{column}\n", map, usual).has_zones
+    == (column != "" or usual is not none)
+}
+
+test "a bad frequency is refused, though there's a usual one" {
+  cell = each("99", "100001", "-900", "5.8", "5800.0", "6e3", "5800 MHz", "99999999999999999999")
+  expect read_masts("name,x,y,height,range,mhz\na,1,1,5,9,{cell}\n", map, 900) fails Problem {
+    line: 2,
+    message: "mhz must be a whole number from 100 to 100000",
+  }
+}
+
+test "the masts may have only one column of frequencies, and the roofs' are ignored" {
+  text = "name,x,y,height,range,mhz,MHZ\na,1,1,5,9,x,\n"
+  expect read_masts(text, map) fails Problem {
+    line: 1,
+    message: "there's more than one column called mhz",
+  }
+
+  expect read_roofs(text, map) == read_roofs("name,x,y,height\na,1,1,5\n", map)
 }

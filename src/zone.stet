@@ -6,6 +6,9 @@ import ./sight { Ring }
 pub type Mhz = Int where 100 <= it <= 100_000
 pub type Percent = Int where 0 <= it <= 100
 
+pub const mhz_rule = "a whole number from 100 to 100000"
+pub const usual_clearance = 60
+
 // `clearance` is how much of the zone's radius to keep clear.
 pub data Radio { mhz: Mhz, clearance: Percent }
 
