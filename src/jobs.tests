@@ -7,9 +7,18 @@ import ./survey { Rules }
 import ./worlds { Terrain, metre }
 
 // Masts are called M0, M1 and so on, and roofs R0, R1 and so on.
-pub data MastRow { at: Point, height: Int, range: Int }
+pub data MastRow { at: Point, height: Int, range: Int, mhz: Int? = none }
 pub data RoofRow { at: Point, height: Int }
-pub data Job { map: Grid, masts: List<MastRow>, roofs: List<RoofRow>, rules: Rules }
+
+// `mhz` and `clearance` are the options, if they're given.
+pub data Job {
+  map: Grid,
+  masts: List<MastRow>,
+  roofs: List<RoofRow>,
+  rules: Rules,
+  mhz: Int? = none,
+  clearance: Int? = none,
+}
 
 // Ranges overlap, some masts are twins so that they tie, and some roofs are just off the map.
 pub fn random_job(seed: u64, land: Grid, terrain: Terrain) -> Job {
@@ -44,6 +53,23 @@ pub fn random_job(seed: u64, land: Grid, terrain: Terrain) -> Job {
   Job { map, masts, roofs, rules }
 }
 
+// Turns zones on by the option, the column or both.
+pub fn with_zones(take job: Job, seed: u64) -> Job {
+  var rng = random.new(seed)
+  if rng.below(3) > 0 { job.mhz = any_mhz(edit rng) }
+  if rng.below(3) > 0 { job.clearance = rng.below(101) }
+  for edit mast in job.masts {
+    if job.mhz is none or rng.below(3) == 0 { mast.mhz = any_mhz(edit rng) }
+  }
+
+  job
+}
+
+// Most are low, since those have the widest zones.
+fn any_mhz(edit rng: random.Rng) -> Int { 100 + rng.below([10, 1000, 99_901][rng.below(3)]) }
+
+pub fn Job.has_mhz_column(self) -> Bool { @masts.any(mast => mast.mhz is not none) }
+
 // A point that's on the map, or within `margin` of it.
 fn anywhere(map: Grid, margin: Int, edit rng: random.Rng) -> Point {
   Point {
@@ -69,7 +95,8 @@ pub fn Job.map_text(self) -> Text {
 pub fn Job.mast_rows(self) -> List<Text> {
   List.filled_by(@masts.size, i => {
     mast = @masts[i]
-    "M{i},{mast.at.x}e-6,{mast.at.y}e-6,{metres(mast.height)},{mast.range}e-6"
+    row = "M{i},{mast.at.x}e-6,{mast.at.y}e-6,{metres(mast.height)},{mast.range}e-6"
+    if @has_mhz_column() { "{row},{mast.mhz.map(mhz => "{mhz}") else ""}" } else { row }
   })
 }
 
@@ -83,5 +110,8 @@ pub fn Job.roof_rows(self) -> List<Text> {
 pub fn Job.options(self) -> Text {
   (house, flat) = (@rules.house, if @rules.earth is :flat { " --flat" } else { "" })
   heights = "--house {metres(house.height)} --max-pole {metres(house.max_pole)}"
-  "{heights} --fill={worlds.same_fill}e-2 --pixels {@rules.pixels}{flat}"
+  var text = "{heights} --fill={worlds.same_fill}e-2 --pixels {@rules.pixels}{flat}"
+  if @mhz is some(mhz) { text.add(" --mhz {mhz}") }
+  if @clearance is some(percent) { text.add(" --clearance {percent}") }
+  text
 }

@@ -9,6 +9,7 @@ import parallel
 import system
 import ./ascii_grid
 import ./band { House }
+import ./clearance { Detail }
 import ./coverage { Coverage, Lattice, Pixels, Window }
 import ./grid { Grid }
 import ./picture
@@ -102,7 +103,7 @@ fn save(options: Options, name: Str, contents: [u8]) {
 }
 
 // What's kept of a mast's survey once its picture is saved.
-type Kept { links: List<Link>, share: Coverage }
+type Kept { links: List<Link>, details: List<Detail>, share: Coverage }
   claim survey.are_in_order(@links)
 
 // Each core takes a mast at a time, and saves its picture. One that has no mast left joins the
@@ -117,17 +118,20 @@ fn survey_masts(inputs: Inputs, options: Options) -> (Plan, Coverage) {
   cores.fold(
     List.filled_by(inputs.masts.size, number => number),
     :in_order,
-    (Plan.new(roofs.size, house.max_pole), Coverage.empty(Lattice.of(whole, pixels))),
+    (
+      Plan.new(roofs.size, house.max_pole, inputs.has_zones),
+      Coverage.empty(Lattice.of(whole, pixels)),
+    ),
     number => {
       mast = inputs.masts[number]
       found = survey.survey(map, mast, index, rules)
       dots = plan.dots_for(found.links, found.spots, house.max_pole)
       file = picture.draw(map, found.window, found.own, dots, [mast.cell], pixels, sharers)
       save(options, plan.picture_name(number), file)
-      Kept { links: take found.links, share: take found.share }
+      Kept { links: take found.links, details: take found.details, share: take found.share }
     },
     (edit so_far, take kept) => {
-      so_far.0.add(kept.links)
+      so_far.0.add(kept.links, kept.details)
       so_far.1.improve(kept.share)
     },
   )

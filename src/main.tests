@@ -267,8 +267,110 @@ test "with zones, a pole keeps its room over a hill" with scenarios {
   ]
 
   with_tool(() => {
-    _ = run_on(map_with("1000", ["0 10 0"]), ["Hill,500,500,10,5000"], homes, "--flat --mhz 5800")
-    expect best_poles() == "0.00 0.01 3.00 3.01 9.12 9.13"
+    expect run_on(
+      map_with("1000", ["0 10 0"]),
+      ["Hill,500,500,10,5000"],
+      homes,
+      "--flat --mhz 5800",
+    ) == """
+      rank  mast  new  total  alone  picture
+         1  Hill    3      3      3  mast-1.png
+
+      roofs: 1 in_sight, 2 needs_pole, 2 grazing, 1 blocked, 0 out_of_range, 0 off_map
+
+      """
+    expect read_file("out/poles.csv") == """
+      roof,status,best_mast,best_pole,ranked_mast,ranked_pole,bare_pole,obstacle
+      A,in_sight,Hill,0.00,Hill,0.00,0.00,
+      B,needs_pole,Hill,0.01,Hill,0.01,0.00,1000
+      C,needs_pole,Hill,3.00,Hill,3.00,0.00,1000
+      D,grazing,Hill,3.01,,,0.00,1000
+      E,grazing,Hill,9.12,,,3.00,1000
+      F,blocked,Hill,9.13,,,3.01,1000
+
+      """
+  })
+}
+
+test "a mast with a narrower zone may be the best, though it's lower" with scenarios {
+  land = map_with("1000", ["0 10 0 10 0"])
+  both: List<Text> = ["West,500,500,12,5000,900", "East,4500,500,10,5000,"]
+  homes: List<Text> = ["Farm,2500,500,14", "Barn,2500,500,9"]
+  with_tool(() => {
+    expect run_on(land, both, homes, "--flat --mhz 5800", has_mhz: true) == """
+      rank  mast  new  total  alone  picture
+         1  East    1      1      1  mast-2.png
+         2  West    0      1      0  mast-1.png
+
+      roofs: 0 in_sight, 1 needs_pole, 1 grazing, 0 blocked, 0 out_of_range, 0 off_map
+
+      """
+    expect pole_rows()
+      == ["Farm,needs_pole,East,2.12,East,2.12,0.00,1000", "Barn,grazing,East,7.12,,,1.00,1000"]
+  })
+}
+
+test "room is kept at the crossings between steps, on a round earth" with scenarios {
+  land = map_with("500", ["0 0 0 0 0", "0 0 0 0 12", "0 0 0 12 0", "0 0 12 0 0"])
+  homes: List<Text> = ["Farm,2250,750,9", "Barn,2250,1750,5", "Inn,1750,1750,1"]
+  options = "--clearance 100 --max-pole 8"
+  with_tool(() => {
+    expect run_on(land, ["Hill,250,250,20,5000,2400"], homes, options, has_mhz: true) == """
+      rank  mast  new  total  alone  picture
+         1  Hill    2      2      2  mast-1.png
+
+      roofs: 0 in_sight, 2 needs_pole, 1 grazing, 0 blocked, 0 out_of_range, 0 off_map
+
+      """
+    expect pole_rows() == [
+      "Farm,grazing,Hill,10.04,,,0.00,1031",
+      "Barn,needs_pole,Hill,2.82,Hill,2.82,0.00,625",
+      "Inn,needs_pole,Hill,0.63,Hill,0.63,0.00,708",
+    ]
+  })
+}
+
+test "with a clearance of 0, poles are bare, and the new columns and count still appear"
+    with scenarios {
+  land = map_with("12.5", ["0 12 0 16 0 0 0"])
+  homes: List<Text> = ["Farm,56,6,17", "Next,18,6,0", "Far,81,6,5", "Gone,-1,6,5"]
+  with_tool(() => {
+    expect run_on(land, ["Hill,6,6,10,65"], homes, "--flat --mhz 100 --clearance 0") == """
+      rank  mast  new  total  alone  picture
+         1  Hill    2      2      2  mast-1.png
+
+      roofs: 1 in_sight, 1 needs_pole, 0 grazing, 0 blocked, 1 out_of_range, 1 off_map
+
+      """
+    expect pole_rows() == [
+      "Farm,needs_pole,Hill,1.00,Hill,1.00,1.00,13",
+      "Next,in_sight,Hill,0.00,Hill,0.00,0.00,",
+      "Far,out_of_range,,,,,,",
+      "Gone,off_map,,,,,,",
+    ]
+  })
+}
+
+test "a roof is grazing if any mast has a bare pole for it, and not just the best" with scenarios {
+  land = map_with("1000", ["0 10 0 12 0"])
+  both: List<Text> = ["West,500,500,10,5000,900", "East,4500,500,10,5000,60000"]
+  with_tool(() => {
+    expect run_on(land, both, ["Farm,2500,500,9"], "--flat", has_mhz: true) == """
+      rank  mast  new  total  alone  picture
+         1  West    0      0      0  mast-1.png
+         2  East    0      0      0  mast-2.png
+
+      roofs: 0 in_sight, 0 needs_pole, 1 grazing, 0 blocked, 0 out_of_range, 0 off_map
+
+      """
+    expect pole_rows() == ["Farm,grazing,East,6.90,,,5.00,1000"]
+  })
+}
+
+test "a column of frequencies turns zones on, even with no masts" with scenarios {
+  with_tool(() => {
+    expect run_on(map, [], ["Ann,15,5,5"], "--clearance 50", has_mhz: true).contains("0 grazing")
+    expect pole_rows() == ["Ann,out_of_range,,,,,,"]
   })
 }
 
@@ -371,7 +473,8 @@ test "accepted input gives every table and picture, at any size" (
 fn expect_plain_outputs(job: Job) {
   expected = plain_command.outputs(job)
   with_tool(() => {
-    printed = run_on(job.map_text(), job.mast_rows(), job.roof_rows(), job.options())
+    printed =
+      run_on(job.map_text(), job.mast_rows(), job.roof_rows(), job.options(), job.has_mhz_column())
     expect printed.lines().last() == expected.tally
     expect pole_rows() == expected.pole_rows
     expect read_file("out/ranking.csv") == expected.ranking
@@ -397,6 +500,16 @@ test "on hills, every table and picture is the plain version's" (seed: u64, terr
     with scenarios {
   set_time_limit(120s)
   expect_plain_outputs(jobs.random_job(seed, worlds.hilly_world(seed, terrain).map, terrain))
+}
+
+test "with zones, every table and picture is the plain version's" (
+  seed: u64,
+  columns: SmallSide,
+  rows: SmallSide,
+  terrain: Terrain,
+) with scenarios {
+  job = jobs.random_job(seed, random_world(seed, columns, rows, terrain).map, terrain)
+  expect_plain_outputs(jobs.with_zones(job, seed))
 }
 
 test "the typical house is 5 m tall by default" with scenarios {

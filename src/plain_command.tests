@@ -8,6 +8,7 @@ import ./picture { Dot }
 import ./plain
 import ./plain_picture
 import ./sites { Mast }
+import ./zone { Radio }
 
 // `tally` is the last line that's printed, and `pictures` has each file's pixels.
 pub data Outputs {
@@ -18,21 +19,29 @@ pub data Outputs {
 }
 
 // `poles` has a list for each mast, with a pole for each roof that's on the map and in its range.
-type Model { job: read Job, masts: List<Mast>, poles: List<List<Int?>> }
+type Model {
+  job: read Job,
+  masts: List<Mast>,
+  poles: List<List<Int?>>,
+  bare_poles: List<List<Int?>>,
+}
 
 pub fn outputs(job: Job) -> Outputs {
   masts = job.masts.map(row => {
     cell = cell_of(job.map, row.at) else panic("a job's masts are on its map")
-    Mast { name: "", at: row.at, cell, height: row.height, range: row.range }
+    radio = (row.mhz else job.mhz).map(mhz => Radio { mhz, clearance: job.clearance else 60 })
+    Mast { name: "", at: row.at, cell, height: row.height, range: row.range, radio }
   })
 
   poles = masts.map(mast => job.roofs.map(roof => pole_for(job, mast, roof)))
-  model = Model { job, masts, poles }
+  bare_poles =
+    masts.map(mast => job.roofs.map(roof => pole_for(job, Mast { ..mast, radio: none }, roof)))
+  model = Model { job, masts, poles, bare_poles }
   (order, ranking) = model.ranking()
   roofs = numbers(job.roofs.size)
-  counts = ["in_sight", "needs_pole", "blocked", "out_of_range", "off_map"].map(
-    status => "{roofs.count(roof => model.status(roof) == status)} {status}"
-  )
+  var statuses: List<Text> = ["in_sight", "needs_pole", "blocked", "out_of_range", "off_map"]
+  if model.has_zones() { statuses.insert(2, "grazing") }
+  counts = statuses.map(status => "{roofs.count(roof => model.status(roof) == status)} {status}")
   Outputs {
     pole_rows: roofs.map(roof => model.pole_row(roof, order)),
     ranking,
@@ -57,6 +66,16 @@ fn pole_for(job: Job, mast: Mast, roof: RoofRow) -> Int? {
 
 fn Model.serves(self, mast: Int, roof: Int) -> Bool {
   @poles[mast][roof] is some(pole) and pole <= @job.rules.house.max_pole
+}
+
+fn Model.has_zones(self) -> Bool { @job.has_mhz_column() or @job.mhz is not none }
+
+// None of these masts serves the roof, but one would with a bare pole.
+fn Model.is_grazing(self, masts: [Int], roof: Int) -> Bool {
+  not masts.any(mast => @serves(mast, roof))
+    and masts.any(
+      mast => @bare_poles[mast][roof] is some(pole) and pole <= @job.rules.house.max_pole
+    )
 }
 
 // Returns the masts from the first down, and the text of ranking.csv.
@@ -86,13 +105,24 @@ fn Model.status(self, roof: Int) -> Text {
   if cell_of(@job.map, @job.roofs[roof].at) is none { return "off_map" }
   pole = @shortest_pole(roof) else return "out_of_range"
   if pole == 0 { return "in_sight" }
+  if @is_grazing(numbers(@masts.size), roof) { return "grazing" }
   if pole <= @job.rules.house.max_pole { "needs_pole" } else { "blocked" }
 }
 
 fn Model.pole_row(self, roof: Int, order: [Int]) -> Text {
   best = @poles.find_where(poles => poles[roof] is not none and poles[roof] == @shortest_pole(roof))
   ranked = order.first_where(mast => @serves(mast, roof))
-  "R{roof},{@status(roof)},{@offer(best, roof)},{@offer(ranked, roof)}"
+  row = "R{roof},{@status(roof)},{@offer(best, roof)},{@offer(ranked, roof)}"
+  if @has_zones() { "{row},{@in_the_way(best, roof)}" } else { row }
+}
+
+fn Model.in_the_way(self, best: Int?, roof: Int) -> Text {
+  mast = best else return ","
+  (map, row) = (@job.map, @job.roofs[roof])
+  bare = @bare_poles[mast][roof] else panic("the best mast is in range")
+  cell = cell_of(map, row.at) else panic("a roof with a pole is on the map")
+  obstacle = plain.obstacle(map, @masts[mast], cell, row.height, @job.rules.earth is :round)
+  "{bare / 100}.{(bare % 100).zero_pad(2)},{obstacle.map(metres => "{metres}") else ""}"
 }
 
 fn Model.offer(self, chosen: Int?, roof: Int) -> Text {

@@ -2,6 +2,7 @@
 import csv
 import parallel
 import unicode
+import ./clearance { Detail }
 import ./lengths { Height }
 import ./picture { Dot }
 import ./poles_table { Row, Status }
@@ -10,12 +11,16 @@ import ./sites { Mast, Roof, Roofs, Spot }
 import ./survey { Link }
 
 // For each roof, `shortest_poles` has the least that any mast in range needs, even if that's too
-// tall to put up, and `best_masts` has that mast.
+// tall to put up, and `best_masts` has that mast. If zones are on, `best_details` has more about
+// that pole, and `has_bare_sight` says whether any mast's bare pole is within the limit.
 pub type Plan {
   max_pole: Height,
+  has_zones: Bool,
   served: List<List<Served>>,  // for each mast so far
   shortest_poles: List<Int>,
   best_masts: List<Size>,
+  best_details: List<Detail?>,
+  has_bare_sight: List<Bool>,
   surveys: ProofOnly<List<List<Link>>> = proof_only([]),  // all that was added
 }
   claim @surveys.size == @served.size, @best_masts.size == @shortest_poles.size
@@ -48,22 +53,31 @@ spec fn is_shortest(surveys: [List<Link>], roof: Int, mast: Size, pole: Int) -> 
 
 const no_pole = Int.max_value()
 
-pub fn Plan.new(roof_count: Size, max_pole: Height) -> Plan {
+pub fn Plan.new(roof_count: Size, max_pole: Height, has_zones: Bool) -> Plan {
+  zoned_count = if has_zones { roof_count } else { 0 }
   Plan {
     max_pole,
+    has_zones,
     served: [],
     shortest_poles: List.filled(roof_count, no_pole),
     best_masts: List.filled(roof_count, 0),
+    best_details: List<Detail?>.filled(zoned_count, none),
+    has_bare_sight: List.filled(zoned_count, false),
   }
 }
 
 // Takes the next mast's links. If two masts need the same pole, the earlier one keeps the roof.
-pub fn Plan.add(edit self, links: [Link]) {
+pub fn Plan.add(edit self, links: [Link], details: [Detail]) {
   proved require survey.are_in_order(links)
   claim @surveys == old @surveys + [links]
 
   (mast, max_pole) = (@served.size, @max_pole)
   keep_shorter(edit @best_masts, edit @shortest_poles, mast, links)
+  for i, detail in details {
+    roof = links[i].roof
+    if @best_masts[roof] == mast { @best_details[roof] = detail }
+    if allows(max_pole, detail.bare_pole) { @has_bare_sight[roof] = true }
+  }
 
   @served.push(served_by(links, max_pole))
   @surveys = proof_only(@surveys + [links])
@@ -132,13 +146,15 @@ pub fn picture_name(mast: Size) -> Text { "mast-{mast + 1}.png" }
 
 pub fn Plan.ranking(self) -> Ranking { ranking.rank(@served, @best_masts.size) }
 
-fn Plan.status(self, roof: Roof, shortest: Offer?) -> Status {
-  if roof.spot is none { return :off_map }
-  offer = shortest else return :out_of_range
+fn Plan.status(self, roofs: [Roof], index: Size) -> Status {
+  if roofs[index].spot is none { return :off_map }
+  offer = @shortest(index) else return :out_of_range
   if offer.pole == 0 {
     :in_sight
   } else if allows(@max_pole, offer.pole) {
     :needs_pole
+  } else if @has_zones and @has_bare_sight[index] {
+    :grazing
   } else {
     :blocked
   }
@@ -155,16 +171,20 @@ pub fn Plan.write_poles<E>(
   roofs: Roofs,
   add: fn([u8]) fails E,
 ) {
-  table = poles_table.Table.new(masts)
-  add(poles_table.header)
+  table = poles_table.Table.new(masts, @has_zones)
+  add(table.header())
   for start in 0..roofs.list.size by batch_rows {
     end = min(start + batch_rows, roofs.list.size)
     pieces = parallel.filled_by((end - start).ceil_div(piece_rows), piece => {
       from = start + piece * piece_rows
       table.text(from, min(from + piece_rows, end), index => {
-        best = @shortest(index)
-        status = @status(roofs.list[index], best)
-        Row { roof: roofs.name(index), status, best, ranked: ranked.offers[index] }
+        Row {
+          roof: roofs.name(index),
+          status: @status(roofs.list, index),
+          best: @shortest(index),
+          ranked: ranked.offers[index],
+          detail: if @has_zones { @best_details[index] } else { none },
+        }
       })
     })
 
@@ -199,8 +219,9 @@ pub fn Plan.ranking_csv(self, ranked: Ranking, masts: [Mast]) -> Text {
 // The ranking, and how many roofs have each status, for the terminal.
 pub fn Plan.summary(self, ranked: Ranking, masts: [Mast], roofs: [Roof]) -> Text {
   var counts = Status.all.map(_ => 0)
-  for index, roof in roofs { counts[Int(@status(roof, @shortest(index)))] += 1 }
-  tally = Status.all.map(status => "{counts[Int(status)]} {status.name}").join(", ")
+  for index in 0..roofs.size { counts[Int(@status(roofs, index))] += 1 }
+  shown = Status.all.filter(status => @has_zones or status is not :grazing)
+  tally = shown.map(status => "{counts[Int(status)]} {status.name}").join(", ")
   rows = @ranking_rows(ranked, masts)
   "{unicode.format_table(rows, [:right, :left, :right, :right, :right])}\nroofs: {tally}\n"
 }

@@ -1,27 +1,32 @@
 // The text of poles.csv, which has a row for each roof.
 import csv
+import ./clearance { Detail }
 import ./lengths { metres }
 import ./ranking { Offer }
 import ./sites { Mast }
 
-pub type Status = in_sight | needs_pole | blocked | out_of_range | off_map
+pub type Status = in_sight | needs_pole | grazing | blocked | out_of_range | off_map
 
-pub data Row { roof: Str, status: Status, best: Offer?, ranked: Offer? }
-
-pub const header = "roof,status,best_mast,best_pole,ranked_mast,ranked_pole\n"
+// `detail` is about the best mast, and is only written if zones are on.
+pub data Row { roof: Str, status: Status, best: Offer?, ranked: Offer?, detail: Detail? }
 
 // The masts, and whether all of their names can be written as they are.
-pub type Table { masts: [Mast], are_masts_bare: Bool }
+pub type Table { masts: [Mast], are_masts_bare: Bool, has_zones: Bool }
 
-pub fn Table.new(masts: [Mast]) -> Table {
-  Table { masts, are_masts_bare: are_bare(0, masts.size, mast => masts[mast].name[..]) }
+pub fn Table.new(masts: [Mast], has_zones: Bool) -> Table {
+  Table { masts, are_masts_bare: are_bare(0, masts.size, mast => masts[mast].name[..]), has_zones }
+}
+
+pub fn Table.header(self) -> Text {
+  last_columns = if @has_zones { ",bare_pole,obstacle" } else { "" }
+  "roof,status,best_mast,best_pole,ranked_mast,ranked_pole{last_columns}\n"
 }
 
 // Returns the rows from `from` to `to`. Unless a name needs quotes, or could be taken for a
 // formula, the cells are simply joined.
 pub fn Table.text(self, from: Size, to: Size, row_at: fn(Size) -> Row) -> Text {
   if not (@are_masts_bare and are_bare(from, to, index => row_at(index).roof)) {
-    return escaped_text(from, to, @masts, row_at)
+    return @escaped_text(from, to, row_at)
   }
 
   var out = ""
@@ -37,6 +42,10 @@ pub fn Table.text(self, from: Size, to: Size, row_at: fn(Size) -> Row) -> Text {
       } else {
         out.add(",,")
       }
+    }
+
+    if @has_zones {
+      for cell in detail_cells(row.detail) { out.add(",{cell}") }
     }
 
     out.push('\n')
@@ -60,14 +69,18 @@ inline fn are_bare(from: Size, to: Size, name_at: fn(Size) -> Str) -> Bool {
   out.take_text().size == size
 }
 
-fn escaped_text(from: Size, to: Size, masts: [Mast], row_at: fn(Size) -> Row) -> Text {
+fn Table.escaped_text(self, from: Size, to: Size, row_at: fn(Size) -> Row) -> Text {
   var out = csv.Writer.for_people(',', line_ending: :lf)
   for index in from..to {
     row = row_at(index)
     out.write_cell(row.roof)
     out.write_cell(row.status.name)
-    write_offer(edit out, row.best, masts)
-    write_offer(edit out, row.ranked, masts)
+    write_offer(edit out, row.best, @masts)
+    write_offer(edit out, row.ranked, @masts)
+    if @has_zones {
+      for cell in detail_cells(row.detail) { out.write_cell(cell) }
+    }
+
     out.end_row()
   }
 
@@ -82,4 +95,9 @@ fn write_offer(edit out: csv.Writer, offer: Offer?, masts: [Mast]) {
     out.write_cell("")
     out.write_cell("")
   }
+}
+
+fn detail_cells(detail: Detail?) -> [Text; 2] {
+  found = detail else return ["", ""]
+  [metres(found.bare_pole), if found.obstacle is some(distance) { "{distance}" } else { "" }]
 }

@@ -3,14 +3,23 @@ import ./worlds { map_of, mast_at }
 fn expect_same(name: Str, pole: Size) {
   mast = mast_at(map_of(1, 1, [0]), 0, 0, 0)
   masts = [mast, Mast { ..mast, name }]
+  detail = Detail { bare_pole: pole / 2, obstacle: if pole % 3 == 0 { none } else { pole } }
   rows = [
-    Row { roof: name, status: :blocked, best: Offer { mast: 0, pole }, ranked: none },
-    Row { roof: "Ann", status: :in_sight, best: none, ranked: Offer { mast: 1, pole } },
+    Row { roof: name, status: :blocked, best: Offer { mast: 0, pole }, ranked: none, detail },
+    Row {
+      roof: "Ann",
+      status: :in_sight,
+      best: none,
+      ranked: Offer { mast: 1, pole },
+      detail: none,
+    },
   ]
 
-  for i in 0..2 {
-    expect Table.new(masts).text(i, i + 1, at => rows[at])
-      == escaped_text(i, i + 1, masts, at => rows[at])
+  for has_zones in [false, true] {
+    table = Table.new(masts, has_zones)
+    for i in 0..2 {
+      expect table.text(i, i + 1, at => rows[at]) == table.escaped_text(i, i + 1, at => rows[at])
+    }
   }
 }
 
