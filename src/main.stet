@@ -125,7 +125,7 @@ fn survey_masts(inputs: Inputs, options: Options) -> (Plan, Coverage) {
     number => {
       mast = inputs.masts[number]
       found = survey.survey(map, mast, index, rules)
-      dots = plan.dots_for(found.links, found.spots, house.max_pole)
+      dots = plan.dots_for(found.links, found.details, found.spots, house.max_pole)
       file = picture.draw(map, found.window, found.own, dots, [mast.cell], pixels, sharers)
       save(options, plan.picture_name(number), file)
       Kept { links: take found.links, details: take found.details, share: take found.share }

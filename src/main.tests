@@ -364,6 +364,11 @@ test "a roof is grazing if any mast has a bare pole for it, and not just the bes
 
       """
     expect pole_rows() == ["Farm,grazing,East,6.90,,,5.00,1000"]
+
+    // A mast's own picture judges by that mast alone.
+    expect dots_in("mast-1.png") == [(2, 0, :purple)] and dots_in("mast-2.png") == [(-2, 0, :red)]
+    whole = read_file_bytes("out/coverage.png") else panic("it wasn't written")
+    expect seen.top_colors(whole)[2] == [160, 32, 200]
   })
 }
 

@@ -5,11 +5,17 @@ import ./grid { Cell, Grid }
 import ./png { Color, Painter, strip_rows }
 import ./relief { Level, Relief, light_levels }
 
-// There's one for each roof, so they're kept small.
-pub type Dot { column: i32, row: i32, pub readonly is_served: Bool }
+pub table Service | ink: Ink {
+  served          | :served
+  grazing         | :grazing
+  unserved        | :unserved
+}
 
-pub inline fn Dot.new(cell: Cell, is_served: Bool) -> Dot {
-  Dot { column: i32(cell.column), row: i32(cell.row), is_served }
+// There's one for each roof, so they're kept small.
+pub type Dot { column: i32, row: i32, pub readonly service: Service }
+
+pub inline fn Dot.new(cell: Cell, service: Service) -> Dot {
+  Dot { column: i32(cell.column), row: i32(cell.row), service }
 }
 
 pub inline fn Dot.cell(self) -> Cell { Cell { column: @column, row: @row } }
@@ -24,11 +30,12 @@ table tint(shade: Shade) -> Color {
   :in_sight     => [104, 196, 128]
 }
 
-table Ink  | color: Color {
-  served   | [16, 72, 200]
-  unserved | [212, 32, 40]
-  mast     | [0, 0, 0]
-  outline  | [255, 255, 255]
+pub table Ink | color: Color {
+  served      | [16, 72, 200]
+  unserved    | [212, 32, 40]
+  mast        | [0, 0, 0]
+  outline     | [255, 255, 255]
+  grazing     | [160, 32, 200]
 }
 
 // The palette has each shade at each level of light, and then the inks.
@@ -77,7 +84,11 @@ pub fn draw(
   sharers: Size,
 ) -> List<u8> {
   layout = Layout.of(window, dots, masts, longest)
-  png.encode(Brush.new(map, covered, layout), layout.width, layout.height, palette, sharers)
+
+  // The last ink is left out unless it's used, so that it changes no file of a run with zones off.
+  has_grazing = dots.any(dot => dot.service is :grazing)
+  colors = palette[..Int(Ink.grazing.pixel()) + Int(has_grazing)]
+  png.encode(Brush.new(map, covered, layout), layout.width, layout.height, colors, sharers)
 }
 
 fn Layout.of(window: Window, dots: [Dot], masts: [Cell], longest: Pixels) -> Layout {
@@ -90,8 +101,7 @@ fn Layout.of(window: Window, dots: [Dot], masts: [Cell], longest: Pixels) -> Lay
   // Dots get smaller as they get more numerous, so that they don't hide the map.
   radius = min((width * height / (200 * max(dots.size, 1))).isqrt(), max_radius)
   var layout = Layout { window, zoom, shrink, width, height, radius }
-  var marks =
-    dots.map(dot => layout.mark(dot.cell(), if dot.is_served { :served } else { :unserved }))
+  var marks = dots.map(dot => layout.mark(dot.cell(), dot.service.ink))
   for cell in masts {
     marks.extend([layout.mark(cell, :outline), layout.mark(cell, :mast)])
   }
@@ -110,7 +120,7 @@ inline fn Layout.pixel(self, cells: Size) -> u16 {
 
 // How far a mark reaches above and below its center. That's also a triangle's size.
 inline fn Layout.extent(self, ink: Ink) -> (Size, Size) {
-  if ink is :served | :unserved {
+  if ink is :served | :unserved | :grazing {
     (@radius, @radius)
   } else if ink is :mast {
     (9, 4)

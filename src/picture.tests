@@ -56,7 +56,7 @@ test "every pixel is the plain version's" (seed: u64, terrain: Terrain, size: u8
     row: window.top + rng.below(window.rows),
   })
 
-  dots = cells[2..].map(cell => Dot(cell, rng.below(2) == 0))
+  dots = cells[2..].map(cell => Dot(cell, Service.all[rng.below(3)]))
   expect Picture.of(map, window, covered, dots, cells[..2], longest).pixels
     == plain_picture.pixels(map, window, covered, dots, cells[..2], longest)
 }
@@ -77,7 +77,7 @@ test "a slope that faces the light is brighter than one that faces away" {
 
 test "roofs and masts are marked in the middle of their cells" {
   map = level_map(6, 1)
-  dots = [Dot(Cell { column: 0, row: 0 }, true), Dot(Cell { column: 2, row: 0 }, false)]
+  dots = [Dot(Cell { column: 0, row: 0 }, :served), Dot(Cell { column: 2, row: 0 }, :unserved)]
   picture = bare(map, Window.whole(map), dots, [Cell { column: 5, row: 0 }], 96)
   expect [8, 40, 88].map(x => picture.pixels[8 * 96 + x])
     == [Ink.served, Ink.unserved, Ink.mast].map(ink => ink.pixel())
@@ -92,7 +92,7 @@ test "a picture fits its limit, wherever the marks are" (
   map = level_map(columns, rows)
   cell = Cell { column: Int(at) % columns, row: Int(at) / columns % rows }
   longest = Int(size) / 4 + 1
-  picture = bare(map, Window.whole(map), [Dot(cell, true)], [cell], longest)
+  picture = bare(map, Window.whole(map), [Dot(cell, :served)], [cell], longest)
   expect 1 <= picture.width <= longest and 1 <= picture.height <= longest
   expect picture.pixels.has(Ink.mast.pixel())
 }
@@ -105,7 +105,7 @@ test "a dot is on its own cell, however the window is enlarged or reduced" (
 ) {
   window = Window { left: 3, top: 5, columns, rows }
   (east, south) = (Int(at) % columns, Int(at) / columns % rows)
-  dot = Dot(Cell { column: 3 + east, row: 5 + south }, true)
+  dot = Dot(Cell { column: 3 + east, row: 5 + south }, :served)
   picture = bare(level_map(25, 25), window, [dot], [], Int(size) / 4 + 1)
 
   var nearest = Int.max_value()
@@ -123,4 +123,12 @@ test "a dot is on its own cell, however the window is enlarged or reduced" (
 fn Picture.gap(self, pixel: Int, cell: Int) -> Int {
   first = cell / @shrink * @zoom
   max(max(first - pixel, pixel - (first + @zoom - 1)), 0)
+}
+
+test "the palette has purple only if a dot is grazing" (service: Service) {
+  (map, cell) = (level_map(1, 1), Cell { column: 0, row: 0 })
+  covered = Coverage.empty(Lattice.of(Window.whole(map), 16))
+  file = draw(map, Window.whole(map), covered, [Dot(cell, service)], [], 16, 1)
+  at = file.find_bytes("PLTE") else panic("it has no palette")
+  expect file.be32(at - 4) == if service is :grazing { 3 * 133 } else { 3 * 132 }
 }

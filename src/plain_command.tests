@@ -4,7 +4,7 @@ import ./coverage { Coverage, Lattice, ShadeCode, Window }
 import ./grid { Cell, Grid }
 import ./jobs { Job, RoofRow }
 import ./lengths { Point }
-import ./picture { Dot }
+import ./picture { Dot, Service }
 import ./plain
 import ./plain_picture
 import ./sites { Mast }
@@ -148,6 +148,11 @@ fn Model.pictures(self) -> Map<Text, List<u8>> {
   pictures
 }
 
+fn Model.service(self, masts: [Int], roof: Int) -> Service {
+  if @is_grazing(masts, roof) { return :grazing }
+  if masts.any(mast => @serves(mast, roof)) { :served } else { :unserved }
+}
+
 // Each cell has the best shade that any of these masts gives it.
 fn Model.picture(self, window: Window, masts: [Int], roofs: [Int]) -> List<u8> {
   (map, rules) = (@job.map, @job.rules)
@@ -165,7 +170,7 @@ fn Model.picture(self, window: Window, masts: [Int], roofs: [Int]) -> List<u8> {
   }
 
   dots = roofs.filter_map(roof => {
-    cell_of(map, @job.roofs[roof].at).map(cell => Dot(cell, masts.any(mast => @serves(mast, roof))))
+    cell_of(map, @job.roofs[roof].at).map(cell => Dot(cell, @service(masts, roof)))
   })
 
   cells = masts.map(mast => @masts[mast].cell)

@@ -36,9 +36,15 @@ pub fn pixels(
 
   radius = min((width * height / (200 * max(dots.size, 1))).isqrt(), 3)
   for dot in dots {
+    ink: u8 = match dot.service {
+      :served => 128
+      :unserved => 129
+      :grazing => 132
+    }
+
     for down in -radius..=radius {
       half = (radius * radius + radius - down * down).isqrt()
-      canvas.draw_line(dot.cell(), down, half, if dot.is_served { 128 } else { 129 })
+      canvas.draw_line(dot.cell(), down, half, ink)
     }
   }
 

@@ -4,7 +4,7 @@ import parallel
 import unicode
 import ./clearance { Detail }
 import ./lengths { Height }
-import ./picture { Dot }
+import ./picture { Dot, Service }
 import ./poles_table { Row, Status }
 import ./ranking { Offer, Ranking, Served }
 import ./sites { Mast, Roof, Roofs, Spot }
@@ -125,8 +125,15 @@ inline fn Plan.shortest(self, roof: Size) -> Offer? {
 fn allows(max_pole: Height, pole: Size) -> Bool { pole <= max_pole }
 
 // The roofs in one mast's range, for its picture.
-pub fn dots_for(links: [Link], spots: [Spot], max_pole: Height) -> List<Dot> {
-  List.filled_by(links.size, i => Dot(spots[i].cell(), allows(max_pole, links[i].pole)))
+pub fn dots_for(links: [Link], details: [Detail], spots: [Spot], max_pole: Height) -> List<Dot> {
+  List.filled_by(links.size, i => {
+    has_bare_sight = details.get(i) is some(detail) and allows(max_pole, detail.bare_pole)
+    Dot(spots[i].cell(), service(allows(max_pole, links[i].pole), has_bare_sight))
+  })
+}
+
+inline fn service(is_served: Bool, has_bare_sight: Bool) -> Service {
+  if is_served { :served } else if has_bare_sight { :grazing } else { :unserved }
 }
 
 // Every roof on the map, for the picture of all the masts.
@@ -135,7 +142,8 @@ pub fn Plan.all_dots(self, roofs: [Roof]) -> List<Dot> {
   dots.reserve_exact(roofs.size)
   for index, roof in roofs {
     cell = (roof.spot else continue).cell()
-    dots.push(Dot(cell, @shortest(index) is some(offer) and allows(@max_pole, offer.pole)))
+    is_served = @shortest(index) is some(offer) and allows(@max_pole, offer.pole)
+    dots.push(Dot(cell, service(is_served, @has_zones and @has_bare_sight[index])))
   }
 
   dots

@@ -5,7 +5,7 @@ import ./png { Color }
 // A small map's cells are enlarged to this many pixels.
 const zoom = 16
 
-pub type DotColor = blue | red
+pub type DotColor = blue | purple | red
 
 // How many cells east and south of the mast's triangle a dot is.
 pub type SeenDot = (Int, Int, DotColor)
@@ -57,6 +57,7 @@ pub fn dots(file: [u8]) -> List<SeenDot> {
       match image.color_in_middle(column, row) {
         [0, 0, 0] => masts.push((column, row))
         [16, 72, 200] => found.push((column, row, :blue))
+        [160, 32, 200] => found.push((column, row, :purple))
         [212, 32, 40] => found.push((column, row, :red))
         else => {}
       }
