@@ -35,6 +35,13 @@ pub fn Zone.room(self, step: Size) -> Size {
   )
 }
 
+// The most room that any step from `first` to `last` has, which is at the nearest to the middle.
+pub fn Zone.most_room(self, first: Size, last: Size) -> Size {
+  require first <= last <= @steps
+
+  @room((@steps / 2).clamp(first, last))
+}
+
 // How far a step is from the roof, rounded up to a whole metre.
 pub fn Zone.metres_from_roof(self, step: Size) -> Size {
   require step <= @steps
