@@ -2,19 +2,39 @@
 // horizons, tiles or wedges.
 import ./band { House }
 import ./coverage { Shade }
+import ./fresnel { Fresnel, is_no_wider }
 import ./grid { Cell, Grid }
 import ./lengths { Height }
 import ./rays { Octant }
 import ./sight { parts }
 import ./sites { Mast, Spot }
 import ./view { Earth }
+import ./zone { Radio }
 
-// One octant of the map, as seen from an antenna that's this many centimetres above sea level.
-pub spec data Outlook { map: Grid, origin: Cell, antenna: Int, earth: Earth, octant: Octant }
+// One octant of the map, as seen from an antenna that's this many centimetres above sea level. With
+// a `zone`, it's the map as it counts for one roof.
+pub spec data Outlook {
+  map: Grid,
+  origin: Cell,
+  antenna: Int,
+  earth: Earth,
+  octant: Octant,
+  zone: Fresnel? = none,
+}
 
 pub spec fn Outlook.of(map: Grid, mast: Mast, earth: Earth, octant: Octant) -> Outlook {
   antenna = map.height(mast.cell.column, mast.cell.row) + mast.height
   Outlook { map, origin: mast.cell, antenna, earth, octant }
+}
+
+// The outlook for a link to a roof in this cell.
+pub spec fn Outlook.toward(self, cell: Cell, radio: Radio?) -> Outlook {
+  tuned = radio else return Outlook { ..self, zone: none }
+  Outlook { ..self, zone: Fresnel.of(tuned, @ring_of(cell), @across_of(cell), @map.cell_size) }
+}
+
+pub spec fn Outlook.room(self, ring: Int) -> Int {
+  if @zone is some(link) { link.room(ring) } else { 0 }
 }
 
 // In centimetres: the distance squared, over the diameter of an earth of 4/3 the true radius.
@@ -53,7 +73,7 @@ pub spec fn Outlook.offset(self, elevation: Int, ring: Int, across: Int) -> Int 
 pub spec fn Outlook.ground(self, ring: Int, across: Int) -> Int {
   opaque
 
-  @offset(@map.height(@column(ring, across), @row(ring, across)), ring, across)
+  @offset(@map.height(@column(ring, across), @row(ring, across)), ring, across) + @room(ring)
 }
 
 // A ray crosses a ring between this cell and the next.
@@ -131,7 +151,48 @@ pub spec fn Outlook.is_pole_at(self, spot: Spot, pole: Int) -> Bool {
 // Nothing stands between a mast and its own cell.
 pub spec fn is_pole_for(map: Grid, mast: Mast, earth: Earth, spot: Spot, pole: Int) -> Bool {
   if spot.cell() == mast.cell { return pole == 0 }
-  any octant: Octant { Outlook.of(map, mast, earth, octant).is_pole_at(spot, pole) }
+  any octant: Octant {
+    Outlook.of(map, mast, earth, octant).toward(spot.cell(), mast.radio).is_pole_at(spot, pole)
+  }
+}
+
+// This step stops a point from seeing the antenna, and no later one does.
+pub spec fn Outlook.is_last_stop(self, ray: Int, step: Int, ring: Int, top: Int) -> Bool {
+  opaque
+
+  claim if result { 1 <= step < ring }
+
+  1 <= step < ring
+    and not @clears(ray, step, ring, top)
+    and every later in step + 1..ring { @clears(ray, later, ring, top) }
+}
+
+// Whether the last step that would stop a shorter pole is this many metres from the roof.
+pub spec fn Outlook.is_obstacle_at(self, spot: Spot, pole: Int, metres: Int) -> Bool {
+  (ring, across) = (@ring_of(spot.cell()), @across_of(spot.cell()))
+  shorter = @offset(spot.top, ring, across) + pole - 1
+  @has(spot.cell()) and @zone is some(link) and any step in 1..ring {
+    @is_last_stop(rays.ray_of(ring, across), step, ring, shorter)
+      and metres == link.metres_from_roof(step)
+  }
+}
+
+// A roof has an obstacle just if it needs a pole.
+pub spec fn is_obstacle_for(
+  map: Grid,
+  mast: Mast,
+  earth: Earth,
+  spot: Spot,
+  pole: Int,
+  obstacle: Size?,
+) -> Bool {
+  opaque
+
+  metres = obstacle else return pole == 0
+  pole > 0 and any octant: Octant {
+    land = Outlook.of(map, mast, earth, octant).toward(spot.cell(), mast.radio)
+    land.is_obstacle_at(spot, pole, metres)
+  }
 }
 
 // The shade of a cell that's in range, for a house of this height.
@@ -228,7 +289,7 @@ proof fn raising_keeps_sight(low: Outlook, lift: Int, ray: Int, ring: Int, top: 
   }
 }
 
-proof fn raising_keeps_clear(
+pub proof fn raising_keeps_clear(
   low: Outlook,
   lift: Int,
   ray: Int,
@@ -255,23 +316,130 @@ proof fn raising_keeps_clear(
   }
 }
 
-// Raising the antenna by `lift` lowers a roof's top by as much.
-proof fn raising_shortens_poles(
-  low: Outlook,
-  lift: Int,
+// A roof's pole that sees an antenna still does if its zone is narrowed, or left out.
+pub proof fn less_room_keeps_sight(
+  land: Outlook,
+  radio: Radio?,
+  narrower: Radio?,
+  spot: Spot,
+  pole: Int,
+) {
+  spec ring = land.ring_of(spot.cell())
+  spec ray = rays.ray_of(ring, land.across_of(spot.cell()))
+  spec top = land.offset(spot.top, ring, land.across_of(spot.cell())) + pole
+  spec wide = land.toward(spot.cell(), radio)
+  spec narrow = land.toward(spot.cell(), narrower)
+
+  require is_no_wider(narrower, radio), wide.sees(ray, ring, top)
+
+  claim narrow.sees(ray, ring, top)
+
+  prove every nearer in 1..ring { narrow.clears(ray, nearer, ring, top) } by {
+    narrowing_adds_no_room(land, spot.cell(), radio, narrower, nearer)
+    narrowing_adds_no_room(land, spot.cell(), radio, narrower, nearer + 1)
+    less_room_keeps_clear(wide, narrow.zone, ray, nearer, ring, top)
+  }
+}
+
+proof fn narrowing_adds_no_room(
+  land: Outlook,
+  cell: Cell,
+  radio: Radio?,
+  narrower: Radio?,
+  step: Int,
+) {
+  spec wide = land.toward(cell, radio)
+  spec narrow = land.toward(cell, narrower)
+
+  require is_no_wider(narrower, radio), 1 <= step <= land.ring_of(cell)
+
+  claim narrow.room(step) <= wide.room(step)
+  claim identical(narrow, Outlook { ..wide, zone: narrow.zone })
+
+  if wide.zone is some(link) and narrower is some(tuned) {
+    fresnel.a_narrower_zone_has_no_more_room(link, tuned, step)
+  }
+}
+
+proof fn less_room_keeps_clear(
+  wide: Outlook,
+  zone: Fresnel?,
   ray: Int,
+  nearer: Int,
   ring: Int,
   top: Int,
+) {
+  spec narrow = Outlook { ..wide, zone }
+
+  require 1 <= nearer < ring
+  require narrow.room(nearer) <= wide.room(nearer), narrow.room(nearer + 1) <= wide.room(nearer + 1)
+  require wide.clears(ray, nearer, ring, top)
+
+  claim narrow.clears(ray, nearer, ring, top)
+
+  (near, far) =
+    (wide.room(nearer) - narrow.room(nearer), wide.room(nearer + 1) - narrow.room(nearer + 1))
+  prove narrow.rise(ray, nearer) == wide.rise(ray, nearer) - near * parts
+  prove every from in 0..nearer + 3 {
+    every to in from - 1..from + 2 { narrow.clears_line(ray, nearer, from, to, ring, top) }
+  } by {
+    (height, distance) = wide.crossing(ray, nearer, from, to)
+    sunk = near * aside(ray, nearer + 1, to).abs() + far * aside(ray, nearer, from).abs()
+    prove narrow.crossing(ray, nearer, from, to) == (height - sunk, distance)
+    prove sunk * ring >= 0
+  }
+}
+
+// Raising the antenna by `lift` lowers a roof's top by as much.
+proof fn improving_shortens_poles(
+  low: Outlook,
+  lift: Int,
+  radio: Radio?,
+  narrower: Radio?,
+  spot: Spot,
   before: Int,
   after: Int,
 ) {
-  require lift >= 0, low.is_pole(ray, ring, top, before)
-  require Outlook { ..low, antenna: low.antenna + lift }.is_pole(ray, ring, top - lift, after)
+  spec high = Outlook { ..low, antenna: low.antenna + lift }
+
+  require lift >= 0, is_no_wider(narrower, radio)
+  require low.toward(spot.cell(), radio).is_pole_at(spot, before)
+  require high.toward(spot.cell(), narrower).is_pole_at(spot, after)
+
   claim after <= before
 
+  (ring, across) = (low.ring_of(spot.cell()), low.across_of(spot.cell()))
+  (ray, top) = (rays.ray_of(ring, across), low.offset(spot.top, ring, across))
+  narrow = low.toward(spot.cell(), narrower)
+  a_zone_moves_no_roof(low, radio, spot, before)
+  a_zone_moves_no_roof(high, narrower, spot, after)
+  prove identical(high.toward(spot.cell(), narrower), Outlook {
+    ..narrow,
+    antenna: narrow.antenna + lift,
+  })
+
   if after > before {
-    raising_keeps_sight(low, lift, ray, ring, top + before, top + after - 1)
+    less_room_keeps_sight(low, radio, narrower, spot, before)
+    raising_keeps_sight(narrow, lift, ray, ring, top + before, top + after - 1)
   }
+}
+
+// A roof's ray and its top are the same with any zone.
+pub proof fn a_zone_moves_no_roof(land: Outlook, radio: Radio?, spot: Spot, pole: Int) {
+  spec zoned = land.toward(spot.cell(), radio)
+  spec ring = land.ring_of(spot.cell())
+  spec across = land.across_of(spot.cell())
+  spec ray = rays.ray_of(ring, across)
+  spec top = land.offset(spot.top, ring, across)
+
+  require zoned.is_pole_at(spot, pole)
+
+  claim land.has(spot.cell()) and pole >= 0 and zoned.sees(ray, ring, top + pole)
+  claim pole == 0 or not zoned.sees(ray, ring, top + pole - 1)
+
+  prove zoned.ring_of(spot.cell()) == ring and zoned.across_of(spot.cell()) == across
+  prove zoned.offset(spot.top, ring, across) == top
+  prove zoned.is_pole(ray, ring, top, pole)
 }
 
 // The octant that has the cell that's this many cells east and south of the mast.
@@ -300,34 +468,36 @@ pub proof fn a_cell_has_one_octant(one: Outlook, other: Outlook, cell: Cell) {
   claim one.octant == other.octant
 }
 
-pub proof fn a_taller_mast_needs_no_taller_pole(
+// With no radio at all, this says that no pole is shorter than the bare one.
+pub proof fn a_better_mast_needs_no_taller_pole(
   map: Grid,
   mast: Mast,
   height: Height,
+  radio: Radio?,
   earth: Earth,
   spot: Spot,
   before: Int,
   after: Int,
 ) {
-  spec raised = Mast { ..mast, height }
+  spec better = Mast { ..mast, height, radio }
 
-  require height >= mast.height
-  require is_pole_for(map, mast, earth, spot, before), is_pole_for(map, raised, earth, spot, after)
+  require height >= mast.height, is_no_wider(radio, mast.radio)
+  require is_pole_for(map, mast, earth, spot, before), is_pole_for(map, better, earth, spot, after)
 
   claim after <= before
 
   prove every one: Octant {
     every other: Octant {
-      if Outlook.of(map, mast, earth, one).is_pole_at(spot, before)
-          and Outlook.of(map, raised, earth, other).is_pole_at(spot, after) {
+      if Outlook.of(map, mast, earth, one).toward(spot.cell(), mast.radio).is_pole_at(spot, before)
+          and Outlook.of(map, better, earth, other)
+            .toward(spot.cell(), radio)
+            .is_pole_at(spot, after) {
         after <= before
       }
     }
   } by {
     low = Outlook.of(map, mast, earth, one)
-    a_cell_has_one_octant(low, Outlook.of(map, raised, earth, other), spot.cell())
-    (ring, across) = (low.ring_of(spot.cell()), low.across_of(spot.cell()))
-    (ray, top) = (rays.ray_of(ring, across), low.offset(spot.top, ring, across))
-    raising_shortens_poles(low, height - mast.height, ray, ring, top, before, after)
+    a_cell_has_one_octant(low, Outlook.of(map, better, earth, other), spot.cell())
+    improving_shortens_poles(low, height - mast.height, mast.radio, radio, spot, before, after)
   }
 }

@@ -26,6 +26,9 @@ pub inline fn Spot.cell(self) -> Cell { Cell { column: @column, row: @row } }
 // A roof that's off the map has no spot.
 pub data Roof { at: Point, spot: Spot? }
 
+// The mast as it would be with zones off.
+pub spec fn Mast.bare(self) -> Mast { Mast { ..self, radio: none } }
+
 pub spec fn Mast.is_on(self, map: Grid) -> Bool { map.has_in(@cell, @at) }
 
 // A roof has a spot just if it's on the map. That's in the cell that has it, and not underground.

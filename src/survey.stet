@@ -6,6 +6,7 @@ import ./band { House }
 import ./chart { Chart }
 import ./clearance { Detail }
 import ./coverage { Coverage, Lattice, Pixels, Window }
+import ./fresnel { is_no_wider }
 import ./grid { Grid }
 import ./lengths { Height, Point }
 import ./outlook
@@ -32,7 +33,8 @@ pub spec fn are_in_order(links: [Link]) -> Bool {
 }
 
 // There's one link for each roof that's on the map and in range, and none for any other. Its pole
-// clears all the ground on the roof's ray, and one a centimetre shorter wouldn't.
+// clears all the ground on the roof's ray, with any room that the mast's radio needs, and one a
+// centimetre shorter wouldn't.
 pub spec fn are_links_for(
   map: Grid,
   mast: Mast,
@@ -116,6 +118,10 @@ pub fn survey(
   claim are_links_for(map, mast, rules.earth, index.roofs, result.links)
   claim result.spots.size == result.links.size
   claim every i, link in result.links { index.roofs.get(link.roof)?.spot == result.spots.get(i) }
+  claim result.details.size == if mast.radio is none { 0 } else { result.links.size }
+  claim every i, detail in result.details {
+    detail.is_for(map, mast, rules.earth, result.spots[i], result.links[i].pole)
+  }
 
   // Every cell that a picture shows has the right shade.
   claim result.own.lattice == Lattice.of(result.window, rules.pixels)
@@ -148,16 +154,14 @@ pub fn survey(
   proof wedges_judge_every_roof(view, spots, wedges, findings)
   gather_poles(edit links, findings, view, spots)
   prove every i, link in links {
-    outlook.is_pole_for(map, mast, rules.earth, spots[i], link.pole)
+    outlook.is_pole_for(map, mast.bare(), rules.earth, spots[i], link.pole)
   } by {
     a_view_has_its_masts_outlook(view, mast, spots[i], link.pole)
   }
 
-  details: List<Detail> = if mast.radio is some(radio) {
-    keep_room(edit links, view, radio, spots)
-  } else {
-    []
-  }
+  details = keep_room(edit links, view, mast, spots)
+  prove links.size == in_range.size and every i, roof in in_range { links[i].roof == roof }
+  prove are_links_for(map, mast, rules.earth, index.roofs, links)
 
   own = gather_shades(view, lattices[0], findings, 0, wedges, rules.house)
   share = gather_shades(view, lattices[1], findings, 1, wedges, rules.house)
@@ -247,10 +251,29 @@ fn gather_poles(edit links: [Link], findings: [Findings], _view: View, _spots: [
   }
 }
 
-// Replaces each bare pole with the one that keeps its room.
-fn keep_room(edit links: [Link], view: View, radio: Radio, spots: [Spot]) -> List<Detail> {
-  found =
-    parallel.filled_by(links.size, i => clearance.pole_for(view, radio, spots[i], links[i].pole))
+// If the mast has a radio, replaces each bare pole with the one that keeps its room.
+fn keep_room(edit links: [Link], view: View, mast: Mast, spots: [Spot]) -> List<Detail> {
+  proved require view.is_from(mast), links.size == spots.size
+  proved require every spot in spots { stands_in(view, spot) }
+  proved require every i, link in links {
+    outlook.is_pole_for(view.map, mast.bare(), view.earth, spots[i], link.pole)
+  }
+
+  claim every i, link in links {
+    link.roof == (old links)[i].roof
+      and outlook.is_pole_for(view.map, mast, view.earth, spots[i], link.pole)
+  }
+
+  claim result.size == if mast.radio is none { 0 } else { links.size }
+  claim every i, detail in result {
+    detail.is_for(view.map, mast, view.earth, spots[i], links[i].pole)
+  }
+
+  radio = mast.radio else return []
+  found = parallel.filled_by(
+    links.size,
+    i => clearance.pole_for(view, mast, radio, spots[i], links[i].pole),
+  )
   for i, edit link in links { link.pole = found[i].0 }
   found.map(((_, detail)) => detail)
 }
@@ -288,20 +311,23 @@ fn gather_shades(
   covered
 }
 
-// Raising a mast never loses a roof, or lengthens its pole. The heights may be equal, so the size
-// of the wedges changes no pole either.
+// Raising a mast, raising its frequency, lowering its clearance or turning its zones off never
+// loses a roof, or lengthens its pole. The two masts may be equal, so the size of the wedges
+// changes no pole either.
 pub proof fn raising_a_mast_never_loses_a_roof(
   map: Grid,
   mast: Mast,
   height: Height,
+  radio: Radio?,
   index: RoofIndex,
   rules: Rules,
   work: Size,
   other_work: Size,
 ) {
   require mast.is_on(map), sites.are_placed(index.roofs, map), height >= mast.height
+  require is_no_wider(radio, mast.radio)
 
-  spec raised = Mast { ..mast, height }
+  spec raised = Mast { ..mast, height, radio }
   claim if survey(map, mast, index, rules, work) returns before
       and survey(map, raised, index, rules, other_work) returns after {
     are_no_worse(after.links, before.links)

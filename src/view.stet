@@ -3,6 +3,7 @@ part proofs/view
 
 import ./coverage { Coverage, Lattice, Shade, ShadeCode, Window }
 import ./grid { Cell, Grid }
+import ./horizon { Beside }
 import ./lengths { microns_per_centimetre }
 import ./outlook { Outlook, cell_under, fall }
 import ./peaks { tile_side }
@@ -84,6 +85,10 @@ pub spec fn View.first_shade(self, cell: Cell) -> Shade {
 
 pub spec fn View.outlook(self, octant: Octant) -> Outlook {
   Outlook { map: @map, origin: @origin, antenna: @antenna, earth: @earth, octant }
+}
+
+pub spec fn View.is_from(self, mast: Mast) -> Bool {
+  @origin == mast.cell and @antenna == @map.height(mast.cell.column, mast.cell.row) + mast.height
 }
 
 // Whether a cell is on the map, and near enough that a point in it could be in range.
@@ -274,6 +279,8 @@ pub inline fn View.beside(
   ray: Direction,
   ring: Ring,
 ) -> ([Offset; 3], [Offset; 2]) {
+  claim Beside.of(result.0, result.1) == Beside.ray(@outlook(octant), ray, ring)
+
   cell = (ray * ring) >> sight.part_bits
   near = [
     @ground(octant, ring, cell),

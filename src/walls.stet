@@ -6,6 +6,7 @@ import ./outlook { Outlook, cell_under, distance_squared, is_pole_for }
 import ./rays { Octant }
 import ./sight { parts }
 import ./sites { Mast, Spot }
+import ./zone { Radio }
 
 // Some cells, and a height above sea level that the wall around them is higher than.
 pub spec data Yard { cells: Set<Cell>, level: Int }
@@ -37,11 +38,11 @@ pub proof fn a_wall_hides_a_roof(yard: Yard, map: Grid, mast: Mast, spot: Spot, 
   claim yard.cells.has(spot.cell()) or spot.top + pole > yard.level
 
   prove every octant: Octant {
-    if Outlook.of(map, mast, :flat, octant).is_pole_at(spot, pole)
+    if Outlook.of(map, mast, :flat, octant).toward(spot.cell(), mast.radio).is_pole_at(spot, pole)
         and spot.top + pole <= yard.level {
       yard.cells.has(spot.cell())
     }
   } by {
-    a_roof_in_sight_is_inside(yard, Outlook.of(map, mast, :flat, octant), spot, pole)
+    a_roof_in_sight_is_inside(yard, Outlook.of(map, mast, :flat, octant), mast.radio, spot, pole)
   }
 }

@@ -79,7 +79,7 @@ proof fn the_lines_are_the_crossings(land: Outlook, ray: Int, ring: Int) {
 }
 
 // A point clears all that a ray meets from one ring to the next just when it clears the steepest.
-proof fn the_steepest_decides(land: Outlook, ray: Int, nearer: Int, ring: Int, top: Int) {
+pub proof fn the_steepest_decides(land: Outlook, ray: Int, nearer: Int, ring: Int, top: Int) {
   require 0 <= ray <= parts, nearer >= 1, ring >= 1
   claim land.clears(ray, nearer, ring, top) == not to_ground(land, ray, nearer).hides(top, ring)
 

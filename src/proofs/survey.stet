@@ -142,28 +142,28 @@ proof fn wedges_judge_every_roof(view: View, spots: [Spot], wedges: [Wedge], fin
 }
 
 proof fn a_view_has_its_masts_outlook(view: View, mast: Mast, spot: Spot, pole: Int) {
-  require view.origin == mast.cell,
-    view.antenna == view.map.height(mast.cell.column, mast.cell.row) + mast.height
-  require is_pole_in(view, spot, pole)
-  claim outlook.is_pole_for(view.map, mast, view.earth, spot, pole)
+  require view.is_from(mast), is_pole_in(view, spot, pole)
+  claim outlook.is_pole_for(view.map, mast.bare(), view.earth, spot, pole)
 }
 
-proof fn taller_masts_have_no_worse_links(
+proof fn better_masts_have_no_worse_links(
   map: Grid,
   mast: Mast,
-  taller: Mast,
+  better: Mast,
   earth: Earth,
   roofs: [Roof],
   before: [Link],
   after: [Link],
 ) {
   about are_links_for(map, mast, earth, roofs, before),
-    are_links_for(map, taller, earth, roofs, after)
-  spec height = taller.height
+    are_links_for(map, better, earth, roofs, after)
+  spec height = better.height
+  spec radio = better.radio
 
-  require height >= mast.height, taller == Mast { ..mast, height }
+  require height >= mast.height, is_no_wider(radio, mast.radio)
+  require better == Mast { ..mast, height, radio }
   require are_links_for(map, mast, earth, roofs, before),
-    are_links_for(map, taller, earth, roofs, after)
+    are_links_for(map, better, earth, roofs, after)
 
   claim are_no_worse(after, before)
 
@@ -173,8 +173,8 @@ proof fn taller_masts_have_no_worse_links(
     }
   } by {
     if roofs[link.roof].spot is some(spot) {
-      outlook.a_taller_mast_needs_no_taller_pole(
-        map, mast, height, earth, spot, link.pole, raised.pole,
+      outlook.a_better_mast_needs_no_taller_pole(
+        map, mast, height, radio, earth, spot, link.pole, raised.pole,
       )
     }
   }

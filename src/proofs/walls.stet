@@ -14,6 +14,7 @@ spec fn Yard.suits(self, land: Outlook) -> Bool {
   @encloses(land.map, land.origin)
     and is_on(land.map, land.origin)
     and land.earth is :flat
+    and land.zone is none
     and land.antenna <= @level
 }
 
@@ -35,7 +36,7 @@ spec fn Yard.holds_ray(self, land: Outlook, ray: Int, ring: Int) -> Bool {
 }
 
 proof fn flat_ground(land: Outlook, ring: Int, across: Int) {
-  require land.earth is :flat
+  require land.earth is :flat, land.zone is none
 
   spec cell = cell_at(land, ring, across)
   claim land.ground(ring, across) == land.map.height(cell.column, cell.row) - land.antenna
@@ -167,22 +168,25 @@ proof fn a_ray_stays_in(yard: Yard, land: Outlook, ray: Int, reached: Int, ring:
   }
 }
 
-proof fn a_roof_in_sight_is_inside(yard: Yard, land: Outlook, spot: Spot, pole: Int) {
-  require yard.suits(land), is_on(land.map, spot.cell()), land.is_pole_at(spot, pole)
+proof fn a_roof_in_sight_is_inside(
+  yard: Yard,
+  land: Outlook,
+  radio: Radio?,
+  spot: Spot,
+  pole: Int,
+) {
+  require yard.suits(land), is_on(land.map, spot.cell())
+  require land.toward(spot.cell(), radio).is_pole_at(spot, pole)
   require land.map.height(spot.column, spot.row) <= spot.top, spot.top + pole <= yard.level
   claim yard.cells.has(spot.cell())
 
+  outlook.a_zone_moves_no_roof(land, radio, spot, pole)
   (ring, across) = (land.ring_of(spot.cell()), land.across_of(spot.cell()))
   prove cell_at(land, ring, across) == spot.cell() and ring <= grid.max_side
 
   rays.a_ray_passes_its_cell(land.octant, ring, across)
-  a_ray_stays_in(
-    yard,
-    land,
-    rays.ray_of(ring, across),
-    ring,
-    ring,
-    land.offset(spot.top, ring, across) + pole,
-  )
+  (ray, top) = (rays.ray_of(ring, across), land.offset(spot.top, ring, across) + pole)
+  outlook.less_room_keeps_sight(land, radio, none, spot, pole)
+  a_ray_stays_in(yard, land, ray, ring, ring, top)
   flat_ground(land, ring, across)
 }
