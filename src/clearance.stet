@@ -74,6 +74,7 @@ fn Course.follow(self, bare_pole: Size) -> Need {
   var need = Need { pole: bare_pole, step: none }, skyline = Skyline.new(), near = 1
   widest = @link.most_room(0, @link.steps)
   while near < @link.steps {
+    // The need is right for all the steps so far, including those that were passed over.
     invariant 1 <= near <= @link.steps and @is_need(need, bare_pole, near)
 
     stretch = @view.stretch(@octant, near, @link.steps - 1)
@@ -118,8 +119,6 @@ inline fn Course.cross(
 
   var need = before
   for step in stretch.near..stretch.far + 1 {
-    invariant @is_need(need, _bare_pole, step)
-
     (near, far) = @view.beside(@octant, @ray, step)
     highest = max(max(max(near[0], near[1]), near[2]), max(far[0], far[1]))
     here = Stretch { near: step, far: step }

@@ -54,12 +54,6 @@ pub proof fn a_smaller_fraction_has_no_larger_root(
 ) {
   require numerator <= larger, 0 < smaller <= denominator
   claim root_up(numerator, denominator) <= root_up(larger, smaller)
-
-  (root, other) = (root_up(numerator, denominator), root_up(larger, smaller))
-  if root > other {
-    prove other * other <= (root - 1) * (root - 1)
-    prove other * other * smaller <= (root - 1) * (root - 1) * denominator
-  }
 }
 
 pub proof fn a_narrower_zone_has_no_more_room(wide: Fresnel, radio: Radio, step: Int) {
@@ -72,7 +66,6 @@ pub proof fn a_narrower_zone_has_no_more_room(wide: Fresnel, radio: Radio, step:
   claim narrow.room(step) <= wide.room(step)
 
   prove radio.clearance * radio.clearance <= wide.radio.clearance * wide.radio.clearance
-  prove wide.distance * (step * (wide.steps - step)) >= 0
   a_smaller_fraction_has_no_larger_root(
     narrow.spread(step),
     radio.mhz * 1_000_000 * 100 * wide.steps * wide.steps,

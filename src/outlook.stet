@@ -383,6 +383,7 @@ proof fn less_room_keeps_clear(
   prove every from in 0..nearer + 3 {
     every to in from - 1..from + 2 { narrow.clears_line(ray, nearer, from, to, ring, top) }
   } by {
+    // The crossing sinks, and stays at the same distance.
     (height, distance) = wide.crossing(ray, nearer, from, to)
     sunk = near * aside(ray, nearer + 1, to).abs() + far * aside(ray, nearer, from).abs()
     prove narrow.crossing(ray, nearer, from, to) == (height - sunk, distance)
@@ -413,10 +414,6 @@ proof fn improving_shortens_poles(
   narrow = low.toward(spot.cell(), narrower)
   a_zone_moves_no_roof(low, radio, spot, before)
   a_zone_moves_no_roof(high, narrower, spot, after)
-  prove identical(high.toward(spot.cell(), narrower), Outlook {
-    ..narrow,
-    antenna: narrow.antenna + lift,
-  })
 
   if after > before {
     less_room_keeps_sight(low, radio, narrower, spot, before)
@@ -436,10 +433,6 @@ pub proof fn a_zone_moves_no_roof(land: Outlook, radio: Radio?, spot: Spot, pole
 
   claim land.has(spot.cell()) and pole >= 0 and zoned.sees(ray, ring, top + pole)
   claim pole == 0 or not zoned.sees(ray, ring, top + pole - 1)
-
-  prove zoned.ring_of(spot.cell()) == ring and zoned.across_of(spot.cell()) == across
-  prove zoned.offset(spot.top, ring, across) == top
-  prove zoned.is_pole(ray, ring, top, pole)
 }
 
 // The octant that has the cell that's this many cells east and south of the mast.

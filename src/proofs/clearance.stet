@@ -73,12 +73,6 @@ proof fn a_ray_is_under_its_peak(course: Course, skyline: Skyline, stretch: Stre
   }
 
   claim course.is_under(stretch, peak)
-
-  prove every step in stretch.near..stretch.far + 1 {
-    Beside.ray(course.bare_land(), course.ray, step).highest() <= peak
-  } by {
-    prove first <= cell_under(course.ray, step) < end - 2
-  }
 }
 
 proof fn raised_cells(course: Course, step: Int) {
@@ -144,8 +138,6 @@ proof fn low_ground_changes_nothing(
     course.clears(step, shorter) and course.clears(step, need.pole)
   } by {
     raised_cells(course, step)
-    prove top * step > (peak + room) * course.link.steps
-    prove top * (step + 1) > (peak + room) * course.link.steps
     low_ground_is_cleared(course, step, shorter, peak + room)
     a_taller_pole_clears_too(course, step, shorter, need.pole)
   }
@@ -173,9 +165,6 @@ proof fn taking_a_step(course: Course, need: Need, bare_pole: Int, step: Ring, p
 
   a_taller_pole_clears_too(course, step, pole, need.pole)
   a_taller_pole_clears_too(course, step, pole, max(need.pole - 1, 0))
-  prove every done in 1..step { course.clears(done, after.pole) } by {
-    a_taller_pole_clears_too(course, done, need.pole, after.pole)
-  }
 }
 
 proof fn the_last_need_is_the_roofs(
@@ -216,7 +205,6 @@ proof fn the_last_need_is_the_roofs(
 
   prove course.land().is_pole(course.ray, ring, course.top, need.pole)
   if need.step is some(step) {
-    prove course.land().is_last_stop(course.ray, step, ring, course.top + need.pole - 1)
     the_last_stop_is_the_obstacle(course, spot, mast.radio, need.pole, step)
   }
 }
@@ -234,8 +222,4 @@ proof fn the_last_stop_is_the_obstacle(
   require land.is_last_stop(course.ray, step, course.link.steps, course.top + pole - 1)
 
   claim land.is_obstacle_at(spot, pole, course.link.rule().metres_from_roof(step))
-
-  (ring, across) = (land.ring_of(spot.cell()), land.across_of(spot.cell()))
-  prove ring == course.link.steps and rays.ray_of(ring, across) == course.ray
-  prove land.offset(spot.top, ring, across) == course.top
 }
