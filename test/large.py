@@ -97,6 +97,33 @@ def check_coverage(file, land, masts):
     assert seen >= {1, 3}
 
 
+def check_zones(bare_table, land, masts, roofs):
+    """Compares every roof with the run that had zones off, and follows the rays of some."""
+    start = time.monotonic()
+    files = run("zones", "--mhz", "5800")
+    assert time.monotonic() - start < 30, "zones should add about a second"
+    assert run("zones-one", "--mhz", "5800", threads=1) == files
+    check_png(files["coverage.png"])
+
+    rows, by_name = rows_of(files["poles.csv"]), {mast.name: mast for mast in masts}
+    for row, bare in zip(rows, rows_of(bare_table), strict=True):
+        was_served = bare["status"] in ("in_sight", "needs_pole")
+        assert (row["status"] in ("in_sight", "needs_pole", "grazing")) == was_served, row
+        if row["best_mast"]:
+            poles = row["best_pole"], row["bare_pole"], bare["best_pole"]
+            assert float(poles[0]) >= float(poles[1]) >= float(poles[2]), row
+
+    for status in ("in_sight", "needs_pole", "grazing", "blocked"):
+        sample = [(roof, row) for roof, row in zip(roofs, rows) if row["status"] == status][:10]
+        assert sample, status
+        for roof, row in sample:
+            link = by_name[row["best_mast"]], land.cell(roof), roof.height
+            pole, obstacle = land.pole_and_obstacle(*link, mhz=5800)
+            assert plain.centimetres(row["best_pole"]) == pole, row
+            assert plain.centimetres(row["bare_pole"]) == land.pole(*link), row
+            assert row["obstacle"] == str(obstacle or ""), row
+
+
 def large_map():
     subprocess.run([sys.executable, MAKE, ".", "5000", "8", "50000", "20000"], check=True)
     start = time.monotonic()
@@ -104,7 +131,9 @@ def large_map():
     assert time.monotonic() - start < 30, "25 million cells should take about a second"
     assert run("one", threads=1) == files and run("three", threads=3) == files
     land, masts = plain.Map("map.asc"), plain.read_sites("masts.csv")
-    check_tables(files, land, masts, plain.read_sites("roofs.csv"))
+    roofs = plain.read_sites("roofs.csv")
+    check_tables(files, land, masts, roofs)
+    check_zones(files["poles.csv"], land, masts, roofs)
     check_coverage(files["coverage.png"], land, masts)
     os.remove("map.asc")
 
@@ -136,6 +165,14 @@ def longest_map():
     found = [Fraction(roof["best_pole"]) * 100 for roof in rows_of(files["poles.csv"])]
     assert found == [pole, pole - 2_000_000], found
     check_png(files["coverage.png"])
+
+    # The widest zone, where the first step's room counts 262,143 times over.
+    files = run("long", "--mhz", "100", "--clearance", "100")
+    row = rows_of(files["poles.csv"])[0]
+    room = plain.room(100, 100, int(cell * 100) * (side - 1), 1, side - 1)
+    assert Fraction(row["best_pole"]) * 100 == pole + room * (side - 1), row
+    assert Fraction(row["bare_pole"]) * 100 == pole, row
+    assert int(row["obstacle"]) == math.ceil(cell * (side - 2)), row
 
 
 large_map()

@@ -5,8 +5,10 @@ Every length is in centimetres.
 import array
 import csv
 import functools
+import math
 import pathlib
 from collections import namedtuple
+from fractions import Fraction
 
 Site = namedtuple("Site", "name x y height range")
 
@@ -24,6 +26,16 @@ def read_sites(path):
 @functools.cache
 def read_row(line):
     return array.array("i", map(centimetres, line.split()))
+
+
+def root_up(fraction):
+    return math.isqrt(math.ceil(fraction) - 1) + 1 if fraction else 0
+
+
+def room(mhz, percent, distance, step, steps):
+    wavelength = Fraction("299.792458") / mhz * 100
+    share = Fraction(percent, 100 * steps)
+    return root_up(share**2 * wavelength * distance * step * (steps - step))
 
 
 class Map:
@@ -46,25 +58,32 @@ class Map:
         return (cells * self.cell_size) ** 2 // (2 * 849_466_700)
 
     def pole(self, mast, cell, height):
+        return self.pole_and_obstacle(mast, cell, height)[0]
+
+    def pole_and_obstacle(self, mast, cell, height, mhz=None):
+        """The obstacle is in metres from the roof, or None."""
         column, row = self.cell(mast)
         antenna = self.height(column, row) + mast.height
         east, south = cell[0] - column, cell[1] - row
         aside, far = sorted([abs(east), abs(south)])
         if far == 0:
-            return 0
+            return 0, None
+
+        distance = root_up((east**2 + south**2) * self.cell_size**2)
+        rooms = [room(mhz, 60, distance, step, far) if mhz else 0 for step in range(far + 1)]
 
         def ground(step, beside):
             x, y = (step, beside) if abs(east) >= abs(south) else (beside, step)
             found = self.height(column + (x if east > 0 else -x), row + (y if south > 0 else -y))
-            return found - antenna - self.drop(x) - self.drop(y)
+            return found - antenna - self.drop(x) - self.drop(y) + rooms[step]
 
         count = 1 << (far - 1).bit_length()
         slant = (2 * aside * count + far) // (2 * far)
-        top, needed = ground(far, aside) + height, 0
+        top, needed = ground(far, aside) + height, [0] * far
         for step in range(1, far):
             beside, part = divmod(slant * step, count)
             rise = ground(step, beside) * (count - part) + ground(step, beside + 1) * part
-            needed = max(needed, -(-rise * far // (count * step)) - top)
+            needed[step] = max(needed[step], -(-rise * far // (count * step)) - top)
 
         # Lines through cells' centers go `turn` cells aside at each step. The one that starts
         # `start` cells aside from the mast meets the ray after start * count / closing steps.
@@ -74,9 +93,12 @@ class Map:
             for number in range(whole // count + 1, -(-far * whole // count)):
                 step, part = divmod(number * count, whole)
                 beside = (number if closing > 0 else -number) + turn * step
-                rise = ground(step, beside) * (whole - part) + ground(step + 1, beside + turn) * part
-                needed = max(needed, -(-rise * far // (number * count)) - top)
-        return needed
+                near, beyond = ground(step, beside), ground(step + 1, beside + turn)
+                rise = near * (whole - part) + beyond * part
+                needed[step] = max(needed[step], -(-rise * far // (number * count)) - top)
+
+        pole, step = max((pole, step) for step, pole in enumerate(needed))
+        return pole, math.ceil(Fraction(distance * (far - step), 100 * far)) if pole else None
 
     def pole_for_roof(self, mast, roof):
         """Returns None if the roof is out of range."""
