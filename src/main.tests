@@ -517,6 +517,15 @@ test "with zones, every table and picture is the plain version's" (
   expect_plain_outputs(jobs.with_zones(job, seed))
 }
 
+test "on hills with zones, every table and picture is the plain version's" (
+  seed: u64,
+  terrain: Terrain,
+) with scenarios {
+  set_time_limit(120s)
+  job = jobs.random_job(seed, worlds.hilly_world(seed, terrain).map, terrain)
+  expect_plain_outputs(jobs.with_zones(job, seed))
+}
+
 test "the typical house is 5 m tall by default" with scenarios {
   // Behind the hill, the line of sight is 5 m and then 5.01 m above the ground.
   strip = "ncols 6 nrows 1 xllcorner 0 yllcorner 0 cellsize 10 0 0 0 10 5 4.99"

@@ -83,7 +83,7 @@ fn distance(map: Grid, mast: Mast, cell: Cell) -> Int {
   least(found => i128(found * 10_000) * (found * 10_000) >= east * east + south * south)
 }
 
-// In centimetres. Squared, the rule is (room / 100 × n)² ≥ (PERCENT / 100)² × L × D × s × (n − s).
+// In centimetres, so the rule is (room × n)² ≥ PERCENT² × L × D × s × (n − s).
 fn room(radio: Radio, centimetres: Int, s: Int, n: Int) -> Int {
   wanted = i128(radio.clearance * radio.clearance) * 299_792_458 * centimetres * s * (n - s)
   least(found => i128(found * n) * (found * n) * radio.mhz * 1_000_000 * 100 >= wanted)
