@@ -21,21 +21,26 @@ roofs: 276 in_sight, 11 needs_pole, 112 blocked, 1 out_of_range, 0 off_map
 
 On four cores with AVX-512, and with 200,000 roofs on example/make.py's hills:
 
-| Map | Masts | Time | Memory |
-|-|-|-|-|
-| 10,000 by 10,000 cells of 5 m | 40 that reach 15 km | 0.3 s | 280 MB |
-| 3,600 by 3,600 cells of 30 m | 500 that reach 5 km | 0.25 s | 65 MB |
+| Map | Masts | Time | Memory | With `--mhz 5800` |
+|-|-|-|-|-|
+| 10,000 by 10,000 cells of 5 m | 40 that reach 15 km | 0.7 s | 290 MB | 3.9 s, 300 MB |
+| 3,600 by 3,600 cells of 30 m | 500 that reach 5 km | 0.45 s | 70 MB | 0.8 s, 75 MB |
 
 It takes longer where hills hide less, and about a third longer with only AVX2. A mast's sweep is
 several times slower if it reaches more than 4,096 cells or about 100 km, or if ground in the rows
 that it reaches is more than 1,700 m above or below its antenna. Each core works on a mast of its
 own, and `STET_CORES=1` limits it to one.
 
+With zones on, each roof's ray is followed from each mast in range, so the time grows with the number
+of those links and their length. It's longer where lines stay near the ground: on a level map, the
+first run takes 10 s.
+
 ## Input
 Every length is in metres, with x to the east and y to the north, so project a map that's in degrees.
 - **The map** is an Esri ASCII grid, as `gdal_translate -of AAIGrid` writes. A cell has no data if it
   has the header's `NODATA_value`, or -9999 whatever the header says.
-- **The masts** are a CSV file with the columns `name`, `x`, `y`, `height` and `range`.
+- **The masts** are a CSV file with the columns `name`, `x`, `y`, `height` and `range`, and perhaps
+  `mhz`, which is a whole number from 100 to 100000.
 - **The roofs** are a CSV file with the columns `name`, `x`, `y` and `height`.
 
 A `height` is above the map, so give a roof 0 if the map already has its building.
@@ -51,6 +56,11 @@ to be in metres if its cells are 0.01 or wider.
 | `--pixels N` | 1600 | The most that a picture measures on a side. |
 | `--fill METRES` | | The height of cells with no data. Without it, a map that has any is refused. |
 | `--flat` | | Leaves out the curve of the earth. |
+| `--mhz N` | | The frequency of masts whose `mhz` is blank or absent. Without it, a blank is refused. |
+| `--clearance PERCENT` | 60 | How much of a Fresnel zone's radius to keep clear, from 0 to 100. |
+
+*Zones are on* if there's an `mhz` column or `--mhz`. Poles then keep room around each link, and decide
+who's served, the statuses, the ranking and the dots. With zones off, `--clearance` is refused.
 
 It exits with 2 for bad input, and with 3 if it can't write its output. Files are replaced one at a
 time and none is removed, so a failed run may leave new files among old ones.
@@ -59,12 +69,17 @@ time and none is removed, so a failed run may leave new files among old ones.
 - **poles.csv** has a row for each roof. Its `status` is `in_sight`, `needs_pole`, `blocked` (the
   pole would be too tall), `out_of_range` or `off_map`. `best_mast` is the one in range that needs
   the shortest pole, and `ranked_mast` is the highest in the ranking that serves it. Each has its pole.
+- **With zones on,** a roof is `grazing` if no mast serves it, but any in range would with a *bare
+  pole*, which keeps no room. It's nobody's customer, but may be worth a visit. poles.csv then ends
+  with two more columns about `best_mast`: its `bare_pole`, and `obstacle`, which is the metres from
+  the roof to what sets `best_pole`, or blank if that's 0.
 - **ranking.csv** is the table above. Each mast is the one that adds the most roofs (`new`) to those
   above it. `alone` is how many it would serve by itself.
 - **mast-N.png** is for the Nth mast in its file, and **coverage.png** for all of them. Ground is
   green where a typical roof is in sight, yellow where it needs a pole, slate where it's blocked and
-  pale out of range. Roofs are blue if they're served and red if not, and masts are triangles. A
-  mast's own picture has just the roofs in its range.
+  pale out of range. **The ground's colors show bare sight, even with zones on.** Roofs are blue if
+  they're served, purple if they're grazing and otherwise red, and masts are triangles. A mast's own
+  picture has just the roofs in its range, and judges them by that mast alone.
 
 ## How sight is worked out
 Masts and roofs stand at the centers of their cells. For a cell that's n columns or rows from a mast,
@@ -79,28 +94,43 @@ for the earth, and its slope is taken at the crossing's exact distance. So a wal
 one cell thick blocks a ray at any angle. Only crossings after step 1 and before the cell's own step
 count, so a roof next to the mast is always in sight, and a wall next to the mast may be missed.
 
+With zones on, take a roof n steps from a mast. D is the level distance between their cells' centers,
+rounded up to a centimetre, and the wavelength L is 299.792458 / mhz, both in metres. For that roof
+and mast, every cell s steps out counts as higher by
+
+    PERCENT / 100 × √(L × D × s × (n − s)) / n
+
+rounded up to a centimetre. So room is kept under the line, and not beside it. The obstacle is at the
+last step s where the raised ground, there or at a crossing before the next step, would stop a pole
+one centimetre shorter. It's given as D × (n − s) / n, rounded up to a metre.
+
 A ray can miss its cell's center by up to half a cell, so leave a margin. On the example's 10 m
 cells, poles under 10 m differed from those for a line between the centers by 0.1 m typically, and
 by up to about 1 m. Beside a building's sharp edge, the difference can be many metres.
 
 ## What's proved, and what's tested
-src/outlook.stet states the rules of sight above for the proofs, src/walls.stet says what an unbroken
-wall is, and the claims in src/survey.stet tie them to the code that runs. They cover both the vector
-code and the scalar code, passing over ground in shadow, and adding and dropping rays. To read a file
-without its proofs, use `stet doc src/sweep.stet --code`.
+src/outlook.stet and src/fresnel.stet state the rules of sight above for the proofs, src/walls.stet
+says what an unbroken wall is, and the claims in src/survey.stet tie them to the code that runs. They
+cover both the vector code and the scalar code, passing over ground that's in shadow or far below a
+zone, and adding and dropping rays. To read a file without its proofs, use
+`stet doc src/sweep.stet --code`.
 
 These are proved for every map, mast and list of roofs that the readers accept:
 - A mast's survey has each roof that's on the map and in its range, once, and no other. A mast or a
   roof is taken to be in the cell that has its position.
 - Each pole clears the ground wherever its roof's ray meets it, at a step or between two, with
-  slopes compared exactly, and one a centimetre shorter wouldn't.
+  slopes compared exactly, and one a centimetre shorter wouldn't. If the mast has a frequency, that's
+  the ground as raised by exactly its room.
+- For such a mast, each roof's bare pole and obstacle in its survey follow the rules above, and its
+  pole is never shorter than the bare one.
 - On a flat earth, no roof is served through an unbroken wall that's higher than both the antenna
   and the top of its pole. The wall may have any shape, its cells need only touch at corners, and it
   may end at the map's edges. A wall in a cell next to the mast's is excepted.
 - Each cell that's chosen for a picture gets the right shade from each mast that's asked about it:
   in sight, needs a pole, blocked or out of range.
 - Every cell but the mast's own has one ray, so the wedges change no pole and no shade.
-- Raising a mast never loses a roof, or lengthens its pole.
+- Raising a mast, raising its frequency or lowering the clearance never loses a roof, or lengthens
+  its pole.
 - The part of the map that's chosen for a mast's picture includes the cell of every point on the map
   that's in its range, wherever the mast stands in its own cell.
 
@@ -119,8 +149,10 @@ These are only tested:
 - Reading the options and the files: that no mast or roof is left out, that each gets its own row's
   numbers, that a height that's missing or can't be read is refused, and that a cell with no data is
   never taken for ground. The quick readers are compared with the full ones.
+- Turning zones on, and giving each mast its frequency and the clearance.
 - Passing the options to the surveys, and gathering those in the order of the masts.
-- Working out each roof's `status` and the ranking's `total` and `alone`, and writing the tables.
+- Working out each roof's `status`, including `grazing`, and the ranking's `total` and `alone`.
+- Keeping the best mast's `bare_pole` and `obstacle`, and writing the tables.
 - Choosing a picture's cells, merging the masts' shades for coverage.png, the colors, the dots and
   the compression.
 
@@ -128,4 +160,5 @@ For those, tests run the command with several masts and any options, on generate
 cells on a side, and compare every row and pixel with a plain version that follows one ray at a time.
 test/large.py runs eight masts on 25 million cells. It compares a sample of the poles and pixels with
 another plain version, builds the ranking and every roof's masts again from runs of one mast each,
-and compares the files that one, three and four threads write.
+and compares the files that one, three and four threads write. With zones on, it compares a sample of
+the poles and obstacles, every roof with the run that had zones off, and one thread with four.

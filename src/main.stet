@@ -35,7 +35,7 @@ data Options {
   fill: ElevationMetres?,      // the height of cells with no data, which are otherwise refused
   flat: Bool,                  // leave out the curve of the earth
   mhz: Mhz?,                   // keep room for Fresnel zones, at this frequency if a mast has none
-  clearance: Percent?,         // how much of a zone's radius to keep clear (default: 60)
+  clearance: Percent?,         // how much of a zone's radius to keep clear, 60 by default
 }
 
 Options is cli.Cli {
