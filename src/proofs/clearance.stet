@@ -189,24 +189,57 @@ proof fn the_last_need_is_the_roofs(
     need.pole == 0
   }
 
-  (land, ring) = (course.bare_land(), course.link.steps)
-  prove every octant: Octant {
-    if course.view.outlook(octant).has(spot.cell()) { octant == course.octant }
-  } by {
-    outlook.a_cell_has_one_octant(course.view.outlook(octant), land, spot.cell())
-  }
-
-  prove land.is_pole_at(spot, bare_pole)
+  a_bare_pole_is_the_shortest(course, mast, spot, bare_pole)
 
   // If no step stopped a pole that's shorter than the bare one, it would clear the bare ground too.
   if need.step is none and need.pole > 0 {
-    outlook.less_room_keeps_sight(land, mast.radio, none, spot, need.pole - 1)
+    outlook.less_room_keeps_sight(course.bare_land(), mast.radio, none, spot, need.pole - 1)
   }
 
-  prove course.land().is_pole(course.ray, ring, course.top, need.pole)
+  prove course.land().is_pole(course.ray, course.link.steps, course.top, need.pole)
+  a_courses_pole_is_its_roofs(course, mast, spot, need.pole)
   if need.step is some(step) {
+    prove course.land()
+      .is_last_stop(course.ray, step, course.link.steps, course.top + need.pole - 1)
     the_last_stop_is_the_obstacle(course, spot, mast.radio, need.pole, step)
   }
+}
+
+proof fn a_bare_pole_is_the_shortest(course: Course, mast: Mast, spot: Spot, pole: Int) {
+  spec land = course.bare_land()
+
+  require course.view.is_from(mast), course.leads_to(spot, mast.radio)
+  require is_pole_for(land.map, mast.bare(), land.earth, spot, pole)
+
+  claim pole == 0 or not land.sees(course.ray, course.link.steps, course.top + pole - 1)
+
+  (ring, cell) = (course.link.steps, spot.cell())
+  prove cell != mast.cell
+  prove every octant: Octant {
+    if Outlook.of(land.map, mast.bare(), land.earth, octant)
+        .toward(cell, none)
+        .is_pole_at(spot, pole) {
+      land.is_pole(course.ray, ring, course.top, pole)
+    }
+  } by {
+    other = Outlook.of(land.map, mast.bare(), land.earth, octant).toward(cell, none)
+    outlook.a_cell_has_one_octant(other, land, cell)
+    prove identical(other, land)
+  }
+
+  prove land.is_pole(course.ray, ring, course.top, pole)
+}
+
+proof fn a_courses_pole_is_its_roofs(course: Course, mast: Mast, spot: Spot, pole: Size) {
+  spec land = course.land()
+
+  require course.view.is_from(mast), course.leads_to(spot, mast.radio)
+  require land.is_pole(course.ray, course.link.steps, course.top, pole)
+
+  claim is_pole_for(land.map, mast, land.earth, spot, pole)
+
+  prove land.is_pole_at(spot, pole)
+  prove identical(Outlook.of(land.map, mast, land.earth, course.octant), course.bare_land())
 }
 
 proof fn the_last_stop_is_the_obstacle(
