@@ -201,7 +201,6 @@ proof fn the_last_need_is_the_roofs(
   if need.step is some(step) {
     prove course.land()
       .is_last_stop(course.ray, step, course.link.steps, course.top + need.pole - 1)
-    the_last_stop_is_the_obstacle(course, spot, mast.radio, need.pole, step)
   }
 }
 
@@ -214,7 +213,6 @@ proof fn a_bare_pole_is_the_shortest(course: Course, mast: Mast, spot: Spot, pol
   claim pole == 0 or not land.sees(course.ray, course.link.steps, course.top + pole - 1)
 
   (ring, cell) = (course.link.steps, spot.cell())
-  prove cell != mast.cell
   prove every octant: Octant {
     if Outlook.of(land.map, mast.bare(), land.earth, octant)
         .toward(cell, none)
@@ -226,8 +224,6 @@ proof fn a_bare_pole_is_the_shortest(course: Course, mast: Mast, spot: Spot, pol
     outlook.a_cell_has_one_octant(other, land, cell)
     prove identical(other, land)
   }
-
-  prove land.is_pole(course.ray, ring, course.top, pole)
 }
 
 proof fn a_courses_pole_is_its_roofs(course: Course, mast: Mast, spot: Spot, pole: Size) {
@@ -239,20 +235,4 @@ proof fn a_courses_pole_is_its_roofs(course: Course, mast: Mast, spot: Spot, pol
   claim is_pole_for(land.map, mast, land.earth, spot, pole)
 
   prove land.is_pole_at(spot, pole)
-  prove identical(Outlook.of(land.map, mast, land.earth, course.octant), course.bare_land())
-}
-
-proof fn the_last_stop_is_the_obstacle(
-  course: Course,
-  spot: Spot,
-  radio: Radio?,
-  pole: Size,
-  step: Ring,
-) {
-  spec land = course.land()
-
-  require course.leads_to(spot, radio)
-  require land.is_last_stop(course.ray, step, course.link.steps, course.top + pole - 1)
-
-  claim land.is_obstacle_at(spot, pole, course.link.rule().metres_from_roof(step))
 }
