@@ -59,8 +59,8 @@ to be in metres if its cells are 0.01 or wider.
 | `--mhz N` | | The frequency of masts whose `mhz` is blank or absent. Without it, a blank is refused. |
 | `--clearance PERCENT` | 60 | How much of a Fresnel zone's radius to keep clear, from 0 to 100. |
 
-*Zones are on* if there's an `mhz` column or `--mhz`. Poles then keep room around each link, and decide
-who's served, the statuses, the ranking and the dots. With zones off, `--clearance` is refused.
+*Zones are on* if there's an `mhz` column or `--mhz`. Poles then keep room around each link, and
+decide who's served, the statuses, the ranking and the dots. With zones off, `--clearance` is refused.
 
 It exits with 2 for bad input, and with 3 if it can't write its output. Files are replaced one at a
 time and none is removed, so a failed run may leave new files among old ones.
