@@ -1,7 +1,9 @@
 # Notes
 
 ## Open questions
-None.
+- Should the ranking count a customer with several mounts once? The ticket that added mounts says
+  that the `roofs:` tally counts rows, and nothing about the ranking. Counting rows there would break
+  rule 5, so `new`, `total` and `alone` count customers, and may be less than the rows served.
 
 ## Rules that must always hold
 1. A roof's pole clears the ground wherever its ray meets it, at a step or between two, and one a
@@ -11,8 +13,8 @@ None.
    changes any result.
 3. Raising a mast, raising its frequency or lowering the clearance never loses a roof.
 4. A roof beyond a mast's range never counts for it.
-5. No customer is counted as new twice, and each mast in the ranking adds at least as many as any
-   below it would have.
+5. No customer is counted as new twice, however many roofs they list, and each mast in the ranking
+   adds at least as many as any below it would have.
 6. A height that's missing or can't be read is refused, and never guessed at. A cell with no data is
    never taken for ground, unless `--fill` gives its height.
 7. Input that's accepted gives all of its tables and pictures, wherever masts and roofs stand in
@@ -23,10 +25,15 @@ None.
    antenna and the top of the tallest pole, even if the wall's cells touch only at corners. A wall
    in a cell next to the mast's is excepted.
 10. With zones off, the tables and pictures have no trace of them: no column, count or color.
+11. Each row of the roofs' file gets the status, best mast and best pole that it would get if it were
+    the only row.
+12. Without a `mount` column in the roofs' file, the tables and pictures have no trace of mounts.
 
 ## Other rules
-- A new customer is a roof that no mast higher in the ranking serves. No mast is taken to be built
-  already.
+- A customer is a name in the roofs' file, and a mast serves them if it serves any of their roofs.
+  They're new if no mast higher in the ranking serves them. No mast is taken to be built already.
+- A roof's `ranked_mast` is the highest that serves that roof, even if a higher one serves the same
+  customer at another mount.
 - The tallest pole is 3 m, unless `--max-pole` is given.
 - Zones are on if the masts' file has a column `mhz`, even with no rows, or if `--mhz` is given. Then
   poles keep room for each link's Fresnel zone, and decide all but the ground's colors. With zones
@@ -34,7 +41,7 @@ None.
 - A line that just touches the ground is clear, and so is one that has just its room.
 - A frequency or a clearance is written with no point or exponent, so `5800.0` is refused. So are
   two `mhz` columns in the masts' file. One in the roofs' file is ignored.
-- A `grazing` roof is nobody's customer. The mast that it could see with a bare pole needn't be its
+- A `grazing` roof counts for no mast. The mast that it could see with a bare pole needn't be its
   `best_mast`, so its `bare_pole` may be over the limit.
 - The earth curves, unless `--flat` is given.
 - Heights are rounded to the nearest centimetre, and positions to the nearest micron. A pole is
@@ -48,15 +55,17 @@ None.
 - A cell includes its west and south edges. A mast that's off the map is refused, but a roof that's
   off it is only listed as `off_map`.
 - A roof in the mast's own cell, or in one next to it, is always in sight if it's in range.
-- Only the map can block a line. Other customers' roofs don't.
+- Only the map can block a line. Other roofs don't.
 - A cell has no data if it's the same 32-bit float as -9999 or as the header's mark, or if it and
   that mark are both NaN, or both 3.4e38 or more from zero on the same side.
 - A ray that passes outside the center of the map's last cell finds that cell's height there.
-- Spaces of any kind around a heading or a cell are dropped. Names can't be blank, and can't be
-  repeated within a file, but `Ann` and `ann` are two names. Columns may be in any order and either
-  case, and extra ones are ignored.
+- Spaces of any kind around a heading or a cell are dropped. Names can't be blank, and `Ann` and
+  `ann` are two names. Columns may be in any order and either case, and extra ones are ignored.
+- A name can't be repeated within a file, unless it's the roofs' file, that has a column `mount`, and
+  the mounts differ. A blank mount is one like any other, and `barn` and `Barn` are two. Two `mount`
+  columns are refused in the roofs' file, and any in the masts' file are ignored.
 - A tie, for the shortest pole or in the ranking, goes to the mast that's listed first.
-- In the CSV files, a name that a spreadsheet would run as a formula gets a ' in front.
+- In the CSV files, a name or a mount that a spreadsheet would run as a formula gets a ' in front.
 - A small picture is enlarged by up to 16 times. In one that's reduced, each pixel shows the cell in
   its middle.
 - Each output file is replaced whole, and never if it's one of the inputs. Other files in the folder
