@@ -187,7 +187,7 @@ pub fn Plan.write_poles<E>(
       from = start + piece * piece_rows
       table.text(from, min(from + piece_rows, end), index => {
         Row {
-          roof: roofs.name(index),
+          roof: roofs.names.at(index),
           status: @status(roofs.list, index),
           best: @shortest(index),
           ranked: ranked.offers[index],

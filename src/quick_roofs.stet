@@ -7,6 +7,7 @@ import unicode
 import xxh
 import sorted/numbers
 import ./grid { Grid }
+import ./labels { Labels }
 import ./lengths { Height, Point }
 import ./sites { Roof, Roofs }
 
@@ -32,20 +33,18 @@ pub fn read(text: Str, map: Grid, piece_bytes: Size = 1 << 15) -> Roofs? {
     rest = rest[size..]
   }
 
-  var roofs = Roofs {}, hashes = List<u64>()
   breaks = parallel.map(texts, lines => lines.count("\n")).sum()
   most = min(breaks, text.size / "a,1,1,1\n".size) + 1
+  var roofs = Roofs { names: Labels(most) }, hashes = List<u64>()
   roofs.list.reserve_exact(most)
-  roofs.name_ends.reserve_exact(most)
   hashes.reserve_exact(most)
   for batch in texts.chunks(batch_pieces) {
     invariant sites.are_placed(roofs.list, map)
 
     for found in parallel.map(batch, lines => read_piece(lines, columns, map)) {
       piece = try found
-      for end in piece.roofs.name_ends { roofs.name_ends.push(roofs.names.size + end) }
       roofs.list.extend(piece.roofs.list)
-      roofs.names.add(piece.roofs.names)
+      roofs.names.extend(piece.roofs.names)
       hashes.extend(piece.hashes)
     }
   }
@@ -77,8 +76,8 @@ fn read_piece(text: Str, columns: Columns, map: Grid) -> Piece? {
   if text.has('"') or has_stray_return(text.bytes) { return none }
   ends = cell_ends(text.bytes)
   most = ends.size / columns.count
-  var roofs = Roofs {}, hashes = List<u64>(), sites_read = List<(Point, Height)>()
-  roofs.name_ends.reserve_exact(most)
+  var roofs = Roofs { names: Labels(most) }
+  var hashes = List<u64>(), sites_read = List<(Point, Height)>()
   hashes.reserve_exact(most)
   sites_read.reserve_exact(most)
 
@@ -102,8 +101,7 @@ fn read_piece(text: Str, columns: Columns, map: Grid) -> Piece? {
     x = try lengths.read_coordinate(cell(text, row, columns.x))
     y = try lengths.read_coordinate(cell(text, row, columns.y))
     sites_read.push((Point { x, y }, try lengths.read_height(cell(text, row, columns.height))))
-    roofs.names.add(name)
-    roofs.name_ends.push(roofs.names.size)
+    roofs.names.push(name)
     hashes.push(xxh.xxh64(name))
     at += columns.count
   }

@@ -2,6 +2,7 @@
 import csv
 import unicode
 import ./grid { Cell, Grid }
+import ./labels { Labels }
 import ./lengths { Height, Point, Range }
 import ./zone { Mhz, Percent, Radio }
 
@@ -56,17 +57,12 @@ pub inline fn Roof.on(map: Grid, at: Point, height: Height) -> Roof {
   Roof { at, spot: Spot { column: i32(cell.column), row: i32(cell.row), top } }
 }
 
-// The roofs in the order of their file. Their names are joined, and `name_ends` divides them.
-pub data Roofs { list: List<Roof> = [], names: Text = "", name_ends: List<Size> = [] }
+// The roofs in the order of their file.
+pub data Roofs { list: List<Roof> = [], names: Labels = Labels() }
 
 pub fn Roofs.add(edit self, name: Str, roof: Roof) {
   @list.push(roof)
-  @names.add(name)
-  @name_ends.push(@names.size)
-}
-
-pub fn Roofs.name(self, roof: Size) -> Str {
-  @names[if roof == 0 { 0 } else { @name_ends[roof - 1] }..@name_ends[roof]]
+  @names.push(name)
 }
 
 // Range is measured on the level between the two positions as given, and not between their cells.
