@@ -27,7 +27,7 @@ type HeightMetres = Decimal(2) where 0 <= it <= 20_000
 data Options {
   map: cli.File,               // heights, as an Esri ASCII grid
   masts: cli.File,             // CSV with the columns name, x, y, height, range and perhaps mhz
-  roofs: cli.File,             // CSV with the columns name, x, y and height
+  roofs: cli.File,             // CSV with the columns name, x, y, height and perhaps mount
   out: cli.File,               // the folder to write in
   max_pole: HeightMetres = 3,  // the tallest pole that an installer will put up
   house: HeightMetres = 5,     // the height of the typical roof that the pictures are drawn for

@@ -93,13 +93,15 @@ fn run_on(
   roof_rows: [Text],
   options: Str = "",
   has_mhz: Bool = false,
+  has_mounts: Bool = false,
 ) -> Text {
   write_file("map", map_text)
   write_file(
     "masts",
     "name,x,y,height,range{if has_mhz { ",mhz" } else { "" }}\n" + mast_rows.join("\n"),
   )
-  write_file("roofs", "name,x,y,height\n" + roof_rows.join("\n"))
+  mount_column = if has_mounts { ",mount" } else { "" }
+  write_file("roofs", "name,x,y,height{mount_column}\n" + roof_rows.join("\n"))
   result = run_command("map masts roofs --out out {options}")
   expect (result.exit_code, result.stderr) == (0, "")
   result.stdout
@@ -407,6 +409,25 @@ test "--clearance is refused with zones off" with scenarios {
     }
 
     expect read_file("out/mast-1.png") is none and read_file("out/poles.csv") is none
+  })
+}
+
+test "a column of mounts ends poles.csv, even with no roofs" with scenarios {
+  (options, zone_columns) = each(("", ""), ("--mhz 5800", ",bare_pole,obstacle"))
+  with_tool(() => {
+    _ = run_on(map, ["West,5,5,10,45"], [], options, has_mounts: true)
+    expect read_file("out/poles.csv")
+      == "roof,status,best_mast,best_pole,ranked_mast,ranked_pole{zone_columns},mount\n"
+  })
+}
+
+test "mounts are written as names are" with scenarios {
+  (mount, written) =
+    each((" barn ", "barn"), ("", ""), (`"silo, top"`, `"silo, top"`), ("=A1", `"'=A1"`))
+
+  with_tool(() => {
+    _ = run_on(map, ["West,5,5,10,45"], ["Ann,15,5,5,{mount}"], has_mounts: true)
+    expect pole_rows() == ["Ann,in_sight,West,0.00,West,0.00,{written}"]
   })
 }
 

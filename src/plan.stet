@@ -179,7 +179,7 @@ pub fn Plan.write_poles<E>(
   roofs: Roofs,
   add: fn([u8]) fails E,
 ) {
-  table = poles_table.Table.new(masts, @has_zones)
+  table = poles_table.Table.new(masts, @has_zones, roofs.mounts is not none)
   add(table.header())
   for start in 0..roofs.list.size by batch_rows {
     end = min(start + batch_rows, roofs.list.size)
@@ -192,6 +192,7 @@ pub fn Plan.write_poles<E>(
           best: @shortest(index),
           ranked: ranked.offers[index],
           detail: if @has_zones { @best_details[index] } else { none },
+          mount: if roofs.mounts is some(mounts) { mounts.at(index) } else { "" },
         }
       })
     })

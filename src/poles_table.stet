@@ -7,27 +7,38 @@ import ./sites { Mast }
 
 pub type Status = in_sight | needs_pole | grazing | blocked | out_of_range | off_map
 
-// `detail` is about the best mast, and is only written if zones are on.
-pub data Row { roof: Str, status: Status, best: Offer?, ranked: Offer?, detail: Detail? }
+// `detail` is about the best mast, and is only written if zones are on. `mount` is only written if
+// the roofs' file has that column.
+pub data Row {
+  roof: Str,
+  status: Status,
+  best: Offer?,
+  ranked: Offer?,
+  detail: Detail?,
+  mount: Str,
+}
 
 // The masts, and whether all of their names can be written as they are.
-pub type Table { masts: [Mast], are_masts_bare: Bool, has_zones: Bool }
+pub type Table { masts: [Mast], are_masts_bare: Bool, has_zones: Bool, has_mounts: Bool }
 
-pub fn Table.new(masts: [Mast], has_zones: Bool) -> Table {
-  Table { masts, are_masts_bare: are_bare(0, masts.size, mast => masts[mast].name[..]), has_zones }
+pub fn Table.new(masts: [Mast], has_zones: Bool, has_mounts: Bool) -> Table {
+  are_masts_bare = are_bare(0, masts.size, mast => masts[mast].name[..])
+  Table { masts, are_masts_bare, has_zones, has_mounts }
 }
 
 pub fn Table.header(self) -> Text {
-  last_columns = if @has_zones { ",bare_pole,obstacle" } else { "" }
-  "roof,status,best_mast,best_pole,ranked_mast,ranked_pole{last_columns}\n"
+  zone_columns = if @has_zones { ",bare_pole,obstacle" } else { "" }
+  mount_column = if @has_mounts { ",mount" } else { "" }
+  "roof,status,best_mast,best_pole,ranked_mast,ranked_pole{zone_columns}{mount_column}\n"
 }
 
-// Returns the rows from `from` to `to`. Unless a name needs quotes, or could be taken for a
-// formula, the cells are simply joined.
+// Returns the rows from `from` to `to`. Unless a name or a mount needs quotes, or could be taken
+// for a formula, the cells are simply joined.
 pub fn Table.text(self, from: Size, to: Size, row_at: fn(Size) -> Row) -> Text {
-  if not (@are_masts_bare and are_bare(from, to, index => row_at(index).roof)) {
-    return @escaped_text(from, to, row_at)
-  }
+  is_all_bare = @are_masts_bare
+    and are_bare(from, to, index => row_at(index).roof)
+    and (not @has_mounts or are_bare(from, to, index => row_at(index).mount))
+  if not is_all_bare { return @escaped_text(from, to, row_at) }
 
   var out = ""
   out.reserve(64 * (to - from))
@@ -48,6 +59,7 @@ pub fn Table.text(self, from: Size, to: Size, row_at: fn(Size) -> Row) -> Text {
       for cell in detail_cells(row.detail) { out.add(",{cell}") }
     }
 
+    if @has_mounts { out.add(",{row.mount}") }
     out.push('\n')
   }
 
@@ -61,6 +73,7 @@ inline fn are_bare(from: Size, to: Size, name_at: fn(Size) -> Str) -> Bool {
   var out = csv.Writer.for_people(',', line_ending: :lf), size = 0
   for index in from..to {
     name = name_at(index)
+    if name.is_empty() { continue }  // A blank is only quoted if it's a whole row, as it is here.
     out.write_cell(name)
     out.end_row()
     size += name.size + 1
@@ -81,6 +94,7 @@ fn Table.escaped_text(self, from: Size, to: Size, row_at: fn(Size) -> Row) -> Te
       for cell in detail_cells(row.detail) { out.write_cell(cell) }
     }
 
+    if @has_mounts { out.write_cell(row.mount) }
     out.end_row()
   }
 

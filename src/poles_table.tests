@@ -5,22 +5,37 @@ fn expect_same(name: Str, pole: Size) {
   masts = [mast, Mast { ..mast, name }]
   detail = Detail { bare_pole: pole / 2, obstacle: if pole % 3 == 0 { none } else { pole } }
   rows = [
-    Row { roof: name, status: :blocked, best: Offer { mast: 0, pole }, ranked: none, detail },
+    Row {
+      roof: name,
+      status: :blocked,
+      best: Offer { mast: 0, pole },
+      ranked: none,
+      detail,
+      mount: "",
+    },
     Row {
       roof: "Ann",
       status: :in_sight,
       best: none,
       ranked: Offer { mast: 1, pole },
       detail: none,
+      mount: "barn",
     },
   ]
 
   for has_zones in [false, true] {
-    table = Table.new(masts, has_zones)
-    for i in 0..2 {
-      expect table.text(i, i + 1, at => rows[at]) == table.escaped_text(i, i + 1, at => rows[at])
+    for has_mounts in [false, true] {
+      table = Table.new(masts, has_zones, has_mounts)
+      for row in rows { expect_same_row(table, row) }
     }
+
+    // Here only the mount may need escaping.
+    expect_same_row(Table.new([mast], has_zones, true), Row { ..rows[0], roof: "Ann", mount: name })
   }
+}
+
+fn expect_same_row(table: Table, row: Row) {
+  expect table.text(0, 1, _ => row) == table.escaped_text(0, 1, _ => row)
 }
 
 test "every short name is written as the CSV library would write it" {
@@ -48,7 +63,7 @@ test "so are names that a spreadsheet might misread" (pole: Size) {
 
 test "so is any name" (name: Text, pole: Size) { expect_same(name, pole) }
 
-test "ordinary names are bare" {
-  names = ["House 12", "roof-7", "007", "Café"]
+test "ordinary names are bare, and so is a blank mount" {
+  names = ["House 12", "roof-7", "007", "Café", ""]
   expect are_bare(0, names.size, i => names[i])
 }

@@ -12,7 +12,11 @@ import ./lengths { Height, Point }
 import ./sites { Roof, Roofs }
 
 // How many cells a row has, and which of them are wanted.
-type Columns { count: Size, name: Size, x: Size, y: Size, height: Size }
+type Columns { count: Size, name: Size, x: Size, y: Size, height: Size, mount: Size? }
+
+fn Columns.no_roofs(self, capacity: Size) -> Roofs {
+  Roofs { names: Labels(capacity), mounts: @mount.map(_ => Labels(capacity)) }
+}
 
 // `hashes` has one for each name.
 type Piece { roofs: Roofs, hashes: List<u64> }
@@ -35,7 +39,7 @@ pub fn read(text: Str, map: Grid, piece_bytes: Size = 1 << 15) -> Roofs? {
 
   breaks = parallel.map(texts, lines => lines.count("\n")).sum()
   most = min(breaks, text.size / "a,1,1,1\n".size) + 1
-  var roofs = Roofs { names: Labels(most) }, hashes = List<u64>()
+  var roofs = columns.no_roofs(most), hashes = List<u64>()
   roofs.list.reserve_exact(most)
   hashes.reserve_exact(most)
   for batch in texts.chunks(batch_pieces) {
@@ -45,6 +49,10 @@ pub fn read(text: Str, map: Grid, piece_bytes: Size = 1 << 15) -> Roofs? {
       piece = try found
       roofs.list.extend(piece.roofs.list)
       roofs.names.extend(piece.roofs.names)
+      if edit roofs.mounts is some(mounts) {
+        mounts.extend(piece.roofs.mounts else panic("every piece has the same columns"))
+      }
+
       hashes.extend(piece.hashes)
     }
   }
@@ -67,6 +75,7 @@ fn read_header(line: Str) -> Columns? {
     x: try row.names.find("x"),
     y: try row.names.find("y"),
     height: try row.names.find("height"),
+    mount: row.names.find("mount"),
   }
 }
 
@@ -76,7 +85,7 @@ fn read_piece(text: Str, columns: Columns, map: Grid) -> Piece? {
   if text.has('"') or has_stray_return(text.bytes) { return none }
   ends = cell_ends(text.bytes)
   most = ends.size / columns.count
-  var roofs = Roofs { names: Labels(most) }
+  var roofs = columns.no_roofs(most)
   var hashes = List<u64>(), sites_read = List<(Point, Height)>()
   hashes.reserve_exact(most)
   sites_read.reserve_exact(most)
@@ -102,6 +111,10 @@ fn read_piece(text: Str, columns: Columns, map: Grid) -> Piece? {
     y = try lengths.read_coordinate(cell(text, row, columns.y))
     sites_read.push((Point { x, y }, try lengths.read_height(cell(text, row, columns.height))))
     roofs.names.push(name)
+    if columns.mount is some(column) and edit roofs.mounts is some(mounts) {
+      mounts.push(cell(text, row, column))
+    }
+
     hashes.push(xxh.xxh64(name))
     at += columns.count
   }

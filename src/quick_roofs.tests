@@ -7,6 +7,9 @@ test "it reads an ordinary list, wherever the pieces end" (size: u8) {
   text = each(
     "name,x,y,height\nAnn,1,2,5\nBo,12.5,3e0,6.25\nCé,99,1,0",
     "\u{feff}Height, Y ,note,X,Name\r\n\r\n5,2,,1, Ann \r\n6.25,3,x,12.5,Bo\n\n0,1,y,99,Cé\r\n",
+    "name,x,y,height,mount\r\nAnn,1,2,5, barn\u{a0}\r\nBo,12.5,3,6,\r\nCé,99,1,0,silo",
+    "Mount,name,x,y,height\n,Ann,1,2,5\n\nshed,Bo,12.5,3,6\n",
+    "name,x,y,height,mount\n",
   )
 
   expect read(text, map, size) == sites.read_roofs(text, map)

@@ -57,8 +57,8 @@ pub inline fn Roof.on(map: Grid, at: Point, height: Height) -> Roof {
   Roof { at, spot: Spot { column: i32(cell.column), row: i32(cell.row), top } }
 }
 
-// The roofs in the order of their file.
-pub data Roofs { list: List<Roof> = [], names: Labels = Labels() }
+// The roofs in the order of their file. They have `mounts` just if it has that column.
+pub data Roofs { list: List<Roof> = [], names: Labels = Labels(), mounts: Labels? = none }
 
 pub fn Roofs.add(edit self, name: Str, roof: Roof) {
   @list.push(roof)
@@ -114,12 +114,15 @@ pub fn read_masts(
 pub fn read_roofs(text: Str, map: Grid) -> Roofs {
   claim if succeeds { are_placed(result.list, map) }
 
-  (_, rows) = read_rows(text, ["name", "x", "y", "height"], optional: [], (take name, row) => {
+  var mounts = Labels()
+  wanted = ["name", "x", "y", "height"]
+  (columns, rows) = read_rows(text, wanted, optional: ["mount"], (take name, row) => {
+    if row.columns.has("mount") { mounts.push(field(row, "mount")) }
     at = position(row)
     (name, Roof.on(map, at, height(row)))
   })
 
-  var roofs = Roofs {}
+  var roofs = Roofs { mounts: if columns.has("mount") { mounts } else { none } }
   for (name, roof) in rows { roofs.add(name, roof) }
   roofs
 }

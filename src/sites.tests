@@ -123,3 +123,20 @@ test "the masts may have only one column of frequencies, and the roofs' are igno
 
   expect read_roofs(text, map) == read_roofs("name,x,y,height\na,1,1,5\n", map)
 }
+
+test "a roof's mount is any text, without the spaces around it" {
+  text = "name, Mount ,x,y,height\na,\u{a0}Barn ,1,1,5\nb, ,1,1,5\nc,\"silo, top\",1,1,5\n"
+  mounts = read_roofs(text, map).mounts else panic("the file has the column")
+  expect [0, 1, 2].map(roof => "{mounts.at(roof)}") == ["Barn", "", "silo, top"]
+}
+
+test "the roofs may have only one column of mounts, and the masts' are ignored" {
+  text = "name,x,y,height,range,mount,MOUNT\na,1,1,5,9,house,barn\n"
+  expect read_roofs(text, map) fails Problem {
+    line: 1,
+    message: "there's more than one column called mount",
+  }
+
+  expect quick_roofs.read(text, map) is none
+  expect read_masts(text, map) == read_masts("name,x,y,height,range\na,1,1,5,9\n", map)
+}
