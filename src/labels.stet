@@ -18,6 +18,8 @@ pub fn Labels.extend(edit self, more: Labels) {
   @joined.add(more.joined)
 }
 
+pub fn Labels.count(self) -> Size { @ends.size }
+
 pub fn Labels.at(self, roof: Size) -> Str {
   @joined[if roof == 0 { 0 } else { @ends[roof - 1] }..@ends[roof]]
 }

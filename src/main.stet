@@ -154,7 +154,7 @@ fn write_outputs(inputs: Inputs, options: Options) {
   (gathered, overall) = survey_masts(inputs, options)
   sharers = 2 * cores.count()
   (ranked, whole_map) = parallel.both_complete(
-    () => gathered.ranking(),
+    () => gathered.ranking(roofs.customers()),
     () => draw_whole_map(inputs, gathered, overall, options.pixels, sharers),
   )
 

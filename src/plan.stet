@@ -3,6 +3,7 @@ import csv
 import parallel
 import unicode
 import ./clearance { Detail }
+import ./customers { Customers }
 import ./lengths { Height }
 import ./picture { Dot, Service }
 import ./poles_table { Row, Status }
@@ -152,7 +153,7 @@ pub fn Plan.all_dots(self, roofs: [Roof]) -> List<Dot> {
 // Pictures go by number, since a mast's name needn't be a valid name for a file.
 pub fn picture_name(mast: Size) -> Text { "mast-{mast + 1}.png" }
 
-pub fn Plan.ranking(self) -> Ranking { ranking.rank(@served, @best_masts.size) }
+pub fn Plan.ranking(self, customers: Customers) -> Ranking { ranking.rank(@served, customers) }
 
 fn Plan.status(self, roofs: [Roof], index: Size) -> Status {
   if roofs[index].spot is none { return :off_map }
@@ -205,13 +206,12 @@ fn Plan.ranking_rows(self, ranked: Ranking, masts: [Mast]) -> List<List<Text>> {
   var rows: List<List<Text>> = [["rank", "mast", "new", "total", "alone", "picture"]], total = 0
   for pick in ranked.picks {
     total += pick.new_customers
-    alone = @served[pick.mast].size
     rows.push([
       "{rows.size}",
       masts[pick.mast].name,
       "{pick.new_customers}",
       "{total}",
-      "{alone}",
+      "{ranked.alone[pick.mast]}",
       picture_name(pick.mast),
     ])
   }

@@ -1,6 +1,7 @@
 // Ranks masts by the customers that each adds to those above it.
 part proofs/ranking
 
+import ./customers { Customers }
 import ./lengths { Height }
 
 // A roof that a mast serves, and the pole that it needs. All are kept, so each takes one word.
@@ -22,8 +23,9 @@ pub data Offer { mast: Size, pole: Size }
 
 pub data Pick { mast: Size, new_customers: Size }
 
-// `offers` has, for each roof, the highest mast in the ranking that serves it.
-pub data Ranking { picks: List<Pick>, offers: List<Offer?> }
+// `alone` has, for each mast, how many customers it would serve by itself. `offers` has, for each
+// roof, the highest mast in the ranking that serves it.
+pub data Ranking { picks: List<Pick>, alone: List<Size>, offers: List<Offer?> }
 
 // A mast's roofs are in rising order, so none is listed twice.
 pub spec fn are_in_order(links: [Served]) -> Bool {
@@ -75,7 +77,7 @@ spec fn is_highest(served: [List<Served>], picks: [Pick], roof: Int, offer: Offe
 }
 
 // `served` has the roofs that each mast serves. A tie goes to the earlier mast.
-pub fn rank(served: [List<Served>], roof_count: Size) -> Ranking {
+pub fn rank(served: [List<Served>], customers: Customers) -> Ranking {
   proved require every links in served { are_in_order(links) }
 
   // Each mast is in the ranking once, and adds at least as many as any below it would have.
@@ -95,17 +97,19 @@ pub fn rank(served: [List<Served>], roof_count: Size) -> Ranking {
   // No customer is counted twice.
   claim result.picks.sum(pick => pick.new_customers)
     == result.offers.count(offer => offer is not none)
-  claim result.offers.size == roof_count
+  claim result.offers.size == customers.roof_count
 
+  roof_count = customers.roof_count
   var picks = List<Pick>(), offers = List<Offer?>.filled(roof_count, none)
 
-  // This says which have offers, in a list that's small enough for the cache.
-  var is_taken = List.filled(roof_count, false)
+  // This says which customers the picks serve.
+  var is_taken = List.filled(roof_count, false), alone = List<Size>()
+  for links in served { alone.push(count_untaken(links, customers, edit is_taken)) }
 
   // A mast's count only falls as others are picked. So the heap keeps counts that may be stale, and
   // only its leader is counted again: if that hasn't fallen, nothing can beat it.
   var waiting = Heap.of(
-    List.filled_by(served.size, mast => Pick { mast, new_customers: served[mast].size }),
+    List.filled_by(served.size, mast => Pick { mast, new_customers: alone[mast] }),
     is_ahead,
   )
 
@@ -122,7 +126,7 @@ pub fn rank(served: [List<Served>], roof_count: Size) -> Ranking {
     leader = waiting.pop(is_ahead) else break
     spec rest = waiting.items()
     links = served[leader.mast]
-    unserved = count_untaken(links, is_taken)
+    unserved = count_untaken(links, customers, edit is_taken)
 
     proof reordered(served, picks, queue, rest + [leader])
     if unserved < leader.new_customers {
@@ -132,52 +136,55 @@ pub fn rank(served: [List<Served>], roof_count: Size) -> Ranking {
     } else {
       spec earlier = offers
 
-      pick = Pick { ..leader, new_customers: sign_up(edit offers, leader.mast, links) }
+      sign_up(edit offers, leader.mast, links)
       proof leader_is_next(served, picks, rest, leader)
       proof rest_wait(served, picks, rest, leader)
-      proof signed_up(served, picks, pick, earlier, offers)
-      picks.push(pick)
-      mark_taken(edit is_taken, links)
+      proof signed_up(served, picks, leader, earlier, offers)
+      picks.push(leader)
+      mark_taken(edit is_taken, links, customers)
     }
   }
 
-  Ranking { picks, offers }
+  Ranking { picks, alone, offers }
 }
 
 fn is_ahead(a: Pick, b: Pick) -> Bool { (-a.new_customers, a.mast) < (-b.new_customers, b.mast) }
 
-inline fn count_untaken(links: [Served], is_taken: [Bool]) -> Size {
-  claim every link in links { link.roof() < is_taken.size }
-  claim result == links.count(link => is_taken.get(link.roof()) == false)
+// A customer is marked when their first link is counted, so that their others aren't. Those marks
+// are then taken back.
+inline fn count_untaken(links: [Served], customers: Customers, edit is_taken: [Bool]) -> Size {
+  claim is_taken == old is_taken
 
-  links.count(link => not is_taken[link.roof()])
+  if customers.have_one_roof_each() { return links.count(link => not is_taken[link.roof()]) }
+  var counted = List<Size>()
+  for link in links {
+    customer = customers.owner(link.roof())
+    if not is_taken[customer] {
+      is_taken[customer] = true
+      counted.push(customer)
+    }
+  }
+
+  for customer in counted { is_taken[customer] = false }
+  counted.size
 }
 
-inline fn mark_taken(edit is_taken: [Bool], links: [Served]) {
+inline fn mark_taken(edit is_taken: [Bool], links: [Served], customers: Customers) {
   claim every roof in 0..is_taken.size {
     is_taken[roof] == ((old is_taken)[roof] or has_roof(links, roof))
   }
 
-  for link in links { is_taken[link.roof()] = true }
+  for link in links { is_taken[customers.owner(link.roof())] = true }
 }
 
-// Gives the mast each of its roofs that has none yet, and returns how many those were.
-fn sign_up(edit offers: [Offer?], mast: Size, links: [Served]) -> Size {
+// Gives the mast each of its roofs that has none yet.
+fn sign_up(edit offers: [Offer?], mast: Size, links: [Served]) {
   proved require are_in_order(links)
-  claim offers.count(offer => offer is not none)
-    == (old offers).count(offer => offer is not none) + result
-  claim result == links.count(link => (old offers).get(link.roof()) is some(none))
   claim are_signed_up(old offers, offers, mast, links, links.size)
 
-  var count: Size = 0
   for at, link in links {
     invariant are_signed_up(old offers, offers, mast, links, at)
 
-    if offers[link.roof()] is none {
-      offers[link.roof()] = Offer { mast, pole: link.pole() }
-      count += 1
-    }
+    if offers[link.roof()] is none { offers[link.roof()] = Offer { mast, pole: link.pole() } }
   }
-
-  count
 }

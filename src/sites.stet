@@ -1,6 +1,7 @@
 // The masts and the roofs, and the CSV files that list them.
 import csv
 import unicode
+import ./customers { Customers }
 import ./grid { Cell, Grid }
 import ./labels { Labels }
 import ./lengths { Height, Point, Range }
@@ -63,6 +64,11 @@ pub data Roofs { list: List<Roof> = [], names: Labels = Labels(), mounts: Labels
 pub fn Roofs.add(edit self, name: Str, roof: Roof) {
   @list.push(roof)
   @names.push(name)
+}
+
+// Without mounts, no name is repeated.
+pub fn Roofs.customers(self) -> Customers {
+  if @mounts is none { Customers.one_per_roof(@list.size) } else { Customers.by_name(@names) }
 }
 
 // Range is measured on the level between the two positions as given, and not between their cells.

@@ -1,0 +1,30 @@
+// Says whose each roof is. Roofs that have the same name are one customer's.
+import ./labels { Labels }
+
+// A customer goes by the number of their first roof, which `firsts` has for each roof. It's left
+// out if each roof is known to be another customer's.
+pub type Customers { pub readonly roof_count: Size, firsts: List<Size>? }
+
+pub fn Customers.one_per_roof(roof_count: Size) -> Customers {
+  Customers { roof_count, firsts: none }
+}
+
+pub fn Customers.by_name(names: Labels) -> Customers {
+  var firsts = List<Size>(), seen = Map<Str, Size>()
+  seen.reserve(names.count())
+  for roof in 0..names.count() { firsts.push(seen.get_or_insert(names.at(roof), roof)) }
+  Customers { roof_count: names.count(), firsts }
+}
+
+pub inline fn Customers.have_one_roof_each(self) -> Bool { @firsts is none }
+
+pub inline fn Customers.owner(self, roof: Size) -> Size {
+  if @firsts is some(firsts) { firsts[roof] } else { roof }
+}
+
+test "a customer goes by the first roof that has just their name" {
+  var names = Labels()
+  for name in ["Ann", "Bo", "ann", "Bo", "An", "Ann"] { names.push(name) }
+  customers = Customers.by_name(names)
+  expect List.filled_by(6, roof => customers.owner(roof)) == [0, 1, 2, 1, 4, 0]
+}
