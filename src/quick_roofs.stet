@@ -18,7 +18,7 @@ fn Columns.no_roofs(self, capacity: Size) -> Roofs {
   Roofs { names: Labels(capacity), mounts: @mount.map(_ => Labels(capacity)) }
 }
 
-// `hashes` has one for each name.
+// `hashes` has one for each roof, of its name and any mount.
 type Piece { roofs: Roofs, hashes: List<u64> }
 
 // This many pieces are parsed at a time, so that the list is never in memory twice.
@@ -57,7 +57,7 @@ pub fn read(text: Str, map: Grid, piece_bytes: Size = 1 << 15) -> Roofs? {
     }
   }
 
-  // Two names with one hash are taken for the same, which only costs the time of the full reader.
+  // Two roofs with one hash are taken for the same, which only costs the time of the full reader.
   numbers.sort_u64s(edit hashes)
   for i in 1..hashes.size {
     if hashes[i] == hashes[i - 1] { return none }
@@ -111,11 +111,14 @@ fn read_piece(text: Str, columns: Columns, map: Grid) -> Piece? {
     y = try lengths.read_coordinate(cell(text, row, columns.y))
     sites_read.push((Point { x, y }, try lengths.read_height(cell(text, row, columns.height))))
     roofs.names.push(name)
+    var hash = xxh.xxh64(name)
     if columns.mount is some(column) and edit roofs.mounts is some(mounts) {
-      mounts.push(cell(text, row, column))
+      mount = cell(text, row, column)
+      mounts.push(mount)
+      hash = xxh.xxh64(mount, seed: hash)
     }
 
-    hashes.push(xxh.xxh64(name))
+    hashes.push(hash)
     at += columns.count
   }
 

@@ -10,6 +10,7 @@ test "it reads an ordinary list, wherever the pieces end" (size: u8) {
     "name,x,y,height,mount\r\nAnn,1,2,5, barn\u{a0}\r\nBo,12.5,3,6,\r\nCé,99,1,0,silo",
     "Mount,name,x,y,height\n,Ann,1,2,5\n\nshed,Bo,12.5,3,6\n",
     "name,x,y,height,mount\n",
+    "name,x,y,height,mount\nAnn,1,2,5,\nAn,1,2,5,n\nAnn,1,2,5,n\nn,1,2,5,Ann\n",
   )
 
   expect read(text, map, size) == sites.read_roofs(text, map)
@@ -31,7 +32,11 @@ test "it leaves quotes, repeated names and bad rows to the full reader" {
 }
 
 test "a damaged list is read as the full reader would, or not at all" (size: u8) {
-  var text = "name,x,y,height,note\r\nAnn,1,2,5,\r\nAn,12.5,3,6.25,a\n\nCy,99,1,0,b\n"
+  var text = each(
+    "name,x,y,height,note\r\nAnn,1,2,5,\r\nAn,12.5,3,6.25,a\n\nCy,99,1,0,b\n",
+    "name,x,y,height,mount\r\nAnn,1,2,5,\r\nAn,12.5,3,6.25,n\n\nAnn,99,1,0,n\n",
+  )
+
   for _ in 0..=Sim.below(3) {
     at = Sim.below(text.size + 1)
     rest = text[min(at + Sim.below(2), text.size)..]

@@ -136,18 +136,19 @@ pub fn read_roofs(text: Str, map: Grid) -> Roofs {
 // One row's cells, under their columns' names.
 type Row { columns: [Text], cells: [Text], line: Size }
 
-// Returns the columns' names, and a site for each row. Sites' names have to differ, or a customer
-// who was listed twice would be counted twice.
+// Returns the columns' names, and a site for each row. Sites' names have to differ, unless the
+// column `mount` is read, and tells them apart.
 fn read_rows<T: Owned>(
   text: Str,
   wanted: [Str],
   optional: [Str],
   read_row: fn(take Text, Row) -> T fails Problem,
 ) -> (List<Text>, List<T>) {
-  var columns = List<Text>(), sites = List<T>(), names = Set<Text>()
+  var columns = List<Text>(), sites = List<T>(), names = Set<Text>(), places = Set<(Text, Text)>()
   {
     var reader = csv.reader(text, ',')
     columns = read_header(edit reader, wanted, optional)
+    has_mounts = optional.has("mount") and columns.has("mount")
     while reader.next() {
       row = Row { columns, cells: reader.row, line: reader.line }
       if row.cells.size != columns.size {
@@ -155,8 +156,25 @@ fn read_rows<T: Owned>(
       }
 
       name = field(row, "name")
-      if name.is_empty() or names.has(name) { fail bad_field(row, "name", "unique, and not blank") }
-      names.add(name)
+      if has_mounts {
+        place: (Text, Text) = (name, field(row, "mount"))
+        if name.is_empty() {
+          fail Problem { line: row.line, message: "name can't be blank" }
+        }
+
+        if places.has(place) {
+          fail bad_field(row, "mount", "unique among the rows with this name")
+        }
+
+        places.add(place)
+      } else {
+        if name.is_empty() or names.has(name) {
+          fail bad_field(row, "name", "unique, and not blank")
+        }
+
+        names.add(name)
+      }
+
       sites.push(read_row(name, row))
     }
   } catch csv.ParseError(e) {

@@ -140,3 +140,29 @@ test "the roofs may have only one column of mounts, and the masts' are ignored" 
   expect quick_roofs.read(text, map) is none
   expect read_masts(text, map) == read_masts("name,x,y,height,range\na,1,1,5,9\n", map)
 }
+
+// There are few, so that they repeat, and some would be alike if they were joined.
+table Word | cell: Str  | trimmed: Str {
+  blank    | ""         | ""
+  space    | " "        | ""
+  one      | "a"        | "a"
+  padded   | "\u{a0}a " | "a"
+  upper    | "A"        | "A"
+  two      | "aa"       | "aa"
+}
+
+test "with mounts, just a blank name or a repeated place is refused" (rows: List<(Word, Word)>) {
+  var text = "name,x,y,height,mount\n", places = List<(Text, Text)>()
+  for (name, mount) in rows {
+    longer = "{text}{name.cell},1,1,5,{mount.cell}\n"
+    place: (Text, Text) = (name.trimmed, mount.trimmed)
+    if name.trimmed == "" or places.has(place) {
+      expect read_roofs(longer, map) fails Problem { line, .. } and line == places.size + 2
+      expect quick_roofs.read(longer, map) is none
+    } else {
+      text = longer
+      places.push(place)
+      expect quick_roofs.read(text, map) == read_roofs(text, map)
+    }
+  }
+}
