@@ -6,9 +6,9 @@ import ./lengths { Point, metres }
 import ./survey { Rules }
 import ./worlds { Terrain, metre }
 
-// Masts are called M0, M1 and so on, and roofs R0, R1 and so on.
+// Masts are called M0, M1 and so on, and customers R0, R1 and so on.
 pub data MastRow { at: Point, height: Int, range: Int, mhz: Int? = none }
-pub data RoofRow { at: Point, height: Int }
+pub data RoofRow { customer: Int, at: Point, height: Int, mount: Text = "" }
 
 // `mhz` and `clearance` are the options, if they're given.
 pub data Job {
@@ -18,6 +18,7 @@ pub data Job {
   rules: Rules,
   mhz: Int? = none,
   clearance: Int? = none,
+  has_mounts: Bool = false,
 }
 
 // Ranges overlap, some masts are twins so that they tie, and some roofs are just off the map.
@@ -36,8 +37,9 @@ pub fn random_job(seed: u64, land: Grid, terrain: Terrain) -> Job {
   if rng.below(3) == 0 { masts.push(masts[rng.below(masts.size)]) }
 
   var roofs = List<RoofRow>()
-  for _ in 0..rng.below(120) {
+  for customer in 0..rng.below(120) {
     roofs.push(RoofRow {
+      customer,
       at: anywhere(map, map.cell_size / 4, edit rng),
       height: rng.below(spread / 4 + 1),
     })
@@ -62,6 +64,20 @@ pub fn with_zones(take job: Job, seed: u64) -> Job {
     if job.mhz is none or rng.below(3) == 0 { mast.mhz = any_mhz(edit rng) }
   }
 
+  job
+}
+
+// Shares the roofs among a few customers or many. Each one's first mount is blank.
+pub fn with_mounts(take job: Job, seed: u64) -> Job {
+  var rng = random.new(seed)
+  var listed = List.filled(1 + rng.below(job.roofs.size + 1), 0)
+  for edit roof in job.roofs {
+    roof.customer = rng.below(listed.size)
+    roof.mount = if listed[roof.customer] == 0 { "" } else { "barn {listed[roof.customer]}" }
+    listed[roof.customer] += 1
+  }
+
+  job.has_mounts = true
   job
 }
 
@@ -101,9 +117,9 @@ pub fn Job.mast_rows(self) -> List<Text> {
 }
 
 pub fn Job.roof_rows(self) -> List<Text> {
-  List.filled_by(@roofs.size, i => {
-    roof = @roofs[i]
-    "R{i},{roof.at.x}e-6,{roof.at.y}e-6,{metres(roof.height)}"
+  @roofs.map(roof => {
+    row = "R{roof.customer},{roof.at.x}e-6,{roof.at.y}e-6,{metres(roof.height)}"
+    if @has_mounts { "{row},{roof.mount}" } else { row }
   })
 }
 

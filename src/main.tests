@@ -1,5 +1,6 @@
 // These tests run the real main on a simulated machine.
 import server/scenarios { CommandResult, read_file, read_file_bytes, run_command, write_file }
+import ./grid { Grid }
 import ./jobs { Job }
 import ./plain
 import ./plain_command
@@ -627,12 +628,15 @@ test "accepted input gives every table and picture, at any size" (
   })
 }
 
+fn run_job(job: Job) -> Text {
+  (mast_rows, roof_rows) = (job.mast_rows(), job.roof_rows())
+  run_on(job.map_text(), mast_rows, roof_rows, job.options(), job.has_mhz_column(), job.has_mounts)
+}
+
 fn expect_plain_outputs(job: Job) {
   expected = plain_command.outputs(job)
   with_tool(() => {
-    printed =
-      run_on(job.map_text(), job.mast_rows(), job.roof_rows(), job.options(), job.has_mhz_column())
-    expect printed.lines().last() == expected.tally
+    expect run_job(job).lines().last() == expected.tally
     expect pole_rows() == expected.pole_rows
     expect read_file("out/ranking.csv") == expected.ranking
     for name, pixels in expected.pictures {
@@ -676,6 +680,42 @@ test "on hills with zones, every table and picture is the plain version's" (
   set_time_limit(120s)
   job = jobs.random_job(seed, worlds.hilly_world(seed, terrain).map, terrain)
   expect_plain_outputs(jobs.with_zones(job, seed))
+}
+
+fn job_with_mounts(seed: u64, land: Grid, terrain: Terrain, has_zones: Bool) -> Job {
+  job = jobs.with_mounts(jobs.random_job(seed, land, terrain), seed)
+  if has_zones { jobs.with_zones(job, seed) } else { job }
+}
+
+test "with mounts, every table and picture is the plain version's" (
+  seed: u64,
+  columns: SmallSide,
+  rows: SmallSide,
+  terrain: Terrain,
+  has_zones: Bool,
+) with scenarios {
+  land = random_world(seed, columns, rows, terrain).map
+  expect_plain_outputs(job_with_mounts(seed, land, terrain, has_zones))
+}
+
+test "a row gets the status, best mast and best pole that it would get by itself" (
+  seed: u64,
+  columns: SmallSide,
+  rows: SmallSide,
+  terrain: Terrain,
+  has_zones: Bool,
+  chosen: u8,
+) with scenarios {
+  job = job_with_mounts(seed, random_world(seed, columns, rows, terrain).map, terrain, has_zones)
+  if job.roofs.is_empty() { return }
+  roof = Int(chosen) % job.roofs.size
+  with_tool(() => {
+    _ = run_job(job)
+    among_others = pole_rows()[roof]
+    _ = run_job(Job { ..job, roofs: [job.roofs[roof]] })
+    alone = pole_rows()[0]
+    expect alone.split(',').list()[..4] == among_others.split(',').list()[..4]
+  })
 }
 
 test "the typical house is 5 m tall by default" with scenarios {

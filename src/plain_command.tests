@@ -78,21 +78,27 @@ fn Model.is_grazing(self, masts: [Int], roof: Int) -> Bool {
     )
 }
 
+// The customers who have a roof that the mast serves.
+fn Model.customers(self, mast: Int) -> Set<Int> {
+  served = numbers(@job.roofs.size).filter(roof => @serves(mast, roof))
+  Set.of(served.map(roof => @job.roofs[roof].customer))
+}
+
 // Returns the masts from the first down, and the text of ranking.csv.
 fn Model.ranking(self) -> (List<Int>, Text) {
-  roofs = numbers(@job.roofs.size)
+  customers = numbers(@masts.size).map(mast => @customers(mast))
   var order = List<Int>(), text = "rank,mast,new,total,alone,picture\n", total = 0
   while order.size < @masts.size {
-    unserved = roofs.filter(roof => not order.any(mast => @serves(mast, roof)))
     var best = 0, most = -1
     for mast in 0..@masts.size {
-      gain = unserved.count(roof => @serves(mast, roof))
+      gain =
+        customers[mast].count(customer => not order.any(above => customers[above].has(customer)))
       if not order.has(mast) and gain > most { (best, most) = (mast, gain) }
     }
 
     order.push(best)
     total += most
-    alone = roofs.count(roof => @serves(best, roof))
+    alone = customers[best].size
     text.add("{order.size},M{best},{most},{total},{alone},mast-{best + 1}.png\n")
   }
 
@@ -112,8 +118,11 @@ fn Model.status(self, roof: Int) -> Text {
 fn Model.pole_row(self, roof: Int, order: [Int]) -> Text {
   best = @poles.find_where(poles => poles[roof] is not none and poles[roof] == @shortest_pole(roof))
   ranked = order.first_where(mast => @serves(mast, roof))
-  row = "R{roof},{@status(roof)},{@offer(best, roof)},{@offer(ranked, roof)}"
-  if @has_zones() { "{row},{@in_the_way(best, roof)}" } else { row }
+  listed = @job.roofs[roof]
+  var row = "R{listed.customer},{@status(roof)},{@offer(best, roof)},{@offer(ranked, roof)}"
+  if @has_zones() { row.add(",{@in_the_way(best, roof)}") }
+  if @job.has_mounts { row.add(",{listed.mount}") }
+  row
 }
 
 fn Model.in_the_way(self, best: Int?, roof: Int) -> Text {
