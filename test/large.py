@@ -18,9 +18,9 @@ HOUSE, MAX_POLE = 500, 300  # The defaults, in centimetres.
 MAKE = pathlib.Path(__file__).resolve().parent.parent / "example" / "make.py"
 
 
-def run(out, *options, threads=4, masts="masts.csv"):
+def run(out, *options, threads=4, masts="masts.csv", roofs="roofs.csv"):
     """Returns the files that the program wrote."""
-    command = [os.environ["PROGRAM"], "map.asc", masts, "roofs.csv", "--out", out, *options]
+    command = [os.environ["PROGRAM"], "map.asc", masts, roofs, "--out", out, *options]
     env = {**os.environ, "STET_CORES": str(threads)}
     subprocess.run(command, check=True, env=env, stdout=subprocess.DEVNULL)
     return {path.name: path.read_bytes() for path in pathlib.Path(out).iterdir()}
@@ -55,7 +55,10 @@ def poles_alone(number):
 
 
 def check_tables(files, land, masts, roofs):
-    """Follows the rays of some roofs, and builds every row again from each mast's own poles."""
+    """Follows the rays of some roofs, and builds every row again from each mast's own poles.
+
+    Returns each mast's set of roofs.
+    """
     poles = {mast.name: poles_alone(number) for number, mast in enumerate(masts)}
     served = {
         name: {roof for roof, pole in enumerate(found) if pole is not None and pole <= MAX_POLE}
@@ -82,6 +85,33 @@ def check_tables(files, land, masts, roofs):
         ranked = next((name for name, _ in picks if roof in served[name]), None)
         assert (row["best_mast"], row["best_pole"]) == offer(best, roof), row
         assert (row["ranked_mast"], row["ranked_pole"]) == offer(ranked, roof), row
+    return served
+
+
+def check_mounts(plain_files, served):
+    """Shares the same roofs among fewer customers, whose rows are far apart."""
+    header, *lines = pathlib.Path("roofs.csv").read_text().splitlines()
+    places = [(f"Farm {roof % 9000}", "I" * (roof // 9000)) for roof in range(len(lines))]
+    with open("mounts.csv", "w") as out:
+        out.write(f"{header},mount\n")
+        for (name, mount), line in zip(places, lines):
+            out.write(f"{name},{line.split(',', 1)[1]},{mount}\n")
+
+    files = run("mounts", roofs="mounts.csv")
+    assert all(files[name] == plain_files[name] for name in plain_files if name.endswith(".png"))
+
+    customers = {mast: {places[roof][0] for roof in roofs} for mast, roofs in served.items()}
+    picks = plain.rank(customers)
+    assert sum(new for _, new in picks) < len(set().union(*served.values()))
+    rows = rows_of(files["ranking.csv"])
+    ranking = [(row["mast"], int(row["new"]), int(row["alone"])) for row in rows]
+    assert ranking == [(name, new, len(customers[name])) for name, new in picks]
+
+    rows = rows_of(files["poles.csv"])
+    assert [(row["roof"], row["mount"]) for row in rows] == places
+    for roof, (row, before) in enumerate(zip(rows, rows_of(plain_files["poles.csv"]))):
+        assert all(row[key] == before[key] for key in ("status", "best_mast", "best_pole")), row
+        assert row["ranked_mast"] == next((name for name, _ in picks if roof in served[name]), "")
 
 
 def check_coverage(file, land, masts):
@@ -132,7 +162,8 @@ def large_map():
     assert run("one", threads=1) == files and run("three", threads=3) == files
     land, masts = plain.Map("map.asc"), plain.read_sites("masts.csv")
     roofs = plain.read_sites("roofs.csv")
-    check_tables(files, land, masts, roofs)
+    served = check_tables(files, land, masts, roofs)
+    check_mounts(files, served)
     check_zones(files["poles.csv"], land, masts, roofs)
     check_coverage(files["coverage.png"], land, masts)
     os.remove("map.asc")

@@ -116,7 +116,7 @@ class Map:
 
 
 def rank(served):
-    """Takes each mast's set of roofs, and returns the masts in order, with what each adds."""
+    """Takes each mast's set of customers, and returns the masts in order, with what each adds."""
     left, covered, picks = list(served), set(), []
     while left:
         best = max(left, key=lambda mast: len(served[mast] - covered))
