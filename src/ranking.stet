@@ -46,24 +46,42 @@ spec fn is_picked(picks: [Pick], mast: Int) -> Bool {
   any pick in picks { pick.mast == mast }
 }
 
-spec fn is_customer(served: [List<Served>], picks: [Pick], roof: Int) -> Bool {
+spec fn is_served(served: [List<Served>], picks: [Pick], roof: Int) -> Bool {
   any pick in picks { serves(served, pick.mast, roof) }
 }
 
-// How many of a mast's roofs none of these picks serves.
-spec fn gain(served: [List<Served>], picks: [Pick], mast: Int) -> Int {
+spec fn has_customer(links: [Served], customers: Customers, customer: Int) -> Bool {
+  any link in links { customers.whose(link.roof()) == customer }
+}
+
+// Whether any of these picks serves any of the customer's roofs.
+spec fn is_won(served: [List<Served>], customers: Customers, picks: [Pick], customer: Int) -> Bool {
+  any pick in picks {
+    pick.mast < served.size and has_customer(served[pick.mast], customers, customer)
+  }
+}
+
+spec fn count_won(served: [List<Served>], customers: Customers, picks: [Pick]) -> Int {
+  range_list(0, customers.roof_count).count(customer => is_won(served, customers, picks, customer))
+}
+
+// How many of a mast's customers none of these picks serves.
+spec fn gain(served: [List<Served>], customers: Customers, picks: [Pick], mast: Int) -> Int {
   if not (0 <= mast < served.size) { return 0 }
-  served[mast].count(link => not is_customer(served, picks, link.roof()))
+  range_list(0, customers.roof_count).count(customer => {
+    has_customer(served[mast], customers, customer)
+      and not is_won(served, customers, picks, customer)
+  })
 }
 
 // The rule: of the masts that aren't above it, a pick is the first that adds the most.
-spec fn is_next(served: [List<Served>], above: [Pick], pick: Pick) -> Bool {
+spec fn is_next(served: [List<Served>], customers: Customers, above: [Pick], pick: Pick) -> Bool {
   pick.mast < served.size
     and not is_picked(above, pick.mast)
-    and pick.new_customers == gain(served, above, pick.mast)
+    and pick.new_customers == gain(served, customers, above, pick.mast)
     and every mast in 0..served.size {
       is_picked(above, mast)
-        or gain(served, above, mast) + Int(mast < pick.mast) <= pick.new_customers
+        or gain(served, customers, above, mast) + Int(mast < pick.mast) <= pick.new_customers
     }
 }
 
@@ -72,7 +90,7 @@ spec fn is_highest(served: [List<Served>], picks: [Pick], roof: Int, offer: Offe
   offer.mast < served.size
     and (any link in served[offer.mast] { link.roof() == roof and link.pole() == offer.pole })
     and any i, pick in picks {
-      pick.mast == offer.mast and not is_customer(served, picks[..i], roof)
+      pick.mast == offer.mast and not is_served(served, picks[..i], roof)
     }
 }
 
@@ -83,7 +101,7 @@ pub fn rank(served: [List<Served>], customers: Customers) -> Ranking {
   // Each mast is in the ranking once, and adds at least as many as any below it would have.
   claim result.picks.size == served.size
   claim every mast in 0..served.size { is_picked(result.picks, mast) }
-  claim every i, pick in result.picks { is_next(served, result.picks[..i], pick) }
+  claim every i, pick in result.picks { is_next(served, customers, result.picks[..i], pick) }
 
   // A roof that any mast serves gets the highest one that does, and no other roof gets any.
   claim every roof, offer in result.offers {
@@ -94,9 +112,10 @@ pub fn rank(served: [List<Served>], customers: Customers) -> Ranking {
     if offer is some(found) { is_highest(served, result.picks, roof, found) }
   }
 
-  // No customer is counted twice.
-  claim result.picks.sum(pick => pick.new_customers)
-    == result.offers.count(offer => offer is not none)
+  // No customer is counted twice, however many of their roofs are served.
+  claim result.picks.sum(pick => pick.new_customers) == count_won(served, customers, result.picks)
+  claim result.alone.size == served.size
+  claim every mast, count in result.alone { count == gain(served, customers, [], mast) }
   claim result.offers.size == customers.roof_count
 
   roof_count = customers.roof_count
@@ -104,7 +123,13 @@ pub fn rank(served: [List<Served>], customers: Customers) -> Ranking {
 
   // This says which customers the picks serve.
   var is_taken = List.filled(roof_count, false), alone = List<Size>()
-  for links in served { alone.push(count_untaken(links, customers, edit is_taken)) }
+  for at, links in served {
+    invariant alone.size == at and are_taken(served, customers, [], is_taken)
+    invariant every mast, count in alone { count == gain(served, customers, [], mast) }
+
+    alone.push(count_untaken(links, customers, edit is_taken))
+    proof untaken_is_gain(served, customers, [], is_taken, at)
+  }
 
   // A mast's count only falls as others are picked. So the heap keeps counts that may be stale, and
   // only its leader is counted again: if that hasn't fallen, nothing can beat it.
@@ -115,12 +140,13 @@ pub fn rank(served: [List<Served>], customers: Customers) -> Ranking {
 
   loop {
     invariant picks.size + waiting.size == served.size and is_heap(waiting.items(), is_ahead)
-    invariant are_waiting(served, picks, waiting.items())
-    invariant every roof in 0..roof_count { is_taken[roof] == is_customer(served, picks, roof) }
+    invariant are_waiting(served, customers, picks, waiting.items())
+    invariant are_taken(served, customers, picks, is_taken)
     invariant are_offers_for(served, picks, offers)
 
     // The ranking so far follows the rule.
-    invariant every i, pick in picks { is_next(served, picks[..i], pick) }
+    invariant every i, pick in picks { is_next(served, customers, picks[..i], pick) }
+    invariant picks.sum(pick => pick.new_customers) == count_won(served, customers, picks)
 
     spec queue = waiting.items()
     leader = waiting.pop(is_ahead) else break
@@ -128,17 +154,19 @@ pub fn rank(served: [List<Served>], customers: Customers) -> Ranking {
     links = served[leader.mast]
     unserved = count_untaken(links, customers, edit is_taken)
 
-    proof reordered(served, picks, queue, rest + [leader])
+    proof untaken_is_gain(served, customers, picks, is_taken, leader.mast)
+    proof reordered(served, customers, picks, queue, rest + [leader])
     if unserved < leader.new_customers {
       recounted = Pick { ..leader, new_customers: unserved }
       waiting.push(recounted, is_ahead)
-      proof reordered(served, picks, rest + [recounted], waiting.items())
+      proof reordered(served, customers, picks, rest + [recounted], waiting.items())
     } else {
       spec earlier = offers
 
       sign_up(edit offers, leader.mast, links)
-      proof leader_is_next(served, picks, rest, leader)
-      proof rest_wait(served, picks, rest, leader)
+      proof leader_is_next(served, customers, picks, rest, leader)
+      proof rest_wait(served, customers, picks, rest, leader)
+      proof gain_is_won(served, customers, picks, leader, roof_count)
       proof signed_up(served, picks, leader, earlier, offers)
       picks.push(leader)
       mark_taken(edit is_taken, links, customers)
@@ -153,11 +181,27 @@ fn is_ahead(a: Pick, b: Pick) -> Bool { (-a.new_customers, a.mast) < (-b.new_cus
 // A customer is marked when their first link is counted, so that their others aren't. Those marks
 // are then taken back.
 inline fn count_untaken(links: [Served], customers: Customers, edit is_taken: [Bool]) -> Size {
+  proved require are_in_order(links)
   claim is_taken == old is_taken
+  claim result == untaken(links, customers, old is_taken)
 
-  if customers.have_one_roof_each() { return links.count(link => not is_taken[link.roof()]) }
+  if customers.have_one_roof_each() {
+    proof each_link_counts(links, customers, is_taken)
+    return links.count(link => not is_taken[link.roof()])
+  }
+
   var counted = List<Size>()
-  for link in links {
+  for at, link in links {
+    invariant counted.size == untaken(links[..at], customers, old is_taken)
+    invariant every each in 0..is_taken.size {
+      is_taken[each] == ((old is_taken)[each] or has_customer(links[..at], customers, each))
+    }
+
+    invariant every each in 0..is_taken.size {
+      counted.has(each) == (is_taken[each] != (old is_taken)[each])
+    }
+
+    proof one_more_link(links, at, customers, old is_taken)
     customer = customers.owner(link.roof())
     if not is_taken[customer] {
       is_taken[customer] = true
@@ -165,13 +209,24 @@ inline fn count_untaken(links: [Served], customers: Customers, edit is_taken: [B
     }
   }
 
-  for customer in counted { is_taken[customer] = false }
+  for at, customer in counted {
+    invariant every each in 0..is_taken.size {
+      if (old is_taken)[each] {
+        is_taken[each]
+      } else {
+        not is_taken[each] or counted[at..].has(each)
+      }
+    }
+
+    is_taken[customer] = false
+  }
+
   counted.size
 }
 
 inline fn mark_taken(edit is_taken: [Bool], links: [Served], customers: Customers) {
-  claim every roof in 0..is_taken.size {
-    is_taken[roof] == ((old is_taken)[roof] or has_roof(links, roof))
+  claim every each in 0..is_taken.size {
+    is_taken[each] == ((old is_taken)[each] or has_customer(links, customers, each))
   }
 
   for link in links { is_taken[customers.owner(link.roof())] = true }
