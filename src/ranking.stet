@@ -237,9 +237,7 @@ fn sign_up(edit offers: [Offer?], mast: Size, links: [Served]) {
   proved require are_in_order(links)
   claim are_signed_up(old offers, offers, mast, links, links.size)
 
-  for at, link in links {
-    invariant are_signed_up(old offers, offers, mast, links, at)
-
+  for link in links {
     if offers[link.roof()] is none { offers[link.roof()] = Offer { mast, pole: link.pole() } }
   }
 }

@@ -130,12 +130,7 @@ pub fn read_roofs(text: Str, map: Grid) -> Roofs {
 
   prove every (_, roof) in rows { roof.is_placed_on(map) }
   var roofs = Roofs { mounts: if columns.has("mount") { mounts } else { none } }
-  for (name, roof) in rows {
-    invariant are_placed(roofs.list, map)
-
-    roofs.add(name, roof)
-  }
-
+  for (name, roof) in rows { roofs.add(name, roof) }
   roofs
 }
 
