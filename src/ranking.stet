@@ -97,6 +97,9 @@ spec fn is_highest(served: [List<Served>], picks: [Pick], roof: Int, offer: Offe
 // `served` has the roofs that each mast serves. A tie goes to the earlier mast.
 pub fn rank(served: [List<Served>], customers: Customers) -> Ranking {
   proved require every links in served { are_in_order(links) }
+  require every links in served {
+    links.is_empty() or links[links.size - 1].roof() < customers.roof_count
+  }
 
   // Each mast is in the ranking once, and adds at least as many as any below it would have.
   claim result.picks.size == served.size
@@ -127,7 +130,13 @@ pub fn rank(served: [List<Served>], customers: Customers) -> Ranking {
     invariant alone.size == at and are_taken(served, customers, [], is_taken)
     invariant every mast, count in alone { count == gain(served, customers, [], mast) }
 
-    alone.push(count_untaken(links, customers, edit is_taken))
+    if customers.have_one_roof_each() {
+      proof each_link_counts(links, customers, is_taken)
+      alone.push(links.size)
+    } else {
+      alone.push(count_untaken(links, customers, edit is_taken))
+    }
+
     proof untaken_is_gain(served, customers, [], is_taken, at)
   }
 
