@@ -35,13 +35,19 @@ With zones on, each roof's ray is followed from each mast in range, so the time 
 of those links and their length. It's longer where lines stay near the ground: on a level map, the
 first run takes 10 s.
 
+A `mount` column adds about 5% to runs like these. It costs more where many masts serve the same
+roofs: 5 million roofs under 200 masts on a level map took two to three times as long with it.
+
 ## Input
 Every length is in metres, with x to the east and y to the north, so project a map that's in degrees.
 - **The map** is an Esri ASCII grid, as `gdal_translate -of AAIGrid` writes. A cell has no data if it
   has the header's `NODATA_value`, or -9999 whatever the header says.
 - **The masts** are a CSV file with the columns `name`, `x`, `y`, `height` and `range`, and perhaps
   `mhz`, which is a whole number from 100 to 100000.
-- **The roofs** are a CSV file with the columns `name`, `x`, `y` and `height`.
+- **The roofs** are a CSV file with the columns `name`, `x`, `y` and `height`, and perhaps `mount`,
+  which says where the dish would go, such as `house` or `barn`. It's any text, and may be blank.
+  With that column, a name may be on several rows if their mounts differ. Each row is a *roof*, and
+  each name is a *customer*.
 
 A `height` is above the map, so give a roof 0 if the map already has its building.
 
@@ -70,11 +76,14 @@ time and none is removed, so a failed run may leave new files among old ones.
   pole would be too tall), `out_of_range` or `off_map`. `best_mast` is the one in range that needs
   the shortest pole, and `ranked_mast` is the highest in the ranking that serves it. Each has its pole.
 - **With zones on,** a roof is `grazing` if no mast serves it, but any in range would with a *bare
-  pole*, which keeps no room. It's nobody's customer, but may be worth a visit. poles.csv then ends
-  with two more columns about `best_mast`: its `bare_pole`, and `obstacle`, which is the metres from
+  pole*, which keeps no room. It counts for no mast, but may be worth a visit. poles.csv then has
+  two more columns about `best_mast`: its `bare_pole`, and `obstacle`, which is the metres from
   the roof to what sets `best_pole`, or blank if that's 0.
-- **ranking.csv** is the table above. Each mast is the one that adds the most roofs (`new`) to those
-  above it. `alone` is how many it would serve by itself.
+- **With mounts,** poles.csv ends with the column `mount`. Each roof has its own status, masts, poles
+  and dot, and is counted in the printed `roofs:` line.
+- **ranking.csv** is the table above. Each mast is the one that adds the most customers (`new`) to
+  those above it. `alone` is how many it would serve by itself. A customer counts once, however many
+  of their roofs are served, so a mast that adds nobody may still be a roof's `ranked_mast`.
 - **mast-N.png** is for the Nth mast in its file, and **coverage.png** for all of them. Ground is
   green where a typical roof is in sight, yellow where it needs a pole, slate where it's blocked and
   pale out of range. **The ground's colors show bare sight, even with zones on.** Roofs are blue if
@@ -137,9 +146,11 @@ These are proved for every map, mast and list of roofs that the readers accept:
 And these for whatever surveys are gathered:
 - A mast serves just the roofs in its survey whose poles are within the limit. The best mast that's
   kept for a roof is the first of those that need the shortest pole.
-- The ranking has each mast once. Each is the first of the rest that adds the most roofs to those
-  above it, and its `new` is that number, so no customer is counted twice. A roof's ranked mast is
-  the highest that serves it, with that mast's pole.
+- The ranking has each mast once. Each is the first of the rest that adds the most customers to those
+  above it, and its `new` is that number, so no customer is counted twice, however many of their
+  roofs are served. Its `alone` is the number of customers with a roof that it serves. A roof's
+  ranked mast is the highest that serves that roof, with that mast's pole.
+- When roofs are grouped into customers, two are together just if they were stored with one name.
 
 The proofs are about runs that finish. Indexes and overflow are checked as the program runs wherever
 they aren't proved, and so is that a dot is inside its picture. That accepted input never fails such
@@ -149,9 +160,11 @@ These are only tested:
 - Reading the options and the files: that no mast or roof is left out, that each gets its own row's
   numbers, that a height that's missing or can't be read is refused, and that a cell with no data is
   never taken for ground. The quick readers are compared with the full ones.
+- Storing each row's name and mount, refusing repeats, and grouping the roofs if there are mounts.
+- That a whole run gives a row the status, best mast and best pole that it would get by itself.
 - Turning zones on, and giving each mast its frequency and the clearance.
 - Passing the options to the surveys, and gathering those in the order of the masts.
-- Working out each roof's `status`, including `grazing`, and the ranking's `total` and `alone`.
+- Working out each roof's `status`, including `grazing`, and the ranking's `total`.
 - Keeping the best mast's `bare_pole` and `obstacle`, and writing the tables.
 - Choosing a picture's cells, merging the masts' shades for coverage.png, the colors, the dots and
   the compression.
@@ -161,4 +174,6 @@ cells on a side, and compare every row and pixel with a plain version that follo
 test/large.py runs eight masts on 25 million cells. It compares a sample of the poles and pixels with
 another plain version, builds the ranking and every roof's masts again from runs of one mast each,
 and compares the files that one, three and four threads write. With zones on, it compares a sample of
-the poles and obstacles, every roof with the run that had zones off, and one thread with four.
+the poles and obstacles, every roof with the run that had zones off, and one thread with four. With
+mounts, it builds the ranking again by customers, and compares every roof and picture with the run
+that had none.
