@@ -118,39 +118,40 @@ cells, poles under 10 m differed from those for a line between the centers by 0.
 by up to about 1 m. Beside a building's sharp edge, the difference can be many metres.
 
 ## What's proved, and what's tested
-src/outlook.stet and src/fresnel.stet state the rules of sight above for the proofs, src/walls.stet
-says what an unbroken wall is, and the claims in src/survey.stet tie them to the code that runs. They
-cover both the vector code and the scalar code, passing over ground that's in shadow or far below a
-zone, and adding and dropping rays. To read a file without its proofs, use
+The proofs follow a cell's ray, as described above, and not the true line to the dish. So they don't
+rule out an obstacle just beside that ray, or in a cell next to the mast's.
+
+These are proved of each mast by itself, for any input that's accepted:
+- It judges each roof that's on the map and in its range, once, and no other. A mast or a roof is
+  taken to be in the cell that has its position.
+- Each pole clears the ground along its roof's ray, at each step and between steps, and one a
+  centimetre shorter wouldn't. Slopes are compared exactly.
+- With zones on, that holds for the ground as raised by the zone's room. The bare pole and the
+  obstacle follow the rules above too, and no pole is shorter than the bare one.
+- With `--flat`, no roof is served through an unbroken wall that's higher than both the antenna and
+  the top of its pole. The wall has to cut the roof off from the mast, by closing on itself or by
+  ending at the map's edges. It may have any shape, and its cells need only touch at corners.
+- Each cell that's chosen for a picture is judged rightly for the typical roof, by bare sight: in
+  sight, needs a pole, blocked or out of range.
+- Every cell but the mast's own has one ray, so dividing the work into wedges changes no result.
+- Raising the mast, raising its frequency or lowering the clearance never loses a roof, or lengthens
+  the pole that it needs for that mast. The ranking may change, though, so `ranked_pole` can grow.
+- The part of the map that's chosen for its picture has every point on the map that's in its range.
+
+These are proved of putting the masts' results together:
+- A mast serves just the roofs in its range whose poles are within the limit. A roof's best mast is
+  the one that needs the shortest pole, and a tie goes to the earlier mast.
+- The ranking has each mast once. Each place goes to the remaining mast that adds the most customers,
+  and a tie goes to the earlier mast.
+- A mast's `new` is the number of customers that it adds, and its `alone` is the number that it serves.
+  Neither counts a customer twice, however many of their roofs are served.
+- A roof's ranked mast is the highest that serves that roof, and its ranked pole is for that mast.
+- With mounts, roofs are one customer's if their names were read as the same, and not otherwise.
+
+src/outlook.stet and src/fresnel.stet state the rules of sight for the proofs, src/walls.stet says
+what an unbroken wall is, and the claims in src/survey.stet tie them to the code that runs, including
+its vector code and its shortcuts. To read a file without its proofs, use
 `stet doc src/sweep.stet --code`.
-
-These are proved for every map, mast and list of roofs that the readers accept:
-- A mast's survey has each roof that's on the map and in its range, once, and no other. A mast or a
-  roof is taken to be in the cell that has its position.
-- Each pole clears the ground wherever its roof's ray meets it, at a step or between two, with
-  slopes compared exactly, and one a centimetre shorter wouldn't. If the mast has a frequency, that's
-  the ground as raised by exactly its room.
-- For such a mast, each roof's bare pole and obstacle in its survey follow the rules above, and its
-  pole is never shorter than the bare one.
-- On a flat earth, no roof is served through an unbroken wall that's higher than both the antenna
-  and the top of its pole. The wall may have any shape, its cells need only touch at corners, and it
-  may end at the map's edges. A wall in a cell next to the mast's is excepted.
-- Each cell that's chosen for a picture gets the right shade from each mast that's asked about it:
-  in sight, needs a pole, blocked or out of range.
-- Every cell but the mast's own has one ray, so the wedges change no pole and no shade.
-- Raising a mast, raising its frequency or lowering the clearance never loses a roof, or lengthens
-  its pole.
-- The part of the map that's chosen for a mast's picture includes the cell of every point on the map
-  that's in its range, wherever the mast stands in its own cell.
-
-And these for whatever surveys are gathered:
-- A mast serves just the roofs in its survey whose poles are within the limit. The best mast that's
-  kept for a roof is the first of those that need the shortest pole.
-- The ranking has each mast once. Each is the first of the rest that adds the most customers to those
-  above it, and its `new` is that number, so no customer is counted twice, however many of their
-  roofs are served. Its `alone` is the number of customers with a roof that it serves. A roof's
-  ranked mast is the highest that serves that roof, with that mast's pole.
-- When roofs are grouped into customers, two are together just if they were stored with one name.
 
 The proofs are about runs that finish. Indexes and overflow are checked as the program runs wherever
 they aren't proved, and so is that a dot is inside its picture. That accepted input never fails such
@@ -163,7 +164,8 @@ These are only tested:
 - Storing each row's name and mount, refusing repeats, and grouping the roofs if there are mounts.
 - That a whole run gives a row the status, best mast and best pole that it would get by itself.
 - Turning zones on, and giving each mast its frequency and the clearance.
-- Passing the options to the surveys, and gathering those in the order of the masts.
+- Passing the options to each mast's work, gathering the results in the order of the masts, and
+  handing them to the ranking.
 - Working out each roof's `status`, including `grazing`, and the ranking's `total`.
 - Keeping the best mast's `bare_pole` and `obstacle`, and writing the tables.
 - Choosing a picture's cells, merging the masts' shades for coverage.png, the colors, the dots and
