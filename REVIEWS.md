@@ -65,3 +65,43 @@ said, and count from 0 at the southwest. The runs had `--flat`.
 - Size: 3 million quoted rows, 200,000 mounts of one name, 500,000 roofs in one cell, 10,000 tied
   masts, heights of 20 digits and `--pixels 32768` each took under 10 s. Maps of 262,144 by 300 cells
   took 24 s at 100 MHz. No machine without AVX-512 was tried.
+
+## 2027-01-08, at fa30e49 (a second look)
+No new bug. The code hasn't changed since the review above, so its two bugs and its list still stand.
+
+### For the owner to decide
+An owner could fairly accept each of these, but they may hurt a user. All but the last exit with 0 and
+no warning. Cells are 10 m unless said, and count from 0 at the southwest.
+- **A cautious `--fill` can serve a blocked roof,** since a roof or a mast in a hole stands on the
+  fill. Take the row `100 100 150 100 -9999`, with a 10 m mast in the first cell and a 5 m roof in the
+  last. `--fill 100` gives `blocked`, with 85.00. `--fill 1000`, meant to make holes block, gives
+  `in_sight`.
+- **Ditto marks lose a customer.** In a list with an extra column `street`, the rows `Bo,20,0,5,"` and
+  `Cy,30,0,5,"` are read as one, as CSV's rules have it. Cy is in neither poles.csv nor the tally.
+- **A map's lines needn't match `ncols`.** Take four lines of `0 0 50 0 0`, a 10 m mast at 0,1 and a 5 m
+  roof at 3,1. The roof is `blocked`, with 65.00, but `in_sight` if `ncols` and `nrows` are swapped.
+- **A roof on a bare hillside can be `blocked`,** since its ray passes uphill of it. Take 40 by 40 cells
+  of 90 m that rise evenly to the north by 1 in 5, `--flat`, and a 20 m mast at 0,0. A 5 m roof at 31,16
+  needs 3.24, though nothing is in its way. README.md's "up to about 1 m" is only for 10 m cells.
+- **The earth's fall is rounded down to a centimetre,** which neither README.md nor NOTES.md says, and
+  distance magnifies that. Take a level row with a 20 m mast in cell 0, 19.32 in cell 41, and a 5.1 m
+  roof in cell 1,500. The roof is `blocked`, with 3.27, where the exact curve gives 2.91 and
+  `needs_pole`. Case 3 of the ticket on zones needs this rounding, so I don't call it a bug.
+- **Two runs into one folder mix their files.** Started together with different `--max-pole`s, 37 of 50
+  pairs left a folder that was neither run's. README.md warns of a mix only after a failed run.
+- **A space outside a cell's quotes is refused,** as in `Ann, 10, 0, 5, "silo, top"`, though NOTES.md
+  says that spaces around a cell are dropped. So is a spreadsheet's empty row, `,,,`. Both name the line.
+
+### Tried, with no bug found
+- Without AVX-512, and long rays: 5,196 random maps of about 256 to 65,700 cells in length, with heights
+  and ranges at the edges where the sweep changes its arithmetic. The usual, `--no-avx512` and `--dev`
+  builds wrote the same files, with `STET_CORES` from 1 to 64. Turning a map by a right angle changed
+  nothing in poles.csv, and 15,588 rows' best poles agreed with my own model. No ARM machine was tried.
+- 46,000 inputs with a few bytes damaged, each with and without a quoted cell, so that both readers of
+  roofs were used. They agreed, nothing panicked, and no refusal wrote anything.
+- Options in other orders and spellings, odd folder names, 16 pairs of a mark and a cell, four equal runs
+  into one folder at once, 100 runs killed within 25 ms and then a restart, and a limit on file size.
+- Size: a map of 10,000 by 10,000 cells, all on one line or one to a line, took under 1 s. One of 66,000
+  by 66,000 (8.7 GB) took 8 s with one mast. Pictures 32,768 wide, in three chunks, had right checksums.
+  A town on 5,000 by 5,000 cells of 1 m, with 200 masts and 40,000 roofs, took 3.5 s, or 12 s at
+  5800 MHz. 5,000 masts that each reach all of 200,000 roofs took 31 s and 2.2 GB.
