@@ -563,6 +563,32 @@ test "a place that's listed twice is refused, and nothing is written" with scena
   })
 }
 
+test "a zero-width space after a heading doesn't hide its column" with scenarios {
+  with_tool(() => {
+    write_file("map", map_with("1000", ["0 10 0"]))
+    write_file(
+      "masts",
+      "name,x,y,height,range,mhz\u{200b}\n\u{2060} Hill \u{200b},500,500,10,5000,5800\n",
+    )
+    write_file("roofs", "name,x,y,height\nFarm,2500,500,13.11\n")
+    expect run_command("map masts roofs --out out --flat").exit_code == 0
+    expect pole_rows() == ["Farm,grazing,Hill,3.01,,,0.00,1000"]
+  })
+}
+
+test "a zero-width space makes another customer only if it's inside the name" with scenarios {
+  with_tool(() => {
+    write_file(
+      "roofs",
+      "name,x,y,height\nAnn,15,5,5\nA\u{200b}nn,15,5,5\n\u{feff}Ann\u{200b},45,5,5\n",
+    )
+    expect run_command("map masts roofs --out out --flat") == CommandResult {
+      exit_code: 2,
+      stderr: "rooftops: roofs: line 4: name must be unique, and not blank\n",
+    }
+  })
+}
+
 // Writes out a world's microns and centimetres, and runs the command on it.
 fn run_on_world(world: World, options: Str = "") {
   (land, mast) = (world.map, world.mast)
