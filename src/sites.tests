@@ -75,6 +75,46 @@ test "any kind of space around a heading or a cell is dropped" {
   expect read_roofs(text, map) == expected and quick_roofs.read(text, map) == expected
 }
 
+table Space   | text: Str {
+  plain       | " "
+  tab         | "\t"
+  no_break    | "\u{a0}"
+  wide        | "\u{3000}"
+  zero_width  | "\u{200b}"
+  word_joiner | "\u{2060}"
+  order_mark  | "\u{feff}"
+}
+
+test "no mix of spaces around any heading or cell changes what's read" (
+  added: List<(Space, u8, Bool)>,
+) {
+  var cells: List<Text> = [
+    "name", "x", "y", "height", "range", "mhz", "mount",
+    "Ann", "1", "2", "5", "9", "900", "",
+  ]
+
+  plain = "{cells[..7].join(",")}\n{cells[7..].join(",")}\n"
+  for (space, position, is_before) in added {
+    at = Int(position) % cells.size
+    cells[at] = if is_before { "{space.text}{cells[at]}" } else { "{cells[at]}{space.text}" }
+  }
+
+  text = "{cells[..7].join(",")}\n{cells[7..].join(",")}\n"
+  expect read_masts(text, map) == read_masts(plain, map)
+  expect read_roofs(text, map) == read_roofs(plain, map)
+  expect quick_roofs.read(text, map) == read_roofs(plain, map)
+}
+
+test "every kind of space stays inside a name, and is refused outside quotes" {
+  space = each(Space.all).text
+  text = "name,x,y,height\nA{space}nn,1,2,5\n"
+  expect read_roofs(text, map).names.at(0) == "A{space}nn"
+  expect quick_roofs.read(text, map) == read_roofs(text, map)
+
+  quoted = each("{space}\"Ann\"", "\"Ann\"{space}")
+  expect read_roofs("name,x,y,height\n{quoted},1,2,5\n", map) fails Problem { line: 2, .. }
+}
+
 test "a row must have as many cells as the header, even for columns that are ignored" {
   text = "name,x,y,height,note\n{each("a,1,1,5", "a,1,1,5,b,c")}\n"
   expect read_roofs(text, map) fails Problem {
