@@ -59,8 +59,10 @@
 - A cell has no data if it's the same 32-bit float as -9999 or as the header's mark, or if it and
   that mark are both NaN, or both 3.4e38 or more from zero on the same side.
 - A ray that passes outside the center of the map's last cell finds that cell's height there.
-- Spaces of any kind around a heading or a cell are dropped. Names can't be blank, and `Ann` and
-  `ann` are two names. Columns may be in any order and either case, and extra ones are ignored.
+- Spaces of any kind around a heading or a cell are dropped, including U+200B, U+2060 and U+FEFF, which
+  have no width. Inside a name they stay, and outside a cell's quotes they're refused.
+- Names can't be blank, and `Ann` and `ann` are two names. Columns may be in any order and either case,
+  and extra ones are ignored.
 - A name can't be repeated within a file, unless it's the roofs' file, that has a column `mount`, and
   the mounts differ. A blank mount is one like any other, and `barn` and `Barn` are two. Two `mount`
   columns are refused in the roofs' file, and any in the masts' file are ignored.

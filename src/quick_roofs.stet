@@ -3,7 +3,6 @@
 import csv
 import masks
 import parallel
-import unicode
 import xxh
 import sorted/numbers
 import ./grid { Grid }
@@ -166,5 +165,5 @@ inline fn is_one_line(text: [u8], row: [Int]) -> Bool {
 }
 
 inline fn cell(text: Str, row: [Int], column: Size) -> Str {
-  unicode.trim(text[row[column] + 1..row[column + 1]])
+  sites.trim(text[row[column] + 1..row[column + 1]])
 }

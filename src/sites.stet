@@ -205,12 +205,19 @@ fn read_header(edit reader: csv.Reader, wanted: [Str], optional: [Str]) -> List<
   columns
 }
 
-pub fn column_name(heading: Str) -> Text { unicode.trim(heading).lower_ascii() }
+// Unicode doesn't count the spaces that have no width.
+inline fn is_space(char: Char) -> Bool {
+  char.is_space() or char is '\u{200b}' | '\u{2060}' | '\u{feff}'
+}
+
+pub inline fn trim(cell: Str) -> Str { unicode.trim_where(cell, is_space) }
+
+pub fn column_name(heading: Str) -> Text { trim(heading).lower_ascii() }
 
 fn field(row: Row, column: Str) -> Str {
   at = row.columns.find_where(name => name == column)
     else panic("the header was checked for every column")
-  unicode.trim(row.cells[at])
+  trim(row.cells[at])
 }
 
 fn bad_field(row: Row, column: Str, rule: Str) -> Problem {
