@@ -589,6 +589,37 @@ test "a zero-width space makes another customer only if it's inside the name" wi
   })
 }
 
+test "ditto marks that would join two rows are refused, and nothing is written" with scenarios {
+  (file, text) = each(
+    ("roofs", "name,street,x,y,height\nAnn,High St,15,5,5\nBo,\",45,5,5\nCy,\",15,5,5\n"),
+    (
+      "masts",
+      "name,x,y,height,range,owner\r\nHill,5,5,10,1000,Council\r\nMill,15,5,10,1000,\" \r\nSilo,35,5,10,1000,\"\r\n",
+    ),
+  )
+
+  message = "a quote runs on into the next line; if it's a ditto mark, write the cell out"
+  with_tool(() => {
+    write_file(file, text)
+    expect run_command("map masts roofs --out out --flat")
+      == CommandResult { exit_code: 2, stderr: "rooftops: {file}: line 3: {message}\n" }
+    expect read_file("out/mast-1.png") is none and read_file("out/poles.csv") is none
+  })
+}
+
+test "a quoted cell may have several lines, be a quote or begin with a comma" with scenarios {
+  with_tool(() => {
+    write_file("map", map_with("10", ["0 0 50 0 0"]))
+    write_file("masts", "name,x,y,height,range\nHill,5,5,10,1000\n")
+    write_file(
+      "roofs",
+      "name,street,x,y,height\nAnn,\"1 High St,\nUpton\",15,5,5\nBo,\"\"\"\",45,5,5\nCy,\", Upton\",15,5,5\n",
+    )
+    expect run_command("map masts roofs --out out --flat")
+      == CommandResult { stdout: hill_summary(2, blocked: 1) }
+  })
+}
+
 // Writes out a world's microns and centimetres, and runs the command on it.
 fn run_on_world(world: World, options: Str = "") {
   (land, mast) = (world.map, world.mast)
