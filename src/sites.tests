@@ -48,6 +48,58 @@ test "no extra columns change what's read, wherever they are" (extras: List<(Ext
   if quick_roofs.read(text, map) is some(roofs) { expect roofs == read_roofs(plain, map) }
 }
 
+// What someone may write in an extra column.
+table Note     | cell: Str                     | is_ditto: Bool {
+  empty        | ""                            | false
+  word         | "High St"                     | false
+  address      | "\"1 High St,\r\n, Upton\n\"" | false
+  quote        | "\"\"\"\""                    | false
+  quoted_line  | "\"\"\",\nUpton\""            | false
+  comma        | "\", Upton\""                 | false
+  ditto        | "\""                          | true
+  spaced_ditto | "\" \t\u{a0}\u{200b}"         | true
+}
+
+// Each row has a note at either end, and so does the header.
+test "each row is its own site, or the list is refused at its first ditto mark" (
+  headings: (Note, Note),
+  notes: List<(Note, Note)>,
+  is_crlf: Bool,
+) {
+  var text = "", plain = "", ditto_line: Int? = none
+  for i, (first, last) in [headings] + notes {
+    if ditto_line is none and (first.is_ditto or last.is_ditto) {
+      ditto_line = text.count("\n") + 1
+    }
+
+    row: Text = if i == 0 { "name,x,y,height,range" } else { "Site {i},1,2,{i},9" }
+    plain.add("{row}\n")
+
+    // A mark that's closed on its own line joins no rows.
+    text.add("{first.cell},{row},{if first.is_ditto { "" } else { last.cell }}")
+    text.add(if is_crlf { "\r\n" } else { "\n" })
+    if ditto_line is some(expected) {
+      expect read_masts(text, map) fails Problem { line, message }
+        and line == expected
+        and message.contains("ditto")
+      expect read_roofs(text, map) fails Problem { line, message }
+        and line == expected
+        and message.contains("ditto")
+      expect quick_roofs.read(text, map) is none
+    } else {
+      expect read_masts(text, map) == read_masts(plain, map)
+      expect read_roofs(text, map) == read_roofs(plain, map)
+    }
+  }
+}
+
+test "a quoted heading is refused like a cell, whatever its line break" {
+  heading = each("\",\n\"", "\"\r\n\"", "\" ,\r\"", "\",\"\"a\nb\"")
+  text = "name,x,y,height,{heading}\nAnn,1,2,5,\n"
+  expect read_roofs(text, map) fails Problem { line: 1, message } and message.contains("ditto")
+  expect quick_roofs.read(text, map) is none
+}
+
 test "a roof may be off the map, but a mast may not" {
   text = "name,x,y,height,range\na,1,1,5,9\nb,20,1,5,9\n"
   expect read_roofs(text, map).list.map(roof => roof.spot)
