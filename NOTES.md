@@ -63,6 +63,9 @@
   have no width. Inside a name they stay, and outside a cell's quotes they're refused.
 - Names can't be blank, and `Ann` and `ann` are two names. Columns may be in any order and either case,
   and extra ones are ignored.
+- In any column of either list, or its header, a quoted cell that holds a line break is refused as a
+  ditto mark if, spaces aside, it begins with a comma or a line break. A lone CR counts as one. The
+  message names the line where the row begins, even if the quote isn't closed properly.
 - A name can't be repeated within a file, unless it's the roofs' file, that has a column `mount`, and
   the mounts differ. A blank mount is one like any other, and `barn` and `Barn` are two. Two `mount`
   columns are refused in the roofs' file, and any in the masts' file are ignored.

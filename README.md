@@ -51,6 +51,10 @@ Every length is in metres, with x to the east and y to the north, so project a m
 
 A `height` is above the map, so give a roof 0 if the map already has its building.
 
+A ditto mark (`"`) would join two rows of a list, so a quoted cell that holds a line break is refused
+if, spaces aside, it begins with a comma or a line break. Other cells of several lines, such as
+addresses, are accepted. So a stray quote with text after it, as in `"same`, can still join two rows.
+
 Two mistakes may go unnoticed. A file needn't end with a line break, so one that's cut short inside
 its last number is accepted, and so is a list that's cut between rows. And a map in degrees is taken
 to be in metres if its cells are 0.01 or wider.

@@ -66,6 +66,7 @@ pub fn read(text: Str, map: Grid, piece_bytes: Size = 1 << 15) -> Roofs? {
 }
 
 fn read_header(line: Str) -> Columns? {
+  if has_stray_return(line.bytes) { return none }
   var row = csv.named_reader(line, ',') catch _ { return none }
   row.rename_columns(sites.column_name) catch _ { return none }
   Columns {

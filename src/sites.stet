@@ -146,11 +146,13 @@ fn read_rows<T: Owned>(
   read_row: fn(take Text, Row) -> T fails Problem,
 ) -> (List<Text>, List<T>) {
   var columns = List<Text>(), sites = List<T>(), names = Set<Text>(), places = Set<(Text, Text)>()
+  ditto_line = find_ditto(text)
   {
     var reader = csv.reader(text, ',')
-    columns = read_header(edit reader, wanted, optional)
+    if next_row(edit reader, ditto_line) { columns = reader.row.map(column_name) }
+    check_header(columns, reader.line, wanted, optional)
     has_mounts = optional.has("mount") and columns.has("mount")
-    while reader.next() {
+    while next_row(edit reader, ditto_line) {
       row = Row { columns, cells: reader.row, line: reader.line }
       if row.cells.size != columns.size {
         fail csv.ParseError { line: row.line, kind: :wrong_cell_count }
@@ -185,24 +187,65 @@ fn read_rows<T: Owned>(
   (columns, sites)
 }
 
-// Returns the columns' names. Only those that are wanted or optional have to differ.
-fn read_header(edit reader: csv.Reader, wanted: [Str], optional: [Str]) -> List<Text> {
-  columns = if reader.next() { reader.row.map(column_name) } else { [] }
+// A ditto mark opens a quoted cell, which takes in the rest of its row and the start of a later
+// one. So, spaces aside, it begins with a comma or a line break. Returns the first such row's line.
+fn find_ditto(text: Str) -> Size? {
+  var line: Size = 1, row_line: Size = 1
+  var is_quoted = false, is_new_cell = true, may_be_ditto = false
+  for piece in text.trim_prefix("\u{feff}").split('"') {
+    line += piece.count("\n")
+    if is_quoted {
+      if is_new_cell { may_be_ditto = begins_with_separator(piece) }
+      if may_be_ditto and (piece.has('\n') or piece.has('\r')) { return row_line }
+      is_new_cell = false
+    } else if not piece.is_empty() {  // Two quotes in a row don't end a cell.
+      if piece.has('\n') { row_line = line }
+      (is_new_cell, may_be_ditto) = (piece.ends_with(",") or piece.ends_with("\n"), false)
+    }
+
+    is_quoted = not is_quoted
+  }
+
+  none
+}
+
+fn begins_with_separator(cell: Str) -> Bool {
+  for char in cell.chars {
+    if char is ',' | '\n' | '\r' { return true }
+    if not is_space(char) { break }
+  }
+
+  false
+}
+
+// A ditto mark may also leave its quote open, or have it closed by the start of a quoted cell.
+fn next_row(edit reader: csv.Reader, ditto_line: Size?) -> Bool {
+  line = ditto_line else return reader.next()
+  message = "a quote runs on into the next line; if it's a ditto mark, write the cell out"
+  has_row = reader.next() catch e {
+    if e.line >= line { fail Problem { line, message } }
+    fail e
+  }
+
+  if reader.line == line { fail Problem { line, message } }
+  has_row
+}
+
+// Only the columns that are wanted or optional have to differ.
+fn check_header(columns: [Text], line: Size, wanted: [Str], optional: [Str]) {
   for column in wanted {
     match columns.count(name => name == column) {
-      0 => fail Problem { line: reader.line, message: "there's no column called {column}" }
+      0 => fail Problem { line, message: "there's no column called {column}" }
       1 => {}
-      else => fail csv.ParseError { line: reader.line, kind: :duplicate_column }
+      else => fail csv.ParseError { line, kind: :duplicate_column }
     }
   }
 
   for column in optional {
     if columns.count(name => name == column) > 1 {
-      fail Problem { line: reader.line, message: "there's more than one column called {column}" }
+      fail Problem { line, message: "there's more than one column called {column}" }
     }
   }
-
-  columns
 }
 
 // Unicode doesn't count the spaces that have no width.
