@@ -1,4 +1,5 @@
 // These tests run the real main on a simulated machine.
+import sim
 import server/scenarios { CommandResult, read_file, read_file_bytes, run_command, write_file }
 import ./grid { Grid }
 import ./jobs { Job }
@@ -915,6 +916,41 @@ test "bad input is refused, and nothing is written" with scenarios {
     expect run_command("{arguments} -o out")
       == CommandResult { exit_code: 2, stderr: "rooftops: {message}\n" }
     expect read_file("out/poles.csv") is none
+  })
+}
+
+// Runs the command, and makes a change just before one of its file operations, if it has that many.
+fn run_with_change(operation: Int, change: concurrent fn()) -> CommandResult {
+  sim.pause_at_file_operation(
+    operation,
+    1m,
+    () => run_command("map masts roofs -o out"),
+    _ => change(),
+  ).0
+}
+
+// By this file operation, the command has read all of its input.
+const last_read = 24
+
+fn refused_as_changed(file: Str) -> CommandResult {
+  CommandResult { exit_code: 2, stderr: "rooftops: {file}: it has changed since it was read\n" }
+}
+
+test "a wall that's moved while the map is read is never missed" with scenarios {
+  (wall, level) = ("150.000 ".repeat(100), "100.000 ".repeat(100))
+  maps = [98, 2].map(at => map_with("1", List.filled_by(100, row => if row == at {
+    wall
+  } else {
+    level
+  })))
+
+  operation = each(1..=last_read)
+  with_tool(() => {
+    write_file("map", maps[0])
+    write_file("masts", "name,x,y,height,range\nHill,5,99,10,110\n")
+    write_file("roofs", "name,x,y,height\nR,5,0,5\n")
+    result = run_with_change(operation, () => write_file("map", maps[1]))
+    expect result.stdout == hill_summary(0, blocked: 1) or result == refused_as_changed("map")
   })
 }
 
