@@ -924,7 +924,7 @@ fn run_with_change(operation: Int, change: concurrent fn()) -> CommandResult {
   sim.pause_at_file_operation(
     operation,
     1m,
-    () => run_command("map masts roofs -o out"),
+    () => run_command("map masts roofs -o out{operation} --pixels 8"),
     _ => change(),
   ).0
 }
@@ -951,6 +951,43 @@ test "a wall that's moved while the map is read is never missed" with scenarios 
     write_file("roofs", "name,x,y,height\nR,5,0,5\n")
     result = run_with_change(operation, () => write_file("map", maps[1]))
     expect result.stdout == hill_summary(0, blocked: 1) or result == refused_as_changed("map")
+  })
+}
+
+// Each of these changes the tables. The first keeps the file's size.
+fn edits_of(file: Str) -> List<Text> {
+  match file {
+    "map" => ["11", "11.0", "9"].map(size => map.replace("10", size))
+    "masts" => ["Wast", "Western", "W"].map(name => masts.replace("West", name))
+    else => ["Amy", "Annie", "A"].map(name => roofs.replace("Ann", name))
+  }
+}
+
+test "an input is refused if it changes while it's read, and not if it does before or after"
+    with scenarios {
+  set_time_limit(120s)
+  (file, original) = each(("map", map), ("masts", masts), ("roofs", roofs))
+  edited = edits_of(file)[each(0..3)]
+  with_tool(() => {
+    tables = [edited[..], original].map(text => {
+      write_file(file, text)
+      expect run_command("map masts roofs -o whole --pixels 8").exit_code == 0
+      read_file("whole/poles.csv")
+    })
+
+    var outcomes = List<Text?>()
+    for operation in 1..=last_read {
+      write_file(file, original)
+      result = run_with_change(operation, () => write_file(file, edited))
+      outcomes.push(read_file("out{operation}/poles.csv"))
+      if result.exit_code != 0 {
+        expect result == refused_as_changed(file)
+        expect read_file_bytes("out{operation}/mast-1.png") is none
+      }
+    }
+
+    outcomes.dedup()
+    expect outcomes == [tables[0], none, tables[1]]
   })
 }
 
