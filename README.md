@@ -55,7 +55,13 @@ A ditto mark (`"`) would join two rows of a list, so a quoted cell that holds a 
 if, spaces aside, it begins with a comma or a line break. Other cells of several lines, such as
 addresses, are accepted. So a stray quote with text after it, as in `"same`, can still join two rows.
 
-Two mistakes may go unnoticed. A file needn't end with a line break, so one that's cut short inside
+A file whose size or modification time changes while it's read is refused. Pipes work, and so does a
+file that's replaced by renaming. A change can still slip by if it keeps both, as when the time is put
+back, the file is written through a memory mapping, one long write was already under way, or the change
+is within a tick of the disk's clock after the one before. Nothing notices a file whose writer pauses
+for the whole read, or one that changes before or after its turn: the map is first, and the roofs last.
+
+Two more mistakes may go unnoticed. A file needn't end with a line break, so one that's cut short inside
 its last number is accepted, and so is a list that's cut between rows. And a map in degrees is taken
 to be in metres if its cells are 0.01 or wider.
 

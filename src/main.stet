@@ -62,7 +62,7 @@ fn read_inputs(options: Options) -> Inputs {
   file = io.open(options.map.path())
   if file.stat().size >= large_map_bytes { cores.use_huge_pages() }
   fill = options.fill.map(metres => metres.units)
-  map = ascii_grid.read(file, fill) catch ascii_grid.Problem(problem) {
+  map = read_unchanged(file, () => ascii_grid.read(file, fill)) catch ascii_grid.Problem(problem) {
     fail BadInput { message: "{options.map.text()}: {problem.message()}" }
   }
 
@@ -77,8 +77,30 @@ fn read_inputs(options: Options) -> Inputs {
   Inputs { map, masts: take masts.list, roofs, has_zones: masts.has_zones }
 }
 
+// A file that's edited while it's read may give parts of two versions. That's reported even if the
+// read fails, since neither version need have the fault that it found.
+fn read_unchanged<T: Owned, E>(file: io.File, read_it: fn() -> T fails E) -> T {
+  before = file.stat()
+  contents = read_it() catch e {
+    check_unchanged(file, before)
+    fail e
+  }
+
+  check_unchanged(file, before)
+  contents
+}
+
+// A pipe's time changes as it's written to.
+fn check_unchanged(file: io.File, before: io.Stat) {
+  now = file.stat()
+  if now.kind is :file and (now.size != before.size or now.modified != before.modified) {
+    fail file.error(:changed)
+  }
+}
+
 fn read_sites<T: Owned>(file: cli.File, parse: fn(Str) -> T fails sites.Problem) -> T {
-  bytes = io.read(file.path())
+  opened = io.open(file.path())
+  bytes = read_unchanged(opened, () => opened.read_all())
   text = bytes.utf8() else fail BadInput { message: "{file.text()}: it isn't UTF-8 text" }
   parse(text) catch problem {
     fail BadInput { message: "{file.text()}: line {problem.line}: {problem.message}" }

@@ -1,4 +1,5 @@
 // These tests run the real main on a simulated machine.
+import io
 import sim
 import server/scenarios { CommandResult, read_file, read_file_bytes, run_command, write_file }
 import ./grid { Grid }
@@ -988,6 +989,22 @@ test "an input is refused if it changes while it's read, and not if it does befo
 
     outcomes.dedup()
     expect outcomes == [tables[0], none, tables[1]]
+  })
+}
+
+test "an input may be replaced by renaming while it's read" with scenarios {
+  (file, text) = each(("map", map), ("masts", masts), ("roofs", roofs))
+  with_tool(() => {
+    expected = run_command("map masts roofs -o whole --pixels 8")
+    for operation in 1..=last_read {
+      write_file("new", text + "\n".repeat(operation))
+      expect run_with_change(operation, () => {
+        scenarios.main_host()
+          .run_function(() => io.rename("new", "./{file}") catch e { panic("{e}") })
+      }) == expected
+
+      expect read_file("new") is none
+    }
   })
 }
 

@@ -13,6 +13,15 @@ grep -qx 'Ann,needs_pole,West,2.50,West,2.50' out/poles.csv
 cat map.asc | "$PROGRAM" /dev/stdin masts.csv roofs.csv --out piped > /dev/null
 diff -r out piped
 
+# So may any input, though a named pipe's time changes as it's written to.
+for file in map.asc masts.csv roofs.csv; do
+  mkfifo "$file.pipe"
+  timeout 60 sh -c "{ head -c 9 $file; sleep 0.1; tail -c +10 $file; } > $file.pipe" &
+done
+"$PROGRAM" map.asc.pipe masts.csv.pipe roofs.csv.pipe --out named > /dev/null
+wait
+diff -r out named
+
 code=0
 "$PROGRAM" map.asc masts.csv roofs.csv --out out --max-pole -1 2> err || code=$?
 test "$code" = 2
