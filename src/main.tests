@@ -121,13 +121,14 @@ fn hill_summary(
   needs_pole: Int = 0,
   blocked: Int = 0,
   out_of_range: Int = 0,
+  off_map: Int = 0,
 ) -> Text {
   served = in_sight + needs_pole
   """
     rank  mast  new  total  alone  picture
        1  Hill    {served}      {served}      {served}  mast-1.png
 
-    roofs: {in_sight} in_sight, {needs_pole} needs_pole, {blocked} blocked, {out_of_range} out_of_range, 0 off_map
+    roofs: {in_sight} in_sight, {needs_pole} needs_pole, {blocked} blocked, {out_of_range} out_of_range, {off_map} off_map
 
     """
 }
@@ -893,6 +894,48 @@ test "--fill fills both -9999 and the header's own mark" with scenarios {
     expect run_on(strip, ["Hill,35,5,10,1000"], ["West,5,5,5", "East,65,5,5"], "--fill 30")
       == hill_summary(0, blocked: 2)
     expect pole_rows() == ["West,blocked,Hill,35.00,,", "East,blocked,Hill,35.00,,"]
+  })
+}
+
+test "a roof in a hole is off the map, and doesn't stand on the fill" with scenarios {
+  land = map_with("10", ["100 100 150 100 -9999"])
+  homes: List<Text> = ["Farm,45,5,5", "Mill,35,5,5", "Inn,15,5,5"]
+  with_tool(() => {
+    expect run_on(land, ["Hill,5,5,10,1000"], homes, "--flat --fill 1000")
+      == hill_summary(1, blocked: 1, off_map: 1)
+    expect pole_rows()
+      == ["Farm,off_map,,,,", "Mill,blocked,Hill,65.00,,", "Inn,in_sight,Hill,0.00,Hill,0.00"]
+    for name in ["mast-1.png", "coverage.png"] {
+      expect dots_in(name) == [(1, 0, :blue), (3, 0, :red)]
+    }
+  })
+}
+
+test "a mast in a hole is refused, and nothing is written" with scenarios {
+  with_tool(() => {
+    write_file("map", map_with("10", ["-9999 100 150 100 100"]))
+    write_file("masts", "name,x,y,height,range\nEast,35,5,10,1000\nHill,5,5,10,1000\n")
+    expect run_command("map masts roofs -o out --flat --fill 1000") == CommandResult {
+      exit_code: 2,
+      stderr: "rooftops: masts: line 3: the mast is in a cell that has no data\n",
+    }
+
+    expect read_file_bytes("out/mast-1.png") is none and read_file("out/poles.csv") is none
+  })
+}
+
+test "real ground at the fill's height is no hole" with scenarios {
+  land = joined_map("0 -32768 0 0 -9999.0")
+  homes: List<Text> = ["Farm,10,5,5,house", "Farm,20,5,5,barn", "Mill,39.99,5,5,", "Inn,45,5,5,"]
+  with_tool(() => {
+    expect run_on(land, ["Hill,5,5,10,25"], homes, "--flat --fill 0 --mhz 5800", has_mounts: true)
+      == """
+        rank  mast  new  total  alone  picture
+           1  Hill    1      1      1  mast-1.png
+
+        roofs: 1 in_sight, 0 needs_pole, 0 grazing, 0 blocked, 1 out_of_range, 2 off_map
+
+        """
   })
 }
 
