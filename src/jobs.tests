@@ -1,7 +1,7 @@
 // Whole inputs for the command: a map, several masts, roofs and options.
 import random
 import ./band { House }
-import ./grid { Grid }
+import ./grid { Cell, Grid }
 import ./lengths { Point, metres }
 import ./survey { Rules }
 import ./worlds { Terrain, metre }
@@ -10,7 +10,7 @@ import ./worlds { Terrain, metre }
 pub data MastRow { at: Point, height: Int, range: Int, mhz: Int? = none }
 pub data RoofRow { customer: Int, at: Point, height: Int, mount: Text = "" }
 
-// `mhz` and `clearance` are the options, if they're given.
+// `mhz`, `clearance` and `fill` are the options, if they're given. The map has the fill in `holes`.
 pub data Job {
   map: Grid,
   masts: List<MastRow>,
@@ -19,6 +19,8 @@ pub data Job {
   mhz: Int? = none,
   clearance: Int? = none,
   has_mounts: Bool = false,
+  fill: Int? = none,
+  holes: Set<Cell> = Set(),
 }
 
 // Ranges overlap, some masts are twins so that they tie, and some roofs are just off the map.
@@ -81,6 +83,25 @@ pub fn with_mounts(take job: Job, seed: u64) -> Job {
   job
 }
 
+// Takes the data from some cells, but not the masts'. The fill is the height of one that keeps it.
+pub fn with_holes(take job: Job, seed: u64) -> Job {
+  var rng = random.new(seed)
+  kept = job.masts.filter_map(mast => job.map.cell_at(mast.at))
+  for _ in 0..rng.below(job.map.columns * job.map.rows) {
+    cell = Cell { column: rng.below(job.map.columns), row: rng.below(job.map.rows) }
+    if not kept.has(cell) { job.holes.add(cell) }
+  }
+
+  job.filled_with(job.map.elevation(kept[0]))
+}
+
+pub fn Job.filled_with(self, fill: lengths.Elevation) -> Job {
+  var ground = worlds.heights_of(@map)
+  for cell in @holes { ground[cell.row * @map.columns + cell.column] = i32(fill) }
+  map = worlds.moved(Grid.of(@map.columns, @map.cell_size, ground), @map.west, @map.south)
+  Job { ..self, map, fill }
+}
+
 // Most are low, since those have the widest zones.
 fn any_mhz(edit rng: random.Rng) -> Int { 100 + rng.below([10, 1000, 99_901][rng.below(3)]) }
 
@@ -97,9 +118,9 @@ fn anywhere(map: Grid, margin: Int, edit rng: random.Rng) -> Point {
 pub fn Job.map_text(self) -> Text {
   corner = "xllcorner {@map.west}e-6 yllcorner {@map.south}e-6"
   var text = "ncols {@map.columns} nrows {@map.rows} {corner} cellsize {@map.cell_size}e-6\n"
-  for row in @map.ground {
-    for height in row.list() {
-      text.add("{if height < 0 { "-" } else { "" }}{metres(Int(height).abs())} ")
+  for row, heights in @map.ground {
+    for column, height in heights.list() {
+      text.add(if @holes.has(Cell { column, row }) { "-9999 " } else { "{worlds.written(height)} " })
     }
 
     text.push('\n')
@@ -126,7 +147,8 @@ pub fn Job.roof_rows(self) -> List<Text> {
 pub fn Job.options(self) -> Text {
   (house, flat) = (@rules.house, if @rules.earth is :flat { " --flat" } else { "" })
   heights = "--house {metres(house.height)} --max-pole {metres(house.max_pole)}"
-  var text = "{heights} --fill={worlds.same_fill}e-2 --pixels {@rules.pixels}{flat}"
+  var text = "{heights} --pixels {@rules.pixels}{flat}"
+  if @fill is some(fill) { text.add(" --fill={fill}e-2") }
   if @mhz is some(mhz) { text.add(" --mhz {mhz}") }
   if @clearance is some(percent) { text.add(" --clearance {percent}") }
   text

@@ -4,6 +4,7 @@ import sim
 import server/scenarios { CommandResult, read_file, read_file_bytes, run_command, write_file }
 import ./grid { Grid }
 import ./jobs { Job }
+import ./lengths
 import ./plain
 import ./plain_command
 import ./seen { SeenDot }
@@ -627,7 +628,7 @@ test "a quoted cell may have several lines, be a quote or begin with a comma" wi
 fn run_on_world(world: World, options: Str = "") {
   (land, mast) = (world.map, world.mast)
   header = "ncols {land.columns} nrows {land.rows} xllcorner 0 yllcorner 0"
-  heights = worlds.heights_of(land).map(height => "{height}e-2").join(" ")
+  heights = worlds.heights_of(land).map(height => worlds.written(height)).join(" ")
   var roof_rows = List<Text>()
   for i, roof in world.roofs {
     height = worlds.height_of(land, roof.spot else panic("a world's roofs are on its map"))
@@ -638,7 +639,7 @@ fn run_on_world(world: World, options: Str = "") {
     "{header} cellsize {land.cell_size}e-6 {heights}",
     ["Hill,{mast.at.x}e-6,{mast.at.y}e-6,{mast.height}e-2,{mast.range}e-6"],
     roof_rows,
-    "--fill={worlds.same_fill}e-2 {options}",
+    options,
   )
 }
 
@@ -775,6 +776,40 @@ test "a row gets the status, best mast and best pole that it would get by itself
     _ = run_job(Job { ..job, roofs: [job.roofs[roof]] })
     alone = pole_rows()[0]
     expect alone.split(',').list()[..4] == among_others.split(',').list()[..4]
+  })
+}
+
+fn job_with_holes(seed: u64, land: Grid, terrain: Terrain, has_zones: Bool) -> Job {
+  jobs.with_holes(job_with_mounts(seed, land, terrain, has_zones), seed)
+}
+
+test "with holes, every table and picture is the plain version's" (
+  seed: u64,
+  columns: SmallSide,
+  rows: SmallSide,
+  terrain: Terrain,
+  has_zones: Bool,
+) with scenarios {
+  land = random_world(seed, columns, rows, terrain).map
+  expect_plain_outputs(job_with_holes(seed, land, terrain, has_zones))
+}
+
+test "filling holes higher never shortens a pole, or gives a roof a mast" (
+  seed: u64,
+  side: SmallSide,
+  terrain: Terrain,
+  has_zones: Bool,
+  lift: lengths.Height,
+) with scenarios {
+  job = job_with_holes(seed, random_world(seed, side, side, terrain).map, terrain, has_zones)
+  fill = job.fill else panic("a job with holes has a fill")
+  with_tool(() => {
+    poles = [fill, min(fill + lift, lengths.max_height)].map(height => {
+      _ = run_job(job.filled_with(height))
+      best_poles().split(' ').map(pole => pole.to_float() else F64.infinity())
+    })
+
+    for roof, pole in poles[0] { expect poles[1][roof] >= pole }
   })
 }
 

@@ -28,7 +28,7 @@ type Model {
 
 pub fn outputs(job: Job) -> Outputs {
   masts = job.masts.map(row => {
-    cell = cell_of(job.map, row.at) else panic("a job's masts are on its map")
+    cell = cell_of(job, row.at) else panic("a job's masts are on its map")
     radio = (row.mhz else job.mhz).map(mhz => Radio { mhz, clearance: job.clearance else 60 })
     Mast { name: "", at: row.at, cell, height: row.height, range: row.range, radio }
   })
@@ -52,16 +52,19 @@ pub fn outputs(job: Job) -> Outputs {
 
 fn numbers(count: Size) -> List<Int> { List.filled_by(count, i => i) }
 
-fn cell_of(map: Grid, at: Point) -> Cell? {
+// A point in a hole is off the map.
+fn cell_of(job: Job, at: Point) -> Cell? {
+  map = job.map
   (x, y, size) = (at.x - map.west, at.y - map.south, map.cell_size)
   if x < 0 or y < 0 or x >= map.columns * size or y >= map.rows * size { return none }
-  Cell { column: x / size, row: map.rows - 1 - y / size }
+  cell = Cell { column: x / size, row: map.rows - 1 - y / size }
+  if job.holes.has(cell) { none } else { cell }
 }
 
 fn pole_for(job: Job, mast: Mast, roof: RoofRow) -> Int? {
   (east, north) = (i128(roof.at.x - mast.at.x), i128(roof.at.y - mast.at.y))
   if east * east + north * north > i128(mast.range) * mast.range { return none }
-  plain.pole(job.map, mast, try cell_of(job.map, roof.at), roof.height, job.rules.earth is :round)
+  plain.pole(job.map, mast, try cell_of(job, roof.at), roof.height, job.rules.earth is :round)
 }
 
 fn Model.serves(self, mast: Int, roof: Int) -> Bool {
@@ -108,7 +111,7 @@ fn Model.ranking(self) -> (List<Int>, Text) {
 fn Model.shortest_pole(self, roof: Int) -> Int? { @poles.filter_map(poles => poles[roof]).min() }
 
 fn Model.status(self, roof: Int) -> Text {
-  if cell_of(@job.map, @job.roofs[roof].at) is none { return "off_map" }
+  if cell_of(@job, @job.roofs[roof].at) is none { return "off_map" }
   pole = @shortest_pole(roof) else return "out_of_range"
   if pole == 0 { return "in_sight" }
   if @is_grazing(numbers(@masts.size), roof) { return "grazing" }
@@ -129,7 +132,7 @@ fn Model.in_the_way(self, best: Int?, roof: Int) -> Text {
   mast = best else return ","
   (map, row) = (@job.map, @job.roofs[roof])
   bare = @bare_poles[mast][roof] else panic("the best mast is in range")
-  cell = cell_of(map, row.at) else panic("a roof with a pole is on the map")
+  cell = cell_of(@job, row.at) else panic("a roof with a pole is on the map")
   obstacle = plain.obstacle(map, @masts[mast], cell, row.height, @job.rules.earth is :round)
   "{bare / 100}.{(bare % 100).zero_pad(2)},{obstacle.map(metres => "{metres}") else ""}"
 }
@@ -179,7 +182,7 @@ fn Model.picture(self, window: Window, masts: [Int], roofs: [Int]) -> List<u8> {
   }
 
   dots = roofs.filter_map(roof => {
-    cell_of(map, @job.roofs[roof].at).map(cell => Dot(cell, @service(masts, roof)))
+    cell_of(@job, @job.roofs[roof].at).map(cell => Dot(cell, @service(masts, roof)))
   })
 
   cells = masts.map(mast => @masts[mast].cell)

@@ -11,6 +11,12 @@ pub const metre = 1_000_000
 // same.
 pub const same_fill = -999_900
 
+// Writes real ground for a map. At -9999 m, it needs a further digit so as not to be a hole.
+pub fn written(height: Int) -> Text {
+  if height == same_fill { return "-9999.004" }
+  "{if height < 0 { "-" } else { "" }}{lengths.metres(height.abs())}"
+}
+
 pub fn map_of(columns: Int, cell_metres: Int, ground: [Ground]) -> Grid {
   Grid.of(columns, cell_metres * metre, ground)
 }
