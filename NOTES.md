@@ -1,9 +1,7 @@
 # Notes
 
 ## Open questions
-- Should the ranking count a customer with several mounts once? The ticket that added mounts says
-  that the `roofs:` tally counts rows, and nothing about the ranking. Counting rows there would break
-  rule 5, so `new`, `total` and `alone` count customers, and may be less than the rows served.
+None.
 
 ## Rules that must always hold
 1. A roof's pole clears the ground wherever its ray meets it, at a step or between two, and one a
@@ -28,10 +26,12 @@
 11. Each row of the roofs' file gets the status, best mast and best pole that it would get if it were
     the only row.
 12. Without a `mount` column in the roofs' file, the tables and pictures have no trace of mounts.
+13. No mast or roof stands on filled ground, so raising `--fill` never gains a roof.
 
 ## Other rules
 - A customer is a name in the roofs' file, and a mast serves them if it serves any of their roofs.
   They're new if no mast higher in the ranking serves them. No mast is taken to be built already.
+  The ranking counts customers, and the `roofs:` tally counts rows.
 - A roof's `ranked_mast` is the highest that serves that roof, even if a higher one serves the same
   customer at another mount.
 - The tallest pole is 3 m, unless `--max-pole` is given.
@@ -53,7 +53,7 @@
   Only the ground's colors measure it between the centers of cells, so a dot may be on pale ground.
 - A mast's picture reaches as far as its range, rounded up to whole cells, or to the map's edge.
 - A cell includes its west and south edges. A mast that's off the map is refused, but a roof that's
-  off it is only listed as `off_map`.
+  off it is only listed as `off_map`. In all of these rules, a site in a cell with no data is off it.
 - A roof in the mast's own cell, or in one next to it, is always in sight if it's in range.
 - Only the map can block a line. Other roofs don't.
 - A cell has no data if it's the same 32-bit float as -9999 or as the header's mark, or if it and

@@ -51,6 +51,9 @@ Every length is in metres, with x to the east and y to the north, so project a m
 
 A `height` is above the map, so give a roof 0 if the map already has its building.
 
+With `--fill`, a cell with no data blocks lines and is colored as ground of that height, but nothing
+stands on it. A roof there counts as off the map, with no mast, pole or dot, and a mast is refused.
+
 A ditto mark (`"`) would join two rows of a list, so a quoted cell that holds a line break is refused
 if, spaces aside, it begins with a comma or a line break. Other cells of several lines, such as
 addresses, are accepted. So a stray quote with text after it, as in `"same`, can still join two rows.

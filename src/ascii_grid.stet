@@ -1,5 +1,6 @@
 // Reads a height map in the Esri ASCII grid format: a header of names and values, and then a height
 // for each cell, row by row from the north. The heights are parsed on all cores as they arrive.
+import bitset { BitSet }
 import cores
 import io
 import ./grid { Grid, Side }
@@ -57,7 +58,7 @@ pub fn read(file: io.File, fill: Elevation?, piece_bytes: Size = 1 << 20) -> Gri
     fail Problem.too_few(found.cell_count(), header.columns * header.rows)
   }
 
-  Grid.new(header.columns, header.west, header.south, header.cell_size, found.done)
+  Grid.new(header.columns, header.west, header.south, header.cell_size, found.done, found.holes)
 }
 
 // Buffers about `wanted` bytes, and returns how many of them can be taken without cutting a word.
@@ -235,10 +236,12 @@ fn extreme_of(word: [u8]) -> Extreme? {
 type BadWord = bad_height | no_data
 
 // Heights in the order that they were read, with those that don't fill a row yet in `rest`.
+// `holes` has the positions, in that order, of those that were filled.
 type Rows {
   columns: Side,
   done: List<Heights> = [],
   rest: List<Ground> = [],
+  holes: BitSet = BitSet(),
   stopped_at: BadWord? = none,
 }
 
@@ -253,7 +256,7 @@ fn Rows.parse(edit self, text: [u8], no_data: NoData, edit scratch: Scratch) {
       rest = rest[size..]
     } else {
       end = part.size + rest[part.size..].find_in_or_end(blank)
-      @stopped_at = parse_words(rest[..end], no_data, edit @rest)
+      @stopped_at = @parse_words(rest[..end], no_data)
       rest = rest[end..]
     }
 
@@ -267,15 +270,15 @@ fn Rows.pack_rows(edit self) {
   @rest.remove_range(0, full)
 }
 
-// Adds heights to `ground` until the text ends, or until a word isn't one.
-fn parse_words(text: [u8], no_data: NoData, edit ground: List<Ground>) -> BadWord? {
+// Adds heights until the text ends, or until a word isn't one.
+fn Rows.parse_words(edit self, text: [u8], no_data: NoData) -> BadWord? {
   var at: Size = 0
   loop {
     // Nearly every word is a plain number that's nothing like a mark, and then one blank.
     while lengths.scan_elevation(text, at) is some((elevation, end)) {
       if not (end < text.size and blank.has(text[end])) { break }
       if no_data.is_near_mark(elevation) { break }
-      ground.push(i32(elevation))
+      @rest.push(i32(elevation))
       at = end + 1
     }
 
@@ -288,10 +291,12 @@ fn parse_words(text: [u8], no_data: NoData, edit ground: List<Ground>) -> BadWor
     word = next_word(text, edit at)
     if word.is_empty() { return none }
     if no_data.is_mark(word) {
-      ground.push(i32(no_data.fill else return :no_data))
+      fill = no_data.fill else return :no_data
+      @holes.add(@cell_count())
+      @rest.push(i32(fill))
     } else {
       elevation = lengths.read_elevation(word) else return :bad_height
-      ground.push(i32(elevation))
+      @rest.push(i32(elevation))
     }
   }
 }
@@ -307,6 +312,8 @@ fn append_piece(edit so_far: Rows, take piece: Rows, header: Header) {
       :no_data => fail Problem.no_data(row, column)
     }
   }
+
+  for hole in piece.holes.iter() { so_far.holes.add(so_far.cell_count() + hole) }
 
   // If the piece didn't start a row after all, its rows are cut again.
   if so_far.rest.is_empty() {

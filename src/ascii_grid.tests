@@ -126,6 +126,21 @@ fn expect_hole(mark_line: Str, word: Str, at: Position, fill: Elevation) {
   expect heights_of(read_text(text, fill, 5000)) == ground
 }
 
+test "just the cells with no data are holes, wherever the lines and pieces end" (
+  first: [Bool; 3],
+  rest: List<[Bool; 3]>,
+  size: u8,
+) {
+  is_hole = ([first] + rest).flat_map(row => row.map(cell => cell))
+  words = is_hole.map(cell => if cell { "-9999" } else { "7" })
+  lines = words.chunks(each(2, 3)).map(line => line.join(" ")).join("\n")
+  text = "ncols 3 nrows {rest.size + 1} xllcorner 0 yllcorner 0 cellsize 1\n{lines}"
+  map = read_text(text, 700, size)
+  for i, expected in is_hole {
+    expect map.is_hole(grid.Cell { column: i % 3, row: i / 3 }) == expected
+  }
+}
+
 // Ways to write a whole number.
 table Spelling | ending: Str {
   bare         | ""

@@ -1,4 +1,5 @@
 // The height map.
+import bitset { BitSet }
 import ./heights { Ground, Heights }
 import ./lengths { CellSize, Point }
 import ./peaks { Peaks }
@@ -11,7 +12,8 @@ pub type Side = Int where 1 <= it <= max_side
 // Row 0 is the northernmost, and column 0 the westernmost.
 pub data Cell { column: Size, row: Size }
 
-// `west` and `south` are the map's outer edges, in microns.
+// `west` and `south` are the map's outer edges, in microns. `holes` has the cells that had no data,
+// counted row by row, and `ground` has the height that they were filled to.
 pub type Grid {
   pub readonly columns: Side,
   pub readonly rows: Side,
@@ -20,6 +22,7 @@ pub type Grid {
   pub readonly cell_size: CellSize,
   pub readonly ground: List<Heights>,
   pub readonly peaks: Peaks,
+  holes: BitSet,
 } where ground.size == rows
   claim every row in @ground { row.low.size == @columns }
   claim @peaks.are_above(@ground)
@@ -35,11 +38,12 @@ pub fn Grid.new(
   south: Int,
   cell_size: CellSize,
   take ground: List<Heights>,
+  take holes: BitSet = BitSet(),
 ) -> Grid {
   require ground.all(row => row.low.size == columns)
 
   peaks = Peaks.of(ground, columns)
-  Grid { columns, rows: ground.size, west, south, cell_size, ground, peaks }
+  Grid { columns, rows: ground.size, west, south, cell_size, ground, peaks, holes }
 }
 
 // Cuts heights into rows. The map's southwest corner is at 0,0.
@@ -66,6 +70,19 @@ pub spec fn Grid.has_in(self, cell: Cell, point: Point) -> Bool {
     and cell.row < @rows
     and 0 <= point.x - @west - cell.column * @cell_size < @cell_size
     and 0 <= point.y - @south - (@rows - 1 - cell.row) * @cell_size < @cell_size
+}
+
+pub spec fn Grid.has_hole(self, cell: Cell) -> Bool {
+  opaque
+
+  cell.column < @columns and cell.row < @rows and @holes.has(cell.row * @columns + cell.column)
+}
+
+pub inline fn Grid.is_hole(self, cell: Cell) -> Bool {
+  require cell.column < @columns, cell.row < @rows
+  claim result == @has_hole(cell)
+
+  @holes.has(cell.row * @columns + cell.column)
 }
 
 // Returns none for a point that's off the map.

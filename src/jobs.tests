@@ -120,7 +120,9 @@ pub fn Job.map_text(self) -> Text {
   var text = "ncols {@map.columns} nrows {@map.rows} {corner} cellsize {@map.cell_size}e-6\n"
   for row, heights in @map.ground {
     for column, height in heights.list() {
-      text.add(if @holes.has(Cell { column, row }) { "-9999 " } else { "{worlds.written(height)} " })
+      text.add(
+        if @holes.has(Cell { column, row }) { "-9999 " } else { "{worlds.written(height)} " }
+      )
     }
 
     text.push('\n')

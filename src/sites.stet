@@ -25,22 +25,26 @@ type Top = i32 where -lengths.max_height <= it <= 2 * lengths.max_height
 
 pub inline fn Spot.cell(self) -> Cell { Cell { column: @column, row: @row } }
 
-// A roof that's off the map has no spot.
+// A roof that's off the map has no spot, and neither has one in a hole.
 pub data Roof { at: Point, spot: Spot? }
 
 // The mast as it would be with zones off.
 pub spec fn Mast.bare(self) -> Mast { Mast { ..self, radio: none } }
 
-pub spec fn Mast.is_on(self, map: Grid) -> Bool { map.has_in(@cell, @at) }
+pub spec fn Mast.is_on(self, map: Grid) -> Bool {
+  map.has_in(@cell, @at) and not map.has_hole(@cell)
+}
 
-// A roof has a spot just if it's on the map. That's in the cell that has it, and not underground.
+// A roof has a spot just if it's in a cell that has data. It's in that cell, and not underground.
 pub spec fn Roof.is_placed_on(self, map: Grid) -> Bool {
   opaque
 
   if @spot is some(spot) {
-    map.has_in(spot.cell(), @at) and spot.top >= map.height(spot.column, spot.row)
+    map.has_in(spot.cell(), @at)
+      and not map.has_hole(spot.cell())
+      and spot.top >= map.height(spot.column, spot.row)
   } else {
-    not map.has(@at)
+    not map.has(@at) or any cell: Cell { map.has_in(cell, @at) and map.has_hole(cell) }
   }
 }
 
@@ -54,6 +58,7 @@ pub inline fn Roof.on(map: Grid, at: Point, height: Height) -> Roof {
   claim if result.spot is some(spot) { spot.top == map.height(spot.column, spot.row) + height }
 
   cell = map.cell_at(at) else return Roof { at, spot: none }
+  if map.is_hole(cell) { return Roof { at, spot: none } }
   top = i32(map.elevation(cell) + height)
   Roof { at, spot: Spot { column: i32(cell.column), row: i32(cell.row), top } }
 }
@@ -105,8 +110,7 @@ pub fn read_masts(
     Mast {
       name,
       at,
-      cell: map.cell_at(at)
-        else fail Problem { line: row.line, message: "the mast is off the map" },
+      cell: mast_cell(row, map, at),
       height: height(row),
       range: lengths.read_range(field(row, "range"))
         else fail bad_field(row, "range", lengths.range_rule),
@@ -115,6 +119,15 @@ pub fn read_masts(
   })
 
   Masts { list, has_zones: mhz is not none or columns.has("mhz") }
+}
+
+fn mast_cell(row: Row, map: Grid, at: Point) -> Cell {
+  cell = map.cell_at(at) else fail Problem { line: row.line, message: "the mast is off the map" }
+  if map.is_hole(cell) {
+    fail Problem { line: row.line, message: "the mast is in a cell that has no data" }
+  }
+
+  cell
 }
 
 pub fn read_roofs(text: Str, map: Grid) -> Roofs {
