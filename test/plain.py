@@ -40,11 +40,11 @@ def room(mhz, percent, distance, step, steps):
 
 class Map:
     def __init__(self, path):
-        lines = pathlib.Path(path).read_text().splitlines()
-        header = dict(line.split() for line in lines[:6])
+        with open(path) as lines:
+            header = dict(next(lines).split() for _ in range(6))
+            self.rows = [read_row(line) for line in lines]
         self.west, self.south = centimetres(header["xllcorner"]), centimetres(header["yllcorner"])
         self.cell_size = centimetres(header["cellsize"])
-        self.rows = [read_row(line) for line in lines[6:]]
 
     def cell(self, site):
         rows_below = (site.y - self.south) // self.cell_size
