@@ -1,6 +1,7 @@
 #!/usr/bin/env python3
 """Runs the built program on fine maps of open country, where hardly any ground is in shadow."""
 import csv
+import math
 import os
 import pathlib
 import random
@@ -52,6 +53,17 @@ def level_plain(roofs):
         check_run(land, masts, roofs, mhz, seconds)
 
 
+def rolling_plain(roofs):
+    """The ground rolls 2 m up and down. It hides nothing from a tall mast, and much from a low one."""
+    period = 500
+    wave = [math.sin(2 * math.pi * at / period) for at in range(period)]
+    write_map(["".join(f"{2 * x * y:.1f} " for x in wave) * (SIDE // period) + "\n" for y in wave])
+    land = plain.Map("map.asc")
+    for count, height, mhz in [(40, 20, None), (40, 6, None), (6, 20, 900), (6, 6, 5800)]:
+        check_run(land, scatter("masts.csv", count, height), roofs, mhz, 45)
+
+
 all_roofs = scatter("roofs.csv", 200_000, 5)
 level_plain(all_roofs)
+rolling_plain(all_roofs)
 os.remove("map.asc")
