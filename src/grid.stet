@@ -2,7 +2,8 @@
 import bitset { BitSet }
 import ./heights { Ground, Heights }
 import ./lengths { CellSize, Point }
-import ./peaks { Peaks }
+import ./peaks { Peaks, highest_beside, tile_side }
+import ./pyramid { Pyramid }
 
 // The limit keeps the products that compare two slopes within 64 bits.
 pub const max_side = 1 << 18
@@ -21,11 +22,12 @@ pub type Grid {
   pub readonly south: Int,
   pub readonly cell_size: CellSize,
   pub readonly ground: List<Heights>,
-  pub readonly peaks: Peaks,
+  pub readonly peaks: Pyramid,
   holes: BitSet,
 } where ground.size == rows
   claim every row in @ground { row.low.size == @columns }
-  claim @peaks.are_above(@ground)
+  claim @peaks.finest().are_above(@ground)
+  claim @peaks.columns == @columns.ceil_div(tile_side) and @peaks.rows == @rows.ceil_div(tile_side)
 
 // A cell that's off the map has the height of the nearest that isn't.
 pub spec fn Grid.height(self, column: Int, row: Int) -> Int {
@@ -42,7 +44,11 @@ pub fn Grid.new(
 ) -> Grid {
   require ground.all(row => row.low.size == columns)
 
-  peaks = Peaks.of(ground, columns)
+  peaks = Pyramid.of(
+    Peaks.of(ground, columns),
+    columns.ceil_div(tile_side),
+    ground.size.ceil_div(tile_side),
+  )
   Grid { columns, rows: ground.size, west, south, cell_size, ground, peaks, holes }
 }
 
@@ -58,6 +64,35 @@ pub inline fn Grid.elevation(self, cell: Cell) -> lengths.Elevation {
   claim result == @height(cell.column, cell.row)
 
   @ground[cell.row].at(cell.column)
+}
+
+// No cell is higher than this, in or next to the rectangle that has these two at opposite corners.
+pub inline fn Grid.highest(self, one: Cell, other: Cell) -> Ground {
+  proved require max(one.column, other.column) < @columns, max(one.row, other.row) < @rows
+  claim every row in min(one.row, other.row) - 1..max(one.row, other.row) + 2 {
+    every column in min(one.column, other.column) - 1..max(one.column, other.column) + 2 {
+      @height(column, row) <= result
+    }
+  } by {
+    a_peak_is_above_its_neighbors(
+      self,
+      column.clamp(min(one.column, other.column), max(one.column, other.column)),
+      row.clamp(min(one.row, other.row), max(one.row, other.row)),
+      column,
+      row,
+    )
+  }
+
+  (left, right) = (min(one.column, other.column), max(one.column, other.column))
+  (top, bottom) = (min(one.row, other.row), max(one.row, other.row))
+  @peaks.highest(left / tile_side, right / tile_side, top / tile_side, bottom / tile_side)
+}
+
+proof fn a_peak_is_above_its_neighbors(map: Grid, column: Size, row: Size, x: Int, y: Int) {
+  require column < map.columns, row < map.rows, (x - column).abs() <= 1, (y - row).abs() <= 1
+  claim map.height(x, y) <= map.peaks.finest().peak(column / tile_side, row / tile_side)
+
+  prove map.height(x, y) <= highest_beside(map.ground[y.clamp(0, map.rows - 1)], column)
 }
 
 pub spec fn Grid.has(self, point: Point) -> Bool {
@@ -117,4 +152,26 @@ test "a point is in the cell that has its west and south edges" {
   expect grid.cell_at(Point { x: metre, y: 0 }) is none
   expect grid.cell_at(Point { x: 0, y: 2 * metre }) is none
   expect grid.elevation(Cell { column: 0, row: 1 }) == 3
+}
+
+test "a rectangle's highest ground takes in a spike that's next to it, but not a distant one" (
+  corners: [(u8, u8); 2],
+  spike: (u8, u8),
+) {
+  [one, other, at] = [corners[0], corners[1], spike].map(((x, y)) => Cell {
+    column: x,
+    row: Int(y) % 70,
+  }) else panic("there are three")
+
+  var ground = List<Ground>.filled(256 * 70, 0)
+  ground[at.row * 256 + at.column] = 9
+  (width, height) = ((one.column - other.column).abs(), (one.row - other.row).abs())
+  away = max(
+    (2 * at.column - one.column - other.column).abs() - width,
+    (2 * at.row - one.row - other.row).abs() - height,
+  ) / 2
+
+  found = Grid.of(256, lengths.microns_per_metre, ground).highest(one, other)
+  if away <= 1 { expect found == 9 }
+  if away > 2 * (max(width, height) + tile_side) { expect found == 0 }
 }

@@ -100,6 +100,43 @@ pub inline fn Peaks.at(self, column: Size, row: Size) -> Ground {
   @highest[row * @columns + column]
 }
 
+pub inline fn Peaks.highest_corner(
+  self,
+  left: Size,
+  right: Size,
+  top: Size,
+  bottom: Size,
+) -> Ground {
+  claim result >= @peak(left, top) and result >= @peak(right, top)
+  claim result >= @peak(left, bottom) and result >= @peak(right, bottom)
+
+  max(max(@at(left, top), @at(right, top)), max(@at(left, bottom), @at(right, bottom)))
+}
+
+// Joins this many columns and rows of tiles, two by two.
+pub fn Peaks.coarser(self, columns: Size, rows: Size) -> Peaks {
+  claim every row in 0..rows {
+    every column in 0..columns { @peak(column, row) <= result.peak(column / 2, row / 2) }
+  } by {
+    a_tile_has_a_position(column / 2, row / 2, columns.ceil_div(2), rows.ceil_div(2))
+  }
+
+  width = columns.ceil_div(2)
+  highest: List<Ground> = List.filled_by(width * rows.ceil_div(2), at => {
+    (left, top) = (at % width * 2, at / width * 2)
+    @highest_corner(left, min(left + 1, columns - 1), top, min(top + 1, rows - 1))
+  })
+
+  Peaks { columns: width, highest }
+}
+
+proof fn a_tile_has_a_position(column: Int, row: Int, columns: Int, rows: Int) {
+  require 0 <= column < columns, 0 <= row < rows
+
+  spec at = row * columns + column
+  claim 0 <= at < columns * rows and at % columns == column and at / columns == row
+}
+
 pub inline fn Peaks.prefetch(self, column: Int, row: Int) {
   @highest.prefetch(row * @columns + column)
 }

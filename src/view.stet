@@ -389,9 +389,9 @@ pub fn Skyline.load(
     steps = min(tile, last_on_map)
     column = axis.column / tile_side + steps * octant.across_east
     row = axis.row / tile_side + steps * octant.across_south
-    view.map.peaks.prefetch(column + 2 * octant.out_east, row + 2 * octant.out_south)
+    view.map.peaks.finest().prefetch(column + 2 * octant.out_east, row + 2 * octant.out_south)
     nearest = max(tile * tile_side - @shift, 0)
-    peak = Int(view.map.peaks.at(column, row)) - level - view.drops[nearest]
+    peak = Int(view.map.peaks.finest().at(column, row)) - level - view.drops[nearest]
     @tiles.push(peak)
   }
 }

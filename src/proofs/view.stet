@@ -23,7 +23,7 @@ spec fn top_of_tile(view: View, octant: Octant, near: Int, tile: Int) -> Int {
   steps = min(tile, (view.room(octant.across_east, octant.across_south) + shift) / tile_side)
   column = land.column(near, 0) / tile_side + steps * octant.across_east
   row = land.row(near, 0) / tile_side + steps * octant.across_south
-  land.offset(view.map.peaks.peak(column, row), near, max(tile * tile_side - shift, 0))
+  land.offset(view.map.peaks.finest().peak(column, row), near, max(tile * tile_side - shift, 0))
 }
 
 proof fn no_ground_is_above_its_tile(
