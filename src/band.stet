@@ -227,7 +227,7 @@ pub WideBand is Band {
   }
 }
 
-inline fn shade_of(horizon: Slope, ground: Offset, ring: Ring, house: House) -> Shade {
+pub inline fn shade_of(horizon: Slope, ground: Offset, ring: Ring, house: House) -> Shade {
   claim result == Line.of(horizon).shade(ground, ring, house)
 
   roof = ground + house.height

@@ -11,6 +11,11 @@ import ./view { View }
 // Any number of rings, from `near` to `far` inclusive, and the ground between `far` and the next.
 pub data Leg { near: Ring, far: Ring } where near <= far
 
+// The line to a height is steepest where it's nearest, or furthest if it's below the antenna.
+pub inline fn Leg.steepest_ring(self, top: Int) -> Ring {
+  if top > 0 { @near } else { @far + 1 }
+}
+
 type Line = Int where 0 <= it < grid.max_side
 
 // The map's columns or rows, going one way from the mast's. There are `room` more of them.

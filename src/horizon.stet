@@ -30,6 +30,9 @@ pub spec fn Line.hides(self, top: Int, ring: Int) -> Bool {
   Line.to(top * parts, ring).is_below(self)
 }
 
+// Whether it's on the line, or below it.
+pub spec fn Line.is_over(self, top: Int, ring: Int) -> Bool { top * parts * @run <= @rise * ring }
+
 // The shade of a cell whose ground is this high, behind the line.
 pub spec fn Line.shade(self, ground: Int, ring: Int, house: House) -> Shade {
   if not @hides(ground + house.height, ring) { return :in_sight }

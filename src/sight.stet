@@ -31,12 +31,14 @@ pub spec fn clears(rise: Int, run: Int, ground: Slope) -> Bool {
   rise * ground.run >= ground.rise * run
 }
 
+pub inline fn Slope.is_below(self, other: Slope) -> Bool { other.rise * @run > @rise * other.run }
+
 // Returns a ray's horizon once it has crossed `ground` too.
 pub inline fn Slope.past(self, ground: Slope) -> Slope {
   claim result == self or result == ground
   claim clears(result.rise, result.run, self) and clears(result.rise, result.run, ground)
 
-  if ground.rise * @run > @rise * ground.run { ground } else { self }
+  if @is_below(ground) { ground } else { self }
 }
 
 // Returns the steepest ground that a ray meets in a ring, or on its way to the next. `near` and

@@ -139,10 +139,10 @@ proof fn any_line_hides(beside: Beside, ray: Int, nearer: Int, ring: Int, top: I
   if is_crossed(ray, nearer, 0, 1) { either_line_hides(first, lines.leading, top, ring) }
 }
 
-// A line that hides two cells in neighboring rings is above all the ground between them.
-proof fn between_hidden_cells(line: Line, ground: Line, heights: (Int, Int), weights: (Int, Int)) {
+// A line that's over two cells in neighboring rings is over all the ground between them.
+proof fn between_low_cells(line: Line, ground: Line, heights: (Int, Int), weights: (Int, Int)) {
   require weights.0 >= 0, weights.1 >= 0
-  require line.hides(heights.0, ground.ring), line.hides(heights.1, ground.ring + 1)
+  require line.is_over(heights.0, ground.ring), line.is_over(heights.1, ground.ring + 1)
   require ground.rise == heights.0 * weights.0 + heights.1 * weights.1
   require ground.run * parts == ground.ring * weights.0 + (ground.ring + 1) * weights.1
   claim not line.is_below(ground)
@@ -156,22 +156,37 @@ pub proof fn hidden_cells_raise_nothing(beside: Beside, line: Line, ray: Int, ri
   require line.hides(top, ring), line.hides(top, ring + 1)
   claim not line.is_below(beside.steepest(ray, ring))
 
+  low_cells_raise_nothing(beside, line, ray, ring, top, top)
+}
+
+// No cell is higher than `top` in the nearer ring, or than `next` in the further one.
+pub proof fn low_cells_raise_nothing(
+  beside: Beside,
+  line: Line,
+  ray: Int,
+  ring: Int,
+  top: Int,
+  next: Int,
+) {
+  require ray >= 0, ring >= 1, line.run >= 1, line.is_over(top, ring), line.is_over(next, ring + 1)
+  require max(max(beside.near.0, beside.near.1), beside.near.2) <= top
+  require max(beside.far.0, beside.far.1) <= next
+  claim not line.is_below(beside.steepest(ray, ring))
+
   (lines, near, far) = (beside.lines(ray, ring), beside.near, beside.far)
   start = ray * ring % parts
   end = start + ray
-  lower_is_hidden_too(line, top, near.2, ring)
-  lower_is_hidden_too(line, top, far.1, ring + 1)
 
   // Each line's ground is between two of the cells.
   between_two_heights(near.0, near.1, start)
   prove lines.here.rise <= top * parts
   prove not line.is_below(lines.here)
-  between_hidden_cells(line, lines.facing, (near.1, far.0), (end, parts - start))
+  between_low_cells(line, lines.facing, (near.1, far.0), (end, parts - start))
   if end > parts {
-    between_hidden_cells(line, lines.side, (near.1, far.1), (end - parts, parts - start))
-    between_hidden_cells(line, lines.corner, (near.2, far.1), (end - parts, 2 * parts - start))
+    between_low_cells(line, lines.side, (near.1, far.1), (end - parts, parts - start))
+    between_low_cells(line, lines.corner, (near.2, far.1), (end - parts, 2 * parts - start))
   } else {
-    between_hidden_cells(line, lines.leading, (near.0, far.1), (parts - end, start))
+    between_low_cells(line, lines.leading, (near.0, far.1), (parts - end, start))
   }
 }
 
