@@ -65,6 +65,7 @@ pub type Samples {
   west: Ruler,
   south: Ruler,
   north: Ruler,
+  pub readonly count: Size,
   pub readonly lattice: ProofOnly<Lattice>,
   pub readonly origin: ProofOnly<Cell>,
 }
@@ -82,6 +83,7 @@ pub fn Samples.new(lattice: Lattice, origin: Cell) -> Samples {
     west: Ruler.new(lattice.columns, origin.column, -1, 1),
     south: Ruler.new(lattice.rows, origin.row, 1, lattice.columns.size),
     north: Ruler.new(lattice.rows, origin.row, -1, lattice.columns.size),
+    count: lattice.columns.size * lattice.rows.size,
     lattice: proof_only(lattice),
     origin: proof_only(origin),
   }

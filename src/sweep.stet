@@ -6,18 +6,21 @@
 // ring that set its neighbor's horizon, which hides most of the others.
 //
 // A parameter whose name starts with _ is only for the proofs.
-part proofs/horizons, proofs/poles, proofs/shades, proofs/shadows
+part proofs/horizons, proofs/poles, proofs/shades, proofs/shadows, proofs/skim, skim
 
 import cpu/simd512
 import ./band { Band, House, WideBand, crossing, group_rays, is_loaded, max_rays, spare_rays }
 import ./chart { Chart }
-import ./coverage { Patch }
+import ./coverage { Patch, ShadeCode }
+import ./frame { Frame }
 import ./grid
 import ./horizon { Line, is_horizon, is_shadow }
+import ./lookout { Lookout }
 import ./narrow_band { NarrowBand }
 import ./outlook { Outlook, cell_under }
+import ./peaks
 import ./rays { Boundary, Octant }
-import ./samples { Sampler, Samples }
+import ./samples { Distance, Sampler, Samples }
 import ./sight { Ring, Slope, part_bits, parts }
 import ./view { Skyline, Stretch, View, nearer_cells_are_in_view, no_ground_is_below_the_relief }
 import ./wedge { Fan, Target, Wedge, a_fan_has_a_rings_rays, are_by_ring, gaps_fill_a_fan }
@@ -71,6 +74,8 @@ pub fn sweep(view: View, wedge: Wedge, house: House, lattices: [Samples; 2]) -> 
 
   if NarrowBand.of(view, wedge.depth) is some(narrow) {
     sweep_with(narrow, view, wedge, house, lattices)
+  } else if is_worth_skimming(view, wedge, house, lattices) {
+    skim(view, wedge, house, lattices)
   } else {
     sweep_with(WideBand.new(), view, wedge, house, lattices)
   }
@@ -460,7 +465,7 @@ inline fn Sweep.shade_ring(
   ]
   prove every n in 0..2 { has_samples[n] == @samplers[n].has_ring(ring) }
   if not (has_samples[0] | has_samples[1]) { return }
-  (from, to) = @cells_of(part, end, ring)
+  (from, to) = cells_of(@view, @octant, part, part.first, end, ring)
   if from >= to { return }
   for number in 0..2 {
     invariant every n in 0..number {
@@ -476,18 +481,26 @@ inline fn Sweep.shade_ring(
   }
 }
 
-// Returns the first of a ring's cells that's in view and on these rays, and the one after the last.
-inline fn Sweep.cells_of(self, part: Fan, end: Boundary, ring: Ring) -> (Size, Size) {
-  proved require serves(part, @octant, part.first, end, ring)
-  claim are_cells_of(@view, @octant, part, end, ring, result.0, result.1)
+// Returns the first of a ring's cells that's in view and between two boundaries, and the one after
+// the last.
+inline fn cells_of(
+  view: View,
+  octant: Octant,
+  _fan: Fan,
+  start: Boundary,
+  end: Boundary,
+  ring: Ring,
+) -> (Size, Size) {
+  proved require serves(_fan, octant, start, end, ring)
+  claim are_cells_of(view, octant, _fan, start, end, ring, result.0, result.1)
 
-  from = rays.first_cell(ring, part.first)
-  to = min(rays.first_cell(ring, end), @view.cells_in_view(@octant, ring))
+  from = rays.first_cell(ring, start)
+  to = min(rays.first_cell(ring, end), view.cells_in_view(octant, ring))
   prove every across in from..to {
-    @octant.has(ring, across) and part.has(rays.ray_of(ring, across))
+    octant.has(ring, across) and _fan.has(rays.ray_of(ring, across))
   } by {
-    rays.a_ray_passes_its_cell(@octant, ring, across)
-    a_fan_has_a_rings_rays(part, part.first, end, ring, rays.ray_of(ring, across))
+    rays.a_ray_passes_its_cell(octant, ring, across)
+    a_fan_has_a_rings_rays(_fan, start, end, ring, rays.ray_of(ring, across))
   }
 
   (from, to)
@@ -510,7 +523,7 @@ inline fn Sweep.shade_run(
   spec chart = @chart(number)
   proved require @is_ready(part, _stretch), _stretch.near <= ring <= _stretch.far
   proved require are_horizons<B>(@land(), horizons, part, ring, ring)
-  proved require are_cells_of(@view, @octant, part, _end, ring, from, to)
+  proved require are_cells_of(@view, @octant, part, part.first, _end, ring, from, to)
   proved require patch.stride == @samplers[number].stride(), chart.agrees_with(patch)
   claim chart.has_grown(old patch, patch)
     and chart.are_done(patch, part.first, _end, ring, ring + 1)

@@ -1,7 +1,8 @@
 import random
 import ./coverage { Lattice, Window }
 import ./heights { Ground }
-import ./worlds { map_of, mast_at }
+import ./view { Earth }
+import ./worlds { Terrain, map_of, mast_at }
 
 // The ground swings between the most and the least that a narrow band allows.
 test "the narrow band agrees with the wide one, out to its last ring" {
@@ -39,4 +40,48 @@ test "the narrow band agrees with the wide one, out to its last ring" {
   expect found == sweep_with(WideBand.new(), view, piece, house, lattices)
   expect found.poles.any(((_, pole)) => pole > 0) and found.poles.any(((_, pole)) => pole == 0)
   expect NarrowBand.of(view, piece.depth + 1) is none
+}
+
+test "skimming agrees with sweeping, in any wedge" (
+  seed: u64,
+  terrain: Terrain,
+  earth: Earth,
+  octant: Octant,
+) {
+  var rng = random.new(seed)
+  world = worlds.hilly_world(seed, terrain)
+  view = View.new(world.map, world.mast, earth)
+  var targets = List<Target>()
+  for ring in 1..view.depth(octant, 0) {
+    across = rng.below(view.cells_in_view(octant, ring))
+    if not (0 < across < ring) { continue }
+    top = view.ground(octant, ring, across)
+    targets.push(Target { link: targets.size, ring, ray: rays.owner(ring, across), top })
+  }
+
+  shown = [300, 70].map(pixels => Lattice.of(view.window, pixels))
+  lattices = [Samples.new(shown[0], view.origin), Samples.new(shown[1], view.origin)]
+  house = House { height: terrain.spread / 100, max_pole: terrain.spread / 50 }
+  for piece in wedge.divide(view, octant, targets, 1 << (12 + rng.below(10))) {
+    outcomes = [
+      skim(view, piece, house, lattices),
+      sweep_with(WideBand.new(), view, piece, house, lattices),
+    ].map(found => {
+      var painted = shown.map(lattice => view.blocked_coverage(lattice))
+      for number, patch in found.patches { painted[number].paint(patch) }
+      (found.poles.sorted(), painted)
+    })
+
+    expect outcomes[0] == outcomes[1]
+  }
+}
+
+test "a wedge is skimmed if it's open and its samples are few" {
+  (wall, pixels, expected) = each((0, 40, true), (5000, 40, false), (0, 1600, false))
+  map = map_of(200, 1, List.filled_by(200 * 200, i => i32(if i == 1 { wall } else { 0 })))
+  view = View.new(map, mast_at(map, 0, 0, 2000), :round)
+  piece = Wedge { octant: :east_southeast, from: 0, to: parts / 2, depth: 199, targets: [] }
+  shown = Samples.new(Lattice.of(view.window, pixels), view.origin)
+  expect is_worth_skimming(view, piece, House { height: 500, max_pole: 300 }, [shown, shown])
+    == expected
 }

@@ -209,11 +209,13 @@ proof fn a_sampler_agrees_with_its_chart(sampler: Sampler, chart: Chart) {
   }
 }
 
-// These are just the cells of a ring that are in view, and on the fan's rays before `end`.
+// These are just the cells of a ring that are in view, and on the fan's rays between two
+// boundaries.
 spec fn are_cells_of(
   view: View,
   octant: Octant,
   fan: Fan,
+  start: Int,
   end: Int,
   ring: Int,
   from: Int,
@@ -225,7 +227,7 @@ spec fn are_cells_of(
       and fan.has(rays.ray_of(ring, across))
   })
     and every across in 0..ring + 1 {
-      if view.shows(octant, ring, across) and fan.first <= rays.ray_of(ring, across) < end {
+      if view.shows(octant, ring, across) and start <= rays.ray_of(ring, across) < end {
         from <= across < to
       }
     }
