@@ -2,14 +2,17 @@
 // roof is, so roofs can't share a ray's horizon as they do in a sweep, and each is followed alone.
 part proofs/clearance
 
+import hint
+import ./frame as frames { Frame, Leg, is_peak, is_under }
 import ./fresnel
 import ./grid { Grid }
+import ./heights { Ground }
 import ./horizon { Beside, Line }
 import ./outlook { Outlook, cell_under, is_obstacle_for, is_pole_for }
 import ./rays { Direction, Octant }
 import ./sight { Offset, Ring, Slope, part_bits, parts }
 import ./sites { Mast, Spot }
-import ./view { Earth, Skyline, Stretch, View }
+import ./view { Earth, View }
 import ./zone { Radio, Zone }
 
 // `obstacle` is how many metres from the roof the ground is that sets its pole, unless that's 0.
@@ -46,8 +49,7 @@ pub fn pole_for(
     else return (0, Detail { bare_pole, obstacle: none })
   (ring, across) = (place.ring, place.across)
   course = Course {
-    view,
-    octant: place.octant,
+    frame: Frame.new(view, place.octant),
     ray: rays.owner(ring, across),
     top: view.offset(spot.top, ring, across),
     link: Zone.new(radio, ring, across, view.map.cell_size),
@@ -61,82 +63,150 @@ pub fn pole_for(
 }
 
 // The way from the antenna to a roof, whose `top` is this far above it.
-type Course { view: read View, octant: Octant, ray: Direction, top: Offset, link: Zone }
+type Course { frame: Frame, ray: Direction, top: Offset, link: Zone }
 
-// The pole so far, and the last step that would stop one a centimetre shorter.
+// The pole so far, and the last step that has been found to stop one a centimetre shorter.
 data Need { pole: Size, step: Ring? }
+
+// A step changes nothing if this pole clears it. Past the obstacle, a tie would move that.
+inline fn Need.allowance(self, step: Ring) -> Size {
+  claim result == @allows(step)
+
+  if step <= (@step else 0) { @pole } else { max(@pole - 1, 0) }
+}
+
+// A leg, the peak of its ground, and a pole that's sure to clear it. That may be negative.
+data Lead { leg: Leg, peak: Ground, enough: Int }
 
 // The pole starts as the bare one, so that most tiles are too low to matter and needn't be read.
 fn Course.follow(self, bare_pole: Size) -> Need {
-  proved require @link.steps <= @view.room(@octant.out_east, @octant.out_south)
   claim @is_need(result, bare_pole, @link.steps)
 
-  var need = Need { pole: bare_pole, step: none }, skyline = Skyline.new(), near = 1
-  widest = @link.most_room(0, @link.steps)
-  while near < @link.steps {
-    // The need is right for all the steps so far, including those that were passed over.
-    invariant 1 <= near <= @link.steps and @is_need(need, bare_pole, near)
-
-    stretch = @view.stretch(@octant, near, @link.steps - 1)
-    (first, last) = ((@ray * near) >> part_bits, ((@ray * stretch.far) >> part_bits) + 2)
-    skyline.load(@view, @octant, stretch, first, last)
-    peak = skyline.highest(first, last)
-    proof a_ray_is_under_its_peak(self, skyline, stretch, peak)
-
-    // A room is slow to work out, and the widest of all is usually a close enough bound.
-    is_far_above = @passes_over(need, peak + widest, stretch)
-    room = if is_far_above { widest } else { @link.most_room(near, stretch.far + 1) }
-    if @passes_over(need, peak + room, stretch) {
-      proof low_ground_changes_nothing(self, need, bare_pole, stretch, peak, room)
-    } else {
-      need = @cross(need, bare_pole, stretch, room)
-    }
-
-    near = stretch.far + 1
+  bare = Need { pole: bare_pole, step: none }
+  if @link.steps == 1 { return bare }
+  need = @search(bare, @lead(Leg { near: 1, far: @link.steps - 1 }))
+  prove every step in 1..@link.steps { @clears(step, need.pole) } by {
+    a_taller_pole_clears_too(self, step, need.allows(step), need.pole)
   }
 
   need
 }
 
-// Whether ground this high would change nothing, from a stretch's first step to the one after its
-// last. A tie would move the obstacle, so it has to be cleared by a pole a centimetre shorter.
-inline fn Course.passes_over(self, need: Need, height: Int, stretch: Stretch) -> Bool {
-  top = @top + max(need.pole - 1, 0)
-  top * (if top > 0 { stretch.near } else { stretch.far + 1 }) > height * @link.steps
+inline fn Course.lead(self, leg: Leg) -> Lead {
+  proved require leg.far < @link.steps
+  claim result.leg == leg and @is_lead(result)
+
+  (peak, top) = @frame.peak(leg, @ray, @ray)
+  room = @link.most_room(leg.near, leg.far + 1)
+  enough = ((top + room) * @link.steps).ceil_div(leg.steepest_ring(top + room)) - @top
+  proof a_low_leg_is_cleared(self, leg, top, room, enough)
+  Lead { leg, peak, enough }
 }
 
-// No step in the stretch, or just after it, has more than `most_room`.
-inline fn Course.cross(
-  self,
-  before: Need,
-  _bare_pole: Size,
-  stretch: Stretch,
-  most_room: Size,
-) -> Need {
-  proved require stretch.far < @link.steps, @is_need(before, _bare_pole, stretch.near)
-  proved require @has_room_within(stretch, most_room)
-  claim @is_need(result, _bare_pole, stretch.far + 1)
+// The half that may need the taller pole goes first, so that the other can often be passed over.
+fn Course.search(self, before: Need, lead: Lead) -> Need {
+  proved require @is_lead(lead)
+  claim @has_crossed(before, result, lead.leg.near, lead.leg.far + 1)
 
+  (inner, outer) = @frame.halves(lead.leg) else return @cross(before, lead)
+  (near, far) = (@lead(inner), @lead(outer))
+  (first, second) = if near.enough > far.enough { (near, far) } else { (far, near) }
   var need = before
-  for step in stretch.near..stretch.far + 1 {
-    (near, far) = @view.beside(@octant, @ray, step)
-    highest = max(max(max(near[0], near[1]), near[2]), max(far[0], far[1]))
-    here = Stretch { near: step, far: step }
-    if @passes_over(need, highest + most_room, here) {
-      proof low_ground_changes_nothing(self, need, _bare_pole, here, highest, most_room)
+  if not @passes_over(need, first) { need = @search(need, first) }
+  spec between = need
+  if not @passes_over(need, second) { need = @search(need, second) }
+  proof crossed_steps_stay_clear(self, between, need, first.leg.near, first.leg.far + 1)
+  need
+}
+
+inline fn Course.passes_over(self, need: Need, lead: Lead) -> Bool {
+  proved require @is_lead(lead)
+  claim if result { @are_allowed(need, lead.leg.near, lead.leg.far + 1) }
+
+  is_low = lead.enough <= need.allowance(lead.leg.far)
+  prove every step in lead.leg.near..lead.leg.far + 1 {
+    if is_low { @clears(step, need.allows(step)) }
+  } by {
+    a_taller_pole_clears_too(self, step, lead.enough, need.allows(step))
+  }
+
+  is_low
+}
+
+// Takes a leg's steps one at a time, from the last, so that a tie needs no second look.
+fn Course.cross(self, before: Need, lead: Lead) -> Need {
+  proved require @is_lead(lead)
+  claim @has_crossed(before, result, lead.leg.near, lead.leg.far + 1)
+
+  hint.no_inline()
+  leg = lead.leg
+  var need = before, tilt = @tilt(before.allowance(leg.far))
+  var is_next_low = @is_low(lead, leg.far + 1, tilt)
+  for step in reverse leg.near..leg.far + 1 {
+    invariant @has_crossed(before, need, step, leg.far + 1)
+      and @is_tilt(tilt, need.allows(step - 1))
+    invariant if is_next_low { @is_ring_low(leg, step, tilt) }
+
+    is_low = @is_low(lead, step, tilt)
+    if is_low and is_next_low {
+      proof low_rings_are_cleared(self, leg, step, tilt, need.allows(step))
       continue
     }
 
-    (room, next) = (@link.room(step), @link.room(step + 1))
-    raised_near: [Offset; 3] = [near[0] + room, near[1] + room, near[2] + room]
-    raised_far: [Offset; 2] = [far[0] + next, far[1] + next]
-    ground = sight.steepest(raised_near, raised_far, @ray, step)
-    pole = ground.pole_for(@top, @link.steps)
-    proof raised_cells(self, step)
-    proof a_steps_pole(self, step, ground, pole)
-    proof taking_a_step(self, need, _bare_pole, step, pole)
-    if pole >= max(need.pole, 1) { need = Need { pole, step } }
+    is_next_low = is_low
+    pole = @pole_at(step)
+    proof a_taller_pole_clears_too(self, step, pole, need.allows(step))
+    if pole > need.allowance(step) {
+      proof crossed_steps_stay_clear(self, need, Need { pole, step }, step + 1, leg.far + 1)
+      (need, tilt, is_next_low) = (Need { pole, step }, @tilt(pole), false)
+    }
   }
 
   need
+}
+
+const tilt_bits = 16
+
+// How far the line to a pole rises at each step, rounded down to `tilt_bits` places.
+inline fn Course.tilt(self, pole: Size) -> Int {
+  claim @is_tilt(result, pole)
+
+  ((@top + pole) << tilt_bits).floor_div(@link.steps)
+}
+
+// Whether a ring's cells beside the ray are sure to be under a line, with their room. On level
+// ground, the peak is enough to show that.
+inline fn Course.is_low(self, lead: Lead, ring: Ring, tilt: Int) -> Bool {
+  proved require @is_lead(lead), lead.leg.near <= ring <= lead.leg.far + 1
+  claim if result { @is_ring_low(lead.leg, ring, tilt) }
+
+  line = (tilt * ring) >> tilt_bits
+  first = (@ray * max(ring - 1, lead.leg.near)) >> part_bits
+  last = ((@ray * min(ring, lead.leg.far)) >> part_bits) + 2
+  proof a_ring_is_under_its_peak(self, lead, ring, first, last)
+  if @link.fits(ring, line - @frame.view.offset(lead.peak, ring, first)) { return true }
+
+  var highest = max(@frame.ground(ring, first), @frame.ground(ring, first + 1))
+  for across in first + 2..last + 1 {
+    invariant every done in first..across { @bare_land().ground(ring, done) <= highest }
+
+    highest = max(highest, @frame.ground(ring, across))
+  }
+
+  @link.fits(ring, line - highest)
+}
+
+// The pole that one step calls for.
+inline fn Course.pole_at(self, step: Ring) -> Size {
+  claim @clears(step, result) and (result == 0 or not @clears(step, result - 1))
+
+  (near, far) = @frame.view.beside(@frame.octant, @ray, step)
+  (room, next) = (@link.room(step), @link.room(step + 1))
+  raised_near: [Offset; 3] = [near[0] + room, near[1] + room, near[2] + room]
+  raised_far: [Offset; 2] = [far[0] + next, far[1] + next]
+  ground = sight.steepest(raised_near, raised_far, @ray, step)
+  pole = ground.pole_for(@top, @link.steps)
+  proof raised_cells(self, step)
+  proof a_steps_pole(self, step, ground, pole)
+  pole
 }

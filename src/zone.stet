@@ -1,4 +1,5 @@
 // The room that a radio link needs around its line, which is a share of its first Fresnel zone.
+import hint
 import ./fresnel { Fresnel, room_grows_toward_the_middle, root_up }
 import ./lengths { CellSize, microns_per_centimetre }
 import ./rays { Across }
@@ -14,7 +15,22 @@ pub const usual_clearance = 60
 pub data Radio { mhz: Mhz, clearance: Percent }
 
 // The link to a roof that's this many steps from its mast, and this many centimetres on the level.
-pub data Zone { radio: Radio, steps: Ring, distance: Size }
+// The square of a step's room is a fixed multiple of its steps from one end times those from the
+// other. `width` is that multiple, rounded up to `width_bits` places.
+pub type Zone { radio: Radio, pub readonly steps: Ring, distance: Size, width: Int where it >= 0 }
+  claim is_rounded_up(
+    @width,
+    (@radio.clearance * @radio.clearance * light_speed * @distance) << width_bits,
+    @radio.mhz * 100_000_000 * (@steps * @steps),
+  )
+
+const width_bits = 24
+
+spec fn is_rounded_up(whole: Int, numerator: Int, denominator: Int) -> Bool {
+  opaque
+
+  (whole - 1) * denominator < numerator <= whole * denominator
+}
 
 pub spec fn Zone.rule(self) -> Fresnel {
   Fresnel { radio: @radio, steps: @steps, distance: @distance }
@@ -26,29 +42,99 @@ pub fn Zone.new(radio: Radio, ring: Ring, across: Across, cell_size: CellSize) -
   claim result.rule() == Fresnel.of(radio, ring, across, cell_size)
 
   squared = i128(ring * ring + across * across) * cell_size * cell_size
-  Zone {
-    radio,
-    steps: ring,
-    distance: root_of(squared, microns_per_centimetre * microns_per_centimetre),
-  }
+  distance = root_of(squared, microns_per_centimetre * microns_per_centimetre)
+  Zone.of_length(radio, ring, distance)
 }
 
-// How many centimetres higher the cells at this step count as.
-pub fn Zone.room(self, step: Size) -> Size {
-  require step <= @steps
-  claim result == @rule().room(step)
+inline fn Zone.of_length(radio: Radio, steps: Ring, distance: Size) -> Zone {
+  (numerator, denominator) = exact_width(radio, steps, distance)
+  width = Int((numerator * (1 << width_bits) + denominator - 1) / denominator)
+  Zone { radio, steps, distance, width }
+}
 
-  // The percent's hundred cancels the centimetres'. What's left is for the megahertz, and for the
-  // distance being in centimetres.
-  (percent, spread) = (@radio.clearance, step * (@steps - step))
-  root_of(
-    i128(percent * percent * light_speed) * @distance * spread,
-    i128(@radio.mhz * 100_000_000) * (@steps * @steps),
+// The percent's hundred cancels the centimetres'. What's left is for the megahertz, and for the
+// distance being in centimetres.
+inline fn exact_width(radio: Radio, steps: Ring, distance: Size) -> (i128, i128) {
+  percent = radio.clearance
+  (
+    i128(percent * percent * light_speed) * distance,
+    i128(radio.mhz * 100_000_000) * (steps * steps),
   )
 }
 
+// How many centimetres higher the cells at this step count as.
+pub inline fn Zone.room(self, step: Size) -> Size {
+  require step <= @steps
+  claim result == @rule().room(step)
+
+  spread = step * (@steps - step)
+  squared = @width * spread
+  room = if squared == 0 { 0 } else { ((squared - 1) >> width_bits).isqrt() + 1 }
+  proof the_width_bounds_the_room(self, step, room)
+
+  // Rounding the width down nearly always gives the same room.
+  is_exact = room == 0 or ((room - 1) * (room - 1)) << width_bits <= squared - spread
+  if is_exact { room } else { @exact_room(step) }
+}
+
+fn Zone.exact_room(self, step: Size) -> Size {
+  require step <= @steps
+  claim result == @rule().room(step)
+
+  hint.no_inline()
+  (numerator, denominator) = exact_width(@radio, @steps, @distance)
+  root_of(numerator * (step * (@steps - step)), denominator)
+}
+
+// Whether a step's room is sure to fit in a gap of this many centimetres. It needs no root.
+pub inline fn Zone.fits(self, step: Ring, gap: Int) -> Bool {
+  proved require step <= @steps
+  claim if result { @rule().room(step) <= gap }
+
+  // No room is anywhere near this wide, and its square can't overflow.
+  tried = gap.clamp(0, 1 << 18)
+  proof the_width_bounds_the_room(self, step, tried)
+  (gap >= 0) & ((tried * tried) << width_bits >= @width * (step * (@steps - step)))
+}
+
+proof fn the_width_bounds_the_room(link: Zone, step: Size, room: Size) {
+  require step <= link.steps
+
+  spec spread = step * (link.steps - step)
+  spec squared = link.width * spread
+  claim if (room * room) << width_bits >= squared { link.rule().room(step) <= room }
+  claim if room > 0 and spread > 0 and ((room - 1) * (room - 1)) << width_bits <= squared - spread {
+    link.rule().room(step) >= room
+  }
+
+  numerator = link.radio.clearance * link.radio.clearance * light_speed * link.distance
+  denominator = link.radio.mhz * 100_000_000 * (link.steps * link.steps)
+  prove link.rule().room(step) == root_up(numerator * spread, denominator)
+  a_root_is_between(numerator, denominator, link.width, spread, room)
+  if room > 0 {
+    a_root_is_between(numerator, denominator, link.width, spread, room - 1)
+  }
+}
+
+proof fn a_root_is_between(numerator: Int, denominator: Int, width: Int, spread: Int, tried: Int) {
+  require denominator > 0,
+    spread >= 0,
+    tried >= 0,
+    is_rounded_up(width, numerator << width_bits, denominator)
+
+  spec root = root_up(numerator * spread, denominator)
+  spec square = (tried * tried) << width_bits
+  claim if square >= width * spread { root <= tried }
+  claim if spread > 0 and square <= width * spread - spread { root > tried }
+
+  prove if square >= width * spread { tried * tried * denominator >= numerator * spread }
+  prove if spread > 0 and square <= width * spread - spread {
+    tried * tried * denominator < numerator * spread
+  }
+}
+
 // The most room that any step from `first` to `last` has, which is at the nearest to the middle.
-pub fn Zone.most_room(self, first: Size, last: Size) -> Size {
+pub inline fn Zone.most_room(self, first: Size, last: Size) -> Size {
   require first <= last <= @steps
   claim every step in first..last + 1 { @rule().room(step) <= result } by {
     room_grows_toward_the_middle(@rule(), step, (@steps / 2).clamp(first, last))

@@ -16,9 +16,9 @@ test "a distance is rounded up to a centimetre, unless it's whole" {
 
 // The speed of light is 2 * 7 * 73 * 293,339, so this link's zone has a radius of just 2,933.39 m.
 test "a room that's a whole number of centimetres isn't rounded up" {
-  link = Zone { radio: Radio { mhz: 511, clearance: 100 }, steps: 2, distance: 293_339 * 20_000 }
+  link = Zone.of_length(Radio { mhz: 511, clearance: 100 }, 2, 293_339 * 20_000)
   expect link.room(1) == 293_339
-  expect Zone { ..link, distance: link.distance + 1 }.room(1) == 293_340
+  expect Zone.of_length(link.radio, 2, link.distance + 1).room(1) == 293_340
 }
 
 test "the longest link at the lowest frequency doesn't overflow" {
@@ -29,4 +29,14 @@ test "the longest link at the lowest frequency doesn't overflow" {
 test "a step's distance from the roof is rounded up to a metre" {
   link = Zone.new(Radio { mhz: 900, clearance: 60 }, 4, 0, 25 * metre / 2)
   expect [1, 2, 3].map(step => link.metres_from_roof(step)) == [38, 25, 13]
+}
+
+test "the rounded width gives the exact room, which fits no smaller gap" (
+  radio: Radio,
+  steps: Ring,
+  at: u32,
+) {
+  (link, step) = (Zone.new(radio, steps, 0, 3 * metre), 1 + Int(at) % steps)
+  room = link.exact_room(step)
+  expect link.room(step) == room and not link.fits(step, room - 1)
 }

@@ -1,7 +1,7 @@
 // Why following a ray gives its roof's pole and obstacle, though it passes over low ground.
 part of clearance
 
-spec fn Course.bare_land(self) -> Outlook { @view.outlook(@octant) }
+spec fn Course.bare_land(self) -> Outlook { @frame.land() }
 spec fn Course.land(self) -> Outlook { Outlook { ..@bare_land(), zone: @link.rule() } }
 
 spec fn Course.clears(self, step: Int, pole: Int) -> Bool {
@@ -23,13 +23,47 @@ spec fn Course.is_need(self, need: Need, bare_pole: Int, end: Int) -> Bool {
     }
 }
 
-spec fn Course.has_room_within(self, stretch: Stretch, room: Int) -> Bool {
-  every step in stretch.near..stretch.far + 2 { @link.rule().room(step) <= room }
+spec fn Need.allows(self, step: Int) -> Int {
+  if step <= (@step else 0) { @pole } else { max(@pole - 1, 0) }
 }
 
-spec fn Course.is_under(self, stretch: Stretch, peak: Int) -> Bool {
-  every step in stretch.near..stretch.far + 1 {
-    Beside.ray(@bare_land(), @ray, step).highest() <= peak
+spec fn Need.is_at_least(self, other: Need) -> Bool {
+  @pole > other.pole or (@pole == other.pole and (@step else 0) >= (other.step else 0))
+}
+
+spec fn Course.are_allowed(self, need: Need, from: Int, end: Int) -> Bool {
+  every step in from..end { @clears(step, need.allows(step)) }
+}
+
+// The need allows for these steps, and if it has grown, that's because its own step calls for it.
+spec fn Course.has_crossed(self, before: Need, after: Need, from: Int, end: Int) -> Bool {
+  @are_allowed(after, from, end)
+    and after.is_at_least(before)
+    and (after == before
+      or (after.step is some(step)
+        and step < @link.steps
+        and after.pole > 0
+        and not @clears(step, after.pole - 1)))
+}
+
+spec fn Course.is_lead(self, lead: Lead) -> Bool {
+  lead.leg.far < @link.steps
+    and is_peak(@bare_land(), lead.leg, @ray, @ray, lead.peak)
+    and every step in lead.leg.near..lead.leg.far + 1 { @clears(step, lead.enough) }
+}
+
+// A line with this tilt is nowhere above the one to the pole.
+spec fn Course.is_tilt(self, tilt: Int, pole: Int) -> Bool {
+  tilt * @link.steps <= (@top + pole) << tilt_bits
+}
+
+// This covers the cells that a leg's steps use in the ring.
+spec fn Course.is_ring_low(self, leg: Leg, ring: Int, tilt: Int) -> Bool {
+  opaque
+
+  every across in cell_under(@ray, max(ring - 1, leg.near))
+      ..cell_under(@ray, min(ring, leg.far)) + 3 {
+    @bare_land().ground(ring, across) + @link.rule().room(ring) <= (tilt * ring) >> tilt_bits
   }
 }
 
@@ -52,27 +86,28 @@ proof fn a_course_leads_to_its_roof(
 ) {
   spec land = course.bare_land()
 
-  require course.view.has_cell(spot.cell()), land.has(spot.cell())
+  require land.has(spot.cell())
   require ring == land.ring_of(spot.cell()), across == land.across_of(spot.cell())
   require course.link.rule() == fresnel.Fresnel.of(radio, ring, across, land.map.cell_size)
   require course.ray == rays.ray_of(ring, across), course.top == land.offset(spot.top, ring, across)
 
   claim course.leads_to(spot, radio)
-  claim ring <= course.view.room(course.octant.out_east, course.octant.out_south)
 }
 
-proof fn a_ray_is_under_its_peak(course: Course, skyline: Skyline, stretch: Stretch, peak: Int) {
-  spec first = cell_under(course.ray, stretch.near)
-  spec end = cell_under(course.ray, stretch.far) + 3
+proof fn a_ring_is_under_its_peak(course: Course, lead: Lead, ring: Int, first: Int, last: Int) {
+  spec land = course.bare_land()
+  spec leg = lead.leg
 
-  require every across in first..end { skyline.above(across) <= peak }
-  require every ring in stretch.near..stretch.far + 2 {
-    every across in first..end {
-      course.bare_land().ground(ring, across) <= skyline.above(across)
-    }
+  require is_peak(land, leg, course.ray, course.ray, lead.peak), leg.near <= ring <= leg.far + 1
+  require first == cell_under(course.ray, max(ring - 1, leg.near))
+  require last == cell_under(course.ray, min(ring, leg.far)) + 2
+
+  claim every across in first..last + 1 {
+    land.ground(ring, across) <= land.offset(lead.peak, ring, first)
+  } by {
+    prove cell_under(course.ray, leg.near) <= first and last <= cell_under(course.ray, leg.far) + 2
+    outlook.the_earth_only_falls(first, across, land.map.cell_size, land.earth)
   }
-
-  claim course.is_under(stretch, peak)
 }
 
 proof fn raised_cells(course: Course, step: Int) {
@@ -95,52 +130,58 @@ proof fn a_taller_pole_clears_too(course: Course, step: Int, pole: Int, taller: 
   }
 }
 
-proof fn low_ground_is_cleared(course: Course, step: Int, pole: Int, height: Int) {
-  spec line = Line.to((course.top + pole) * parts, course.link.steps)
+// With their room, no cell is higher than `height` at the step, or than `next` at the one after.
+proof fn low_ground_is_cleared(course: Course, step: Int, pole: Int, height: Int, next: Int) {
+  spec top = course.top + pole
+  spec steps = course.link.steps
   spec beside = Beside.ray(course.land(), course.ray, step)
 
-  require step >= 1,
-    beside.highest() <= height,
-    line.hides(height, step),
-    line.hides(height, step + 1)
+  require step >= 1, height * steps <= top * step, next * steps <= top * (step + 1)
+  require max(max(beside.near.0, beside.near.1), beside.near.2) <= height
+  require max(beside.far.0, beside.far.1) <= next
 
   claim course.clears(step, pole)
 
-  horizon.hidden_cells_raise_nothing(beside, line, course.ray, step, height)
-  horizon.the_steepest_decides(
-    course.land(),
+  horizon.low_cells_raise_nothing(
+    beside,
+    Line.to(top * parts, steps),
     course.ray,
     step,
-    course.link.steps,
-    course.top + pole,
+    height,
+    next,
   )
+  horizon.the_steepest_decides(course.land(), course.ray, step, steps, top)
 }
 
-proof fn low_ground_changes_nothing(
-  course: Course,
-  need: Need,
-  bare_pole: Int,
-  stretch: Stretch,
-  peak: Int,
-  room: Int,
-) {
-  spec shorter = max(need.pole - 1, 0)
-  spec top = course.top + shorter
+proof fn a_low_leg_is_cleared(course: Course, leg: Leg, top: Int, room: Int, pole: Int) {
+  spec height = top + room
 
-  require course.is_need(need, bare_pole, stretch.near), stretch.far < course.link.steps
-  require course.is_under(stretch, peak), course.has_room_within(stretch, room)
-  require top * (if top > 0 { stretch.near } else { stretch.far + 1 })
-    > (peak + room) * course.link.steps
+  require is_under(course.bare_land(), course.ray, leg, top)
+  require every step in leg.near..leg.far + 2 { course.link.rule().room(step) <= room }
+  require height * course.link.steps
+    <= (course.top + pole) * (if height > 0 { leg.near } else { leg.far + 1 })
 
-  claim course.is_need(need, bare_pole, stretch.far + 1)
-
-  prove every step in stretch.near..stretch.far + 1 {
-    course.clears(step, shorter) and course.clears(step, need.pole)
-  } by {
+  claim every step in leg.near..leg.far + 1 { course.clears(step, pole) } by {
     raised_cells(course, step)
-    low_ground_is_cleared(course, step, shorter, peak + room)
-    a_taller_pole_clears_too(course, step, shorter, need.pole)
+    low_ground_is_cleared(course, step, pole, height, height)
   }
+}
+
+proof fn low_rings_are_cleared(course: Course, leg: Leg, step: Int, tilt: Int, pole: Int) {
+  require leg.near <= step <= leg.far, course.is_tilt(tilt, pole)
+  require course.is_ring_low(leg, step, tilt), course.is_ring_low(leg, step + 1, tilt)
+  claim course.clears(step, pole)
+
+  (height, next) = ((tilt * step) >> tilt_bits, (tilt * (step + 1)) >> tilt_bits)
+  raised_cells(course, step)
+  a_tilt_is_under_its_line(course, tilt, pole, step)
+  a_tilt_is_under_its_line(course, tilt, pole, step + 1)
+  low_ground_is_cleared(course, step, pole, height, next)
+}
+
+proof fn a_tilt_is_under_its_line(course: Course, tilt: Int, pole: Int, step: Int) {
+  require course.is_tilt(tilt, pole), step >= 0
+  claim ((tilt * step) >> tilt_bits) * course.link.steps <= (course.top + pole) * step
 }
 
 proof fn a_steps_pole(course: Course, step: Int, ground: Slope, pole: Size) {
@@ -156,15 +197,14 @@ proof fn a_steps_pole(course: Course, step: Int, ground: Slope, pole: Size) {
   horizon.the_steepest_decides(course.land(), course.ray, step, ring, course.top + pole - 1)
 }
 
-proof fn taking_a_step(course: Course, need: Need, bare_pole: Int, step: Ring, pole: Size) {
-  require course.is_need(need, bare_pole, step), step < course.link.steps
-  require course.clears(step, pole), pole == 0 or not course.clears(step, pole - 1)
-
-  spec after = if pole >= max(need.pole, 1) { Need { pole, step } } else { need }
-  claim course.is_need(after, bare_pole, step + 1)
-
-  a_taller_pole_clears_too(course, step, pole, need.pole)
-  a_taller_pole_clears_too(course, step, pole, max(need.pole - 1, 0))
+proof fn crossed_steps_stay_clear(course: Course, before: Need, after: Need, from: Int, end: Int) {
+  require course.are_allowed(before, from, end),
+    after.is_at_least(before),
+    from >= 1,
+    end <= course.link.steps
+  claim every step in from..end { course.clears(step, after.allows(step)) } by {
+    a_taller_pole_clears_too(course, step, before.allows(step), after.allows(step))
+  }
 }
 
 proof fn the_last_need_is_the_roofs(
@@ -174,10 +214,10 @@ proof fn the_last_need_is_the_roofs(
   bare_pole: Int,
   need: Need,
 ) {
-  spec map = course.view.map
-  spec earth = course.view.earth
+  spec map = course.frame.view.map
+  spec earth = course.frame.view.earth
 
-  require course.view.is_from(mast), course.leads_to(spot, mast.radio)
+  require course.frame.view.is_from(mast), course.leads_to(spot, mast.radio)
   require is_pole_for(map, mast.bare(), earth, spot, bare_pole)
   require course.is_need(need, bare_pole, course.link.steps)
 
@@ -207,7 +247,7 @@ proof fn the_last_need_is_the_roofs(
 proof fn a_bare_pole_is_the_shortest(course: Course, mast: Mast, spot: Spot, pole: Int) {
   spec land = course.bare_land()
 
-  require course.view.is_from(mast), course.leads_to(spot, mast.radio)
+  require course.frame.view.is_from(mast), course.leads_to(spot, mast.radio)
   require is_pole_for(land.map, mast.bare(), land.earth, spot, pole)
 
   claim pole == 0 or not land.sees(course.ray, course.link.steps, course.top + pole - 1)
@@ -229,7 +269,7 @@ proof fn a_bare_pole_is_the_shortest(course: Course, mast: Mast, spot: Spot, pol
 proof fn a_courses_pole_is_its_roofs(course: Course, mast: Mast, spot: Spot, pole: Size) {
   spec land = course.land()
 
-  require course.view.is_from(mast), course.leads_to(spot, mast.radio)
+  require course.frame.view.is_from(mast), course.leads_to(spot, mast.radio)
   require land.is_pole(course.ray, course.link.steps, course.top, pole)
 
   claim is_pole_for(land.map, mast, land.earth, spot, pole)
