@@ -270,13 +270,39 @@ fn keep_room(edit links: [Link], view: View, mast: Mast, spots: [Spot]) -> List<
   }
 
   radio = mast.radio else return []
-  found = parallel.filled_by(
-    links.size,
-    i => clearance.pole_for(view, mast, radio, spots[i], links[i].pole),
-  )
-  for i, edit link in links { link.pole = found[i].0 }
-  found.map(((_, detail)) => detail)
+  order = neighbors_together(view, spots)
+  found = parallel.map(order, i => clearance.pole_for(view, mast, radio, spots[i], links[i].pole))
+  var details = List.filled(links.size, Detail { bare_pole: 0, obstacle: none })
+  for at, i in order {
+    invariant details.size == links.size
+      and every k, link in links { link.roof == (old links)[k].roof }
+    invariant every k in order[..at] { keeps_room(view, mast, spots[k], links[k].pole, details[k]) }
+
+    (links[i].pole, details[i]) = found[at]
+  }
+
+  details
 }
+
+// Returns each position in `spots`, by direction and then by distance. So one link's ground is
+// often still in the cache for the next.
+fn neighbors_together(view: View, spots: [Spot]) -> List<Size> {
+  claim every i in result { i < spots.size }
+  claim every i in 0..spots.size { result.has(i) }
+
+  keys = spots.map(spot => {
+    place = rays.place_of(Int(spot.column) - view.origin.column, Int(spot.row) - view.origin.row)
+      else return 0
+    sector = Int(place.octant) * sectors + place.across * sectors / (place.ring + 1)
+    sector * grid.max_side + place.ring
+  })
+
+  var order: List<Size> = List.filled_by(spots.size, i => i)
+  order.sort_by_int(i => keys[i])
+  order
+}
+
+const sectors = 64  // In an octant.
 
 // Paints each wedge's patch for the lattice with this number.
 fn gather_shades(

@@ -5,6 +5,13 @@ spec fn stands_in(view: View, spot: Spot) -> Bool {
   view.has_cell(spot.cell()) and spot.top >= view.map.height(spot.column, spot.row)
 }
 
+spec fn keeps_room(view: View, mast: Mast, spot: Spot, pole: Int, detail: Detail) -> Bool {
+  opaque
+
+  outlook.is_pole_for(view.map, mast, view.earth, spot, pole)
+    and detail.is_for(view.map, mast, view.earth, spot, pole)
+}
+
 spec fn is_target_for(view: View, octant: Octant, spot: Spot, target: Target) -> Bool {
   opaque
 
