@@ -5,6 +5,9 @@ part of sweep
 // A sample costs about as much as it does to carry a wide band's ray across this many rings.
 const steps_per_sample = 4
 
+// Unless more than one cell in this many is lit, a sweep is quicker however few the samples are.
+const least_lit = 3
+
 // Guesses whether skimming is quicker, from how much is lit of a few cells on the middle ray.
 fn is_worth_skimming(view: View, wedge: Wedge, house: House, lattices: [Samples; 2]) -> Bool {
   var steepest = sight.open_sky, tried = 0, lit = 0
@@ -16,7 +19,8 @@ fn is_worth_skimming(view: View, wedge: Wedge, house: House, lattices: [Samples;
   }
 
   cells = view.window.columns * view.window.rows
-  lit * cells > tried * steps_per_sample * (lattices[0].count + lattices[1].count)
+  (lit - tried / least_lit) * cells
+    > tried * steps_per_sample * (lattices[0].count + lattices[1].count)
 }
 
 fn skim(view: View, wedge: Wedge, house: House, lattices: [Samples; 2]) -> Findings {
