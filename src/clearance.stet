@@ -145,6 +145,8 @@ fn Course.cross(self, before: Need, lead: Lead) -> Need {
   for step in reverse leg.near..leg.far + 1 {
     invariant @has_crossed(before, need, step, leg.far + 1)
       and @is_tilt(tilt, need.allows(step - 1))
+
+    // A step needs two rings, and the further one was tested for the step before.
     invariant if is_next_low { @is_ring_low(leg, step, tilt) }
 
     is_low = @is_low(lead, step, tilt)
@@ -157,7 +159,6 @@ fn Course.cross(self, before: Need, lead: Lead) -> Need {
     pole = @pole_at(step)
     proof a_taller_pole_clears_too(self, step, pole, need.allows(step))
     if pole > need.allowance(step) {
-      proof crossed_steps_stay_clear(self, need, Need { pole, step }, step + 1, leg.far + 1)
       (need, tilt, is_next_low) = (Need { pole, step }, @tilt(pole), false)
     }
   }

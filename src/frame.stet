@@ -152,8 +152,4 @@ proof fn a_ray_is_under_its_peak(
     the_earth_only_falls(leg.near, ring, land.map.cell_size, land.earth)
     the_earth_only_falls(from, across, land.map.cell_size, land.earth)
   }
-
-  prove every ring in leg.near..leg.far + 1 { Beside.ray(land, ray, ring).highest() <= top } by {
-    prove from <= cell_under(ray, ring) <= cell_under(last, leg.far)
-  }
 }

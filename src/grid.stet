@@ -2,7 +2,7 @@
 import bitset { BitSet }
 import ./heights { Ground, Heights }
 import ./lengths { CellSize, Point }
-import ./peaks { Peaks, highest_beside, tile_side }
+import ./peaks { Peaks, tile_side }
 import ./pyramid { Pyramid }
 
 // The limit keeps the products that compare two slopes within 64 bits.
@@ -91,8 +91,6 @@ pub inline fn Grid.highest(self, one: Cell, other: Cell) -> Ground {
 proof fn a_peak_is_above_its_neighbors(map: Grid, column: Size, row: Size, x: Int, y: Int) {
   require column < map.columns, row < map.rows, (x - column).abs() <= 1, (y - row).abs() <= 1
   claim map.height(x, y) <= map.peaks.finest().peak(column / tile_side, row / tile_side)
-
-  prove map.height(x, y) <= highest_beside(map.ground[y.clamp(0, map.rows - 1)], column)
 }
 
 pub spec fn Grid.has(self, point: Point) -> Bool {

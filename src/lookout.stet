@@ -36,8 +36,6 @@ pub fn Lookout.new(frame: Frame, fan: Fan) -> Lookout {
   claim identical(result.frame, frame) and result.fan == fan
 
   sky = SoFar { slope: sight.open_sky, end: 1 }
-  proof no_ground_is_below_the_relief(frame.view, frame.octant, 1, 0)
-  proof no_ground_is_below_the_relief(frame.view, frame.octant, 1, 1)
   ceilings = List.filled(fan.count.ceil_div(beam_rays), sky)
   Lookout { frame, fan, ceilings, horizons: List.filled(fan.count, sky) }
 }
@@ -131,18 +129,12 @@ fn raised(frame: Frame, fan: Fan, beam: Size, before: SoFar, ring: Ring) -> SoFa
   (from, to) = (beam * beam_rays, min((beam + 1) * beam_rays, fan.count))
   var ceiling = before
   while ceiling.end < ring {
-    invariant every i in from..to {
-      tops(frame.land(), fan.direction(i), Line.of(ceiling.slope), 1, ceiling.end)
-    }
-
     // Slopes change quickly near the mast, so legs are shorter there.
     end = min(ceiling.end + min(ceiling.end / 16 + 1, ceiling_rings), grid.max_side)
     added =
       ceiling_of(frame, Leg { near: ceiling.end, far: end - 1 }, fan.ray(from), fan.ray(to - 1))
     slope = ceiling.slope.past(added)
     prove every i in from..to { tops(frame.land(), fan.direction(i), Line.of(slope), 1, end) } by {
-      wedge.rays_are_in_order(fan, from, i)
-      wedge.rays_are_in_order(fan, i, to - 1)
       joining_ceilings(frame.land(), fan.direction(i), ceiling.slope, added, ceiling.end, end)
     }
 
@@ -185,17 +177,7 @@ fn past_leg(
   proved require is_horizon(land, ray, Line.of(before), 1, known), leg.far < known
   claim has_crossed(land, ray, Line.of(before), Line.of(result), leg.near, leg.far + 1, known)
 
-  if not before.is_below(ceiling) {
-    proof a_steeper_line_tops_too(
-      land,
-      ray,
-      Line.of(ceiling),
-      Line.of(before),
-      leg.near,
-      leg.far + 1,
-    )
-    return before
-  }
+  if not before.is_below(ceiling) { return before }
 
   (inner, outer) = frame.halves(leg) else return past_ground(frame, ray, before, leg, known)
   near = (inner, ceiling_of(frame, inner, ray, ray))
@@ -222,8 +204,6 @@ fn past_ground(frame: Frame, ray: Direction, before: Slope, leg: Leg, known: Rin
 
   var slope = before
   for ring in leg.near..leg.far + 1 {
-    invariant has_crossed(land, ray, Line.of(before), Line.of(slope), leg.near, ring, known)
-
     (near, far) = frame.view.beside(frame.octant, ray, ring)
     ground = sight.steepest(near, far, ray, ring)
     proof adding_a_ring(land, ray, Line.of(before), slope, ground, leg.near, ring, known)

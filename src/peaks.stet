@@ -117,8 +117,6 @@ pub inline fn Peaks.highest_corner(
 pub fn Peaks.coarser(self, columns: Size, rows: Size) -> Peaks {
   claim every row in 0..rows {
     every column in 0..columns { @peak(column, row) <= result.peak(column / 2, row / 2) }
-  } by {
-    a_tile_has_a_position(column / 2, row / 2, columns.ceil_div(2), rows.ceil_div(2))
   }
 
   width = columns.ceil_div(2)
@@ -128,13 +126,6 @@ pub fn Peaks.coarser(self, columns: Size, rows: Size) -> Peaks {
   })
 
   Peaks { columns: width, highest }
-}
-
-proof fn a_tile_has_a_position(column: Int, row: Int, columns: Int, rows: Int) {
-  require 0 <= column < columns, 0 <= row < rows
-
-  spec at = row * columns + column
-  claim 0 <= at < columns * rows and at % columns == column and at / columns == row
 }
 
 pub inline fn Peaks.prefetch(self, column: Int, row: Int) {

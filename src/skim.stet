@@ -69,8 +69,6 @@ inline fn skim_targets(
   claim every i in poles.size..wedge.targets.size { wedge.targets[i].ring > ring }
 
   while wedge.targets.get(poles.size) is some(target) and target.ring == ring {
-    invariant are_skimmed(land, wedge.targets, poles) and poles.size >= old poles.size
-
     proof a_fan_has_a_rings_rays(judge.fan, wedge.from, wedge.to, ring, target.ray)
     poles.push((target.link, judge.pole(target.ray, ring, target.top)))
   }
@@ -121,9 +119,5 @@ inline fn shade_cells(
 
   claim are_shades_added(land, ring, cells, house, old shades, shades)
 
-  for at, across in cells {
-    invariant are_shades_added(land, ring, cells[..at], house, old shades, shades)
-
-    shades.push(judge.shade(ring, across, house).code())
-  }
+  for across in cells { shades.push(judge.shade(ring, across, house).code()) }
 }

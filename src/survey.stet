@@ -274,8 +274,6 @@ fn keep_room(edit links: [Link], view: View, mast: Mast, spots: [Spot]) -> List<
   found = parallel.map(order, i => clearance.pole_for(view, mast, radio, spots[i], links[i].pole))
   var details = List.filled(links.size, Detail { bare_pole: 0, obstacle: none })
   for at, i in order {
-    invariant details.size == links.size
-      and every k, link in links { link.roof == (old links)[k].roof }
     invariant every k in order[..at] { keeps_room(view, mast, spots[k], links[k].pole, details[k]) }
 
     (links[i].pole, details[i]) = found[at]

@@ -109,7 +109,6 @@ proof fn the_width_bounds_the_room(link: Zone, step: Size, room: Size) {
 
   numerator = link.radio.clearance * link.radio.clearance * light_speed * link.distance
   denominator = link.radio.mhz * 100_000_000 * (link.steps * link.steps)
-  prove link.rule().room(step) == root_up(numerator * spread, denominator)
   a_root_is_between(numerator, denominator, link.width, spread, room)
   if room > 0 {
     a_root_is_between(numerator, denominator, link.width, spread, room - 1)

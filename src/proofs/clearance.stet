@@ -105,7 +105,6 @@ proof fn a_ring_is_under_its_peak(course: Course, lead: Lead, ring: Int, first: 
   claim every across in first..last + 1 {
     land.ground(ring, across) <= land.offset(lead.peak, ring, first)
   } by {
-    prove cell_under(course.ray, leg.near) <= first and last <= cell_under(course.ray, leg.far) + 2
     outlook.the_earth_only_falls(first, across, land.map.cell_size, land.earth)
   }
 }

@@ -58,10 +58,6 @@ proof fn a_steeper_line_tops_too(
     steeper.run >= 1,
     not steeper.is_below(line)
   claim tops(land, ray, steeper, from, end)
-
-  prove every ring in from..end { not steeper.is_below(to_ground(land, ray, ring)) } by {
-    slopes_are_in_order(to_ground(land, ray, ring), line, steeper)
-  }
 }
 
 proof fn a_peak_gives_a_ceiling(land: Outlook, ray: Size, line: Line, leg: Leg, top: Int) {
@@ -107,7 +103,6 @@ proof fn adding_a_ring(
   spec after = Line.of(slope.past(ground))
   claim has_crossed(land, ray, before, after, from, ring + 1, known)
 
-  slopes_are_in_order(before, Line.of(slope), after)
   a_steeper_line_tops_too(land, ray, Line.of(slope), after, from, ring)
 }
 
@@ -120,8 +115,6 @@ proof fn adding_a_leg(land: Outlook, ray: Size, before: Line, after: Line, leg: 
   require before.run >= 1, tops(land, ray, before, 1, leg.near)
   require has_crossed(land, ray, before, after, leg.near, leg.far + 1, leg.far + 1)
   claim is_horizon(land, ray, after, leg.far + 1, leg.far + 1)
-
-  a_steeper_line_tops_too(land, ray, before, after, 1, leg.near)
 }
 
 proof fn a_point_over_a_ceiling_sees(
@@ -136,7 +129,6 @@ proof fn a_point_over_a_ceiling_sees(
   claim line.hides(top, ring) or land.sees(ray, ring, top)
 
   if not line.hides(top, ring) {
-    a_steeper_line_tops_too(land, ray, line, Line.to(top * parts, ring), 1, end)
     prove every nearer in 1..ring { land.clears(ray, nearer, ring, top) } by {
       horizon.the_steepest_decides(land, ray, nearer, ring, top)
     }
@@ -161,5 +153,4 @@ proof fn an_earlier_horizon_hides(
   horizon.lower_is_hidden_too(line, top, lower, ring)
   horizon.the_steepest_decides(land, ray, line.ring, ring, lower)
   if horizon.is_sky(land, line) { prove line.rise <= land.rise(ray, 1) }
-  prove not land.clears(ray, line.ring, ring, lower)
 }
