@@ -23,17 +23,28 @@ On four cores with AVX-512, and with 200,000 roofs on example/make.py's hills:
 
 | Map | Masts | Time | Memory | With `--mhz 5800` |
 |-|-|-|-|-|
-| 10,000 by 10,000 cells of 5 m | 40 that reach 15 km | 0.7 s | 290 MB | 3.9 s, 300 MB |
-| 3,600 by 3,600 cells of 30 m | 500 that reach 5 km | 0.45 s | 70 MB | 0.8 s, 75 MB |
+| 10,000 by 10,000 cells of 5 m | 40 that reach 15 km | 0.7 s | 290 MB | 2.4 s, 320 MB |
+| 3,600 by 3,600 cells of 30 m | 500 that reach 5 km | 0.45 s | 70 MB | 0.7 s, 75 MB |
 
 It takes longer where hills hide less, and about a third longer with only AVX2. A mast's sweep is
 several times slower if it reaches more than 4,096 cells or about 100 km, or if ground in the rows
 that it reaches is more than 1,700 m above or below its antenna. Each core works on a mast of its
 own, and `STET_CORES=1` limits it to one.
 
-With zones on, each roof's ray is followed from each mast in range, so the time grows with the number
-of those links and their length. It's longer where lines stay near the ground: on a level map, the
-first run takes 10 s.
+With zones on, each roof's ray is searched from each mast in range, so the time grows with the number
+of those links. On a plain of 20,000 by 20,000 cells of 1 m, with 40 masts of 20 m that reach 15 km and
+200,000 roofs of 5 m, a run needs about 1.1 GB and takes:
+
+| Ground | Zones off | `--mhz 5800` | `--mhz 900` | `--mhz 900`, a tenth of the roofs |
+|-|-|-|-|-|
+| Level | 2.7 s | 6.6 s | 13 s | 3.1 s |
+| Rolling 2 m up and down, about once a kilometre | 2.4 s | 11 s | 21 s | 4.1 s |
+
+Those runs judge only the roofs and the cells that the pictures show, and most of those are plainly in
+sight. **A map like that can still take minutes** with many more masts, tens of millions of links with
+zones on, or a `--pixels` of several thousand, which shows more of the cells. It's also slower where
+much of the ground is only just in or out of sight: with zones off, it took 33 s with scattered
+buildings, and 43 s with `--house 0`.
 
 A `mount` column adds about 5% to runs like these. It costs more where many masts serve the same
 roofs: 5 million roofs under 200 masts on a level map took two to three times as long with it.
@@ -136,7 +147,7 @@ rule out an obstacle just beside that ray, or in a cell next to the mast's.
 
 These are proved of each mast by itself, for any input that's accepted:
 - It judges each roof that's on the map and in its range, once, and no other. A mast or a roof is
-  taken to be in the cell that has its position.
+  taken to be in the cell that has its position, and none stands in a cell that was read as a hole.
 - Each pole clears the ground along its roof's ray, at each step and between steps, and one a
   centimetre shorter wouldn't. Slopes are compared exactly.
 - With zones on, that holds for the ground as raised by the zone's room. The bare pole and the
@@ -174,6 +185,8 @@ These are only tested:
 - Reading the options and the files: that no mast or roof is left out, that each gets its own row's
   numbers, that a height that's missing or can't be read is refused, and that a cell with no data is
   never taken for ground. The quick readers are compared with the full ones.
+- Recording which cells are holes, and that raising `--fill` never gains a roof.
+- Dropping spaces, and refusing ditto marks and files that change while they're read.
 - Storing each row's name and mount, refusing repeats, and grouping the roofs if there are mounts.
 - That a whole run gives a row the status, best mast and best pole that it would get by itself.
 - Turning zones on, and giving each mast its frequency and the clearance.
@@ -191,4 +204,5 @@ another plain version, builds the ranking and every roof's masts again from runs
 and compares the files that one, three and four threads write. With zones on, it compares a sample of
 the poles and obstacles, every roof with the run that had zones off, and one thread with four. With
 mounts, it builds the ranking again by customers, and compares every roof and picture with the run
-that had none.
+that had none. test/plains.py runs level and rolling plains of 400 million cells under time limits, and
+compares a sample of the poles and obstacles.
