@@ -2,7 +2,6 @@
 // roof is, so roofs can't share a ray's horizon as they do in a sweep, and each is followed alone.
 part proofs/clearance
 
-import hint
 import ./frame as frames { Frame, Leg, is_peak, is_under }
 import ./fresnel
 import ./grid { Grid }
@@ -138,7 +137,6 @@ fn Course.cross(self, before: Need, lead: Lead) -> Need {
   proved require @is_lead(lead)
   claim @has_crossed(before, result, lead.leg.near, lead.leg.far + 1)
 
-  hint.no_inline()
   leg = lead.leg
   var need = before, tilt = @tilt(before.allowance(leg.far))
   var is_next_low = @is_low(lead, leg.far + 1, tilt)

@@ -1,5 +1,4 @@
 // The room that a radio link needs around its line, which is a share of its first Fresnel zone.
-import hint
 import ./fresnel { Fresnel, room_grows_toward_the_middle, root_up }
 import ./lengths { CellSize, microns_per_centimetre }
 import ./rays { Across }
@@ -81,7 +80,6 @@ fn Zone.exact_room(self, step: Size) -> Size {
   require step <= @steps
   claim result == @rule().room(step)
 
-  hint.no_inline()
   (numerator, denominator) = exact_width(@radio, @steps, @distance)
   root_of(numerator * (step * (@steps - step)), denominator)
 }
