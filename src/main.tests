@@ -1096,7 +1096,8 @@ test "an input is never overwritten, and an output that can't be written is repo
     }
 
     expect read_file("poles.csv") == roofs
-    expect run_command("map masts roofs -o map/out").exit_code == 3
+    result = run_command("map masts roofs -o map/out")
+    expect (result.exit_code, result.stdout) == (3, "") and result.stderr.contains("map")
   })
 }
 
@@ -1121,5 +1122,67 @@ test "one mast's picture that can't be saved stops the run, whichever core has i
       == CommandResult { exit_code: 2, stderr: "rooftops: {name}: the output would overwrite it\n" }
 
     expect read_file(name) == roofs and read_file("poles.csv") is none
+  })
+}
+
+test "of masts that add nobody, the earlier is ranked higher" with scenarios {
+  four: List<Text> = ["Twin,15,5,10,10", "Wide,20,5,10,15", "Edge,75,5,10,10", "Spare,70,5,10,5"]
+  homes: List<Text> = ["A,5,5,5", "B,15,5,5", "C,25,5,5", "D,35,5,5", "E,65,5,5", "F,75,5,5"]
+  with_tool(() => {
+    expect run_on(level_map(8, 1, 10), four, homes) == """
+      rank  mast   new  total  alone  picture
+         1  Wide     4      4      4  mast-2.png
+         2  Edge     2      6      2  mast-3.png
+         3  Twin     0      6      3  mast-1.png
+         4  Spare    0      6      2  mast-4.png
+
+      roofs: 6 in_sight, 0 needs_pole, 0 blocked, 0 out_of_range, 0 off_map
+
+      """
+  })
+}
+
+test "a pole over the curve of the earth is right to the centimetre" with scenarios {
+  homes: List<Text> = [
+    "A,25000,5000,11.78", "B,25000,5000,11.77", "C,25000,5000,8.78", "D,25000,5000,8.77",
+  ]
+  with_tool(() => {
+    expect run_on(level_map(3, 1, 10_000), ["Hill,5000,5000,0,20000"], homes)
+      == hill_summary(1, needs_pole: 2, blocked: 1)
+    expect best_poles() == "0.00 0.01 3.00 3.01"
+  })
+}
+
+test "a map that gives its corner cell's center has its west and south edges, and no others"
+    with scenarios {
+  land = "NROWS 2\nNCOLS 3\nCELLSIZE 10\nXLLCENTER 105\nYLLCENTER -15\n0 0 0\n0 10.005 0\n"
+  homes: List<Text> = [
+    "A,120,-20,10.02", "B,129.99,-10.01,10.01", "C,130,-20,5", "D,100,0,5", "E,99.99,-20,5",
+  ]
+  with_tool(() => {
+    expect run_on(land, ["Hill,100,-20,10,1000"], homes, "--flat")
+      == hill_summary(1, needs_pole: 1, off_map: 3)
+  })
+}
+
+test "a formula after a comma or a semicolon gets a ' inside its name or mount" with scenarios {
+  with_tool(() => {
+    homes: List<Text> = [`Ann,15,5,5,"house,+2m"`, "Bo;=1,15,5,5,"]
+    expect run_on(level_map(3, 1, 10), ["Hill,5,5,10,1000"], homes, has_mounts: true)
+      == hill_summary(2)
+    expect pole_rows()[0].ends_with(`,"house,'+2m"`) and pole_rows()[1].starts_with(`"Bo;'=1",`)
+  })
+}
+
+test "a row of empty cells is refused, and so is a map with a byte-order mark" with scenarios {
+  (file, text, message) = each(
+    ("roofs", "name,x,y,height\nAnn,15,5,5\n,,,\n", "line 3: name must be unique, and not blank"),
+    ("map", "\u{feff}{map}", "expected an Esri ASCII grid, whose header gives ncols"),
+  )
+
+  with_tool(() => {
+    write_file(file, text)
+    expect run_command("map masts roofs -o out")
+      == CommandResult { exit_code: 2, stderr: "rooftops: {file}: {message}\n" }
   })
 }
