@@ -1,9 +1,10 @@
 // The arithmetic of a sweep: the ground under some rays along a stretch, and their horizons.
 import ./coverage { Shade, ShadeCode }
+import ./frame { Frame }
 import ./horizon { Beside, Line, hidden_all_along, hidden_cells_raise_nothing, horizons_agree }
 import ./lengths { Height }
 import ./outlook { Outlook, cell_under }
-import ./rays { Octant }
+import ./rays
 import ./samples { Distance }
 import ./sight { Offset, Ring, Slope, part_bits, parts }
 import ./view { Stretch, View }
@@ -53,13 +54,13 @@ pub trait Band {
       }
     }
 
-  load(edit self, view: View, octant: Octant, stretch: Stretch, fan: Fan)
-    claim if (old self).is_for(view) and view.is_tiled(octant, stretch) {
-      @is_for(view) and is_loaded(self, view.outlook(octant), stretch, fan)
+  load(edit self, frame: Frame, stretch: Stretch, fan: Fan)
+    claim if (old self).is_for(frame.view) and frame.view.is_tiled(frame.octant, stretch) {
+      @is_for(frame.view) and is_loaded(self, frame.land(), stretch, fan)
     }
 
   // Starts to fetch this ring's share of the next stretch's ground, so that it arrives meanwhile.
-  prefetch(self, view: View, octant: Octant, ring: Ring)
+  prefetch(self, frame: Frame, ring: Ring)
 
   // Raises each horizon to the ground that its ray meets from this ring until the next. Later
   // groups' are left alone.
@@ -152,19 +153,19 @@ pub WideBand is Band {
     not horizons[..count].any(horizon => horizon.shows(top, ring))
   }
 
-  fn load(edit self, view: View, octant: Octant, stretch: Stretch, fan: Fan) {
+  fn load(edit self, frame: Frame, stretch: Stretch, fan: Fan) {
     (@near, @first) = (stretch.near, fan.first_cell(stretch.near))
     @width = fan.last_cell(stretch.far) + 1 - @first
     @ground.grow_to((stretch.far - stretch.near + 2) * @width, 0)
     for ring in stretch.near..stretch.far + 2 {
       invariant every done in stretch.near..ring {
         every across in @first..@first + @width {
-          @height(done, across) == view.outlook(octant).ground(done, across)
+          @height(done, across) == frame.land().ground(done, across)
         }
       }
 
       spec before = self
-      view.read_ring(octant, ring, @first, edit @ground.chunk(ring - @near, @width))
+      frame.read_ring(ring, @first, edit @ground.chunk(ring - @near, @width))
       prove every done in stretch.near..ring {
         every across in @first..@first + @width {
           @height(done, across) == before.height(done, across)
@@ -173,7 +174,7 @@ pub WideBand is Band {
     }
   }
 
-  fn prefetch(self, _view: View, _octant: Octant, _ring: Ring) {}
+  fn prefetch(self, _frame: Frame, _ring: Ring) {}
 
   fn cross(self, edit horizons: [Slope], fan: Fan, ring: Ring) {
     (near, far) = (@strip(ring), @strip(ring + 1))

@@ -199,7 +199,7 @@ inline fn Course.is_low(self, lead: Lead, ring: Ring, tilt: Int) -> Bool {
 inline fn Course.pole_at(self, step: Ring) -> Size {
   claim @clears(step, result) and (result == 0 or not @clears(step, result - 1))
 
-  (near, far) = @frame.view.beside(@frame.octant, @ray, step)
+  (near, far) = @frame.beside(@ray, step)
   (room, next) = (@link.room(step), @link.room(step + 1))
   raised_near: [Offset; 3] = [near[0] + room, near[1] + room, near[2] + room]
   raised_far: [Offset; 2] = [far[0] + next, far[1] + next]

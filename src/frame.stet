@@ -1,4 +1,4 @@
-// One octant of a view, laid out for a search that goes back and forth along a ray.
+// One octant of a view: the height of its cells, by ring and by how far they're across.
 import ./grid { Cell }
 import ./heights { Ground }
 import ./horizon { Beside }
@@ -65,10 +65,33 @@ inline fn Frame.cell(self, ring: Ring, across: Size) -> Cell {
   }
 }
 
+// How far a cell's ground is above the antenna. A ray can pass just outside the center of the map's
+// last cell, so that cell's height carries on past the edge.
 pub inline fn Frame.ground(self, ring: Ring, across: Size) -> Offset {
   claim result == @land().ground(ring, across)
+  claim ring < @view.drops.size and across < @view.drops.size
 
   @view.offset(@view.map.elevation(@cell(ring, across)), ring, across)
+}
+
+// The ground that decides what a ray meets from a ring until the next, for `sight.steepest`.
+pub inline fn Frame.beside(self, ray: Direction, ring: Ring) -> ([Offset; 3], [Offset; 2]) {
+  claim Beside.of(result.0, result.1) == Beside.ray(@land(), ray, ring)
+
+  cell = (ray * ring) >> part_bits
+  near = [@ground(ring, cell), @ground(ring, cell + 1), @ground(ring, cell + 2)]
+  (near, [@ground(ring + 1, cell), @ground(ring + 1, cell + 1)])
+}
+
+// Fills `strip` with the ground along a ring, from cell `first` on.
+pub fn Frame.read_ring(self, ring: Ring, first: Size, edit strip: [Offset]) {
+  claim every i, offset in strip { offset == @land().ground(ring, first + i) }
+
+  for i, edit offset in strip {
+    invariant every done in 0..i { strip[done] == @land().ground(ring, first + done) }
+
+    offset = @ground(ring, first + i)
+  }
 }
 
 // Cuts a leg at the edge of the largest tile that it leaves. Returns none if it stays in one.

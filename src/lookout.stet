@@ -204,7 +204,7 @@ fn past_ground(frame: Frame, ray: Direction, before: Slope, leg: Leg, known: Rin
 
   var slope = before
   for ring in leg.near..leg.far + 1 {
-    (near, far) = frame.view.beside(frame.octant, ray, ring)
+    (near, far) = frame.beside(ray, ring)
     ground = sight.steepest(near, far, ray, ring)
     proof adding_a_ring(land, ray, Line.of(before), slope, ground, leg.near, ring, known)
     slope = slope.past(ground)

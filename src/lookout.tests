@@ -19,7 +19,7 @@ test "a lookout's poles and shades are the plain version's" (
       needed =
         plain.pole(map, mast, around.cell(octant, ring, across), house.height, earth is :round)
       expect judge.shade(ring, across, house).code() == plain.shade_for(needed, house)
-      top = around.ground(octant, ring, across) + house.height
+      top = judge.frame.ground(ring, across) + house.height
       expect judge.pole(rays.owner(ring, across), ring, top) == needed
     }
   }

@@ -5,6 +5,7 @@ part proofs/narrow_band
 import cpu/simd
 import ./band { Band, House, group_rays, max_rays }
 import ./coverage { ShadeCode }
+import ./frame { Frame }
 import ./heights { Heights, line_cells }
 import ./horizon { Beside, Line }
 import ./outlook { Outlook, cell_under, fall }
@@ -143,17 +144,19 @@ pub NarrowBand is Band {
     all_above
   }
 
-  inline fn load(edit self, view: View, octant: Octant, stretch: Stretch, fan: Fan) {
+  // This reads the map's rows itself, sixteen cells at a time, where `Frame.ground` would take one.
+  inline fn load(edit self, frame: Frame, stretch: Stretch, fan: Fan) {
     (@near, @first) = (stretch.near, fan.first_cell(stretch.near))
     @count = fan.last_cell(stretch.far) + 1 - @first
-    if octant.out_east == 0 {
-      @load_rows(view, octant, stretch)
+    if frame.octant.out_east == 0 {
+      @load_rows(frame.view, frame.octant, stretch)
     } else {
-      @load_columns(view, octant, stretch)
+      @load_columns(frame.view, frame.octant, stretch)
     }
   }
 
-  inline fn prefetch(self, view: View, octant: Octant, ring: Ring) {
+  inline fn prefetch(self, frame: Frame, ring: Ring) {
+    (view, octant) = (frame.view, frame.octant)
     (axis, count) = (view.cell(octant, ring, 0), @count + tile_side)
     if octant.out_east == 0 {
       row = view.map.ground.get(axis.row + tile_side * octant.out_south) else return

@@ -10,9 +10,10 @@ const least_lit = 3
 
 // Guesses whether skimming is quicker, from how much is lit of a few cells on the middle ray.
 fn is_worth_skimming(view: View, wedge: Wedge, house: House, lattices: [Samples; 2]) -> Bool {
+  frame = Frame.new(view, wedge.octant)
   var steepest = sight.open_sky, tried = 0, lit = 0
   for ring in 1..wedge.depth by peaks.tile_side {
-    ground = view.ground(wedge.octant, ring, ((wedge.from + wedge.to) / 2 * ring) >> part_bits)
+    ground = frame.ground(ring, ((wedge.from + wedge.to) / 2 * ring) >> part_bits)
     tried += 1
     lit += Int(steepest.shows(ground + house.height + house.max_pole, ring))
     steepest = steepest.past(Slope.to(ground * parts, ring))

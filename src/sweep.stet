@@ -86,18 +86,19 @@ data Span { from: Size, to: Size }
 
 // Carries rays outward. `lit` has those that aren't in shadow in the current stretch.
 type Sweep<B: Band> {
-  view: read View,
-  octant: Octant,
+  frame: Frame,
   house: House,
   band: B,
   samplers: [Sampler; 2],
   skyline: Skyline = Skyline.new(),
   lit: List<Span> = [],
 }
-  claim @band.is_for(@view) and -@view.relief >= B.lowest()
-  claim every sampler in @samplers { sampler.origin == @view.origin and sampler.octant == @octant }
+  claim @band.is_for(@frame.view) and -@frame.view.relief >= B.lowest()
+  claim every sampler in @samplers {
+    sampler.origin == @frame.view.origin and sampler.octant == @frame.octant
+  }
 
-spec fn Sweep.land(self) -> Outlook { @view.outlook(@octant) }
+spec fn Sweep.land(self) -> Outlook { @frame.land() }
 
 fn sweep_with<B: Band>(
   take band: B,
@@ -115,7 +116,7 @@ fn sweep_with<B: Band>(
   octant = wedge.octant
   spec land = view.outlook(octant)
   samplers = [Sampler.new(lattices[0], octant), Sampler.new(lattices[1], octant)]
-  var state = Sweep { view, octant, house, band, samplers }
+  var state = Sweep { frame: Frame.new(view, octant), house, band, samplers }
   var poles = List<(Size, Size)>(), patches = samplers.map(sampler => sampler.empty_patch())
   poles.reserve_exact(wedge.targets.size)
 
@@ -198,8 +199,8 @@ inline fn Sweep.open_horizons(self, fan: Fan) -> List<B.Horizon> {
   claim are_horizons<B>(@land(), result, fan, 1, 1)
 
   sky = B.open_sky()
-  proof no_ground_is_below_the_relief(@view, @octant, 1, 0)
-  proof no_ground_is_below_the_relief(@view, @octant, 1, 1)
+  proof no_ground_is_below_the_relief(@frame.view, @frame.octant, 1, 0)
+  proof no_ground_is_below_the_relief(@frame.view, @frame.octant, 1, 1)
   List.filled(fan.count + spare_rays, sky)
 }
 
@@ -212,7 +213,7 @@ inline fn Sweep.find_lit(
   stretch: Stretch,
   margin: Size,
 ) {
-  proved require @view.is_tiled(@octant, stretch)
+  proved require @frame.view.is_tiled(@frame.octant, stretch)
   claim are_spans(@lit, fan.count)
 
   // A ray only passes over ground that's hidden.
@@ -220,7 +221,13 @@ inline fn Sweep.find_lit(
 
   @lit.clear()
   if fan.count == 0 { return }
-  @skyline.load(@view, @octant, stretch, fan.first_cell(stretch.near), fan.last_cell(stretch.far))
+  @skyline.load(
+    @frame.view,
+    @frame.octant,
+    stretch,
+    fan.first_cell(stretch.near),
+    fan.last_cell(stretch.far),
+  )
   for from in 0..fan.count by group_rays {
     to = min(from + group_rays, fan.count)
     if not @is_in_shadow(horizons, fan, from, to, stretch, margin) {
@@ -289,11 +296,11 @@ inline fn light(edit lit: List<Span>, from: Size, to: Size, _count: Size) {
 
 // Loads the ground under one span of a fan, and returns its rays.
 inline fn Sweep.load(edit self, fan: Fan, span: Span, stretch: Stretch) -> Fan {
-  proved require @view.is_tiled(@octant, stretch), fan.is_on(B.grain())
+  proved require @frame.view.is_tiled(@frame.octant, stretch), fan.is_on(B.grain())
   claim result.is_part_of(fan, span.from, span.to) and @is_ready(result, stretch)
 
   part = fan.part(span.from, span.to)
-  @band.load(@view, @octant, stretch, part)
+  @band.load(@frame, stretch, part)
   part
 }
 
@@ -311,7 +318,7 @@ inline fn Sweep.cross(
   claim are_horizons<B>(@land(), horizons, part, ring + 1, max(_known, ring + 1))
   claim are_later_groups_kept<B>(old horizons, horizons, part)
 
-  @band.prefetch(@view, @octant, ring)
+  @band.prefetch(@frame, ring)
   @band.cross(edit horizons, part, ring)
   prove every i in 0..part.count {
     is_horizon(@land(), part.direction(i), B.line(horizons[i]), ring + 1, max(_known, ring + 1))
@@ -333,11 +340,11 @@ simd fn Sweep.advance(
   edit poles: List<(Size, Size)>,
   edit patches: [Patch],
 ) {
-  proved require @view.is_tiled(@octant, stretch), fan.is_on(B.grain())
+  proved require @frame.view.is_tiled(@frame.octant, stretch), fan.is_on(B.grain())
   proved require are_horizons<B>(@land(), horizons, fan, stretch.near, stretch.near)
   proved require are_in_stretch(@land(), targets, stretch),
     every target in targets { fan.has(target.ray) }
-  proved require serves(fan, @octant, _from, edge, stretch.far), @can_add_to(patches)
+  proved require serves(fan, @frame.octant, _from, edge, stretch.far), @can_add_to(patches)
   claim @has_shaded(old patches, patches, _from, edge, stretch.near, stretch.far + 1)
   claim are_added(@land(), targets, old poles, poles)
   claim every target in targets { has_pole(poles, target.link) }
@@ -419,7 +426,7 @@ inline fn Sweep.advance_part(
   proved require @is_ready(part, stretch)
   proved require are_horizons<B>(@land(), horizons, part, stretch.near, stretch.near)
   proved require are_in_stretch(@land(), targets, stretch), are_in_step(targets, part)
-  proved require serves(part, @octant, part.first, end, stretch.far), @can_add_to(patches)
+  proved require serves(part, @frame.octant, part.first, end, stretch.far), @can_add_to(patches)
   proved require @are_wanted(wanted, stretch)
   claim @has_shaded(old patches, patches, part.first, end, stretch.near, stretch.far + 1)
   claim are_added(@land(), targets, old poles, poles)
@@ -454,7 +461,7 @@ inline fn Sweep.shade_ring(
 ) {
   proved require @is_ready(part, stretch), stretch.near <= ring <= stretch.far
   proved require are_horizons<B>(@land(), horizons, part, ring, ring), @are_wanted(wanted, stretch)
-  proved require serves(part, @octant, part.first, end, ring), @can_add_to(patches)
+  proved require serves(part, @frame.octant, part.first, end, ring), @can_add_to(patches)
   claim @has_shaded(old patches, patches, part.first, end, ring, ring + 1)
 
   proof a_sampler_agrees_with_its_chart(@samplers[0], @chart(0))
@@ -465,7 +472,7 @@ inline fn Sweep.shade_ring(
   ]
   prove every n in 0..2 { has_samples[n] == @samplers[n].has_ring(ring) }
   if not (has_samples[0] | has_samples[1]) { return }
-  (from, to) = cells_of(@view, @octant, part, part.first, end, ring)
+  (from, to) = cells_of(@frame.view, @frame.octant, part, part.first, end, ring)
   if from >= to { return }
   for number in 0..2 {
     invariant every n in 0..number {
@@ -523,7 +530,7 @@ inline fn Sweep.shade_run(
   spec chart = @chart(number)
   proved require @is_ready(part, _stretch), _stretch.near <= ring <= _stretch.far
   proved require are_horizons<B>(@land(), horizons, part, ring, ring)
-  proved require are_cells_of(@view, @octant, part, part.first, _end, ring, from, to)
+  proved require are_cells_of(@frame.view, @frame.octant, part, part.first, _end, ring, from, to)
   proved require patch.stride == @samplers[number].stride(), chart.agrees_with(patch)
   claim chart.has_grown(old patch, patch)
     and chart.are_done(patch, part.first, _end, ring, ring + 1)
@@ -628,14 +635,14 @@ simd fn Sweep.refine(
   reach: Ring,
 ) -> List<B.Horizon> {
   proved require finer.interleaves(fan, added), added.is_on(B.grain())
-  proved require reach <= @view.room(@octant.out_east, @octant.out_south)
+  proved require reach <= @frame.view.room(@frame.octant.out_east, @frame.octant.out_south)
   proved require are_horizons<B>(@land(), horizons, fan, reach + 1, reach + 1)
   claim are_horizons<B>(@land(), result, finer, reach + 1, reach + 1)
 
   simd512.enable()
   var caught_up = @first_guesses(horizons, fan, added, reach), ring = 1
   while ring <= reach {
-    stretch = @view.stretch(@octant, ring, reach)
+    stretch = @frame.view.stretch(@frame.octant, ring, reach)
     @catch_up(edit caught_up, added, stretch, reach + 1)
     ring = stretch.far + 1
   }
@@ -679,7 +686,9 @@ inline fn Sweep.catch_up(
   stretch: Stretch,
   known: Int,
 ) {
-  proved require @view.is_tiled(@octant, stretch), fan.is_on(B.grain()), stretch.far < known
+  proved require @frame.view.is_tiled(@frame.octant, stretch),
+    fan.is_on(B.grain()),
+    stretch.far < known
   proved require are_horizons<B>(@land(), horizons, fan, stretch.near, known)
   claim are_horizons<B>(@land(), horizons, fan, stretch.far + 1, known)
 
@@ -715,7 +724,7 @@ inline fn Sweep.ground_at(self, ray: rays.Direction, ring: Ring) -> B.Horizon {
   proved require B.grain() > 0 and ray % B.grain() == 0
   claim B.line(result) == horizon.to_ground(@land(), ray, ring)
 
-  (near, far) = @view.beside(@octant, ray, ring)
+  (near, far) = @frame.beside(ray, ring)
   proof a_band_can_hold<B>(@land(), ray, ring)
   B.pack(sight.steepest(near, far, ray, ring))
 }

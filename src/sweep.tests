@@ -25,7 +25,12 @@ test "the narrow band agrees with the wide one, out to its last ring" {
   octant: Octant = if is_east { :east_southeast } else { :south_southeast }
   targets = List.filled_by(1000, i => {
     (ring, across) = (length - 1000 + i, 1 + i % 19)
-    Target { link: i, ring, ray: rays.owner(ring, across), top: view.ground(octant, ring, across) }
+    Target {
+      link: i,
+      ring,
+      ray: rays.owner(ring, across),
+      top: Frame.new(view, octant).ground(ring, across),
+    }
   })
 
   piece = Wedge { octant, from: 1, to: parts / 16, depth: length - 1, targets }
@@ -55,7 +60,7 @@ test "skimming agrees with sweeping, in any wedge" (
   for ring in 1..view.depth(octant, 0) {
     across = rng.below(view.cells_in_view(octant, ring))
     if not (0 < across < ring) { continue }
-    top = view.ground(octant, ring, across)
+    top = Frame.new(view, octant).ground(ring, across)
     targets.push(Target { link: targets.size, ring, ray: rays.owner(ring, across), top })
   }
 

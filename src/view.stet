@@ -3,7 +3,6 @@ part proofs/view
 
 import ./coverage { Coverage, Lattice, Shade, ShadeCode, Window }
 import ./grid { Cell, Grid }
-import ./horizon { Beside }
 import ./lengths { microns_per_centimetre }
 import ./outlook { Outlook, cell_under, fall }
 import ./peaks { tile_side }
@@ -261,55 +260,9 @@ pub inline fn View.axis(self, octant: Octant, ring: Ring) -> Cell {
   @cell(octant, min(ring, @room(octant.out_east, octant.out_south)), 0)
 }
 
-// How far a cell's ground is above the antenna. A ray can pass just outside the center of the map's
-// last cell, so that cell's height carries on past the edge.
-pub inline fn View.ground(self, octant: Octant, ring: Ring, across: Size) -> Offset {
-  claim result == @outlook(octant).ground(ring, across)
-  claim ring < @drops.size and across < @drops.size
-
-  out = min(ring, @room(octant.out_east, octant.out_south))
-  cell = @cell(octant, out, min(across, @room(octant.across_east, octant.across_south)))
-  @offset(@map.elevation(cell), ring, across)
-}
-
-// The ground that decides what a ray meets from a ring until the next, for `sight.steepest`.
-pub inline fn View.beside(
-  self,
-  octant: Octant,
-  ray: Direction,
-  ring: Ring,
-) -> ([Offset; 3], [Offset; 2]) {
-  claim Beside.of(result.0, result.1) == Beside.ray(@outlook(octant), ray, ring)
-
-  cell = (ray * ring) >> sight.part_bits
-  near = [
-    @ground(octant, ring, cell),
-    @ground(octant, ring, cell + 1),
-    @ground(octant, ring, cell + 2),
-  ]
-  (near, [@ground(octant, ring + 1, cell), @ground(octant, ring + 1, cell + 1)])
-}
-
 // How far something in a cell is above the antenna, given how far it's above sea level.
 pub inline fn View.offset(self, elevation: Int, ring: Ring, across: Size) -> Offset {
   elevation - @antenna - @drops[ring] - @drops[across]
-}
-
-// Fills `strip` with the ground along a ring, from cell `first` on.
-pub fn View.read_ring(self, octant: Octant, ring: Ring, first: Size, edit strip: [Offset]) {
-  claim every i, offset in strip { offset == @outlook(octant).ground(ring, first + i) }
-
-  axis = @axis(octant, ring)
-  (east, south) = (octant.across_east, octant.across_south)
-  (room, level) = (@room(east, south), @antenna + @drops[ring])
-  for i, edit offset in strip {
-    invariant every done in 0..i { strip[done] == @outlook(octant).ground(ring, first + done) }
-
-    steps = min(first + i, room)
-    height = @map.ground[axis.row + steps * south].at(axis.column + steps * east)
-    offset = Int(height) - level - @drops[first + i]
-    prove offset == @outlook(octant).ground(ring, first + i) by { cases octant }
-  }
 }
 
 // Rings, from `near` to `far` inclusive, that all lie in one row or column of the map's tiles.

@@ -5,7 +5,12 @@ part of sweep
 spec fn Sweep.chart(self, number: Int) -> Chart {
   require 0 <= number < 2
 
-  Chart { view: @view, octant: @octant, house: @house, lattice: @samplers[number].lattice }
+  Chart {
+    view: @frame.view,
+    octant: @frame.octant,
+    house: @house,
+    lattice: @samplers[number].lattice,
+  }
 }
 
 spec fn Sweep.can_add_to(self, patches: [Patch]) -> Bool {
