@@ -2,12 +2,13 @@
 import ./coverage { Shade, ShadeCode }
 import ./frame { Frame }
 import ./horizon { Beside, Line, hidden_all_along, hidden_cells_raise_nothing, horizons_agree }
+import ./legs { Leg, Stretch }
 import ./lengths { Height }
 import ./outlook { Outlook, cell_under }
 import ./rays
 import ./samples { Distance }
 import ./sight { Offset, Ring, Slope, part_bits, parts }
-import ./view { Stretch, View }
+import ./view { View }
 import ./wedge { Fan }
 
 // The typical house that cells are shaded for.
@@ -55,7 +56,7 @@ pub trait Band {
     }
 
   load(edit self, frame: Frame, stretch: Stretch, fan: Fan)
-    claim if (old self).is_for(frame.view) and frame.view.is_tiled(frame.octant, stretch) {
+    claim if (old self).is_for(frame.view) and frame.is_tiled(stretch) {
       @is_for(frame.view) and is_loaded(self, frame.land(), stretch, fan)
     }
 
@@ -178,6 +179,7 @@ pub WideBand is Band {
 
   fn cross(self, edit horizons: [Slope], fan: Fan, ring: Ring) {
     (near, far) = (@strip(ring), @strip(ring + 1))
+    step = Leg { near: ring, far: ring }
     for at, edit horizon in horizons[..fan.count] {
       ray = fan.ray(at)
       cell = ((ray * ring) >> part_bits) - @first
@@ -186,7 +188,7 @@ pub WideBand is Band {
 
       // Most ground is hidden even where rays are lit, and one test can show that.
       top = max(max(max(here[0], here[1]), here[2]), max(next[0], next[1]))
-      if not horizon.shows(top, if top > 0 { ring } else { ring + 1 }) {
+      if not horizon.shows(top, step.steepest_ring(top)) {
         spec line = Line.of(horizon)
         proof hidden_all_along(line, top, ring, ring + 1, ring)
         proof hidden_all_along(line, top, ring, ring + 1, ring + 1)

@@ -2,11 +2,12 @@
 // roof is, so roofs can't share a ray's horizon as they do in a sweep, and each is followed alone.
 part proofs/clearance
 
-import ./frame as frames { Frame, Leg, is_peak, is_under }
+import ./frame as frames { Frame, is_peak, is_under }
 import ./fresnel
 import ./grid { Grid }
 import ./heights { Ground }
 import ./horizon { Beside, Line }
+import ./legs { Leg }
 import ./outlook { Outlook, cell_under, is_obstacle_for, is_pole_for }
 import ./rays { Direction, Octant }
 import ./sight { Offset, Ring, Slope, part_bits, parts }

@@ -2,24 +2,17 @@
 import ./grid { Cell }
 import ./heights { Ground }
 import ./horizon { Beside }
+import ./legs { Leg, Stretch }
 import ./outlook { Outlook, cell_under, the_earth_only_falls }
 import ./peaks { tile_side }
 import ./rays { Direction, Octant }
 import ./sight { Offset, Ring, part_bits }
 import ./view { View }
 
-// Any number of rings, from `near` to `far` inclusive, and the ground between `far` and the next.
-pub data Leg { near: Ring, far: Ring } where near <= far
-
-// The line to a height is steepest where it's nearest, or furthest if it's below the antenna.
-pub inline fn Leg.steepest_ring(self, top: Int) -> Ring {
-  if top > 0 { @near } else { @far + 1 }
-}
-
 type Line = Int where 0 <= it < grid.max_side
 
 // The map's columns or rows, going one way from the mast's. There are `room` more of them.
-data Axis { origin: Line, step: Int where -1 <= it <= 1, room: Line }
+pub data Axis { origin: Line, step: Int where -1 <= it <= 1, room: Line }
 
 inline fn Axis.of(view: View, east: Int, south: Int) -> Axis {
   origin = if east == 0 { view.origin.row } else { view.origin.column }
@@ -34,11 +27,16 @@ spec fn Axis.is_of(self, view: View, east: Int, south: Int) -> Bool {
 
 inline fn Axis.line(self, cells: Size) -> Int { @origin + @step * min(cells, @room) }
 
+// Add this to a distance along the axis, and tiles of every size begin at multiples of their sides.
+pub inline fn Axis.tile_shift(self) -> Size {
+  if @step > 0 { @origin } else { grid.max_side - 1 - @origin }
+}
+
 pub type Frame {
   pub readonly view: read View,
   pub readonly octant: Octant,
   out: Axis,
-  across: Axis,
+  pub readonly across: Axis,
 }
   claim @out.is_of(@view, @octant.out_east, @octant.out_south)
   claim @across.is_of(@view, @octant.across_east, @octant.across_south)
@@ -94,14 +92,24 @@ pub fn Frame.read_ring(self, ring: Ring, first: Size, edit strip: [Offset]) {
   }
 }
 
+pub spec fn Frame.is_tiled(self, stretch: Stretch) -> Bool { @view.is_tiled(@octant, stretch) }
+
+// Returns the longest stretch that starts with `near`, and doesn't pass `limit`.
+pub inline fn Frame.stretch(self, near: Ring, limit: Ring) -> Stretch {
+  claim result.near == near and result.far <= limit
+  claim if limit <= @view.room(@octant.out_east, @octant.out_south) { @is_tiled(result) }
+
+  left = tile_side - 1 - (near + @out.tile_shift()) % tile_side
+  Leg { near, far: min(near + left, limit) }
+}
+
 // Cuts a leg at the edge of the largest tile that it leaves. Returns none if it stays in one.
 pub inline fn Frame.halves(self, leg: Leg) -> (Leg, Leg)? {
   claim if result is some((inner, outer)) {
     inner.near == leg.near and inner.far + 1 == outer.near and outer.far == leg.far
   }
 
-  // These count from a line that's at the edge of tiles of every size.
-  shift = if @out.step > 0 { @out.origin } else { grid.max_side - 1 - @out.origin }
+  shift = @out.tile_shift()
   (near, far) = (leg.near + shift, leg.far + shift)
   if near / tile_side == far / tile_side { return none }
   bits = (near ^ far).bit_width() - 1

@@ -30,7 +30,7 @@ test "a leg's peak is above all the ground that its ray meets, and its halves en
 
   if sector.halves(leg) is some((inner, outer)) {
     expect around.room(octant.out_east, octant.out_south) < inner.far
-      or around.stretch(octant, inner.far, outer.far).far == inner.far
+      or sector.stretch(inner.far, outer.far).far == inner.far
   } else {
     expect leg.far - leg.near < tile_side
   }

@@ -7,9 +7,10 @@ part proofs/lookout
 
 import ./band { House, shade_of }
 import ./coverage { Shade }
-import ./frame as frames { Frame, Leg, is_under }
+import ./frame as frames { Frame, is_under }
 import ./grid
 import ./horizon { Beside, Line, is_horizon, to_ground }
+import ./legs { Leg }
 import ./outlook { Outlook }
 import ./rays { Across, Direction }
 import ./sight { Offset, Ring, Slope, parts }

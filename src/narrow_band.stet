@@ -8,12 +8,13 @@ import ./coverage { ShadeCode }
 import ./frame { Frame }
 import ./heights { Heights, line_cells }
 import ./horizon { Beside, Line }
+import ./legs { Stretch }
 import ./outlook { Outlook, cell_under, fall }
 import ./peaks { tile_side }
 import ./rays { Octant }
 import ./samples { Distance }
 import ./sight { Offset, Ring, Slope }
-import ./view { Stretch, View }
+import ./view { View }
 import ./wedge { Fan }
 
 // These rings' rays are all multiples of 64, so a centimetre needs that many times fewer parts.

@@ -3,9 +3,9 @@ part proofs/samples
 
 import ./coverage { Lattice, Patch, Run, are_rising }
 import ./grid { Cell }
+import ./legs { Stretch }
 import ./rays { Octant }
 import ./sight { Ring }
-import ./view { Stretch }
 
 // In cells.
 pub type Distance = i32 where 0 <= it <= grid.max_side

@@ -91,7 +91,7 @@ inline fn skim_samples(
   claim is_skimmed(chart, sampler, wedge, patch, ring + 1)
 
   proof a_sampler_agrees_with_its_chart(sampler, chart)
-  if sampler.rings_in(Stretch { near: ring, far: ring }) & 1 == 0 { return }
+  if sampler.rings_in(Leg { near: ring, far: ring }) & 1 == 0 { return }
   (from, to) = cells_of(view, wedge.octant, judge.fan, wedge.from, wedge.to, ring)
   if from >= to { return }
   (run, cells) = sampler.run(ring, from, to)

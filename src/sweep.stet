@@ -15,6 +15,7 @@ import ./coverage { Patch, ShadeCode }
 import ./frame { Frame }
 import ./grid
 import ./horizon { Line, is_horizon, is_shadow }
+import ./legs { Leg, Stretch }
 import ./lookout { Lookout }
 import ./narrow_band { NarrowBand }
 import ./outlook { Outlook, cell_under }
@@ -22,7 +23,8 @@ import ./peaks
 import ./rays { Boundary, Octant }
 import ./samples { Distance, Sampler, Samples }
 import ./sight { Ring, Slope, part_bits, parts }
-import ./view { Skyline, Stretch, View, nearer_cells_are_in_view, no_ground_is_below_the_relief }
+import ./skyline { Skyline }
+import ./view { View, nearer_cells_are_in_view, no_ground_is_below_the_relief }
 import ./wedge { Fan, Target, Wedge, a_fan_has_a_rings_rays, are_by_ring, gaps_fill_a_fan }
 
 // `poles` has each target's `link` and the pole that it needs, and there's a patch for each
@@ -155,7 +157,7 @@ fn sweep_with<B: Band>(
     spec wider = fan
     fan = Fan.between(wedge.from, edge, fan.spacing_bits)
     proof dropping_rays<B>(land, horizons, wider, fan, wedge.from, last_edge, edge, ring)
-    stretch = view.stretch(octant, ring, min(reach, wedge.depth))
+    stretch = state.frame.stretch(ring, min(reach, wedge.depth))
     reached = end_of_stretch(wedge.targets, judged, stretch)
     proof targets_are_carried(view, wedge, fan, edge, stretch, judged, reached, poles)
     targets = wedge.targets[judged..reached]
@@ -213,7 +215,7 @@ inline fn Sweep.find_lit(
   stretch: Stretch,
   margin: Size,
 ) {
-  proved require @frame.view.is_tiled(@frame.octant, stretch)
+  proved require @frame.is_tiled(stretch)
   claim are_spans(@lit, fan.count)
 
   // A ray only passes over ground that's hidden.
@@ -221,13 +223,7 @@ inline fn Sweep.find_lit(
 
   @lit.clear()
   if fan.count == 0 { return }
-  @skyline.load(
-    @frame.view,
-    @frame.octant,
-    stretch,
-    fan.first_cell(stretch.near),
-    fan.last_cell(stretch.far),
-  )
+  @skyline.load(@frame, stretch, fan.first_cell(stretch.near), fan.last_cell(stretch.far))
   for from in 0..fan.count by group_rays {
     to = min(from + group_rays, fan.count)
     if not @is_in_shadow(horizons, fan, from, to, stretch, margin) {
@@ -256,9 +252,7 @@ inline fn Sweep.is_in_shadow(
   (group, near, far) = (fan.part(from, to), stretch.near, stretch.far)
   highest = @skyline.highest(group.first_cell(near), group.last_cell(far))
   top = highest + margin
-
-  // The line to that height is steepest where it's nearest, or furthest if it's below the antenna.
-  is_hidden = B.hides(horizons[from..], group.count, top, if top > 0 { near } else { far + 1 })
+  is_hidden = B.hides(horizons[from..], group.count, top, stretch.steepest_ring(top))
   prove every i in from..to {
     if is_hidden {
       is_ray_in_shadow<B>(@land(), horizons, fan, i, stretch, margin)
@@ -296,7 +290,7 @@ inline fn light(edit lit: List<Span>, from: Size, to: Size, _count: Size) {
 
 // Loads the ground under one span of a fan, and returns its rays.
 inline fn Sweep.load(edit self, fan: Fan, span: Span, stretch: Stretch) -> Fan {
-  proved require @frame.view.is_tiled(@frame.octant, stretch), fan.is_on(B.grain())
+  proved require @frame.is_tiled(stretch), fan.is_on(B.grain())
   claim result.is_part_of(fan, span.from, span.to) and @is_ready(result, stretch)
 
   part = fan.part(span.from, span.to)
@@ -340,7 +334,7 @@ simd fn Sweep.advance(
   edit poles: List<(Size, Size)>,
   edit patches: [Patch],
 ) {
-  proved require @frame.view.is_tiled(@frame.octant, stretch), fan.is_on(B.grain())
+  proved require @frame.is_tiled(stretch), fan.is_on(B.grain())
   proved require are_horizons<B>(@land(), horizons, fan, stretch.near, stretch.near)
   proved require are_in_stretch(@land(), targets, stretch),
     every target in targets { fan.has(target.ray) }
@@ -642,7 +636,7 @@ simd fn Sweep.refine(
   simd512.enable()
   var caught_up = @first_guesses(horizons, fan, added, reach), ring = 1
   while ring <= reach {
-    stretch = @frame.view.stretch(@frame.octant, ring, reach)
+    stretch = @frame.stretch(ring, reach)
     @catch_up(edit caught_up, added, stretch, reach + 1)
     ring = stretch.far + 1
   }
@@ -686,9 +680,7 @@ inline fn Sweep.catch_up(
   stretch: Stretch,
   known: Int,
 ) {
-  proved require @frame.view.is_tiled(@frame.octant, stretch),
-    fan.is_on(B.grain()),
-    stretch.far < known
+  proved require @frame.is_tiled(stretch), fan.is_on(B.grain()), stretch.far < known
   proved require are_horizons<B>(@land(), horizons, fan, stretch.near, known)
   claim are_horizons<B>(@land(), horizons, fan, stretch.far + 1, known)
 

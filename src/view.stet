@@ -3,6 +3,7 @@ part proofs/view
 
 import ./coverage { Coverage, Lattice, Shade, ShadeCode, Window }
 import ./grid { Cell, Grid }
+import ./legs { Stretch }
 import ./lengths { microns_per_centimetre }
 import ./outlook { Outlook, cell_under, fall }
 import ./peaks { tile_side }
@@ -265,11 +266,7 @@ pub inline fn View.offset(self, elevation: Int, ring: Ring, across: Size) -> Off
   elevation - @antenna - @drops[ring] - @drops[across]
 }
 
-// Rings, from `near` to `far` inclusive, that all lie in one row or column of the map's tiles.
-// Rays leave it by the ground between `far` and the ring after, so they read that one too.
-pub data Stretch { near: Ring, far: Ring } where near <= far < near + tile_side
-
-// Whether a stretch is on the map, and does lie in one row or column of tiles.
+// Whether a stretch is on the map, and lies in one row or column of tiles.
 pub spec fn View.is_tiled(self, octant: Octant, stretch: Stretch) -> Bool {
   opaque
 
@@ -277,90 +274,4 @@ pub spec fn View.is_tiled(self, octant: Octant, stretch: Stretch) -> Bool {
   stretch.far <= @room(octant.out_east, octant.out_south)
     and land.column(stretch.near, 0) / tile_side == land.column(stretch.far, 0) / tile_side
     and land.row(stretch.near, 0) / tile_side == land.row(stretch.far, 0) / tile_side
-}
-
-// Returns the longest stretch that starts with `near`, and doesn't pass `limit`.
-pub fn View.stretch(self, octant: Octant, near: Ring, limit: Ring) -> Stretch {
-  claim result.near == near and result.far <= limit
-  claim if limit <= @room(octant.out_east, octant.out_south) { @is_tiled(octant, result) }
-
-  start = @cell(octant, near, 0)
-  offset = (if octant.out_east == 0 { start.row } else { start.column }) % tile_side
-  left = if octant.out_east + octant.out_south > 0 { tile_side - 1 - offset } else { offset }
-  Stretch { near, far: min(near + left, limit) }
-}
-
-// The peaks of the tiles that a stretch crosses, as seen from the antenna.
-pub type Skyline { tiles: List<Offset> = [], first_tile: Size = 0, shift: Size = 0 }
-
-pub fn Skyline.new() -> Skyline { Skyline {} }
-
-// The peak that was loaded for the tile that has the cells this far across.
-pub spec fn Skyline.above(self, across: Int) -> Int {
-  @tiles.get((across + @shift) / tile_side - @first_tile) else 0
-}
-
-// Finds the peaks for the cells from `first` to `last` across.
-pub fn Skyline.load(
-  edit self,
-  view: View,
-  octant: Octant,
-  stretch: Stretch,
-  first: Size,
-  last: Size,
-) {
-  claim every ring in stretch.near..stretch.far + 2 {
-    every across in first..last + 1 {
-      if view.is_tiled(octant, stretch) {
-        view.outlook(octant).ground(ring, across) <= @above(across)
-      }
-    }
-  } by {
-    no_ground_is_above_its_tile(view, octant, stretch, ring, across)
-  }
-
-  axis = view.cell(octant, stretch.near, 0)
-  offset = (if octant.across_east == 0 { axis.row } else { axis.column }) % tile_side
-  @shift = if octant.across_east + octant.across_south > 0 {
-    offset
-  } else {
-    tile_side - 1 - offset
-  }
-
-  prove @shift == shift_of(view, octant)
-  @first_tile = (first + @shift) / tile_side
-  last_on_map = (view.room(octant.across_east, octant.across_south) + @shift) / tile_side
-  level = view.antenna + view.drops[stretch.near]
-
-  @tiles.clear()
-  for tile in @first_tile..(last + @shift) / tile_side + 1 {
-    invariant @tiles.size == tile - @first_tile
-    invariant every i, top in @tiles {
-      top == top_of_tile(view, octant, stretch.near, @first_tile + i)
-    }
-
-    steps = min(tile, last_on_map)
-    column = axis.column / tile_side + steps * octant.across_east
-    row = axis.row / tile_side + steps * octant.across_south
-    view.map.peaks.finest().prefetch(column + 2 * octant.out_east, row + 2 * octant.out_south)
-    nearest = max(tile * tile_side - @shift, 0)
-    peak = Int(view.map.peaks.finest().at(column, row)) - level - view.drops[nearest]
-    @tiles.push(peak)
-  }
-}
-
-// No ground in the stretch, from cell `first` to cell `last`, is higher than this.
-pub inline fn Skyline.highest(self, first: Size, last: Size) -> Offset {
-  claim every across in first..last + 1 { @above(across) <= result }
-
-  (from, to) =
-    ((first + @shift) / tile_side - @first_tile, (last + @shift) / tile_side - @first_tile)
-  var highest = @tiles[from]
-  for i, peak in @tiles[from + 1..to + 1] {
-    invariant every tile in from..from + 1 + i { @tiles[tile] <= highest }
-
-    highest = max(highest, peak)
-  }
-
-  highest
 }
