@@ -45,17 +45,15 @@ pub fn pole_for(
   claim result.1.is_for(view.map, _mast, view.earth, spot, result.0)
 
   // Nothing stands between a mast and its own cell.
-  place = rays.place_of(Int(spot.column) - view.origin.column, Int(spot.row) - view.origin.row)
-    else return (0, Detail { bare_pole, obstacle: none })
-  (ring, across) = (place.ring, place.across)
+  bearing = view.bearing(spot) else return (0, Detail { bare_pole, obstacle: none })
   course = Course {
-    frame: Frame.new(view, place.octant),
-    ray: rays.owner(ring, across),
-    top: view.offset(spot.top, ring, across),
-    link: Zone.new(radio, ring, across, view.map.cell_size),
+    frame: Frame.new(view, bearing.octant),
+    ray: bearing.ray,
+    top: bearing.top,
+    link: Zone.new(radio, bearing.ring, bearing.across, view.map.cell_size),
   }
 
-  proof a_course_leads_to_its_roof(course, radio, spot, ring, across)
+  proof a_course_leads_to_its_roof(course, radio, spot, bearing.ring, bearing.across)
   need = course.follow(bare_pole)
   proof the_last_need_is_the_roofs(course, _mast, spot, bare_pole, need)
   obstacle = need.step.map(step => course.link.metres_from_roof(step))

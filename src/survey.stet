@@ -181,18 +181,10 @@ fn find_targets(view: View, spots: [Spot]) -> List<List<Target>> {
   var targets = Octant.all.map(_ => List<Target>())
   for link, spot in spots {
     // Nothing stands between a mast and its own cell.
-    place = rays.place_of(Int(spot.column) - view.origin.column, Int(spot.row) - view.origin.row)
-      else continue
-    (ring, across) = (place.ring, place.across)
-    target = Target {
-      link,
-      ring,
-      ray: rays.owner(ring, across),
-      top: view.offset(spot.top, ring, across),
-    }
-
-    prove is_target_for(view, place.octant, spot, target)
-    targets[Int(place.octant)].push(target)
+    bearing = view.bearing(spot) else continue
+    target = Target { link, ring: bearing.ring, ray: bearing.ray, top: bearing.top }
+    prove is_target_for(view, bearing.octant, spot, target)
+    targets[Int(bearing.octant)].push(target)
   }
 
   targets
@@ -289,10 +281,9 @@ fn neighbors_together(view: View, spots: [Spot]) -> List<Size> {
   claim every i in 0..spots.size { result.has(i) }
 
   keys = spots.map(spot => {
-    place = rays.place_of(Int(spot.column) - view.origin.column, Int(spot.row) - view.origin.row)
-      else return 0
-    sector = Int(place.octant) * sectors + place.across * sectors / (place.ring + 1)
-    sector * grid.max_side + place.ring
+    bearing = view.bearing(spot) else return 0
+    sector = Int(bearing.octant) * sectors + bearing.across * sectors / (bearing.ring + 1)
+    sector * grid.max_side + bearing.ring
   })
 
   var order: List<Size> = List.filled_by(spots.size, i => i)

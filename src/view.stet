@@ -7,9 +7,9 @@ import ./legs { Stretch }
 import ./lengths { microns_per_centimetre }
 import ./outlook { Outlook, cell_under, fall }
 import ./peaks { tile_side }
-import ./rays { Boundary, Direction, Octant }
+import ./rays { Across, Boundary, Direction, Octant }
 import ./sight { Offset, Ring, parts }
-import ./sites { Mast }
+import ./sites { Mast, Spot }
 
 // Air bends radio waves toward the ground, which is usually allowed for by taking 4/3 of the
 // earth's 6,371 km radius. This is twice that, in microns.
@@ -264,6 +264,33 @@ pub inline fn View.axis(self, octant: Octant, ring: Ring) -> Cell {
 // How far something in a cell is above the antenna, given how far it's above sea level.
 pub inline fn View.offset(self, elevation: Int, ring: Ring, across: Size) -> Offset {
   elevation - @antenna - @drops[ring] - @drops[across]
+}
+
+// Where a roof is from the mast: its cell, that cell's ray, and how far its top is above the
+// antenna.
+pub data Bearing { octant: Octant, ring: Ring, across: Across, ray: Direction, top: Offset }
+
+// Returns none for a roof in the mast's own cell, which is on no ray.
+pub inline fn View.bearing(self, spot: Spot) -> Bearing? {
+  claim (result is none) == (spot.cell() == @origin)
+  claim if result is some(found) {
+    land = @outlook(found.octant)
+    land.has(spot.cell())
+      and found.ring == land.ring_of(spot.cell())
+      and found.across == land.across_of(spot.cell())
+      and found.ray == rays.ray_of(found.ring, found.across)
+      and found.top == land.offset(spot.top, found.ring, found.across)
+  }
+
+  place = try rays.place_of(Int(spot.column) - @origin.column, Int(spot.row) - @origin.row)
+  (octant, ring, across) = (place.octant, place.ring, place.across)
+  Bearing {
+    octant,
+    ring,
+    across,
+    ray: rays.owner(ring, across),
+    top: @offset(spot.top, ring, across),
+  }
 }
 
 // Whether a stretch is on the map, and lies in one row or column of tiles.
