@@ -132,6 +132,14 @@ simd fn keep_better(edit shades: [ShadeCode], others: [ShadeCode]) {
   for i, other in others { shades[i] = max(shades[i], other) }
 }
 
+// A mast's shades go in two pictures: its own, and its share of coverage.png.
+pub type Picture = own | share
+pub data ByPicture<T> { own: T, share: T }
+
+pub inline fn ByPicture.of(self, picture: Picture) -> read T {
+  if picture is :own { @own } else { @share }
+}
+
 // Neighboring samples of one ring. `start` is the first one's position in a Coverage's shades.
 pub data Run { start: Size, count: Size }
 

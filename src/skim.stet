@@ -9,7 +9,7 @@ const steps_per_sample = 4
 const least_lit = 3
 
 // Guesses whether skimming is quicker, from how much is lit of a few cells on the middle ray.
-fn is_worth_skimming(view: View, wedge: Wedge, house: House, lattices: [Samples; 2]) -> Bool {
+fn is_worth_skimming(view: View, wedge: Wedge, house: House, samples: ByPicture<Samples>) -> Bool {
   frame = Frame.new(view, wedge.octant)
   var steepest = sight.open_sky, tried = 0, lit = 0
   for ring in 1..wedge.depth by peaks.tile_side {
@@ -21,36 +21,40 @@ fn is_worth_skimming(view: View, wedge: Wedge, house: House, lattices: [Samples;
 
   cells = view.window.columns * view.window.rows
   (lit - tried / least_lit) * cells
-    > tried * steps_per_sample * (lattices[0].count + lattices[1].count)
+    > tried * steps_per_sample * (samples.own.count + samples.share.count)
 }
 
-fn skim(view: View, wedge: Wedge, house: House, lattices: [Samples; 2]) -> Findings {
+fn skim(view: View, wedge: Wedge, house: House, samples: ByPicture<Samples>) -> Findings {
   proved require wedge.is_in(view)
-  proved require every each in lattices { each.origin == view.origin }
+  proved require are_around(view, samples)
   claim are_poles_for(view.outlook(wedge.octant), wedge.targets, result.poles)
-  claim are_patches_for(view, wedge, house, lattices, result.patches)
+  claim are_patches_for(view, wedge, house, samples, result.patches)
 
   (octant, targets) = (wedge.octant, wedge.targets[..])
   spec land = view.outlook(octant)
-  spec own = Chart { view, octant, house, lattice: lattices[0].lattice }
-  spec share = Chart { view, octant, house, lattice: lattices[1].lattice }
-  samplers = [Sampler.new(lattices[0], octant), Sampler.new(lattices[1], octant)]
+  spec own = Chart { view, octant, house, lattice: samples.own.lattice }
+  spec share = Chart { view, octant, house, lattice: samples.share.lattice }
+  samplers = ByPicture {
+    own: Sampler.new(samples.own, octant),
+    share: Sampler.new(samples.share, octant),
+  }
+
   var judge = Lookout.new(Frame.new(view, octant), wedge.fan())
-  var poles = List<(Size, Size)>(), patches = (samplers[0].empty_patch(), samplers[1].empty_patch())
+  var poles = List<(Size, Size)>(), patches = empty_patches(samplers)
   for ring in 1..wedge.depth + 1 {
     invariant is_lookout_for(judge, view, wedge) and are_skimmed(land, targets, poles)
     invariant every i in poles.size..targets.size { targets[i].ring >= ring }
-    invariant is_skimmed(own, samplers[0], wedge, patches.0, ring)
-    invariant is_skimmed(share, samplers[1], wedge, patches.1, ring)
+    invariant is_skimmed(own, samplers.own, wedge, patches.own, ring)
+    invariant is_skimmed(share, samplers.share, wedge, patches.share, ring)
 
     skim_targets(edit judge, view, wedge, ring, edit poles)
-    skim_samples(edit judge, view, wedge, ring, samplers[0], house, edit patches.0)
-    skim_samples(edit judge, view, wedge, ring, samplers[1], house, edit patches.1)
+    skim_samples(edit judge, view, wedge, ring, samplers.own, house, edit patches.own)
+    skim_samples(edit judge, view, wedge, ring, samplers.share, house, edit patches.share)
   }
 
   proof no_sample_is_deeper(own, wedge)
   proof no_sample_is_deeper(share, wedge)
-  Findings { poles, patches: [take patches.0, take patches.1] }
+  Findings { poles, patches }
 }
 
 // Judges the next targets, so long as they're in this ring.

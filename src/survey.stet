@@ -5,7 +5,7 @@ import parallel
 import ./band { House }
 import ./chart { Chart }
 import ./clearance { Detail }
-import ./coverage { Coverage, Lattice, Pixels, Window }
+import ./coverage { ByPicture, Coverage, Lattice, Picture, Pixels, Window }
 import ./fresnel { is_no_wider }
 import ./grid { Grid }
 import ./lengths { Height, Point }
@@ -143,12 +143,16 @@ pub fn survey(
   spots =
     in_range.map(roof => index.roofs[roof].spot else panic("only roofs on the map are indexed"))
   wedges = cut_wedges(view, spots, max_work)
-  lattices: List<Lattice> = [
-    Lattice.of(view.window, rules.pixels),
-    Lattice.of(Window.whole(map), rules.pixels).within(view.window),
-  ]
+  lattices = ByPicture {
+    own: Lattice.of(view.window, rules.pixels),
+    share: Lattice.of(Window.whole(map), rules.pixels).within(view.window),
+  }
 
-  samples = [Samples.new(lattices[0], mast.cell), Samples.new(lattices[1], mast.cell)]
+  samples = ByPicture {
+    own: Samples.new(lattices.own, mast.cell),
+    share: Samples.new(lattices.share, mast.cell),
+  }
+
   findings = parallel.map(wedges, piece => sweep.sweep(view, piece, rules.house, samples))
 
   proof wedges_judge_every_roof(view, spots, wedges, findings)
@@ -163,8 +167,8 @@ pub fn survey(
   prove links.size == in_range.size and every i, roof in in_range { links[i].roof == roof }
   prove are_links_for(map, mast, rules.earth, index.roofs, links)
 
-  own = gather_shades(view, lattices[0], findings, 0, wedges, rules.house)
-  share = gather_shades(view, lattices[1], findings, 1, wedges, rules.house)
+  own = gather_shades(view, lattices.own, findings, :own, wedges, rules.house)
+  share = gather_shades(view, lattices.share, findings, :share, wedges, rules.house)
   proof a_view_has_its_masts_coverage(view, mast, rules, own)
   proof a_view_has_its_masts_coverage(view, mast, rules, share)
   Survey { links, spots, details, window: view.window, own, share }
@@ -293,33 +297,33 @@ fn neighbors_together(view: View, spots: [Spot]) -> List<Size> {
 
 const sectors = 64  // In an octant.
 
-// Paints each wedge's patch for the lattice with this number.
+// Paints each wedge's patch for one of the pictures.
 fn gather_shades(
   view: View,
   lattice: Lattice,
   findings: [Findings],
-  number: Size,
+  picture: Picture,
   _wedges: [Wedge],
   _house: House,
 ) -> Coverage {
   proved require lattice.is_on(view.map), every octant: Octant { is_covered(_wedges, octant) }
-  proved require are_all_shaded(view, _house, lattice, _wedges, findings, number)
+  proved require are_all_shaded(view, _house, lattice, _wedges, findings, picture)
   claim result.lattice == lattice and is_coverage_in(view, _house, result)
 
   var covered = view.blocked_coverage(lattice)
   for at, found in findings {
     spec before = covered.shades
-    covered.paint(found.patches[number])
+    covered.paint(found.patches.of(picture))
     proof painting_a_patch(
-      view, _house, lattice, before, covered.shades, _wedges, findings, number, at,
+      view, _house, lattice, before, covered.shades, _wedges, findings, picture, at,
     )
   }
 
   prove every place, shade in covered.shades {
     is_shade_in(view, _house, lattice.cell(place), shade)
   } by {
-    if not is_patched(findings, number, findings.size, place) {
-      an_unpatched_cell_keeps_its_shade(view, _house, lattice, _wedges, findings, number, place)
+    if not is_patched(findings, picture, findings.size, place) {
+      an_unpatched_cell_keeps_its_shade(view, _house, lattice, _wedges, findings, picture, place)
     }
   }
 

@@ -11,7 +11,7 @@ part proofs/horizons, proofs/poles, proofs/shades, proofs/shadows, proofs/skim, 
 import cpu/simd512
 import ./band { Band, House, WideBand, crossing, group_rays, is_loaded, max_rays, spare_rays }
 import ./chart { Chart }
-import ./coverage { Patch, ShadeCode }
+import ./coverage { ByPicture, Patch, Picture, ShadeCode }
 import ./frame { Frame }
 import ./grid
 import ./horizon { Line, is_horizon, is_shadow }
@@ -28,8 +28,8 @@ import ./view { View, nearer_cells_are_in_view, no_ground_is_below_the_relief }
 import ./wedge { Fan, Target, Wedge, a_fan_has_a_rings_rays, are_by_ring, gaps_fill_a_fan }
 
 // `poles` has each target's `link` and the pole that it needs, and there's a patch for each
-// lattice.
-pub data Findings { poles: List<(Size, Size)>, patches: List<Patch> }
+// picture.
+pub data Findings { poles: List<(Size, Size)>, patches: ByPicture<Patch> }
 
 // Each target has a pole, and each pole is the right one for a target.
 pub spec fn are_poles_for(land: Outlook, targets: [Target], poles: [(Size, Size)]) -> Bool {
@@ -53,33 +53,41 @@ pub spec fn are_patches_for(
   view: View,
   wedge: Wedge,
   house: House,
-  lattices: [Samples; 2],
-  patches: [Patch],
+  samples: ByPicture<Samples>,
+  patches: ByPicture<Patch>,
 ) -> Bool {
-  patches.size == 2 and every n in 0..2 {
-    Chart { view, octant: wedge.octant, house, lattice: lattices[n].lattice }.is_patch_for(
-      patches[n],
+  every picture: Picture {
+    Chart { view, octant: wedge.octant, house, lattice: samples.of(picture).lattice }.is_patch_for(
+      patches.of(picture),
       wedge.from,
       wedge.to,
     )
   }
 }
 
+pub spec fn are_around(view: View, samples: ByPicture<Samples>) -> Bool {
+  samples.own.origin == view.origin and samples.share.origin == view.origin
+}
+
+fn empty_patches(samplers: ByPicture<Sampler>) -> ByPicture<Patch> {
+  ByPicture { own: samplers.own.empty_patch(), share: samplers.share.empty_patch() }
+}
+
 // A sweep starts with the rays that this ring uses.
 const first_reach = 256
 
-pub fn sweep(view: View, wedge: Wedge, house: House, lattices: [Samples; 2]) -> Findings {
+pub fn sweep(view: View, wedge: Wedge, house: House, samples: ByPicture<Samples>) -> Findings {
   proved require wedge.is_in(view)
-  proved require every each in lattices { each.origin == view.origin }
+  proved require are_around(view, samples)
   claim are_poles_for(view.outlook(wedge.octant), wedge.targets, result.poles)
-  claim are_patches_for(view, wedge, house, lattices, result.patches)
+  claim are_patches_for(view, wedge, house, samples, result.patches)
 
   if NarrowBand.of(view, wedge.depth) is some(narrow) {
-    sweep_with(narrow, view, wedge, house, lattices)
-  } else if is_worth_skimming(view, wedge, house, lattices) {
-    skim(view, wedge, house, lattices)
+    sweep_with(narrow, view, wedge, house, samples)
+  } else if is_worth_skimming(view, wedge, house, samples) {
+    skim(view, wedge, house, samples)
   } else {
-    sweep_with(WideBand.new(), view, wedge, house, lattices)
+    sweep_with(WideBand.new(), view, wedge, house, samples)
   }
 }
 
@@ -91,13 +99,14 @@ type Sweep<B: Band> {
   frame: Frame,
   house: House,
   band: B,
-  samplers: [Sampler; 2],
+  samplers: ByPicture<Sampler>,
   skyline: Skyline = Skyline.new(),
   lit: List<Span> = [],
 }
   claim @band.is_for(@frame.view) and -@frame.view.relief >= B.lowest()
-  claim every sampler in @samplers {
-    sampler.origin == @frame.view.origin and sampler.octant == @frame.octant
+  claim every picture: Picture {
+    @samplers.of(picture).origin == @frame.view.origin
+      and @samplers.of(picture).octant == @frame.octant
   }
 
 spec fn Sweep.land(self) -> Outlook { @frame.land() }
@@ -107,19 +116,23 @@ fn sweep_with<B: Band>(
   view: View,
   wedge: Wedge,
   house: House,
-  lattices: [Samples; 2],
+  samples: ByPicture<Samples>,
 ) -> Findings {
   proved require wedge.is_in(view), wedge.depth * B.grain() <= parts
   proved require band.is_for(view), -view.relief >= B.lowest()
-  proved require every each in lattices { each.origin == view.origin }
+  proved require are_around(view, samples)
   claim are_poles_for(view.outlook(wedge.octant), wedge.targets, result.poles)
-  claim are_patches_for(view, wedge, house, lattices, result.patches)
+  claim are_patches_for(view, wedge, house, samples, result.patches)
 
   octant = wedge.octant
   spec land = view.outlook(octant)
-  samplers = [Sampler.new(lattices[0], octant), Sampler.new(lattices[1], octant)]
+  samplers = ByPicture {
+    own: Sampler.new(samples.own, octant),
+    share: Sampler.new(samples.share, octant),
+  }
+
   var state = Sweep { frame: Frame.new(view, octant), house, band, samplers }
-  var poles = List<(Size, Size)>(), patches = samplers.map(sampler => sampler.empty_patch())
+  var poles = List<(Size, Size)>(), patches = empty_patches(samplers)
   poles.reserve_exact(wedge.targets.size)
 
   var edge = wedge.to, ring = 1, judged: Size = 0
@@ -135,8 +148,8 @@ fn sweep_with<B: Band>(
 
     invariant are_judged(land, wedge.targets, judged, ring, poles)
     invariant state.can_add_to(patches)
-    invariant every n in 0..2 {
-      state.chart(n).are_done(patches[n], wedge.from, wedge.to, 1, ring)
+    invariant every picture: Picture {
+      state.chart(picture).are_done(patches.of(picture), wedge.from, wedge.to, 1, ring)
     }
 
     reach = parts >> fan.spacing_bits
@@ -162,13 +175,13 @@ fn sweep_with<B: Band>(
     proof targets_are_carried(view, wedge, fan, edge, stretch, judged, reached, poles)
     targets = wedge.targets[judged..reached]
     state.advance(edit horizons, fan, wedge.from, edge, stretch, targets, edit poles, edit patches)
-    proof no_sample_is_gone(state.chart(0), edge, wedge.to, ring)
-    proof no_sample_is_gone(state.chart(1), edge, wedge.to, ring)
+    proof no_sample_is_gone(state.chart(:own), edge, wedge.to, ring)
+    proof no_sample_is_gone(state.chart(:share), edge, wedge.to, ring)
     (ring, judged) = (stretch.far + 1, reached)
   }
 
-  proof no_sample_is_deeper(state.chart(0), wedge)
-  proof no_sample_is_deeper(state.chart(1), wedge)
+  proof no_sample_is_deeper(state.chart(:own), wedge)
+  proof no_sample_is_deeper(state.chart(:share), wedge)
   Findings { poles, patches }
 }
 
@@ -332,7 +345,7 @@ simd fn Sweep.advance(
   stretch: Stretch,
   targets: [Target],
   edit poles: List<(Size, Size)>,
-  edit patches: [Patch],
+  edit patches: ByPicture<Patch>,
 ) {
   proved require @frame.is_tiled(stretch), fan.is_on(B.grain())
   proved require are_horizons<B>(@land(), horizons, fan, stretch.near, stretch.near)
@@ -351,18 +364,33 @@ simd fn Sweep.advance(
   @find_lit(horizons, fan, stretch, margin)
   @judge_in_shadow(horizons, fan, stretch, margin, targets, edit poles)
   proof unlit_rays_are_across<B>(@land(), horizons, fan, stretch, margin, @lit, 0)
-  prove every n in 0..2 {
-    are_shaded(@chart(n), patches[n], fan, _from, edge, stretch, @lit, 0)
+  prove every picture: Picture {
+    are_shaded(@chart(picture), patches.of(picture), fan, _from, edge, stretch, @lit, 0)
   } by {
-    unlit_samples_are_blocked<B>(@chart(n), patches[n], horizons, fan, _from, edge, stretch, @lit)
+    unlit_samples_are_blocked<B>(
+      @chart(picture),
+      patches.of(picture),
+      horizons,
+      fan,
+      _from,
+      edge,
+      stretch,
+      @lit,
+    )
   }
 
   if @lit.is_empty() { return }
-  wanted = [@samplers[0].rings_in(stretch), @samplers[1].rings_in(stretch)]
+  wanted = ByPicture {
+    own: @samplers.own.rings_in(stretch),
+    share: @samplers.share.rings_in(stretch),
+  }
+
   for index in 0..@lit.size {
     // Only the rays of later spans have yet to cross.
     invariant are_across<B>(@land(), horizons, fan, stretch, @lit, index, 0)
-    invariant every n in 0..2 { @chart(n).has_grown((old patches)[n], patches[n]) }
+    invariant every picture: Picture {
+      @chart(picture).has_grown((old patches).of(picture), patches.of(picture))
+    }
 
     invariant every target in targets {
       is_lit(@lit, index, fan.position(target.ray)) or has_pole(poles, target.link)
@@ -386,13 +414,13 @@ simd fn Sweep.advance(
       edit patches,
     )
     proof a_span_is_across<B>(@land(), before, horizons, fan, part, stretch, @lit, index, 0)
-    prove every n in 0..2 {
-      are_shaded(@chart(n), patches[n], fan, _from, edge, stretch, @lit, index + 1)
+    prove every picture: Picture {
+      are_shaded(@chart(picture), patches.of(picture), fan, _from, edge, stretch, @lit, index + 1)
     } by {
       a_span_is_shaded(
-        @chart(n),
-        unshaded[n],
-        patches[n],
+        @chart(picture),
+        unshaded.of(picture),
+        patches.of(picture),
         fan,
         part,
         _from,
@@ -413,9 +441,9 @@ inline fn Sweep.advance_part(
   end: Boundary,
   stretch: Stretch,
   targets: [Target],
-  wanted: [u32; 2],
+  wanted: ByPicture<u32>,
   edit poles: List<(Size, Size)>,
-  edit patches: [Patch],
+  edit patches: ByPicture<Patch>,
 ) {
   proved require @is_ready(part, stretch)
   proved require are_horizons<B>(@land(), horizons, part, stretch.near, stretch.near)
@@ -450,35 +478,34 @@ inline fn Sweep.shade_ring(
   end: Boundary,
   stretch: Stretch,
   ring: Ring,
-  wanted: [u32; 2],
-  edit patches: [Patch],
+  wanted: ByPicture<u32>,
+  edit patches: ByPicture<Patch>,
 ) {
   proved require @is_ready(part, stretch), stretch.near <= ring <= stretch.far
   proved require are_horizons<B>(@land(), horizons, part, ring, ring), @are_wanted(wanted, stretch)
   proved require serves(part, @frame.octant, part.first, end, ring), @can_add_to(patches)
   claim @has_shaded(old patches, patches, part.first, end, ring, ring + 1)
 
-  proof a_sampler_agrees_with_its_chart(@samplers[0], @chart(0))
-  proof a_sampler_agrees_with_its_chart(@samplers[1], @chart(1))
-  has_samples = [
-    (wanted[0] >> (ring - stretch.near)) & 1 != 0,
-    (wanted[1] >> (ring - stretch.near)) & 1 != 0,
-  ]
-  prove every n in 0..2 { has_samples[n] == @samplers[n].has_ring(ring) }
-  if not (has_samples[0] | has_samples[1]) { return }
+  proof a_sampler_agrees_with_its_chart(@samplers.own, @chart(:own))
+  proof a_sampler_agrees_with_its_chart(@samplers.share, @chart(:share))
+  has_samples = ByPicture {
+    own: (wanted.own >> (ring - stretch.near)) & 1 != 0,
+    share: (wanted.share >> (ring - stretch.near)) & 1 != 0,
+  }
+
+  prove every picture: Picture {
+    has_samples.of(picture) == @samplers.of(picture).has_ring(ring)
+  }
+
+  if not (has_samples.own | has_samples.share) { return }
   (from, to) = cells_of(@frame.view, @frame.octant, part, part.first, end, ring)
   if from >= to { return }
-  for number in 0..2 {
-    invariant every n in 0..number {
-      @chart(n).has_grown((old patches)[n], patches[n])
-        and @chart(n).are_done(patches[n], part.first, end, ring, ring + 1)
-    }
+  if has_samples.own {
+    @shade_run(horizons, part, end, stretch, ring, from, to, :own, edit patches.own)
+  }
 
-    invariant every n in number..2 { identical(patches[n], (old patches)[n]) }
-
-    if has_samples[number] {
-      @shade_run(horizons, part, end, stretch, ring, from, to, number, edit patches[number])
-    }
+  if has_samples.share {
+    @shade_run(horizons, part, end, stretch, ring, from, to, :share, edit patches.share)
   }
 }
 
@@ -507,7 +534,7 @@ inline fn cells_of(
   (from, to)
 }
 
-// Shades those of the cells that one of the lattices has.
+// Shades those of the cells that one of the pictures shows.
 inline fn Sweep.shade_run(
   self,
   horizons: [B.Horizon],
@@ -517,20 +544,20 @@ inline fn Sweep.shade_run(
   ring: Ring,
   from: Size,
   to: Size,
-  number: Size,
+  picture: Picture,
   edit patch: Patch,
 ) {
-  proved require number < 2 and @samplers[number].has_ring(ring)
-  spec chart = @chart(number)
+  proved require @samplers.of(picture).has_ring(ring)
+  spec chart = @chart(picture)
   proved require @is_ready(part, _stretch), _stretch.near <= ring <= _stretch.far
   proved require are_horizons<B>(@land(), horizons, part, ring, ring)
   proved require are_cells_of(@frame.view, @frame.octant, part, part.first, _end, ring, from, to)
-  proved require patch.stride == @samplers[number].stride(), chart.agrees_with(patch)
+  proved require patch.stride == @samplers.of(picture).stride(), chart.agrees_with(patch)
   claim chart.has_grown(old patch, patch)
     and chart.are_done(patch, part.first, _end, ring, ring + 1)
 
-  proof a_sampler_agrees_with_its_chart(@samplers[number], chart)
-  (run, cells) = @samplers[number].run(ring, from, to)
+  proof a_sampler_agrees_with_its_chart(@samplers.of(picture), chart)
+  (run, cells) = @samplers.of(picture).run(ring, from, to)
   if run.count == 0 { return }
   patch.runs.push(run)
   @band.shade(horizons, part, ring, cells, run.count, @house, edit patch.shades)

@@ -4,6 +4,10 @@ import ./heights { Ground }
 import ./view { Earth }
 import ./worlds { Terrain, map_of, mast_at }
 
+fn samples_of(view: View, own: Lattice, share: Lattice) -> ByPicture<Samples> {
+  ByPicture { own: Samples.new(own, view.origin), share: Samples.new(share, view.origin) }
+}
+
 // The ground swings between the most and the least that a narrow band allows.
 test "the narrow band agrees with the wide one, out to its last ring" {
   set_time_limit(120s)
@@ -35,14 +39,11 @@ test "the narrow band agrees with the wide one, out to its last ring" {
 
   piece = Wedge { octant, from: 1, to: parts / 16, depth: length - 1, targets }
   whole = Window.whole(map)
-  lattices = [
-    Samples.new(Lattice.of(whole, 32_768), view.origin),
-    Samples.new(Lattice.of(whole, 1000), view.origin),
-  ]
+  samples = samples_of(view, Lattice.of(whole, 32_768), Lattice.of(whole, 1000))
   house = House { height: 100, max_pole: 300 }
   narrow = NarrowBand.of(view, piece.depth) else panic("the view should suit a narrow band")
-  found = sweep_with(narrow, view, piece, house, lattices)
-  expect found == sweep_with(WideBand.new(), view, piece, house, lattices)
+  found = sweep_with(narrow, view, piece, house, samples)
+  expect found == sweep_with(WideBand.new(), view, piece, house, samples)
   expect found.poles.any(((_, pole)) => pole > 0) and found.poles.any(((_, pole)) => pole == 0)
   expect NarrowBand.of(view, piece.depth + 1) is none
 }
@@ -64,16 +65,21 @@ test "skimming agrees with sweeping, in any wedge" (
     targets.push(Target { link: targets.size, ring, ray: rays.owner(ring, across), top })
   }
 
-  shown = [300, 70].map(pixels => Lattice.of(view.window, pixels))
-  lattices = [Samples.new(shown[0], view.origin), Samples.new(shown[1], view.origin)]
+  (own, share) = (Lattice.of(view.window, 300), Lattice.of(view.window, 70))
+  samples = samples_of(view, own, share)
   house = House { height: terrain.spread / 100, max_pole: terrain.spread / 50 }
   for piece in wedge.divide(view, octant, targets, 1 << (12 + rng.below(10))) {
     outcomes = [
-      skim(view, piece, house, lattices),
-      sweep_with(WideBand.new(), view, piece, house, lattices),
+      skim(view, piece, house, samples),
+      sweep_with(WideBand.new(), view, piece, house, samples),
     ].map(found => {
-      var painted = shown.map(lattice => view.blocked_coverage(lattice))
-      for number, patch in found.patches { painted[number].paint(patch) }
+      var painted = ByPicture {
+        own: view.blocked_coverage(own),
+        share: view.blocked_coverage(share),
+      }
+
+      painted.own.paint(found.patches.own)
+      painted.share.paint(found.patches.share)
       (found.poles.sorted(), painted)
     })
 
@@ -86,7 +92,11 @@ test "a wedge is skimmed if it's open and its samples are few" {
   map = map_of(200, 1, List.filled_by(200 * 200, i => i32(if i == 1 { wall } else { 0 })))
   view = View.new(map, mast_at(map, 0, 0, 2000), :round)
   piece = Wedge { octant: :east_southeast, from: 0, to: parts / 2, depth: 199, targets: [] }
-  shown = Samples.new(Lattice.of(view.window, pixels), view.origin)
-  expect is_worth_skimming(view, piece, House { height: 500, max_pole: 300 }, [shown, shown])
-    == expected
+  shown = Lattice.of(view.window, pixels)
+  expect is_worth_skimming(
+    view,
+    piece,
+    House { height: 500, max_pole: 300 },
+    samples_of(view, shown, shown),
+  ) == expected
 }

@@ -28,23 +28,20 @@ spec fn are_all_shaded(
   lattice: Lattice,
   wedges: [Wedge],
   findings: [Findings],
-  number: Size,
+  picture: Picture,
 ) -> Bool {
   findings.size == wedges.size and every i, piece in wedges {
-    number < findings[i].patches.size
-      and Chart { view, octant: piece.octant, house, lattice }.is_patch_for(
-        findings[i].patches[number],
-        piece.from,
-        piece.to,
-      )
+    Chart { view, octant: piece.octant, house, lattice }.is_patch_for(
+      findings[i].patches.of(picture),
+      piece.from,
+      piece.to,
+    )
   }
 }
 
 // Whether one of the first `count` findings has a shade for this place.
-spec fn is_patched(findings: [Findings], number: Size, count: Int, place: Int) -> Bool {
-  any i in 0..min(count, findings.size) {
-    number < findings[i].patches.size and findings[i].patches[number].places().has(place)
-  }
+spec fn is_patched(findings: [Findings], picture: Picture, count: Int, place: Int) -> Bool {
+  any i in 0..min(count, findings.size) { findings[i].patches.of(picture).places().has(place) }
 }
 
 spec fn are_painted(
@@ -53,12 +50,12 @@ spec fn are_painted(
   lattice: Lattice,
   shades: [coverage.ShadeCode],
   findings: [Findings],
-  number: Size,
+  picture: Picture,
   count: Int,
 ) -> Bool {
   every place, shade in shades {
     cell = lattice.cell(place)
-    if is_patched(findings, number, count, place) {
+    if is_patched(findings, picture, count, place) {
       is_shade_in(view, house, cell, shade)
     } else {
       shade == Int(view.first_shade(cell))
@@ -88,19 +85,19 @@ proof fn painting_a_patch(
   after: [coverage.ShadeCode],
   wedges: [Wedge],
   findings: [Findings],
-  number: Size,
+  picture: Picture,
   at: Size,
 ) {
   require lattice.is_on(view.map),
     at < findings.size,
-    are_all_shaded(view, house, lattice, wedges, findings, number)
+    are_all_shaded(view, house, lattice, wedges, findings, picture)
 
-  spec patch = findings[at].patches[number]
+  spec patch = findings[at].patches.of(picture)
 
-  require are_painted(view, house, lattice, before, findings, number, at)
+  require are_painted(view, house, lattice, before, findings, picture, at)
   require coverage.is_painted(before, after, patch.places(), patch.shades, patch.places().size)
 
-  claim are_painted(view, house, lattice, after, findings, number, at + 1)
+  claim are_painted(view, house, lattice, after, findings, picture, at + 1)
 
   chart = Chart { view, octant: wedges[at].octant, house, lattice }
   prove every i, place in patch.places() {
@@ -116,14 +113,14 @@ proof fn an_unpatched_cell_keeps_its_shade(
   lattice: Lattice,
   wedges: [Wedge],
   findings: [Findings],
-  number: Size,
+  picture: Picture,
   place: Int,
 ) {
   require lattice.is_on(view.map),
     0 <= place < lattice.count(),
     every octant: Octant { is_covered(wedges, octant) }
-  require are_all_shaded(view, house, lattice, wedges, findings, number),
-    not is_patched(findings, number, findings.size, place)
+  require are_all_shaded(view, house, lattice, wedges, findings, picture),
+    not is_patched(findings, picture, findings.size, place)
 
   spec cell = lattice.cell(place)
   claim is_shade_in(view, house, cell, Int(view.first_shade(cell)))

@@ -2,20 +2,19 @@
 // blocked.
 part of sweep
 
-spec fn Sweep.chart(self, number: Int) -> Chart {
-  require 0 <= number < 2
-
+spec fn Sweep.chart(self, picture: Picture) -> Chart {
   Chart {
     view: @frame.view,
     octant: @frame.octant,
     house: @house,
-    lattice: @samplers[number].lattice,
+    lattice: @samplers.of(picture).lattice,
   }
 }
 
-spec fn Sweep.can_add_to(self, patches: [Patch]) -> Bool {
-  patches.size == 2 and every n in 0..2 {
-    patches[n].stride == @samplers[n].stride() and @chart(n).agrees_with(patches[n])
+spec fn Sweep.can_add_to(self, patches: ByPicture<Patch>) -> Bool {
+  every picture: Picture {
+    patches.of(picture).stride == @samplers.of(picture).stride()
+      and @chart(picture).agrees_with(patches.of(picture))
   }
 }
 
@@ -23,22 +22,23 @@ spec fn Sweep.can_add_to(self, patches: [Patch]) -> Bool {
 // `end`.
 spec fn Sweep.has_shaded(
   self,
-  before: [Patch],
-  after: [Patch],
+  before: ByPicture<Patch>,
+  after: ByPicture<Patch>,
   from: Int,
   to: Int,
   near: Int,
   end: Int,
 ) -> Bool {
-  before.size == 2 and after.size == 2 and every n in 0..2 {
-    @chart(n).has_grown(before[n], after[n]) and @chart(n).are_done(after[n], from, to, near, end)
+  every picture: Picture {
+    @chart(picture).has_grown(before.of(picture), after.of(picture))
+      and @chart(picture).are_done(after.of(picture), from, to, near, end)
   }
 }
 
-spec fn Sweep.are_wanted(self, wanted: [u32; 2], stretch: Stretch) -> Bool {
-  every n in 0..2 {
+spec fn Sweep.are_wanted(self, wanted: ByPicture<u32>, stretch: Stretch) -> Bool {
+  every picture: Picture {
     every ring in stretch.near..stretch.far + 1 {
-      has_bit(wanted[n], ring - stretch.near) == @samplers[n].has_ring(ring)
+      has_bit(wanted.of(picture), ring - stretch.near) == @samplers.of(picture).has_ring(ring)
     }
   }
 }
