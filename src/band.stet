@@ -92,7 +92,7 @@ pub trait Band {
     claim every i in 0..old shades.size { shades[i] == (old shades)[i] }
     claim every i in 0..count {
       if cells[i] <= cells[count - 1] and has_ray_of(fan, ring, cells[i]) {
-        horizons.get(fan.position(rays.owner(ring, cells[i]))) is some(packed)
+        horizons.get(fan.position(rays.ray_of(ring, cells[i]))) is some(packed)
           and (Self.line(packed).run < 1
             or shades[old shades.size + i]
               == Int(Self.line(packed).shade(@height(ring, cells[i]), ring, house)))
@@ -101,7 +101,7 @@ pub trait Band {
 }
 
 pub spec fn has_ray_of(fan: Fan, ring: Ring, across: Int) -> Bool {
-  0 <= across <= ring and fan.has(rays.owner(ring, across))
+  0 <= across <= ring and fan.has(rays.ray_of(ring, across))
 }
 
 // Whether a band has the ground of every cell that a fan's rays pass in a stretch.

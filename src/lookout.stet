@@ -6,13 +6,15 @@
 part proofs/lookout
 
 import ./band { House, shade_of }
-import ./coverage { Shade }
+import ./coverage { Shade, ShadeCode }
 import ./frame as frames { Frame, is_under }
 import ./grid
 import ./horizon { Beside, Line, is_horizon, to_ground }
 import ./legs { Leg }
 import ./outlook { Outlook }
 import ./rays { Across, Direction }
+import ./samples { Distance }
+import ./shading { Shader }
 import ./sight { Offset, Ring, Slope, parts }
 import ./view { no_ground_is_below_the_relief }
 import ./wedge { Fan }
@@ -70,6 +72,25 @@ pub inline fn Lookout.shade(edit self, ring: Ring, across: Across, house: House)
   proof horizon.the_horizon_decides(@frame.land(), ray, Line.of(slope), ring, roof)
   proof horizon.the_horizon_decides(@frame.land(), ray, Line.of(slope), ring, dish)
   shade_of(slope, ground, ring, house)
+}
+
+pub Lookout is Shader {
+  spec fn is_ready(self, land: Outlook, fan: Fan, _ring: Ring) -> Bool {
+    identical(@frame.land(), land) and @fan == fan
+  }
+
+  inline fn shade_cells(
+    edit self,
+    _frame: Frame,
+    _fan: Fan,
+    ring: Ring,
+    cells: [Distance],
+    count: Size,
+    house: House,
+    edit shades: List<ShadeCode>,
+  ) {
+    for across in cells[..count] { shades.push(@shade(ring, across, house).code()) }
+  }
 }
 
 inline fn Lookout.clears_ceiling(edit self, ray: Direction, ring: Ring, top: Offset) -> Bool {

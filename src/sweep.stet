@@ -22,6 +22,10 @@ import ./outlook { Outlook, cell_under }
 import ./peaks
 import ./rays { Boundary, Octant }
 import ./samples { Distance, Sampler, Samples }
+import ./shading {
+  Shader, Shading, are_around, are_on_rays, are_patches_for, are_shades_added, no_sample_is_deeper,
+  serves, shade_in, a_sample_is_beside_its_ray,
+}
 import ./sight { Ring, Slope, part_bits, parts }
 import ./skyline { Skyline }
 import ./view { View, nearer_cells_are_in_view, no_ground_is_below_the_relief }
@@ -45,32 +49,6 @@ pub spec fn is_right(land: Outlook, targets: [Target], link: Int, pole: Int) -> 
 
 pub spec fn has_pole(poles: [(Size, Size)], link: Int) -> Bool {
   any found in poles { found.0 == link }
-}
-
-// Each patch has the right shade for each of the wedge's cells that isn't blocked, and no wrong
-// one.
-pub spec fn are_patches_for(
-  view: View,
-  wedge: Wedge,
-  house: House,
-  samples: ByPicture<Samples>,
-  patches: ByPicture<Patch>,
-) -> Bool {
-  every picture: Picture {
-    Chart { view, octant: wedge.octant, house, lattice: samples.of(picture).lattice }.is_patch_for(
-      patches.of(picture),
-      wedge.from,
-      wedge.to,
-    )
-  }
-}
-
-pub spec fn are_around(view: View, samples: ByPicture<Samples>) -> Bool {
-  samples.own.origin == view.origin and samples.share.origin == view.origin
-}
-
-fn empty_patches(samplers: ByPicture<Sampler>) -> ByPicture<Patch> {
-  ByPicture { own: samplers.own.empty_patch(), share: samplers.share.empty_patch() }
 }
 
 // A sweep starts with the rays that this ring uses.
@@ -97,17 +75,13 @@ data Span { from: Size, to: Size }
 // Carries rays outward. `lit` has those that aren't in shadow in the current stretch.
 type Sweep<B: Band> {
   frame: Frame,
-  house: House,
   band: B,
-  samplers: ByPicture<Sampler>,
+  shading: Shading,
   skyline: Skyline = Skyline.new(),
   lit: List<Span> = [],
 }
   claim @band.is_for(@frame.view) and -@frame.view.relief >= B.lowest()
-  claim every picture: Picture {
-    @samplers.of(picture).origin == @frame.view.origin
-      and @samplers.of(picture).octant == @frame.octant
-  }
+  claim identical(@shading.frame, @frame)
 
 spec fn Sweep.land(self) -> Outlook { @frame.land() }
 
@@ -126,13 +100,9 @@ fn sweep_with<B: Band>(
 
   octant = wedge.octant
   spec land = view.outlook(octant)
-  samplers = ByPicture {
-    own: Sampler.new(samples.own, octant),
-    share: Sampler.new(samples.share, octant),
-  }
-
-  var state = Sweep { frame: Frame.new(view, octant), house, band, samplers }
-  var poles = List<(Size, Size)>(), patches = empty_patches(samplers)
+  frame = Frame.new(view, octant)
+  var state = Sweep { frame, band, shading: Shading.new(frame, house, samples) }
+  var poles = List<(Size, Size)>(), patches = state.shading.empty_patches()
   poles.reserve_exact(wedge.targets.size)
 
   var edge = wedge.to, ring = 1, judged: Size = 0
@@ -147,9 +117,9 @@ fn sweep_with<B: Band>(
       and are_gone(view, octant, edge, wedge.to, ring)
 
     invariant are_judged(land, wedge.targets, judged, ring, poles)
-    invariant state.can_add_to(patches)
+    invariant state.shading.can_add_to(patches)
     invariant every picture: Picture {
-      state.chart(picture).are_done(patches.of(picture), wedge.from, wedge.to, 1, ring)
+      state.shading.chart(picture).are_done(patches.of(picture), wedge.from, wedge.to, 1, ring)
     }
 
     reach = parts >> fan.spacing_bits
@@ -170,18 +140,18 @@ fn sweep_with<B: Band>(
     spec wider = fan
     fan = Fan.between(wedge.from, edge, fan.spacing_bits)
     proof dropping_rays<B>(land, horizons, wider, fan, wedge.from, last_edge, edge, ring)
-    stretch = state.frame.stretch(ring, min(reach, wedge.depth))
+    stretch = frame.stretch(ring, min(reach, wedge.depth))
     reached = end_of_stretch(wedge.targets, judged, stretch)
     proof targets_are_carried(view, wedge, fan, edge, stretch, judged, reached, poles)
     targets = wedge.targets[judged..reached]
     state.advance(edit horizons, fan, wedge.from, edge, stretch, targets, edit poles, edit patches)
-    proof no_sample_is_gone(state.chart(:own), edge, wedge.to, ring)
-    proof no_sample_is_gone(state.chart(:share), edge, wedge.to, ring)
+    proof no_sample_is_gone(state.shading.chart(:own), edge, wedge.to, ring)
+    proof no_sample_is_gone(state.shading.chart(:share), edge, wedge.to, ring)
     (ring, judged) = (stretch.far + 1, reached)
   }
 
-  proof no_sample_is_deeper(state.chart(:own), wedge)
-  proof no_sample_is_deeper(state.chart(:share), wedge)
+  proof no_sample_is_deeper(state.shading.chart(:own), wedge)
+  proof no_sample_is_deeper(state.shading.chart(:share), wedge)
   Findings { poles, patches }
 }
 
@@ -351,8 +321,8 @@ simd fn Sweep.advance(
   proved require are_horizons<B>(@land(), horizons, fan, stretch.near, stretch.near)
   proved require are_in_stretch(@land(), targets, stretch),
     every target in targets { fan.has(target.ray) }
-  proved require serves(fan, @frame.octant, _from, edge, stretch.far), @can_add_to(patches)
-  claim @has_shaded(old patches, patches, _from, edge, stretch.near, stretch.far + 1)
+  proved require serves(fan, @frame.octant, _from, edge, stretch.far), @shading.can_add_to(patches)
+  claim @shading.has_shaded(old patches, patches, _from, edge, stretch.near, stretch.far + 1)
   claim are_added(@land(), targets, old poles, poles)
   claim every target in targets { has_pole(poles, target.link) }
   claim are_horizons<B>(@land(), horizons, fan, stretch.far + 1, stretch.far + 1)
@@ -360,15 +330,15 @@ simd fn Sweep.advance(
   simd512.enable()
 
   // In shadow, every cell is blocked and no horizon changes.
-  margin = @house.height + @house.max_pole
+  margin = @shading.house.height + @shading.house.max_pole
   @find_lit(horizons, fan, stretch, margin)
   @judge_in_shadow(horizons, fan, stretch, margin, targets, edit poles)
   proof unlit_rays_are_across<B>(@land(), horizons, fan, stretch, margin, @lit, 0)
   prove every picture: Picture {
-    are_shaded(@chart(picture), patches.of(picture), fan, _from, edge, stretch, @lit, 0)
+    are_shaded(@shading.chart(picture), patches.of(picture), fan, _from, edge, stretch, @lit, 0)
   } by {
     unlit_samples_are_blocked<B>(
-      @chart(picture),
+      @shading.chart(picture),
       patches.of(picture),
       horizons,
       fan,
@@ -380,16 +350,12 @@ simd fn Sweep.advance(
   }
 
   if @lit.is_empty() { return }
-  wanted = ByPicture {
-    own: @samplers.own.rings_in(stretch),
-    share: @samplers.share.rings_in(stretch),
-  }
-
+  wanted = @shading.rings_in(stretch)
   for index in 0..@lit.size {
     // Only the rays of later spans have yet to cross.
     invariant are_across<B>(@land(), horizons, fan, stretch, @lit, index, 0)
     invariant every picture: Picture {
-      @chart(picture).has_grown((old patches).of(picture), patches.of(picture))
+      @shading.chart(picture).has_grown((old patches).of(picture), patches.of(picture))
     }
 
     invariant every target in targets {
@@ -415,10 +381,19 @@ simd fn Sweep.advance(
     )
     proof a_span_is_across<B>(@land(), before, horizons, fan, part, stretch, @lit, index, 0)
     prove every picture: Picture {
-      are_shaded(@chart(picture), patches.of(picture), fan, _from, edge, stretch, @lit, index + 1)
+      are_shaded(
+        @shading.chart(picture),
+        patches.of(picture),
+        fan,
+        _from,
+        edge,
+        stretch,
+        @lit,
+        index + 1,
+      )
     } by {
       a_span_is_shaded(
-        @chart(picture),
+        @shading.chart(picture),
         unshaded.of(picture),
         patches.of(picture),
         fan,
@@ -433,7 +408,7 @@ simd fn Sweep.advance(
   }
 }
 
-// Does that for the rays that are loaded. `wanted` has each sampler's rings.
+// Does that for the rays that are loaded. `wanted` has the rings that have samples.
 inline fn Sweep.advance_part(
   self,
   edit horizons: [B.Horizon],
@@ -448,9 +423,10 @@ inline fn Sweep.advance_part(
   proved require @is_ready(part, stretch)
   proved require are_horizons<B>(@land(), horizons, part, stretch.near, stretch.near)
   proved require are_in_stretch(@land(), targets, stretch), are_in_step(targets, part)
-  proved require serves(part, @frame.octant, part.first, end, stretch.far), @can_add_to(patches)
-  proved require @are_wanted(wanted, stretch)
-  claim @has_shaded(old patches, patches, part.first, end, stretch.near, stretch.far + 1)
+  proved require serves(part, @frame.octant, part.first, end, stretch.far),
+    @shading.can_add_to(patches)
+  proved require @shading.are_wanted(wanted, stretch)
+  claim @shading.has_shaded(old patches, patches, part.first, end, stretch.near, stretch.far + 1)
   claim are_added(@land(), targets, old poles, poles)
   claim every target in targets {
     if part.has(target.ray) { has_pole(poles, target.link) }
@@ -461,115 +437,39 @@ inline fn Sweep.advance_part(
 
   var next: Size = 0
   for ring in stretch.near..stretch.far + 1 {
-    invariant @has_shaded(old patches, patches, part.first, end, stretch.near, ring)
+    invariant @shading.has_shaded(old patches, patches, part.first, end, stretch.near, ring)
 
     next = @judge_ring(horizons, part, stretch, ring, targets, next, edit poles)
 
-    @shade_ring(horizons, part, end, stretch, ring, wanted, edit patches)
+    var lit = LitRays { band: @band, horizons, stretch }
+    @shading.shade_ring(edit lit, part, part.first, end, stretch, ring, wanted, edit patches)
     @cross(edit horizons, part, stretch, ring, 0)
   }
 }
 
-// Shades one ring's samples that are on these rays.
-inline fn Sweep.shade_ring(
-  self,
-  horizons: [B.Horizon],
-  part: Fan,
-  end: Boundary,
-  stretch: Stretch,
-  ring: Ring,
-  wanted: ByPicture<u32>,
-  edit patches: ByPicture<Patch>,
-) {
-  proved require @is_ready(part, stretch), stretch.near <= ring <= stretch.far
-  proved require are_horizons<B>(@land(), horizons, part, ring, ring), @are_wanted(wanted, stretch)
-  proved require serves(part, @frame.octant, part.first, end, ring), @can_add_to(patches)
-  claim @has_shaded(old patches, patches, part.first, end, ring, ring + 1)
+// Some rays that have reached a ring, with their horizons and the band that has their ground.
+type LitRays<B: Band> { band: read B, horizons: [B.Horizon], stretch: Stretch }
 
-  proof a_sampler_agrees_with_its_chart(@samplers.own, @chart(:own))
-  proof a_sampler_agrees_with_its_chart(@samplers.share, @chart(:share))
-  has_samples = ByPicture {
-    own: (wanted.own >> (ring - stretch.near)) & 1 != 0,
-    share: (wanted.share >> (ring - stretch.near)) & 1 != 0,
+LitRays<B> is Shader {
+  spec fn is_ready(self, land: Outlook, fan: Fan, ring: Ring) -> Bool {
+    @stretch.near <= ring <= @stretch.far
+      and is_loaded(@band, land, @stretch, fan)
+      and are_horizons<B>(land, @horizons, fan, ring, ring)
   }
 
-  prove every picture: Picture {
-    has_samples.of(picture) == @samplers.of(picture).has_ring(ring)
+  inline fn shade_cells(
+    edit self,
+    _frame: Frame,
+    fan: Fan,
+    ring: Ring,
+    cells: [Distance],
+    count: Size,
+    house: House,
+    edit shades: List<ShadeCode>,
+  ) {
+    proof a_band_gives_the_shades(@band, _frame.land(), ring, house, @horizons, fan, @stretch)
+    @band.shade(@horizons, fan, ring, cells, count, house, edit shades)
   }
-
-  if not (has_samples.own | has_samples.share) { return }
-  (from, to) = cells_of(@frame.view, @frame.octant, part, part.first, end, ring)
-  if from >= to { return }
-  if has_samples.own {
-    @shade_run(horizons, part, end, stretch, ring, from, to, :own, edit patches.own)
-  }
-
-  if has_samples.share {
-    @shade_run(horizons, part, end, stretch, ring, from, to, :share, edit patches.share)
-  }
-}
-
-// Returns the first of a ring's cells that's in view and between two boundaries, and the one after
-// the last.
-inline fn cells_of(
-  view: View,
-  octant: Octant,
-  _fan: Fan,
-  start: Boundary,
-  end: Boundary,
-  ring: Ring,
-) -> (Size, Size) {
-  proved require serves(_fan, octant, start, end, ring)
-  claim are_cells_of(view, octant, _fan, start, end, ring, result.0, result.1)
-
-  from = rays.first_cell(ring, start)
-  to = min(rays.first_cell(ring, end), view.cells_in_view(octant, ring))
-  prove every across in from..to {
-    octant.has(ring, across) and _fan.has(rays.ray_of(ring, across))
-  } by {
-    rays.a_ray_passes_its_cell(octant, ring, across)
-    a_fan_has_a_rings_rays(_fan, start, end, ring, rays.ray_of(ring, across))
-  }
-
-  (from, to)
-}
-
-// Shades those of the cells that one of the pictures shows.
-inline fn Sweep.shade_run(
-  self,
-  horizons: [B.Horizon],
-  part: Fan,
-  _end: Boundary,
-  _stretch: Stretch,
-  ring: Ring,
-  from: Size,
-  to: Size,
-  picture: Picture,
-  edit patch: Patch,
-) {
-  proved require @samplers.of(picture).has_ring(ring)
-  spec chart = @chart(picture)
-  proved require @is_ready(part, _stretch), _stretch.near <= ring <= _stretch.far
-  proved require are_horizons<B>(@land(), horizons, part, ring, ring)
-  proved require are_cells_of(@frame.view, @frame.octant, part, part.first, _end, ring, from, to)
-  proved require patch.stride == @samplers.of(picture).stride(), chart.agrees_with(patch)
-  claim chart.has_grown(old patch, patch)
-    and chart.are_done(patch, part.first, _end, ring, ring + 1)
-
-  proof a_sampler_agrees_with_its_chart(@samplers.of(picture), chart)
-  (run, cells) = @samplers.of(picture).run(ring, from, to)
-  if run.count == 0 { return }
-  patch.runs.push(run)
-  @band.shade(horizons, part, ring, cells, run.count, @house, edit patch.shades)
-  prove every i in 0..run.count {
-    chart.has(run.start + i * patch.stride)
-      and patch.shades[old patch.shades.size + i] == Int(chart.shade(run.start + i * patch.stride))
-  } by {
-    place = run.start + i * patch.stride
-    a_band_gives_the_shade(@band, chart, place, horizons, part, _stretch)
-  }
-
-  proof adding_a_run(chart, old patch, patch, run)
 }
 
 // Judges the targets in one ring that are on these rays. They start at `first`, and it returns
