@@ -16,7 +16,6 @@ import ./rays { Across, Direction }
 import ./samples { Distance }
 import ./shading { Shader }
 import ./sight { Offset, Ring, Slope, parts }
-import ./view { no_ground_is_below_the_relief }
 import ./wedge { Fan }
 
 const beam_rays = 64

@@ -1,30 +1,21 @@
 // Judges just a wedge's roofs and samples, without carrying its rays. In open country few rays are
 // in shadow, so a sweep reads nearly every cell, though a large map's pictures show few of them.
-part of sweep
+part proofs/skim
 
-// A sample costs about as much as it does to carry a wide band's ray across this many rings.
-const steps_per_sample = 4
+import ./band { House }
+import ./coverage { ByPicture, Picture }
+import ./frame { Frame }
+import ./judging { Findings, are_poles_for }
+import ./legs { Leg }
+import ./lookout { Lookout }
+import ./outlook { Outlook }
+import ./samples { Samples }
+import ./shading { Shading, are_around, are_patches_for, no_sample_is_deeper, serves }
+import ./sight { Ring }
+import ./view { View }
+import ./wedge { Target, Wedge, a_fan_has_a_rings_rays }
 
-// Unless more than one cell in this many is lit, a sweep is quicker however few the samples are.
-const least_lit = 3
-
-// Guesses whether skimming is quicker, from how much is lit of a few cells on the middle ray.
-fn is_worth_skimming(view: View, wedge: Wedge, house: House, samples: ByPicture<Samples>) -> Bool {
-  frame = Frame.new(view, wedge.octant)
-  var steepest = sight.open_sky, tried = 0, lit = 0
-  for ring in 1..wedge.depth by peaks.tile_side {
-    ground = frame.ground(ring, ((wedge.from + wedge.to) / 2 * ring) >> part_bits)
-    tried += 1
-    lit += Int(steepest.shows(ground + house.height + house.max_pole, ring))
-    steepest = steepest.past(Slope.to(ground * parts, ring))
-  }
-
-  cells = view.window.columns * view.window.rows
-  (lit - tried / least_lit) * cells
-    > tried * steps_per_sample * (samples.own.count + samples.share.count)
-}
-
-fn skim(view: View, wedge: Wedge, house: House, samples: ByPicture<Samples>) -> Findings {
+pub fn skim(view: View, wedge: Wedge, house: House, samples: ByPicture<Samples>) -> Findings {
   proved require wedge.is_in(view)
   proved require are_around(view, samples)
   claim are_poles_for(view.outlook(wedge.octant), wedge.targets, result.poles)

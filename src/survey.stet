@@ -1,4 +1,4 @@
-// Works out what one mast can see, by sweeping its wedges on all cores.
+// Works out what one mast can see, by judging its wedges on all cores.
 part proofs/patches, proofs/survey
 
 import parallel
@@ -8,13 +8,13 @@ import ./clearance { Detail }
 import ./coverage { ByPicture, Coverage, Lattice, Picture, Pixels, Window }
 import ./fresnel { is_no_wider }
 import ./grid { Grid }
+import ./judging { Findings }
 import ./lengths { Height, Point }
 import ./outlook
 import ./rays { Octant }
 import ./roof_index { RoofIndex }
 import ./samples { Samples }
 import ./sites { Mast, Roof, Spot }
-import ./sweep { Findings }
 import ./view {
   Earth, View, nearer_cells_are_in_view, points_in_range_are_in_view, whole_squares_are_enough,
 }
@@ -153,7 +153,7 @@ pub fn survey(
     share: Samples.new(lattices.share, mast.cell),
   }
 
-  findings = parallel.map(wedges, piece => sweep.sweep(view, piece, rules.house, samples))
+  findings = parallel.map(wedges, piece => judging.judge(view, piece, rules.house, samples))
 
   proof wedges_judge_every_roof(view, spots, wedges, findings)
   gather_poles(edit links, findings, view, spots)

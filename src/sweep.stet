@@ -1,73 +1,36 @@
-// Sweeps one wedge outward from its mast, a stretch of rings at a time, carrying each ray's
-// horizon.
+// Judges a wedge by sweeping it outward from its mast, a stretch of rings at a time, carrying each
+// ray's horizon in a band.
 //
 // Two things save most of the work. Rays pass over a stretch whose tiles are all below their
 // horizons. And a ray isn't carried until a ring uses it: it then catches up, starting from the
 // ring that set its neighbor's horizon, which hides most of the others.
 //
 // A parameter whose name starts with _ is only for the proofs.
-part proofs/horizons, proofs/poles, proofs/shades, proofs/shadows, proofs/skim, skim
+part proofs/horizons, proofs/poles, proofs/shades, proofs/shadows
 
 import cpu/simd512
-import ./band { Band, House, WideBand, crossing, group_rays, is_loaded, max_rays, spare_rays }
+import ./band { Band, House, crossing, group_rays, is_loaded, max_rays, spare_rays }
 import ./chart { Chart }
 import ./coverage { ByPicture, Patch, Picture, ShadeCode }
 import ./frame { Frame }
 import ./grid
 import ./horizon { Line, is_horizon, is_shadow }
-import ./legs { Leg, Stretch }
-import ./lookout { Lookout }
-import ./narrow_band { NarrowBand }
+import ./judging { Findings, are_poles_for, has_pole, is_right }
+import ./legs { Stretch }
 import ./outlook { Outlook, cell_under }
-import ./peaks
 import ./rays { Boundary, Octant }
-import ./samples { Distance, Sampler, Samples }
+import ./samples { Distance, Samples }
 import ./shading {
-  Shader, Shading, are_around, are_on_rays, are_patches_for, are_shades_added, no_sample_is_deeper,
-  serves, shade_in, a_sample_is_beside_its_ray,
+  Shader, Shading, a_sample_is_beside_its_ray, are_around, are_patches_for, no_sample_is_deeper,
+  serves, shade_in,
 }
-import ./sight { Ring, Slope, part_bits, parts }
+import ./sight { Ring, Slope, parts }
 import ./skyline { Skyline }
-import ./view { View, nearer_cells_are_in_view, no_ground_is_below_the_relief }
+import ./view { View, no_ground_is_below_the_relief }
 import ./wedge { Fan, Target, Wedge, a_fan_has_a_rings_rays, are_by_ring, gaps_fill_a_fan }
-
-// `poles` has each target's `link` and the pole that it needs, and there's a patch for each
-// picture.
-pub data Findings { poles: List<(Size, Size)>, patches: ByPicture<Patch> }
-
-// Each target has a pole, and each pole is the right one for a target.
-pub spec fn are_poles_for(land: Outlook, targets: [Target], poles: [(Size, Size)]) -> Bool {
-  (every found in poles { is_right(land, targets, found.0, found.1) })
-    and every target in targets { has_pole(poles, target.link) }
-}
-
-pub spec fn is_right(land: Outlook, targets: [Target], link: Int, pole: Int) -> Bool {
-  any target in targets {
-    target.link == link and land.is_pole(target.ray, target.ring, target.top, pole)
-  }
-}
-
-pub spec fn has_pole(poles: [(Size, Size)], link: Int) -> Bool {
-  any found in poles { found.0 == link }
-}
 
 // A sweep starts with the rays that this ring uses.
 const first_reach = 256
-
-pub fn sweep(view: View, wedge: Wedge, house: House, samples: ByPicture<Samples>) -> Findings {
-  proved require wedge.is_in(view)
-  proved require are_around(view, samples)
-  claim are_poles_for(view.outlook(wedge.octant), wedge.targets, result.poles)
-  claim are_patches_for(view, wedge, house, samples, result.patches)
-
-  if NarrowBand.of(view, wedge.depth) is some(narrow) {
-    sweep_with(narrow, view, wedge, house, samples)
-  } else if is_worth_skimming(view, wedge, house, samples) {
-    skim(view, wedge, house, samples)
-  } else {
-    sweep_with(WideBand.new(), view, wedge, house, samples)
-  }
-}
 
 // Positions in a fan.
 data Span { from: Size, to: Size }
@@ -85,7 +48,7 @@ type Sweep<B: Band> {
 
 spec fn Sweep.land(self) -> Outlook { @frame.land() }
 
-fn sweep_with<B: Band>(
+pub fn sweep<B: Band>(
   take band: B,
   view: View,
   wedge: Wedge,

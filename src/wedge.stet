@@ -6,7 +6,7 @@ import ./horizon
 import ./outlook { cell_under }
 import ./rays { Boundary, Direction, Octant }
 import ./sight { Offset, Ring }
-import ./view { View, nearer_cells_are_in_view }
+import ./view { View }
 
 // `link` is a position among the roofs in range, and `top` is how far the roof is above the
 // antenna.

@@ -1,5 +1,5 @@
 // What skimming a wedge has done, partway out.
-part of sweep
+part of skim
 
 spec fn is_lookout_for(judge: Lookout, view: View, piece: Wedge) -> Bool {
   identical(judge.frame.land(), view.outlook(piece.octant))

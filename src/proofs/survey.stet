@@ -92,7 +92,7 @@ spec fn are_all_judged(view: View, spots: [Spot], findings: [Findings]) -> Bool 
     }
   })
     and every link, spot in spots {
-      spot.cell() == view.origin or any found in findings { sweep.has_pole(found.poles, link) }
+      spot.cell() == view.origin or any found in findings { judging.has_pole(found.poles, link) }
     }
 }
 
@@ -111,7 +111,7 @@ spec fn are_settled(
     and every i, link in links {
       link.roof == before[i].roof
         and if spots[i].cell() == view.origin
-            or (any done in 0..count { sweep.has_pole(findings[done].poles, i) }) {
+            or (any done in 0..count { judging.has_pole(findings[done].poles, i) }) {
               is_pole_in(view, spots[i], link.pole)
             }
     }
@@ -125,7 +125,7 @@ proof fn a_targets_pole_is_its_roofs(
   pole: Int,
 ) {
   require are_targets_for(view, piece.octant, spots, piece.targets)
-  require sweep.is_right(view.outlook(piece.octant), piece.targets, link, pole)
+  require judging.is_right(view.outlook(piece.octant), piece.targets, link, pole)
   claim link < spots.size and is_pole_in(view, spots[link], pole)
 }
 
@@ -134,7 +134,7 @@ proof fn wedges_judge_every_roof(view: View, spots: [Spot], wedges: [Wedge], fin
   require every link, spot in spots { spot.cell() == view.origin or is_swept(wedges, link) }
   require findings.size == wedges.size
   require every i, found in findings {
-    sweep.are_poles_for(view.outlook(wedges[i].octant), wedges[i].targets, found.poles)
+    judging.are_poles_for(view.outlook(wedges[i].octant), wedges[i].targets, found.poles)
   }
 
   claim are_all_judged(view, spots, findings)

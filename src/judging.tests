@@ -1,6 +1,7 @@
 import random
 import ./coverage { Lattice, Window }
 import ./heights { Ground }
+import ./rays { Octant }
 import ./view { Earth }
 import ./worlds { Terrain, map_of, mast_at }
 
@@ -42,8 +43,8 @@ test "the narrow band agrees with the wide one, out to its last ring" {
   samples = samples_of(view, Lattice.of(whole, 32_768), Lattice.of(whole, 1000))
   house = House { height: 100, max_pole: 300 }
   narrow = NarrowBand.of(view, piece.depth) else panic("the view should suit a narrow band")
-  found = sweep_with(narrow, view, piece, house, samples)
-  expect found == sweep_with(WideBand.new(), view, piece, house, samples)
+  found = sweep(narrow, view, piece, house, samples)
+  expect found == sweep(WideBand.new(), view, piece, house, samples)
   expect found.poles.any(((_, pole)) => pole > 0) and found.poles.any(((_, pole)) => pole == 0)
   expect NarrowBand.of(view, piece.depth + 1) is none
 }
@@ -71,7 +72,7 @@ test "skimming agrees with sweeping, in any wedge" (
   for piece in wedge.divide(view, octant, targets, 1 << (12 + rng.below(10))) {
     outcomes = [
       skim(view, piece, house, samples),
-      sweep_with(WideBand.new(), view, piece, house, samples),
+      sweep(WideBand.new(), view, piece, house, samples),
     ].map(found => {
       var painted = ByPicture {
         own: view.blocked_coverage(own),
