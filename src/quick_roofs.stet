@@ -9,6 +9,7 @@ import ./grid { Grid }
 import ./labels { Labels }
 import ./lengths { Height, Point }
 import ./sites { Roof, Roofs }
+import ./spaces
 
 // How many cells a row has, and which of them are wanted.
 type Columns { count: Size, name: Size, x: Size, y: Size, height: Size, mount: Size? }
@@ -166,5 +167,5 @@ inline fn is_one_line(text: [u8], row: [Int]) -> Bool {
 }
 
 inline fn cell(text: Str, row: [Int], column: Size) -> Str {
-  sites.trim(text[row[column] + 1..row[column + 1]])
+  spaces.trim(text[row[column] + 1..row[column + 1]])
 }

@@ -1,10 +1,11 @@
 // The masts and the roofs, and the CSV files that list them.
 import csv
-import unicode
 import ./customers { Customers }
+import ./ditto
 import ./grid { Cell, Grid }
 import ./labels { Labels }
 import ./lengths { Height, Point, Range }
+import ./spaces { trim }
 import ./zone { Mhz, Percent, Radio }
 
 // `height` is the antenna's, above the map. It has a `radio` only if zones are on.
@@ -159,7 +160,7 @@ fn read_rows<T: Owned>(
   read_row: fn(take Text, Row) -> T fails Problem,
 ) -> (List<Text>, List<T>) {
   var columns = List<Text>(), sites = List<T>(), names = Set<Text>(), places = Set<(Text, Text)>()
-  ditto_line = find_ditto(text)
+  ditto_line = ditto.first_line(text)
   {
     var reader = csv.reader(text, ',')
     if next_row(edit reader, ditto_line) { columns = reader.row.map(column_name) }
@@ -200,37 +201,6 @@ fn read_rows<T: Owned>(
   (columns, sites)
 }
 
-// A ditto mark opens a quoted cell, which takes in the rest of its row and the start of a later
-// one. So, spaces aside, it begins with a comma or a line break. Returns the first such row's line.
-fn find_ditto(text: Str) -> Size? {
-  var line: Size = 1, row_line: Size = 1
-  var is_quoted = false, is_new_cell = true, may_be_ditto = false
-  for piece in text.trim_prefix("\u{feff}").split('"') {
-    line += piece.count("\n")
-    if is_quoted {
-      if is_new_cell { may_be_ditto = begins_with_separator(piece) }
-      if may_be_ditto and (piece.has('\n') or piece.has('\r')) { return row_line }
-      is_new_cell = false
-    } else if not piece.is_empty() {  // Two quotes in a row don't end a cell.
-      if piece.has('\n') { row_line = line }
-      (is_new_cell, may_be_ditto) = (piece.ends_with(",") or piece.ends_with("\n"), false)
-    }
-
-    is_quoted = not is_quoted
-  }
-
-  none
-}
-
-fn begins_with_separator(cell: Str) -> Bool {
-  for char in cell.chars {
-    if char is ',' | '\n' | '\r' { return true }
-    if not is_space(char) { break }
-  }
-
-  false
-}
-
 // A ditto mark may also leave its quote open, or have it closed by the start of a quoted cell.
 fn next_row(edit reader: csv.Reader, ditto_line: Size?) -> Bool {
   line = ditto_line else return reader.next()
@@ -260,13 +230,6 @@ fn check_header(columns: [Text], line: Size, wanted: [Str], optional: [Str]) {
     }
   }
 }
-
-// Unicode doesn't count the spaces that have no width.
-inline fn is_space(char: Char) -> Bool {
-  char.is_space() or char is '\u{200b}' | '\u{2060}' | '\u{feff}'
-}
-
-pub inline fn trim(cell: Str) -> Str { unicode.trim_where(cell, is_space) }
 
 pub fn column_name(heading: Str) -> Text { trim(heading).lower_ascii() }
 
