@@ -12,10 +12,12 @@ import ./band { House }
 import ./clearance { Detail }
 import ./coverage { Coverage, Lattice, Pixels, Window }
 import ./grid { Grid }
+import ./lists
 import ./picture
 import ./plan { Plan }
 import ./quick_roofs
 import ./roof_index { RoofIndex }
+import ./sheet
 import ./sites { Mast, Roofs }
 import ./survey { Link, Rules }
 import ./zone { Mhz, Percent }
@@ -67,13 +69,13 @@ fn read_inputs(options: Options) -> Inputs {
   }
 
   clearance = options.clearance else zone.usual_clearance
-  masts = read_sites(options.masts, text => sites.read_masts(text, map, options.mhz, clearance))
+  masts = read_sites(options.masts, text => lists.read_masts(text, map, options.mhz, clearance))
   if options.clearance is not none and not masts.has_zones {
     fail BadInput { message: "--clearance needs a frequency; give --mhz, or a column called mhz" }
   }
 
   roofs =
-    read_sites(options.roofs, text => quick_roofs.read(text, map) else sites.read_roofs(text, map))
+    read_sites(options.roofs, text => quick_roofs.read(text, map) else lists.read_roofs(text, map))
   Inputs { map, masts: take masts.list, roofs, has_zones: masts.has_zones }
 }
 
@@ -98,7 +100,7 @@ fn check_unchanged(file: io.File, before: io.Stat) {
   }
 }
 
-fn read_sites<T: Owned>(file: cli.File, parse: fn(Str) -> T fails sites.Problem) -> T {
+fn read_sites<T: Owned>(file: cli.File, parse: fn(Str) -> T fails sheet.Problem) -> T {
   opened = io.open(file.path())
   bytes = read_unchanged(opened, () => opened.read_all())
   text = bytes.utf8() else fail BadInput { message: "{file.text()}: it isn't UTF-8 text" }

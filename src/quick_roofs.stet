@@ -1,5 +1,5 @@
 // Reads a list of roofs on all cores, as long as it has no quotes, no repeated headings and no
-// mistakes. sites.stet reads any other, and says what's wrong with it.
+// mistakes. lists.stet reads any other, and says what's wrong with it.
 import csv
 import masks
 import parallel
@@ -8,6 +8,7 @@ import sorted/numbers
 import ./grid { Grid }
 import ./labels { Labels }
 import ./lengths { Height, Point }
+import ./sheet
 import ./sites { Roof, Roofs }
 import ./spaces
 
@@ -69,7 +70,7 @@ pub fn read(text: Str, map: Grid, piece_bytes: Size = 1 << 15) -> Roofs? {
 fn read_header(line: Str) -> Columns? {
   if has_stray_return(line.bytes) { return none }
   var row = csv.named_reader(line, ',') catch _ { return none }
-  row.rename_columns(sites.column_name) catch _ { return none }
+  row.rename_columns(sheet.column_name) catch _ { return none }
   Columns {
     count: row.names.size,
     name: try row.names.find("name"),

@@ -1,4 +1,5 @@
 import sim
+import ./lists
 import ./worlds { map_of }
 
 const map = map_of(2, 10, [100, 200])
@@ -13,7 +14,7 @@ test "it reads an ordinary list, wherever the pieces end" (size: u8) {
     "name,x,y,height,mount\nAnn,1,2,5,\nAn,1,2,5,n\nAnn,1,2,5,n\nn,1,2,5,Ann\n",
   )
 
-  expect read(text, map, size) == sites.read_roofs(text, map)
+  expect read(text, map, size) == lists.read_roofs(text, map)
 }
 
 test "it leaves quotes, repeated names and bad rows to the full reader" {
@@ -44,5 +45,5 @@ test "a damaged list is read as the full reader would, or not at all" (size: u8)
       "{text[..at]}{sim.one_of(["", ",", "\n", "\r", "\"", " ", "n", "1", ".", "-", "\t"])}{rest}"
   }
 
-  if read(text, map, size % 64) is some(roofs) { expect roofs == sites.read_roofs(text, map) }
+  if read(text, map, size % 64) is some(roofs) { expect roofs == lists.read_roofs(text, map) }
 }

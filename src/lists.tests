@@ -1,4 +1,5 @@
 import ./quick_roofs
+import ./sites { Spot }
 
 const metre = lengths.microns_per_metre
 
