@@ -127,7 +127,7 @@ fn save(options: Options, name: Str, contents: [u8]) {
 }
 
 // What's kept of a mast's survey once its picture is saved.
-type Kept { links: List<Link>, details: List<Detail>, share: Coverage }
+type Kept { links: List<Link>, details: List<Detail>?, share: Coverage }
   claim survey.are_in_order(@links)
 
 // Each core takes a mast at a time, and saves its picture. One that has no mast left joins the
@@ -149,7 +149,7 @@ fn survey_masts(inputs: Inputs, options: Options) -> (Plan, Coverage) {
     number => {
       mast = inputs.masts[number]
       found = survey.survey(map, mast, index, rules)
-      dots = plan.dots_for(found.links, found.details, found.spots, house.max_pole)
+      dots = plan.dots_for(found, house.max_pole)
       file = picture.draw(map, found.window, found.own, dots, [mast.cell], pixels, sharers)
       save(options, plan.picture_name(number), file)
       Kept { links: take found.links, details: take found.details, share: take found.share }

@@ -8,26 +8,28 @@ import ./lengths { Height }
 import ./picture { Dot, Service }
 import ./poles_table { Row, Status }
 import ./ranking { Offer, Ranking, Served }
-import ./sites { Mast, Roof, Roofs, Spot }
-import ./survey { Link }
+import ./sites { Mast, Roof, Roofs }
+import ./survey { Link, Survey }
 
-// For each roof, `shortest_poles` has the least that any mast in range needs, even if that's too
-// tall to put up, and `best_masts` has that mast. If zones are on, `best_details` has more about
-// that pole, and `has_bare_sight` says whether any mast's bare pole is within the limit.
+// The shortest pole that any mast in range needs for a roof, even if that's too tall to put up.
+data Best { mast: Size = 0, pole: Int = no_pole }
+
+// What zones add for a roof: more about its best pole, and the shortest bare pole for any mast.
+data Zoned { detail: Detail? = none, bare_pole: Int = no_pole }
+
+// `best` has an entry for each roof, and so does `zoned` if zones are on. They're two lists because
+// `add` visits `best` for every link, on one core, and a Zoned is much the larger.
 pub type Plan {
   max_pole: Height,
-  has_zones: Bool,
   served: List<List<Served>>,  // for each mast so far
-  shortest_poles: List<Int>,
-  best_masts: List<Size>,
-  best_details: List<Detail?>,
-  has_bare_sight: List<Bool>,
+  best: List<Best>,
+  zoned: List<Zoned>?,
   surveys: ProofOnly<List<List<Link>>> = proof_only([]),  // all that was added
 }
-  claim @surveys.size == @served.size, @best_masts.size == @shortest_poles.size
+  claim @surveys.size == @served.size
   claim every links in @served { ranking.are_in_order(links) }
   claim every mast, links in @surveys { are_served(links, @max_pole, @served[mast]) }
-  claim every roof, pole in @shortest_poles { is_shortest(@surveys, roof, @best_masts[roof], pole) }
+  claim every roof, best in @best { is_shortest(@surveys, roof, best.mast, best.pole) }
 
 // A mast serves just the roofs in its range whose poles are no taller than the limit.
 spec fn are_served(links: [Link], max_pole: Int, served: [Served]) -> Bool {
@@ -55,53 +57,46 @@ spec fn is_shortest(surveys: [List<Link>], roof: Int, mast: Size, pole: Int) -> 
 const no_pole = Int.max_value()
 
 pub fn Plan.new(roof_count: Size, max_pole: Height, has_zones: Bool) -> Plan {
-  zoned_count = if has_zones { roof_count } else { 0 }
-  Plan {
-    max_pole,
-    has_zones,
-    served: [],
-    shortest_poles: List.filled(roof_count, no_pole),
-    best_masts: List.filled(roof_count, 0),
-    best_details: List<Detail?>.filled(zoned_count, none),
-    has_bare_sight: List.filled(zoned_count, false),
-  }
+  zoned = if has_zones { List.filled(roof_count, Zoned {}) } else { none }
+  Plan { max_pole, served: [], best: List.filled(roof_count, Best {}), zoned }
 }
 
 // Takes the next mast's links. If two masts need the same pole, the earlier one keeps the roof.
-pub fn Plan.add(edit self, links: [Link], details: [Detail]) {
+pub fn Plan.add(edit self, links: [Link], details: read List<Detail>?) {
   proved require survey.are_in_order(links)
   claim @surveys == old @surveys + [links]
 
-  (mast, max_pole) = (@served.size, @max_pole)
-  keep_shorter(edit @best_masts, edit @shortest_poles, mast, links)
-  for i, detail in details {
-    roof = links[i].roof
-    if @best_masts[roof] == mast { @best_details[roof] = detail }
-    if allows(max_pole, detail.bare_pole) { @has_bare_sight[roof] = true }
+  mast = @served.size
+  keep_shorter(edit @best, mast, links)
+  if details is some(found) and edit @zoned is some(zoned) {
+    for i, detail in found {
+      edit roof = zoned[links[i].roof]
+      if @best[links[i].roof].mast == mast { roof.detail = detail }
+      roof.bare_pole = min(roof.bare_pole, detail.bare_pole)
+    }
   }
 
-  @served.push(served_by(links, max_pole))
+  @served.push(served_by(links, @max_pole))
   @surveys = proof_only(@surveys + [links])
 }
 
 // Gives the mast each roof whose pole it shortens.
-inline fn keep_shorter(edit masts: [Size], edit poles: [Int], mast: Size, links: [Link]) {
-  proved require masts.size == poles.size
-  claim every link in links { link.roof < poles.size and poles[link.roof] <= link.pole }
-  claim every roof, pole in poles {
-    if pole == (old poles)[roof] {
-      masts[roof] == (old masts)[roof]
+inline fn keep_shorter(edit all: [Best], mast: Size, links: [Link]) {
+  claim every link in links { link.roof < all.size and all[link.roof].pole <= link.pole }
+  claim every roof, best in all {
+    if best.pole == (old all)[roof].pole {
+      best.mast == (old all)[roof].mast
     } else {
-      pole < (old poles)[roof]
-        and masts[roof] == mast
-        and any link in links { link.roof == roof and link.pole == pole }
+      best.pole < (old all)[roof].pole
+        and best.mast == mast
+        and any link in links { link.roof == roof and link.pole == best.pole }
     }
   }
 
   for link in links {
-    is_better = link.pole < poles[link.roof]
-    masts[link.roof] = if is_better { mast } else { masts[link.roof] }
-    poles[link.roof] = min(poles[link.roof], link.pole)
+    edit best = all[link.roof]
+    best.mast = if link.pole < best.pole { mast } else { best.mast }
+    best.pole = min(best.pole, link.pole)
   }
 }
 
@@ -119,22 +114,31 @@ inline fn served_by(links: [Link], max_pole: Height) -> List<Served> {
 }
 
 inline fn Plan.shortest(self, roof: Size) -> Offer? {
-  pole = @shortest_poles[roof]
-  if pole == no_pole { none } else { Offer { mast: @best_masts[roof], pole } }
+  best = @best[roof]
+  if best.pole == no_pole { none } else { Offer { mast: best.mast, pole: best.pole } }
 }
 
-fn allows(max_pole: Height, pole: Size) -> Bool { pole <= max_pole }
+fn allows(max_pole: Height, pole: Int) -> Bool { pole <= max_pole }
 
-// The roofs in one mast's range, for its picture.
-pub fn dots_for(links: [Link], details: [Detail], spots: [Spot], max_pole: Height) -> List<Dot> {
-  List.filled_by(links.size, i => {
-    has_bare_sight = details.get(i) is some(detail) and allows(max_pole, detail.bare_pole)
-    Dot(spots[i].cell(), service(allows(max_pole, links[i].pole), has_bare_sight))
+// The one rule for statuses and dots. With zones off, there's no bare pole but the pole itself.
+inline fn service(max_pole: Height, pole: Int, bare_pole: Int?) -> Service {
+  if allows(max_pole, pole) { return :served }
+  if allows(max_pole, bare_pole else pole) { :grazing } else { :unserved }
+}
+
+// How a roof fares with all of the masts.
+inline fn Plan.service(self, roof: Size) -> Service {
+  service(@max_pole, @best[roof].pole, @zoned_at(roof)?.bare_pole)
+}
+
+inline fn Plan.zoned_at(self, roof: Size) -> Zoned? { (try @zoned)[roof] }
+
+// The roofs in one mast's range, for its picture, which judges them by that mast alone.
+pub fn dots_for(found: Survey, max_pole: Height) -> List<Dot> {
+  List.filled_by(found.links.size, i => {
+    bare_pole: Int? = if found.details is some(details) { details[i].bare_pole } else { none }
+    Dot(found.spots[i].cell(), service(max_pole, found.links[i].pole, bare_pole))
   })
-}
-
-inline fn service(is_served: Bool, has_bare_sight: Bool) -> Service {
-  if is_served { :served } else if has_bare_sight { :grazing } else { :unserved }
 }
 
 // Every roof on the map, for the picture of all the masts.
@@ -142,9 +146,7 @@ pub fn Plan.all_dots(self, roofs: [Roof]) -> List<Dot> {
   var dots = List<Dot>()
   dots.reserve_exact(roofs.size)
   for index, roof in roofs {
-    cell = (roof.spot else continue).cell()
-    is_served = @shortest(index) is some(offer) and allows(@max_pole, offer.pole)
-    dots.push(Dot(cell, service(is_served, @has_zones and @has_bare_sight[index])))
+    if roof.spot is some(spot) { dots.push(Dot(spot.cell(), @service(index))) }
   }
 
   dots
@@ -158,14 +160,10 @@ pub fn Plan.ranking(self, customers: Customers) -> Ranking { ranking.rank(@serve
 fn Plan.status(self, roofs: [Roof], index: Size) -> Status {
   if roofs[index].spot is none { return :off_map }
   offer = @shortest(index) else return :out_of_range
-  if offer.pole == 0 {
-    :in_sight
-  } else if allows(@max_pole, offer.pole) {
-    :needs_pole
-  } else if @has_zones and @has_bare_sight[index] {
-    :grazing
-  } else {
-    :blocked
+  match @service(index) {
+    :served => if offer.pole == 0 { :in_sight } else { :needs_pole }
+    :grazing => :grazing
+    :unserved => :blocked
   }
 }
 
@@ -180,7 +178,7 @@ pub fn Plan.write_poles<E>(
   roofs: Roofs,
   add: fn([u8]) fails E,
 ) {
-  table = poles_table.Table.new(masts, @has_zones, roofs.mounts is not none)
+  table = poles_table.Table.new(masts, @zoned is not none, roofs.mounts is not none)
   add(table.header())
   for start in 0..roofs.list.size by batch_rows {
     end = min(start + batch_rows, roofs.list.size)
@@ -192,7 +190,7 @@ pub fn Plan.write_poles<E>(
           status: @status(roofs.list, index),
           best: @shortest(index),
           ranked: ranked.offers[index],
-          detail: if @has_zones { @best_details[index] } else { none },
+          detail: @zoned_at(index)?.detail,
           mount: if roofs.mounts is some(mounts) { mounts.at(index) } else { "" },
         }
       })
@@ -229,7 +227,7 @@ pub fn Plan.ranking_csv(self, ranked: Ranking, masts: [Mast]) -> Text {
 pub fn Plan.summary(self, ranked: Ranking, masts: [Mast], roofs: [Roof]) -> Text {
   var counts = Status.all.map(_ => 0)
   for index in 0..roofs.size { counts[Int(@status(roofs, index))] += 1 }
-  shown = Status.all.filter(status => @has_zones or status is not :grazing)
+  shown = Status.all.filter(status => @zoned is not none or status is not :grazing)
   tally = shown.map(status => "{counts[Int(status)]} {status.name}").join(", ")
   rows = @ranking_rows(ranked, masts)
   "{unicode.format_table(rows, [:right, :left, :right, :right, :right])}\nroofs: {tally}\n"

@@ -56,6 +56,22 @@ pub spec fn are_links_for(
     }
 }
 
+// There are details just if the mast has a radio, and then each link has the right one.
+pub spec fn are_details_for(
+  map: Grid,
+  mast: Mast,
+  earth: Earth,
+  spots: [Spot],
+  links: [Link],
+  details: List<Detail>?,
+) -> Bool {
+  found = details else return mast.radio is none
+  mast.radio is not none
+    and found.size == links.size
+    and spots.size == links.size
+    and every i, detail in found { detail.is_for(map, mast, earth, spots[i], links[i].pole) }
+}
+
 // They have every roof that the others do, and need no taller pole for it.
 pub spec fn are_no_worse(links: [Link], others: [Link]) -> Bool {
   every other in others {
@@ -81,13 +97,16 @@ pub spec fn is_coverage_for(map: Grid, mast: Mast, rules: Rules, covered: Covera
 
 // - `links` has one for each roof that's on the map and in range, in the order of the roofs.
 // - `spots` has where each of those roofs is.
-// - `details` has more about each of their poles if the mast has a radio, and is empty if not.
+// - `details` has more about each of their poles if the mast has a radio.
 // - `own` has the cells that the mast's picture shows of `window`.
 // - `share` has those that the picture of the whole map shows of it.
+//
+// The first three are apart for speed. There can be tens of millions of links, and a run with zones
+// off was up to a tenth slower when each had room for a Spot or a Detail.
 pub data Survey {
   links: List<Link>,
   spots: List<Spot>,
-  details: List<Detail>,
+  details: List<Detail>?,
   window: Window,
   own: Coverage,
   share: Coverage,
@@ -118,10 +137,7 @@ pub fn survey(
   claim are_links_for(map, mast, rules.earth, index.roofs, result.links)
   claim result.spots.size == result.links.size
   claim every i, link in result.links { index.roofs.get(link.roof)?.spot == result.spots.get(i) }
-  claim result.details.size == if mast.radio is none { 0 } else { result.links.size }
-  claim every i, detail in result.details {
-    detail.is_for(map, mast, rules.earth, result.spots[i], result.links[i].pole)
-  }
+  claim are_details_for(map, mast, rules.earth, result.spots, result.links, result.details)
 
   // Every cell that a picture shows has the right shade.
   claim result.own.lattice == Lattice.of(result.window, rules.pixels)
@@ -248,7 +264,7 @@ fn gather_poles(edit links: [Link], findings: [Findings], _view: View, _spots: [
 }
 
 // If the mast has a radio, replaces each bare pole with the one that keeps its room.
-fn keep_room(edit links: [Link], view: View, mast: Mast, spots: [Spot]) -> List<Detail> {
+fn keep_room(edit links: [Link], view: View, mast: Mast, spots: [Spot]) -> List<Detail>? {
   proved require view.is_from(mast), links.size == spots.size
   proved require every spot in spots { stands_in(view, spot) }
   proved require every i, link in links {
@@ -260,12 +276,9 @@ fn keep_room(edit links: [Link], view: View, mast: Mast, spots: [Spot]) -> List<
       and outlook.is_pole_for(view.map, mast, view.earth, spots[i], link.pole)
   }
 
-  claim result.size == if mast.radio is none { 0 } else { links.size }
-  claim every i, detail in result {
-    detail.is_for(view.map, mast, view.earth, spots[i], links[i].pole)
-  }
+  claim are_details_for(view.map, mast, view.earth, spots, links, result)
 
-  radio = mast.radio else return []
+  radio = try mast.radio
   order = neighbors_together(view, spots)
   found = parallel.map(order, i => clearance.pole_for(view, mast, radio, spots[i], links[i].pole))
   var details = List.filled(links.size, Detail { bare_pole: 0, obstacle: none })
