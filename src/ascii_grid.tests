@@ -70,7 +70,10 @@ test "heights read back wherever the pieces end" (first: Ground, rest: List<Grou
   words = ground.map(cell => "{if cell < 0 { "-" } else { "" }}{lengths.metres(Int(cell).abs())}")
   place = "xllcorner 0 yllcorner 0 cellsize 1"
   text = "ncols {ground.size} nrows 1 {place} {words.join(" ")}"
-  expect heights_of(read_text(text, worlds.same_fill, size)) == ground
+
+  // A generated height may be the mark of a hole. Filled to that height, it reads back all the
+  // same.
+  expect heights_of(read_text(text, worlds.hole_mark, size)) == ground
 }
 
 test "a long map reads back, whether or not its lines are its rows" {

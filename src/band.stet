@@ -1,7 +1,7 @@
 // The arithmetic of a sweep: the ground under some rays along a stretch, and their horizons.
 import ./coverage { Shade, ShadeCode }
 import ./frame { Frame }
-import ./horizon { Beside, Line, hidden_all_along, hidden_cells_raise_nothing, horizons_agree }
+import ./horizon { Beside, Sightline, hidden_all_along, hidden_cells_raise_nothing, horizons_agree }
 import ./legs { Leg, Stretch }
 import ./lengths { Height }
 import ./outlook { Outlook, cell_under }
@@ -27,7 +27,7 @@ pub const spare_rays = group_rays
 pub trait Band {
   type Horizon: Plain
 
-  spec line(packed: Self.Horizon) -> Line
+  spec line(packed: Self.Horizon) -> Sightline
 
   // It only carries rays that are multiples of `grain`, over ground that's no lower than `lowest`.
   spec grain() -> Int
@@ -38,13 +38,13 @@ pub trait Band {
   spec height(self, ring: Int, across: Int) -> Int
 
   open_sky() -> Self.Horizon
-    claim Self.line(result) == Line.to(Self.lowest() * parts, 1)
+    claim Self.line(result) == Sightline.to(Self.lowest() * parts, 1)
 
   pack(slope: Slope) -> Self.Horizon
-    claim if slope.rise % Self.grain() == 0 { Self.line(result) == Line.of(slope) }
+    claim if slope.rise % Self.grain() == 0 { Self.line(result) == Sightline.of(slope) }
 
   unpack(packed: Self.Horizon) -> Slope
-    claim Line.of(result) == Self.line(packed)
+    claim Sightline.of(result) == Self.line(packed)
 
   // Whether a point that's this high in this ring would be below the horizon of every ray in a
   // group.
@@ -123,7 +123,7 @@ pub spec fn beside<B: Band>(band: B, ray: Int, ring: Int) -> Beside {
 }
 
 // The line to the steepest ground that a ray meets from a ring until the next, as a band has it.
-pub spec fn crossing<B: Band>(band: B, ray: Int, ring: Int) -> Line {
+pub spec fn crossing<B: Band>(band: B, ray: Int, ring: Int) -> Sightline {
   beside(band, ray, ring).steepest(ray, ring)
 }
 
@@ -137,7 +137,7 @@ fn WideBand.strip(self, ring: Ring) -> [Offset] { @ground.chunk(ring - @near, @w
 pub WideBand is Band {
   Horizon = Slope
 
-  spec fn line(packed: Slope) -> Line { Line.of(packed) }
+  spec fn line(packed: Slope) -> Sightline { Sightline.of(packed) }
   spec fn grain() -> Int { 1 }
   spec fn lowest() -> Int { sight.open_sky.rise / parts }
   spec fn is_for(self, _view: View) -> Bool { true }
@@ -189,7 +189,7 @@ pub WideBand is Band {
       // Most ground is hidden even where rays are lit, and one test can show that.
       top = max(max(max(here[0], here[1]), here[2]), max(next[0], next[1]))
       if not horizon.shows(top, step.steepest_ring(top)) {
-        spec line = Line.of(horizon)
+        spec line = Sightline.of(horizon)
         proof hidden_all_along(line, top, ring, ring + 1, ring)
         proof hidden_all_along(line, top, ring, ring + 1, ring + 1)
         proof hidden_cells_raise_nothing(Beside.of(here, next), line, ray, ring, top)
@@ -197,7 +197,7 @@ pub WideBand is Band {
       }
 
       ground = sight.steepest(here, next, ray, ring)
-      prove Line.of(ground) == crossing(self, ray, ring)
+      prove Sightline.of(ground) == crossing(self, ray, ring)
       proof horizons_agree(horizon, ground)
       horizon = horizon.past(ground)
     }
@@ -221,7 +221,7 @@ pub WideBand is Band {
         cells[i] <= ring
           and horizons.get(fan.position(rays.owner(ring, cells[i]))) is some(found)
           and shades[old shades.size + i]
-            == Int(Line.of(found).shade(@height(ring, cells[i]), ring, house))
+            == Int(Sightline.of(found).shade(@height(ring, cells[i]), ring, house))
       }
 
       horizon = horizons[fan.position_of(rays.owner(ring, across))]
@@ -231,7 +231,7 @@ pub WideBand is Band {
 }
 
 pub inline fn shade_of(horizon: Slope, ground: Offset, ring: Ring, house: House) -> Shade {
-  claim result == Line.of(horizon).shade(ground, ring, house)
+  claim result == Sightline.of(horizon).shade(ground, ring, house)
 
   roof = ground + house.height
   if horizon.shows(roof, ring) { return :in_sight }

@@ -6,7 +6,7 @@ import ./frame as frames { Frame, is_peak, is_under }
 import ./fresnel
 import ./grid { Grid }
 import ./heights { Ground }
-import ./horizon { Beside, Line }
+import ./horizon { Beside, Sightline }
 import ./legs { Leg }
 import ./outlook { Outlook, cell_under, is_obstacle_for, is_pole_for }
 import ./rays { Direction, Octant }
@@ -50,18 +50,18 @@ pub fn pole_for(
     frame: Frame.new(view, bearing.octant),
     ray: bearing.ray,
     top: bearing.top,
-    link: Zone.new(radio, bearing.ring, bearing.across, view.map.cell_size),
+    zone: Zone.new(radio, bearing.ring, bearing.across, view.map.cell_size),
   }
 
   proof a_course_leads_to_its_roof(course, radio, spot, bearing.ring, bearing.across)
   need = course.follow(bare_pole)
   proof the_last_need_is_the_roofs(course, _mast, spot, bare_pole, need)
-  obstacle = need.step.map(step => course.link.metres_from_roof(step))
+  obstacle = need.step.map(step => course.zone.metres_from_roof(step))
   (need.pole, Detail { bare_pole, obstacle })
 }
 
 // The way from the antenna to a roof, whose `top` is this far above it.
-type Course { frame: Frame, ray: Direction, top: Offset, link: Zone }
+type Course { frame: Frame, ray: Direction, top: Offset, zone: Zone }
 
 // The pole so far, and the last step that has been found to stop one a centimetre shorter.
 data Need { pole: Size, step: Ring? }
@@ -78,12 +78,12 @@ data Lead { leg: Leg, peak: Ground, enough: Int }
 
 // The pole starts as the bare one, so that most tiles are too low to matter and needn't be read.
 fn Course.follow(self, bare_pole: Size) -> Need {
-  claim @is_need(result, bare_pole, @link.steps)
+  claim @is_need(result, bare_pole, @zone.steps)
 
   bare = Need { pole: bare_pole, step: none }
-  if @link.steps == 1 { return bare }
-  need = @search(bare, @lead(Leg { near: 1, far: @link.steps - 1 }))
-  prove every step in 1..@link.steps { @clears(step, need.pole) } by {
+  if @zone.steps == 1 { return bare }
+  need = @search(bare, @lead(Leg { near: 1, far: @zone.steps - 1 }))
+  prove every step in 1..@zone.steps { @clears(step, need.pole) } by {
     a_taller_pole_clears_too(self, step, need.allows(step), need.pole)
   }
 
@@ -91,12 +91,12 @@ fn Course.follow(self, bare_pole: Size) -> Need {
 }
 
 inline fn Course.lead(self, leg: Leg) -> Lead {
-  proved require leg.far < @link.steps
+  proved require leg.far < @zone.steps
   claim result.leg == leg and @is_lead(result)
 
   (peak, top) = @frame.peak(leg, @ray, @ray)
-  room = @link.most_room(leg.near, leg.far + 1)
-  enough = ((top + room) * @link.steps).ceil_div(leg.steepest_ring(top + room)) - @top
+  room = @zone.most_room(leg.near, leg.far + 1)
+  enough = ((top + room) * @zone.steps).ceil_div(leg.steepest_ring(top + room)) - @top
   proof a_low_leg_is_cleared(self, leg, top, room, enough)
   Lead { leg, peak, enough }
 }
@@ -169,7 +169,7 @@ const tilt_bits = 16
 inline fn Course.tilt(self, pole: Size) -> Int {
   claim @is_tilt(result, pole)
 
-  ((@top + pole) << tilt_bits).floor_div(@link.steps)
+  ((@top + pole) << tilt_bits).floor_div(@zone.steps)
 }
 
 // Whether a ring's cells beside the ray are sure to be under a line, with their room. On level
@@ -182,7 +182,7 @@ inline fn Course.is_low(self, lead: Lead, ring: Ring, tilt: Int) -> Bool {
   first = (@ray * max(ring - 1, lead.leg.near)) >> part_bits
   last = ((@ray * min(ring, lead.leg.far)) >> part_bits) + 2
   proof a_ring_is_under_its_peak(self, lead, ring, first, last)
-  if @link.fits(ring, line - @frame.view.offset(lead.peak, ring, first)) { return true }
+  if @zone.fits(ring, line - @frame.view.offset(lead.peak, ring, first)) { return true }
 
   var highest = max(@frame.ground(ring, first), @frame.ground(ring, first + 1))
   for across in first + 2..last + 1 {
@@ -191,7 +191,7 @@ inline fn Course.is_low(self, lead: Lead, ring: Ring, tilt: Int) -> Bool {
     highest = max(highest, @frame.ground(ring, across))
   }
 
-  @link.fits(ring, line - highest)
+  @zone.fits(ring, line - highest)
 }
 
 // The pole that one step calls for.
@@ -199,11 +199,11 @@ inline fn Course.pole_at(self, step: Ring) -> Size {
   claim @clears(step, result) and (result == 0 or not @clears(step, result - 1))
 
   (near, far) = @frame.beside(@ray, step)
-  (room, next) = (@link.room(step), @link.room(step + 1))
+  (room, next) = (@zone.room(step), @zone.room(step + 1))
   raised_near: [Offset; 3] = [near[0] + room, near[1] + room, near[2] + room]
   raised_far: [Offset; 2] = [far[0] + next, far[1] + next]
   ground = sight.steepest(raised_near, raised_far, @ray, step)
-  pole = ground.pole_for(@top, @link.steps)
+  pole = ground.pole_for(@top, @zone.steps)
   proof raised_cells(self, step)
   proof a_steps_pole(self, step, ground, pole)
   pole

@@ -9,10 +9,11 @@ import ./rays { Direction, Octant }
 import ./sight { Offset, Ring, part_bits }
 import ./view { View }
 
-type Line = Int where 0 <= it < grid.max_side
+// A column's or a row's number.
+type CellIndex = Int where 0 <= it < grid.max_side
 
 // The map's columns or rows, going one way from the mast's. There are `room` more of them.
-pub data Axis { origin: Line, step: Int where -1 <= it <= 1, room: Line }
+pub data Axis { origin: CellIndex, step: Int where -1 <= it <= 1, room: CellIndex }
 
 inline fn Axis.of(view: View, east: Int, south: Int) -> Axis {
   origin = if east == 0 { view.origin.row } else { view.origin.column }
@@ -25,7 +26,7 @@ spec fn Axis.is_of(self, view: View, east: Int, south: Int) -> Bool {
     and @room == view.room(east, south)
 }
 
-inline fn Axis.line(self, cells: Size) -> Int { @origin + @step * min(cells, @room) }
+inline fn Axis.index(self, cells: Size) -> Int { @origin + @step * min(cells, @room) }
 
 // Add this to a distance along the axis, and tiles of every size begin at multiples of their sides.
 pub inline fn Axis.tile_shift(self) -> Size {
@@ -55,7 +56,7 @@ inline fn Frame.cell(self, ring: Ring, across: Size) -> Cell {
   claim result.column == max(min(@land().column(ring, across), @view.map.columns - 1), 0)
   claim result.row == max(min(@land().row(ring, across), @view.map.rows - 1), 0)
 
-  (out, aside) = (@out.line(ring), @across.line(across))
+  (out, aside) = (@out.index(ring), @across.index(across))
   if @octant.out_east == 0 {
     Cell { column: aside, row: out }
   } else {

@@ -74,13 +74,13 @@ pub proof fn a_narrower_zone_has_no_more_room(wide: Fresnel, radio: Radio, step:
   )
 }
 
-pub proof fn room_grows_toward_the_middle(link: Fresnel, step: Int, inner: Int) {
-  require link.steps > 0, link.distance >= 0
-  require step <= inner <= link.steps / 2 or link.steps / 2 <= inner <= step
-  claim link.room(step) <= link.room(inner)
+pub proof fn room_grows_toward_the_middle(zone: Fresnel, step: Int, inner: Int) {
+  require zone.steps > 0, zone.distance >= 0
+  require step <= inner <= zone.steps / 2 or zone.steps / 2 <= inner <= step
+  claim zone.room(step) <= zone.room(inner)
 
-  prove step * (link.steps - step) <= inner * (link.steps - inner)
+  prove step * (zone.steps - step) <= inner * (zone.steps - inner)
 
-  scale = link.radio.mhz * 1_000_000 * 100 * link.steps * link.steps
-  a_smaller_fraction_has_no_larger_root(link.spread(step), scale, link.spread(inner), scale)
+  scale = zone.radio.mhz * 1_000_000 * 100 * zone.steps * zone.steps
+  a_smaller_fraction_has_no_larger_root(zone.spread(step), scale, zone.spread(inner), scale)
 }

@@ -6,35 +6,37 @@ import ./coverage { Shade }
 import ./outlook { Outlook, cell_under }
 import ./sight { Offset, Slope, parts }
 
-// A slope, however a band stores it.
-pub spec data Line { rise: Int, run: Int, ring: Int }
+// The line from the antenna that a slope stands for, however a band stores it.
+pub spec data Sightline { rise: Int, run: Int, ring: Int }
 
-pub spec fn Line.of(slope: Slope) -> Line {
-  Line { rise: slope.rise, run: slope.run, ring: slope.ring }
+pub spec fn Sightline.of(slope: Slope) -> Sightline {
+  Sightline { rise: slope.rise, run: slope.run, ring: slope.ring }
 }
 
-pub spec fn Line.to(rise: Int, ring: Int) -> Line { Line { rise, run: ring, ring } }
+pub spec fn Sightline.to(rise: Int, ring: Int) -> Sightline { Sightline { rise, run: ring, ring } }
 
-pub spec fn Line.is_below(self, other: Line) -> Bool {
+pub spec fn Sightline.is_below(self, other: Sightline) -> Bool {
   opaque
 
   @rise * other.run < other.rise * @run
 }
 
-pub spec fn Line.past(self, ground: Line) -> Line {
+pub spec fn Sightline.past(self, ground: Sightline) -> Sightline {
   if @is_below(ground) { ground } else { self }
 }
 
 // Whether a point that's this high in this ring is below the line.
-pub spec fn Line.hides(self, top: Int, ring: Int) -> Bool {
-  Line.to(top * parts, ring).is_below(self)
+pub spec fn Sightline.hides(self, top: Int, ring: Int) -> Bool {
+  Sightline.to(top * parts, ring).is_below(self)
 }
 
 // Whether it's on the line, or below it.
-pub spec fn Line.is_over(self, top: Int, ring: Int) -> Bool { top * parts * @run <= @rise * ring }
+pub spec fn Sightline.is_over(self, top: Int, ring: Int) -> Bool {
+  top * parts * @run <= @rise * ring
+}
 
 // The shade of a cell whose ground is this high, behind the line.
-pub spec fn Line.shade(self, ground: Int, ring: Int, house: House) -> Shade {
+pub spec fn Sightline.shade(self, ground: Int, ring: Int, house: House) -> Shade {
   if not @hides(ground + house.height, ring) { return :in_sight }
   if not @hides(ground + house.height + house.max_pole, ring) { :needs_pole } else { :blocked }
 }
@@ -59,17 +61,31 @@ pub spec fn Beside.highest(self) -> Int {
 }
 
 // The lines to the ground in a ring, and to each crossing that there may be before the next.
-pub spec data Lines { here: Line, facing: Line, leading: Line, side: Line, corner: Line }
+pub spec data Sightlines {
+  here: Sightline,
+  facing: Sightline,
+  leading: Sightline,
+  side: Sightline,
+  corner: Sightline,
+}
 
-pub spec fn Beside.lines(self, ray: Int, ring: Int) -> Lines {
+pub spec fn Beside.lines(self, ray: Int, ring: Int) -> Sightlines {
   (cell, start) = (cell_under(ray, ring), ray * ring % parts)
   end = start + ray
-  Lines {
-    here: Line.to(@near.0 * (parts - start) + @near.1 * start, ring),
-    facing: Line { rise: @near.1 * end + @far.0 * (parts - start), run: ring + cell + 1, ring },
-    leading: Line { rise: @near.0 * (parts - end) + @far.1 * start, run: ring - cell, ring },
-    side: Line { rise: @near.1 * (end - parts) + @far.1 * (parts - start), run: cell + 1, ring },
-    corner: Line {
+  Sightlines {
+    here: Sightline.to(@near.0 * (parts - start) + @near.1 * start, ring),
+    facing: Sightline {
+      rise: @near.1 * end + @far.0 * (parts - start),
+      run: ring + cell + 1,
+      ring,
+    },
+    leading: Sightline { rise: @near.0 * (parts - end) + @far.1 * start, run: ring - cell, ring },
+    side: Sightline {
+      rise: @near.1 * (end - parts) + @far.1 * (parts - start),
+      run: cell + 1,
+      ring,
+    },
+    corner: Sightline {
       rise: @near.2 * (end - parts) + @far.1 * (2 * parts - start),
       run: ring + cell + 2,
       ring,
@@ -78,7 +94,7 @@ pub spec fn Beside.lines(self, ray: Int, ring: Int) -> Lines {
 }
 
 // What both bands work out, each in its own way.
-pub spec fn Beside.steepest(self, ray: Int, ring: Int) -> Line {
+pub spec fn Beside.steepest(self, ray: Int, ring: Int) -> Sightline {
   opaque
 
   claim result.ring == ring
@@ -92,12 +108,12 @@ pub spec fn Beside.steepest(self, ray: Int, ring: Int) -> Line {
 }
 
 // The line to the steepest ground that a ray meets in a ring, or on its way to the next.
-pub spec fn to_ground(land: Outlook, ray: Int, ring: Int) -> Line {
+pub spec fn to_ground(land: Outlook, ray: Int, ring: Int) -> Sightline {
   Beside.ray(land, ray, ring).steepest(ray, ring)
 }
 
 // A line that's under both cells of the first ring stands for the open sky.
-pub spec fn is_sky(land: Outlook, line: Line) -> Bool {
+pub spec fn is_sky(land: Outlook, line: Sightline) -> Bool {
   line.run == 1
     and line.ring == 1
     and line.rise <= min(land.ground(1, 0), land.ground(1, 1)) * parts
@@ -105,7 +121,7 @@ pub spec fn is_sky(land: Outlook, line: Line) -> Bool {
 
 // No ground on the ray before ring `crossed` is above the line, and unless it's the sky, it touches
 // some before ring `known`. The two only differ while a new ray is catching up.
-pub spec fn is_horizon(land: Outlook, ray: Int, line: Line, crossed: Int, known: Int) -> Bool {
+pub spec fn is_horizon(land: Outlook, ray: Int, line: Sightline, crossed: Int, known: Int) -> Bool {
   opaque
 
   claim if result { line.run >= 1 and 1 <= line.ring < max(known, 2) }
@@ -120,7 +136,7 @@ pub spec fn is_horizon(land: Outlook, ray: Int, line: Line, crossed: Int, known:
 pub spec fn is_shadow(
   land: Outlook,
   ray: Int,
-  line: Line,
+  line: Sightline,
   near: Int,
   far: Int,
   margin: Int,
@@ -134,14 +150,14 @@ pub spec fn is_shadow(
 }
 
 pub proof fn horizons_agree(slope: Slope, ground: Slope) {
-  claim Line.of(slope.past(ground)) == Line.of(slope).past(Line.of(ground))
+  claim Sightline.of(slope.past(ground)) == Sightline.of(slope).past(Sightline.of(ground))
 }
 
-pub proof fn lower_is_hidden_too(line: Line, top: Int, lower: Int, ring: Int) {
+pub proof fn lower_is_hidden_too(line: Sightline, top: Int, lower: Int, ring: Int) {
   claim if line.run > 0 and lower <= top and line.hides(top, ring) { line.hides(lower, ring) }
 }
 
-pub proof fn crossing_a_ring(land: Outlook, ray: Int, line: Line, ring: Int, known: Int) {
+pub proof fn crossing_a_ring(land: Outlook, ray: Int, line: Sightline, ring: Int, known: Int) {
   require ray >= 0, ring >= 1, is_horizon(land, ray, line, ring, max(known, ring))
 
   spec ground = to_ground(land, ray, ring)
@@ -152,7 +168,7 @@ pub proof fn crossing_a_ring(land: Outlook, ray: Int, line: Line, ring: Int, kno
 pub proof fn passing_over_shadow(
   land: Outlook,
   ray: Int,
-  line: Line,
+  line: Sightline,
   near: Int,
   far: Int,
   margin: Int,
@@ -181,7 +197,7 @@ pub spec fn is_above_ground(land: Outlook, ring: Int, top: Int) -> Bool {
 }
 
 // A point clears all the ground on its ray just when it clears the ray's horizon.
-pub proof fn the_horizon_decides(land: Outlook, ray: Int, line: Line, ring: Int, top: Int) {
+pub proof fn the_horizon_decides(land: Outlook, ray: Int, line: Sightline, ring: Int, top: Int) {
   require 0 <= ray <= parts,
     ring >= 1,
     is_above_ground(land, ring, top),

@@ -18,24 +18,24 @@ import ./sweep { sweep }
 import ./view { View }
 import ./wedge { Target, Wedge }
 
-// `poles` has each target's `link` and the pole that it needs, and there's a patch for each
+// `poles` has each target's `link_index` and the pole that it needs, and there's a patch for each
 // picture.
 pub data Findings { poles: List<(Size, Size)>, patches: ByPicture<Patch> }
 
 // Each target has a pole, and each pole is the right one for a target.
 pub spec fn are_poles_for(land: Outlook, targets: [Target], poles: [(Size, Size)]) -> Bool {
   (every found in poles { is_right(land, targets, found.0, found.1) })
-    and every target in targets { has_pole(poles, target.link) }
+    and every target in targets { has_pole(poles, target.link_index) }
 }
 
-pub spec fn is_right(land: Outlook, targets: [Target], link: Int, pole: Int) -> Bool {
+pub spec fn is_right(land: Outlook, targets: [Target], link_index: Int, pole: Int) -> Bool {
   any target in targets {
-    target.link == link and land.is_pole(target.ray, target.ring, target.top, pole)
+    target.link_index == link_index and land.is_pole(target.ray, target.ring, target.top, pole)
   }
 }
 
-pub spec fn has_pole(poles: [(Size, Size)], link: Int) -> Bool {
-  any found in poles { found.0 == link }
+pub spec fn has_pole(poles: [(Size, Size)], link_index: Int) -> Bool {
+  any found in poles { found.0 == link_index }
 }
 
 pub fn judge(view: View, wedge: Wedge, house: House, samples: ByPicture<Samples>) -> Findings {

@@ -31,7 +31,7 @@ test "the narrow band agrees with the wide one, out to its last ring" {
   targets = List.filled_by(1000, i => {
     (ring, across) = (length - 1000 + i, 1 + i % 19)
     Target {
-      link: i,
+      link_index: i,
       ring,
       ray: rays.owner(ring, across),
       top: Frame.new(view, octant).ground(ring, across),
@@ -63,7 +63,7 @@ test "skimming agrees with sweeping, in any wedge" (
     across = rng.below(view.cells_in_view(octant, ring))
     if not (0 < across < ring) { continue }
     top = Frame.new(view, octant).ground(ring, across)
-    targets.push(Target { link: targets.size, ring, ray: rays.owner(ring, across), top })
+    targets.push(Target { link_index: targets.size, ring, ray: rays.owner(ring, across), top })
   }
 
   (own, share) = (Lattice.of(view.window, 300), Lattice.of(view.window, 70))

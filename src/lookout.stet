@@ -9,7 +9,7 @@ import ./band { House, shade_of }
 import ./coverage { Shade, ShadeCode }
 import ./frame as frames { Frame, is_under }
 import ./grid
-import ./horizon { Beside, Line, is_horizon, to_ground }
+import ./horizon { Beside, Sightline, is_horizon, to_ground }
 import ./legs { Leg }
 import ./outlook { Outlook }
 import ./rays { Across, Direction }
@@ -50,9 +50,9 @@ pub inline fn Lookout.pole(edit self, ray: Direction, ring: Ring, top: Offset) -
   if @clears_ceiling(ray, ring, top) { return 0 }
   slope = @horizon_before(ray, ring)
   pole = slope.pole_for(top, ring)
-  proof horizon.the_horizon_decides(@frame.land(), ray, Line.of(slope), ring, top + pole)
+  proof horizon.the_horizon_decides(@frame.land(), ray, Sightline.of(slope), ring, top + pole)
   proof if pole > 0 {
-    horizon.the_horizon_decides(@frame.land(), ray, Line.of(slope), ring, top + pole - 1)
+    horizon.the_horizon_decides(@frame.land(), ray, Sightline.of(slope), ring, top + pole - 1)
   }
 
   pole
@@ -68,8 +68,8 @@ pub inline fn Lookout.shade(edit self, ring: Ring, across: Across, house: House)
   if @clears_ceiling(ray, ring, roof) { return :in_sight }
   if @is_hidden_already(ray, ring, dish) { return :blocked }
   slope = @horizon_before(ray, ring)
-  proof horizon.the_horizon_decides(@frame.land(), ray, Line.of(slope), ring, roof)
-  proof horizon.the_horizon_decides(@frame.land(), ray, Line.of(slope), ring, dish)
+  proof horizon.the_horizon_decides(@frame.land(), ray, Sightline.of(slope), ring, roof)
+  proof horizon.the_horizon_decides(@frame.land(), ray, Sightline.of(slope), ring, dish)
   shade_of(slope, ground, ring, house)
 }
 
@@ -105,7 +105,7 @@ inline fn Lookout.clears_ceiling(edit self, ray: Direction, ring: Ring, top: Off
   proof a_point_over_a_ceiling_sees(
     @frame.land(),
     ray,
-    Line.of(ceiling.slope),
+    Sightline.of(ceiling.slope),
     ceiling.end,
     ring,
     top,
@@ -120,7 +120,15 @@ inline fn Lookout.is_hidden_already(self, ray: Direction, ring: Ring, top: Offse
     if result and lower <= top { not @frame.land().sees(ray, ring, lower) }
   } by {
     known = @horizons[@fan.position(ray)]
-    an_earlier_horizon_hides(@frame.land(), ray, Line.of(known.slope), known.end, ring, top, lower)
+    an_earlier_horizon_hides(
+      @frame.land(),
+      ray,
+      Sightline.of(known.slope),
+      known.end,
+      ring,
+      top,
+      lower,
+    )
   }
 
   so_far = @horizons[@fan.position_of(ray)]
@@ -129,15 +137,15 @@ inline fn Lookout.is_hidden_already(self, ray: Direction, ring: Ring, top: Offse
 
 fn Lookout.horizon_before(edit self, ray: Direction, ring: Ring) -> Slope {
   proved require @fan.has(ray)
-  claim is_horizon(@frame.land(), ray, Line.of(result), ring, ring)
+  claim is_horizon(@frame.land(), ray, Sightline.of(result), ring, ring)
 
   position = @fan.position_of(ray)
   so_far = @horizons[position]
   if so_far.end == ring { return so_far.slope }
   leg = Leg { near: so_far.end, far: ring - 1 }
-  proof a_horizon_tops_its_ground(@frame.land(), ray, Line.of(so_far.slope), so_far.end, ring)
+  proof a_horizon_tops_its_ground(@frame.land(), ray, Sightline.of(so_far.slope), so_far.end, ring)
   slope = past_leg(@frame, ray, so_far.slope, leg, ceiling_of(@frame, leg, ray, ray), ring)
-  proof adding_a_leg(@frame.land(), ray, Line.of(so_far.slope), Line.of(slope), leg)
+  proof adding_a_leg(@frame.land(), ray, Sightline.of(so_far.slope), Sightline.of(slope), leg)
   @horizons[position] = SoFar { slope, end: ring }
   slope
 }
@@ -155,7 +163,9 @@ fn raised(frame: Frame, fan: Fan, beam: Size, before: SoFar, ring: Ring) -> SoFa
     added =
       ceiling_of(frame, Leg { near: ceiling.end, far: end - 1 }, fan.ray(from), fan.ray(to - 1))
     slope = ceiling.slope.past(added)
-    prove every i in from..to { tops(frame.land(), fan.direction(i), Line.of(slope), 1, end) } by {
+    prove every i in from..to {
+      tops(frame.land(), fan.direction(i), Sightline.of(slope), 1, end)
+    } by {
       joining_ceilings(frame.land(), fan.direction(i), ceiling.slope, added, ceiling.end, end)
     }
 
@@ -168,15 +178,15 @@ fn raised(frame: Frame, fan: Fan, beam: Size, before: SoFar, ring: Ring) -> SoFa
 // No ground that these rays meet along the leg is steeper than this.
 inline fn ceiling_of(frame: Frame, leg: Leg, first: Direction, last: Direction) -> Slope {
   claim every ray in first..last + 1 {
-    tops(frame.land(), ray, Line.of(result), leg.near, leg.far + 1)
+    tops(frame.land(), ray, Sightline.of(result), leg.near, leg.far + 1)
   }
 
   (_, top) = frame.peak(leg, first, last)
   slope = Slope.to(top * parts, leg.steepest_ring(top))
   prove every ray in first..last + 1 {
-    tops(frame.land(), ray, Line.of(slope), leg.near, leg.far + 1)
+    tops(frame.land(), ray, Sightline.of(slope), leg.near, leg.far + 1)
   } by {
-    a_peak_gives_a_ceiling(frame.land(), ray, Line.of(slope), leg, top)
+    a_peak_gives_a_ceiling(frame.land(), ray, Sightline.of(slope), leg, top)
   }
 
   slope
@@ -194,9 +204,17 @@ fn past_leg(
   known: Ring,
 ) -> Slope {
   spec land = frame.land()
-  proved require tops(land, ray, Line.of(ceiling), leg.near, leg.far + 1)
-  proved require is_horizon(land, ray, Line.of(before), 1, known), leg.far < known
-  claim has_crossed(land, ray, Line.of(before), Line.of(result), leg.near, leg.far + 1, known)
+  proved require tops(land, ray, Sightline.of(ceiling), leg.near, leg.far + 1)
+  proved require is_horizon(land, ray, Sightline.of(before), 1, known), leg.far < known
+  claim has_crossed(
+    land,
+    ray,
+    Sightline.of(before),
+    Sightline.of(result),
+    leg.near,
+    leg.far + 1,
+    known,
+  )
 
   if not before.is_below(ceiling) { return before }
 
@@ -209,25 +227,33 @@ fn past_leg(
   proof a_steeper_line_tops_too(
     land,
     ray,
-    Line.of(between),
-    Line.of(after),
+    Sightline.of(between),
+    Sightline.of(after),
     first.0.near,
     first.0.far + 1,
   )
-  proof slopes_are_in_order(Line.of(before), Line.of(between), Line.of(after))
+  proof slopes_are_in_order(Sightline.of(before), Sightline.of(between), Sightline.of(after))
   after
 }
 
 fn past_ground(frame: Frame, ray: Direction, before: Slope, leg: Leg, known: Ring) -> Slope {
   spec land = frame.land()
-  proved require is_horizon(land, ray, Line.of(before), 1, known), leg.far < known
-  claim has_crossed(land, ray, Line.of(before), Line.of(result), leg.near, leg.far + 1, known)
+  proved require is_horizon(land, ray, Sightline.of(before), 1, known), leg.far < known
+  claim has_crossed(
+    land,
+    ray,
+    Sightline.of(before),
+    Sightline.of(result),
+    leg.near,
+    leg.far + 1,
+    known,
+  )
 
   var slope = before
   for ring in leg.near..leg.far + 1 {
     (near, far) = frame.beside(ray, ring)
     ground = sight.steepest(near, far, ray, ring)
-    proof adding_a_ring(land, ray, Line.of(before), slope, ground, leg.near, ring, known)
+    proof adding_a_ring(land, ray, Sightline.of(before), slope, ground, leg.near, ring, known)
     slope = slope.past(ground)
   }
 

@@ -7,7 +7,7 @@ import ./band { Band, House, group_rays, max_rays }
 import ./coverage { ShadeCode }
 import ./frame { Frame }
 import ./heights { Heights, line_cells }
-import ./horizon { Beside, Line }
+import ./horizon { Beside, Sightline }
 import ./legs { Stretch }
 import ./outlook { Outlook, cell_under, fall }
 import ./peaks { tile_side }
@@ -93,7 +93,7 @@ inline fn in_each_lane(horizon: u64) -> [u64; 8] {
 pub NarrowBand is Band {
   Horizon = u64
 
-  spec fn line(packed: u64) -> Line { line_of(packed) }
+  spec fn line(packed: u64) -> Sightline { line_of(packed) }
   spec fn grain() -> Int { 1 << coarse_bits }
   spec fn lowest() -> Int { -max_offset }
 

@@ -34,7 +34,7 @@ pub spec fn Outlook.toward(self, cell: Cell, radio: Radio?) -> Outlook {
 }
 
 pub spec fn Outlook.room(self, ring: Int) -> Int {
-  if @zone is some(link) { link.room(ring) } else { 0 }
+  if @zone is some(rule) { rule.room(ring) } else { 0 }
 }
 
 // In centimetres: the distance squared, over the diameter of an earth of 4/3 the true radius.
@@ -171,9 +171,9 @@ pub spec fn Outlook.is_last_stop(self, ray: Int, step: Int, ring: Int, top: Int)
 pub spec fn Outlook.is_obstacle_at(self, spot: Spot, pole: Int, metres: Int) -> Bool {
   (ring, across) = (@ring_of(spot.cell()), @across_of(spot.cell()))
   shorter = @offset(spot.top, ring, across) + pole - 1
-  @has(spot.cell()) and @zone is some(link) and any step in 1..ring {
+  @has(spot.cell()) and @zone is some(rule) and any step in 1..ring {
     @is_last_stop(rays.ray_of(ring, across), step, ring, shorter)
-      and metres == link.metres_from_roof(step)
+      and metres == rule.metres_from_roof(step)
   }
 }
 
@@ -356,8 +356,8 @@ proof fn narrowing_adds_no_room(
   claim narrow.room(step) <= wide.room(step)
   claim identical(narrow, Outlook { ..wide, zone: narrow.zone })
 
-  if wide.zone is some(link) and narrower is some(tuned) {
-    fresnel.a_narrower_zone_has_no_more_room(link, tuned, step)
+  if wide.zone is some(rule) and narrower is some(tuned) {
+    fresnel.a_narrower_zone_has_no_more_room(rule, tuned, step)
   }
 }
 

@@ -11,16 +11,16 @@ pub type Level = u8 where it < light_levels
 type Ground = i32 where -(1 << 22) <= it <= 1 << 22
 
 // A cell's light depends on the ground `reach` cells to its northwest and southeast. Those are
-// usually the cells that other pixels show, so `lines` keeps the last few rows that were read.
-pub type Relief { map: read Grid, lattice: read Lattice, reach: Size, lines: [Line; 3] }
+// usually the cells that other pixels show, so `recent` keeps the last few rows that were read.
+pub type Relief { map: read Grid, lattice: read Lattice, reach: Size, recent: [HeightRow; 3] }
 
 // A row's heights at every `reach` columns, from one before the lattice's first.
-type Line { row: Size? = none, ground: List<Ground> = [] }
+type HeightRow { row: Size? = none, ground: List<Ground> = [] }
 
 pub fn Relief.new(map: Grid, lattice: Lattice, reach: Size) -> Relief {
   from map, lattice
 
-  Relief { map, lattice, reach, lines: [Line {}, Line {}, Line {}] }
+  Relief { map, lattice, reach, recent: [HeightRow {}, HeightRow {}, HeightRow {}] }
 }
 
 // Finds the level of each cell in one of the lattice's rows.
@@ -30,7 +30,7 @@ pub fn Relief.light(edit self, y: Size, edit levels: [Level]) {
   @load(y % 3, north)
   @load((y + 2) % 3, south)
   run = F32(reach * map.cell_size) / 20_000.0  // Half of `reach`, in centimetres.
-  (northwest, southeast) = (@lines[y % 3].ground[..levels.size], @lines[(y + 2) % 3].ground[2..])
+  (northwest, southeast) = (@recent[y % 3].ground[..levels.size], @recent[(y + 2) % 3].ground[2..])
   light_row(northwest, southeast, run, edit levels)
 
   // The last column may be nearer than `reach` to the one before it.
@@ -41,12 +41,12 @@ pub fn Relief.light(edit self, y: Size, edit levels: [Level]) {
 }
 
 fn Relief.load(edit self, slot: Size, row: Size) {
-  edit line = @lines[slot]
-  if line.row == row { return }
-  line.row = row
-  line.ground.grow_to(@lattice.columns.size + 2, 0)
+  edit kept = @recent[slot]
+  if kept.row == row { return }
+  kept.row = row
+  kept.ground.grow_to(@lattice.columns.size + 2, 0)
   later = @map.ground[min(row + @reach * if @reach == 1 { 3 } else { 1 }, @map.rows - 1)].low[..]
-  read_spaced(@map.ground[row], later, @lattice.columns[0] - @reach, @reach, edit line.ground)
+  read_spaced(@map.ground[row], later, @lattice.columns[0] - @reach, @reach, edit kept.ground)
 }
 
 // Columns that are off the map have the height of the nearest that isn't. The same columns of

@@ -1,7 +1,7 @@
 // Lines of sight along one ray, in whole numbers. Heights here are measured up from the mast's
 // antenna, and distances in rings, each of which is one cell further out than the last.
 import ./grid
-import ./horizon { Beside, Line }
+import ./horizon { Beside, Sightline }
 import ./rays { Direction }
 
 // A ray passes between two cells, so the ground under it is kept in parts of a centimetre.
@@ -48,7 +48,7 @@ pub inline fn Slope.past(self, ground: Slope) -> Slope {
 // crossing's run is the number of its line, and its weights add up to how many parts of a line the
 // ray passes in a ring.
 pub inline fn steepest(near: [Offset; 3], far: [Offset; 2], ray: Direction, ring: Ring) -> Slope {
-  claim Line.of(result) == Beside.of(near, far).steepest(ray, ring)
+  claim Sightline.of(result) == Beside.of(near, far).steepest(ray, ring)
 
   // The ray is this many parts past those first cells.
   (cell, start) = ((ray * ring) >> part_bits, ray * ring % parts)

@@ -16,9 +16,10 @@ pub data Mast {
 }
 
 // A roof's cell, and its top in centimetres above sea level. There are many, so they're kept small.
-pub data Spot { column: Line, row: Line, top: Top }
+pub data Spot { column: CellIndex, row: CellIndex, top: Top }
 
-type Line = i32 where 0 <= it < grid.max_side
+// A column's or a row's number.
+type CellIndex = i32 where 0 <= it < grid.max_side
 type Top = i32 where -lengths.max_height <= it <= 2 * lengths.max_height
 
 pub inline fn Spot.cell(self) -> Cell { Cell { column: @column, row: @row } }

@@ -63,6 +63,6 @@ inline fn skim_targets(
 
   while wedge.targets.get(poles.size) is some(target) and target.ring == ring {
     proof a_fan_has_a_rings_rays(judge.fan, wedge.from, wedge.to, ring, target.ray)
-    poles.push((target.link, judge.pole(target.ray, ring, target.top)))
+    poles.push((target.link_index, judge.pole(target.ray, ring, target.top)))
   }
 }

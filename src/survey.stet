@@ -194,15 +194,15 @@ pub fn survey(
 fn find_targets(view: View, spots: [Spot]) -> List<List<Target>> {
   claim result.size == Octant.all.size
   claim every octant: Octant { are_targets_for(view, octant, spots, result[Int(octant)]) }
-  claim every link, spot in spots {
-    spot.cell() == view.origin or any list in result { has_link(list, link) }
+  claim every link_index, spot in spots {
+    spot.cell() == view.origin or any list in result { has_link(list, link_index) }
   }
 
   var targets = Octant.all.map(_ => List<Target>())
-  for link, spot in spots {
+  for link_index, spot in spots {
     // Nothing stands between a mast and its own cell.
     bearing = view.bearing(spot) else continue
-    target = Target { link, ring: bearing.ring, ray: bearing.ray, top: bearing.top }
+    target = Target { link_index, ring: bearing.ring, ray: bearing.ray, top: bearing.top }
     prove is_target_for(view, bearing.octant, spot, target)
     targets[Int(bearing.octant)].push(target)
   }
@@ -217,14 +217,17 @@ fn cut_wedges(view: View, spots: [Spot], max_work: Size) -> List<Wedge> {
     piece.is_in(view) and are_targets_for(view, piece.octant, spots, piece.targets)
   }
 
-  claim every link, spot in spots { spot.cell() == view.origin or is_swept(result, link) }
+  claim every link_index, spot in spots {
+    spot.cell() == view.origin or is_swept(result, link_index)
+  }
+
   claim every octant: Octant { is_covered(result, octant) }
 
   var targets = find_targets(view, spots), wedges = List<Wedge>()
   spec found = targets
   for number, octant in Octant.all {
     invariant every done in 0..number {
-      every target in found[done] { is_swept(wedges, target.link) }
+      every target in found[done] { is_swept(wedges, target.link_index) }
     }
 
     invariant every done: Octant {
@@ -233,7 +236,7 @@ fn cut_wedges(view: View, spots: [Spot], max_work: Size) -> List<Wedge> {
 
     proof targets_are_in_view(view, octant, spots, found[number])
     slices = wedge.divide(view, octant, targets[number].take(), max_work)
-    prove every target in found[number] { is_swept(slices, target.link) } by {
+    prove every target in found[number] { is_swept(slices, target.link_index) } by {
       prove wedge.has_ray(slices, target.ray)
     }
 
@@ -252,13 +255,13 @@ fn gather_poles(edit links: [Link], findings: [Findings], _view: View, _spots: [
   }
 
   for number, found in findings {
-    for at, (link, pole) in found.poles {
+    for at, (link_index, pole) in found.poles {
       invariant are_settled(_view, _spots, old links, links, findings, number)
       invariant every done in found.poles[..at] {
         is_pole_in(_view, _spots[done.0], links[done.0].pole)
       }
 
-      links[link].pole = pole
+      links[link_index].pole = pole
     }
   }
 }

@@ -14,7 +14,7 @@ import ./chart { Chart }
 import ./coverage { ByPicture, Patch, Picture, ShadeCode }
 import ./frame { Frame }
 import ./grid
-import ./horizon { Line, is_horizon, is_shadow }
+import ./horizon { Sightline, is_horizon, is_shadow }
 import ./judging { Findings, are_poles_for, has_pole, is_right }
 import ./legs { Stretch }
 import ./outlook { Outlook, cell_under }
@@ -287,7 +287,7 @@ simd fn Sweep.advance(
   proved require serves(fan, @frame.octant, _from, edge, stretch.far), @shading.can_add_to(patches)
   claim @shading.has_shaded(old patches, patches, _from, edge, stretch.near, stretch.far + 1)
   claim are_added(@land(), targets, old poles, poles)
-  claim every target in targets { has_pole(poles, target.link) }
+  claim every target in targets { has_pole(poles, target.link_index) }
   claim are_horizons<B>(@land(), horizons, fan, stretch.far + 1, stretch.far + 1)
 
   simd512.enable()
@@ -322,7 +322,7 @@ simd fn Sweep.advance(
     }
 
     invariant every target in targets {
-      is_lit(@lit, index, fan.position(target.ray)) or has_pole(poles, target.link)
+      is_lit(@lit, index, fan.position(target.ray)) or has_pole(poles, target.link_index)
     }
 
     span = @lit[index]
@@ -392,7 +392,7 @@ inline fn Sweep.advance_part(
   claim @shading.has_shaded(old patches, patches, part.first, end, stretch.near, stretch.far + 1)
   claim are_added(@land(), targets, old poles, poles)
   claim every target in targets {
-    if part.has(target.ray) { has_pole(poles, target.link) }
+    if part.has(target.ray) { has_pole(poles, target.link_index) }
   }
 
   claim are_horizons<B>(@land(), horizons, part, stretch.far + 1, stretch.far + 1)
@@ -478,7 +478,7 @@ inline fn Sweep.judge_in_shadow(
     every target in targets { fan.has(target.ray) }
   claim are_added(@land(), targets, old poles, poles)
   claim every target in targets {
-    is_lit(@lit, 0, fan.position(target.ray)) or has_pole(poles, target.link)
+    is_lit(@lit, 0, fan.position(target.ray)) or has_pole(poles, target.link_index)
   }
 
   for number, target in targets {
@@ -500,12 +500,13 @@ inline fn Sweep.judge(
   proved require targets.get(number) is some(one)
     and horizon.is_above_ground(@land(), one.ring, one.top)
     and is_horizon(@land(), one.ray, B.line(packed), one.ring, one.ring)
-  claim are_added(@land(), targets, old poles, poles) and has_pole(poles, targets[number].link)
+  claim are_added(@land(), targets, old poles, poles)
+    and has_pole(poles, targets[number].link_index)
 
   (target, slope) = (targets[number], B.unpack(packed))
   pole = slope.pole_for(target.top, target.ring)
   proof the_pole_over_the_horizon(@land(), target, slope, pole)
-  poles.push((target.link, pole))
+  poles.push((target.link_index, pole))
 }
 
 // Returns the horizons of a fan with twice the rays, once `reach`, the last ring that `fan` serves,

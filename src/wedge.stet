@@ -8,9 +8,9 @@ import ./rays { Boundary, Direction, Octant }
 import ./sight { Offset, Ring }
 import ./view { View }
 
-// `link` is a position among the roofs in range, and `top` is how far the roof is above the
-// antenna.
-pub data Target { link: Size, ring: Ring, ray: Direction, top: Offset }
+// `link_index` is the roof's position among a survey's links, and `top` is how far the roof is
+// above the antenna.
+pub data Target { link_index: Size, ring: Ring, ray: Direction, top: Offset }
 
 // The targets are in order of their rings, and the sweep ends with ring `depth`.
 pub data Wedge { octant: Octant, from: Boundary, to: Boundary, depth: Size, targets: List<Target> }

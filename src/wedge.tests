@@ -6,7 +6,7 @@ const one_cell = map_of(1, 10, [0])
 fn empty_view() -> View { View.new(one_cell, mast_at(one_cell, 0, 0, 0), :flat) }
 
 fn target_at(ring: Ring, across: rays.Across) -> Target {
-  Target { link: 0, ring, ray: rays.owner(ring, across), top: 0 }
+  Target { link_index: 0, ring, ray: rays.owner(ring, across), top: 0 }
 }
 
 test "only the crowded part of an octant is divided finely" {

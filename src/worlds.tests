@@ -7,13 +7,12 @@ import ./sites { Mast, Roof }
 
 pub const metre = 1_000_000
 
-// A generated height may be -9999 m, which marks a hole. With this fill, it reads back all the
-// same.
-pub const same_fill = -999_900
+// The height, in centimetres, that marks a hole in any map.
+pub const hole_mark = -999_900
 
 // Writes real ground for a map. At -9999 m, it needs a further digit so as not to be a hole.
 pub fn written(height: Int) -> Text {
-  if height == same_fill { return "-9999.004" }
+  if height == hole_mark { return "-9999.004" }
   "{if height < 0 { "-" } else { "" }}{lengths.metres(height.abs())}"
 }
 

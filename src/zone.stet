@@ -13,7 +13,7 @@ pub const usual_clearance = 60
 // `clearance` is how much of the zone's radius to keep clear.
 pub data Radio { mhz: Mhz, clearance: Percent }
 
-// The link to a roof that's this many steps from its mast, and this many centimetres on the level.
+// The zone for a roof that's this many steps from its mast, and this many centimetres on the level.
 // The square of a step's room is a fixed multiple of its steps from one end times those from the
 // other. `width` is that multiple, rounded up to `width_bits` places.
 pub type Zone { radio: Radio, pub readonly steps: Ring, distance: Size, width: Int where it >= 0 }
@@ -95,21 +95,21 @@ pub inline fn Zone.fits(self, step: Ring, gap: Int) -> Bool {
   (gap >= 0) & ((tried * tried) << width_bits >= @width * (step * (@steps - step)))
 }
 
-proof fn the_width_bounds_the_room(link: Zone, step: Size, room: Size) {
-  require step <= link.steps
+proof fn the_width_bounds_the_room(zone: Zone, step: Size, room: Size) {
+  require step <= zone.steps
 
-  spec spread = step * (link.steps - step)
-  spec squared = link.width * spread
-  claim if (room * room) << width_bits >= squared { link.rule().room(step) <= room }
+  spec spread = step * (zone.steps - step)
+  spec squared = zone.width * spread
+  claim if (room * room) << width_bits >= squared { zone.rule().room(step) <= room }
   claim if room > 0 and spread > 0 and ((room - 1) * (room - 1)) << width_bits <= squared - spread {
-    link.rule().room(step) >= room
+    zone.rule().room(step) >= room
   }
 
-  numerator = link.radio.clearance * link.radio.clearance * light_speed * link.distance
-  denominator = link.radio.mhz * 100_000_000 * (link.steps * link.steps)
-  a_root_is_between(numerator, denominator, link.width, spread, room)
+  numerator = zone.radio.clearance * zone.radio.clearance * light_speed * zone.distance
+  denominator = zone.radio.mhz * 100_000_000 * (zone.steps * zone.steps)
+  a_root_is_between(numerator, denominator, zone.width, spread, room)
   if room > 0 {
-    a_root_is_between(numerator, denominator, link.width, spread, room - 1)
+    a_root_is_between(numerator, denominator, zone.width, spread, room - 1)
   }
 }
 

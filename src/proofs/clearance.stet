@@ -2,10 +2,10 @@
 part of clearance
 
 spec fn Course.bare_land(self) -> Outlook { @frame.land() }
-spec fn Course.land(self) -> Outlook { Outlook { ..@bare_land(), zone: @link.rule() } }
+spec fn Course.land(self) -> Outlook { Outlook { ..@bare_land(), zone: @zone.rule() } }
 
 spec fn Course.clears(self, step: Int, pole: Int) -> Bool {
-  @land().clears(@ray, step, @link.steps, @top + pole)
+  @land().clears(@ray, step, @zone.steps, @top + pole)
 }
 
 // The pole clears every step before `end`. Its own step is the last of them that would stop a
@@ -41,20 +41,20 @@ spec fn Course.has_crossed(self, before: Need, after: Need, from: Int, end: Int)
     and after.is_at_least(before)
     and (after == before
       or (after.step is some(step)
-        and step < @link.steps
+        and step < @zone.steps
         and after.pole > 0
         and not @clears(step, after.pole - 1)))
 }
 
 spec fn Course.is_lead(self, lead: Lead) -> Bool {
-  lead.leg.far < @link.steps
+  lead.leg.far < @zone.steps
     and is_peak(@bare_land(), lead.leg, @ray, @ray, lead.peak)
     and every step in lead.leg.near..lead.leg.far + 1 { @clears(step, lead.enough) }
 }
 
 // A line with this tilt is nowhere above the one to the pole.
 spec fn Course.is_tilt(self, tilt: Int, pole: Int) -> Bool {
-  tilt * @link.steps <= (@top + pole) << tilt_bits
+  tilt * @zone.steps <= (@top + pole) << tilt_bits
 }
 
 // This covers the cells that a leg's steps use in the ring.
@@ -63,7 +63,7 @@ spec fn Course.is_ring_low(self, leg: Leg, ring: Int, tilt: Int) -> Bool {
 
   every across in cell_under(@ray, max(ring - 1, leg.near))
       ..cell_under(@ray, min(ring, leg.far)) + 3 {
-    @bare_land().ground(ring, across) + @link.rule().room(ring) <= (tilt * ring) >> tilt_bits
+    @bare_land().ground(ring, across) + @zone.rule().room(ring) <= (tilt * ring) >> tilt_bits
   }
 }
 
@@ -71,7 +71,7 @@ spec fn Course.leads_to(self, spot: Spot, radio: Radio?) -> Bool {
   land = @bare_land()
   (ring, across) = (land.ring_of(spot.cell()), land.across_of(spot.cell()))
   land.has(spot.cell())
-    and @link.steps == ring
+    and @zone.steps == ring
     and @ray == rays.ray_of(ring, across)
     and @top == land.offset(spot.top, ring, across)
     and identical(@land(), land.toward(spot.cell(), radio))
@@ -88,7 +88,7 @@ proof fn a_course_leads_to_its_roof(
 
   require land.has(spot.cell())
   require ring == land.ring_of(spot.cell()), across == land.across_of(spot.cell())
-  require course.link.rule() == fresnel.Fresnel.of(radio, ring, across, land.map.cell_size)
+  require course.zone.rule() == fresnel.Fresnel.of(radio, ring, across, land.map.cell_size)
   require course.ray == rays.ray_of(ring, across), course.top == land.offset(spot.top, ring, across)
 
   claim course.leads_to(spot, radio)
@@ -111,8 +111,8 @@ proof fn a_ring_is_under_its_peak(course: Course, lead: Lead, ring: Int, first: 
 
 proof fn raised_cells(course: Course, step: Int) {
   spec bare = Beside.ray(course.bare_land(), course.ray, step)
-  spec room = course.link.rule().room(step)
-  spec next = course.link.rule().room(step + 1)
+  spec room = course.zone.rule().room(step)
+  spec next = course.zone.rule().room(step + 1)
   claim Beside.ray(course.land(), course.ray, step) == Beside {
     near: (bare.near.0 + room, bare.near.1 + room, bare.near.2 + room),
     far: (bare.far.0 + next, bare.far.1 + next),
@@ -120,11 +120,11 @@ proof fn raised_cells(course: Course, step: Int) {
 }
 
 proof fn a_taller_pole_clears_too(course: Course, step: Int, pole: Int, taller: Int) {
-  require 1 <= step < course.link.steps
+  require 1 <= step < course.zone.steps
   claim if pole <= taller and course.clears(step, pole) { course.clears(step, taller) }
 
   if pole <= taller and course.clears(step, pole) {
-    (ring, top) = (course.link.steps, course.top)
+    (ring, top) = (course.zone.steps, course.top)
     outlook.raising_keeps_clear(course.land(), 0, course.ray, step, ring, top + pole, top + taller)
   }
 }
@@ -132,7 +132,7 @@ proof fn a_taller_pole_clears_too(course: Course, step: Int, pole: Int, taller: 
 // With their room, no cell is higher than `height` at the step, or than `next` at the one after.
 proof fn low_ground_is_cleared(course: Course, step: Int, pole: Int, height: Int, next: Int) {
   spec top = course.top + pole
-  spec steps = course.link.steps
+  spec steps = course.zone.steps
   spec beside = Beside.ray(course.land(), course.ray, step)
 
   require step >= 1, height * steps <= top * step, next * steps <= top * (step + 1)
@@ -143,7 +143,7 @@ proof fn low_ground_is_cleared(course: Course, step: Int, pole: Int, height: Int
 
   horizon.low_cells_raise_nothing(
     beside,
-    Line.to(top * parts, steps),
+    Sightline.to(top * parts, steps),
     course.ray,
     step,
     height,
@@ -156,8 +156,8 @@ proof fn a_low_leg_is_cleared(course: Course, leg: Leg, top: Int, room: Int, pol
   spec height = top + room
 
   require is_under(course.bare_land(), course.ray, leg, top)
-  require every step in leg.near..leg.far + 2 { course.link.rule().room(step) <= room }
-  require height * course.link.steps
+  require every step in leg.near..leg.far + 2 { course.zone.rule().room(step) <= room }
+  require height * course.zone.steps
     <= (course.top + pole) * (if height > 0 { leg.near } else { leg.far + 1 })
 
   claim every step in leg.near..leg.far + 1 { course.clears(step, pole) } by {
@@ -180,13 +180,13 @@ proof fn low_rings_are_cleared(course: Course, leg: Leg, step: Int, tilt: Int, p
 
 proof fn a_tilt_is_under_its_line(course: Course, tilt: Int, pole: Int, step: Int) {
   require course.is_tilt(tilt, pole), step >= 0
-  claim ((tilt * step) >> tilt_bits) * course.link.steps <= (course.top + pole) * step
+  claim ((tilt * step) >> tilt_bits) * course.zone.steps <= (course.top + pole) * step
 }
 
 proof fn a_steps_pole(course: Course, step: Int, ground: Slope, pole: Size) {
-  spec ring = course.link.steps
+  spec ring = course.zone.steps
 
-  require step >= 1, Line.of(ground) == horizon.to_ground(course.land(), course.ray, step)
+  require step >= 1, Sightline.of(ground) == horizon.to_ground(course.land(), course.ray, step)
   require sight.clears((course.top + pole) * parts, ring, ground)
   require pole == 0 or not sight.clears((course.top + pole - 1) * parts, ring, ground)
 
@@ -200,7 +200,7 @@ proof fn crossed_steps_stay_clear(course: Course, before: Need, after: Need, fro
   require course.are_allowed(before, from, end),
     after.is_at_least(before),
     from >= 1,
-    end <= course.link.steps
+    end <= course.zone.steps
   claim every step in from..end { course.clears(step, after.allows(step)) } by {
     a_taller_pole_clears_too(course, step, before.allows(step), after.allows(step))
   }
@@ -218,12 +218,12 @@ proof fn the_last_need_is_the_roofs(
 
   require course.frame.view.is_from(mast), course.leads_to(spot, mast.radio)
   require is_pole_for(map, mast.bare(), earth, spot, bare_pole)
-  require course.is_need(need, bare_pole, course.link.steps)
+  require course.is_need(need, bare_pole, course.zone.steps)
 
   claim is_pole_for(map, mast, earth, spot, need.pole) and bare_pole <= need.pole
   claim if need.step is some(step) {
     need.pole > 0
-      and course.land().is_obstacle_at(spot, need.pole, course.link.rule().metres_from_roof(step))
+      and course.land().is_obstacle_at(spot, need.pole, course.zone.rule().metres_from_roof(step))
   } else {
     need.pole == 0
   }
@@ -235,11 +235,11 @@ proof fn the_last_need_is_the_roofs(
     outlook.less_room_keeps_sight(course.bare_land(), mast.radio, none, spot, need.pole - 1)
   }
 
-  prove course.land().is_pole(course.ray, course.link.steps, course.top, need.pole)
+  prove course.land().is_pole(course.ray, course.zone.steps, course.top, need.pole)
   a_courses_pole_is_its_roofs(course, mast, spot, need.pole)
   if need.step is some(step) {
     prove course.land()
-      .is_last_stop(course.ray, step, course.link.steps, course.top + need.pole - 1)
+      .is_last_stop(course.ray, step, course.zone.steps, course.top + need.pole - 1)
   }
 }
 
@@ -249,9 +249,9 @@ proof fn a_bare_pole_is_the_shortest(course: Course, mast: Mast, spot: Spot, pol
   require course.frame.view.is_from(mast), course.leads_to(spot, mast.radio)
   require is_pole_for(land.map, mast.bare(), land.earth, spot, pole)
 
-  claim pole == 0 or not land.sees(course.ray, course.link.steps, course.top + pole - 1)
+  claim pole == 0 or not land.sees(course.ray, course.zone.steps, course.top + pole - 1)
 
-  (ring, cell) = (course.link.steps, spot.cell())
+  (ring, cell) = (course.zone.steps, spot.cell())
   prove every octant: Octant {
     if Outlook.of(land.map, mast.bare(), land.earth, octant)
         .toward(cell, none)
@@ -269,7 +269,7 @@ proof fn a_courses_pole_is_its_roofs(course: Course, mast: Mast, spot: Spot, pol
   spec land = course.land()
 
   require course.frame.view.is_from(mast), course.leads_to(spot, mast.radio)
-  require land.is_pole(course.ray, course.link.steps, course.top, pole)
+  require land.is_pole(course.ray, course.zone.steps, course.top, pole)
 
   claim is_pole_for(land.map, mast, land.earth, spot, pole)
 

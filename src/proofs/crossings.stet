@@ -2,7 +2,7 @@
 part of horizon
 
 // A point is below the steeper of two lines just when it's below either.
-proof fn either_line_hides(one: Line, other: Line, top: Int, ring: Int) {
+proof fn either_line_hides(one: Sightline, other: Sightline, top: Int, ring: Int) {
   require one.run >= 1, other.run >= 1, ring >= 1
   claim one.past(other).hides(top, ring) == (one.hides(top, ring) or other.hides(top, ring))
 }
@@ -25,11 +25,11 @@ proof fn four_lines_can_be_crossed(ray: Int, ring: Int, from: Int, to: Int) {
 }
 
 // The line to a crossing, whose distance is a whole number of parts.
-spec fn to_crossing(land: Outlook, ray: Int, ring: Int, from: Int, to: Int) -> Line {
+spec fn to_crossing(land: Outlook, ray: Int, ring: Int, from: Int, to: Int) -> Sightline {
   opaque
 
   (height, distance) = land.crossing(ray, ring, from, to)
-  Line { rise: height, run: distance / parts, ring }
+  Sightline { rise: height, run: distance / parts, ring }
 }
 
 proof fn a_crossing_has_a_line(
@@ -60,7 +60,7 @@ proof fn the_lines_are_the_crossings(land: Outlook, ray: Int, ring: Int) {
 
   spec cell = cell_under(ray, ring)
   spec lines = Beside.ray(land, ray, ring).lines(ray, ring)
-  claim lines.here == Line.to(land.rise(ray, ring), ring)
+  claim lines.here == Sightline.to(land.rise(ray, ring), ring)
   claim if is_crossed(ray, ring, 1, 0) {
     lines.facing == to_crossing(land, ray, ring, cell + 1, cell)
   }
@@ -140,7 +140,12 @@ proof fn any_line_hides(beside: Beside, ray: Int, nearer: Int, ring: Int, top: I
 }
 
 // A line that's over two cells in neighboring rings is over all the ground between them.
-proof fn between_low_cells(line: Line, ground: Line, heights: (Int, Int), weights: (Int, Int)) {
+proof fn between_low_cells(
+  line: Sightline,
+  ground: Sightline,
+  heights: (Int, Int),
+  weights: (Int, Int),
+) {
   require weights.0 >= 0, weights.1 >= 0
   require line.is_over(heights.0, ground.ring), line.is_over(heights.1, ground.ring + 1)
   require ground.rise == heights.0 * weights.0 + heights.1 * weights.1
@@ -151,7 +156,13 @@ proof fn between_low_cells(line: Line, ground: Line, heights: (Int, Int), weight
   prove heights.1 * parts * line.run * weights.1 <= line.rise * (ground.ring + 1) * weights.1
 }
 
-pub proof fn hidden_cells_raise_nothing(beside: Beside, line: Line, ray: Int, ring: Int, top: Int) {
+pub proof fn hidden_cells_raise_nothing(
+  beside: Beside,
+  line: Sightline,
+  ray: Int,
+  ring: Int,
+  top: Int,
+) {
   require ray >= 0, ring >= 1, line.run >= 1, beside.highest() <= top
   require line.hides(top, ring), line.hides(top, ring + 1)
   claim not line.is_below(beside.steepest(ray, ring))
@@ -162,7 +173,7 @@ pub proof fn hidden_cells_raise_nothing(beside: Beside, line: Line, ray: Int, ri
 // No cell is higher than `top` in the nearer ring, or than `next` in the further one.
 pub proof fn low_cells_raise_nothing(
   beside: Beside,
-  line: Line,
+  line: Sightline,
   ray: Int,
   ring: Int,
   top: Int,
@@ -191,7 +202,7 @@ pub proof fn low_cells_raise_nothing(
 }
 
 // The line to a height is steepest where it's nearest, or furthest if it's below the antenna.
-pub proof fn hidden_all_along(line: Line, top: Int, near: Int, far: Int, ring: Int) {
+pub proof fn hidden_all_along(line: Sightline, top: Int, near: Int, far: Int, ring: Int) {
   require 1 <= near <= ring <= far, line.run >= 1, line.hides(top, if top > 0 { near } else { far })
   claim line.hides(top, ring)
 }

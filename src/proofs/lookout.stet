@@ -2,7 +2,7 @@
 part of lookout
 
 // No ground that the ray meets from ring `from` until ring `end` is above the line.
-spec fn tops(land: Outlook, ray: Int, line: Line, from: Int, end: Int) -> Bool {
+spec fn tops(land: Outlook, ray: Int, line: Sightline, from: Int, end: Int) -> Bool {
   every ring in from..end { not line.is_below(to_ground(land, ray, ring)) }
 }
 
@@ -10,7 +10,7 @@ spec fn is_ceiling(land: Outlook, fan: Fan, beam: Int, ceiling: SoFar) -> Bool {
   opaque
 
   every i in beam * beam_rays..min((beam + 1) * beam_rays, fan.count) {
-    tops(land, fan.direction(i), Line.of(ceiling.slope), 1, ceiling.end)
+    tops(land, fan.direction(i), Sightline.of(ceiling.slope), 1, ceiling.end)
   }
 }
 
@@ -20,7 +20,7 @@ spec fn are_ceilings(land: Outlook, fan: Fan, ceilings: [SoFar]) -> Bool {
 
 spec fn are_horizons(land: Outlook, fan: Fan, horizons: [SoFar]) -> Bool {
   horizons.size == fan.count and every i, each in horizons {
-    is_horizon(land, fan.direction(i), Line.of(each.slope), each.end, each.end)
+    is_horizon(land, fan.direction(i), Sightline.of(each.slope), each.end, each.end)
   }
 }
 
@@ -28,8 +28,8 @@ spec fn are_horizons(land: Outlook, fan: Fan, horizons: [SoFar]) -> Bool {
 spec fn has_crossed(
   land: Outlook,
   ray: Int,
-  before: Line,
-  after: Line,
+  before: Sightline,
+  after: Sightline,
   from: Int,
   end: Int,
   known: Int,
@@ -39,7 +39,7 @@ spec fn has_crossed(
     and is_horizon(land, ray, after, 1, known)
 }
 
-proof fn slopes_are_in_order(low: Line, middle: Line, high: Line) {
+proof fn slopes_are_in_order(low: Sightline, middle: Sightline, high: Sightline) {
   require low.run >= 1, middle.run >= 1, high.run >= 1
   require not middle.is_below(low), not high.is_below(middle)
   claim not high.is_below(low)
@@ -48,8 +48,8 @@ proof fn slopes_are_in_order(low: Line, middle: Line, high: Line) {
 proof fn a_steeper_line_tops_too(
   land: Outlook,
   ray: Size,
-  line: Line,
-  steeper: Line,
+  line: Sightline,
+  steeper: Sightline,
   from: Ring,
   end: Int,
 ) {
@@ -60,9 +60,9 @@ proof fn a_steeper_line_tops_too(
   claim tops(land, ray, steeper, from, end)
 }
 
-proof fn a_peak_gives_a_ceiling(land: Outlook, ray: Size, line: Line, leg: Leg, top: Int) {
+proof fn a_peak_gives_a_ceiling(land: Outlook, ray: Size, line: Sightline, leg: Leg, top: Int) {
   require is_under(land, ray, leg, top),
-    line == Line.to(top * parts, if top > 0 { leg.near } else { leg.far + 1 })
+    line == Sightline.to(top * parts, if top > 0 { leg.near } else { leg.far + 1 })
   claim tops(land, ray, line, leg.near, leg.far + 1)
 
   prove every ring in leg.near..leg.far + 1 { not line.is_below(to_ground(land, ray, ring)) } by {
@@ -78,40 +78,41 @@ proof fn joining_ceilings(
   middle: Ring,
   end: Int,
 ) {
-  require tops(land, ray, Line.of(inner), 1, middle), tops(land, ray, Line.of(outer), middle, end)
+  require tops(land, ray, Sightline.of(inner), 1, middle),
+    tops(land, ray, Sightline.of(outer), middle, end)
 
-  spec line = Line.of(inner.past(outer))
+  spec line = Sightline.of(inner.past(outer))
   claim tops(land, ray, line, 1, end)
 
-  a_steeper_line_tops_too(land, ray, Line.of(inner), line, 1, middle)
-  a_steeper_line_tops_too(land, ray, Line.of(outer), line, middle, end)
+  a_steeper_line_tops_too(land, ray, Sightline.of(inner), line, 1, middle)
+  a_steeper_line_tops_too(land, ray, Sightline.of(outer), line, middle, end)
 }
 
 proof fn adding_a_ring(
   land: Outlook,
   ray: Size,
-  before: Line,
+  before: Sightline,
   slope: Slope,
   ground: Slope,
   from: Ring,
   ring: Ring,
   known: Int,
 ) {
-  require has_crossed(land, ray, before, Line.of(slope), from, ring, known), before.run >= 1
-  require Line.of(ground) == to_ground(land, ray, ring), ring < known
+  require has_crossed(land, ray, before, Sightline.of(slope), from, ring, known), before.run >= 1
+  require Sightline.of(ground) == to_ground(land, ray, ring), ring < known
 
-  spec after = Line.of(slope.past(ground))
+  spec after = Sightline.of(slope.past(ground))
   claim has_crossed(land, ray, before, after, from, ring + 1, known)
 
-  a_steeper_line_tops_too(land, ray, Line.of(slope), after, from, ring)
+  a_steeper_line_tops_too(land, ray, Sightline.of(slope), after, from, ring)
 }
 
-proof fn a_horizon_tops_its_ground(land: Outlook, ray: Int, line: Line, end: Int, later: Int) {
+proof fn a_horizon_tops_its_ground(land: Outlook, ray: Int, line: Sightline, end: Int, later: Int) {
   require is_horizon(land, ray, line, end, end), end <= later
   claim tops(land, ray, line, 1, end) and is_horizon(land, ray, line, 1, later)
 }
 
-proof fn adding_a_leg(land: Outlook, ray: Size, before: Line, after: Line, leg: Leg) {
+proof fn adding_a_leg(land: Outlook, ray: Size, before: Sightline, after: Sightline, leg: Leg) {
   require before.run >= 1, tops(land, ray, before, 1, leg.near)
   require has_crossed(land, ray, before, after, leg.near, leg.far + 1, leg.far + 1)
   claim is_horizon(land, ray, after, leg.far + 1, leg.far + 1)
@@ -120,7 +121,7 @@ proof fn adding_a_leg(land: Outlook, ray: Size, before: Line, after: Line, leg: 
 proof fn a_point_over_a_ceiling_sees(
   land: Outlook,
   ray: Direction,
-  line: Line,
+  line: Sightline,
   end: Int,
   ring: Ring,
   top: Int,
@@ -138,7 +139,7 @@ proof fn a_point_over_a_ceiling_sees(
 proof fn an_earlier_horizon_hides(
   land: Outlook,
   ray: Direction,
-  line: Line,
+  line: Sightline,
   end: Int,
   ring: Ring,
   top: Int,

@@ -1,11 +1,11 @@
 // Why coarser parts and halves of words give the same answers as whole numbers do.
 part of narrow_band
 
-spec fn line_of(packed: u64) -> Line {
-  Line { rise: rise_of(packed) << coarse_bits, run: run_of(packed), ring: ring_of(packed) }
+spec fn line_of(packed: u64) -> Sightline {
+  Sightline { rise: rise_of(packed) << coarse_bits, run: run_of(packed), ring: ring_of(packed) }
 }
 
-spec fn in_ring(packed: u64, ring: Int) -> Line { Line { ..line_of(packed), ring } }
+spec fn in_ring(packed: u64, ring: Int) -> Sightline { Sightline { ..line_of(packed), ring } }
 
 proof fn adding_the_ring(packed: u64, ring: u64) {
   require ring_of(packed) == 0, ring <= parts
@@ -27,7 +27,7 @@ spec fn beside_at(near: [Near], far: [Near], at: Int) -> Beside {
 }
 
 // The steepest ground for a ray, among cells that start with those of the ray `first`.
-spec fn in_lane(near: [Near], far: [Near], first: Int, ray: Int, ring: Int) -> Line {
+spec fn in_lane(near: [Near], far: [Near], first: Int, ray: Int, ring: Int) -> Sightline {
   opaque
 
   beside_at(near, far, ray * ring / parts - first * ring / parts).steepest(ray << coarse_bits, ring)

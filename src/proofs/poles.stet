@@ -3,15 +3,15 @@ part of sweep
 
 proof fn the_pole_over_the_horizon(land: Outlook, target: Target, slope: Slope, pole: Size) {
   require horizon.is_above_ground(land, target.ring, target.top)
-  require is_horizon(land, target.ray, Line.of(slope), target.ring, target.ring)
+  require is_horizon(land, target.ray, Sightline.of(slope), target.ring, target.ring)
   require sight.clears((target.top + pole) * parts, target.ring, slope)
   require pole == 0 or not sight.clears((target.top + pole - 1) * parts, target.ring, slope)
   claim land.is_pole(target.ray, target.ring, target.top, pole)
 
   (ray, ring, top) = (target.ray, target.ring, target.top + pole)
-  horizon.the_horizon_decides(land, ray, Line.of(slope), ring, top)
+  horizon.the_horizon_decides(land, ray, Sightline.of(slope), ring, top)
   if pole > 0 {
-    horizon.the_horizon_decides(land, ray, Line.of(slope), ring, top - 1)
+    horizon.the_horizon_decides(land, ray, Sightline.of(slope), ring, top - 1)
   }
 }
 
@@ -58,7 +58,7 @@ spec fn are_passed(
 ) -> Bool {
   count <= targets.size
     and (every i in 0..count {
-      if 0 <= fan.position(targets[i].ray) < fan.count { has_pole(poles, targets[i].link) }
+      if 0 <= fan.position(targets[i].ray) < fan.count { has_pole(poles, targets[i].link_index) }
     })
     and every i in count..targets.size { targets[i].ring >= ring }
 }
@@ -75,7 +75,7 @@ spec fn are_judged(
 
   count <= targets.size
     and (every found in poles { is_right(land, targets, found.0, found.1) })
-    and (every i in 0..count { has_pole(poles, targets[i].link) })
+    and (every i in 0..count { has_pole(poles, targets[i].link_index) })
     and every i in count..targets.size { targets[i].ring >= ring }
 }
 

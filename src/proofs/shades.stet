@@ -17,7 +17,7 @@ proof fn the_horizon_gives_the_shade(
   ring: Ring,
   across: Int,
   house: House,
-  line: Line,
+  line: Sightline,
 ) {
   spec ray = rays.ray_of(ring, across)
   spec ground = land.ground(ring, across)
@@ -31,7 +31,12 @@ proof fn the_horizon_gives_the_shade(
   horizon.the_horizon_decides(land, ray, line, ring, roof + house.max_pole)
 }
 
-proof fn a_sample_in_shadow_is_blocked(chart: Chart, place: Int, line: Line, stretch: Stretch) {
+proof fn a_sample_in_shadow_is_blocked(
+  chart: Chart,
+  place: Int,
+  line: Sightline,
+  stretch: Stretch,
+) {
   spec land = chart.view.outlook(chart.octant)
   spec margin = chart.house.height + chart.house.max_pole
 

@@ -62,7 +62,7 @@ proof fn a_ray_is_under_its_groups_peak(
 proof fn a_hidden_peak_is_in_shadow(
   land: Outlook,
   ray: Int,
-  line: Line,
+  line: Sightline,
   stretch: Stretch,
   peak: Int,
   margin: Int,

@@ -10,6 +10,6 @@ spec fn is_lookout_for(judge: Lookout, view: View, piece: Wedge) -> Bool {
 spec fn are_skimmed(land: Outlook, targets: [Target], poles: [(Size, Size)]) -> Bool {
   poles.size <= targets.size and every i, found in poles {
     target = targets[i]
-    found.0 == target.link and land.is_pole(target.ray, target.ring, target.top, found.1)
+    found.0 == target.link_index and land.is_pole(target.ray, target.ring, target.top, found.1)
   }
 }

@@ -25,16 +25,16 @@ spec fn is_target_for(view: View, octant: Octant, spot: Spot, target: Target) ->
 
 spec fn are_targets_for(view: View, octant: Octant, spots: [Spot], targets: [Target]) -> Bool {
   every target in targets {
-    target.link < spots.size and is_target_for(view, octant, spots[target.link], target)
+    target.link_index < spots.size and is_target_for(view, octant, spots[target.link_index], target)
   }
 }
 
-spec fn has_link(targets: [Target], link: Int) -> Bool {
-  any target in targets { target.link == link }
+spec fn has_link(targets: [Target], link_index: Int) -> Bool {
+  any target in targets { target.link_index == link_index }
 }
 
-spec fn is_swept(wedges: [Wedge], link: Int) -> Bool {
-  any piece in wedges { has_link(piece.targets, link) }
+spec fn is_swept(wedges: [Wedge], link_index: Int) -> Bool {
+  any piece in wedges { has_link(piece.targets, link_index) }
 }
 
 proof fn roofs_in_range_are_in_view(view: View, mast: Mast, roof: Roof) {
@@ -72,7 +72,7 @@ proof fn targets_are_in_view(view: View, octant: Octant, spots: [Spot], targets:
   claim every target in targets {
     target.is_in(view, octant) and octant.boundaries().0 <= target.ray < octant.boundaries().1
   } by {
-    a_target_is_in_view(view, octant, spots[target.link], target)
+    a_target_is_in_view(view, octant, spots[target.link_index], target)
   }
 }
 
@@ -91,8 +91,9 @@ spec fn are_all_judged(view: View, spots: [Spot], findings: [Findings]) -> Bool 
       pole.0 < spots.size and is_pole_in(view, spots[pole.0], pole.1)
     }
   })
-    and every link, spot in spots {
-      spot.cell() == view.origin or any found in findings { judging.has_pole(found.poles, link) }
+    and every link_index, spot in spots {
+      spot.cell() == view.origin
+        or any found in findings { judging.has_pole(found.poles, link_index) }
     }
 }
 
@@ -121,17 +122,20 @@ proof fn a_targets_pole_is_its_roofs(
   view: View,
   spots: [Spot],
   piece: Wedge,
-  link: Size,
+  link_index: Size,
   pole: Int,
 ) {
   require are_targets_for(view, piece.octant, spots, piece.targets)
-  require judging.is_right(view.outlook(piece.octant), piece.targets, link, pole)
-  claim link < spots.size and is_pole_in(view, spots[link], pole)
+  require judging.is_right(view.outlook(piece.octant), piece.targets, link_index, pole)
+  claim link_index < spots.size and is_pole_in(view, spots[link_index], pole)
 }
 
 proof fn wedges_judge_every_roof(view: View, spots: [Spot], wedges: [Wedge], findings: [Findings]) {
   require every piece in wedges { are_targets_for(view, piece.octant, spots, piece.targets) }
-  require every link, spot in spots { spot.cell() == view.origin or is_swept(wedges, link) }
+  require every link_index, spot in spots {
+    spot.cell() == view.origin or is_swept(wedges, link_index)
+  }
+
   require findings.size == wedges.size
   require every i, found in findings {
     judging.are_poles_for(view.outlook(wedges[i].octant), wedges[i].targets, found.poles)
