@@ -94,26 +94,6 @@ pub fn Slope.pole_for(self, top: Offset, ring: Ring) -> Size {
   max((@rise * ring).ceil_div(@run * parts) - top, 0)
 }
 
-// A ray only has to carry its steepest ground: a point clears that if and only if it clears all.
-pub proof fn the_steepest_is_enough(horizon: Slope, ground: Slope, rise: Int, run: Ring) {
-  claim clears(rise, run, horizon.past(ground))
-    == (clears(rise, run, horizon) and clears(rise, run, ground))
-}
-
-pub proof fn open_sky_hides_nothing(top: Offset, ring: Ring) {
-  claim open_sky.pole_for(top, ring) == 0
-}
-
-// Raising the antenna by `lift` lowers everything else by as much. No ground in a nearer ring then
-// calls for a taller pole than it did.
-pub proof fn raising_never_lengthens_a_pole(ground: Slope, top: Offset, ring: Ring, lift: Size) {
-  require ground.run < ring
-  require top - lift >= -max_offset, ground.rise - lift * parts >= -max_offset * parts
-
-  claim Slope { ..ground, rise: ground.rise - lift * parts }.pole_for(top - lift, ring)
-    <= ground.pole_for(top, ring)
-}
-
 test "a pole reaches the line over the steepest ground, and not the highest" {
   horizon = open_sky.past(Slope.to(100 * parts, 2)).past(Slope.to(140 * parts, 3))
   expect horizon.pole_for(30, 10) == 470

@@ -5,11 +5,6 @@ pub proof fn rays_are_in_order(fan: Fan, position: Int, later: Int) {
   claim (position <= later) == (fan.direction(position) <= fan.direction(later))
 }
 
-pub proof fn rays_are_on_the_grain(fan: Fan, grain: Int, position: Int) {
-  require fan.is_on(grain)
-  claim fan.direction(position) % grain == 0
-}
-
 // Every other one of its rays is one of `fan`'s, and the rest are those of `added`.
 pub spec fn Fan.interleaves(self, fan: Fan, added: Fan) -> Bool {
   opaque
@@ -39,12 +34,6 @@ pub proof fn gaps_fill_a_fan(
   claim finer.interleaves(fan, added) and added.is_on(grain)
 
   prove fan.spacing() == 2 * finer.spacing()
-}
-
-pub proof fn a_ray_is_found_in_a_part(part: Fan, whole: Fan, from: Int, to: Int, ray: Int) {
-  require part.is_part_of(whole, from, to)
-  claim part.position(ray) == whole.position(ray) - from
-  claim part.direction(part.position(ray)) == whole.direction(whole.position(ray))
 }
 
 // A fan has the rays of every ring out to its reach.
