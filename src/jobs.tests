@@ -1,10 +1,11 @@
 // Whole inputs for the command: a map, several masts, roofs and options.
 import random
 import ./band { House }
+import ./coverage { Pixels }
 import ./grid { Cell, Grid }
 import ./lengths { Point, metres }
 import ./survey { Rules }
-import ./worlds { Terrain, metre }
+import ./worlds { Terrain, World, metre }
 
 // Masts are called M0, M1 and so on, and customers R0, R1 and so on.
 pub data MastRow { at: Point, height: Int, range: Int, mhz: Int? = none }
@@ -21,6 +22,24 @@ pub data Job {
   has_mounts: Bool = false,
   fill: Int? = none,
   holes: Set<Cell> = Set(),
+}
+
+// A world's one mast and its roofs, with the default house and pole on a round earth.
+pub fn job_of(world: World, pixels: Pixels) -> Job {
+  (map, mast) = (world.map, world.mast)
+  roofs = List.filled_by(world.roofs.size, customer => {
+    roof = world.roofs[customer]
+    height = worlds.height_of(map, roof.spot else panic("a world's roofs are on its map"))
+    RoofRow { customer, at: roof.at, height }
+  })
+
+  rules = Rules { earth: :round, house: House { height: 500, max_pole: 300 }, pixels }
+  Job {
+    map,
+    masts: [MastRow { at: mast.at, height: mast.height, range: mast.range }],
+    roofs,
+    rules,
+  }
 }
 
 // Ranges overlap, some masts are twins so that they tie, and some roofs are just off the map.

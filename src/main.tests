@@ -5,13 +5,14 @@ import server/scenarios { CommandResult, read_file, read_file_bytes, run_command
 import ./grid { Grid }
 import ./jobs { Job }
 import ./lengths
+import ./maps { level_map, map_with, walled_map }
 import ./plain
 import ./plain_command
 import ./seen { SeenDot }
-import ./worlds { SmallSide, Terrain, World, random_world }
+import ./worlds { SmallSide, Terrain, random_world }
 
 // A strip of land from west to east, with a hill between x = 20 and x = 30.
-const map = "ncols 8\nnrows 1\nxllcorner 0\nyllcorner 0\ncellsize 10\n0 0 15 0 0 0 0 0\n"
+const map = map_with("10", ["0 0 15 0 0 0 0 0"])
 const masts = "name,x,y,height,range\nWest,5,5,10,45\nSpare,55,5,10,10\nEast,55,5,20,22\n"
 const roofs = """
   name,x,y,height
@@ -84,12 +85,6 @@ test "a roof's dot is blue if the picture's own mast serves it, and red if not" 
   })
 }
 
-// Returns a map of level ground, with its corner at 0,0.
-fn level_map(columns: Int, rows: Int, cell_metres: Int) -> Text {
-  header = "ncols {columns}\nnrows {rows}\nxllcorner 0\nyllcorner 0\ncellsize {cell_metres}\n"
-  header + "0 ".repeat(columns * rows)
-}
-
 // Runs the command on these files, which it has to accept, and returns what it prints.
 fn run_on(
   map_text: Str,
@@ -109,6 +104,21 @@ fn run_on(
   result = run_command("map masts roofs --out out {options}")
   expect (result.exit_code, result.stderr) == (0, "")
   result.stdout
+}
+
+// Not even the output's folder is made.
+fn expect_nothing_written(folder: Str = "out") {
+  expect not scenarios.main_host().run_function(() => io.exists("./{folder}"))
+}
+
+fn refusal(message: Str) -> CommandResult {
+  CommandResult { exit_code: 2, stderr: "rooftops: {message}\n" }
+}
+
+// The command has to refuse these arguments with just this message, and write nothing.
+fn expect_refused(arguments: Str, message: Str) {
+  expect run_command("{arguments} -o out") == refusal(message)
+  expect_nothing_written()
 }
 
 fn pole_rows() -> List<Text> {
@@ -163,7 +173,7 @@ test "a roof at exactly the range has a dot, and one just beyond it has none" wi
 }
 
 test "a blocked roof at the end of the range has a red dot" with scenarios {
-  strip = "ncols 9\nnrows 1\nxllcorner 0\nyllcorner 0\ncellsize 30\n0 0 12 0 0 0 0 0 0\n"
+  strip = map_with("30", ["0 0 12 0 0 0 0 0 0"])
   with_tool(() => {
     expect run_on(strip, ["Hill,135,15,10,110"], ["West,26,15,5", "East,244,15,5"])
       == hill_summary(1, blocked: 1)
@@ -197,15 +207,6 @@ test "a range that's shorter than a cell reaches roofs in the next cells" with s
     expect dots_in("mast-1.png") == [(-1, 1, :blue)]
     expect dots_in("mast-2.png") == [(1, -1, :blue), (1, 0, :blue)]
   })
-}
-
-// Returns level ground in 10 m cells, with a wall. Its cells are counted from the southwest.
-fn walled_map(columns: Int, rows: Int, wall_metres: Int, is_wall: fn(Int, Int) -> Bool) -> Text {
-  heights = List.filled_by(columns * rows, i => {
-    "{if is_wall(i % columns, rows - 1 - i / columns) { wall_metres } else { 0 }}"
-  })
-
-  "ncols {columns}\nnrows {rows}\nxllcorner 0\nyllcorner 0\ncellsize 10\n{heights.join(" ")}\n"
 }
 
 fn best_poles() -> Text {
@@ -259,12 +260,6 @@ test "walls beside a ray, or before its first step, hide nothing" with scenarios
     expect run_on(land, ["Hill,15,15,10,1000"], ["Lane,65,15,5", "Next,5,25,5"]) == hill_summary(2)
     expect best_poles() == "0.00 0.00"
   })
-}
-
-// Returns a map with these rows of heights, and its corner at 0,0.
-fn map_with(cell_metres: Str, rows: [Text]) -> Text {
-  header = "ncols {rows[0].words().count()}\nnrows {rows.size}\nxllcorner 0\nyllcorner 0"
-  "{header}\ncellsize {cell_metres}\n{rows.join("\n")}\n"
 }
 
 test "with zones, a pole keeps its room over a hill" with scenarios {
@@ -402,18 +397,16 @@ test "a bad frequency or clearance is refused, and nothing is written" with scen
     write_file("masts", "name,x,y,height,range,mhz\nHill,5,5,10,50,5800\nMill,15,5,10,50,{cell}\n")
     result = run_command("map masts roofs -o out {options}")
     expect (result.exit_code, result.stdout) == (2, "") and result.stderr.contains(message)
-    expect read_file("out/mast-1.png") is none and read_file("out/poles.csv") is none
+    expect_nothing_written()
   })
 }
 
 test "--clearance is refused with zones off" with scenarios {
   with_tool(() => {
-    expect run_command("map masts roofs -o out --clearance 60") == CommandResult {
-      exit_code: 2,
-      stderr: "rooftops: --clearance needs a frequency; give --mhz, or a column called mhz\n",
-    }
-
-    expect read_file("out/mast-1.png") is none and read_file("out/poles.csv") is none
+    expect_refused(
+      "map masts roofs --clearance 60",
+      "--clearance needs a frequency; give --mhz, or a column called mhz",
+    )
   })
 }
 
@@ -561,9 +554,7 @@ test "a place that's listed twice is refused, and nothing is written" with scena
     write_file("masts", "name,x,y,height,range\nHill,50,50,10,5000\n")
     write_file("roofs", "name,x,y,height,mount\nFarm,450,50,3,barn\n")
     write_file(file, text)
-    expect run_command("map masts roofs --out out --flat")
-      == CommandResult { exit_code: 2, stderr: "rooftops: {file}: {message}\n" }
-    expect read_file("out/mast-1.png") is none and read_file("out/poles.csv") is none
+    expect_refused("map masts roofs --flat", "{file}: {message}")
   })
 }
 
@@ -586,10 +577,7 @@ test "a zero-width space makes another customer only if it's inside the name" wi
       "roofs",
       "name,x,y,height\nAnn,15,5,5\nA\u{200b}nn,15,5,5\n\u{feff}Ann\u{200b},45,5,5\n",
     )
-    expect run_command("map masts roofs --out out --flat") == CommandResult {
-      exit_code: 2,
-      stderr: "rooftops: roofs: line 4: name must be unique, and not blank\n",
-    }
+    expect_refused("map masts roofs --flat", "roofs: line 4: name must be unique, and not blank")
   })
 }
 
@@ -605,9 +593,7 @@ test "ditto marks that would join two rows are refused, and nothing is written" 
   message = "a quote runs on into the next line; if it's a ditto mark, write the cell out"
   with_tool(() => {
     write_file(file, text)
-    expect run_command("map masts roofs --out out --flat")
-      == CommandResult { exit_code: 2, stderr: "rooftops: {file}: line 3: {message}\n" }
-    expect read_file("out/mast-1.png") is none and read_file("out/poles.csv") is none
+    expect_refused("map masts roofs --flat", "{file}: line 3: {message}")
   })
 }
 
@@ -622,25 +608,6 @@ test "a quoted cell may have several lines, be a quote or begin with a comma" wi
     expect run_command("map masts roofs --out out --flat")
       == CommandResult { stdout: hill_summary(2, blocked: 1) }
   })
-}
-
-// Writes out a world's microns and centimetres, and runs the command on it.
-fn run_on_world(world: World, options: Str = "") {
-  (land, mast) = (world.map, world.mast)
-  header = "ncols {land.columns} nrows {land.rows} xllcorner 0 yllcorner 0"
-  heights = worlds.heights_of(land).map(height => worlds.written(height)).join(" ")
-  var roof_rows = List<Text>()
-  for i, roof in world.roofs {
-    height = worlds.height_of(land, roof.spot else panic("a world's roofs are on its map"))
-    roof_rows.push("{i},{roof.at.x}e-6,{roof.at.y}e-6,{height}e-2")
-  }
-
-  _ = run_on(
-    "{header} cellsize {land.cell_size}e-6 {heights}",
-    ["Hill,{mast.at.x}e-6,{mast.at.y}e-6,{mast.height}e-2,{mast.range}e-6"],
-    roof_rows,
-    options,
-  )
 }
 
 // These pictures are read back, so they're kept small.
@@ -664,7 +631,7 @@ test "a mast's picture shows just the roofs in its range, each in its own cell" 
   }
 
   with_tool(() => {
-    run_on_world(world)
+    _ = run_job(jobs.job_of(world, 1600))
     expect dots_in("mast-1.png") == expected
   })
 }
@@ -679,7 +646,7 @@ test "accepted input gives every table and picture, at any size" (
   world = random_world(seed, columns, rows, terrain)
   longest = Int(size) / 4 + 1
   with_tool(() => {
-    run_on_world(world, "--pixels {longest}")
+    _ = run_job(jobs.job_of(world, longest))
     expect pole_rows().size == world.roofs.size and read_file("out/ranking.csv") is not none
     for name in ["mast-1.png", "coverage.png"] {
       file = read_file_bytes("out/{name}") else []
@@ -815,7 +782,7 @@ test "filling holes higher never shortens a pole, or gives a roof a mast" (
 
 test "the typical house is 5 m tall by default" with scenarios {
   // Behind the hill, the line of sight is 5 m and then 5.01 m above the ground.
-  strip = "ncols 6 nrows 1 xllcorner 0 yllcorner 0 cellsize 10 0 0 0 10 5 4.99"
+  strip = map_with("10", ["0 0 0 10 5 4.99"])
   with_tool(() => {
     pictures = ["", "--house 5", "--house 4.99", "--house 5.01"].map(option => {
       _ = run_on(strip, ["Hill,5,5,10,100"], [], option)
@@ -836,7 +803,7 @@ fn color_name(color: [u8; 3]) -> Text {
 
 test "ground is green in sight, yellow with a pole, slate if blocked and pale out of range"
     with scenarios {
-  strip = "ncols 7 nrows 1 xllcorner 0 yllcorner 0 cellsize 100 0 0 10 5 4 1 1"
+  strip = map_with("100", ["0 0 10 5 4 1 1"])
   with_tool(() => {
     _ = run_on(strip, ["Hill,50,50,10,500"], [], "--flat")
     colors = seen.top_colors(read_file_bytes("out/coverage.png") else panic("it wasn't written"))
@@ -895,7 +862,7 @@ test "the tallest pole is 3 m by default" with scenarios {
 
 test "--fill gives a height to missing cells, and --flat leaves out the curve" with scenarios {
   with_tool(() => {
-    write_file("map", "ncols 3 nrows 1 xllcorner 0 yllcorner 0 cellsize 1e4 nodata_value -1 0 -1 0")
+    write_file("map", map_with("1e4", ["0 -1 0"], mark: -1))
     write_file("masts", "name,x,y,height,range\nWest,0,0,0,20000\n")
     write_file("roofs", "name,x,y,height\nAnn,20000,0,0\n")
     expect poles_line("--fill 1 --flat", 1) == "Ann,needs_pole,West,2.00,West,2.00"
@@ -903,28 +870,20 @@ test "--fill gives a height to missing cells, and --flat leaves out the curve" w
   })
 }
 
-// Returns one row of 10 m cells, whose header has a mark other than -9999.
-fn joined_map(row: Str) -> Text {
-  place = "xllcorner 0\nyllcorner 0\ncellsize 10"
-  "ncols {row.words().count()}\nnrows 1\n{place}\nNODATA_value -32768\n{row}\n"
-}
-
 test "a cell of -9999 is refused, though the header gives another mark" with scenarios {
   with_tool(() => {
-    write_file("map", joined_map("0 0 -9999 0 0"))
+    write_file("map", map_with("10", ["0 0 -9999 0 0"], mark: -32768))
     write_file("masts", "name,x,y,height,range\nHill,5,5,10,1000\n")
     write_file("roofs", "name,x,y,height\nFarm,45,5,5\n")
-    expect run_command("map masts roofs -o out") == CommandResult {
-      exit_code: 2,
-      stderr: "rooftops: map: row 1, column 3 has no data; give such cells a height with --fill\n",
-    }
-
-    expect read_file("out/poles.csv") is none
+    expect_refused(
+      "map masts roofs",
+      "map: row 1, column 3 has no data; give such cells a height with --fill",
+    )
   })
 }
 
 test "--fill fills both -9999 and the header's own mark" with scenarios {
-  strip = joined_map("0 -9999.0 0 0 0 -32768 0")
+  strip = map_with("10", ["0 -9999.0 0 0 0 -32768 0"], mark: -32768)
   with_tool(() => {
     expect run_on(strip, ["Hill,35,5,10,1000"], ["West,5,5,5", "East,65,5,5"], "--fill 30")
       == hill_summary(0, blocked: 2)
@@ -950,17 +909,15 @@ test "a mast in a hole is refused, and nothing is written" with scenarios {
   with_tool(() => {
     write_file("map", map_with("10", ["-9999 100 150 100 100"]))
     write_file("masts", "name,x,y,height,range\nEast,35,5,10,1000\nHill,5,5,10,1000\n")
-    expect run_command("map masts roofs -o out --flat --fill 1000") == CommandResult {
-      exit_code: 2,
-      stderr: "rooftops: masts: line 3: the mast is in a cell that has no data\n",
-    }
-
-    expect read_file_bytes("out/mast-1.png") is none and read_file("out/poles.csv") is none
+    expect_refused(
+      "map masts roofs --flat --fill 1000",
+      "masts: line 3: the mast is in a cell that has no data",
+    )
   })
 }
 
 test "real ground at the fill's height is no hole" with scenarios {
-  land = joined_map("0 -32768 0 0 -9999.0")
+  land = map_with("10", ["0 -32768 0 0 -9999.0"], mark: -32768)
   homes: List<Text> = ["Farm,10,5,5,house", "Farm,20,5,5,barn", "Mill,39.99,5,5,", "Inn,45,5,5,"]
   with_tool(() => {
     expect run_on(land, ["Hill,5,5,10,25"], homes, "--flat --fill 0 --mhz 5800", has_mounts: true)
@@ -992,9 +949,7 @@ test "bad input is refused, and nothing is written" with scenarios {
 
   with_tool(() => {
     write_file("latin", [u8(0xe9)])
-    expect run_command("{arguments} -o out")
-      == CommandResult { exit_code: 2, stderr: "rooftops: {message}\n" }
-    expect read_file("out/poles.csv") is none
+    expect_refused(arguments, message)
   })
 }
 
@@ -1008,11 +963,20 @@ fn run_with_change(operation: Int, change: concurrent fn()) -> CommandResult {
   ).0
 }
 
-// By this file operation, the command has read all of its input.
-const last_read = 24
-
 fn refused_as_changed(file: Str) -> CommandResult {
-  CommandResult { exit_code: 2, stderr: "rooftops: {file}: it has changed since it was read\n" }
+  refusal("{file}: it has changed since it was read")
+}
+
+// The first file operation after the command has read its three inputs and checked that they
+// haven't changed. Tests make a change before each operation up to this one. The first shows that
+// it's 24.
+const after_reading = 24
+
+test "a change to the last input is noticed until reading ends, and no later" with scenarios {
+  (operation, exit_code) = each((after_reading - 1, 2), (after_reading, 0))
+  with_tool(() => {
+    expect run_with_change(operation, () => write_file("roofs", "")).exit_code == exit_code
+  })
 }
 
 test "a wall that's moved while the map is read is never missed" with scenarios {
@@ -1023,7 +987,7 @@ test "a wall that's moved while the map is read is never missed" with scenarios 
     level
   })))
 
-  operation = each(1..=last_read)
+  operation = each(1..=after_reading)
   with_tool(() => {
     write_file("map", maps[0])
     write_file("masts", "name,x,y,height,range\nHill,5,99,10,110\n")
@@ -1055,13 +1019,13 @@ test "an input is refused if it changes while it's read, and not if it does befo
     })
 
     var outcomes = List<Text?>()
-    for operation in 1..=last_read {
+    for operation in 1..=after_reading {
       write_file(file, original)
       result = run_with_change(operation, () => write_file(file, edited))
       outcomes.push(read_file("out{operation}/poles.csv"))
       if result.exit_code != 0 {
         expect result == refused_as_changed(file)
-        expect read_file_bytes("out{operation}/mast-1.png") is none
+        expect_nothing_written("out{operation}")
       }
     }
 
@@ -1074,7 +1038,7 @@ test "an input may be replaced by renaming while it's read" with scenarios {
   (file, text) = each(("map", map), ("masts", masts), ("roofs", roofs))
   with_tool(() => {
     expected = run_command("map masts roofs -o whole --pixels 8")
-    for operation in 1..=last_read {
+    for operation in 1..=after_reading {
       write_file("new", text + "\n".repeat(operation))
       expect run_with_change(operation, () => {
         scenarios.main_host()
@@ -1090,10 +1054,8 @@ test "an input is never overwritten, and an output that can't be written is repo
     with scenarios {
   with_tool(() => {
     write_file("poles.csv", roofs)
-    expect run_command("map masts poles.csv -o .") == CommandResult {
-      exit_code: 2,
-      stderr: "rooftops: poles.csv: the output would overwrite it\n",
-    }
+    expect run_command("map masts poles.csv -o .")
+      == refusal("poles.csv: the output would overwrite it")
 
     expect read_file("poles.csv") == roofs
     result = run_command("map masts roofs -o map/out")
@@ -1105,10 +1067,7 @@ test "neither the map nor the list of masts is overwritten" with scenarios {
   (contents, arguments) = each((map, "ranking.csv masts roofs"), (masts, "map ranking.csv roofs"))
   with_tool(() => {
     write_file("ranking.csv", contents)
-    expect run_command("{arguments} -o .") == CommandResult {
-      exit_code: 2,
-      stderr: "rooftops: ranking.csv: the output would overwrite it\n",
-    }
+    expect run_command("{arguments} -o .") == refusal("ranking.csv: the output would overwrite it")
 
     expect read_file("ranking.csv") == contents
   })
@@ -1118,8 +1077,7 @@ test "one mast's picture that can't be saved stops the run, whichever core has i
   name = each("mast-1.png", "mast-2.png", "mast-3.png")
   with_tool(() => {
     write_file(name, roofs)
-    expect run_command("map masts {name} -o .")
-      == CommandResult { exit_code: 2, stderr: "rooftops: {name}: the output would overwrite it\n" }
+    expect run_command("map masts {name} -o .") == refusal("{name}: the output would overwrite it")
 
     expect read_file(name) == roofs and read_file("poles.csv") is none
   })
@@ -1182,7 +1140,6 @@ test "a row of empty cells is refused, and so is a map with a byte-order mark" w
 
   with_tool(() => {
     write_file(file, text)
-    expect run_command("map masts roofs -o out")
-      == CommandResult { exit_code: 2, stderr: "rooftops: {file}: {message}\n" }
+    expect_refused("map masts roofs", "{file}: {message}")
   })
 }
