@@ -1,32 +1,19 @@
-// These tests run the real main on a simulated machine.
+// These tests run the real main on a simulated machine. command/ has more, by subject.
 import io
 import sim
 import server/scenarios { CommandResult, read_file, read_file_bytes, run_command, write_file }
+import ./command/tool {
+  best_poles, dots_in, expect_nothing_written, expect_refused, hill_summary, map, masts, pole_rows,
+  refusal, roofs, run_on, with_tool,
+}
 import ./grid { Grid }
 import ./jobs { Job }
 import ./lengths
-import ./maps { level_map, map_with, walled_map }
+import ./maps { level_map, map_with }
 import ./plain
 import ./plain_command
 import ./seen { SeenDot }
 import ./worlds { SmallSide, Terrain, random_world }
-
-// A strip of land from west to east, with a hill between x = 20 and x = 30.
-const map = map_with("10", ["0 0 15 0 0 0 0 0"])
-const masts = "name,x,y,height,range\nWest,5,5,10,45\nSpare,55,5,10,10\nEast,55,5,20,22\n"
-const roofs = """
-  name,x,y,height
-  Ann,15,5,5
-  "Bo, Jr",35,5,5
-  =Cy,45,5,5
-  Di,79,5,5
-  Ed,80,5,5
-  """
-
-fn with_tool(scene: fn()) {
-  files: [(Str, [u8]); 3] = [("map", map), ("masts", masts), ("roofs", roofs)]
-  scenarios.run(main, autostart: false, files: files, scene)
-}
 
 test "it writes each roof's pole and the ranking" with scenarios {
   with_tool(() => {
@@ -58,207 +45,6 @@ test "it writes each roof's pole and the ranking" with scenarios {
       3,Spare,0,3,1,mast-2.png
 
       """
-  })
-}
-
-test "it draws the whole map, and each mast's surroundings" with scenarios {
-  with_tool(() => {
-    expect run_command("map masts roofs -o out --pixels 40").exit_code == 0
-    sizes = ["coverage", "mast-1", "mast-2", "mast-3"].map(name => {
-      file = read_file_bytes("out/{name}.png") else []
-      "{file.be32(16) else 0} by {file.be32(20) else 0}"
-    })
-
-    expect sizes == ["40 by 5", "36 by 6", "39 by 13", "36 by 6"]
-  })
-}
-
-fn dots_in(name: Str) -> List<SeenDot> {
-  seen.dots(read_file_bytes("out/{name}") else panic("{name} wasn't written"))
-}
-
-test "a roof's dot is blue if the picture's own mast serves it, and red if not" with scenarios {
-  with_tool(() => {
-    expect run_command("map masts roofs -o out").exit_code == 0
-    expect dots_in("mast-1.png") == [(1, 0, :blue), (3, 0, :red), (4, 0, :red)]
-    expect dots_in("mast-3.png") == [(-2, 0, :blue), (-1, 0, :blue)]
-  })
-}
-
-// Runs the command on these files, which it has to accept, and returns what it prints.
-fn run_on(
-  map_text: Str,
-  mast_rows: [Text],
-  roof_rows: [Text],
-  options: Str = "",
-  has_mhz: Bool = false,
-  has_mounts: Bool = false,
-) -> Text {
-  write_file("map", map_text)
-  write_file(
-    "masts",
-    "name,x,y,height,range{if has_mhz { ",mhz" } else { "" }}\n" + mast_rows.join("\n"),
-  )
-  mount_column = if has_mounts { ",mount" } else { "" }
-  write_file("roofs", "name,x,y,height{mount_column}\n" + roof_rows.join("\n"))
-  result = run_command("map masts roofs --out out {options}")
-  expect (result.exit_code, result.stderr) == (0, "")
-  result.stdout
-}
-
-// Not even the output's folder is made.
-fn expect_nothing_written(folder: Str = "out") {
-  expect not scenarios.main_host().run_function(() => io.exists("./{folder}"))
-}
-
-fn refusal(message: Str) -> CommandResult {
-  CommandResult { exit_code: 2, stderr: "rooftops: {message}\n" }
-}
-
-// The command has to refuse these arguments with just this message, and write nothing.
-fn expect_refused(arguments: Str, message: Str) {
-  expect run_command("{arguments} -o out") == refusal(message)
-  expect_nothing_written()
-}
-
-fn pole_rows() -> List<Text> {
-  (read_file("out/poles.csv") else panic("poles.csv wasn't written")).lines()[1..]
-    .map(row => "{row}")
-}
-
-// What's printed when Hill is the only mast.
-fn hill_summary(
-  in_sight: Int,
-  needs_pole: Int = 0,
-  blocked: Int = 0,
-  out_of_range: Int = 0,
-  off_map: Int = 0,
-) -> Text {
-  served = in_sight + needs_pole
-  """
-    rank  mast  new  total  alone  picture
-       1  Hill    {served}      {served}      {served}  mast-1.png
-
-    roofs: {in_sight} in_sight, {needs_pole} needs_pole, {blocked} blocked, {out_of_range} out_of_range, {off_map} off_map
-
-    """
-}
-
-test "a roof in range has a row and a dot, though its cell's center is out of range"
-    with scenarios {
-  with_tool(() => {
-    expect run_on(level_map(7, 3, 10), ["Hill,32,15,10,25"], ["Farm,8,15,5"]) == hill_summary(1)
-    expect pole_rows() == ["Farm,in_sight,Hill,0.00,Hill,0.00"]
-    expect dots_in("mast-1.png") == [(-3, 0, :blue)]
-  })
-}
-
-test "a roof at the north end of the range has a dot" with scenarios {
-  with_tool(() => {
-    expect run_on(level_map(3, 7, 10), ["Hill,15,38,10,25"], ["Farm,15,62,5"]) == hill_summary(1)
-    expect dots_in("mast-1.png") == [(0, -3, :blue)]
-  })
-}
-
-test "a roof at exactly the range has a dot, and one just beyond it has none" with scenarios {
-  with_tool(() => {
-    expect run_on(level_map(7, 3, 10), ["Hill,38,15,10,25"], ["Farm,63,15,5", "Barn,63.01,15,5"])
-      == hill_summary(1, out_of_range: 1)
-    expect dots_in("mast-1.png") == [(3, 0, :blue)]
-
-    expect run_on(level_map(7, 3, 10), ["Hill,38,15,10,25"], ["Barn,63.01,15,5"])
-      == hill_summary(0, out_of_range: 1)
-    expect dots_in("mast-1.png") == []
-  })
-}
-
-test "a blocked roof at the end of the range has a red dot" with scenarios {
-  strip = map_with("30", ["0 0 12 0 0 0 0 0 0"])
-  with_tool(() => {
-    expect run_on(strip, ["Hill,135,15,10,110"], ["West,26,15,5", "East,244,15,5"])
-      == hill_summary(1, blocked: 1)
-    expect pole_rows() == ["West,blocked,Hill,9.00,,", "East,in_sight,Hill,0.00,Hill,0.00"]
-    expect dots_in("mast-1.png") == [(-4, 0, :red), (4, 0, :blue)]
-  })
-}
-
-test "roofs at the end of the range have dots on all four sides" with scenarios {
-  around: List<Text> = ["West,26,135,5", "East,244,135,5", "North,135,244,5", "South,135,26,5"]
-  with_tool(() => {
-    expect run_on(level_map(9, 9, 30), ["Hill,135,135,10,110"], around) == hill_summary(4)
-    expect dots_in("mast-1.png") == [(0, -4, :blue), (-4, 0, :blue), (4, 0, :blue), (0, 4, :blue)]
-  })
-}
-
-test "a range that's shorter than a cell reaches roofs in the next cells" with scenarios {
-  with_tool(() => {
-    expect run_on(
-      level_map(5, 5, 30),
-      ["Hill,61,61,10,20", "Mill,89,89,10,20"],
-      ["Farm,55,55,5", "Barn,95,95,5", "Inn,95,80,5"],
-    ) == """
-      rank  mast  new  total  alone  picture
-         1  Mill    2      2      2  mast-2.png
-         2  Hill    1      3      1  mast-1.png
-
-      roofs: 3 in_sight, 0 needs_pole, 0 blocked, 0 out_of_range, 0 off_map
-
-      """
-    expect dots_in("mast-1.png") == [(-1, 1, :blue)]
-    expect dots_in("mast-2.png") == [(1, -1, :blue), (1, 0, :blue)]
-  })
-}
-
-fn best_poles() -> Text {
-  pole_rows().map(row => "{row.split(',').get(3) else panic("a row is too short")}").join(" ")
-}
-
-test "a wall whose cells touch only at corners hides what's behind it" with scenarios {
-  land = walled_map(22, 22, 30, (column, row) => column + row == 21)
-  homes: List<Text> = ["Farm,205,205,5", "Barn,215,205,5", "Inn,115,115,5", "Mill,105,105,5"]
-  with_tool(() => {
-    expect run_on(land, ["Hill,5,5,10,1000"], homes) == hill_summary(1, blocked: 3)
-    expect best_poles() == "43.10 43.75 25.96 0.00"
-  })
-}
-
-test "a wall is met halfway between two steps, on all four diagonals" with scenarios {
-  land = walled_map(9, 9, 16, (column, row) => (column - 4).abs() + (row - 4).abs() == 3)
-  homes: List<Text> = [
-    "NE,75,75,5", "NW,15,75,5", "SE,75,15,5", "SW,15,15,5",
-    "NE low,75,75,4.99", "NW low,15,75,4.99", "SE low,75,15,4.99", "SW low,15,15,4.99",
-  ]
-
-  with_tool(() => {
-    expect run_on(land, ["Hill,45,45,10,1000"], homes, "--max-pole 17")
-      == hill_summary(0, needs_pole: 4, blocked: 4)
-    expect best_poles() == "17.00 17.00 17.00 17.00 17.01 17.01 17.01 17.01"
-  })
-}
-
-test "a ray meets the top of a wall that it crosses from the side" with scenarios {
-  land = walled_map(5, 4, 16, (_, row) => row == 2)
-  with_tool(() => {
-    expect run_on(land, ["Hill,5,5,10,1000"], ["Farm,45,35,5", "Barn,45,35,4.99"], "--max-pole 14")
-      == hill_summary(0, needs_pole: 1, blocked: 1)
-    expect best_poles() == "14.00 14.01"
-  })
-}
-
-test "a ray meets the top of a diagonal wall that leads away from the mast" with scenarios {
-  land = walled_map(5, 4, 20, (column, row) => column - row == 2)
-  with_tool(() => {
-    expect run_on(land, ["Hill,5,5,10,1000"], ["Farm,45,15,5", "Barn,45,15,4.99"], "--max-pole 20")
-      == hill_summary(0, needs_pole: 1, blocked: 1)
-    expect best_poles() == "20.00 20.01"
-  })
-}
-
-test "walls beside a ray, or before its first step, hide nothing" with scenarios {
-  land = walled_map(7, 3, 30, (column, row) => (column == 0) == (row == 1))
-  with_tool(() => {
-    expect run_on(land, ["Hill,15,15,10,1000"], ["Lane,65,15,5", "Next,5,25,5"]) == hill_summary(2)
-    expect best_poles() == "0.00 0.00"
   })
 }
 
@@ -780,45 +566,6 @@ test "filling holes higher never shortens a pole, or gives a roof a mast" (
   })
 }
 
-test "the typical house is 5 m tall by default" with scenarios {
-  // Behind the hill, the line of sight is 5 m and then 5.01 m above the ground.
-  strip = map_with("10", ["0 0 0 10 5 4.99"])
-  with_tool(() => {
-    pictures = ["", "--house 5", "--house 4.99", "--house 5.01"].map(option => {
-      _ = run_on(strip, ["Hill,5,5,10,100"], [], option)
-      read_file_bytes("out/coverage.png")
-    })
-
-    expect pictures.map(file => file == pictures[0]) == [true, true, false, false]
-  })
-}
-
-fn color_name(color: [u8; 3]) -> Text {
-  (red, green, blue) = (Int(color[0]), Int(color[1]), Int(color[2]))
-  if green > max(red, blue) + 40 { return "green" }
-  if min(red, green) > blue + 80 { return "yellow" }
-  if min(red, min(green, blue)) > 170 { return "pale" }
-  if blue > max(red, green) { "slate" } else { "{red},{green},{blue}" }
-}
-
-test "ground is green in sight, yellow with a pole, slate if blocked and pale out of range"
-    with scenarios {
-  strip = map_with("100", ["0 0 10 5 4 1 1"])
-  with_tool(() => {
-    _ = run_on(strip, ["Hill,50,50,10,500"], [], "--flat")
-    colors = seen.top_colors(read_file_bytes("out/coverage.png") else panic("it wasn't written"))
-    expect colors[3..].map(color => color_name(color)) == ["green", "yellow", "slate", "pale"]
-  })
-}
-
-test "a picture measures at most 1600 pixels by default" with scenarios {
-  (columns, width) = each((1600, 1600), (1601, 801))
-  with_tool(() => {
-    _ = run_on(level_map(columns, 1, 10), [], [])
-    expect (read_file_bytes("out/coverage.png") else []).be32(16) is some(found) and found == width
-  })
-}
-
 test "a mast's name isn't a formula in either table" with scenarios {
   with_tool(() => {
     _ = run_on(map, ["=West,5,5,10,45"], ["Ann,15,5,5"])
@@ -1108,18 +855,6 @@ test "a pole over the curve of the earth is right to the centimetre" with scenar
     expect run_on(level_map(3, 1, 10_000), ["Hill,5000,5000,0,20000"], homes)
       == hill_summary(1, needs_pole: 2, blocked: 1)
     expect best_poles() == "0.00 0.01 3.00 3.01"
-  })
-}
-
-test "a map that gives its corner cell's center has its west and south edges, and no others"
-    with scenarios {
-  land = "NROWS 2\nNCOLS 3\nCELLSIZE 10\nXLLCENTER 105\nYLLCENTER -15\n0 0 0\n0 10.005 0\n"
-  homes: List<Text> = [
-    "A,120,-20,10.02", "B,129.99,-10.01,10.01", "C,130,-20,5", "D,100,0,5", "E,99.99,-20,5",
-  ]
-  with_tool(() => {
-    expect run_on(land, ["Hill,100,-20,10,1000"], homes, "--flat")
-      == hill_summary(1, needs_pole: 1, off_map: 3)
   })
 }
 
