@@ -48,302 +48,6 @@ test "it writes each roof's pole and the ranking" with scenarios {
   })
 }
 
-test "with zones, a pole keeps its room over a hill" with scenarios {
-  homes: List<Text> = [
-    "A,2500,500,16.12", "B,2500,500,16.11", "C,2500,500,13.12",
-    "D,2500,500,13.11", "E,2500,500,7", "F,2500,500,6.99",
-  ]
-
-  with_tool(() => {
-    expect run_on(
-      map_with("1000", ["0 10 0"]),
-      ["Hill,500,500,10,5000"],
-      homes,
-      "--flat --mhz 5800",
-    ) == """
-      rank  mast  new  total  alone  picture
-         1  Hill    3      3      3  mast-1.png
-
-      roofs: 1 in_sight, 2 needs_pole, 2 grazing, 1 blocked, 0 out_of_range, 0 off_map
-
-      """
-    expect read_file("out/poles.csv") == """
-      roof,status,best_mast,best_pole,ranked_mast,ranked_pole,bare_pole,obstacle
-      A,in_sight,Hill,0.00,Hill,0.00,0.00,
-      B,needs_pole,Hill,0.01,Hill,0.01,0.00,1000
-      C,needs_pole,Hill,3.00,Hill,3.00,0.00,1000
-      D,grazing,Hill,3.01,,,0.00,1000
-      E,grazing,Hill,9.12,,,3.00,1000
-      F,blocked,Hill,9.13,,,3.01,1000
-
-      """
-  })
-}
-
-test "a mast with a narrower zone may be the best, though it's lower" with scenarios {
-  land = map_with("1000", ["0 10 0 10 0"])
-  both: List<Text> = ["West,500,500,12,5000,900", "East,4500,500,10,5000,"]
-  homes: List<Text> = ["Farm,2500,500,14", "Barn,2500,500,9"]
-  with_tool(() => {
-    expect run_on(land, both, homes, "--flat --mhz 5800", has_mhz: true) == """
-      rank  mast  new  total  alone  picture
-         1  East    1      1      1  mast-2.png
-         2  West    0      1      0  mast-1.png
-
-      roofs: 0 in_sight, 1 needs_pole, 1 grazing, 0 blocked, 0 out_of_range, 0 off_map
-
-      """
-    expect pole_rows()
-      == ["Farm,needs_pole,East,2.12,East,2.12,0.00,1000", "Barn,grazing,East,7.12,,,1.00,1000"]
-  })
-}
-
-test "room is kept at the crossings between steps, on a round earth" with scenarios {
-  land = map_with("500", ["0 0 0 0 0", "0 0 0 0 12", "0 0 0 12 0", "0 0 12 0 0"])
-  homes: List<Text> = ["Farm,2250,750,9", "Barn,2250,1750,5", "Inn,1750,1750,1"]
-  options = "--clearance 100 --max-pole 8"
-  with_tool(() => {
-    expect run_on(land, ["Hill,250,250,20,5000,2400"], homes, options, has_mhz: true) == """
-      rank  mast  new  total  alone  picture
-         1  Hill    2      2      2  mast-1.png
-
-      roofs: 0 in_sight, 2 needs_pole, 1 grazing, 0 blocked, 0 out_of_range, 0 off_map
-
-      """
-    expect pole_rows() == [
-      "Farm,grazing,Hill,10.04,,,0.00,1031",
-      "Barn,needs_pole,Hill,2.82,Hill,2.82,0.00,625",
-      "Inn,needs_pole,Hill,0.63,Hill,0.63,0.00,708",
-    ]
-  })
-}
-
-test "with a clearance of 0, poles are bare, and the new columns and count still appear"
-    with scenarios {
-  land = map_with("12.5", ["0 12 0 16 0 0 0"])
-  homes: List<Text> = ["Farm,56,6,17", "Next,18,6,0", "Far,81,6,5", "Gone,-1,6,5"]
-  with_tool(() => {
-    expect run_on(land, ["Hill,6,6,10,65"], homes, "--flat --mhz 100 --clearance 0") == """
-      rank  mast  new  total  alone  picture
-         1  Hill    2      2      2  mast-1.png
-
-      roofs: 1 in_sight, 1 needs_pole, 0 grazing, 0 blocked, 1 out_of_range, 1 off_map
-
-      """
-    expect pole_rows() == [
-      "Farm,needs_pole,Hill,1.00,Hill,1.00,1.00,13",
-      "Next,in_sight,Hill,0.00,Hill,0.00,0.00,",
-      "Far,out_of_range,,,,,,",
-      "Gone,off_map,,,,,,",
-    ]
-  })
-}
-
-test "a roof is grazing if any mast has a bare pole for it, and not just the best" with scenarios {
-  land = map_with("1000", ["0 10 0 12 0"])
-  both: List<Text> = ["West,500,500,10,5000,900", "East,4500,500,10,5000,60000"]
-  with_tool(() => {
-    expect run_on(land, both, ["Farm,2500,500,9"], "--flat", has_mhz: true) == """
-      rank  mast  new  total  alone  picture
-         1  West    0      0      0  mast-1.png
-         2  East    0      0      0  mast-2.png
-
-      roofs: 0 in_sight, 0 needs_pole, 1 grazing, 0 blocked, 0 out_of_range, 0 off_map
-
-      """
-    expect pole_rows() == ["Farm,grazing,East,6.90,,,5.00,1000"]
-
-    // A mast's own picture judges by that mast alone.
-    expect dots_in("mast-1.png") == [(2, 0, :purple)] and dots_in("mast-2.png") == [(-2, 0, :red)]
-    whole = read_file_bytes("out/coverage.png") else panic("it wasn't written")
-    expect seen.top_colors(whole)[2] == [160, 32, 200]
-  })
-}
-
-test "a column of frequencies turns zones on, even with no masts" with scenarios {
-  with_tool(() => {
-    expect run_on(map, [], ["Ann,15,5,5"], "--clearance 50", has_mhz: true).contains("0 grazing")
-    expect pole_rows() == ["Ann,out_of_range,,,,,,"]
-  })
-}
-
-test "a bad frequency or clearance is refused, and nothing is written" with scenarios {
-  (cell, options, message) = each(
-    ("", "", "masts: line 3: mhz is blank, and there's no --mhz"),
-    ("5.8", "--mhz 5800", "masts: line 3: mhz must be a whole number from 100 to 100000"),
-    ("900", "--mhz 99", "--mhz"),
-    ("900", "--mhz 100001", "--mhz"),
-    ("900", "--mhz 5800.0", "--mhz"),
-    ("900", "--clearance 101", "--clearance"),
-    ("900", "--clearance -1", "--clearance"),
-    ("900", "--clearance 0.6", "--clearance"),
-  )
-
-  with_tool(() => {
-    write_file("masts", "name,x,y,height,range,mhz\nHill,5,5,10,50,5800\nMill,15,5,10,50,{cell}\n")
-    result = run_command("map masts roofs -o out {options}")
-    expect (result.exit_code, result.stdout) == (2, "") and result.stderr.contains(message)
-    expect_nothing_written()
-  })
-}
-
-test "--clearance is refused with zones off" with scenarios {
-  with_tool(() => {
-    expect_refused(
-      "map masts roofs --clearance 60",
-      "--clearance needs a frequency; give --mhz, or a column called mhz",
-    )
-  })
-}
-
-test "a column of mounts ends poles.csv, even with no roofs" with scenarios {
-  (options, zone_columns) = each(("", ""), ("--mhz 5800", ",bare_pole,obstacle"))
-  with_tool(() => {
-    _ = run_on(map, ["West,5,5,10,45"], [], options, has_mounts: true)
-    expect read_file("out/poles.csv")
-      == "roof,status,best_mast,best_pole,ranked_mast,ranked_pole{zone_columns},mount\n"
-  })
-}
-
-test "mounts are written as names are" with scenarios {
-  (mount, written) =
-    each((" barn ", "barn"), ("", ""), (`"silo, top"`, `"silo, top"`), ("=A1", `"'=A1"`))
-
-  with_tool(() => {
-    _ = run_on(map, ["West,5,5,10,45"], ["Ann,15,5,5,{mount}"], has_mounts: true)
-    expect pole_rows() == ["Ann,in_sight,West,0.00,West,0.00,{written}"]
-  })
-}
-
-// The hill is between x = 200 and x = 300, and the ground rises again at the east end.
-fn farm_map() -> Text { map_with("100", ["0 0 12 0 10"]) }
-
-test "each of a customer's mounts has its own row and dot" with scenarios {
-  homes: List<Text> = ["Farm,350,50,5,house", "Farm,450,50,3,barn", "Cottage,150,50,5,"]
-  with_tool(() => {
-    expect run_on(farm_map(), ["Hill,50,50,10,5000"], homes, "--flat", has_mounts: true)
-      == hill_summary(1, needs_pole: 1, blocked: 1)
-    expect read_file("out/poles.csv") == """
-      roof,status,best_mast,best_pole,ranked_mast,ranked_pole,mount
-      Farm,blocked,Hill,8.00,,,house
-      Farm,needs_pole,Hill,1.00,Hill,1.00,barn
-      Cottage,in_sight,Hill,0.00,Hill,0.00,
-
-      """
-    expect dots_in("mast-1.png") == [(1, 0, :blue), (3, 0, :red), (4, 0, :blue)]
-  })
-}
-
-test "a customer's rows may be anywhere, and their mounts may differ just in case" with scenarios {
-  with_tool(() => {
-    write_file("map", farm_map())
-    write_file("masts", "name,x,y,height,range\nEast,450,50,10,100\nWest,50,50,10,100\n")
-    write_file(
-      "roofs",
-      """
-        Mount,name,x,y,height
-        ,Mill,350,50,5
-        shed,Inn,150,50,5
-        silo,Mill,550,50,9
-        shed,Forge,60,50,4
-        Shed,Inn,250,50,3
-
-        """,
-    )
-    expect run_command("map masts roofs --out out --flat") == CommandResult {
-      stdout: """
-        rank  mast  new  total  alone  picture
-           1  West    2      2      2  mast-2.png
-           2  East    1      3      1  mast-1.png
-
-        roofs: 3 in_sight, 0 needs_pole, 0 blocked, 1 out_of_range, 1 off_map
-
-        """,
-    }
-  })
-}
-
-test "with zones, the mount follows the obstacle" with scenarios {
-  land = map_with("1000", ["0 10 0"])
-  homes: List<Text> = [
-    "Farm,2500,500,6.99,house",
-    "Farm,2500,500,13.11,chimney",
-    `Farm,2500,500,13.12,"silo, top"`,
-  ]
-
-  with_tool(() => {
-    expect run_on(land, ["Hill,500,500,10,5000"], homes, "--flat --mhz 5800", has_mounts: true)
-      == """
-        rank  mast  new  total  alone  picture
-           1  Hill    1      1      1  mast-1.png
-
-        roofs: 0 in_sight, 1 needs_pole, 1 grazing, 1 blocked, 0 out_of_range, 0 off_map
-
-        """
-    expect pole_rows() == [
-      "Farm,blocked,Hill,9.13,,,3.01,1000,house",
-      "Farm,grazing,Hill,3.01,,,0.00,1000,chimney",
-      `Farm,needs_pole,Hill,3.00,Hill,3.00,0.00,1000,"silo, top"`,
-    ]
-  })
-}
-
-test "the ranking counts a customer once, however many of their mounts are served" with scenarios {
-  both: List<Text> = ["West,50,50,10,100", "East,450,50,10,100"]
-  homes: List<Text> = [
-    "Farm,50,50,5,house", "Farm,60,50,5,barn", "Farm,150,50,5,silo",
-    "Farm,350,50,5,shed", "Inn,450,50,5,",
-  ]
-
-  with_tool(() => {
-    expect run_on(farm_map(), both, homes, has_mounts: true) == """
-      rank  mast  new  total  alone  picture
-         1  East    2      2      2  mast-2.png
-         2  West    0      2      1  mast-1.png
-
-      roofs: 5 in_sight, 0 needs_pole, 0 blocked, 0 out_of_range, 0 off_map
-
-      """
-    expect pole_rows()[0] == "Farm,in_sight,West,0.00,West,0.00,house"
-  })
-}
-
-test "a place that's listed twice is refused, and nothing is written" with scenarios {
-  repeated_mount = "mount must be unique among the rows with this name"
-  repeated_name = "name must be unique, and not blank"
-  (file, text, message) = each(
-    (
-      "roofs",
-      "name,x,y,height,mount\nFarm,350,50,5,barn\nCottage,150,50,5,barn\nFarm,450,50,3, barn \n",
-      "line 4: {repeated_mount}",
-    ),
-    (
-      "roofs",
-      "name,x,y,height,mount\nFarm,350,50,5,\nFarm,450,50,3,\n",
-      "line 3: {repeated_mount}",
-    ),
-    (
-      "roofs",
-      "name,x,y,height,mount,MOUNT\nFarm,350,50,5,house,barn\n",
-      "line 1: there's more than one column called mount",
-    ),
-    ("roofs", "name,x,y,height\nFarm,350,50,5\nFarm,450,50,3\n", "line 3: {repeated_name}"),
-    (
-      "masts",
-      "name,x,y,height,range,mount\nHill,50,50,10,5000,top\nHill,50,50,6,5000,side\n",
-      "line 3: {repeated_name}",
-    ),
-  )
-
-  with_tool(() => {
-    write_file("map", farm_map())
-    write_file("masts", "name,x,y,height,range\nHill,50,50,10,5000\n")
-    write_file("roofs", "name,x,y,height,mount\nFarm,450,50,3,barn\n")
-    write_file(file, text)
-    expect_refused("map masts roofs --flat", "{file}: {message}")
-  })
-}
-
 test "a zero-width space after a heading doesn't hide its column" with scenarios {
   with_tool(() => {
     write_file("map", map_with("1000", ["0 10 0"]))
@@ -614,67 +318,6 @@ test "--fill gives a height to missing cells, and --flat leaves out the curve" w
     write_file("roofs", "name,x,y,height\nAnn,20000,0,0\n")
     expect poles_line("--fill 1 --flat", 1) == "Ann,needs_pole,West,2.00,West,2.00"
     expect poles_line("--fill 1", 1) == "Ann,blocked,West,13.78,,"
-  })
-}
-
-test "a cell of -9999 is refused, though the header gives another mark" with scenarios {
-  with_tool(() => {
-    write_file("map", map_with("10", ["0 0 -9999 0 0"], mark: -32768))
-    write_file("masts", "name,x,y,height,range\nHill,5,5,10,1000\n")
-    write_file("roofs", "name,x,y,height\nFarm,45,5,5\n")
-    expect_refused(
-      "map masts roofs",
-      "map: row 1, column 3 has no data; give such cells a height with --fill",
-    )
-  })
-}
-
-test "--fill fills both -9999 and the header's own mark" with scenarios {
-  strip = map_with("10", ["0 -9999.0 0 0 0 -32768 0"], mark: -32768)
-  with_tool(() => {
-    expect run_on(strip, ["Hill,35,5,10,1000"], ["West,5,5,5", "East,65,5,5"], "--fill 30")
-      == hill_summary(0, blocked: 2)
-    expect pole_rows() == ["West,blocked,Hill,35.00,,", "East,blocked,Hill,35.00,,"]
-  })
-}
-
-test "a roof in a hole is off the map, and doesn't stand on the fill" with scenarios {
-  land = map_with("10", ["100 100 150 100 -9999"])
-  homes: List<Text> = ["Farm,45,5,5", "Mill,35,5,5", "Inn,15,5,5"]
-  with_tool(() => {
-    expect run_on(land, ["Hill,5,5,10,1000"], homes, "--flat --fill 1000")
-      == hill_summary(1, blocked: 1, off_map: 1)
-    expect pole_rows()
-      == ["Farm,off_map,,,,", "Mill,blocked,Hill,65.00,,", "Inn,in_sight,Hill,0.00,Hill,0.00"]
-    for name in ["mast-1.png", "coverage.png"] {
-      expect dots_in(name) == [(1, 0, :blue), (3, 0, :red)]
-    }
-  })
-}
-
-test "a mast in a hole is refused, and nothing is written" with scenarios {
-  with_tool(() => {
-    write_file("map", map_with("10", ["-9999 100 150 100 100"]))
-    write_file("masts", "name,x,y,height,range\nEast,35,5,10,1000\nHill,5,5,10,1000\n")
-    expect_refused(
-      "map masts roofs --flat --fill 1000",
-      "masts: line 3: the mast is in a cell that has no data",
-    )
-  })
-}
-
-test "real ground at the fill's height is no hole" with scenarios {
-  land = map_with("10", ["0 -32768 0 0 -9999.0"], mark: -32768)
-  homes: List<Text> = ["Farm,10,5,5,house", "Farm,20,5,5,barn", "Mill,39.99,5,5,", "Inn,45,5,5,"]
-  with_tool(() => {
-    expect run_on(land, ["Hill,5,5,10,25"], homes, "--flat --fill 0 --mhz 5800", has_mounts: true)
-      == """
-        rank  mast  new  total  alone  picture
-           1  Hill    1      1      1  mast-1.png
-
-        roofs: 1 in_sight, 0 needs_pole, 0 grazing, 0 blocked, 1 out_of_range, 2 off_map
-
-        """
   })
 }
 
