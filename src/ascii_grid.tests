@@ -10,7 +10,7 @@ fn read_text(text: [u8], fill: Elevation? = none, piece_bytes: Size = 4) -> Grid
 
 const header = "ncols 3\nnrows 2\nxllcorner 100\nyllcorner -200\ncellsize 2.5\n"
 
-test "it reads a header and heights, however the lines are broken" {
+test "a header and heights are read, however the lines are broken" {
   map = read_text(header + each("1 2 3\n4 5 -6.5\n", " 1\t2\r\n3 4  5 -6.5"))
   expect (map.columns, map.rows, map.cell_size) == (3, 2, 2_500_000)
   expect (map.west, map.south) == (100_000_000, -200_000_000)

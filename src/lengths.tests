@@ -15,7 +15,7 @@ test "a number may have an exponent" {
   expect read_elevation("0e2000000000") == 0
 }
 
-test "anything else is refused" {
+test "a length that isn't a number is refused" {
   text = each("", "-", ".", "1.2.3", "--1", "1e", "e5", "nan", "1,5", " 1", "1.001x", "9e99")
   expect read_elevation(text) is none
 }

@@ -8,7 +8,7 @@ fn poles_line(arguments: Str, line: Int) -> Text {
   (read_file("out/poles.csv") else "").lines()[line]
 }
 
-test "it writes each roof's pole and the ranking" with scenarios {
+test "the command writes each roof's pole and the ranking" with scenarios {
   with_tool(() => {
     expect run_command("map masts roofs -o out") == CommandResult {
       stdout: """

@@ -45,7 +45,7 @@ test "every short name is written as the CSV library would write it" {
   }
 }
 
-test "so are names that a spreadsheet might misread" (pole: Size) {
+test "a name that a spreadsheet might misread is written as the CSV library would" (pole: Size) {
   name = each(
     "ID",
     "ID3",
@@ -61,7 +61,9 @@ test "so are names that a spreadsheet might misread" (pole: Size) {
   expect_same(name, pole)
 }
 
-test "so is any name" (name: Text, pole: Size) { expect_same(name, pole) }
+test "any name is written as the CSV library would write it" (name: Text, pole: Size) {
+  expect_same(name, pole)
+}
 
 test "ordinary names are bare, and so is a blank mount" {
   names = ["House 12", "roof-7", "007", "Café", ""]

@@ -16,23 +16,23 @@ fn plain(text: [u8]) -> List<Ground>? {
   ground
 }
 
-test "it reads the usual ways of writing a height" {
+test "the quick reader reads the usual ways of writing a height" {
   expect quick("123.45 -0.07\r\n9999.99\t-999.99  .25 ") == [12_345, -7, 999_999, -99_999, 25]
   expect quick("1 -23 4.5 -678.9 1234 0.00") == [100, -2300, 450, -67_890, 123_400, 0]
   expect quick(each("", " \n")) == []
 }
 
-test "it leaves the mark for no data, and heights beside it, to the full reader" {
+test "the quick reader leaves the mark for no data, and heights beside it, to the full reader" {
   expect quick("1.00 -99.00", each(-9901, -9900, -9899)) is none
   expect quick("1.00 -99.00", each(-9902, -9898)) == [100, -9900]
 }
 
-test "it leaves -9999 to the full reader, whatever the mark" {
+test "the quick reader leaves -9999 to the full reader, whatever the mark" {
   expect quick(each("1 -9999", "1.00 -9999.0"), each(none, 0)) is none
   expect quick("-9998 -9999.1") == [-999_800, -999_910]
 }
 
-test "every short word that it reads is read as the full reader would" {
+test "the quick reader reads any short word as the full one would, or not at all" {
   letters = "17.- "
   var scratch = Scratch.new()
   for number in 0..letters.size.pow(6) {

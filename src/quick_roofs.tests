@@ -4,7 +4,7 @@ import ./worlds { map_of }
 
 const map = map_of(2, 10, [100, 200])
 
-test "it reads an ordinary list, wherever the pieces end" (size: u8) {
+test "the quick reader reads an ordinary list, wherever the pieces end" (size: u8) {
   text = each(
     "name,x,y,height\nAnn,1,2,5\nBo,12.5,3e0,6.25\nCé,99,1,0",
     "\u{feff}Height, Y ,note,X,Name\r\n\r\n5,2,,1, Ann \r\n6.25,3,x,12.5,Bo\n\n0,1,y,99,Cé\r\n",
@@ -17,7 +17,7 @@ test "it reads an ordinary list, wherever the pieces end" (size: u8) {
   expect read(text, map, size) == lists.read_roofs(text, map)
 }
 
-test "it leaves quotes, repeated names and bad rows to the full reader" {
+test "the quick reader leaves quotes, repeated names and bad rows to the full reader" {
   row = each(
     `"Bo",1,1,5`,
     "Ann,2,2,5",

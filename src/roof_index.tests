@@ -6,7 +6,7 @@ type Near = Int where -5 <= it <= 5
 
 // The numbers are small, so that roofs are often at exactly the range. A step is half a cell on the
 // small map, and more than a square on the large one.
-test "it finds every roof in range, once" (
+test "the index finds every roof in range, once" (
   points: List<(Near, Near)>,
   x: Near,
   y: Near,

@@ -268,7 +268,12 @@ test "with zones, every pole and obstacle is the plain version's, and the shades
   expect_plain_zones(random_world(seed, columns, rows, terrain), radio, earth, max_work)
 }
 
-test "so they are on hills" (seed: u64, terrain: Terrain, earth: Earth, radio: Radio) {
+test "on hills with zones, every pole and obstacle is the plain version's" (
+  seed: u64,
+  terrain: Terrain,
+  earth: Earth,
+  radio: Radio,
+) {
   set_time_limit(120s)
   expect_plain_zones(worlds.hilly_world(seed, terrain), radio, earth, wedge.usual_work)
 }

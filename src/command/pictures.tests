@@ -12,7 +12,7 @@ fn color_name(color: [u8; 3]) -> Text {
   if blue > max(red, green) { "slate" } else { "{red},{green},{blue}" }
 }
 
-test "it draws the whole map, and each mast's surroundings" with scenarios {
+test "the command draws the whole map, and each mast's surroundings" with scenarios {
   with_tool(() => {
     expect run_command("map masts roofs -o out --pixels 40").exit_code == 0
     sizes = ["coverage", "mast-1", "mast-2", "mast-3"].map(name => {

@@ -74,7 +74,7 @@ test "room is kept at the crossings between steps, on a round earth" with scenar
   })
 }
 
-test "with a clearance of 0, poles are bare, and the new columns and count still appear"
+test "with a clearance of 0, poles are bare, but bare_pole, obstacle and grazing still appear"
     with scenarios {
   land = map_with("12.5", ["0 12 0 16 0 0 0"])
   homes: List<Text> = ["Farm,56,6,17", "Next,18,6,0", "Far,81,6,5", "Gone,-1,6,5"]
