@@ -76,16 +76,35 @@ test "heights read back wherever the pieces end" (first: Ground, rest: List<Grou
   expect heights_of(read_text(text, worlds.hole_mark, size)) == ground
 }
 
-test "a long map reads back, whether or not its lines are its rows" {
-  ground: List<Ground> = List.filled_by(300 * 120, i => i32(i * 7919 % 90_000))
-  lines = ground.chunks(each(300, 7, 1000, ground.size))
-    .map(line => { line.map(cell => lengths.metres(cell)).join(" ") })
+// These heights are all above 0, and below 999 m.
+fn long_ground(count: Size) -> List<Ground> {
+  List.filled_by(count, i => i32(i * 7919 % 90_000 + 1))
+}
 
-  text = "ncols 300 nrows 120 xllcorner 0 yllcorner 0 cellsize 1\n{lines.join("\n")}"
+fn words_for(ground: [Ground]) -> List<Text> { ground.map(cell => lengths.metres(cell)) }
+
+// Most of a long map goes through the quick reader.
+fn long_map(words: [Text], columns: Size, line_words: Size, mark_line: Str = "") -> Text {
+  lines = words.chunks(line_words).map(line => line.join(" ")).join("\n")
+  size = "ncols {columns} nrows {words.size / columns}"
+  "{size} xllcorner 0 yllcorner 0 cellsize 1\n{mark_line}\n{lines}"
+}
+
+// A cell of a map that's 100 by 20.
+type Position = Int where 0 <= it < 100 * 20
+
+fn long_map_with(word: Str, at: Position, mark_line: Str) -> Text {
+  var words = words_for(long_ground(100 * 20))
+  words[at] = word
+  long_map(words, 100, 100, mark_line)
+}
+
+test "a long map reads back, whether or not its lines are its rows" {
+  ground = long_ground(300 * 120)
+  text = long_map(words_for(ground), 300, each(300, 7, 1000, ground.size))
   expect heights_of(read_text(text, piece_bytes: each(20_000, 1 << 20))) == ground
 }
 
-// Most of a long map goes through the quick reader.
 test "one missing or unreadable height is refused, anywhere in a long map" (position: u16) {
   (mark, word) = each(
     ("-9999", "-9999"),
@@ -96,11 +115,8 @@ test "one missing or unreadable height is refused, anywhere in a long map" (posi
     ("-9999", "1.2.30"),
     ("-9999", "-"),
   )
-  var words = List.filled_by(100 * 20, i => lengths.metres(i * 7919 % 90_000))
-  at = Int(position) % words.size
-  words[at] = word
-  lines = words.chunks(100).map(line => line.join(" ")).join("\n")
-  text = "ncols 100 nrows 20 xllcorner 0 yllcorner 0 cellsize 1 nodata_value {mark}\n{lines}"
+  at = Int(position) % (100 * 20)
+  text = long_map_with(word, at, "nodata_value {mark}")
   (row, column) = (at / 100 + 1, at % 100 + 1)
   expected: Problem = if word.starts_with(mark) {
     :no_data(row, column)
@@ -116,15 +132,11 @@ test "one missing or unreadable height is refused, anywhere in a long map" (posi
   panic("the map was accepted")
 }
 
-type Position = Int where 0 <= it < 100 * 20
-
 // Wherever this word is in a long map, it's refused as a hole, or it alone gets the fill.
 fn expect_hole(mark_line: Str, word: Str, at: Position, fill: Elevation) {
-  var ground: List<Ground> = List.filled_by(100 * 20, i => i32(i * 7919 % 90_000 + 1))
-  var words = ground.map(cell => lengths.metres(cell))
-  (words[at], ground[at]) = (word, i32(fill))
-  lines = words.chunks(100).map(line => line.join(" ")).join("\n")
-  text = "ncols 100 nrows 20 xllcorner 0 yllcorner 0 cellsize 1\n{mark_line}\n{lines}"
+  var ground = long_ground(100 * 20)
+  ground[at] = i32(fill)
+  text = long_map_with(word, at, mark_line)
   expect read_text(text, piece_bytes: 5000) fails Problem.no_data(at / 100 + 1, at % 100 + 1)
   expect heights_of(read_text(text, fill, 5000)) == ground
 }
