@@ -204,5 +204,5 @@ another plain version, builds the ranking and every roof's masts again from runs
 and compares the files that one, three and four threads write. With zones on, it compares a sample of
 the poles and obstacles, every roof with the run that had zones off, and one thread with four. With
 mounts, it builds the ranking again by customers, and compares every roof and picture with the run
-that had none. test/plains.py runs level and rolling plains of 400 million cells under time limits, and
+that had none. test/open_country.py runs level and rolling plains of 400 million cells under time limits, and
 compares a sample of the poles and obstacles.

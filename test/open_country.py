@@ -46,14 +46,14 @@ def check_run(land, masts, roofs, mhz, seconds):
                 assert not mhz or kind == "ranked" or row["obstacle"] == str(obstacle or ""), row
 
 
-def level_plain(roofs):
+def level_ground(roofs):
     write_map(["0 " * SIDE + "\n"])
     land, masts = plain.Map("map.asc"), scatter("masts.csv", 40, 20)
     for mhz, seconds in [(None, 30), (5800, 60), (900, 100)]:
         check_run(land, masts, roofs, mhz, seconds)
 
 
-def rolling_plain(roofs):
+def rolling_ground(roofs):
     """The ground rolls 2 m up and down. It hides nothing from a tall mast, and much from a low one."""
     period = 500
     wave = [math.sin(2 * math.pi * at / period) for at in range(period)]
@@ -64,6 +64,6 @@ def rolling_plain(roofs):
 
 
 all_roofs = scatter("roofs.csv", 200_000, 5)
-level_plain(all_roofs)
-rolling_plain(all_roofs)
+level_ground(all_roofs)
+rolling_ground(all_roofs)
 os.remove("map.asc")
