@@ -86,11 +86,7 @@ pub inline fn Frame.beside(self, ray: Direction, ring: Ring) -> ([Offset; 3], [O
 pub fn Frame.read_ring(self, ring: Ring, first: Size, edit strip: [Offset]) {
   claim every i, offset in strip { offset == @land().ground(ring, first + i) }
 
-  for i, edit offset in strip {
-    invariant every done in 0..i { strip[done] == @land().ground(ring, first + done) }
-
-    offset = @ground(ring, first + i)
-  }
+  for i, edit offset in strip { offset = @ground(ring, first + i) }
 }
 
 pub spec fn Frame.is_tiled(self, stretch: Stretch) -> Bool { @view.is_tiled(@octant, stretch) }

@@ -203,7 +203,6 @@ fn find_targets(view: View, spots: [Spot]) -> List<List<Target>> {
     // Nothing stands between a mast and its own cell.
     bearing = view.bearing(spot) else continue
     target = Target { link_index, ring: bearing.ring, ray: bearing.ray, top: bearing.top }
-    prove is_target_for(view, bearing.octant, spot, target)
     targets[Int(bearing.octant)].push(target)
   }
 

@@ -166,7 +166,6 @@ proof fn a_band_gives_the_shades<B: Band>(
     }
   } by {
     ray = rays.ray_of(ring, across)
-    rays.a_ray_passes_its_cell(land.octant, ring, across)
     if fan.has(ray) {
       a_band_has_a_rays_ground(band, land, stretch, fan, fan.position(ray), ring)
       the_horizon_gives_the_shade(land, ring, across, house, B.line(horizons[fan.position(ray)]))
